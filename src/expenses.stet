@@ -1,0 +1,17 @@
+// What the two lists hold.
+import time
+import unicode
+
+// An amount in the card's currency.
+pub type Money = Decimal(2)
+
+// The limit is far above any expense, and keeps totals and percentages from overflowing.
+pub type Amount = Money where 0 <= it <= 1_000_000_000
+
+// The two lists may spell a name in different cases, so people are compared by `key`.
+pub data Employee { name: Text, key: Text }
+
+pub fn Employee.new(name: Str) -> Employee { Employee { name, key: unicode.name_key(name) } }
+
+// A line of the card statement. `merchant` is the statement's name for it, which may be cryptic.
+pub data Charge { id: Text, employee: Employee, posted: time.Date, merchant: Text, amount: Amount }

@@ -1,0 +1,45 @@
+import ./rows { Mistake }
+
+const charge_columns = "id,employee,date,merchant,amount\n"
+
+test "columns may come in any case and order, with others among them" {
+  text =
+    "\u{feff}Amount, Merchant ,Note,Date,Employee,ID\r\n12.5,\"A, B\",x,2026-03-02, Ann ,C1\r\n"
+  [charge] = read_charges(text + ",,,,,\r\n") else panic("there's one charge")
+  expect (charge.id, charge.employee.name, charge.merchant) == ("C1", "Ann", "A, B")
+  expect charge.amount == 12.50
+}
+
+test "charges are sorted by date and id" {
+  text = "C3,Ann,2026-03-02,A,1\nC2,Ann,2026-03-02,A,1\nC9,Ann,2026-03-01,A,1\n"
+  expect read_charges(charge_columns + text).map(charge => charge.id) == ["C9", "C2", "C3"]
+}
+
+test "a bad charge is refused, with its line" {
+  (line, message) = each(
+    ("C1,Ann,2026-03-02,A,1", "the id C1 is used twice"),
+    ("C2,,2026-03-02,A,1", "employee is blank"),
+    ("C2,Ann,2026-02-30,A,1", "date must be a date such as 2026-03-31"),
+    ("C2,Ann,2026-03-02,A,1.005", "amount must be a number such as 1234.50, in whole cents"),
+    ("C2,Ann,2026-03-02,A,1.2E+3", "amount must be a number such as 1234.50, in whole cents"),
+    ("C2,Ann,2026-03-02,A,1000000000.01", "amount must be from 0 to a billion"),
+  )
+  expect read_charges("{charge_columns}C1,Ann,2026-03-01,A,1\n{line}\n") fails Mistake(mistake)
+    and mistake == Mistake { line: 3, message }
+}
+
+test "a missing column is refused even if there are no rows" {
+  expect read_charges("id,employee,date,amount\n") fails Mistake {
+    line: 1,
+    message: "there's no column called merchant",
+  }
+
+  expect read_charges("") fails Mistake { line: 1, .. }
+}
+
+test "a thousands separator without quotes is refused" {
+  expect read_charges("{charge_columns}C1,Ann,2026-03-01,A,1,200.00\n") fails Mistake {
+    line: 2,
+    ..,
+  }
+}
