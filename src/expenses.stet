@@ -15,3 +15,29 @@ pub fn Employee.new(name: Str) -> Employee { Employee { name, key: unicode.name_
 
 // A line of the card statement. `merchant` is the statement's name for it, which may be cryptic.
 pub data Charge { id: Text, employee: Employee, posted: time.Date, merchant: Text, amount: Amount }
+
+pub table Category | allows_tips: Bool {
+  restaurant       | true
+  taxi             | true
+  hotel            | false
+  flight           | false
+  train            | false
+  car_rental       | false
+  fuel             | false
+  parking          | false
+  supplies         | false
+  other            | false
+}
+
+// How the employee says that they paid. `cash` stands for any money of their own.
+pub type Paid = card | cash
+
+pub data Receipt {
+  id: Text,
+  employee: Employee,
+  date: time.Date,
+  merchant: Text,
+  category: Category,
+  paid: Paid,
+  amount: Amount,
+}

@@ -43,3 +43,23 @@ test "a thousands separator without quotes is refused" {
     ..,
   }
 }
+
+const receipt_columns = "id,employee,date,merchant,category,paid,amount\n"
+
+test "a receipt's words may be in any case" {
+  [receipt] = read_receipts("{receipt_columns}R1,Ann,2026-03-02,Hertz,Car Rental,CASH,80\n")
+    else panic("there's one receipt")
+  expect receipt.category == :car_rental and receipt.paid == :cash and receipt.amount == 80
+}
+
+test "a bad receipt is refused, with its line" {
+  (line, start) = each(
+    ("R1,Ann,2026-03-02,A,resturant,cash,1", "category must be one of restaurant, taxi, hotel,"),
+    ("R1,Ann,2026-03-02,A,taxi,cheque,1", "paid must be card or cash"),
+    ("R1,Ann,2026-03-02,A,taxi,,1", "paid is blank"),
+    ("R1,Ann,2026-03-02,A,taxi,cash,-1", "amount must be from 0 to a billion"),
+  )
+  expect read_receipts(receipt_columns + line) fails Mistake(mistake)
+    and mistake.line == 2
+    and mistake.message.starts_with(start)
+}

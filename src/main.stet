@@ -6,9 +6,9 @@ import ./input
 import ./rows
 
 // Pairs travel receipts with company card charges.
-data Options { charges: cli.File }
+data Options { charges: cli.File, receipts: cli.File }
 
-Options is cli.Cli { charges as "CHARGES.csv" }
+Options is cli.Cli { charges as "CHARGES.csv", receipts as "RECEIPTS.csv" }
 
 type BadInput { message: Text }
 
@@ -21,7 +21,8 @@ fn load<T: Owned>(file: cli.File, parse: fn(Str) -> T fails rows.Mistake) -> T {
 
 fn run(options: Options) -> Text {
   charges = load(options.charges, input.read_charges)
-  "{charges.size.with_noun("charge", "charges")}: {charges.sum(charge => charge.amount)}\n"
+  receipts = load(options.receipts, input.read_receipts)
+  "{charges.sum(charge => charge.amount)} charged, {receipts.sum(receipt => receipt.amount)} in receipts\n"
 }
 
 fn report_error(exit_code: u8, message: Str) -> u8 {
