@@ -1,0 +1,146 @@
+// Settles the money, given which receipt goes with which charge. The rules about money are claims
+// here, so they hold whatever the matching proposes.
+import ./expenses { Amount, Charge, Money, Receipt }
+import ./policy { Policy }
+
+// How one charge is divided. `receipt` is a position in the list of receipts.
+pub data Split { receipt: Size?, by_receipt: Amount, tip: Amount, unsupported: Amount }
+
+pub fn Split.supported(self) -> Money { @by_receipt + @tip }
+
+// What becomes of a receipt. One that's `waiting` is said to be on the card, but has no charge yet.
+pub type Outcome = on_card | waiting | reimbursed
+
+// There's a split for each charge, and an outcome for each receipt, at the same position.
+pub type Ledger {
+  pub readonly policy: Policy,
+  pub readonly charges: List<Charge>,
+  pub readonly receipts: List<Receipt>,
+  pub readonly splits: List<Split>,
+  pub readonly outcomes: List<Outcome>,
+}
+  claim @splits.size == @charges.size and @outcomes.size == @receipts.size
+
+  // Every charge's cents are divided exactly into supported and unsupported amounts.
+  claim every at, split in @splits { split.supported() + split.unsupported == @charges[at].amount }
+
+  // A receipt that's matched to the card is never also reimbursed as cash.
+  claim every split in @splits {
+    if split.receipt is some(at) { at < @outcomes.size and @outcomes[at] is :on_card }
+  }
+
+  claim every split in @splits { is_backed(split, @receipts, @policy) }
+
+  // A receipt never supports more than it's worth, however many pieces it was paid in.
+  claim every at, receipt in @receipts { drawn_from(at, @splits) <= receipt.amount.units }
+
+// Only a receipt supports a charge. A tip needs a category that allows tips, and has a limit.
+spec fn is_backed(split: Split, receipts: [Receipt], policy: Policy) -> Bool {
+  at = split.receipt else return split.by_receipt == 0 and split.tip == 0
+  at < receipts.size
+    and (split.tip == 0 or receipts[at].category is :restaurant | :taxi)
+    and split.tip.units * 100 <= split.by_receipt.units * policy.tip
+}
+
+spec fn drawn_from(receipt: Int, splits: [Split]) -> Int {
+  splits.sum(split => if split.receipt is some(at) and at == receipt {
+    split.by_receipt.units
+  } else {
+    0
+  })
+}
+
+// `matches` has each charge's receipt, if it has one.
+pub fn Ledger.new(
+  policy: Policy,
+  take charges: List<Charge>,
+  take receipts: List<Receipt>,
+  matches: [Size?],
+) -> Ledger {
+  require matches.size == charges.size
+  require every found in matches {
+    if found is some(at) { at < receipts.size }
+  }
+
+  claim result.charges == old charges
+    and result.receipts == old receipts
+    and result.policy == policy
+  claim every at, split in result.splits { split.receipt == matches[at] }
+
+  splits = divide(policy, charges, receipts, matches)
+  outcomes = decide(receipts, matches)
+  Ledger { policy, charges, receipts, splits, outcomes }
+}
+
+// A receipt's pieces draw on it in the order that they posted, so any excess falls on the last.
+fn divide(policy: Policy, charges: [Charge], receipts: [Receipt], matches: [Size?]) -> List<Split> {
+  require matches.size == charges.size
+  require every found in matches {
+    if found is some(at) { at < receipts.size }
+  }
+
+  claim result.size == charges.size
+  claim every at, split in result {
+    split.receipt == matches[at] and split.supported() + split.unsupported == charges[at].amount
+  }
+
+  claim every split in result { is_backed(split, receipts, policy) }
+  claim every at, receipt in receipts { drawn_from(at, result) <= receipt.amount.units }
+
+  var splits = List<Split>(), left: List<Amount> = receipts.map(receipt => receipt.amount)
+  for position, charge in charges {
+    invariant left.size == receipts.size
+    invariant every at, receipt in receipts {
+      drawn_from(at, splits) + left[at].units == receipt.amount.units
+    }
+
+    if matches[position] is some(at) {
+      by_receipt = min(charge.amount, left[at])
+      tip = min(charge.amount - by_receipt, policy.largest_tip(receipts[at], by_receipt))
+      left[at] -= by_receipt
+      splits.push(Split {
+        receipt: at,
+        by_receipt,
+        tip,
+        unsupported: charge.amount - by_receipt - tip,
+      })
+    } else {
+      splits.push(Split { receipt: none, by_receipt: 0, tip: 0, unsupported: charge.amount })
+    }
+  }
+
+  splits
+}
+
+fn decide(receipts: [Receipt], matches: [Size?]) -> List<Outcome> {
+  require every found in matches {
+    if found is some(at) { at < receipts.size }
+  }
+
+  claim result.size == receipts.size
+  claim every at, outcome in result {
+    (outcome is :on_card) == matches.has(at)
+      and (outcome is :reimbursed) == (receipts[at].paid is :cash and not matches.has(at))
+  }
+
+  var outcomes = receipts.map(receipt => if receipt.paid is :cash {
+    Outcome.reimbursed
+  } else {
+    Outcome.waiting
+  })
+
+  for found in matches {
+    if found is some(at) { outcomes[at] = :on_card }
+  }
+
+  outcomes
+}
+
+// Returns what the company owes for a receipt.
+pub fn Ledger.cash_due(self, receipt: Size) -> Amount {
+  require receipt < @receipts.size
+  claim if @splits.any(split => split.receipt == receipt) { result == 0 }
+  claim if @outcomes[receipt] is :reimbursed { result == @receipts[receipt].amount }
+
+  if @outcomes[receipt] is :reimbursed { @receipts[receipt].amount } else { 0 }
+}

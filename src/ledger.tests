@@ -1,0 +1,34 @@
+import ./expenses { Category }
+import ./samples { charge, receipt }
+
+// Returns how the charges are divided if they all pay one bill.
+fn splits_of(category: Category, bill: Amount, amounts: [Amount]) -> List<Text> {
+  charges = amounts.map(amount => charge(1, "A", amount))
+  ledger = Ledger(
+    Policy {},
+    charges,
+    [receipt(1, "A", category, bill)],
+    List<Size?>.filled(amounts.size, 0),
+  )
+  ledger.splits.map(split => "{split.by_receipt} + {split.tip} tip + {split.unsupported}")
+}
+
+expect splits_of(:restaurant, 50, [60]) == ["50.00 + 10.00 tip + 0.00"]
+expect splits_of(:taxi, 50.03, [70]) == ["50.03 + 12.50 tip + 7.47"]
+expect splits_of(:supplies, 50, [60]) == ["50.00 + 0.00 tip + 10.00"]
+expect splits_of(:restaurant, 50, [30]) == ["30.00 + 0.00 tip + 0.00"]
+
+expect splits_of(:hotel, 800, [200, 650])
+  == ["200.00 + 0.00 tip + 0.00", "600.00 + 0.00 tip + 50.00"]
+
+test "only a cash receipt that isn't on the card is reimbursed" {
+  receipts = [
+    receipt(1, "A", :taxi, 10, :cash),
+    receipt(1, "B", :taxi, 20, :cash),
+    receipt(1, "C", :taxi, 30, :card),
+  ]
+  ledger = Ledger(Policy {}, [charge(1, "A", 10), charge(1, "D", 5)], receipts, [0, none])
+  expect ledger.outcomes == [:on_card, :reimbursed, :waiting]
+  expect [ledger.cash_due(0), ledger.cash_due(1), ledger.cash_due(2)] == [0, 20, 0]
+  expect ledger.splits[1].unsupported == 5
+}

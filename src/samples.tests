@@ -1,0 +1,22 @@
+// Short ways to write charges and receipts in tests. Day 1 is the first of March, 2026.
+import time
+import ./expenses { Amount, Category, Charge, Employee, Paid, Receipt }
+
+pub fn march(day: Int) -> time.Date {
+  time.Date.of(2026, 3, 1)?.plus_days(day - 1) else panic("the day is near 2026")
+}
+
+pub fn charge(day: Int, merchant: Str, amount: Amount, by: Str = "Ann") -> Charge {
+  Charge { id: "C", employee: Employee(by), posted: march(day), merchant, amount }
+}
+
+pub fn receipt(
+  day: Int,
+  merchant: Str,
+  category: Category,
+  amount: Amount,
+  paid: Paid = :card,
+  by: Str = "Ann",
+) -> Receipt {
+  Receipt { id: "R", employee: Employee(by), date: march(day), merchant, category, paid, amount }
+}
