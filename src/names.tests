@@ -1,0 +1,37 @@
+test "a statement's name resembles the receipt's" {
+  (statement, receipt) = each(
+    ("TST* LUIGIS CHICAGO IL", "Luigi’s Trattoria"),
+    ("SQ *BLUEDOORCAFE", "The Blue Door"),
+    ("UBER *TRIP 4K2LM", "Uber"),
+    ("STARBUCKS STORE 00123", "Starbucks Coffee"),
+    ("MARRIOTT CHICAGO", "Chicago Marriott"),
+    ("MARRIOTT CHICAGO", "Marriott Downtown"),
+    ("INTERCONTINEN", "InterContinental Hotel"),
+    ("CAFE MULLER", "Café Müller"),
+    ("DELTA AIR 0062341 ATLANTA", "Delta Air Lines"),
+    ("76", "76"),
+    ("TAXI 4411", "Taxi"),
+    ("すし大", "すし大"),
+  )
+  expect Name(statement).resembles(Name(receipt))
+}
+
+test "different merchants don't resemble each other" {
+  (statement, receipt) = each(
+    ("HILTON CHICAGO", "Chicago Pizza"),
+    ("BLUE BOTTLE", "Blue Door"),
+    ("CITY PARKING", "City Cab"),
+    ("HOTEL ADLON", "Hotel Bristol"),
+    ("SQ *JKL HOLDINGS", "SQ *Blue Door"),
+    ("AVISTA", "Avis"),
+    ("***", "???"),
+  )
+  expect not Name(statement).resembles(Name(receipt))
+}
+
+expect Name("AMZN MKTP*2K4LM9").key == Name("AMZN Mktp*77QX1").key
+
+test "any name resembles itself, and the order doesn't matter" (a: Text, b: Text) {
+  expect Name(a).resembles(Name(a))
+  expect Name(a).resembles(Name(b)) == Name(b).resembles(Name(a))
+}
