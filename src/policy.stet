@@ -1,13 +1,42 @@
-// How far a charge may differ from its receipt.
-import ./expenses { Amount, Money, Receipt }
+// How far a charge may differ from its receipt, in amount and in date.
+import time
+import ./expenses { Amount, Charge, Money, Receipt }
 
 pub type Percent = Int where 0 <= it <= 100
+pub type Days = Int where 0 <= it <= 366
 
-pub data Policy { tip: Percent = 25 }
+pub data Policy { tip: Percent = 25, posting_days: Days = 7, late_days: Days = 30 }
+
+// A purchase on the far side of the date line can post on the day before its receipt.
+pub const earliest_delay = -1
+
+const usual_delay = 1
+
+// Returns how many days after the receipt's date the charge posted.
+pub fn delay(receipt: Receipt, charge: Charge) -> Int {
+  time.days_between(receipt.date, charge.posted)
+}
+
+pub fn days_from_usual(receipt: Receipt, charge: Charge) -> Int {
+  (delay(receipt, charge) - usual_delay).abs()
+}
 
 // Rounds down, so that a limit is never passed by a fraction of a cent.
 fn share(amount: Amount, percent: Percent) -> Amount { Money.units(amount.units * percent / 100) }
 
 pub fn Policy.largest_tip(self, receipt: Receipt, bill: Amount) -> Amount {
   if receipt.category.allows_tips { share(bill, @tip) } else { 0 }
+}
+
+pub fn is_exact(receipt: Receipt, charged: Money) -> Bool { charged == receipt.amount }
+
+// Says whether the receipt accounts for all that was charged, and the charge for all of the
+// receipt.
+pub fn Policy.explains(self, receipt: Receipt, charged: Money) -> Bool {
+  receipt.amount <= charged <= receipt.amount + @largest_tip(receipt, receipt.amount)
+}
+
+// Says whether the two could be one purchase, even though the difference isn't explained.
+pub fn is_comparable(receipt: Receipt, charged: Money) -> Bool {
+  charged <= receipt.amount * 2 and receipt.amount <= charged * 2
 }

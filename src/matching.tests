@@ -1,0 +1,72 @@
+import ./expenses { Amount, Category }
+import ./samples { charge, receipt }
+
+// Returns each charge's receipt and the reason, as in "0 exact", or "-" if it has none.
+fn matched(charges: [Charge], receipts: [Receipt]) -> List<Text> {
+  match_all(Policy {}, Lists(charges, receipts))
+    .map(found => if found is some(it) { "{it.receipt} {it.basis.name}" } else { "-" })
+}
+
+// Matches one charge with a receipt for 50.00 from Luigi's on day 10.
+fn matched_one(category: Category, day: Int, merchant: Str, amount: Amount) -> Text {
+  matched([charge(day, merchant, amount)], [receipt(10, "Luigi's", category, 50)])[0]
+}
+
+test "a higher charge is a tip only where tips are allowed, and up to the limit" {
+  expect matched_one(:restaurant, 11, "LUIGIS", 50) == "0 exact"
+  expect matched_one(each(Category.restaurant, Category.taxi), 11, "LUIGIS", 62.50) == "0 allowance"
+  expect matched_one(:restaurant, 11, "LUIGIS", 62.51) == "0 partial"
+  expect matched_one(:supplies, 11, "LUIGIS", 50.01) == "0 partial"
+}
+
+test "amounts that are far apart aren't one purchase" {
+  expect matched_one(:supplies, 11, "LUIGIS", each(Amount(25), Amount(100))) == "0 partial"
+  expect matched_one(:supplies, 11, "LUIGIS", each(Amount.units(2499), Amount.units(10001))) == "-"
+}
+
+test "a charge may post a day early, or up to 30 days late" {
+  (day, expected) = each(
+    (8, "-"),
+    (9, "0 exact"),
+    (17, "0 exact"),
+    (18, "0 late_exact"),
+    (40, "0 late_exact"),
+    (41, "-"),
+  )
+  expect matched_one(:restaurant, day, "LUIGIS", 50) == expected
+}
+
+expect matched_one(:restaurant, 20, "LUIGIS", 60) == "0 late"
+expect matched_one(:restaurant, 17, "XQ 7731", 50) == "0 amount_only"
+expect matched_one(:restaurant, 18, "XQ 7731", 50) == "-"
+
+test "a receipt only goes with its owner's card, however the name is capitalized" {
+  charges = [charge(1, "A", 5, by: "Bob"), charge(3, "A", 5, by: "ANN")]
+  expect matched(charges, [receipt(1, "A", :other, 5)]) == ["-", "0 exact"]
+}
+
+test "a tip at the right merchant beats the same amount somewhere else" {
+  charges = [charge(2, "PARKING", 40), charge(2, "LUIGIS", 48)]
+  expect matched(charges, [receipt(1, "Luigi's", :restaurant, 40)]) == ["-", "0 allowance"]
+}
+
+test "the nearest amount is passed over if that lets both tips fit" {
+  charges = [charge(2, "LUIGIS", 60), charge(2, "LUIGIS", 69.60)]
+  receipts = [receipt(1, "Luigi's", :restaurant, 58), receipt(1, "Luigi's", :restaurant, 50)]
+  expect matched(charges, receipts) == ["1 allowance", "0 allowance"]
+}
+
+test "the same coffee every day is matched in order" {
+  charges = [2, 3, 4].map(day => charge(day, "BEAN", 4.50))
+  receipts = [1, 3].map(day => receipt(day, "Bean", :restaurant, 4.50))
+  expect matched(charges, receipts) == ["0 exact", "-", "1 exact"]
+}
+
+test "a receipt that's claimed as cash is matched too, but a card receipt comes first" {
+  cash = receipt(2, "Bean", :restaurant, 4.50, :cash)
+  charges = [charge(3, "BEAN", 4.50)]
+  expect matched(charges, [cash]) == ["0 exact"]
+  expect matched(charges, [cash, receipt(1, "Bean", :restaurant, 4.50)]) == ["1 exact"]
+}
+
+expect matched([charge(1, "A", 0)], [receipt(1, "A", :other, 0)]) == ["-"]
