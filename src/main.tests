@@ -5,12 +5,17 @@ const charges = """
   id,employee,date,merchant,amount
   C1,Ann,2026-03-03,UNITED 0162341,412.30
   C2,Ann,2026-03-04,STAPLES 0042,18.20
+  C3,Ann,2026-03-05,TST* LUIGIS CHICAGO,60.00
+  C4,Bob,2026-03-05,STAPLES 0042,30.00
   """
 
 const receipts = """
   id,employee,date,merchant,category,paid,amount
   R1,Ann,2026-03-02,United Airlines,flight,card,412.30
   R2,Ann,2026-03-02,City Cab,taxi,cash,23.00
+  R3,ann,2026-03-03,Luigi's,restaurant,cash,50.00
+  R4,Bob,2026-03-03,Staples,supplies,card,25.00
+  R5,Bob,2026-03-30,Hertz,car_rental,card,1180.00
   """
 
 fn with_tool(scene: fn()) {
@@ -26,18 +31,57 @@ fn refusal(message: Str) -> CommandResult {
   CommandResult { exit_code: 2, stderr: "receipts: {message}\n" }
 }
 
-test "both lists are added up" with scenarios {
+test "each employee gets their lists" with scenarios {
+  stdout = """
+    Ann
+      Card: 490.50 charged = 472.30 supported + 18.20 unsupported
+      Charges lacking receipts: 18.20
+        C2  2026-03-04  STAPLES 0042  18.20
+      Cash to reimburse: 23.00
+        R2  2026-03-02  City Cab  23.00
+      Claimed as cash, but on the card: 50.00
+        R3  2026-03-03  Luigi's  50.00  charged as C3
+
+    Bob
+      Card: 30.00 charged = 25.00 supported + 5.00 unsupported
+      Charges lacking receipts: 5.00
+        C4  2026-03-05  STAPLES 0042  5.00  R4 supports 25.00 of 30.00
+      Cash to reimburse: none
+      Waiting for a charge: 1,180.00
+        R5  2026-03-30  Hertz  1,180.00
+      Matches to check: 30.00
+        C4  2026-03-05  STAPLES 0042  30.00  R4: same merchant, but the amounts differ
+
+    """
   with_tool(() => {
-    expect run_command("charges receipts")
-      == CommandResult { stdout: "430.50 charged, 435.30 in receipts\n" }
+    expect run_command("charges receipts") == CommandResult { stdout }
+  })
+}
+
+fn printed(options: Str) -> Text { run_command("charges receipts {options}").stdout }
+
+test "the options change the limits" with scenarios {
+  with_tool(() => {
+    expect printed("--all").contains("60.00  R3 with a tip of 10.00\n")
+    expect printed("--tip 15").contains("2.50  R3 supports 57.50 of 60.00\n")
+    expect printed("--posting-days 1").contains("R3 with a tip of 10.00: posted late\n")
+    expect printed("--posting-days 1 --late-days 1").contains("Cash to reimburse: 73.00\n")
+    expect run_command("charges receipts --tip 101").exit_code == 2
+  })
+}
+
+test "a file can't send escapes to the terminal" with scenarios {
+  with_tool(() => {
+    write_file("charges", "{charges}\nC\u{1b},E\u{1b}[2J,2026-03-01,M\u{1b}[2J,1")
+    expect printed("").contains("[2J") and not printed("").contains("\u{1b}")
   })
 }
 
 test "bad input is refused, and nothing is printed" with scenarios {
   with_tool(() => {
-    write_file("bad", "{charges}\nC3,Ann,soon,A,1")
+    write_file("bad", "{charges}\nC9,Ann,soon,A,1")
     expect run_command("bad receipts")
-      == refusal("bad: line 4: date must be a date such as 2026-03-31")
+      == refusal("bad: line 6: date must be a date such as 2026-03-31")
     expect run_command("missing receipts") == refusal("missing: no such file or folder")
   })
 }

@@ -1,0 +1,102 @@
+// Writes the sheets for people to read.
+import printf
+import unicode
+import ./expenses { Money }
+import ./sheets { ChargeLine, ReceiptLine, Sheet }
+
+data Entry { id: Text, date: Text, merchant: Text, amount: Money, note: Text }
+
+// The main lists of a sheet are always there, so that an empty one can't be taken for an
+// oversight. With `shows_all`, the matches that need no attention are listed too.
+pub fn write(sheet: Sheet, shows_all: Bool) -> Text {
+  on_card = sheet.receipts.filter(line => line.outcome is :on_card and line.paid is :cash)
+  heading(sheet)
+    + section("Charges lacking receipts", sheet.charges.filter_map(lacking))
+    + section("Cash to reimburse", sheet.receipts.filter_map(reimbursed))
+    + section_if_any("Claimed as cash, but on the card", on_card.map(receipt_entry))
+    + section_if_any("Waiting for a charge", sheet.receipts.filter_map(waiting))
+    + section_if_any("Matches to check", sheet.charges.filter(has_doubt).filter_map(matched))
+    + if shows_all {
+      section(
+        "Other matches",
+        sheet.charges.filter(line => not has_doubt(line)).filter_map(matched),
+      )
+    } else {
+      ""
+    }
+}
+
+fn heading(sheet: Sheet) -> Text {
+  charged = money(sheet.charges.sum(line => line.amount))
+  supported = money(sheet.charges.sum(line => line.supported))
+  unsupported = money(sheet.charges.sum(line => line.unsupported))
+  name = printf.replace_control_chars(sheet.employee)
+  "{name}\n  Card: {charged} charged = {supported} supported + {unsupported} unsupported\n"
+}
+
+fn lacking(line: ChargeLine) -> Entry? {
+  if line.unsupported == 0 { return none }
+  note = if line.receipt is some(id) {
+    "{id} supports {money(line.supported)} of {money(line.amount)}"
+  } else {
+    ""
+  }
+
+  charge_entry(line, line.unsupported, note)
+}
+
+fn has_doubt(line: ChargeLine) -> Bool { line.basis?.doubt is not none }
+
+fn matched(line: ChargeLine) -> Entry? {
+  var note = try line.receipt
+  if line.tip > 0 { note += " with a tip of {money(line.tip)}" }
+  if line.basis?.doubt is some(doubt) { note += ": {doubt}" }
+  charge_entry(line, line.amount, note)
+}
+
+fn reimbursed(line: ReceiptLine) -> Entry? {
+  if line.outcome is :reimbursed {
+    Entry { ..receipt_entry(line), amount: line.cash_due }
+  } else {
+    none
+  }
+}
+
+fn waiting(line: ReceiptLine) -> Entry? {
+  if line.outcome is :waiting { receipt_entry(line) } else { none }
+}
+
+fn charge_entry(line: ChargeLine, amount: Money, note: Str) -> Entry {
+  Entry { id: line.id, date: "{line.posted}", merchant: line.merchant, amount, note }
+}
+
+fn receipt_entry(line: ReceiptLine) -> Entry {
+  var notes = List<Text>()
+  if not line.charges.is_empty() { notes.push("charged as {line.charges.join(", ")}") }
+  Entry {
+    id: line.id,
+    date: "{line.date}",
+    merchant: line.merchant,
+    amount: line.amount,
+    note: notes.join("; "),
+  }
+}
+
+fn section_if_any(title: Str, entries: [Entry]) -> Text {
+  if entries.is_empty() { "" } else { section(title, entries) }
+}
+
+fn section(title: Str, entries: [Entry]) -> Text {
+  if entries.is_empty() { return "  {title}: none\n" }
+  rows: List<List<Text>> =
+    entries.map(entry => [entry.id, entry.date, entry.merchant, money(entry.amount), entry.note])
+
+  var text = "  {title}: {money(entries.sum(entry => entry.amount))}\n"
+  for line in unicode.format_table(rows, [:left, :left, :left, :right]).lines() {
+    text += "    {line.trim_end()}\n"
+  }
+
+  text
+}
+
+fn money(amount: Money) -> Text { amount.text().with_commas() }

@@ -1,0 +1,94 @@
+// Runs the whole job, and gathers the results for each employee.
+import time
+import ./expenses { Amount, Charge, Employee, Money, Paid, Receipt }
+import ./ledger { Ledger, Outcome }
+import ./lists { Lists }
+import ./matching { Basis, Match }
+import ./policy { Policy }
+
+// `tip` is a part of `supported`.
+pub data ChargeLine {
+  id: Text,
+  posted: time.Date,
+  merchant: Text,
+  amount: Amount,
+  supported: Money,
+  unsupported: Amount,
+  tip: Amount,
+  receipt: Text?,
+  basis: Basis?,
+}
+
+pub data ReceiptLine {
+  id: Text,
+  date: time.Date,
+  merchant: Text,
+  amount: Amount,
+  paid: Paid,
+  outcome: Outcome,
+  cash_due: Amount,
+  charges: List<Text>,
+}
+
+pub data Sheet { employee: Text, charges: List<ChargeLine> = [], receipts: List<ReceiptLine> = [] }
+
+// Returns a sheet for everyone who's in either list, in order of their names.
+pub fn reconcile(rules: Policy, charges: [Charge], receipts: [Receipt]) -> List<Sheet> {
+  matches = matching.match_all(rules, Lists(charges, receipts))
+  gather(Ledger(rules, charges, receipts, matches.map(found => found?.receipt)), matches)
+}
+
+fn gather(books: Ledger, matches: [Match?]) -> List<Sheet> {
+  var sheets = Map<Text, Sheet>(), pieces = List.filled(books.receipts.size, List<Text>())
+  for at, charge in books.charges {
+    sheet_of(edit sheets, charge.employee).charges.push(charge_line(books, at, matches[at]?.basis))
+    if books.splits[at].receipt is some(receipt) { pieces[receipt].push(charge.id) }
+  }
+
+  for at, receipt in books.receipts {
+    sheet_of(edit sheets, receipt.employee).receipts.push(receipt_line(books, at, pieces[at]))
+  }
+
+  sheets.keys().sorted().map(key => sheets[key])
+}
+
+fn sheet_of(edit sheets: Map<Text, Sheet>, employee: Employee) -> edit Sheet {
+  sheets.get_or_insert(employee.key, Sheet { employee: employee.name })
+}
+
+fn charge_line(books: Ledger, at: Size, basis: Basis?) -> ChargeLine {
+  require at < books.charges.size
+  claim result.supported + result.unsupported == books.charges[at].amount
+  claim result.supported == books.splits[at].supported() and result.tip == books.splits[at].tip
+
+  charge = books.charges[at]
+  split = books.splits[at]
+  ChargeLine {
+    id: charge.id,
+    posted: charge.posted,
+    merchant: charge.merchant,
+    amount: charge.amount,
+    supported: split.supported(),
+    unsupported: split.unsupported,
+    tip: split.tip,
+    receipt: split.receipt.map(receipt => books.receipts[receipt].id),
+    basis,
+  }
+}
+
+fn receipt_line(books: Ledger, at: Size, charges: [Text]) -> ReceiptLine {
+  require at < books.receipts.size
+  claim if books.splits.any(split => split.receipt == at) { result.cash_due == 0 }
+
+  receipt = books.receipts[at]
+  ReceiptLine {
+    id: receipt.id,
+    date: receipt.date,
+    merchant: receipt.merchant,
+    amount: receipt.amount,
+    paid: receipt.paid,
+    outcome: books.outcomes[at],
+    cash_due: books.cash_due(at),
+    charges,
+  }
+}
