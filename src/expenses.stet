@@ -8,6 +8,14 @@ pub type Money = Decimal(2)
 // The limit is far above any expense, and keeps totals and percentages from overflowing.
 pub type Amount = Money where 0 <= it <= 1_000_000_000
 
+pub type Currency = Text
+  where it.size == 3 and it.bytes.all(byte => byte is 'A'..='Z'), "must be a code such as EUR"
+
+// Some currencies, such as the Kuwaiti dinar, have three places.
+pub type ForeignMoney = Decimal(3)
+
+pub data Foreign { amount: ForeignMoney, currency: Currency }
+
 // The two lists may spell a name in different cases, so people are compared by `key`.
 pub data Employee { name: Text, key: Text }
 
@@ -32,6 +40,7 @@ pub table Category | allows_tips: Bool {
 // How the employee says that they paid. `cash` stands for any money of their own.
 pub type Paid = card | cash
 
+// A foreign receipt's `amount` is what it's worth at the reference rate.
 pub data Receipt {
   id: Text,
   employee: Employee,
@@ -40,4 +49,5 @@ pub data Receipt {
   category: Category,
   paid: Paid,
   amount: Amount,
+  foreign: Foreign? = none,
 }

@@ -1,6 +1,9 @@
 // Turns the files into lists. Each list is sorted by date and id, so that the order of a file's
 // rows never changes the answer.
-import ./expenses { Amount, Category, Charge, Employee, Money, Paid, Receipt }
+import ./expenses {
+  Amount, Category, Charge, Employee, Foreign, ForeignMoney, Money, Paid, Receipt,
+}
+import ./rates { Rates }
 import ./rows
 
 pub fn read_charges(text: Str) -> List<Charge> {
@@ -19,10 +22,11 @@ pub fn read_charges(text: Str) -> List<Charge> {
   charges
 }
 
-pub fn read_receipts(text: Str) -> List<Receipt> {
+pub fn read_receipts(text: Str, exchange: Rates) -> List<Receipt> {
   var receipts = List<Receipt>(), ids = Set<Text>()
   columns = ["id", "employee", "date", "merchant", "category", "paid", "amount"]
   rows.each_row(text, columns, row => {
+    foreign = read_foreign(row, exchange)
     receipts.push(Receipt {
       id: row.new_id(edit ids),
       employee: Employee(row.text("employee")),
@@ -31,7 +35,8 @@ pub fn read_receipts(text: Str) -> List<Receipt> {
       category: read_category(row),
       paid: Paid.from_name(row.text("paid").lower_ascii())
         else fail row.mistake("paid must be card or cash"),
-      amount: read_amount(row),
+      amount: if foreign is some(price) { convert(row, price, exchange) } else { read_amount(row) },
+      foreign,
     })
   })
 
@@ -51,4 +56,28 @@ fn read_amount(row: rows.Row) -> Amount {
   money = row.decimal<Money>("amount")
     else fail row.mistake("amount must be a number such as 1234.50, in whole cents")
   Amount.of(money) else fail row.mistake("amount must be from 0 to a billion")
+}
+
+// Returns none for a receipt in the card's currency, which is what a blank means.
+fn read_foreign(row: rows.Row, exchange: Rates) -> Foreign? {
+  if row.optional("currency") is none { return none }
+  currency = rates.read_currency(row)
+  if currency == exchange.home { return none }
+  amount = row.decimal<ForeignMoney>("amount")
+    else fail row.mistake("amount must be a number such as 1234.50, with up to 3 places")
+  if amount < 0 { fail row.mistake("amount can't be negative") }
+  Foreign { amount, currency }
+}
+
+fn convert(row: rows.Row, price: Foreign, exchange: Rates) -> Amount {
+  date = row.date("date")
+  rate = exchange.near(price.currency, date) else fail row.mistake(
+    "--rates has no rate for {price.currency} within {rates.max_age_days} days of {date}"
+  )
+  to_cents(price.amount, rate) else fail row.mistake("amount is worth more than a billion")
+}
+
+fn to_cents(amount: ForeignMoney, rate: rates.Rate) -> Amount? {
+  rounded = try amount.mul_to_places(rate, 2, :half_up)
+  Amount.of(try Money.from_decimal(rounded, :half_up))
 }

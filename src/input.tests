@@ -1,3 +1,4 @@
+import ./rates
 import ./rows { Mistake }
 
 const charge_columns = "id,employee,date,merchant,amount\n"
@@ -44,10 +45,15 @@ test "a thousands separator without quotes is refused" {
   }
 }
 
+fn read_all(text: Str) -> List<Receipt> {
+  table_text = "date,currency,rate\n2026-03-01,EUR,1.085\n2026-03-01,KWD,3.25\n"
+  read_receipts(text, rates.read_rates(table_text, "USD"))
+}
+
 const receipt_columns = "id,employee,date,merchant,category,paid,amount\n"
 
 test "a receipt's words may be in any case" {
-  [receipt] = read_receipts("{receipt_columns}R1,Ann,2026-03-02,Hertz,Car Rental,CASH,80\n")
+  [receipt] = read_all("{receipt_columns}R1,Ann,2026-03-02,Hertz,Car Rental,CASH,80\n")
     else panic("there's one receipt")
   expect receipt.category == :car_rental and receipt.paid == :cash and receipt.amount == 80
 }
@@ -59,7 +65,28 @@ test "a bad receipt is refused, with its line" {
     ("R1,Ann,2026-03-02,A,taxi,,1", "paid is blank"),
     ("R1,Ann,2026-03-02,A,taxi,cash,-1", "amount must be from 0 to a billion"),
   )
-  expect read_receipts(receipt_columns + line) fails Mistake(mistake)
+  expect read_all(receipt_columns + line) fails Mistake(mistake)
     and mistake.line == 2
     and mistake.message.starts_with(start)
+}
+
+fn read_priced(amount: Str, currency: Str) -> Receipt {
+  read_all("currency,{receipt_columns}{currency},R1,Ann,2026-03-02,A,taxi,cash,{amount}")[0]
+}
+
+test "a foreign receipt is valued at the reference rate, to the nearest cent" {
+  expect read_priced("1", "eur").amount == 1.09
+  expect read_priced("1.005", "KWD").amount == 3.27
+  expect read_priced("1.005", "KWD").foreign == Foreign { amount: 1.005, currency: "KWD" }
+  expect read_priced("1", each("", "USD")).foreign is none
+}
+
+test "a foreign receipt that can't be valued is refused" {
+  (amount, currency, message) = each(
+    ("1", "GBP", "--rates has no rate for GBP within 31 days of 2026-03-02"),
+    ("-0.001", "EUR", "amount can't be negative"),
+    ("1000000000", "EUR", "amount is worth more than a billion"),
+    ("9000000000000000", "KWD", "amount is worth more than a billion"),
+  )
+  expect read_priced(amount, currency) fails Mistake(mistake) and mistake.message == message
 }

@@ -1,7 +1,7 @@
 // Settles the money, given which receipt goes with which charge. The rules about money are claims
 // here, so they hold whatever the matching proposes.
 import ./expenses { Amount, Charge, Money, Receipt }
-import ./policy { Policy }
+import ./policy { Policy, Worth }
 
 // How one charge is divided. `receipt` is a position in the list of receipts.
 pub data Split { receipt: Size?, by_receipt: Amount, tip: Amount, unsupported: Amount }
@@ -32,7 +32,7 @@ pub type Ledger {
   claim every split in @splits { is_backed(split, @receipts, @policy) }
 
   // A receipt never supports more than it's worth, however many pieces it was paid in.
-  claim every at, receipt in @receipts { drawn_from(at, @splits) <= receipt.amount.units }
+  claim every at, receipt in @receipts { drawn_from(at, @splits) <= most_cents(receipt, @policy) }
 
 // Only a receipt supports a charge. A tip needs a category that allows tips, and has a limit.
 spec fn is_backed(split: Split, receipts: [Receipt], policy: Policy) -> Bool {
@@ -40,6 +40,11 @@ spec fn is_backed(split: Split, receipts: [Receipt], policy: Policy) -> Bool {
   at < receipts.size
     and (split.tip == 0 or receipts[at].category is :restaurant | :taxi)
     and split.tip.units * 100 <= split.by_receipt.units * policy.tip
+}
+
+spec fn most_cents(receipt: Receipt, policy: Policy) -> Int {
+  cents = receipt.amount.units
+  if receipt.foreign is none { cents } else { cents * (100 + policy.rate_margin) / 100 }
 }
 
 spec fn drawn_from(receipt: Int, splits: [Split]) -> Int {
@@ -85,13 +90,14 @@ fn divide(policy: Policy, charges: [Charge], receipts: [Receipt], matches: [Size
   }
 
   claim every split in result { is_backed(split, receipts, policy) }
-  claim every at, receipt in receipts { drawn_from(at, result) <= receipt.amount.units }
+  claim every at, receipt in receipts { drawn_from(at, result) <= most_cents(receipt, policy) }
 
-  var splits = List<Split>(), left: List<Amount> = receipts.map(receipt => receipt.amount)
+  var splits = List<Split>()
+  var left: List<Worth> = receipts.map(receipt => policy.highest_worth(receipt))
   for position, charge in charges {
     invariant left.size == receipts.size
     invariant every at, receipt in receipts {
-      drawn_from(at, splits) + left[at].units == receipt.amount.units
+      drawn_from(at, splits) + left[at].units == most_cents(receipt, policy)
     }
 
     if matches[position] is some(at) {

@@ -1,5 +1,5 @@
 import ./expenses { Category }
-import ./samples { charge, receipt }
+import ./samples { charge, in_euros, receipt }
 
 // Returns how the charges are divided if they all pay one bill.
 fn splits_of(category: Category, bill: Amount, amounts: [Amount]) -> List<Text> {
@@ -31,4 +31,10 @@ test "only a cash receipt that isn't on the card is reimbursed" {
   expect ledger.outcomes == [:on_card, :reimbursed, :waiting]
   expect [ledger.cash_due(0), ledger.cash_due(1), ledger.cash_due(2)] == [0, 20, 0]
   expect ledger.splits[1].unsupported == 5
+}
+
+test "a foreign receipt supports up to the highest plausible rate, and then a tip" {
+  bill = in_euros(receipt(1, "A", :restaurant, 100))
+  ledger = Ledger(Policy {}, [charge(1, "A", 140)], [bill], [0])
+  expect ledger.splits == [Split { receipt: 0, by_receipt: 105, tip: 26.25, unsupported: 8.75 }]
 }

@@ -2,26 +2,38 @@
 import cli
 import io
 import system
+import ./expenses { Currency }
 import ./input
 import ./policy { Days, Percent, Policy }
+import ./rates { Rates }
 import ./report
 import ./rows
 import ./sheets
 
 // Pairs travel receipts with company card charges.
 data Options {
-  charges: cli.File,       // with columns id, employee, date, merchant, amount
-  receipts: cli.File,      // with those, and category and paid
-  all: Bool,               // also list the matches that need no attention
-  tip: Percent = 25,       // the largest tip, as a percentage of the bill
-  posting_days: Days = 7,  // how long a charge usually takes to post, at most
-  late_days: Days = 30,    // how late one may post if the merchant's name agrees
+  charges: cli.File,           // with columns id, employee, date, merchant, amount
+  receipts: cli.File,          // with those, and category and paid
+  rates: cli.File?,            // exchange rates, with columns date, currency, rate
+  currency: Currency = "USD",  // the card's currency
+  all: Bool,                   // also list the matches that need no attention
+  tip: Percent = 25,           // the largest tip, as a percentage of the bill
+  rate_margin: Percent = 5,    // how far the card's rate may be from the reference, in percent
+  posting_days: Days = 7,      // how long a charge usually takes to post, at most
+  late_days: Days = 30,        // how late one may post if the merchant's name agrees
 }
 
-Options is cli.Cli { charges as "CHARGES.csv", receipts as "RECEIPTS.csv" }
+Options is cli.Cli {
+  charges as "CHARGES.csv", receipts as "RECEIPTS.csv", currency as "--currency CODE"
+}
 
 fn Options.policy(self) -> Policy {
-  Policy { tip: @tip, posting_days: @posting_days, late_days: @late_days }
+  Policy {
+    tip: @tip,
+    rate_margin: @rate_margin,
+    posting_days: @posting_days,
+    late_days: @late_days,
+  }
 }
 
 type BadInput { message: Text }
@@ -35,7 +47,12 @@ fn load<T: Owned>(file: cli.File, parse: fn(Str) -> T fails rows.Mistake) -> T {
 
 fn run(options: Options) -> Text {
   charges = load(options.charges, input.read_charges)
-  receipts = load(options.receipts, input.read_receipts)
+  exchange = match options.rates {
+    some(file) => load(file, text => rates.read_rates(text, options.currency))
+    none => Rates(options.currency)
+  }
+
+  receipts = load(options.receipts, text => input.read_receipts(text, exchange))
   all = sheets.reconcile(options.policy(), charges, receipts)
   all.map(sheet => report.write(sheet, options.all)).join("\n")
 }

@@ -70,6 +70,26 @@ test "the options change the limits" with scenarios {
   })
 }
 
+test "foreign receipts need rates" with scenarios {
+  with_tool(() => {
+    write_file("rates", "date,currency,rate\n2026-03-01,JPY,0.0067\n")
+    write_file(
+      "receipts",
+      """
+        id,employee,date,merchant,category,paid,amount,currency
+        R1,Ann,2026-03-02,United,flight,card,60000,JPY
+        R2,Ann,2026-03-02,Ichiran,restaurant,cash,1500,JPY
+        """,
+    )
+    expect printed("--rates rates").contains("R2  2026-03-02  Ichiran  10.05  JPY 1,500\n")
+    expect printed("--rates rates").contains("412.30 supported")
+    expect printed("--rates rates --rate-margin 1").contains("406.02 supported")
+    expect printed("--currency JPY").contains("Cash to reimburse: 1,500.00\n")
+    expect run_command("charges receipts")
+      == refusal("receipts: line 2: --rates has no rate for JPY within 31 days of 2026-03-02")
+  })
+}
+
 test "a file can't send escapes to the terminal" with scenarios {
   with_tool(() => {
     write_file("charges", "{charges}\nC\u{1b},E\u{1b}[2J,2026-03-01,M\u{1b}[2J,1")

@@ -1,5 +1,5 @@
 import ./expenses { Amount, Category }
-import ./samples { charge, receipt }
+import ./samples { charge, in_euros, receipt }
 
 // Returns each charge's receipt and the reason, as in "0 exact", or "-" if it has none.
 fn matched(charges: [Charge], receipts: [Receipt]) -> List<Text> {
@@ -70,3 +70,19 @@ test "a receipt that's claimed as cash is matched too, but a card receipt comes 
 }
 
 expect matched([charge(1, "A", 0)], [receipt(1, "A", :other, 0)]) == ["-"]
+
+test "a foreign receipt fits within 5% of the reference rate, plus any tip" {
+  cases: List<(Category, Amount, Str)> = [
+    (:train, 94.99, "0 partial"),
+    (:train, 95, "0 allowance"),
+    (:train, 100, "0 allowance"),
+    (:train, 105, "0 allowance"),
+    (:train, 105.01, "0 partial"),
+    (:taxi, 131.25, "0 allowance"),
+    (:taxi, 131.26, "0 partial"),
+  ]
+  for (category, amount, expected) in cases {
+    bill = in_euros(receipt(1, "SNCF", category, 100))
+    expect matched([charge(2, "SNCF", amount)], [bill]) == [expected]
+  }
+}

@@ -5,7 +5,15 @@ import ./expenses { Amount, Charge, Money, Receipt }
 pub type Percent = Int where 0 <= it <= 100
 pub type Days = Int where 0 <= it <= 366
 
-pub data Policy { tip: Percent = 25, posting_days: Days = 7, late_days: Days = 30 }
+// The most that a receipt can be worth, which is up to twice its amount.
+pub type Worth = Money where 0 <= it <= 2_000_000_000
+
+pub data Policy {
+  tip: Percent = 25,
+  rate_margin: Percent = 5,
+  posting_days: Days = 7,
+  late_days: Days = 30,
+}
 
 // A purchase on the far side of the date line can post on the day before its receipt.
 pub const earliest_delay = -1
@@ -22,18 +30,30 @@ pub fn days_from_usual(receipt: Receipt, charge: Charge) -> Int {
 }
 
 // Rounds down, so that a limit is never passed by a fraction of a cent.
-fn share(amount: Amount, percent: Percent) -> Amount { Money.units(amount.units * percent / 100) }
+fn share(amount: Worth, percent: Percent) -> Worth { Money.units(amount.units * percent / 100) }
 
-pub fn Policy.largest_tip(self, receipt: Receipt, bill: Amount) -> Amount {
+pub fn Policy.largest_tip(self, receipt: Receipt, bill: Worth) -> Worth {
   if receipt.category.allows_tips { share(bill, @tip) } else { 0 }
 }
 
-pub fn is_exact(receipt: Receipt, charged: Money) -> Bool { charged == receipt.amount }
+// The card's exchange rate and fees can differ from the reference rate by this much, either way.
+fn Policy.margin(self, receipt: Receipt) -> Worth {
+  if receipt.foreign is none { 0 } else { share(receipt.amount, @rate_margin) }
+}
+
+pub fn Policy.lowest_worth(self, receipt: Receipt) -> Worth { receipt.amount - @margin(receipt) }
+pub fn Policy.highest_worth(self, receipt: Receipt) -> Worth { receipt.amount + @margin(receipt) }
+
+// A foreign receipt that happens to convert to the very cent is no surer for it.
+pub fn is_exact(receipt: Receipt, charged: Money) -> Bool {
+  receipt.foreign is none and charged == receipt.amount
+}
 
 // Says whether the receipt accounts for all that was charged, and the charge for all of the
 // receipt.
 pub fn Policy.explains(self, receipt: Receipt, charged: Money) -> Bool {
-  receipt.amount <= charged <= receipt.amount + @largest_tip(receipt, receipt.amount)
+  highest = @highest_worth(receipt)
+  @lowest_worth(receipt) <= charged <= highest + @largest_tip(receipt, highest)
 }
 
 // Says whether the two could be one purchase, even though the difference isn't explained.

@@ -1,7 +1,7 @@
 // Writes the sheets for people to read.
 import printf
 import unicode
-import ./expenses { Money }
+import ./expenses { Foreign, Money }
 import ./sheets { ChargeLine, ReceiptLine, Sheet }
 
 data Entry { id: Text, date: Text, merchant: Text, amount: Money, note: Text }
@@ -72,6 +72,7 @@ fn charge_entry(line: ChargeLine, amount: Money, note: Str) -> Entry {
 
 fn receipt_entry(line: ReceiptLine) -> Entry {
   var notes = List<Text>()
+  if line.foreign is some(price) { notes.push(foreign_money(price)) }
   if not line.charges.is_empty() { notes.push("charged as {line.charges.join(", ")}") }
   Entry {
     id: line.id,
@@ -100,3 +101,7 @@ fn section(title: Str, entries: [Entry]) -> Text {
 }
 
 fn money(amount: Money) -> Text { amount.text().with_commas() }
+
+fn foreign_money(price: Foreign) -> Text {
+  "{price.currency} {price.amount.text().trim_suffix("0").trim_suffix(".00").with_commas()}"
+}

@@ -1,6 +1,6 @@
 // Short ways to write charges and receipts in tests. Day 1 is the first of March, 2026.
 import time
-import ./expenses { Amount, Category, Charge, Employee, Paid, Receipt }
+import ./expenses { Amount, Category, Charge, Employee, Foreign, ForeignMoney, Paid, Receipt }
 
 pub fn march(day: Int) -> time.Date {
   time.Date.of(2026, 3, 1)?.plus_days(day - 1) else panic("the day is near 2026")
@@ -19,4 +19,12 @@ pub fn receipt(
   by: Str = "Ann",
 ) -> Receipt {
   Receipt { id: "R", employee: Employee(by), date: march(day), merchant, category, paid, amount }
+}
+
+// Returns the same receipt as if it were in euros, which are worth 1.25.
+pub fn in_euros(home: Receipt) -> Receipt {
+  Receipt {
+    ..home,
+    foreign: Foreign { amount: ForeignMoney.units(home.amount.units * 8), currency: "EUR" },
+  }
 }

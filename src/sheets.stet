@@ -1,6 +1,6 @@
 // Runs the whole job, and gathers the results for each employee.
 import time
-import ./expenses { Amount, Charge, Employee, Money, Paid, Receipt }
+import ./expenses { Amount, Charge, Employee, Foreign, Money, Paid, Receipt }
 import ./ledger { Ledger, Outcome }
 import ./lists { Lists }
 import ./matching { Basis, Match }
@@ -24,6 +24,7 @@ pub data ReceiptLine {
   date: time.Date,
   merchant: Text,
   amount: Amount,
+  foreign: Foreign?,
   paid: Paid,
   outcome: Outcome,
   cash_due: Amount,
@@ -86,6 +87,7 @@ fn receipt_line(books: Ledger, at: Size, charges: [Text]) -> ReceiptLine {
     date: receipt.date,
     merchant: receipt.merchant,
     amount: receipt.amount,
+    foreign: receipt.foreign,
     paid: receipt.paid,
     outcome: books.outcomes[at],
     cash_due: books.cash_due(at),
