@@ -33,3 +33,7 @@ pub fn Lists.charges_near(self, receipt: Receipt, first: Int, last: Int) -> List
   end = card.partition_point(at => policy.delay(receipt, @charges[at]) <= last)
   copy card[start..end]
 }
+
+pub fn Lists.names_resemble(self, receipt: Size, charge: Size) -> Bool {
+  @charge_names[charge].resembles(@receipt_names[receipt])
+}

@@ -1,6 +1,7 @@
 // Pairs receipts with charges, in rounds that go from the strongest evidence to the weakest.
 import ./assignment { Pair }
 import ./expenses { Charge, Money, Paid, Receipt }
+import ./learning { Directory }
 import ./lists { Lists }
 import ./policy { Policy }
 
@@ -12,6 +13,7 @@ pub table Basis | is_late: Bool | doubt: Str? {
   amount_only   | false         | "same amount, but the names differ"
   partial       | false         | "same merchant, but the amounts differ"
   late          | true          | "posted late"
+  guess         | false         | "the only charge that fits, but the names differ"
 }
 
 pub data Match { receipt: Size, basis: Basis }
@@ -19,8 +21,10 @@ pub data Match { receipt: Size, basis: Basis }
 type Matcher {
   policy: Policy,
   lists: read Lists,
-  matches: List<Match?>,  // for each charge
-  charged: List<Money?>,  // for each receipt, the total of its charges
+  directory: Directory,
+  identified: Set<Text> = Set(),  // the keys of the statement's names whose merchant is known
+  matches: List<Match?>,          // for each charge
+  charged: List<Money?>,          // for each receipt, the total of its charges
 }
 
 // Returns each charge's receipt, if it has one.
@@ -28,6 +32,7 @@ pub fn match_all(rules: Policy, lists: Lists) -> List<Match?> {
   var matcher = Matcher {
     policy: rules,
     lists,
+    directory: learning.learn(rules, lists),
     matches: List<Match?>.filled(lists.charges.size, none),
     charged: List<Money?>.filled(lists.receipts.size, none),
   }
@@ -51,7 +56,8 @@ fn Matcher.match_pairs(edit self, basis: Basis, paid: Paid) {
     }
   }
 
-  for pair in assignment.best(pairs) { @accept(pair.receipt, [pair.charge], basis) }
+  chosen = if basis is :guess { assignment.unrivaled(pairs) } else { assignment.best(pairs) }
+  for pair in chosen { @accept(pair.receipt, [pair.charge], basis) }
 }
 
 // Returns the owner's charges that have no receipt yet, from `first` days after this one.
@@ -68,12 +74,19 @@ fn Matcher.fits(self, basis: Basis, receipt_at: Size, charge_at: Size) -> Bool {
     :exact | :late_exact => policy.is_exact(receipt, amount) and @names_agree(receipt_at, charge_at)
     :allowance | :late => @policy.explains(receipt, amount) and @names_agree(receipt_at, charge_at)
     :amount_only => policy.is_exact(receipt, amount)
+      and (learning.is_distinctive(amount) or not @is_identified(charge_at))
     :partial => policy.is_comparable(receipt, amount) and @names_agree(receipt_at, charge_at)
+    :guess =>
+      receipt.paid is :card and @policy.explains(receipt, amount) and not @is_identified(charge_at)
   }
 }
 
 fn Matcher.names_agree(self, receipt: Size, charge: Size) -> Bool {
-  @lists.charge_names[charge].resembles(@lists.receipt_names[receipt])
+  @directory.agrees(@lists.charge_names[charge], @lists.receipt_names[receipt])
+}
+
+fn Matcher.is_identified(self, charge: Size) -> Bool {
+  @identified.has(@lists.charge_names[charge].key)
 }
 
 // A day counts as much as 5% of the amount. Squares make two small differences cheaper than one
@@ -85,5 +98,8 @@ fn cost(receipt: Receipt, charge: Charge) -> u32 {
 
 fn Matcher.accept(edit self, receipt: Size, pieces: [Size], basis: Basis) {
   @charged[receipt] = pieces.sum(at => @lists.charges[at].amount)
-  for at in pieces { @matches[at] = Match { receipt, basis } }
+  for at in pieces {
+    @matches[at] = Match { receipt, basis }
+    if @names_agree(receipt, at) { _ = @identified.add(@lists.charge_names[at].key) }
+  }
 }

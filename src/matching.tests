@@ -86,3 +86,34 @@ test "a foreign receipt fits within 5% of the reference rate, plus any tip" {
     expect matched([charge(2, "SNCF", amount)], [bill]) == [expected]
   }
 }
+
+test "a name that's learned from a colleague settles a harder match" {
+  charges = [
+    charge(2, "JKL HOLD", 60),
+    charge(2, "ZZ TOP", 55),
+    charge(20, "JKL HOLD", 7.35, by: "Bob"),
+  ]
+  dinner = receipt(1, "Blue Door", :restaurant, 50)
+  coffee = receipt(19, "Blue Door", :restaurant, 7.35, by: "Bob")
+  expect matched(charges, [dinner]) == ["-", "-", "-"]
+  expect matched(charges, [dinner, coffee]) == ["0 allowance", "-", "1 exact"]
+}
+
+test "an unknown name is only guessed for a card receipt, within its allowance" {
+  expect matched_one(:restaurant, 11, "XQ 7731", 60) == "0 guess"
+  expect matched_one(:supplies, 11, "XQ 7731", 60) == "-"
+  expect matched([charge(2, "XQ", 60)], [receipt(1, "Luigi's", :restaurant, 50, :cash)]) == ["-"]
+}
+
+test "a known merchant's charge only goes to another's receipt for the same odd cents" {
+  cases: List<(Amount, Amount, Str)> = [
+    (20, 20, "-"),
+    (20, 22, "-"),
+    (20.37, 20.37, "1 amount_only"),
+  ]
+  for (bill, charged, expected) in cases {
+    charges = [charge(2, "UBER TRIP", 9), charge(2, "UBER TRIP", charged)]
+    receipts = [receipt(1, "Uber", :taxi, 9), receipt(1, "Airport ride", :taxi, bill)]
+    expect matched(charges, receipts) == ["0 exact", expected]
+  }
+}

@@ -1,0 +1,75 @@
+// Learns from the sure matches which merchant a statement's cryptic name stands for.
+import ./assignment { Pair }
+import ./expenses { Money }
+import ./lists { Lists }
+import ./names { Name }
+import ./policy { Policy }
+
+// The merchants are found by the key of the statement's name. What's learned from one employee
+// serves them all.
+pub type Directory { merchants: Map<Text, Name> }
+
+pub fn Directory.agrees(self, on_statement: Name, on_receipt: Name) -> Bool {
+  on_statement.resembles(on_receipt)
+    or (@merchants.get(on_statement.key) is some(merchant) and merchant.resembles(on_receipt))
+}
+
+pub fn learn(rules: Policy, lists: Lists) -> Directory {
+  var seen = Map<Text, List<Name>>(), merchants = Map<Text, Name>()
+  for pair in sure_pairs(rules, lists) {
+    seen.get_or_insert(lists.charge_names[pair.charge].key, [])
+      .push(lists.receipt_names[pair.receipt])
+  }
+
+  for key, candidates in seen {
+    if majority(candidates) is some(merchant) { merchants[key] = merchant }
+  }
+
+  Directory { merchants }
+}
+
+// Two unrelated purchases often come to the same round amount, but seldom to the same odd cents.
+pub fn is_distinctive(amount: Money) -> Bool { amount.units % 100 != 0 }
+
+// A pair is sure if the receipt is said to be on the card, the amounts are the same, and neither
+// has a rival from another merchant.
+fn sure_pairs(rules: Policy, lists: Lists) -> List<Pair> {
+  pairs = plausible_pairs(rules, lists)
+  var statement_names = Map<Size, Set<Str>>(), receipt_names = Map<Size, Set<Str>>()
+  for pair in pairs {
+    _ = statement_names.get_or_insert(pair.receipt, Set()).add(lists.charge_names[pair.charge].key)
+    _ = receipt_names.get_or_insert(pair.charge, Set()).add(lists.receipt_names[pair.receipt].key)
+  }
+
+  pairs.filter(pair => {
+    receipt = lists.receipts[pair.receipt]
+    receipt.paid is :card
+      and policy.is_exact(receipt, lists.charges[pair.charge].amount)
+      and (is_distinctive(receipt.amount) or lists.names_resemble(pair.receipt, pair.charge))
+      and statement_names[pair.receipt].size == 1
+      and receipt_names[pair.charge].size == 1
+  })
+}
+
+fn plausible_pairs(rules: Policy, lists: Lists) -> List<Pair> {
+  var pairs = List<Pair>()
+  for at, receipt in lists.receipts {
+    for charge in lists.charges_near(receipt, policy.earliest_delay, rules.posting_days) {
+      amount = lists.charges[charge].amount
+      is_plausible = policy.is_exact(receipt, amount)
+        or (rules.explains(receipt, amount) and lists.names_resemble(at, charge))
+      if is_plausible { pairs.push(Pair { receipt: at, charge }) }
+    }
+  }
+
+  pairs
+}
+
+// Asking for more than half outvotes a coincidence, and learns nothing for a name that many
+// merchants share, such as a payment service's.
+fn majority(candidates: [Name]) -> Name? {
+  var counts = Map<Str, Int>()
+  for name in candidates { counts.increment(name.key) }
+  leader = try candidates.max_by(name => counts[name.key])
+  if candidates.count(name => name.resembles(leader)) * 2 > candidates.size { leader } else { none }
+}

@@ -1,0 +1,42 @@
+import ./expenses { Charge, Receipt }
+import ./samples { charge, receipt }
+
+const cryptic = "SQ *JKL HOLDINGS 0041"
+
+fn knows(charges: [Charge], receipts: [Receipt], merchant: Str = "Blue Door") -> Bool {
+  learn(Policy {}, Lists(charges, receipts)).agrees(Name("JKL HOLDINGS 0977"), Name(merchant))
+}
+
+test "a sure match teaches the name, whatever the branch and the spelling" {
+  receipts = [receipt(1, "The Blue Door Cafe", :restaurant, 12.34)]
+  expect knows([charge(2, cryptic, 12.34)], receipts)
+  expect not knows([charge(2, cryptic, 12.34)], receipts, "Red Door")
+}
+
+test "a match that isn't sure teaches nothing" {
+  lunch = receipt(1, "Blue Door", :restaurant, 12.34)
+  paid = charge(2, cryptic, 12.34)
+  expect not knows([charge(2, cryptic, 12)], [Receipt { ..lunch, amount: 12 }])
+  expect not knows([charge(2, cryptic, 13.34)], [lunch])
+  expect not knows([charge(9, cryptic, 12.34)], [lunch])
+  expect not knows([paid], [Receipt { ..lunch, paid: :cash }])
+  expect not knows([paid, charge(3, "ZZ TOP", 12.34)], [lunch])
+  expect not knows([paid, charge(3, "BLUE DOOR", 14)], [lunch])
+  expect not knows([paid], [lunch, receipt(1, "Kiosk", :other, 12.34)])
+}
+
+test "rivals from the same merchant don't spoil a match" {
+  charges = [2, 3].map(day => charge(day, cryptic, 4.50))
+  expect knows(charges, [1, 2].map(day => receipt(day, "Blue Door", :restaurant, 4.50)))
+}
+
+test "a name is learned only if most of its sure matches agree" {
+  charges = [charge(1, cryptic, 1.11), charge(2, cryptic, 2.22), charge(3, cryptic, 3.33)]
+  receipts = [
+    receipt(1, "Kiosk", :other, 1.11),
+    receipt(2, "Blue Door", :restaurant, 2.22),
+    receipt(3, "Blue Door", :restaurant, 3.33),
+  ]
+  expect knows(charges, receipts) and not knows(charges, receipts, "Kiosk")
+  expect not knows(charges, receipts[..2], each("Kiosk", "Blue Door"))
+}
