@@ -58,5 +58,7 @@ pub fn Policy.explains(self, receipt: Receipt, charged: Money) -> Bool {
 
 // Says whether the two could be one purchase, even though the difference isn't explained.
 pub fn is_comparable(receipt: Receipt, charged: Money) -> Bool {
-  charged <= receipt.amount * 2 and receipt.amount <= charged * 2
+  not is_far_above(receipt, charged) and receipt.amount <= charged * 2
 }
+
+pub fn is_far_above(receipt: Receipt, charged: Money) -> Bool { charged > receipt.amount * 2 }

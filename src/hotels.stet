@@ -1,0 +1,90 @@
+// Finds the charges that together paid a hotel bill.
+import ./expenses { Amount, Money, Receipt }
+import ./policy { Policy }
+
+// `days` counts from check-out, and is negative for a deposit.
+pub data Piece { charge: Size, amount: Amount, days: Int }
+
+// With `must_add_up`, the pieces have to explain the bill. Otherwise they only have to come close.
+// With `must_be_timely`, one of them has to post around check-out.
+pub data Demands { must_add_up: Bool, must_be_timely: Bool }
+
+// Among many more charges than this, some combination would add up to any bill by chance.
+const freely_combined = 12
+
+// What matters about a set of pieces. `nearest` and `farthest` are days from check-out.
+data Tally { total: Money = 0, count: Int = 0, nearest: Int = Int.max_value(), farthest: Int = 0 }
+
+fn Tally.plus(self, piece: Piece) -> Tally {
+  Tally {
+    total: @total + piece.amount,
+    count: @count + 1,
+    nearest: min(@nearest, piece.days.abs()),
+    farthest: max(@farthest, piece.days.abs()),
+  }
+}
+
+type Score = (Money, Int, Money, Int)
+
+type Search {
+  policy: Policy,
+  bill: read Receipt,
+  demands: Demands,
+  best: List<Piece> = [],
+  best_score: Score? = none,
+}
+
+// Returns the best of the sets that meet the demands, or an empty list. It tries every combination
+// of the charges nearest to check-out, and for a long stay, every unbroken run. `candidates` are in
+// the order that they posted.
+pub fn choose(rules: Policy, bill: Receipt, candidates: [Piece], demands: Demands) -> List<Piece> {
+  var search = Search { policy: rules, bill, demands }, chosen = List<Piece>()
+  nearest = candidates.sorted_by(piece => piece.days.abs())
+  search.combine(edit chosen, Tally {}, nearest.first_items(freely_combined))
+  if candidates.size > freely_combined {
+    for start in 0..candidates.size { search.try_runs(candidates[start..]) }
+  }
+
+  search.best
+}
+
+// Tries every way to add some of `rest` to `chosen`.
+fn Search.combine(edit self, edit chosen: List<Piece>, so_far: Tally, rest: [Piece]) {
+  for at, piece in rest {
+    tally = so_far.plus(piece)
+    if policy.is_far_above(@bill, tally.total) { continue }
+    chosen.push(piece)
+    @consider(chosen, tally)
+    @combine(edit chosen, tally, rest[at + 1..])
+    _ = chosen.pop()
+  }
+}
+
+// Tries each run that begins with the first piece.
+fn Search.try_runs(edit self, pieces: [Piece]) {
+  var tally = Tally {}
+  for at, piece in pieces {
+    tally = tally.plus(piece)
+    if policy.is_far_above(@bill, tally.total) { return }
+    @consider(pieces[..at + 1], tally)
+  }
+}
+
+fn Search.consider(edit self, pieces: [Piece], tally: Tally) {
+  score = @score(tally) else return
+  if @best_score is some(best) and best <= score { return }
+  @best = copy pieces
+  @best_score = score
+}
+
+// Lower is better. The least money left unexplained comes first, then the shortest reach from
+// check-out, the nearest to the reference rate, and the fewest pieces.
+fn Search.score(self, tally: Tally) -> Score? {
+  short = @policy.lowest_worth(@bill) - tally.total
+  over = tally.total - @policy.highest_worth(@bill)
+  unexplained = max(max(short, over), 0)
+  if @demands.must_add_up and unexplained > 0 { return none }
+  if @demands.must_be_timely and tally.nearest > @policy.posting_days { return none }
+  if not policy.is_comparable(@bill, tally.total) { return none }
+  (unexplained, tally.farthest, (tally.total - @bill.amount).abs(), tally.count)
+}

@@ -1,0 +1,43 @@
+import ./samples { in_euros, receipt }
+
+const strict = Demands { must_add_up: true, must_be_timely: true }
+
+fn bill_for(amount: Amount) -> Receipt { receipt(1, "Hilton", :hotel, amount) }
+
+// Each candidate is its days from check-out and its amount. Returns the chosen positions.
+fn chosen(bill: Receipt, candidates: [(Int, Amount)], demands: Demands = strict) -> List<Size> {
+  var pieces = List<Piece>()
+  for charge, (days, amount) in candidates { pieces.push(Piece { charge, amount, days }) }
+  choose(Policy {}, bill, pieces, demands).map(piece => piece.charge).sorted()
+}
+
+expect chosen(bill_for(800), [(-40, 200), (-2, 35), (1, 600)]) == [0, 2]
+expect chosen(bill_for(800), [(-90, 200), (-40, 200), (1, 600)]) == [1, 2]
+expect chosen(bill_for(800), [(-40, 200), (1, 650)]) == []
+
+expect chosen(bill_for(800), [(-40, 200), (1, 650)], Demands { ..strict, must_add_up: false })
+  == [0, 1]
+
+expect chosen(bill_for(800), [(1, 399)], Demands { ..strict, must_add_up: false }) == []
+expect chosen(bill_for(800), [(-8, 800)]) == []
+expect chosen(bill_for(800), [(-8, 800)], Demands { ..strict, must_be_timely: false }) == [0]
+expect chosen(in_euros(bill_for(800)), [(-90, 190), (-40, 205), (1, 610)]) == [1, 2]
+
+test "a long stay that's charged every night adds up" {
+  nights = List<(Int, Amount)>.filled_by(40, night => (night - 39, Money.units(15_000 + night)))
+  earlier: List<(Int, Amount)> = [(-100, 77)]
+  expect chosen(bill_for(nights.sum(night => night.1)), earlier + nights)
+    == List<Size>.filled_by(40, at => at + 1)
+}
+
+type Cents = Int where 1 <= it <= 50_000
+
+test "if some of a few charges add up to the bill, a set that does is found" (
+  drawn: List<(Cents, Bool)>,
+) {
+  few = drawn.first_items(freely_combined)
+  total = few.filter(((_, is_piece)) => is_piece).sum(((cents, _)) => cents)
+  candidates: List<(Int, Amount)> = few.map(((cents, _)) => (0, Money.units(cents)))
+  found = chosen(bill_for(Money.units(total)), candidates)
+  expect found.sum(at => few[at].0) == total and Set.of(found).size == found.size
+}
