@@ -21,6 +21,7 @@ data Options {
   rate_margin: Percent = 5,    // how far the card's rate may be from the reference, in percent
   posting_days: Days = 7,      // how long a charge usually takes to post, at most
   late_days: Days = 30,        // how late one may post if the merchant's name agrees
+  deposit_days: Days = 120,    // how long before check-out a hotel may take a deposit
 }
 
 Options is cli.Cli {
@@ -33,6 +34,7 @@ fn Options.policy(self) -> Policy {
     rate_margin: @rate_margin,
     posting_days: @posting_days,
     late_days: @late_days,
+    deposit_days: @deposit_days,
   }
 }
 

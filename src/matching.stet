@@ -1,20 +1,11 @@
 // Pairs receipts with charges, in rounds that go from the strongest evidence to the weakest.
 import ./assignment { Pair }
 import ./expenses { Charge, Money, Paid, Receipt }
+import ./hotels { Demands, Piece }
 import ./learning { Directory }
 import ./lists { Lists }
 import ./policy { Policy }
-
-// Why a receipt and a charge were paired. There's a round for each, in this order.
-pub table Basis | is_late: Bool | doubt: Str? {
-  exact         | false         | none
-  allowance     | false         | none
-  late_exact    | true          | "posted late"
-  amount_only   | false         | "same amount, but the names differ"
-  partial       | false         | "same merchant, but the amounts differ"
-  late          | true          | "posted late"
-  guess         | false         | "the only charge that fits, but the names differ"
-}
+import ./rounds { Basis }
 
 pub data Match { receipt: Size, basis: Basis }
 
@@ -39,7 +30,13 @@ pub fn match_all(rules: Policy, lists: Lists) -> List<Match?> {
 
   // In each round, a receipt that's claimed as cash only gets a charge that the others left.
   for basis in Basis.all {
-    for paid in [Paid.card, Paid.cash] { matcher.match_pairs(basis, paid) }
+    for paid in [Paid.card, Paid.cash] {
+      if basis.in_pieces {
+        matcher.match_hotel_bills(basis, paid)
+      } else {
+        matcher.match_pairs(basis, paid)
+      }
+    }
   }
 
   matcher.matches
@@ -48,9 +45,9 @@ pub fn match_all(rules: Policy, lists: Lists) -> List<Match?> {
 fn Matcher.match_pairs(edit self, basis: Basis, paid: Paid) {
   var pairs = List<Pair>()
   for at, receipt in @lists.receipts {
-    if receipt.paid != paid or @charged[at] is not none { continue }
+    if not @takes_part(at, basis, paid) { continue }
     for charge in @open_charges(receipt, policy.earliest_delay, basis) {
-      if @fits(basis, at, charge) {
+      if @amount_fits(basis, receipt, charge) and @name_fits(basis, at, charge) {
         pairs.push(Pair { receipt: at, charge, cost: cost(receipt, @lists.charges[charge]) })
       }
     }
@@ -60,33 +57,80 @@ fn Matcher.match_pairs(edit self, basis: Basis, paid: Paid) {
   for pair in chosen { @accept(pair.receipt, [pair.charge], basis) }
 }
 
+// Bills are settled in the order of check-out, so that a later stay can't take an earlier one's
+// charges for its deposit.
+fn Matcher.match_hotel_bills(edit self, basis: Basis, paid: Paid) {
+  demands = Demands { must_add_up: basis.fit is :explained, must_be_timely: basis.is_timely }
+  for at, bill in @lists.receipts {
+    if not @takes_part(at, basis, paid) { continue }
+    found = @candidate_pieces(at, basis)
+      .values()
+      .map(candidates => hotels.choose(@policy, bill, candidates, demands))
+      .filter(pieces => not pieces.is_empty())
+    if found is [pieces] { @accept(at, pieces.map(piece => piece.charge), basis) }
+  }
+}
+
+// Returns the charges that could be pieces of this bill, by the merchant that they seem to be from.
+fn Matcher.candidate_pieces(self, bill_at: Size, basis: Basis) -> Map<Text, List<Piece>> {
+  bill = @lists.receipts[bill_at]
+  var by_merchant = Map<Text, List<Piece>>()
+  for at in @open_charges(bill, -@policy.deposit_days, basis) {
+    if not @name_fits(basis, bill_at, at) { continue }
+    name = if basis.needs_name { @lists.receipt_names[bill_at] } else { @lists.charge_names[at] }
+    charge = @lists.charges[at]
+    piece = Piece { charge: at, amount: charge.amount, days: policy.delay(bill, charge) }
+    by_merchant.get_or_insert(name.key, []).push(piece)
+  }
+
+  by_merchant
+}
+
+fn Matcher.takes_part(self, receipt_at: Size, basis: Basis, paid: Paid) -> Bool {
+  receipt = @lists.receipts[receipt_at]
+  if receipt.paid != paid or @charged[receipt_at] is not none { return false }
+
+  // A hotel bill's largest piece may fit the exchange rate by itself, and mustn't leave out the
+  // rest.
+  is_hotel = receipt.category is :hotel
+  if basis.fit is not :exact and basis.in_pieces != is_hotel { return false }
+
+  // With neither the name nor the exact amount to go on, we take the word of a cash receipt.
+  is_loose = basis is :guess or (basis is :unnamed_pieces and receipt.foreign is not none)
+  paid is :card or not is_loose
+}
+
 // Returns the owner's charges that have no receipt yet, from `first` days after this one.
 fn Matcher.open_charges(self, receipt: Receipt, first: Int, basis: Basis) -> List<Size> {
-  last = if basis.is_late { @policy.late_days } else { @policy.posting_days }
+  last = if basis.is_timely {
+    @policy.posting_days
+  } else {
+    max(@policy.posting_days, @policy.late_days)
+  }
+
   @lists.charges_near(receipt, first, last)
     .filter(at => @matches[at] is none and @lists.charges[at].amount > 0)
 }
 
-fn Matcher.fits(self, basis: Basis, receipt_at: Size, charge_at: Size) -> Bool {
-  receipt = @lists.receipts[receipt_at]
-  amount = @lists.charges[charge_at].amount
-  match basis {
-    :exact | :late_exact => policy.is_exact(receipt, amount) and @names_agree(receipt_at, charge_at)
-    :allowance | :late => @policy.explains(receipt, amount) and @names_agree(receipt_at, charge_at)
-    :amount_only => policy.is_exact(receipt, amount)
-      and (learning.is_distinctive(amount) or not @is_identified(charge_at))
-    :partial => policy.is_comparable(receipt, amount) and @names_agree(receipt_at, charge_at)
-    :guess =>
-      receipt.paid is :card and @policy.explains(receipt, amount) and not @is_identified(charge_at)
+fn Matcher.amount_fits(self, basis: Basis, receipt: Receipt, charge: Size) -> Bool {
+  amount = @lists.charges[charge].amount
+  match basis.fit {
+    :exact => policy.is_exact(receipt, amount)
+    :explained => @policy.explains(receipt, amount)
+    :comparable => policy.is_comparable(receipt, amount)
   }
+}
+
+// Where the names needn't agree, a charge that's known to be from another merchant is still left
+// alone, unless it has the receipt's odd cents.
+fn Matcher.name_fits(self, basis: Basis, receipt: Size, charge: Size) -> Bool {
+  if basis.needs_name { return @names_agree(receipt, charge) }
+  not @identified.has(@lists.charge_names[charge].key)
+    or (basis.fit is :exact and learning.is_distinctive(@lists.charges[charge].amount))
 }
 
 fn Matcher.names_agree(self, receipt: Size, charge: Size) -> Bool {
   @directory.agrees(@lists.charge_names[charge], @lists.receipt_names[receipt])
-}
-
-fn Matcher.is_identified(self, charge: Size) -> Bool {
-  @identified.has(@lists.charge_names[charge].key)
 }
 
 // A day counts as much as 5% of the amount. Squares make two small differences cheaper than one

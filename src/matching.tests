@@ -117,3 +117,47 @@ test "a known merchant's charge only goes to another's receipt for the same odd 
     expect matched(charges, receipts) == ["0 exact", expected]
   }
 }
+
+// Matches a hotel bill on day 200 with charges, each of which is a day and an amount.
+fn matched_stay(bill: Receipt, merchant: Str, pieces: [(Int, Amount)]) -> List<Text> {
+  matched(pieces.map(((day, amount)) => charge(day, merchant, amount)), [bill])
+}
+
+test "a hotel bill may be paid in pieces, from a deposit up to 120 days before" {
+  bill = receipt(200, "Hilton", :hotel, 800)
+  expect matched_stay(bill, "HILTON", [(80, 200), (198, 35), (201, 600)])
+    == ["0 pieces", "-", "0 pieces"]
+  expect matched_stay(bill, "HILTON", [(79, 200), (201, 600)]) == ["-", "0 partial_pieces"]
+  expect matched_stay(bill, "HILTON", [(150, 200), (201, 650)])
+    == ["0 partial_pieces", "0 partial_pieces"]
+  expect matched_stay(bill, "HILTON", [(201, 600), (220, 200)])
+    == ["0 untimely_pieces", "0 untimely_pieces"]
+  expect matched_stay(bill, "HILTON", [(150, 800)]) == ["0 untimely_pieces"]
+  expect matched_stay(bill, "HH 0231", [(150, 200), (201, 600)])
+    == ["0 unnamed_pieces", "0 unnamed_pieces"]
+  expect matched_stay(in_euros(bill), "HILTON", [(200, 30), (201, 775)]) == ["0 pieces", "0 pieces"]
+}
+
+test "only a hotel is paid in pieces, and they're all from one merchant" {
+  expect matched_stay(receipt(200, "Hertz", :car_rental, 900), "HERTZ", [
+    (200, 300),
+    (201, 300),
+    (202, 300),
+  ]) == ["-", "-", "-"]
+  expect matched([charge(1, "AA", 200), charge(1, "BB", 600)], [receipt(1, "Hilton", :hotel, 800)])
+    == ["-", "-"]
+}
+
+test "an unknown name has to add up exactly to stop a hotel's cash receipt" {
+  bill = receipt(200, "Hilton", :hotel, 800, :cash)
+  expect matched_stay(bill, "HH", [(150, 200), (201, 600)])
+    == ["0 unnamed_pieces", "0 unnamed_pieces"]
+  expect matched_stay(in_euros(bill), "HH", [(150, 200), (201, 600)]) == ["-", "-"]
+}
+
+test "weekly stays at one hotel each get their own pieces" {
+  pieces: List<(Int, Amount)> = [(1, 100), (5, 300), (8, 100), (12, 300)]
+  charges = pieces.map(((day, amount)) => charge(day, "HILTON", amount))
+  bills = [4, 11].map(day => receipt(day, "Hilton", :hotel, 400))
+  expect matched(charges, bills) == ["0 pieces", "0 pieces", "1 pieces", "1 pieces"]
+}

@@ -13,6 +13,7 @@ pub data Policy {
   rate_margin: Percent = 5,
   posting_days: Days = 7,
   late_days: Days = 30,
+  deposit_days: Days = 120,
 }
 
 // A purchase on the far side of the date line can post on the day before its receipt.

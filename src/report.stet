@@ -2,6 +2,7 @@
 import printf
 import unicode
 import ./expenses { Foreign, Money }
+import ./rounds
 import ./sheets { ChargeLine, ReceiptLine, Sheet }
 
 data Entry { id: Text, date: Text, merchant: Text, amount: Money, note: Text }
@@ -45,12 +46,13 @@ fn lacking(line: ChargeLine) -> Entry? {
   charge_entry(line, line.unsupported, note)
 }
 
-fn has_doubt(line: ChargeLine) -> Bool { line.basis?.doubt is not none }
+fn doubt_about(line: ChargeLine) -> Str? { rounds.doubt(try line.basis) }
+fn has_doubt(line: ChargeLine) -> Bool { doubt_about(line) is not none }
 
 fn matched(line: ChargeLine) -> Entry? {
   var note = try line.receipt
   if line.tip > 0 { note += " with a tip of {money(line.tip)}" }
-  if line.basis?.doubt is some(doubt) { note += ": {doubt}" }
+  if doubt_about(line) is some(doubt) { note += ": {doubt}" }
   charge_entry(line, line.amount, note)
 }
 

@@ -3,8 +3,9 @@ import time
 import ./expenses { Amount, Charge, Employee, Foreign, Money, Paid, Receipt }
 import ./ledger { Ledger, Outcome }
 import ./lists { Lists }
-import ./matching { Basis, Match }
+import ./matching { Match }
 import ./policy { Policy }
+import ./rounds { Basis }
 
 // `tip` is a part of `supported`.
 pub data ChargeLine {

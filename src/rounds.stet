@@ -1,0 +1,31 @@
+// The rounds of matching, from the strongest evidence to the weakest.
+
+// How near the charges have to come to the receipt's amount.
+pub type Fit = exact | explained | comparable
+
+// Why a receipt and a charge were paired. There's a round for each, in this order. Those that are
+// `in_pieces` are for hotel bills, and those that aren't `is_timely` look further from the
+// receipt's date.
+pub table Basis   | fit: Fit    | needs_name: Bool | is_timely: Bool | in_pieces: Bool {
+  exact           | :exact      | true             | true            | false
+  allowance       | :explained  | true             | true            | false
+  pieces          | :explained  | true             | true            | true
+  late_exact      | :exact      | true             | false           | false
+  untimely_pieces | :explained  | true             | false           | true
+  amount_only     | :exact      | false            | true            | false
+  partial_pieces  | :comparable | true             | true            | true
+  partial         | :comparable | true             | true            | false
+  late            | :explained  | true             | false           | false
+  unnamed_pieces  | :explained  | false            | true            | true
+  guess           | :explained  | false            | true            | false
+}
+
+// Returns why a person should check such a match, if they should.
+pub table doubt(basis: Basis) -> Str? {
+  :exact or :allowance or :pieces => none
+  :late_exact or :late            => "posted late"
+  :untimely_pieces                => "posted early or late"
+  :amount_only                    => "same amount, but the names differ"
+  :partial or :partial_pieces     => "same merchant, but the amounts differ"
+  :unnamed_pieces or :guess       => "nothing else fits, but the names differ"
+}
