@@ -50,4 +50,5 @@ pub data Receipt {
   paid: Paid,
   amount: Amount,
   foreign: Foreign? = none,
+  number: Text? = none,  // what the merchant printed on it
 }

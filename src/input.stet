@@ -1,5 +1,6 @@
 // Turns the files into lists. Each list is sorted by date and id, so that the order of a file's
 // rows never changes the answer.
+import unicode
 import ./expenses {
   Amount, Category, Charge, Employee, Foreign, ForeignMoney, Money, Paid, Receipt,
 }
@@ -37,6 +38,7 @@ pub fn read_receipts(text: Str, exchange: Rates) -> List<Receipt> {
         else fail row.mistake("paid must be card or cash"),
       amount: if foreign is some(price) { convert(row, price, exchange) } else { read_amount(row) },
       foreign,
+      number: row.optional("number").map(number => unicode.name_key(number.trim_prefix("#"))),
     })
   })
 

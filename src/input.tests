@@ -90,3 +90,9 @@ test "a foreign receipt that can't be valued is refused" {
   )
   expect read_priced(amount, currency) fails Mistake(mistake) and mistake.message == message
 }
+
+test "a receipt's number is compared without its case or a #" {
+  text =
+    "number,{receipt_columns}#A17,R1,Ann,2026-03-02,A,taxi,cash,1\n,R2,Ann,2026-03-02,A,taxi,cash,1"
+  expect read_all(text).map(receipt => receipt.number) == ["a17", none]
+}

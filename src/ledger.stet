@@ -1,6 +1,6 @@
 // Settles the money, given which receipt goes with which charge. The rules about money are claims
 // here, so they hold whatever the matching proposes.
-import ./expenses { Amount, Charge, Money, Receipt }
+import ./expenses { Amount, Charge, Money, Paid, Receipt }
 import ./policy { Policy, Worth }
 
 // How one charge is divided. `receipt` is a position in the list of receipts.
@@ -9,7 +9,8 @@ pub data Split { receipt: Size?, by_receipt: Amount, tip: Amount, unsupported: A
 pub fn Split.supported(self) -> Money { @by_receipt + @tip }
 
 // What becomes of a receipt. One that's `waiting` is said to be on the card, but has no charge yet.
-pub type Outcome = on_card | waiting | reimbursed
+// One that's `held` seems to be paid for already, and needs a person's decision.
+pub type Outcome = on_card | held | waiting | reimbursed
 
 // There's a split for each charge, and an outcome for each receipt, at the same position.
 pub type Ledger {
@@ -55,14 +56,15 @@ spec fn drawn_from(receipt: Int, splits: [Split]) -> Int {
   })
 }
 
-// `matches` has each charge's receipt, if it has one.
+// `matches` has each charge's receipt, if it has one, and `is_held` has an entry for each receipt.
 pub fn Ledger.new(
   policy: Policy,
   take charges: List<Charge>,
   take receipts: List<Receipt>,
   matches: [Size?],
+  is_held: [Bool],
 ) -> Ledger {
-  require matches.size == charges.size
+  require matches.size == charges.size and is_held.size == receipts.size
   require every found in matches {
     if found is some(at) { at < receipts.size }
   }
@@ -72,8 +74,14 @@ pub fn Ledger.new(
     and result.policy == policy
   claim every at, split in result.splits { split.receipt == matches[at] }
 
+  // A cash receipt is reimbursed unless it's matched or held, and no other receipt is.
+  claim every at, outcome in result.outcomes {
+    (outcome is :reimbursed)
+      == (result.receipts[at].paid is :cash and not matches.has(at) and not is_held[at])
+  }
+
   splits = divide(policy, charges, receipts, matches)
-  outcomes = decide(receipts, matches)
+  outcomes = decide(receipts, matches, is_held)
   Ledger { policy, charges, receipts, splits, outcomes }
 }
 
@@ -118,7 +126,8 @@ fn divide(policy: Policy, charges: [Charge], receipts: [Receipt], matches: [Size
   splits
 }
 
-fn decide(receipts: [Receipt], matches: [Size?]) -> List<Outcome> {
+fn decide(receipts: [Receipt], matches: [Size?], is_held: [Bool]) -> List<Outcome> {
+  require is_held.size == receipts.size
   require every found in matches {
     if found is some(at) { at < receipts.size }
   }
@@ -126,15 +135,12 @@ fn decide(receipts: [Receipt], matches: [Size?]) -> List<Outcome> {
   claim result.size == receipts.size
   claim every at, outcome in result {
     (outcome is :on_card) == matches.has(at)
-      and (outcome is :reimbursed) == (receipts[at].paid is :cash and not matches.has(at))
+      and (outcome is :reimbursed)
+        == (receipts[at].paid is :cash and not matches.has(at) and not is_held[at])
   }
 
-  var outcomes = receipts.map(receipt => if receipt.paid is :cash {
-    Outcome.reimbursed
-  } else {
-    Outcome.waiting
-  })
-
+  var outcomes =
+    List<Outcome>.filled_by(receipts.size, at => if_unmatched(receipts[at].paid, is_held[at]))
   for found in matches {
     if found is some(at) { outcomes[at] = :on_card }
   }
@@ -142,11 +148,21 @@ fn decide(receipts: [Receipt], matches: [Size?]) -> List<Outcome> {
   outcomes
 }
 
+table if_unmatched(paid: Paid, is_held: Bool) -> Outcome {
+  _     | true  => :held
+  :card | false => :waiting
+  :cash | false => :reimbursed
+}
+
 // Returns what the company owes for a receipt.
 pub fn Ledger.cash_due(self, receipt: Size) -> Amount {
   require receipt < @receipts.size
   claim if @splits.any(split => split.receipt == receipt) { result == 0 }
-  claim if @outcomes[receipt] is :reimbursed { result == @receipts[receipt].amount }
+  claim if @outcomes[receipt] is :reimbursed {
+    result == @receipts[receipt].amount
+  } else {
+    result == 0
+  }
 
   if @outcomes[receipt] is :reimbursed { @receipts[receipt].amount } else { 0 }
 }

@@ -9,6 +9,7 @@ fn splits_of(category: Category, bill: Amount, amounts: [Amount]) -> List<Text> 
     charges,
     [receipt(1, "A", category, bill)],
     List<Size?>.filled(amounts.size, 0),
+    [false],
   )
   ledger.splits.map(split => "{split.by_receipt} + {split.tip} tip + {split.unsupported}")
 }
@@ -21,20 +22,27 @@ expect splits_of(:restaurant, 50, [30]) == ["30.00 + 0.00 tip + 0.00"]
 expect splits_of(:hotel, 800, [200, 650])
   == ["200.00 + 0.00 tip + 0.00", "600.00 + 0.00 tip + 50.00"]
 
-test "only a cash receipt that isn't on the card is reimbursed" {
+test "only a cash receipt that is neither on the card nor held is reimbursed" {
   receipts = [
     receipt(1, "A", :taxi, 10, :cash),
     receipt(1, "B", :taxi, 20, :cash),
     receipt(1, "C", :taxi, 30, :card),
+    receipt(1, "B", :taxi, 20, :cash),
   ]
-  ledger = Ledger(Policy {}, [charge(1, "A", 10), charge(1, "D", 5)], receipts, [0, none])
-  expect ledger.outcomes == [:on_card, :reimbursed, :waiting]
-  expect [ledger.cash_due(0), ledger.cash_due(1), ledger.cash_due(2)] == [0, 20, 0]
+  ledger = Ledger(
+    Policy {},
+    [charge(1, "A", 10), charge(1, "D", 5)],
+    receipts,
+    [0, none],
+    [false, false, false, true],
+  )
+  expect ledger.outcomes == [:on_card, :reimbursed, :waiting, :held]
+  expect [0, 1, 2, 3].map(at => ledger.cash_due(at)) == [0, 20, 0, 0]
   expect ledger.splits[1].unsupported == 5
 }
 
 test "a foreign receipt supports up to the highest plausible rate, and then a tip" {
   bill = in_euros(receipt(1, "A", :restaurant, 100))
-  ledger = Ledger(Policy {}, [charge(1, "A", 140)], [bill], [0])
+  ledger = Ledger(Policy {}, [charge(1, "A", 140)], [bill], [0], [false])
   expect ledger.splits == [Split { receipt: 0, by_receipt: 105, tip: 26.25, unsupported: 8.75 }]
 }

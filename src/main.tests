@@ -16,6 +16,7 @@ const receipts = """
   R3,ann,2026-03-03,Luigi's,restaurant,cash,50.00
   R4,Bob,2026-03-03,Staples,supplies,card,25.00
   R5,Bob,2026-03-30,Hertz,car_rental,card,1180.00
+  R6,Bob,2026-03-02,City Cab,taxi,cash,23.00
   """
 
 fn with_tool(scene: fn()) {
@@ -39,6 +40,7 @@ test "each employee gets their lists" with scenarios {
         C2  2026-03-04  STAPLES 0042  18.20
       Cash to reimburse: 23.00
         R2  2026-03-02  City Cab  23.00
+      Apparently claimed twice: none
       Claimed as cash, but on the card: 50.00
         R3  2026-03-03  Luigi's  50.00  charged as C3
 
@@ -47,6 +49,8 @@ test "each employee gets their lists" with scenarios {
       Charges lacking receipts: 5.00
         C4  2026-03-05  STAPLES 0042  5.00  R4 supports 25.00 of 30.00
       Cash to reimburse: none
+      Apparently claimed twice: 23.00
+        R6  2026-03-02  City Cab  23.00  looks like Ann's R2
       Waiting for a charge: 1,180.00
         R5  2026-03-30  Hertz  1,180.00
       Matches to check: 30.00

@@ -7,13 +7,14 @@ import ./sheets { ChargeLine, ReceiptLine, Sheet }
 
 data Entry { id: Text, date: Text, merchant: Text, amount: Money, note: Text }
 
-// The main lists of a sheet are always there, so that an empty one can't be taken for an
+// The first three lists of a sheet are always there, so that an empty one can't be taken for an
 // oversight. With `shows_all`, the matches that need no attention are listed too.
 pub fn write(sheet: Sheet, shows_all: Bool) -> Text {
   on_card = sheet.receipts.filter(line => line.outcome is :on_card and line.paid is :cash)
   heading(sheet)
     + section("Charges lacking receipts", sheet.charges.filter_map(lacking))
     + section("Cash to reimburse", sheet.receipts.filter_map(reimbursed))
+    + section("Apparently claimed twice", sheet.receipts.filter_map(claimed_twice))
     + section_if_any("Claimed as cash, but on the card", on_card.map(receipt_entry))
     + section_if_any("Waiting for a charge", sheet.receipts.filter_map(waiting))
     + section_if_any("Matches to check", sheet.charges.filter(has_doubt).filter_map(matched))
@@ -64,6 +65,10 @@ fn reimbursed(line: ReceiptLine) -> Entry? {
   }
 }
 
+fn claimed_twice(line: ReceiptLine) -> Entry? {
+  if line.copy_of is not none { receipt_entry(line) } else { none }
+}
+
 fn waiting(line: ReceiptLine) -> Entry? {
   if line.outcome is :waiting { receipt_entry(line) } else { none }
 }
@@ -76,6 +81,7 @@ fn receipt_entry(line: ReceiptLine) -> Entry {
   var notes = List<Text>()
   if line.foreign is some(price) { notes.push(foreign_money(price)) }
   if not line.charges.is_empty() { notes.push("charged as {line.charges.join(", ")}") }
+  if line.copy_of is some(original) { notes.push("looks like {original.employee}'s {original.id}") }
   Entry {
     id: line.id,
     date: "{line.date}",

@@ -1,11 +1,15 @@
 // Runs the whole job, and gathers the results for each employee.
 import time
+import ./copies { Copies }
 import ./expenses { Amount, Charge, Employee, Foreign, Money, Paid, Receipt }
 import ./ledger { Ledger, Outcome }
 import ./lists { Lists }
 import ./matching { Match }
 import ./policy { Policy }
 import ./rounds { Basis }
+
+// Names a line that may be on someone else's sheet.
+pub data Reference { id: Text, employee: Text }
 
 // `tip` is a part of `supported`.
 pub data ChargeLine {
@@ -30,17 +34,27 @@ pub data ReceiptLine {
   outcome: Outcome,
   cash_due: Amount,
   charges: List<Text>,
+  copy_of: Reference? = none,
 }
 
 pub data Sheet { employee: Text, charges: List<ChargeLine> = [], receipts: List<ReceiptLine> = [] }
 
 // Returns a sheet for everyone who's in either list, in order of their names.
 pub fn reconcile(rules: Policy, charges: [Charge], receipts: [Receipt]) -> List<Sheet> {
-  matches = matching.match_all(rules, Lists(charges, receipts))
-  gather(Ledger(rules, charges, receipts, matches.map(found => found?.receipt)), matches)
+  lists = Lists(charges, receipts)
+  matches = matching.match_all(rules, lists)
+  paid_by = matches.map(found => found?.receipt)
+
+  var is_matched = List.filled(receipts.size, false)
+  for at in paid_by.filter_map(found => found) { is_matched[at] = true }
+  alike = Copies(lists)
+  originals = List.filled_by(receipts.size, at => alike.original_of(rules, at, is_matched))
+
+  books = Ledger(rules, charges, receipts, paid_by, originals.map(found => found is not none))
+  gather(books, matches, originals)
 }
 
-fn gather(books: Ledger, matches: [Match?]) -> List<Sheet> {
+fn gather(books: Ledger, matches: [Match?], originals: [Size?]) -> List<Sheet> {
   var sheets = Map<Text, Sheet>(), pieces = List.filled(books.receipts.size, List<Text>())
   for at, charge in books.charges {
     sheet_of(edit sheets, charge.employee).charges.push(charge_line(books, at, matches[at]?.basis))
@@ -48,10 +62,16 @@ fn gather(books: Ledger, matches: [Match?]) -> List<Sheet> {
   }
 
   for at, receipt in books.receipts {
-    sheet_of(edit sheets, receipt.employee).receipts.push(receipt_line(books, at, pieces[at]))
+    var line = receipt_line(books, at, pieces[at])
+    line.copy_of = originals[at].map(original => receipt_reference(books.receipts[original]))
+    sheet_of(edit sheets, receipt.employee).receipts.push(line)
   }
 
   sheets.keys().sorted().map(key => sheets[key])
+}
+
+fn receipt_reference(receipt: Receipt) -> Reference {
+  Reference { id: receipt.id, employee: receipt.employee.name }
 }
 
 fn sheet_of(edit sheets: Map<Text, Sheet>, employee: Employee) -> edit Sheet {

@@ -1,0 +1,112 @@
+// Finds receipts that seem to be for the same purchase.
+import time
+import ./expenses { Money, Receipt }
+import ./lists { Lists }
+import ./policy { Policy }
+
+// A foreign price is compared as it's printed, since its worth changes with the date.
+type Price = home(Money) | foreign(expenses.Foreign)
+
+fn price(receipt: Receipt) -> Price {
+  if receipt.foreign is some(printed) { :foreign(printed) } else { :home(receipt.amount) }
+}
+
+// Two receipts are only compared if they share one of these.
+type Clue =
+  | day_and_price(time.Date, Price)
+  | day_and_owner(time.Date, Text)
+  | number_and_day(Text, time.Date)
+  | number_and_price(Text, Price)
+
+fn clues(receipt: Receipt) -> List<Clue> {
+  var found: List<Clue> = [
+    :day_and_price(receipt.date, price(receipt)),
+    :day_and_owner(receipt.date, receipt.employee.key),
+  ]
+  if receipt.number is some(number) {
+    found.push(:number_and_day(number, receipt.date))
+    found.push(:number_and_price(number, price(receipt)))
+  }
+
+  found
+}
+
+pub type Copies { lists: read Lists, by_clue: Map<Clue, List<Size>> }
+
+pub fn Copies.new(lists: Lists) -> Copies {
+  var by_clue = Map<Clue, List<Size>>()
+  for at, receipt in lists.receipts {
+    for clue in clues(receipt) { by_clue.get_or_insert(clue, []).push(at) }
+  }
+
+  Copies { lists, by_clue }
+}
+
+// Returns the receipts that share a clue with this one, which include itself.
+pub fn Copies.near(self, at: Size) -> List<Size> {
+  var found = List<Size>()
+  for clue in clues(@lists.receipts[at]) { found.extend(@by_clue[clue]) }
+  found
+}
+
+// Receipts from one merchant are alike if two of their date, price and number are the same, whoever
+// submitted them.
+pub fn Copies.are_alike(self, first: Size, second: Size) -> Bool {
+  a = @lists.receipts[first]
+  b = @lists.receipts[second]
+  same_day = a.date == b.date
+  same_price = price(a) == price(b)
+  agree = if have_same_number(a, b) { same_day or same_price } else { same_day and same_price }
+  agree and @could_be_one(first, second)
+}
+
+// One purchase can leave two papers: the bill and the card slip with its tip, or a foreign bill and
+// its conversion.
+fn Copies.are_bill_and_slip(self, rules: Policy, first: Size, second: Size) -> Bool {
+  a = @lists.receipts[first]
+  b = @lists.receipts[second]
+  a.date == b.date
+    and a.employee.key == b.employee.key
+    and (rules.explains(a, b.amount) or rules.explains(b, a.amount))
+    and @could_be_one(first, second)
+}
+
+// Different numbers are how an employee shows that two receipts are really two.
+fn Copies.could_be_one(self, first: Size, second: Size) -> Bool {
+  if @lists.receipts[first].number is some(a)
+      and @lists.receipts[second].number is some(b)
+      and a != b {
+    return false
+  }
+
+  @lists.receipt_names[first].resembles(@lists.receipt_names[second])
+}
+
+pub fn have_same_number(a: Receipt, b: Receipt) -> Bool {
+  a.number is not none and a.number == b.number
+}
+
+// Of several copies, the lowest rank is the original: one that's matched, or else one that's said
+// to be on the card, or else the first. So a cash copy of a card receipt is never the one that
+// counts.
+fn Copies.rank(self, at: Size, is_matched: [Bool]) -> (Int, Size) {
+  (if is_matched[at] { 0 } else if @lists.receipts[at].paid is :card { 1 } else { 2 }, at)
+}
+
+// Returns the receipt that this one apparently claims a second time, if there is one.
+pub fn Copies.original_of(self, rules: Policy, at: Size, is_matched: [Bool]) -> Size? {
+  if is_matched[at] { return none }
+
+  var original = at
+  for other in @near(at) {
+    if @rank(other, is_matched) >= @rank(original, is_matched) { continue }
+
+    // Two cash receipts for similar amounts are more likely a taxi there and back.
+    is_on_card = is_matched[other] or @lists.receipts[other].paid is :card
+    if @are_alike(at, other) or (is_on_card and @are_bill_and_slip(rules, at, other)) {
+      original = other
+    }
+  }
+
+  if original == at { none } else { original }
+}

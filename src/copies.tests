@@ -1,0 +1,55 @@
+import ./samples { in_euros, march, receipt }
+
+// Returns each receipt's original, or -1. `matched` has the positions of those that are on the
+// card.
+fn originals(receipts: [Receipt], matched: [Int] = []) -> List<Int> {
+  lists = Lists([], receipts)
+  copies = Copies(lists)
+  is_matched = List.filled_by(receipts.size, at => matched.has(at))
+  List.filled_by(
+    receipts.size,
+    at => copies.original_of(Policy {}, at, is_matched).map(found => Int(found)) else -1,
+  )
+}
+
+fn lunch() -> Receipt { receipt(1, "Luigi's", :restaurant, 50, :cash) }
+fn numbered(number: Str) -> Receipt { Receipt { ..lunch(), number } }
+
+test "a repeat is a copy, even from a colleague or under another spelling" {
+  expect originals([lunch(), lunch(), lunch()]) == [-1, 0, 0]
+  expect originals([lunch(), receipt(1, "LUIGIS TRATTORIA", :other, 50, :cash, by: "Bob")])
+    == [-1, 0]
+  expect originals([numbered("7"), lunch()]) == [-1, 0]
+}
+
+test "another day, amount, merchant, currency or number makes another receipt" {
+  other = each(
+    Receipt { ..lunch(), date: march(2) },
+    Receipt { ..lunch(), amount: 55 },
+    Receipt { ..lunch(), merchant: "Mario's" },
+    in_euros(lunch()),
+    numbered("8"),
+  )
+  expect originals([numbered("7"), other]) == [-1, -1]
+}
+
+test "the same number gives away a copy whose date or amount was changed" {
+  expect originals([numbered("7"), Receipt { ..numbered("7"), date: march(9) }]) == [-1, 0]
+  expect originals([numbered("7"), Receipt { ..numbered("7"), amount: 90 }]) == [-1, 0]
+  expect originals([numbered("7"), Receipt { ..numbered("7"), date: march(9), amount: 90 }])
+    == [-1, -1]
+}
+
+test "the copy that's on the card is the original" {
+  expect originals([lunch(), lunch()], matched: [1]) == [1, -1]
+  expect originals([lunch(), Receipt { ..lunch(), paid: :card }]) == [1, -1]
+  expect originals([lunch(), lunch()], matched: [0, 1]) == [-1, -1]
+}
+
+test "a bill isn't reimbursed if its slip is on the card, nor the other way round" {
+  slip = Receipt { ..lunch(), amount: 60 }
+  expect originals([lunch(), slip], matched: [1]) == [1, -1]
+  expect originals([lunch(), slip], matched: [0]) == [-1, 0]
+  expect originals([in_euros(lunch()), Receipt { ..lunch(), amount: 49, paid: :card }]) == [1, -1]
+  expect originals([lunch(), receipt(1, "Luigi's", :restaurant, 60, by: "Bob")]) == [-1, -1]
+}
