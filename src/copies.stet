@@ -43,7 +43,7 @@ pub fn Copies.new(lists: Lists) -> Copies {
 }
 
 // Returns the receipts that share a clue with this one, which include itself.
-pub fn Copies.near(self, at: Size) -> List<Size> {
+fn Copies.near(self, at: Size) -> List<Size> {
   var found = List<Size>()
   for clue in clues(@lists.receipts[at]) { found.extend(@by_clue[clue]) }
   found
@@ -51,7 +51,7 @@ pub fn Copies.near(self, at: Size) -> List<Size> {
 
 // Receipts from one merchant are alike if two of their date, price and number are the same, whoever
 // submitted them.
-pub fn Copies.are_alike(self, first: Size, second: Size) -> Bool {
+fn Copies.are_alike(self, first: Size, second: Size) -> Bool {
   a = @lists.receipts[first]
   b = @lists.receipts[second]
   same_day = a.date == b.date
@@ -84,6 +84,19 @@ fn Copies.could_be_one(self, first: Size, second: Size) -> Bool {
 
 pub fn have_same_number(a: Receipt, b: Receipt) -> Bool {
   a.number is not none and a.number == b.number
+}
+
+// Returns the other receipts that are probably this very piece of paper. A colleague's that only
+// has the same day and price isn't among them, since people who travel together buy the same
+// things.
+pub fn Copies.twins(self, at: Size) -> List<Size> {
+  receipt = @lists.receipts[at]
+  @near(at).filter(other => {
+    twin = @lists.receipts[other]
+    other != at
+      and (have_same_number(receipt, twin) or twin.employee.key == receipt.employee.key)
+      and @are_alike(at, other)
+  })
 }
 
 // Of several copies, the lowest rank is the original: one that's matched, or else one that's said

@@ -94,6 +94,14 @@ test "foreign receipts need rates" with scenarios {
   })
 }
 
+test "a repeated receipt with a charge of its own is pointed out" with scenarios {
+  with_tool(() => {
+    write_file("charges", "{charges}\nC5,Ann,2026-03-04,UNITED 0162342,412.30")
+    write_file("receipts", "{receipts}\nR7,Ann,2026-03-02,United,flight,card,412.30")
+    expect printed("").contains("412.30  R7: looks like R1, but both were charged\n")
+  })
+}
+
 test "a file can't send escapes to the terminal" with scenarios {
   with_tool(() => {
     write_file("charges", "{charges}\nC\u{1b},E\u{1b}[2J,2026-03-01,M\u{1b}[2J,1")

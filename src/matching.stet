@@ -1,5 +1,6 @@
 // Pairs receipts with charges, in rounds that go from the strongest evidence to the weakest.
 import ./assignment { Pair }
+import ./copies { Copies }
 import ./expenses { Charge, Money, Paid, Receipt }
 import ./hotels { Demands, Piece }
 import ./learning { Directory }
@@ -7,11 +8,24 @@ import ./lists { Lists }
 import ./policy { Policy }
 import ./rounds { Basis }
 
-pub data Match { receipt: Size, basis: Basis }
+// `twin` is a receipt that looks the same and has a charge of its own.
+pub data Match { receipt: Size, basis: Basis, twin: Size? }
+
+// Each round has these turns. A receipt that's claimed as cash only gets a charge that the others
+// left, and so does one that repeats an earlier receipt.
+type Turn = card | repeated_card | cash | repeated_cash
+
+table turn_for(paid: Paid, is_repeat: Bool) -> Turn {
+  :card | false => :card
+  :card | true  => :repeated_card
+  :cash | false => :cash
+  :cash | true  => :repeated_cash
+}
 
 type Matcher {
   policy: Policy,
   lists: read Lists,
+  copies: read Copies,
   directory: Directory,
   identified: Set<Text> = Set(),  // the keys of the statement's names whose merchant is known
   matches: List<Match?>,          // for each charge
@@ -19,22 +33,29 @@ type Matcher {
 }
 
 // Returns each charge's receipt, if it has one.
-pub fn match_all(rules: Policy, lists: Lists) -> List<Match?> {
+pub fn match_all(rules: Policy, lists: Lists, alike: Copies) -> List<Match?> {
   var matcher = Matcher {
     policy: rules,
     lists,
+    copies: alike,
     directory: learning.learn(rules, lists),
     matches: List<Match?>.filled(lists.charges.size, none),
     charged: List<Money?>.filled(lists.receipts.size, none),
   }
 
-  // In each round, a receipt that's claimed as cash only gets a charge that the others left.
+  var turns = List.filled(Turn.all.size, List<Size>())
+  for at, receipt in lists.receipts {
+    is_repeat = alike.twins(at).any(twin => twin < at)
+    turns[Int(turn_for(receipt.paid, is_repeat))].push(at)
+  }
+
   for basis in Basis.all {
-    for paid in [Paid.card, Paid.cash] {
+    for turn in turns {
+      receipts = turn.filter(at => matcher.takes_part(at, basis))
       if basis.in_pieces {
-        matcher.match_hotel_bills(basis, paid)
+        matcher.match_hotel_bills(basis, receipts)
       } else {
-        matcher.match_pairs(basis, paid)
+        matcher.match_pairs(basis, receipts)
       }
     }
   }
@@ -42,12 +63,13 @@ pub fn match_all(rules: Policy, lists: Lists) -> List<Match?> {
   matcher.matches
 }
 
-fn Matcher.match_pairs(edit self, basis: Basis, paid: Paid) {
+fn Matcher.match_pairs(edit self, basis: Basis, receipts: [Size]) {
   var pairs = List<Pair>()
-  for at, receipt in @lists.receipts {
-    if not @takes_part(at, basis, paid) { continue }
+  for at in receipts {
+    receipt = @lists.receipts[at]
     for charge in @open_charges(receipt, policy.earliest_delay, basis) {
-      if @amount_fits(basis, receipt, charge) and @name_fits(basis, at, charge) {
+      fits = @amount_fits(basis, receipt, charge) and @name_fits(basis, at, charge)
+      if fits and not @is_spent(at, @lists.charges[charge].amount) {
         pairs.push(Pair { receipt: at, charge, cost: cost(receipt, @lists.charges[charge]) })
       }
     }
@@ -59,10 +81,10 @@ fn Matcher.match_pairs(edit self, basis: Basis, paid: Paid) {
 
 // Bills are settled in the order of check-out, so that a later stay can't take an earlier one's
 // charges for its deposit.
-fn Matcher.match_hotel_bills(edit self, basis: Basis, paid: Paid) {
+fn Matcher.match_hotel_bills(edit self, basis: Basis, receipts: [Size]) {
   demands = Demands { must_add_up: basis.fit is :explained, must_be_timely: basis.is_timely }
-  for at, bill in @lists.receipts {
-    if not @takes_part(at, basis, paid) { continue }
+  for at in receipts {
+    bill = @lists.receipts[at]
     found = @candidate_pieces(at, basis)
       .values()
       .map(candidates => hotels.choose(@policy, bill, candidates, demands))
@@ -86,9 +108,9 @@ fn Matcher.candidate_pieces(self, bill_at: Size, basis: Basis) -> Map<Text, List
   by_merchant
 }
 
-fn Matcher.takes_part(self, receipt_at: Size, basis: Basis, paid: Paid) -> Bool {
+fn Matcher.takes_part(self, receipt_at: Size, basis: Basis) -> Bool {
   receipt = @lists.receipts[receipt_at]
-  if receipt.paid != paid or @charged[receipt_at] is not none { return false }
+  if @charged[receipt_at] is not none { return false }
 
   // A hotel bill's largest piece may fit the exchange rate by itself, and mustn't leave out the
   // rest.
@@ -97,7 +119,7 @@ fn Matcher.takes_part(self, receipt_at: Size, basis: Basis, paid: Paid) -> Bool 
 
   // With neither the name nor the exact amount to go on, we take the word of a cash receipt.
   is_loose = basis is :guess or (basis is :unnamed_pieces and receipt.foreign is not none)
-  paid is :card or not is_loose
+  receipt.paid is :card or not is_loose
 }
 
 // Returns the owner's charges that have no receipt yet, from `first` days after this one.
@@ -140,10 +162,25 @@ fn cost(receipt: Receipt, charge: Charge) -> u32 {
   u32((5 * policy.days_from_usual(receipt, charge)).pow(2) + percent.pow(2))
 }
 
+// One receipt mustn't support two purchases by being submitted twice. But two bus tickets can look
+// the same, so a twin without the same number may have a charge for the very same amount.
+fn Matcher.is_spent(self, receipt: Size, total: Money) -> Bool {
+  @copies.twins(receipt).any(
+    twin => @charged[twin] is some(charged)
+      and (charged != total
+        or copies.have_same_number(@lists.receipts[receipt], @lists.receipts[twin]))
+  )
+}
+
+// Does nothing if a twin has been matched since the pieces were chosen, and has spent the receipt.
 fn Matcher.accept(edit self, receipt: Size, pieces: [Size], basis: Basis) {
-  @charged[receipt] = pieces.sum(at => @lists.charges[at].amount)
+  total = pieces.sum(at => @lists.charges[at].amount)
+  if @is_spent(receipt, total) { return }
+
+  twin = @copies.twins(receipt).filter(other => @charged[other] is not none).min()
+  @charged[receipt] = total
   for at in pieces {
-    @matches[at] = Match { receipt, basis }
+    @matches[at] = Match { receipt, basis, twin }
     if @names_agree(receipt, at) { _ = @identified.add(@lists.charge_names[at].key) }
   }
 }

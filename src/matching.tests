@@ -3,7 +3,8 @@ import ./samples { charge, in_euros, receipt }
 
 // Returns each charge's receipt and the reason, as in "0 exact", or "-" if it has none.
 fn matched(charges: [Charge], receipts: [Receipt]) -> List<Text> {
-  match_all(Policy {}, Lists(charges, receipts))
+  lists = Lists(charges, receipts)
+  match_all(Policy {}, lists, Copies(lists))
     .map(found => if found is some(it) { "{it.receipt} {it.basis.name}" } else { "-" })
 }
 
@@ -160,4 +161,24 @@ test "weekly stays at one hotel each get their own pieces" {
   charges = pieces.map(((day, amount)) => charge(day, "HILTON", amount))
   bills = [4, 11].map(day => receipt(day, "Hilton", :hotel, 400))
   expect matched(charges, bills) == ["0 pieces", "0 pieces", "1 pieces", "1 pieces"]
+}
+
+test "a receipt that's submitted again doesn't support a second charge" {
+  dinner = receipt(1, "Luigi's", :restaurant, 50)
+  charges = [charge(2, "LUIGIS", 60), charge(4, "LUIGIS", 58)]
+  expect matched(charges, [dinner, dinner, dinner]) == ["0 allowance", "-"]
+  expect matched(charges, [Receipt { ..dinner, paid: :cash }, dinner]) == ["1 allowance", "-"]
+}
+
+test "two tickets that look alike support two equal charges, unless they have the same number" {
+  ticket = receipt(1, "Metro", :train, 2.90)
+  charges = [charge(2, "METRO", 2.90), charge(3, "METRO", 2.90)]
+  expect matched(charges, [ticket, ticket]) == ["0 exact", "1 exact"]
+  expect matched(charges, List.filled(3, Receipt { ..ticket, number: "7" })) == ["0 exact", "-"]
+}
+
+test "colleagues with the same bill each have their own charge" {
+  charges = [charge(2, "LUIGIS", 60), charge(2, "LUIGIS", 58, by: "Bob")]
+  receipts = ["Ann", "Bob"].map(name => receipt(1, "Luigi's", :restaurant, 50, by: name))
+  expect matched(charges, receipts) == ["0 allowance", "1 allowance"]
 }

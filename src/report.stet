@@ -2,7 +2,6 @@
 import printf
 import unicode
 import ./expenses { Foreign, Money }
-import ./rounds
 import ./sheets { ChargeLine, ReceiptLine, Sheet }
 
 data Entry { id: Text, date: Text, merchant: Text, amount: Money, note: Text }
@@ -47,13 +46,12 @@ fn lacking(line: ChargeLine) -> Entry? {
   charge_entry(line, line.unsupported, note)
 }
 
-fn doubt_about(line: ChargeLine) -> Str? { rounds.doubt(try line.basis) }
-fn has_doubt(line: ChargeLine) -> Bool { doubt_about(line) is not none }
+fn has_doubt(line: ChargeLine) -> Bool { not line.doubts.is_empty() }
 
 fn matched(line: ChargeLine) -> Entry? {
   var note = try line.receipt
   if line.tip > 0 { note += " with a tip of {money(line.tip)}" }
-  if doubt_about(line) is some(doubt) { note += ": {doubt}" }
+  if has_doubt(line) { note += ": {line.doubts.join("; ")}" }
   charge_entry(line, line.amount, note)
 }
 

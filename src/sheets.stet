@@ -22,6 +22,7 @@ pub data ChargeLine {
   tip: Amount,
   receipt: Text?,
   basis: Basis?,
+  doubts: List<Text>,  // why a person should check the match
 }
 
 pub data ReceiptLine {
@@ -42,12 +43,12 @@ pub data Sheet { employee: Text, charges: List<ChargeLine> = [], receipts: List<
 // Returns a sheet for everyone who's in either list, in order of their names.
 pub fn reconcile(rules: Policy, charges: [Charge], receipts: [Receipt]) -> List<Sheet> {
   lists = Lists(charges, receipts)
-  matches = matching.match_all(rules, lists)
+  alike = Copies(lists)
+  matches = matching.match_all(rules, lists, alike)
   paid_by = matches.map(found => found?.receipt)
 
   var is_matched = List.filled(receipts.size, false)
   for at in paid_by.filter_map(found => found) { is_matched[at] = true }
-  alike = Copies(lists)
   originals = List.filled_by(receipts.size, at => alike.original_of(rules, at, is_matched))
 
   books = Ledger(rules, charges, receipts, paid_by, originals.map(found => found is not none))
@@ -57,7 +58,7 @@ pub fn reconcile(rules: Policy, charges: [Charge], receipts: [Receipt]) -> List<
 fn gather(books: Ledger, matches: [Match?], originals: [Size?]) -> List<Sheet> {
   var sheets = Map<Text, Sheet>(), pieces = List.filled(books.receipts.size, List<Text>())
   for at, charge in books.charges {
-    sheet_of(edit sheets, charge.employee).charges.push(charge_line(books, at, matches[at]?.basis))
+    sheet_of(edit sheets, charge.employee).charges.push(charge_line(books, at, matches[at]))
     if books.splits[at].receipt is some(receipt) { pieces[receipt].push(charge.id) }
   }
 
@@ -78,7 +79,7 @@ fn sheet_of(edit sheets: Map<Text, Sheet>, employee: Employee) -> edit Sheet {
   sheets.get_or_insert(employee.key, Sheet { employee: employee.name })
 }
 
-fn charge_line(books: Ledger, at: Size, basis: Basis?) -> ChargeLine {
+fn charge_line(books: Ledger, at: Size, found: Match?) -> ChargeLine {
   require at < books.charges.size
   claim result.supported + result.unsupported == books.charges[at].amount
   claim result.supported == books.splits[at].supported() and result.tip == books.splits[at].tip
@@ -94,8 +95,19 @@ fn charge_line(books: Ledger, at: Size, basis: Basis?) -> ChargeLine {
     unsupported: split.unsupported,
     tip: split.tip,
     receipt: split.receipt.map(receipt => books.receipts[receipt].id),
-    basis,
+    basis: found?.basis,
+    doubts: if found is some(made) { doubts_about(made, books.receipts) } else { [] },
   }
+}
+
+fn doubts_about(found: Match, receipts: [Receipt]) -> List<Text> {
+  var doubts = List<Text>()
+  if rounds.doubt(found.basis) is some(doubt) { doubts.push(doubt) }
+  if found.twin is some(twin) {
+    doubts.push("looks like {receipts[twin].id}, but both were charged")
+  }
+
+  doubts
 }
 
 fn receipt_line(books: Ledger, at: Size, charges: [Text]) -> ReceiptLine {
