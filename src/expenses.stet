@@ -6,7 +6,9 @@ import unicode
 pub type Money = Decimal(2)
 
 // The limit is far above any expense, and keeps totals and percentages from overflowing.
-pub type Amount = Money where 0 <= it <= 1_000_000_000
+pub const max_amount: Money = 1_000_000_000
+
+pub type Amount = Money where 0 <= it <= max_amount
 
 pub type Currency = Text
   where it.size == 3 and it.bytes.all(byte => byte is 'A'..='Z'), "must be a code such as EUR"
@@ -23,6 +25,9 @@ pub fn Employee.new(name: Str) -> Employee { Employee { name, key: unicode.name_
 
 // A line of the card statement. `merchant` is the statement's name for it, which may be cryptic.
 pub data Charge { id: Text, employee: Employee, posted: time.Date, merchant: Text, amount: Amount }
+
+// A refund is a line with a negative amount, and is kept here without its sign.
+pub data Statement { charges: List<Charge> = [], refunds: List<Charge> = [] }
 
 pub table Category | allows_tips: Bool {
   restaurant       | true

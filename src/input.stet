@@ -2,25 +2,28 @@
 // rows never changes the answer.
 import unicode
 import ./expenses {
-  Amount, Category, Charge, Employee, Foreign, ForeignMoney, Money, Paid, Receipt,
+  Amount, Category, Charge, Employee, Foreign, ForeignMoney, Money, Paid, Receipt, Statement,
 }
 import ./rates { Rates }
 import ./rows
 
-pub fn read_charges(text: Str) -> List<Charge> {
-  var charges = List<Charge>(), ids = Set<Text>()
+pub fn read_statement(text: Str) -> Statement {
+  var statement = Statement {}, ids = Set<Text>()
   rows.each_row(text, ["id", "employee", "date", "merchant", "amount"], row => {
-    charges.push(Charge {
+    signed = read_money(row)
+    edit lines = if signed < 0 { statement.refunds } else { statement.charges }
+    lines.push(Charge {
       id: row.new_id(edit ids),
       employee: Employee(row.text("employee")),
       posted: row.date("date"),
       merchant: row.text("merchant"),
-      amount: read_amount(row),
+      amount: Amount(signed.abs()),
     })
   })
 
-  charges.sort_by(charge => (charge.posted, charge.id[..]))
-  charges
+  statement.charges.sort_by(charge => (charge.posted, charge.id[..]))
+  statement.refunds.sort_by(refund => (refund.posted, refund.id[..]))
+  statement
 }
 
 pub fn read_receipts(text: Str, exchange: Rates) -> List<Receipt> {
@@ -54,10 +57,18 @@ fn read_category(row: rows.Row) -> Category {
   }
 }
 
-fn read_amount(row: rows.Row) -> Amount {
+fn read_money(row: rows.Row) -> Money {
   money = row.decimal<Money>("amount")
     else fail row.mistake("amount must be a number such as 1234.50, in whole cents")
-  Amount.of(money) else fail row.mistake("amount must be from 0 to a billion")
+  if not (-expenses.max_amount <= money <= expenses.max_amount) {
+    fail row.mistake("amount is more than a billion")
+  }
+
+  money
+}
+
+fn read_amount(row: rows.Row) -> Amount {
+  Amount.of(read_money(row)) else fail row.mistake("amount can't be negative")
 }
 
 // Returns none for a receipt in the card's currency, which is what a blank means.

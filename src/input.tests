@@ -3,6 +3,8 @@ import ./rows { Mistake }
 
 const charge_columns = "id,employee,date,merchant,amount\n"
 
+fn read_charges(text: Str) -> List<Charge> { read_statement(text).charges }
+
 test "columns may come in any case and order, with others among them" {
   text =
     "\u{feff}Amount, Merchant ,Note,Date,Employee,ID\r\n12.5,\"A, B\",x,2026-03-02, Ann ,C1\r\n"
@@ -16,6 +18,11 @@ test "charges are sorted by date and id" {
   expect read_charges(charge_columns + text).map(charge => charge.id) == ["C9", "C2", "C3"]
 }
 
+test "a negative amount is a refund" {
+  statement = read_statement("{charge_columns}C1,Ann,2026-03-02,A,-5\n")
+  expect statement.charges.is_empty() and statement.refunds.map(refund => refund.amount) == [5]
+}
+
 test "a bad charge is refused, with its line" {
   (line, message) = each(
     ("C1,Ann,2026-03-02,A,1", "the id C1 is used twice"),
@@ -23,7 +30,8 @@ test "a bad charge is refused, with its line" {
     ("C2,Ann,2026-02-30,A,1", "date must be a date such as 2026-03-31"),
     ("C2,Ann,2026-03-02,A,1.005", "amount must be a number such as 1234.50, in whole cents"),
     ("C2,Ann,2026-03-02,A,1.2E+3", "amount must be a number such as 1234.50, in whole cents"),
-    ("C2,Ann,2026-03-02,A,1000000000.01", "amount must be from 0 to a billion"),
+    ("C2,Ann,2026-03-02,A,1000000000.01", "amount is more than a billion"),
+    ("C2,Ann,2026-03-02,A,-92233720368547758.08", "amount is more than a billion"),
   )
   expect read_charges("{charge_columns}C1,Ann,2026-03-01,A,1\n{line}\n") fails Mistake(mistake)
     and mistake == Mistake { line: 3, message }
@@ -63,7 +71,7 @@ test "a bad receipt is refused, with its line" {
     ("R1,Ann,2026-03-02,A,resturant,cash,1", "category must be one of restaurant, taxi, hotel,"),
     ("R1,Ann,2026-03-02,A,taxi,cheque,1", "paid must be card or cash"),
     ("R1,Ann,2026-03-02,A,taxi,,1", "paid is blank"),
-    ("R1,Ann,2026-03-02,A,taxi,cash,-1", "amount must be from 0 to a billion"),
+    ("R1,Ann,2026-03-02,A,taxi,cash,-1", "amount can't be negative"),
   )
   expect read_all(receipt_columns + line) fails Mistake(mistake)
     and mistake.line == 2

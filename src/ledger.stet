@@ -4,9 +4,15 @@ import ./expenses { Amount, Charge, Money, Paid, Receipt }
 import ./policy { Policy, Worth }
 
 // How one charge is divided. `receipt` is a position in the list of receipts.
-pub data Split { receipt: Size?, by_receipt: Amount, tip: Amount, unsupported: Amount }
+pub data Split {
+  receipt: Size?,
+  by_receipt: Amount,
+  tip: Amount,
+  refunded: Amount = 0,
+  unsupported: Amount,
+}
 
-pub fn Split.supported(self) -> Money { @by_receipt + @tip }
+pub fn Split.supported(self) -> Money { @by_receipt + @tip + @refunded }
 
 // What becomes of a receipt. One that's `waiting` is said to be on the card, but has no charge yet.
 // One that's `held` seems to be paid for already, and needs a person's decision.
@@ -35,7 +41,7 @@ pub type Ledger {
   // A receipt never supports more than it's worth, however many pieces it was paid in.
   claim every at, receipt in @receipts { drawn_from(at, @splits) <= most_cents(receipt, @policy) }
 
-// Only a receipt supports a charge. A tip needs a category that allows tips, and has a limit.
+// What isn't refunded needs a receipt. A tip needs a category that allows tips, and has a limit.
 spec fn is_backed(split: Split, receipts: [Receipt], policy: Policy) -> Bool {
   at = split.receipt else return split.by_receipt == 0 and split.tip == 0
   at < receipts.size
@@ -152,6 +158,16 @@ table if_unmatched(paid: Paid, is_held: Bool) -> Outcome {
   _     | true  => :held
   :card | false => :waiting
   :cash | false => :reimbursed
+}
+
+// Counts some of what a charge lacks as supported, because the merchant gave it back.
+pub fn Ledger.refund(edit self, charge: Size, amount: Amount) {
+  require charge < @splits.size and amount <= @splits[charge].unsupported
+  claim @charges == old @charges and @receipts == old @receipts and @outcomes == old @outcomes
+
+  edit split = @splits[charge]
+  split.refunded += amount
+  split.unsupported -= amount
 }
 
 // Returns what the company owes for a receipt.

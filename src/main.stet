@@ -48,14 +48,14 @@ fn load<T: Owned>(file: cli.File, parse: fn(Str) -> T fails rows.Mistake) -> T {
 }
 
 fn run(options: Options) -> Text {
-  charges = load(options.charges, input.read_charges)
+  statement = load(options.charges, input.read_statement)
   exchange = match options.rates {
     some(file) => load(file, text => rates.read_rates(text, options.currency))
     none => Rates(options.currency)
   }
 
   receipts = load(options.receipts, text => input.read_receipts(text, exchange))
-  all = sheets.reconcile(options.policy(), charges, receipts)
+  all = sheets.reconcile(options.policy(), statement, receipts)
   all.map(sheet => report.write(sheet, options.all)).join("\n")
 }
 

@@ -102,6 +102,14 @@ test "a repeated receipt with a charge of its own is pointed out" with scenarios
   })
 }
 
+test "a refunded charge needs no receipt" with scenarios {
+  with_tool(() => {
+    write_file("charges", "{charges}\nC5,Ann,2026-03-09,STAPLES 0042,-18.20")
+    expect printed("").contains("Charges lacking receipts: none\n")
+    expect printed("").contains("C5  2026-03-09  STAPLES 0042  18.20  set against C2\n")
+  })
+}
+
 test "a file can't send escapes to the terminal" with scenarios {
   with_tool(() => {
     write_file("charges", "{charges}\nC\u{1b},E\u{1b}[2J,2026-03-01,M\u{1b}[2J,1")

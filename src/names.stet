@@ -17,9 +17,9 @@ table trade_of(word: Str) -> Trade? {
   else                                        => none
 }
 
-// Payment services, articles and kinds of company.
+// Payment services and their words, articles and kinds of company.
 const filler: List<Text> = [
-  "sq", "tst", "pp", "paypal", "sumup", "zettle", "www", "com",
+  "sq", "tst", "pp", "paypal", "sumup", "zettle", "www", "com", "refund",
   "the", "and", "le", "la", "les", "el", "il", "de", "du",
   "inc", "llc", "ltd", "gmbh", "co", "corp", "store", "lines",
 ]

@@ -2,7 +2,7 @@
 import printf
 import unicode
 import ./expenses { Foreign, Money }
-import ./sheets { ChargeLine, ReceiptLine, Sheet }
+import ./sheets { ChargeLine, ReceiptLine, RefundLine, Sheet }
 
 data Entry { id: Text, date: Text, merchant: Text, amount: Money, note: Text }
 
@@ -16,6 +16,7 @@ pub fn write(sheet: Sheet, shows_all: Bool) -> Text {
     + section("Apparently claimed twice", sheet.receipts.filter_map(claimed_twice))
     + section_if_any("Claimed as cash, but on the card", on_card.map(receipt_entry))
     + section_if_any("Waiting for a charge", sheet.receipts.filter_map(waiting))
+    + section_if_any("Refunds", sheet.refunds.map(refund_entry))
     + section_if_any("Matches to check", sheet.charges.filter(has_doubt).filter_map(matched))
     + if shows_all {
       section(
@@ -87,6 +88,11 @@ fn receipt_entry(line: ReceiptLine) -> Entry {
     amount: line.amount,
     note: notes.join("; "),
   }
+}
+
+fn refund_entry(line: RefundLine) -> Entry {
+  note = if line.cancels is some(id) { "set against {id}" } else { "" }
+  Entry { id: line.id, date: "{line.posted}", merchant: line.merchant, amount: line.amount, note }
 }
 
 fn section_if_any(title: Str, entries: [Entry]) -> Text {

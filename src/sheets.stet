@@ -1,17 +1,18 @@
 // Runs the whole job, and gathers the results for each employee.
 import time
 import ./copies { Copies }
-import ./expenses { Amount, Charge, Employee, Foreign, Money, Paid, Receipt }
+import ./expenses { Amount, Charge, Employee, Foreign, Money, Paid, Receipt, Statement }
 import ./ledger { Ledger, Outcome }
 import ./lists { Lists }
 import ./matching { Match }
 import ./policy { Policy }
+import ./refunds
 import ./rounds { Basis }
 
 // Names a line that may be on someone else's sheet.
 pub data Reference { id: Text, employee: Text }
 
-// `tip` is a part of `supported`.
+// `tip` and `refunded` are parts of `supported`.
 pub data ChargeLine {
   id: Text,
   posted: time.Date,
@@ -20,6 +21,7 @@ pub data ChargeLine {
   supported: Money,
   unsupported: Amount,
   tip: Amount,
+  refunded: Amount,
   receipt: Text?,
   basis: Basis?,
   doubts: List<Text>,  // why a person should check the match
@@ -38,11 +40,18 @@ pub data ReceiptLine {
   copy_of: Reference? = none,
 }
 
-pub data Sheet { employee: Text, charges: List<ChargeLine> = [], receipts: List<ReceiptLine> = [] }
+pub data RefundLine { id: Text, posted: time.Date, merchant: Text, amount: Amount, cancels: Text? }
+
+pub data Sheet {
+  employee: Text,
+  charges: List<ChargeLine> = [],
+  receipts: List<ReceiptLine> = [],
+  refunds: List<RefundLine> = [],
+}
 
 // Returns a sheet for everyone who's in either list, in order of their names.
-pub fn reconcile(rules: Policy, charges: [Charge], receipts: [Receipt]) -> List<Sheet> {
-  lists = Lists(charges, receipts)
+pub fn reconcile(rules: Policy, statement: Statement, receipts: [Receipt]) -> List<Sheet> {
+  lists = Lists(statement.charges, receipts)
   alike = Copies(lists)
   matches = matching.match_all(rules, lists, alike)
   paid_by = matches.map(found => found?.receipt)
@@ -51,11 +60,26 @@ pub fn reconcile(rules: Policy, charges: [Charge], receipts: [Receipt]) -> List<
   for at in paid_by.filter_map(found => found) { is_matched[at] = true }
   originals = List.filled_by(receipts.size, at => alike.original_of(rules, at, is_matched))
 
-  books = Ledger(rules, charges, receipts, paid_by, originals.map(found => found is not none))
-  gather(books, matches, originals)
+  is_held = originals.map(found => found is not none)
+  var books = Ledger(rules, statement.charges, receipts, paid_by, is_held)
+  canceled = refunds.apply(edit books, statement.refunds)
+
+  var sheets = gather(books, matches, originals)
+  for at, refund in statement.refunds {
+    cancels = canceled[at].map(charge => books.charges[charge].id)
+    sheet_of(edit sheets, refund.employee).refunds.push(RefundLine {
+      id: refund.id,
+      posted: refund.posted,
+      merchant: refund.merchant,
+      amount: refund.amount,
+      cancels,
+    })
+  }
+
+  sheets.keys().sorted().map(key => sheets[key])
 }
 
-fn gather(books: Ledger, matches: [Match?], originals: [Size?]) -> List<Sheet> {
+fn gather(books: Ledger, matches: [Match?], originals: [Size?]) -> Map<Text, Sheet> {
   var sheets = Map<Text, Sheet>(), pieces = List.filled(books.receipts.size, List<Text>())
   for at, charge in books.charges {
     sheet_of(edit sheets, charge.employee).charges.push(charge_line(books, at, matches[at]))
@@ -68,7 +92,7 @@ fn gather(books: Ledger, matches: [Match?], originals: [Size?]) -> List<Sheet> {
     sheet_of(edit sheets, receipt.employee).receipts.push(line)
   }
 
-  sheets.keys().sorted().map(key => sheets[key])
+  sheets
 }
 
 fn receipt_reference(receipt: Receipt) -> Reference {
@@ -94,6 +118,7 @@ fn charge_line(books: Ledger, at: Size, found: Match?) -> ChargeLine {
     supported: split.supported(),
     unsupported: split.unsupported,
     tip: split.tip,
+    refunded: split.refunded,
     receipt: split.receipt.map(receipt => books.receipts[receipt].id),
     basis: found?.basis,
     doubts: if found is some(made) { doubts_about(made, books.receipts) } else { [] },
