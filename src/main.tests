@@ -110,6 +110,22 @@ test "a refunded charge needs no receipt" with scenarios {
   })
 }
 
+test "cash isn't paid for what's on a colleague's card" with scenarios {
+  with_tool(() => {
+    write_file("receipts", "{receipts}\nR7,Cy,2026-03-03,Staples,supplies,cash,18.20")
+    expect printed("").ends_with("""
+      Cy
+        Card: 0.00 charged = 0.00 supported + 0.00 unsupported
+        Charges lacking receipts: none
+        Cash to reimburse: none
+        Apparently claimed twice: none
+        Claimed as cash, but on the card: 18.20
+          R7  2026-03-03  Staples  18.20  looks like Ann's charge C2
+
+      """)
+  })
+}
+
 test "a file can't send escapes to the terminal" with scenarios {
   with_tool(() => {
     write_file("charges", "{charges}\nC\u{1b},E\u{1b}[2J,2026-03-01,M\u{1b}[2J,1")

@@ -26,19 +26,19 @@ type Matcher {
   policy: Policy,
   lists: read Lists,
   copies: read Copies,
-  directory: Directory,
+  directory: read Directory,
   identified: Set<Text> = Set(),  // the keys of the statement's names whose merchant is known
   matches: List<Match?>,          // for each charge
   charged: List<Money?>,          // for each receipt, the total of its charges
 }
 
 // Returns each charge's receipt, if it has one.
-pub fn match_all(rules: Policy, lists: Lists, alike: Copies) -> List<Match?> {
+pub fn match_all(rules: Policy, lists: Lists, alike: Copies, directory: Directory) -> List<Match?> {
   var matcher = Matcher {
     policy: rules,
     lists,
     copies: alike,
-    directory: learning.learn(rules, lists),
+    directory,
     matches: List<Match?>.filled(lists.charges.size, none),
     charged: List<Money?>.filled(lists.receipts.size, none),
   }

@@ -4,7 +4,7 @@ import ./samples { charge, in_euros, receipt }
 // Returns each charge's receipt and the reason, as in "0 exact", or "-" if it has none.
 fn matched(charges: [Charge], receipts: [Receipt]) -> List<Text> {
   lists = Lists(charges, receipts)
-  match_all(Policy {}, lists, Copies(lists))
+  match_all(Policy {}, lists, Copies(lists), learning.learn(Policy {}, lists))
     .map(found => if found is some(it) { "{it.receipt} {it.basis.name}" } else { "-" })
 }
 

@@ -9,12 +9,11 @@ data Entry { id: Text, date: Text, merchant: Text, amount: Money, note: Text }
 // The first three lists of a sheet are always there, so that an empty one can't be taken for an
 // oversight. With `shows_all`, the matches that need no attention are listed too.
 pub fn write(sheet: Sheet, shows_all: Bool) -> Text {
-  on_card = sheet.receipts.filter(line => line.outcome is :on_card and line.paid is :cash)
   heading(sheet)
     + section("Charges lacking receipts", sheet.charges.filter_map(lacking))
     + section("Cash to reimburse", sheet.receipts.filter_map(reimbursed))
     + section("Apparently claimed twice", sheet.receipts.filter_map(claimed_twice))
-    + section_if_any("Claimed as cash, but on the card", on_card.map(receipt_entry))
+    + section_if_any("Claimed as cash, but on the card", sheet.receipts.filter_map(not_cash))
     + section_if_any("Waiting for a charge", sheet.receipts.filter_map(waiting))
     + section_if_any("Refunds", sheet.refunds.map(refund_entry))
     + section_if_any("Matches to check", sheet.charges.filter(has_doubt).filter_map(matched))
@@ -68,6 +67,11 @@ fn claimed_twice(line: ReceiptLine) -> Entry? {
   if line.copy_of is not none { receipt_entry(line) } else { none }
 }
 
+fn not_cash(line: ReceiptLine) -> Entry? {
+  is_on_card = line.outcome is :on_card or line.on_other_card is not none
+  if is_on_card and line.paid is :cash { receipt_entry(line) } else { none }
+}
+
 fn waiting(line: ReceiptLine) -> Entry? {
   if line.outcome is :waiting { receipt_entry(line) } else { none }
 }
@@ -81,6 +85,10 @@ fn receipt_entry(line: ReceiptLine) -> Entry {
   if line.foreign is some(price) { notes.push(foreign_money(price)) }
   if not line.charges.is_empty() { notes.push("charged as {line.charges.join(", ")}") }
   if line.copy_of is some(original) { notes.push("looks like {original.employee}'s {original.id}") }
+  if line.on_other_card is some(charge) {
+    notes.push("looks like {charge.employee}'s charge {charge.id}")
+  }
+
   Entry {
     id: line.id,
     date: "{line.date}",

@@ -2,6 +2,8 @@
 import time
 import ./copies { Copies }
 import ./expenses { Amount, Charge, Employee, Foreign, Money, Paid, Receipt, Statement }
+import ./holds { Hold }
+import ./learning
 import ./ledger { Ledger, Outcome }
 import ./lists { Lists }
 import ./matching { Match }
@@ -38,6 +40,7 @@ pub data ReceiptLine {
   cash_due: Amount,
   charges: List<Text>,
   copy_of: Reference? = none,
+  on_other_card: Reference? = none,
 }
 
 pub data RefundLine { id: Text, posted: time.Date, merchant: Text, amount: Amount, cancels: Text? }
@@ -53,18 +56,16 @@ pub data Sheet {
 pub fn reconcile(rules: Policy, statement: Statement, receipts: [Receipt]) -> List<Sheet> {
   lists = Lists(statement.charges, receipts)
   alike = Copies(lists)
-  matches = matching.match_all(rules, lists, alike)
+  directory = learning.learn(rules, lists)
+  matches = matching.match_all(rules, lists, alike, directory)
   paid_by = matches.map(found => found?.receipt)
+  held = holds.find(rules, lists, alike, directory, paid_by)
 
-  var is_matched = List.filled(receipts.size, false)
-  for at in paid_by.filter_map(found => found) { is_matched[at] = true }
-  originals = List.filled_by(receipts.size, at => alike.original_of(rules, at, is_matched))
-
-  is_held = originals.map(found => found is not none)
+  is_held = held.map(hold => hold is not none)
   var books = Ledger(rules, statement.charges, receipts, paid_by, is_held)
   canceled = refunds.apply(edit books, statement.refunds)
 
-  var sheets = gather(books, matches, originals)
+  var sheets = gather(books, matches, held)
   for at, refund in statement.refunds {
     cancels = canceled[at].map(charge => books.charges[charge].id)
     sheet_of(edit sheets, refund.employee).refunds.push(RefundLine {
@@ -79,7 +80,7 @@ pub fn reconcile(rules: Policy, statement: Statement, receipts: [Receipt]) -> Li
   sheets.keys().sorted().map(key => sheets[key])
 }
 
-fn gather(books: Ledger, matches: [Match?], originals: [Size?]) -> Map<Text, Sheet> {
+fn gather(books: Ledger, matches: [Match?], held: [Hold?]) -> Map<Text, Sheet> {
   var sheets = Map<Text, Sheet>(), pieces = List.filled(books.receipts.size, List<Text>())
   for at, charge in books.charges {
     sheet_of(edit sheets, charge.employee).charges.push(charge_line(books, at, matches[at]))
@@ -88,16 +89,21 @@ fn gather(books: Ledger, matches: [Match?], originals: [Size?]) -> Map<Text, She
 
   for at, receipt in books.receipts {
     var line = receipt_line(books, at, pieces[at])
-    line.copy_of = originals[at].map(original => receipt_reference(books.receipts[original]))
+    match held[at] {
+      some(:copy_of(other)) =>
+        line.copy_of = reference(books.receipts[other].id, books.receipts[other].employee)
+      some(:on_other_card(charge)) =>
+        line.on_other_card = reference(books.charges[charge].id, books.charges[charge].employee)
+      none => {}
+    }
+
     sheet_of(edit sheets, receipt.employee).receipts.push(line)
   }
 
   sheets
 }
 
-fn receipt_reference(receipt: Receipt) -> Reference {
-  Reference { id: receipt.id, employee: receipt.employee.name }
-}
+fn reference(id: Str, employee: Employee) -> Reference { Reference { id, employee: employee.name } }
 
 fn sheet_of(edit sheets: Map<Text, Sheet>, employee: Employee) -> edit Sheet {
   sheets.get_or_insert(employee.key, Sheet { employee: employee.name })
