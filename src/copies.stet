@@ -18,7 +18,21 @@ type Clue =
   | number_and_day(Text, time.Date)
   | number_and_price(Text, Price)
 
+// These are the clues that can reveal a claim for the same purchase.
+spec fn is_main_clue(receipt: Receipt, clue: Clue) -> Bool {
+  match clue {
+    :day_and_price(date, cost) => date == receipt.date and cost == price(receipt)
+    :day_and_owner(_, _) => false
+    :number_and_day(number, date) => receipt.number == number and date == receipt.date
+    :number_and_price(number, cost) => receipt.number == number and cost == price(receipt)
+  }
+}
+
 fn clues(receipt: Receipt) -> List<Clue> {
+  claim every clue: Clue {
+    if is_main_clue(receipt, clue) { result.has(clue) }
+  }
+
   var found: List<Clue> = [
     :day_and_price(receipt.date, price(receipt)),
     :day_and_owner(receipt.date, receipt.employee.key),
@@ -31,21 +45,79 @@ fn clues(receipt: Receipt) -> List<Clue> {
   found
 }
 
-pub type Copies { lists: read Lists, by_clue: Map<Clue, List<Size>> }
+pub type Copies { pub readonly lists: read Lists, by_clue: Map<Clue, List<Size>> }
+  claim is_indexed(@lists.receipts, @by_clue)
+
+spec fn is_filed(by_clue: Map<Clue, List<Size>>, clue: Clue, at: Int) -> Bool {
+  by_clue.get(clue) is some(filed) and any other in filed { other == at }
+}
+
+spec fn is_indexed(receipts: [Receipt], by_clue: Map<Clue, List<Size>>) -> Bool {
+  every at, receipt in receipts {
+    every clue: Clue {
+      if is_main_clue(receipt, clue) { is_filed(by_clue, clue, at) }
+    }
+  }
+}
+
+// Two receipts claim the same purchase if their merchants' names resemble each other, their numbers
+// don't differ, and at least two of their date, price and number are the same.
+pub spec fn are_one_purchase(lists: Lists, first: Int, second: Int) -> Bool {
+  a = lists.receipts.get(first) else return false
+  b = lists.receipts.get(second) else return false
+  first_name = lists.receipt_names.get(first) else return false
+  second_name = lists.receipt_names.get(second) else return false
+  same_day = a.date == b.date
+  same_price = a.foreign == b.foreign and (a.foreign is not none or a.amount == b.amount)
+  first_name.resembles(second_name)
+    and if a.number is some(one) and b.number is some(other) {
+      one == other and (same_day or same_price)
+    } else {
+      same_day and same_price
+    }
+}
 
 pub fn Copies.new(lists: Lists) -> Copies {
+  claim identical(result.lists, lists)
+
   var by_clue = Map<Clue, List<Size>>()
   for at, receipt in lists.receipts {
-    for clue in clues(receipt) { by_clue.get_or_insert(clue, []).push(at) }
+    invariant is_indexed(lists.receipts[..at], by_clue)
+
+    file(edit by_clue, clues(receipt), at)
   }
 
   Copies { lists, by_clue }
 }
 
+fn file(edit by_clue: Map<Clue, List<Size>>, found: [Clue], at: Size) {
+  claim every clue in found { is_filed(by_clue, clue, at) }
+  claim every clue: Clue, other: Int {
+    if is_filed(old by_clue, clue, other) { is_filed(by_clue, clue, other) }
+  }
+
+  for clue in found { by_clue.get_or_insert(clue, []).push(at) }
+}
+
 // Returns the receipts that share a clue with this one, which include itself.
 fn Copies.near(self, at: Size) -> List<Size> {
+  require at < @lists.receipts.size
+  claim every other in 0..@lists.receipts.size {
+    if are_one_purchase(@lists, at, other) { result.has(other) }
+  }
+
   var found = List<Size>()
-  for clue in clues(@lists.receipts[at]) { found.extend(@by_clue[clue]) }
+  mine = clues(@lists.receipts[at])
+  for done, clue in mine {
+    invariant every earlier in mine[..done] {
+      every other in 0..@lists.receipts.size {
+        if is_filed(@by_clue, earlier, other) { found.has(other) }
+      }
+    }
+
+    found.extend(@by_clue[clue])
+  }
+
   found
 }
 
@@ -106,12 +178,35 @@ fn Copies.rank(self, at: Size, is_matched: [Bool]) -> (Int, Size) {
   (if is_matched[at] { 0 } else if @lists.receipts[at].paid is :card { 1 } else { 2 }, at)
 }
 
+// Says that all of this receipt's copies are later ones, which are claimed as cash and unmatched.
+pub spec fn comes_first(lists: Lists, at: Int, is_matched: [Bool]) -> Bool {
+  every other, receipt in lists.receipts {
+    if are_one_purchase(lists, at, other) {
+      other >= at and receipt.paid is :cash and is_matched.get(other) == false
+    }
+  }
+}
+
 // Returns the receipt that this one apparently claims a second time, if there is one.
 pub fn Copies.original_of(self, rules: Policy, at: Size, is_matched: [Bool]) -> Size? {
+  require is_matched.size == @lists.receipts.size and at < is_matched.size
+
+  claim if result is none and not is_matched[at] and @lists.receipts[at].paid is :cash {
+    comes_first(@lists, at, is_matched)
+  }
+
   if is_matched[at] { return none }
 
   var original = at
-  for other in @near(at) {
+  others = @near(at)
+  for done, other in others {
+    invariant @rank(original, is_matched) <= @rank(at, is_matched)
+    invariant every earlier in others[..done] {
+      if are_one_purchase(@lists, at, earlier) {
+        @rank(original, is_matched) <= @rank(earlier, is_matched)
+      }
+    }
+
     if @rank(other, is_matched) >= @rank(original, is_matched) { continue }
 
     // Two cash receipts for similar amounts are more likely a taxi there and back.

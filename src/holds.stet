@@ -9,30 +9,65 @@ import ./policy { Policy }
 pub type Hold = copy_of(receipt: Size) | on_other_card(charge: Size)
 
 // Returns an entry for each receipt. `paid_by` has each charge's receipt, if it has one.
-pub fn find(
-  rules: Policy,
-  lists: Lists,
-  alike: Copies,
-  directory: Directory,
-  paid_by: [Size?],
-) -> List<Hold?> {
-  var is_matched = List.filled(lists.receipts.size, false)
-  for found in paid_by {
-    if found is some(at) { is_matched[at] = true }
+pub fn find(rules: Policy, alike: Copies, directory: Directory, paid_by: [Size?]) -> List<Hold?> {
+  claim result.size == alike.lists.receipts.size
+  claim every at, receipt in alike.lists.receipts {
+    if result[at] is none and receipt.paid is :cash and not paid_by.has(at) {
+      every other in 0..result.size {
+        if copies.are_one_purchase(alike.lists, at, other) {
+          other >= at and not paid_by.has(other)
+        }
+      }
+    }
   }
 
-  var holds = List<Hold?>(), unexplained = List<Size>()
+  lists = alike.lists
+  is_matched = mark_matched(lists.receipts.size, paid_by)
+  originals = find_originals(rules, alike, is_matched)
+
+  var unexplained = List<Size>(), holds = originals.map(found => found.map(at => Hold.copy_of(at)))
   for at, receipt in lists.receipts {
-    original = alike.original_of(rules, at, is_matched)
-    holds.push(original.map(other => Hold.copy_of(other)))
-    if original is none and receipt.paid is :cash and not is_matched[at] { unexplained.push(at) }
+    if originals[at] is none and receipt.paid is :cash and not is_matched[at] {
+      unexplained.push(at)
+    }
   }
 
   for pair in on_other_cards(rules, lists, directory, paid_by, unexplained) {
+    invariant holds.size == originals.size
+    invariant every at, hold in holds {
+      if hold is none { originals[at] is none }
+    }
+
     holds[pair.receipt] = :on_other_card(pair.charge)
   }
 
   holds
+}
+
+fn find_originals(rules: Policy, alike: Copies, is_matched: [Bool]) -> List<Size?> {
+  require is_matched.size == alike.lists.receipts.size
+  claim result.size == is_matched.size
+  claim every at, original in result {
+    if original is none and not is_matched[at] and alike.lists.receipts[at].paid is :cash {
+      copies.comes_first(alike.lists, at, is_matched)
+    }
+  }
+
+  var originals = List<Size?>()
+  for at in 0..is_matched.size { originals.push(alike.original_of(rules, at, is_matched)) }
+  originals
+}
+
+fn mark_matched(receipt_count: Size, paid_by: [Size?]) -> List<Bool> {
+  claim result.size == receipt_count
+    and every at, is_matched in result { is_matched == paid_by.has(at) }
+
+  var marks = List.filled(receipt_count, false)
+  for found in paid_by {
+    if found is some(at) { marks[at] = true }
+  }
+
+  marks
 }
 
 // One person may pay by card while another keeps the receipt. A large company has many

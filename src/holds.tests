@@ -3,7 +3,7 @@ import ./samples { charge, receipt }
 
 fn held(charges: [Charge], receipts: [Receipt], paid_by: [Size?]) -> List<Hold?> {
   lists = Lists(charges, receipts)
-  find(Policy {}, lists, Copies(lists), learning.learn(Policy {}, lists), paid_by)
+  find(Policy {}, Copies(lists), learning.learn(Policy {}, lists), paid_by)
 }
 
 fn bobs_ticket(day: Int) -> Receipt { receipt(day, "Amtrak", :train, 88, :cash, by: "Bob") }

@@ -1,15 +1,14 @@
 // Runs the whole job, and gathers the results for each employee.
 import time
-import ./copies { Copies }
 import ./expenses { Amount, Charge, Employee, Foreign, Money, Paid, Receipt, Statement }
 import ./holds { Hold }
-import ./learning
 import ./ledger { Ledger, Outcome }
 import ./lists { Lists }
 import ./matching { Match }
 import ./policy { Policy }
 import ./refunds
 import ./rounds { Basis }
+import ./settlement
 
 // Names a line that may be on someone else's sheet.
 pub data Reference { id: Text, employee: Text }
@@ -54,18 +53,11 @@ pub data Sheet {
 
 // Returns a sheet for everyone who's in either list, in order of their names.
 pub fn reconcile(rules: Policy, statement: Statement, receipts: [Receipt]) -> List<Sheet> {
-  lists = Lists(statement.charges, receipts)
-  alike = Copies(lists)
-  directory = learning.learn(rules, lists)
-  matches = matching.match_all(rules, lists, alike, directory)
-  paid_by = matches.map(found => found?.receipt)
-  held = holds.find(rules, lists, alike, directory, paid_by)
-
-  is_held = held.map(hold => hold is not none)
-  var books = Ledger(rules, statement.charges, receipts, paid_by, is_held)
+  settled = settlement.settle(rules, Lists(statement.charges, receipts))
+  var books = settled.books
   canceled = refunds.apply(edit books, statement.refunds)
 
-  var sheets = gather(books, matches, held)
+  var sheets = gather(books, settled.matches, settled.holds)
   for at, refund in statement.refunds {
     cancels = canceled[at].map(charge => books.charges[charge].id)
     sheet_of(edit sheets, refund.employee).refunds.push(RefundLine {

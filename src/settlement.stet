@@ -1,0 +1,40 @@
+// Takes the two lists through learning, matching and holding, to a ledger.
+import ./copies { Copies }
+import ./holds { Hold }
+import ./learning
+import ./ledger { Ledger }
+import ./lists { Lists }
+import ./matching { Match }
+import ./policy { Policy }
+
+// `matches` has an entry for each charge, and `holds` for each receipt.
+pub data Settlement { books: Ledger, matches: List<Match?>, holds: List<Hold?> }
+
+pub fn settle(rules: Policy, lists: Lists) -> Settlement {
+  claim result.books.charges == lists.charges and result.books.receipts == lists.receipts
+
+  // Nobody is paid twice: a receipt is only reimbursed if no copy of it is, and none is on the
+  // card.
+  claim every at, outcome in result.books.outcomes {
+    every other, others in result.books.outcomes {
+      if outcome is :reimbursed and other != at and copies.are_one_purchase(lists, at, other) {
+        others is not :reimbursed and others is not :on_card
+      }
+    }
+  }
+
+  // A cash receipt that isn't reimbursed has a reason.
+  claim every at, outcome in result.books.outcomes {
+    if lists.receipts[at].paid is :cash {
+      outcome is :reimbursed or outcome is :on_card or result.holds[at] is not none
+    }
+  }
+
+  alike = Copies(lists)
+  directory = learning.learn(rules, lists)
+  matches = matching.match_all(rules, lists, alike, directory)
+  paid_by = matches.map(found => found?.receipt)
+  held = holds.find(rules, alike, directory, paid_by)
+  books = Ledger(rules, lists.charges, lists.receipts, paid_by, held.map(hold => hold is not none))
+  Settlement { books, matches, holds: held }
+}
