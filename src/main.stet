@@ -1,14 +1,15 @@
 // The command: reads the files, and prints the report.
 import cli
 import io
+import json
 import system
-import ./expenses { Currency }
+import ./expenses { Currency, Employee }
 import ./input
 import ./policy { Days, Percent, Policy }
 import ./rates { Rates }
 import ./report
 import ./rows
-import ./sheets
+import ./sheets { Sheet }
 
 // Pairs travel receipts with company card charges.
 data Options {
@@ -16,6 +17,8 @@ data Options {
   receipts: cli.File,          // with those, and category and paid
   rates: cli.File?,            // exchange rates, with columns date, currency, rate
   currency: Currency = "USD",  // the card's currency
+  employee: Text?,             // print only this person's lists
+  json: Bool,                  // print every charge and receipt as JSON
   all: Bool,                   // also list the matches that need no attention
   tip: Percent = 25,           // the largest tip, as a percentage of the bill
   rate_margin: Percent = 5,    // how far the card's rate may be from the reference, in percent
@@ -25,7 +28,10 @@ data Options {
 }
 
 Options is cli.Cli {
-  charges as "CHARGES.csv", receipts as "RECEIPTS.csv", currency as "--currency CODE"
+  charges as "CHARGES.csv",
+  receipts as "RECEIPTS.csv",
+  currency as "--currency CODE",
+  employee as "--employee NAME"
 }
 
 fn Options.policy(self) -> Policy {
@@ -55,8 +61,21 @@ fn run(options: Options) -> Text {
   }
 
   receipts = load(options.receipts, text => input.read_receipts(text, exchange))
-  all = sheets.reconcile(options.policy(), statement, receipts)
-  all.map(sheet => report.write(sheet, options.all)).join("\n")
+  shown = select(sheets.reconcile(options.policy(), statement, receipts), options.employee)
+  if options.json { return json.pretty(json.encode(shown)) + "\n" }
+  shown.map(sheet => report.write(sheet, options.all)).join("\n")
+}
+
+// This comes after the matching, which needs everyone's lines to learn names and to find copies.
+fn select(take all: List<Sheet>, employee: Text?) -> List<Sheet> {
+  name = employee else return all
+  key = Employee(name).key
+  all.retain(sheet => Employee(sheet.employee).key == key)
+  if all.is_empty() {
+    fail BadInput { message: "neither list has an employee called {name}" }
+  }
+
+  all
 }
 
 fn report_error(exit_code: u8, message: Str) -> u8 {

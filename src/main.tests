@@ -1,5 +1,7 @@
 // These tests run the real main on a simulated machine.
+import json
 import server/scenarios { CommandResult, run_command, start_command, write_file }
+import ./expenses { Money }
 
 const charges = """
   id,employee,date,merchant,amount
@@ -54,7 +56,7 @@ test "each employee gets their lists" with scenarios {
       Waiting for a charge: 1,180.00
         R5  2026-03-30  Hertz  1,180.00
       Matches to check: 30.00
-        C4  2026-03-05  STAPLES 0042  30.00  R4: same merchant, but the amounts differ
+        C4  2026-03-05  STAPLES 0042  30.00  R4 (Staples, 25.00): same merchant, but the amounts differ
 
     """
   with_tool(() => {
@@ -66,9 +68,9 @@ fn printed(options: Str) -> Text { run_command("charges receipts {options}").std
 
 test "the options change the limits" with scenarios {
   with_tool(() => {
-    expect printed("--all").contains("60.00  R3 with a tip of 10.00\n")
+    expect printed("--all").contains("60.00  R3 (Luigi's, 50.00) with a tip of 10.00\n")
     expect printed("--tip 15").contains("2.50  R3 supports 57.50 of 60.00\n")
-    expect printed("--posting-days 1").contains("R3 with a tip of 10.00: posted late\n")
+    expect printed("--posting-days 1").contains("with a tip of 10.00: posted late\n")
     expect printed("--posting-days 1 --late-days 1").contains("Cash to reimburse: 73.00\n")
     expect run_command("charges receipts --tip 101").exit_code == 2
   })
@@ -98,7 +100,7 @@ test "a repeated receipt with a charge of its own is pointed out" with scenarios
   with_tool(() => {
     write_file("charges", "{charges}\nC5,Ann,2026-03-04,UNITED 0162342,412.30")
     write_file("receipts", "{receipts}\nR7,Ann,2026-03-02,United,flight,card,412.30")
-    expect printed("").contains("412.30  R7: looks like R1, but both were charged\n")
+    expect printed("").contains("R7 (United, 412.30): looks like R1, but both were charged\n")
   })
 }
 
@@ -123,6 +125,28 @@ test "cash isn't paid for what's on a colleague's card" with scenarios {
           R7  2026-03-03  Staples  18.20  looks like Ann's charge C2
 
       """)
+  })
+}
+
+test "one employee's lists still draw on everyone's lines" with scenarios {
+  with_tool(() => {
+    bobs = printed("--employee bob")
+    expect bobs.starts_with("Bob\n") and printed("").ends_with(bobs)
+    expect run_command("charges receipts --employee Zed")
+      == refusal("neither list has an employee called Zed")
+  })
+}
+
+test "JSON has every charge's division and every receipt's outcome" with scenarios {
+  with_tool(() => {
+    all = json.parse(printed("--json"))
+    ann = all.root().item(0)
+    dinner = ann.at("charges").item(2)
+    expect ["supported", "tip", "unsupported"].map(field => dinner.at(field).decode<Money>())
+      == [60, 10, 0]
+    expect dinner.at("receipt").text() == "R3"
+    expect ann.at("receipts").item(1).at("cash_due").decode<Money>() == 23
+    expect all.root().item(1).at("receipts").item(0).at("copy_of").at("id").text() == "R2"
   })
 }
 

@@ -9,6 +9,10 @@ data Entry { id: Text, date: Text, merchant: Text, amount: Money, note: Text }
 // The first three lists of a sheet are always there, so that an empty one can't be taken for an
 // oversight. With `shows_all`, the matches that need no attention are listed too.
 pub fn write(sheet: Sheet, shows_all: Bool) -> Text {
+  receipts = Map.of(sheet.receipts, line => (line.id, line))
+  doubtful = sheet.charges.filter(has_doubt).filter_map(line => matched(line, receipts))
+  others =
+    sheet.charges.filter(line => not has_doubt(line)).filter_map(line => matched(line, receipts))
   heading(sheet)
     + section("Charges lacking receipts", sheet.charges.filter_map(lacking))
     + section("Cash to reimburse", sheet.receipts.filter_map(reimbursed))
@@ -16,15 +20,8 @@ pub fn write(sheet: Sheet, shows_all: Bool) -> Text {
     + section_if_any("Claimed as cash, but on the card", sheet.receipts.filter_map(not_cash))
     + section_if_any("Waiting for a charge", sheet.receipts.filter_map(waiting))
     + section_if_any("Refunds", sheet.refunds.map(refund_entry))
-    + section_if_any("Matches to check", sheet.charges.filter(has_doubt).filter_map(matched))
-    + if shows_all {
-      section(
-        "Other matches",
-        sheet.charges.filter(line => not has_doubt(line)).filter_map(matched),
-      )
-    } else {
-      ""
-    }
+    + section_if_any("Matches to check", doubtful)
+    + if shows_all { section("Other matches", others) } else { "" }
 }
 
 fn heading(sheet: Sheet) -> Text {
@@ -48,8 +45,15 @@ fn lacking(line: ChargeLine) -> Entry? {
 
 fn has_doubt(line: ChargeLine) -> Bool { not line.doubts.is_empty() }
 
-fn matched(line: ChargeLine) -> Entry? {
-  var note = try line.receipt
+fn matched(line: ChargeLine, receipts: Map<Text, ReceiptLine>) -> Entry? {
+  receipt = receipts.get(try line.receipt) else panic("a match is with the card's owner")
+  price = if receipt.foreign is some(printed) {
+    foreign_money(printed)
+  } else {
+    money(receipt.amount)
+  }
+
+  var note = "{receipt.id} ({receipt.merchant}, {price})"
   if line.tip > 0 { note += " with a tip of {money(line.tip)}" }
   if has_doubt(line) { note += ": {line.doubts.join("; ")}" }
   charge_entry(line, line.amount, note)

@@ -1,4 +1,5 @@
 // Runs the whole job, and gathers the results for each employee.
+import json { Json }
 import time
 import ./expenses { Amount, Charge, Employee, Foreign, Money, Paid, Receipt, Statement }
 import ./holds { Hold }
@@ -50,6 +51,8 @@ pub data Sheet {
   receipts: List<ReceiptLine> = [],
   refunds: List<RefundLine> = [],
 }
+
+pub Sheet is Json
 
 // Returns a sheet for everyone who's in either list, in order of their names.
 pub fn reconcile(rules: Policy, statement: Statement, receipts: [Receipt]) -> List<Sheet> {
