@@ -1,0 +1,145 @@
+// Checks the rules on what's finally reported. The lists are drawn from a few values, so that lines
+// often collide.
+import ./expenses { Category }
+import ./report
+import ./samples
+
+table Merchant | on_statement: Str | on_receipt: Str | category: Category {
+  diner        | "TST* LUIGIS"     | "Luigi's"       | :restaurant
+  cryptic      | "JKL HOLDINGS"    | "Blue Door"     | :restaurant
+  hotel        | "HILTON 0042"     | "Hilton"        | :hotel
+  shop         | "STAPLES"         | "Staples"       | :supplies
+}
+
+table Price | amount: Amount {
+  nothing   | 0
+  half      | 20.25
+  bill      | 40.50
+  tipped    | 48
+  huge      | 1_000_000_000
+}
+
+table When | day: Int {
+  first    | 1
+  next     | 2
+  late     | 20
+}
+
+type Person = ann | bob
+type Number = one | two
+
+data Drawn { person: Person, when: When, merchant: Merchant, price: Price }
+
+type Line =
+  | charge(Drawn)
+  | refund(Drawn)
+  | receipt(Drawn, paid: Paid, number: Number?, is_foreign: Bool)
+  | both(Drawn, paid: Paid, charged: Price)
+
+fn Drawn.charge(self, id: Str) -> Charge {
+  Charge { ..samples.charge(@when.day, @merchant.on_statement, @price.amount, @person.name), id }
+}
+
+fn Drawn.receipt(self, id: Str, paid: Paid) -> Receipt {
+  plain = samples.receipt(
+    @when.day, @merchant.on_receipt, @merchant.category, @price.amount, paid, @person.name,
+  )
+  Receipt { ..plain, id }
+}
+
+fn lists_of(lines: [Line]) -> (Statement, List<Receipt>) {
+  var statement = Statement {}, receipts = List<Receipt>()
+  for at, line in lines {
+    match line {
+      :charge(drawn) => statement.charges.push(drawn.charge("C{at}"))
+      :refund(drawn) => statement.refunds.push(drawn.charge("C{at}"))
+      :receipt(drawn, paid, number, is_foreign) => {
+        home = Receipt {
+          ..drawn.receipt("R{at}", paid),
+          number: number.map(which => Text(which.name)),
+        }
+
+        receipts.push(if is_foreign { samples.in_euros(home) } else { home })
+      }
+      :both(drawn, paid, charged) => {
+        statement.charges.push(Drawn { ..drawn, price: charged }.charge("C{at}"))
+        receipts.push(drawn.receipt("R{at}", paid))
+      }
+    }
+  }
+
+  (statement, receipts)
+}
+
+test "every cent of every charge is accounted for" (lines: List<Line>, rules: Policy) {
+  (statement, receipts) = lists_of(lines)
+  sheets = reconcile(rules, statement, receipts)
+  expect sheets.sum(sheet => sheet.charges.size) == statement.charges.size
+  for charge in statement.charges {
+    sheet =
+      sheets.first_where(sheet => sheet.employee == charge.employee.name) else panic("no sheet")
+    line = sheet.charges.first_where(line => line.id == charge.id) else panic("no line")
+    expect line.supported + line.unsupported == charge.amount
+    expect line.refunded
+      == sheet.refunds.filter(refund => refund.cancels == charge.id).sum(refund => refund.amount)
+
+    receipt = receipts.first_where(receipt => line.receipt == receipt.id) else {
+      expect line.supported == line.refunded
+      continue
+    }
+
+    expect receipt.employee == charge.employee
+    expect line.tip == 0 or receipt.category is :restaurant
+  }
+}
+
+// Returns the titles of the printed lists that have a row for this id.
+fn lists_with(id: Str, printed: Str) -> List<Str> {
+  var title: Str = "", found = List<Str>()
+  for line in printed.lines() {
+    if line.starts_with("    {id} ") { found.push(title) }
+    if not line.starts_with("    ") { title = line.trim().cut(':').0 }
+  }
+
+  found
+}
+
+test "a cash receipt is in exactly one list, and isn't paid if it supports a charge" (
+  lines: List<Line>,
+) {
+  (statement, receipts) = lists_of(lines)
+  sheets = reconcile(Policy {}, statement, receipts)
+  printed = sheets.map(sheet => report.write(sheet, true)).join("")
+  for receipt in receipts {
+    titles = lists_with(receipt.id, printed)
+    is_matched = sheets.any(sheet => sheet.charges.any(line => line.receipt == receipt.id))
+    expect titles.size == if is_matched and receipt.paid is :card { 0 } else { 1 }
+    if is_matched or receipt.paid is :card { expect not titles.has("Cash to reimburse") }
+  }
+}
+
+fn cash_due(sheets: [Sheet]) -> Money {
+  sheets.sum(sheet => sheet.receipts.sum(line => line.cash_due))
+}
+
+test "submitting a receipt again as cash gets it no second payment" (
+  lines: List<Line>,
+  again: Drawn,
+  paid: Paid,
+) {
+  (statement, receipts) = lists_of(lines)
+  twice = receipts + [again.receipt("first", paid), again.receipt("second", :cash)]
+  for sheet in reconcile(Policy {}, statement, twice) {
+    expect sheet.receipts.all(line => line.id != "second" or line.cash_due == 0)
+  }
+}
+
+test "with no card and no repeats, every cash receipt is paid" (drawn: List<Drawn>) {
+  var receipts = List<Receipt>()
+  for at, one in drawn {
+    receipts.push(Receipt { ..one.receipt("R{at}", :cash), number: "{at}" })
+  }
+
+  expect cash_due(reconcile(Policy {}, Statement {}, receipts))
+    == drawn.sum(one => one.price.amount)
+}
