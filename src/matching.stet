@@ -114,12 +114,7 @@ fn Matcher.takes_part(self, receipt_at: Size, basis: Basis) -> Bool {
 
   // A hotel bill's largest piece may fit the exchange rate by itself, and mustn't leave out the
   // rest.
-  is_hotel = receipt.category is :hotel
-  if basis.fit is not :exact and basis.in_pieces != is_hotel { return false }
-
-  // With neither the name nor the exact amount to go on, we take the word of a cash receipt.
-  is_loose = basis is :guess or (basis is :unnamed_pieces and receipt.foreign is not none)
-  receipt.paid is :card or not is_loose
+  basis.fit is :exact or basis.in_pieces == (receipt.category is :hotel)
 }
 
 // Returns the owner's charges that have no receipt yet, from `first` days after this one.

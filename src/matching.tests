@@ -100,10 +100,11 @@ test "a name that's learned from a colleague settles a harder match" {
   expect matched(charges, [dinner, coffee]) == ["0 allowance", "-", "1 exact"]
 }
 
-test "an unknown name is only guessed for a card receipt, within its allowance" {
+test "an unknown name is only guessed within the receipt's allowance" {
   expect matched_one(:restaurant, 11, "XQ 7731", 60) == "0 guess"
   expect matched_one(:supplies, 11, "XQ 7731", 60) == "-"
-  expect matched([charge(2, "XQ", 60)], [receipt(1, "Luigi's", :restaurant, 50, :cash)]) == ["-"]
+  expect matched([charge(2, "XQ", 60)], [receipt(1, "Luigi's", :restaurant, 50, :cash)])
+    == ["0 guess"]
 }
 
 test "a known merchant's charge only goes to another's receipt for the same odd cents" {
@@ -149,11 +150,13 @@ test "only a hotel is paid in pieces, and they're all from one merchant" {
     == ["-", "-"]
 }
 
-test "an unknown name has to add up exactly to stop a hotel's cash receipt" {
+test "pieces under an unknown name stop a hotel's cash receipt, if they add up" {
   bill = receipt(200, "Hilton", :hotel, 800, :cash)
   expect matched_stay(bill, "HH", [(150, 200), (201, 600)])
     == ["0 unnamed_pieces", "0 unnamed_pieces"]
-  expect matched_stay(in_euros(bill), "HH", [(150, 200), (201, 600)]) == ["-", "-"]
+  expect matched_stay(in_euros(bill), "HH", [(150, 200), (201, 610)])
+    == ["0 unnamed_pieces", "0 unnamed_pieces"]
+  expect matched_stay(bill, "HH", [(150, 200), (201, 610)]) == ["-", "-"]
 }
 
 test "weekly stays at one hotel each get their own pieces" {

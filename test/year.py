@@ -118,4 +118,4 @@ undoubted = [line["id"] for line in lines if "receipt" in line and not line["dou
 expect_share("charges with the right receipt, or rightly none", is_right.values(), 0.97)
 expect_share("right among the matches that aren't flagged", [is_right[id] for id in undoubted], 0.99)
 expect_share("honest cash claims that are paid", [id in paid for id in honest_cash], 0.95)
-expect_share("false cash claims that are stopped", [id not in paid for id in false_cash], 0.95)
+expect_share("false cash claims that are stopped", [id not in paid for id in false_cash], 0.99)
