@@ -139,8 +139,15 @@ fn Copies.are_bill_and_slip(self, rules: Policy, first: Size, second: Size) -> B
   b = @lists.receipts[second]
   a.date == b.date
     and a.employee.key == b.employee.key
-    and (rules.explains(a, b.amount) or rules.explains(b, a.amount))
+    and (could_grow_to(rules, a, b) or could_grow_to(rules, b, a))
     and @could_be_one(first, second)
+}
+
+// Between two receipts in the same currency, only a tip can make a difference.
+fn could_grow_to(rules: Policy, bill: Receipt, slip: Receipt) -> Bool {
+  is_converted = bill.foreign?.currency != slip.foreign?.currency
+  margin = if is_converted { rules.rate_margin } else { 0 }
+  Policy { ..rules, rate_margin: margin }.explains(bill, slip.amount)
 }
 
 // Different numbers are how an employee shows that two receipts are really two.

@@ -53,3 +53,8 @@ test "a bill isn't reimbursed if its slip is on the card, nor the other way roun
   expect originals([in_euros(lunch()), Receipt { ..lunch(), amount: 49, paid: :card }]) == [1, -1]
   expect originals([lunch(), receipt(1, "Luigi's", :restaurant, 60, by: "Bob")]) == [-1, -1]
 }
+
+test "two tickets in one foreign currency differ by more than an exchange rate" {
+  tickets = [receipt(1, "SNCF", :train, 100), receipt(1, "SNCF", :train, 103, :cash)]
+  expect originals(tickets.map(in_euros), matched: [0]) == [-1, -1]
+}
