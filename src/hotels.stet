@@ -35,14 +35,16 @@ type Search {
 }
 
 // Returns the best of the sets that meet the demands, or an empty list. It tries every combination
-// of the charges nearest to check-out, and for a long stay, every unbroken run. `candidates` are in
-// the order that they posted.
+// of the charges nearest to check-out. If there are more, it also tries every unbroken run, for a
+// long stay, and every deposit with one balance, for a busy card. `candidates` are in the order
+// that they posted.
 pub fn choose(rules: Policy, bill: Receipt, candidates: [Piece], demands: Demands) -> List<Piece> {
   var search = Search { policy: rules, bill, demands }, chosen = List<Piece>()
   nearest = candidates.sorted_by(piece => piece.days.abs())
   search.combine(edit chosen, Tally {}, nearest.first_items(freely_combined))
   if candidates.size > freely_combined {
     for start in 0..candidates.size { search.try_runs(candidates[start..]) }
+    search.try_deposits(candidates)
   }
 
   search.best
@@ -67,6 +69,15 @@ fn Search.try_runs(edit self, pieces: [Piece]) {
     tally = tally.plus(piece)
     if policy.is_far_above(@bill, tally.total) { return }
     @consider(pieces[..at + 1], tally)
+  }
+}
+
+fn Search.try_deposits(edit self, pieces: [Piece]) {
+  for at, balance in pieces {
+    if balance.days.abs() > @policy.posting_days { continue }
+    for deposit in pieces[..at] {
+      @consider([deposit, balance], Tally {}.plus(deposit).plus(balance))
+    }
   }
 }
 

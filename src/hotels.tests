@@ -30,6 +30,13 @@ test "a long stay that's charged every night adds up" {
     == List<Size>.filled_by(40, at => at + 1)
 }
 
+test "a deposit is found behind many other rooms' charges" {
+  var candidates: List<(Int, Amount)> = [(-60, 200)]
+  for day in -20..0 { candidates.push((day, 333)) }
+  candidates.push((1, 600))
+  expect chosen(bill_for(800), candidates) == [0, 21]
+}
+
 type Cents = Int where 1 <= it <= 50_000
 
 test "if some of a few charges add up to the bill, a set that does is found" (
