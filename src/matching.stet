@@ -79,11 +79,14 @@ fn Matcher.match_pairs(edit self, basis: Basis, receipts: [Size]) {
   for pair in chosen { @accept(pair.receipt, [pair.charge], basis) }
 }
 
-// Bills are settled in the order of check-out, so that a later stay can't take an earlier one's
-// charges for its deposit.
 fn Matcher.match_hotel_bills(edit self, basis: Basis, receipts: [Size]) {
   demands = Demands { must_add_up: basis.fit is :explained, must_be_timely: basis.is_timely }
-  for at in receipts {
+
+  // The deposit nearest to a check-out may be for a later stay, so the later bills choose first. In
+  // the looser rounds the earlier ones do, or a later bill could take their charges for its
+  // deposit.
+  is_strict = demands.must_add_up and demands.must_be_timely
+  for at in if is_strict { receipts.reversed() } else { copy receipts } {
     bill = @lists.receipts[at]
     found = @candidate_pieces(at, basis)
       .values()

@@ -185,3 +185,15 @@ test "colleagues with the same bill each have their own charge" {
   receipts = ["Ann", "Bob"].map(name => receipt(1, "Luigi's", :restaurant, 50, by: name))
   expect matched(charges, receipts) == ["0 allowance", "1 allowance"]
 }
+
+test "stays that are booked weeks ahead don't take each other's deposits" {
+  var charges = List<Charge>(), bills = List<Receipt>(), expected = List<Text>()
+  for week in 0..26 {
+    balance = Money.units(30_000 + week)
+    charges.append([charge(7 * week - 30, "HILTON", 100), charge(7 * week + 1, "HILTON", balance)])
+    bills.push(receipt(7 * week, "Hilton", :hotel, balance + 100))
+    expected.append(["{week} pieces", "{week} pieces"])
+  }
+
+  expect matched(charges, bills) == expected
+}
