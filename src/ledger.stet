@@ -41,6 +41,13 @@ pub type Ledger {
   // A receipt never supports more than it's worth, however many pieces it was paid in.
   claim every at, receipt in @receipts { drawn_from(at, @splits) <= most_cents(receipt, @policy) }
 
+  // Nobody is asked for another receipt while theirs still has money left.
+  claim every split in @splits {
+    if split.receipt is some(at) and split.unsupported > 0 {
+      is_used_up(at, @receipts, @splits, @policy)
+    }
+  }
+
 // What isn't refunded needs a receipt. A tip needs a category that allows tips, and has a limit.
 spec fn is_backed(split: Split, receipts: [Receipt], policy: Policy) -> Bool {
   at = split.receipt else return split.by_receipt == 0 and split.tip == 0
@@ -60,6 +67,10 @@ spec fn drawn_from(receipt: Int, splits: [Split]) -> Int {
   } else {
     0
   })
+}
+
+spec fn is_used_up(at: Int, receipts: [Receipt], splits: [Split], policy: Policy) -> Bool {
+  receipts.get(at) is some(receipt) and drawn_from(at, splits) == most_cents(receipt, policy)
 }
 
 // `matches` has each charge's receipt, if it has one, and `is_held` has an entry for each receipt.
@@ -105,11 +116,20 @@ fn divide(policy: Policy, charges: [Charge], receipts: [Receipt], matches: [Size
 
   claim every split in result { is_backed(split, receipts, policy) }
   claim every at, receipt in receipts { drawn_from(at, result) <= most_cents(receipt, policy) }
+  claim every split in result {
+    if split.receipt is some(at) and split.unsupported > 0 {
+      is_used_up(at, receipts, result, policy)
+    }
+  }
 
   var splits = List<Split>()
   var left: List<Worth> = receipts.map(receipt => policy.highest_worth(receipt))
   for position, charge in charges {
     invariant left.size == receipts.size
+    invariant every split in splits {
+      if split.receipt is some(at) and split.unsupported > 0 { left.get(at) == 0 }
+    }
+
     invariant every at, receipt in receipts {
       drawn_from(at, splits) + left[at].units == most_cents(receipt, policy)
     }
