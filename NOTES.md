@@ -6,7 +6,10 @@
   caught only if both are in the same files.
 - **Which categories allow tips, and how much?** We chose restaurants and taxis, and 25%.
 - **What if a receipt says "cash" but fits a card charge?** We believe the card, even on thin
-  evidence, since a late reimbursement is easier to put right than a double one.
+  evidence, since a late reimbursement is easier to put right than a double one. It's released
+  once that charge has a receipt of its own.
+- **Should a doubtful match count as support?** It does, and it's listed under "Matches to check".
+  There's no way to overrule one, other than by correcting the files.
 
 ## Rules that must always hold
 1. A receipt that's matched to the company card is never also reimbursed as cash.
@@ -15,3 +18,34 @@
 4. A receipt never supports more than it's worth, however many pieces it was paid in.
 5. Nobody is paid twice for the same receipt.
 6. No receipt gets lost: a cash receipt is reimbursed in full, or its owner is told why not.
+
+## Other rules
+- Employees are told apart by name, whatever its case. A receipt only supports its owner's charges.
+- The order of a file's rows never changes the answer. One bad row stops the whole run.
+- A charge has at most one receipt, and only a hotel bill has several charges.
+- Stronger evidence is matched first, and on the same evidence a card receipt comes before a cash one.
+- A charge may post one day before its receipt, because of time zones.
+- If the names agree and one amount is at most twice the other, they're matched though the difference
+  isn't explained. Any excess charge is unsupported, and none of the receipt is paid as cash.
+- If the names differ, the amounts have to be the same, or the charge has to be the only one that a
+  tip or a rate explains. A known merchant's charge only goes to another's receipt for the same odd
+  cents.
+- A match is sure if the receipt says "card", the amounts are the same, it posted in time, and neither
+  has a rival from another merchant. A whole amount such as 20.00 isn't enough if the names differ.
+- A name is learned if most of its sure matches agree. It serves every employee, for that run.
+- A hotel bill's pieces may be any combination of the 12 charges nearest to check-out, an unbroken run
+  of charges, or one deposit and a balance. On a card that pays for many rooms at once, they can be
+  mixed up between bills.
+- Foreign cash is reimbursed at the reference rate, to the nearest cent.
+- On a foreign charge, only what's above the highest plausible rate counts as a tip.
+- A card receipt with no charge is listed as waiting, and is never reimbursed.
+- Of several copies, the one that counts is the matched one, or else a card one, or else the first by
+  date and id. Copies are found across employees. Different numbers show that two aren't copies.
+- A person's receipt also counts as a copy if they have a card receipt from that merchant and day, and
+  a tip or a conversion explains the difference.
+- A person's repeated receipt supports a second charge only if that's for the same amount as the
+  first. Receipts with the same number never support both.
+- A cash receipt is held if a colleague has a charge with no receipt, in time, for the same merchant
+  and amount. That charge stays unsupported.
+- A refund is set against the latest earlier charge from that merchant that lacks exactly that much,
+  which then counts as supported. Any other refund is only listed, and none reduces "charged".

@@ -1,13 +1,12 @@
 #!/bin/sh
-# Tests the output and exit codes of the built program, $PROGRAM. It runs in an empty folder.
+# Runs the built program, $PROGRAM, on the README's example. It starts in an empty folder.
 set -e
+example=$(dirname "$0")/../example
 
-printf 'id,employee,date,merchant,amount\nC1,Ann,2026-03-03,UNITED,412.30\n' > charges.csv
-printf 'id,employee,date,merchant,category,paid,amount\n' > receipts.csv
-"$PROGRAM" charges.csv receipts.csv > out
-grep -q '412.30' out
+"$PROGRAM" "$example/charges.csv" "$example/receipts.csv" --rates "$example/rates.csv" > out
+diff "$example/report.txt" out
 
 code=0
-"$PROGRAM" missing.csv receipts.csv 2> err || code=$?
+"$PROGRAM" missing.csv "$example/receipts.csv" 2> err || code=$?
 [ "$code" = 2 ]
 grep -q 'no such file or folder' err
