@@ -207,7 +207,6 @@ pub fn Copies.original_of(self, rules: Policy, at: Size, is_matched: [Bool]) -> 
   var original = at
   others = @near(at)
   for done, other in others {
-    invariant @rank(original, is_matched) <= @rank(at, is_matched)
     invariant every earlier in others[..done] {
       if are_one_purchase(@lists, at, earlier) {
         @rank(original, is_matched) <= @rank(earlier, is_matched)

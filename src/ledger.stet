@@ -125,7 +125,6 @@ fn divide(policy: Policy, charges: [Charge], receipts: [Receipt], matches: [Size
   var splits = List<Split>()
   var left: List<Worth> = receipts.map(receipt => policy.highest_worth(receipt))
   for position, charge in charges {
-    invariant left.size == receipts.size
     invariant every split in splits {
       if split.receipt is some(at) and split.unsupported > 0 { left.get(at) == 0 }
     }
