@@ -7,7 +7,7 @@
 - **Which categories allow tips, and how much?** We chose restaurants and taxis, and 25%.
 - **What if a receipt says "cash" but fits a card charge?** We believe the card, even on thin
   evidence, since a late reimbursement is easier to put right than a double one. It's released
-  once that charge has a receipt of its own.
+  once that charge has a card receipt that fits it as well.
 - **Should a doubtful match count as support?** It does, and it's listed under "Matches to check".
   There's no way to overrule one, other than by correcting the files.
 
