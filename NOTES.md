@@ -24,7 +24,7 @@
 - The order of a file's rows never changes the answer. One bad row stops the whole run.
 - A charge has at most one receipt, and only a hotel bill has several charges.
 - Stronger evidence is matched first, and on the same evidence a card receipt comes before a cash one.
-- A charge may post one day before its receipt, because of time zones.
+- A charge may post one day before its receipt, because of time zones, whatever the limits are.
 - If the names agree and one amount is at most twice the other, they're matched though the difference
   isn't explained. Any excess charge is unsupported, and none of the receipt is paid as cash.
 - If the names differ, the amounts have to be the same, or the charge has to be the only one that a

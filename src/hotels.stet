@@ -74,7 +74,7 @@ fn Search.try_runs(edit self, pieces: [Piece]) {
 
 fn Search.try_deposits(edit self, pieces: [Piece]) {
   for at, balance in pieces {
-    if balance.days.abs() > @policy.posting_days { continue }
+    if balance.days.abs() > @policy.days_around_check_out() { continue }
     for deposit in pieces[..at] {
       @consider([deposit, balance], Tally {}.plus(deposit).plus(balance))
     }
@@ -95,7 +95,7 @@ fn Search.score(self, tally: Tally) -> Score? {
   over = tally.total - @policy.highest_worth(@bill)
   unexplained = max(max(short, over), 0)
   if @demands.must_add_up and unexplained > 0 { return none }
-  if @demands.must_be_timely and tally.nearest > @policy.posting_days { return none }
+  if @demands.must_be_timely and tally.nearest > @policy.days_around_check_out() { return none }
   if not policy.is_comparable(@bill, tally.total) { return none }
   (unexplained, tally.farthest, (tally.total - @bill.amount).abs(), tally.count)
 }

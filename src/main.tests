@@ -2,6 +2,7 @@
 import json
 import server/scenarios { CommandResult, run_command, start_command, write_file }
 import ./expenses { Money }
+import ./samples { march }
 
 const charges = """
   id,employee,date,merchant,amount
@@ -73,6 +74,70 @@ test "the options change the limits" with scenarios {
     expect printed("--posting-days 1").contains("with a tip of 10.00: posted late\n")
     expect printed("--posting-days 1 --late-days 1").contains("Cash to reimburse: 73.00\n")
     expect run_command("charges receipts --tip 101").exit_code == 2
+  })
+}
+
+// Returns why each charge was matched with a receipt for 800.00, or "-" if it wasn't. A charge is
+// its days after the receipt, and its amount.
+fn bases(category: Str, pieces: [(Int, Int)], options: Str) -> List<Text> {
+  var statement = "id,employee,date,merchant,amount\n"
+  for at, (days, amount) in pieces { statement += "C{at},Ann,{march(days)},HILTON,{amount}\n" }
+  write_file("charges", statement)
+  write_file(
+    "receipts",
+    "id,employee,date,merchant,category,paid,amount\nR,Ann,{march(0)},Hilton,{category},cash,800",
+  )
+  all = json.parse(printed("--json {options}"))
+  all.root().item(0).at("charges").items().map(line => Text(line.at("basis").opt_text() else "-"))
+}
+
+test "--posting-days is the last day that's in time" with scenarios {
+  days = each(0, 1, 6, 8, 45, 366)
+  options = "--posting-days {days} --late-days 0"
+  with_tool(() => {
+    expect bases("other", [(days, 800)], options) == ["exact"]
+    expect bases("other", [(days + 1, 800)], options) == ["-"]
+    expect bases("hotel", [(days, 200), (days, 600)], options) == ["pieces", "pieces"]
+    expect bases("hotel", [(days + 1, 200), (days + 1, 600)], options) == ["-", "-"]
+  })
+}
+
+test "--late-days is the last day that a charge may post" with scenarios {
+  days = each(8, 29, 31, 200, 366)
+  options = "--late-days {days}"
+  with_tool(() => {
+    expect bases("other", [(days, 800)], options) == ["late_exact"]
+    expect bases("other", [(days + 1, 800)], options) == ["-"]
+    expect bases("hotel", [(0, 600), (days, 200)], options)
+      == ["untimely_pieces", "untimely_pieces"]
+    expect bases("hotel", [(0, 600), (days + 1, 200)], options) == ["partial_pieces", "-"]
+  })
+}
+
+test "--deposit-days is the earliest that a hotel may take a deposit" with scenarios {
+  days = each(1, 5, 119, 121, 366)
+  options = "--deposit-days {days}"
+  with_tool(() => {
+    expect bases("hotel", [(-days, 200), (1, 600)], options) == ["pieces", "pieces"]
+    expect bases("hotel", [(-days - 1, 200), (1, 600)], options) == ["-", "partial_pieces"]
+  })
+}
+
+test "without options, the limits are 7, 30 and 120 days" with scenarios {
+  with_tool(() => {
+    expect [7, 8, 30, 31].flat_map(days => bases("other", [(days, 800)], ""))
+      == ["exact", "late_exact", "late_exact", "-"]
+    expect [120, 121].map(days => bases("hotel", [(-days, 200), (1, 600)], "")[0])
+      == ["pieces", "-"]
+  })
+}
+
+test "a hotel may post a day early, even if a limit is 0 days" with scenarios {
+  options = each("--deposit-days 0", "--posting-days 0")
+  with_tool(() => {
+    expect bases("hotel", [(-1, 200), (-1, 600)], options) == ["pieces", "pieces"]
+    expect bases("hotel", [(-1, 810)], options) == ["partial_pieces"]
+    expect bases("hotel", [(-2, 810)], options) == ["-"]
   })
 }
 

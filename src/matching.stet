@@ -100,7 +100,7 @@ fn Matcher.match_hotel_bills(edit self, basis: Basis, receipts: [Size]) {
 fn Matcher.candidate_pieces(self, bill_at: Size, basis: Basis) -> Map<Text, List<Piece>> {
   bill = @lists.receipts[bill_at]
   var by_merchant = Map<Text, List<Piece>>()
-  for at in @open_charges(bill, -@policy.deposit_days, basis) {
+  for at in @open_charges(bill, -@policy.days_for_deposit(), basis) {
     if not @name_fits(basis, bill_at, at) { continue }
     name = if basis.needs_name { @lists.receipt_names[bill_at] } else { @lists.charge_names[at] }
     charge = @lists.charges[at]

@@ -21,6 +21,10 @@ pub const earliest_delay = -1
 
 const usual_delay = 1
 
+// A hotel may post a day early too, however few days the next two limits are set to.
+pub fn Policy.days_for_deposit(self) -> Int { max(@deposit_days, -earliest_delay) }
+pub fn Policy.days_around_check_out(self) -> Int { max(@posting_days, -earliest_delay) }
+
 // Returns how many days after the receipt's date the charge posted.
 pub fn delay(receipt: Receipt, charge: Charge) -> Int {
   time.days_between(receipt.date, charge.posted)
