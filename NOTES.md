@@ -41,6 +41,7 @@
 - A card receipt with no charge is listed as waiting, and is never reimbursed.
 - Of several copies, the one that counts is the matched one, or else a card one, or else the first by
   date and id. Copies are found across employees. Different numbers show that two aren't copies.
+- A receipt's number is compared without its case or a leading #. A # by itself is no number.
 - A person's receipt also counts as a copy if they have a card receipt from that merchant and day, and
   a tip or a conversion explains the difference.
 - A person's repeated receipt supports a second charge only if that's for the same amount as the

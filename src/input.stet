@@ -41,12 +41,18 @@ pub fn read_receipts(text: Str, exchange: Rates) -> List<Receipt> {
         else fail row.mistake("paid must be card or cash"),
       amount: if foreign is some(price) { convert(row, price, exchange) } else { read_amount(row) },
       foreign,
-      number: row.optional("number").map(number => unicode.name_key(number.trim_prefix("#"))),
+      number: read_number(row),
     })
   })
 
   receipts.sort_by(receipt => (receipt.date, receipt.id[..]))
   receipts
+}
+
+// A bare "#" is no number. As one, it would differ from a copy's, and equal other receipts'.
+fn read_number(row: rows.Row) -> Text? {
+  number = unicode.name_key((try row.optional("number")).trim_prefix("#"))
+  if number.is_empty() { none } else { number }
 }
 
 // An unknown category is refused, since taking a typo for `other` would quietly disallow a tip.

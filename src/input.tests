@@ -104,3 +104,7 @@ test "a receipt's number is compared without its case or a #" {
     "number,{receipt_columns}#A17,R1,Ann,2026-03-02,A,taxi,cash,1\n,R2,Ann,2026-03-02,A,taxi,cash,1"
   expect read_all(text).map(receipt => receipt.number) == ["a17", none]
 }
+
+test "a # by itself is no number" {
+  expect read_all("number,{receipt_columns}#,R1,Ann,2026-03-02,A,taxi,cash,1")[0].number is none
+}
