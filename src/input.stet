@@ -7,9 +7,28 @@ import ./expenses {
 import ./rates { Rates }
 import ./rows
 
+// No two lines tie, so there's only one such order for the same lines.
+spec fn charges_are_ordered(lines: [Charge]) -> Bool {
+  lines.all_distinct(line => line.id)
+    and lines.sorted((a, b) => (a.posted, a.id) < (b.posted, b.id))
+}
+
+spec fn receipts_are_ordered(lines: [Receipt]) -> Bool {
+  lines.all_distinct(line => line.id) and lines.sorted((a, b) => (a.date, a.id) < (b.date, b.id))
+}
+
 pub fn read_statement(text: Str) -> Statement {
+  claim if succeeds {
+    charges_are_ordered(result.charges) and charges_are_ordered(result.refunds)
+  }
+
   var statement = Statement {}, ids = Set<Text>()
   rows.each_row(text, ["id", "employee", "date", "merchant", "amount"], row => {
+    invariant every line in statement.charges { ids.has(line.id) }
+    invariant every line in statement.refunds { ids.has(line.id) }
+    invariant statement.charges.all_distinct(line => line.id)
+    invariant statement.refunds.all_distinct(line => line.id)
+
     signed = read_money(row)
     edit lines = if signed < 0 { statement.refunds } else { statement.charges }
     lines.push(Charge {
@@ -27,9 +46,14 @@ pub fn read_statement(text: Str) -> Statement {
 }
 
 pub fn read_receipts(text: Str, exchange: Rates) -> List<Receipt> {
+  claim if succeeds { receipts_are_ordered(result) }
+
   var receipts = List<Receipt>(), ids = Set<Text>()
   columns = ["id", "employee", "date", "merchant", "category", "paid", "amount"]
   rows.each_row(text, columns, row => {
+    invariant every line in receipts { ids.has(line.id) }
+    invariant receipts.all_distinct(line => line.id)
+
     foreign = read_foreign(row, exchange)
     receipts.push(Receipt {
       id: row.new_id(edit ids),

@@ -1,3 +1,4 @@
+import random
 import ./rates
 import ./rows { Mistake }
 
@@ -107,4 +108,40 @@ test "a receipt's number is compared without its case or a #" {
 
 test "a # by itself is no number" {
   expect read_all("number,{receipt_columns}#,R1,Ann,2026-03-02,A,taxi,cash,1")[0].number is none
+}
+
+test "refunds and receipts are sorted by date and id too" {
+  text = "C3,Ann,2026-03-02,A,-1\nC2,Ann,2026-03-02,A,-1\nC9,Ann,2026-03-01,A,-1\n"
+  expect read_statement(charge_columns + text).refunds.map(refund => refund.id)
+    == ["C9", "C2", "C3"]
+  expect read_all(receipt_columns + text.replace("-1\n", "taxi,cash,1\n")).map(line => line.id)
+    == ["C9", "C2", "C3"]
+}
+
+type Day = Int where 1 <= it <= 3
+type Cents = Int where -200 <= it <= 200
+
+test "every row is read once, and their order changes nothing" (
+  drawn: List<(Day, Cents)>,
+  seed: u64,
+) {
+  var charges = List<Text>(), receipts = List<Text>(), rng = random.new(seed)
+  for at, (day, cents) in drawn {
+    charges.push("{at},Ann,2026-03-0{day},A,{Money.units(cents)}\n")
+    receipts.push("{at},Ann,2026-03-0{day},A,taxi,cash,{Money.units(cents.abs())}\n")
+  }
+
+  statement = read_statement(charge_columns + charges.join(""))
+  read = read_all(receipt_columns + receipts.join(""))
+  expect statement.charges.size + statement.refunds.size == drawn.size and read.size == drawn.size
+  for at, (_, cents) in drawn {
+    lines = if cents < 0 { statement.refunds } else { statement.charges }
+    expect lines.any(line => line.id == "{at}" and line.amount.units == cents.abs())
+    expect read.any(line => line.id == "{at}" and line.amount.units == cents.abs())
+  }
+
+  rng.shuffle(edit charges)
+  rng.shuffle(edit receipts)
+  expect read_statement(charge_columns + charges.join("")) == statement
+  expect read_all(receipt_columns + receipts.join("")) == read
 }

@@ -177,6 +177,19 @@ test "a refunded charge needs no receipt" with scenarios {
   })
 }
 
+test "the first of two refunds cancels the charge, whichever row comes first" with scenarios {
+  first = "C6,Ann,2026-03-09,STAPLES,-18.20"
+  second = each("C5,Ann,2026-03-10,STAPLES,-18.20", "C7,Ann,2026-03-09,STAPLES,-18.20")
+  with_tool(() => {
+    write_file("charges", "{charges}\n{first}\n{second}")
+    in_order = printed("")
+    expect in_order.contains("C6  2026-03-09  STAPLES  18.20  set against C2\n")
+
+    write_file("charges", "{charges}\n{second}\n{first}")
+    expect printed("") == in_order
+  })
+}
+
 test "cash isn't paid for what's on a colleague's card" with scenarios {
   with_tool(() => {
     write_file("receipts", "{receipts}\nR7,Cy,2026-03-03,Staples,supplies,cash,18.20")
