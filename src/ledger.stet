@@ -41,12 +41,15 @@ pub type Ledger {
   // A receipt never supports more than it's worth, however many pieces it was paid in.
   claim every at, receipt in @receipts { drawn_from(at, @splits) <= most_cents(receipt, @policy) }
 
-  // Nobody is asked for another receipt while theirs still has money left.
+  // Nothing is called a tip, or left to a refund or unsupported, while the receipt has money left.
   claim every split in @splits {
-    if split.receipt is some(at) and split.unsupported > 0 {
+    if split.receipt is some(at) and split.tip + split.refunded + split.unsupported > 0 {
       is_used_up(at, @receipts, @splits, @policy)
     }
   }
+
+  // A tip within the limit is never left unsupported.
+  claim every split in @splits { has_full_tip(split, @receipts, @policy) }
 
 // What isn't refunded needs a receipt. A tip needs a category that allows tips, and has a limit.
 spec fn is_backed(split: Split, receipts: [Receipt], policy: Policy) -> Bool {
@@ -54,6 +57,15 @@ spec fn is_backed(split: Split, receipts: [Receipt], policy: Policy) -> Bool {
   at < receipts.size
     and (split.tip == 0 or receipts[at].category is :restaurant | :taxi)
     and split.tip.units * 100 <= split.by_receipt.units * policy.tip
+}
+
+// Either nothing is left to explain, or one more cent of tip would pass the limit.
+spec fn has_full_tip(split: Split, receipts: [Receipt], policy: Policy) -> Bool {
+  at = split.receipt else return true
+  receipt = receipts.get(at) else return false
+  (split.unsupported == 0 and split.refunded == 0)
+    or receipt.category is not :restaurant | :taxi
+    or (split.tip.units + 1) * 100 > split.by_receipt.units * policy.tip
 }
 
 spec fn most_cents(receipt: Receipt, policy: Policy) -> Int {
@@ -117,16 +129,20 @@ fn divide(policy: Policy, charges: [Charge], receipts: [Receipt], matches: [Size
   claim every split in result { is_backed(split, receipts, policy) }
   claim every at, receipt in receipts { drawn_from(at, result) <= most_cents(receipt, policy) }
   claim every split in result {
-    if split.receipt is some(at) and split.unsupported > 0 {
+    if split.receipt is some(at) and split.tip + split.unsupported > 0 {
       is_used_up(at, receipts, result, policy)
     }
+  }
+
+  claim every split in result {
+    split.refunded == 0 and has_full_tip(split, receipts, policy)
   }
 
   var splits = List<Split>()
   var left: List<Worth> = receipts.map(receipt => policy.highest_worth(receipt))
   for position, charge in charges {
     invariant every split in splits {
-      if split.receipt is some(at) and split.unsupported > 0 { left.get(at) == 0 }
+      if split.receipt is some(at) and split.tip + split.unsupported > 0 { left.get(at) == 0 }
     }
 
     invariant every at, receipt in receipts {

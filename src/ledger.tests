@@ -46,3 +46,16 @@ test "a foreign receipt supports up to the highest plausible rate, and then a ti
   ledger = Ledger(Policy {}, [charge(1, "A", 140)], [bill], [0], [false])
   expect ledger.splits == [Split { receipt: 0, by_receipt: 105, tip: 26.25, unsupported: 8.75 }]
 }
+
+test "a tip is supported up to the policy's limit, and not a cent more" (
+  tip: policy.Percent,
+  bill: u16,
+  extra: u16,
+) {
+  dinner = receipt(1, "A", :restaurant, Money.units(bill))
+  charged = charge(1, "A", Money.units(Int(bill) + extra))
+  [split] = Ledger(Policy { tip }, [charged], [dinner], [0], [false]).splits
+    else panic("there's one charge")
+  expect split.by_receipt == dinner.amount
+  expect split.tip.units == min(Int(extra), Int(bill) * tip / 100)
+}

@@ -71,9 +71,18 @@ test "the options change the limits" with scenarios {
   with_tool(() => {
     expect printed("--all").contains("60.00  R3 (Luigi's, 50.00) with a tip of 10.00\n")
     expect printed("--tip 15").contains("2.50  R3 supports 57.50 of 60.00\n")
+    expect printed("--tip 0").contains("10.00  R3 supports 50.00 of 60.00\n")
     expect printed("--posting-days 1").contains("with a tip of 10.00: posted late\n")
     expect printed("--posting-days 1 --late-days 1").contains("Cash to reimburse: 73.00\n")
     expect run_command("charges receipts --tip 101").exit_code == 2
+  })
+}
+
+test "--tip may be raised as far as 100%" with scenarios {
+  with_tool(() => {
+    write_file("charges", charges.replace("60.00", "100.00"))
+    expect printed("--tip 99").contains("0.50  R3 supports 99.50 of 100.00\n")
+    expect printed("--tip 100 --all").contains("R3 (Luigi's, 50.00) with a tip of 50.00\n")
   })
 }
 

@@ -57,6 +57,14 @@ pub fn is_exact(receipt: Receipt, charged: Money) -> Bool {
 // Says whether the receipt accounts for all that was charged, and the charge for all of the
 // receipt.
 pub fn Policy.explains(self, receipt: Receipt, charged: Money) -> Bool {
+  // In the card's own currency, a tip within the limit is all that explains a difference.
+  claim if receipt.foreign is none {
+    result
+      == (charged == receipt.amount
+        or (receipt.category is :restaurant | :taxi
+          and 0 <= (charged.units - receipt.amount.units) * 100 <= receipt.amount.units * @tip))
+  }
+
   highest = @highest_worth(receipt)
   @lowest_worth(receipt) <= charged <= highest + @largest_tip(receipt, highest)
 }

@@ -12,6 +12,7 @@ pub data Settlement { books: Ledger, matches: List<Match?>, holds: List<Hold?> }
 
 pub fn settle(rules: Policy, lists: Lists) -> Settlement {
   claim result.books.charges == lists.charges and result.books.receipts == lists.receipts
+  claim result.books.policy == rules
 
   // Nobody is paid twice: a receipt is only reimbursed if no copy of it is, and none is on the
   // card.
