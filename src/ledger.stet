@@ -18,6 +18,9 @@ pub fn Split.supported(self) -> Money { @by_receipt + @tip + @refunded }
 // One that's `held` seems to be paid for already, and needs a person's decision.
 pub type Outcome = on_card | held | waiting | reimbursed
 
+// A refund on the statement, and the position of the charge that it's set against.
+pub data Refund { line: Charge, cancels: Size? }
+
 // There's a split for each charge, and an outcome for each receipt, at the same position.
 pub type Ledger {
   pub readonly policy: Policy,
@@ -25,6 +28,7 @@ pub type Ledger {
   pub readonly receipts: List<Receipt>,
   pub readonly splits: List<Split>,
   pub readonly outcomes: List<Outcome>,
+  pub readonly refunds: List<Refund>,
 }
   claim @splits.size == @charges.size and @outcomes.size == @receipts.size
 
@@ -50,6 +54,31 @@ pub type Ledger {
 
   // A tip within the limit is never left unsupported.
   claim every split in @splits { has_full_tip(split, @receipts, @policy) }
+
+  // What counts as refunded is just what the refunds gave back, and each names at most one charge.
+  claim every at, split in @splits { split.refunded.units == given_back(at, @refunds) }
+
+  // A refund only cancels a charge that's already on the same card, and then all that it lacked.
+  claim every refund in @refunds {
+    if refund.cancels is some(at) {
+      at < @charges.size
+        and follows(refund.line, @charges[at])
+        and @splits[at].refunded == refund.line.amount
+        and @splits[at].unsupported == 0
+    }
+  }
+
+spec fn given_back(charge: Int, refunds: [Refund]) -> Int {
+  refunds.sum(refund => if refund.cancels is some(at) and at == charge {
+    refund.line.amount.units
+  } else {
+    0
+  })
+}
+
+pub spec fn follows(refund: Charge, charge: Charge) -> Bool {
+  refund.employee.key == charge.employee.key and charge.posted <= refund.posted
+}
 
 // What isn't refunded needs a receipt. A tip needs a category that allows tips, and has a limit.
 spec fn is_backed(split: Split, receipts: [Receipt], policy: Policy) -> Bool {
@@ -101,6 +130,7 @@ pub fn Ledger.new(
   claim result.charges == old charges
     and result.receipts == old receipts
     and result.policy == policy
+    and result.refunds.is_empty()
   claim every at, split in result.splits { split.receipt == matches[at] }
 
   // A cash receipt is reimbursed unless it's matched or held, and no other receipt is.
@@ -111,7 +141,7 @@ pub fn Ledger.new(
 
   splits = divide(policy, charges, receipts, matches)
   outcomes = decide(receipts, matches, is_held)
-  Ledger { policy, charges, receipts, splits, outcomes }
+  Ledger { policy, charges, receipts, splits, outcomes, refunds: [] }
 }
 
 // A receipt's pieces draw on it in the order that they posted, so any excess falls on the last.
@@ -195,14 +225,35 @@ table if_unmatched(paid: Paid, is_held: Bool) -> Outcome {
   :cash | false => :reimbursed
 }
 
-// Counts some of what a charge lacks as supported, because the merchant gave it back.
-pub fn Ledger.refund(edit self, charge: Size, amount: Amount) {
-  require charge < @splits.size and amount <= @splits[charge].unsupported
-  claim @charges == old @charges and @receipts == old @receipts and @outcomes == old @outcomes
+// Records a refund. If it cancels a charge, what that lacked counts as supported, because the
+// merchant gave it back.
+pub fn Ledger.add_refund(edit self, refund: Refund) {
+  proved require if refund.cancels is some(at) {
+    at < @charges.size
+      and follows(refund.line, @charges[at])
+      and 0 < @splits[at].unsupported == refund.line.amount
+  }
 
-  edit split = @splits[charge]
-  split.refunded += amount
-  split.unsupported -= amount
+  claim @refunds == old @refunds + [refund] and @has_same_matches(old self)
+  claim every at, split in @splits { refund.cancels == at or split == (old @splits)[at] }
+
+  if refund.cancels is some(at) {
+    edit split = @splits[at]
+    split.refunded = refund.line.amount
+    split.unsupported = 0
+  }
+
+  @refunds.push(refund)
+}
+
+// Says that the two differ only in their refunds.
+pub spec fn Ledger.has_same_matches(self, other: Ledger) -> Bool {
+  @policy == other.policy
+    and @charges == other.charges
+    and @receipts == other.receipts
+    and @outcomes == other.outcomes
+    and @splits.size == other.splits.size
+    and every at, split in @splits { split.receipt == other.splits[at].receipt }
 }
 
 // Returns what the company owes for a receipt.

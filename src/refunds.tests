@@ -7,9 +7,14 @@ fn stays() -> Ledger {
   Ledger(Policy {}, charges, [receipt(4, "Hilton", :hotel, 800)], [none, 0], [false])
 }
 
+fn canceled(edit books: Ledger, refunds: [Charge]) -> List<Size?> {
+  apply(edit books, refunds)
+  books.refunds.map(refund => refund.cancels)
+}
+
 test "a refund cancels the latest charge that lacks just that much, and only once" {
   var books = stays()
-  expect apply(edit books, List.filled(3, charge(9, "REFUND HILTON", 200))) == [1, 0, none]
+  expect canceled(edit books, List.filled(3, charge(9, "REFUND HILTON", 200))) == [1, 0, none]
   expect books.splits.map(split => split.refunded) == [200, 200]
   expect books.splits.all(split => split.unsupported == 0)
 }
@@ -22,6 +27,11 @@ test "a refund from elsewhere, for another amount or from before the charge canc
     charge(0, "HILTON", 200),
     charge(9, "HILTON", 200, by: "Bob"),
   )
-  expect apply(edit books, [refund]) == [none]
+  expect canceled(edit books, [refund]) == [none]
   expect books.splits == stays().splits
+}
+
+test "a refund may post on the day of its charge, and passes over later charges" {
+  var books = stays()
+  expect canceled(edit books, [charge(each(1, 4), "HILTON", 200)]) == [0]
 }

@@ -1,18 +1,22 @@
-// Takes the two lists through learning, matching and holding, to a ledger.
+// Takes the two lists through learning, matching, holding and refunds, to a ledger.
 import ./copies { Copies }
+import ./expenses { Charge }
 import ./holds { Hold }
 import ./learning
 import ./ledger { Ledger }
 import ./lists { Lists }
 import ./matching { Match }
 import ./policy { Policy }
+import ./refunds
 
 // `matches` has an entry for each charge, and `holds` for each receipt.
 pub data Settlement { books: Ledger, matches: List<Match?>, holds: List<Hold?> }
 
-pub fn settle(rules: Policy, lists: Lists) -> Settlement {
+pub fn settle(rules: Policy, lists: Lists, refunded: [Charge]) -> Settlement {
   claim result.books.charges == lists.charges and result.books.receipts == lists.receipts
   claim result.books.policy == rules
+  claim result.books.refunds.size == refunded.size
+    and every at, refund in result.books.refunds { refund.line == refunded[at] }
 
   // Nobody is paid twice: a receipt is only reimbursed if no copy of it is, and none is on the
   // card.
@@ -36,6 +40,8 @@ pub fn settle(rules: Policy, lists: Lists) -> Settlement {
   matches = matching.match_all(rules, lists, alike, directory)
   paid_by = matches.map(found => found?.receipt)
   held = holds.find(rules, alike, directory, paid_by)
-  books = Ledger(rules, lists.charges, lists.receipts, paid_by, held.map(hold => hold is not none))
+  var books =
+    Ledger(rules, lists.charges, lists.receipts, paid_by, held.map(hold => hold is not none))
+  refunds.apply(edit books, refunded)
   Settlement { books, matches, holds: held }
 }

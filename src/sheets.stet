@@ -7,7 +7,6 @@ import ./ledger { Ledger, Outcome }
 import ./lists { Lists }
 import ./matching { Match }
 import ./policy { Policy }
-import ./refunds
 import ./rounds { Basis }
 import ./settlement
 
@@ -56,22 +55,8 @@ pub Sheet is Json
 
 // Returns a sheet for everyone who's in either list, in order of their names.
 pub fn reconcile(rules: Policy, statement: Statement, receipts: [Receipt]) -> List<Sheet> {
-  settled = settlement.settle(rules, Lists(statement.charges, receipts))
-  var books = settled.books
-  canceled = refunds.apply(edit books, statement.refunds)
-
-  var sheets = gather(books, settled.matches, settled.holds)
-  for at, refund in statement.refunds {
-    cancels = canceled[at].map(charge => books.charges[charge].id)
-    sheet_of(edit sheets, refund.employee).refunds.push(RefundLine {
-      id: refund.id,
-      posted: refund.posted,
-      merchant: refund.merchant,
-      amount: refund.amount,
-      cancels,
-    })
-  }
-
+  settled = settlement.settle(rules, Lists(statement.charges, receipts), statement.refunds)
+  sheets = gather(settled.books, settled.matches, settled.holds)
   sheets.keys().sorted().map(key => sheets[key])
 }
 
@@ -93,6 +78,10 @@ fn gather(books: Ledger, matches: [Match?], held: [Hold?]) -> Map<Text, Sheet> {
     }
 
     sheet_of(edit sheets, receipt.employee).receipts.push(line)
+  }
+
+  for at, refund in books.refunds {
+    sheet_of(edit sheets, refund.line.employee).refunds.push(refund_line(books, at))
   }
 
   sheets
@@ -151,5 +140,16 @@ fn receipt_line(books: Ledger, at: Size, charges: [Text]) -> ReceiptLine {
     outcome: books.outcomes[at],
     cash_due: books.cash_due(at),
     charges,
+  }
+}
+
+fn refund_line(books: Ledger, at: Size) -> RefundLine {
+  refund = books.refunds[at]
+  RefundLine {
+    id: refund.line.id,
+    posted: refund.line.posted,
+    merchant: refund.line.merchant,
+    amount: refund.line.amount,
+    cancels: refund.cancels.map(charge => books.charges[charge].id),
   }
 }
