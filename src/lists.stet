@@ -1,4 +1,5 @@
 // The two lists, arranged for searching. Charges and receipts are known by their positions.
+import time
 import ./expenses { Charge, Receipt }
 import ./names { Name }
 import ./policy
@@ -10,10 +11,44 @@ pub type Lists {
   pub readonly receipt_names: List<Name>,
   cards: Map<Text, List<Size>>,  // each employee's charges, in the order that they posted
 }
+  claim @charge_names.size == @charges.size and @receipt_names.size == @receipts.size
+  claim has_only_own(@cards, @charges) and has_first(@cards, @charges, @charges.size)
+  claim every _, card in @cards { is_in_order(card, @charges) }
+
+spec fn has_only_own(cards: Map<Text, List<Size>>, charges: [Charge]) -> Bool {
+  every owner, card in cards {
+    every at in card { at < charges.size and charges[at].employee.key == owner }
+  }
+}
+
+spec fn has_first(cards: Map<Text, List<Size>>, charges: [Charge], count: Int) -> Bool {
+  every at, charge in charges {
+    if at < count {
+      cards.get(charge.employee.key) is some(card) and card.has(at)
+    }
+  }
+}
+
+spec fn is_in_order(card: [Size], charges: [Charge]) -> Bool {
+  every j in 0..card.size {
+    every i in 0..j {
+      charges.get(card[i]) is some(a) and charges.get(card[j]) is some(b) and a.posted <= b.posted
+    }
+  }
+}
 
 pub fn Lists.new(charges: [Charge], receipts: [Receipt]) -> Lists {
+  claim result.charges == charges and result.receipts == receipts
+  claim every at, charge in charges { result.charge_names[at] == Name(charge.merchant) }
+  claim every at, receipt in receipts { result.receipt_names[at] == Name(receipt.merchant) }
+
   var cards = Map<Text, List<Size>>()
-  for at, charge in charges { cards.get_or_insert(charge.employee.key, []).push(at) }
+  for at, charge in charges {
+    invariant has_only_own(cards, charges) and has_first(cards, charges, at)
+
+    cards.get_or_insert(charge.employee.key, []).push(at)
+  }
+
   for _, edit card in cards { card.sort_by(at => charges[at].posted) }
 
   Lists {
@@ -28,6 +63,13 @@ pub fn Lists.new(charges: [Charge], receipts: [Receipt]) -> Lists {
 // Returns the charges on the owner's card that posted from `first` to `last` days after the
 // receipt.
 pub fn Lists.charges_near(self, receipt: Receipt, first: Int, last: Int) -> List<Size> {
+  claim every at in result { at < @charges.size }
+  claim every at, charge in @charges {
+    result.has(at)
+      == (charge.employee.key == receipt.employee.key
+        and first <= time.days_between(receipt.date, charge.posted) <= last)
+  }
+
   card = @cards.get(receipt.employee.key) else return []
   start = card.partition_point(at => policy.delay(receipt, @charges[at]) < first)
   end = card.partition_point(at => policy.delay(receipt, @charges[at]) <= last)
