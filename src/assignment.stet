@@ -7,12 +7,18 @@ pub data Pair { receipt: Size, charge: Size, cost: u32 = 0 }
 // Taking the best pair first would do worse: it can use up the only charge that fits another
 // receipt.
 pub fn best(pairs: [Pair]) -> List<Pair> {
+  claim every pair in result { pairs.has(pair) }
+
   // Solving each group of rivals by itself keeps the time in step with the size of the lists.
   var rivals = graph.UnionFind.new()
   for pair in pairs { _ = rivals.union(receipt_node(pair), charge_node(pair)) }
 
   var groups = Map<Size, List<Pair>>(), chosen = List<Pair>()
   for pair in pairs {
+    invariant every _, group in groups {
+      every member in group { pairs.has(member) }
+    }
+
     groups.get_or_insert(rivals.find(receipt_node(pair)), []).push(pair)
   }
 
@@ -29,6 +35,8 @@ const sink = 1
 // One unit can flow from the source to each receipt, along a pair, and from each charge to the
 // sink.
 fn cheapest_flow(pairs: [Pair]) -> List<Pair> {
+  claim every pair in result { pairs.has(pair) }
+
   var numbers = Map<Size, Int>(), ends = List<(Int, Int)>(), edges = List<(Int, Int)>()
   for pair in pairs {
     for node in [receipt_node(pair), charge_node(pair)] {
@@ -56,6 +64,8 @@ fn cheapest_flow(pairs: [Pair]) -> List<Pair> {
 
 // Returns the pairs whose receipt and charge are in no other pair.
 pub fn unrivaled(pairs: [Pair]) -> List<Pair> {
+  claim every pair in result { pairs.has(pair) }
+
   var counts = Map<Size, Int>()
   for pair in pairs {
     counts.increment(receipt_node(pair))

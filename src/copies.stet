@@ -77,6 +77,10 @@ pub spec fn are_one_purchase(lists: Lists, first: Int, second: Int) -> Bool {
     }
 }
 
+pub proof fn is_mutual(lists: Lists, first: Int, second: Int) {
+  claim are_one_purchase(lists, first, second) == are_one_purchase(lists, second, first)
+}
+
 pub fn Copies.new(lists: Lists) -> Copies {
   claim identical(result.lists, lists)
 

@@ -39,6 +39,8 @@ type Search {
 // long stay, and every deposit with one balance, for a busy card. `candidates` are in the order
 // that they posted.
 pub fn choose(rules: Policy, bill: Receipt, candidates: [Piece], demands: Demands) -> List<Piece> {
+  claim every piece in result { candidates.has(piece) }
+
   var search = Search { policy: rules, bill, demands }, chosen = List<Piece>()
   nearest = candidates.sorted_by(piece => piece.days.abs())
   search.combine(edit chosen, Tally {}, nearest.first_items(freely_combined))
@@ -52,6 +54,11 @@ pub fn choose(rules: Policy, bill: Receipt, candidates: [Piece], demands: Demand
 
 // Tries every way to add some of `rest` to `chosen`.
 fn Search.combine(edit self, edit chosen: List<Piece>, so_far: Tally, rest: [Piece]) {
+  claim chosen == old chosen
+  claim every piece in @best {
+    (old @best).has(piece) or chosen.has(piece) or rest.has(piece)
+  }
+
   for at, piece in rest {
     tally = so_far.plus(piece)
     if policy.is_far_above(@bill, tally.total) { continue }
@@ -64,6 +71,8 @@ fn Search.combine(edit self, edit chosen: List<Piece>, so_far: Tally, rest: [Pie
 
 // Tries each run that begins with the first piece.
 fn Search.try_runs(edit self, pieces: [Piece]) {
+  claim every piece in @best { (old @best).has(piece) or pieces.has(piece) }
+
   var tally = Tally {}
   for at, piece in pieces {
     tally = tally.plus(piece)
@@ -73,6 +82,8 @@ fn Search.try_runs(edit self, pieces: [Piece]) {
 }
 
 fn Search.try_deposits(edit self, pieces: [Piece]) {
+  claim every piece in @best { (old @best).has(piece) or pieces.has(piece) }
+
   for at, balance in pieces {
     if balance.days.abs() > @policy.days_around_check_out() { continue }
     for deposit in pieces[..at] {
@@ -82,6 +93,8 @@ fn Search.try_deposits(edit self, pieces: [Piece]) {
 }
 
 fn Search.consider(edit self, pieces: [Piece], tally: Tally) {
+  claim @best == old @best or @best == pieces
+
   score = @score(tally) else return
   if @best_score is some(best) and best <= score { return }
   @best = copy pieces

@@ -1,5 +1,6 @@
 // Settles the money, given which receipt goes with which charge. The rules about money are claims
-// here, so they hold whatever the matching proposes.
+// here, and ask little of the matching: only what `Ledger.new` requires.
+import time
 import ./expenses { Amount, Charge, Money, Paid, Receipt }
 import ./policy { Policy, Worth }
 
@@ -40,6 +41,20 @@ pub type Ledger {
     if split.receipt is some(at) { at < @outcomes.size and @outcomes[at] is :on_card }
   }
 
+  // A receipt only supports its owner's charges, and only those within the limits on days.
+  claim every at, split in @splits {
+    if split.receipt is some(receipt) {
+      @receipts.get(receipt) is some(paid) and may_support(paid, @charges[at], @policy)
+    }
+  }
+
+  // Only a hotel bill has several charges.
+  claim every second, split in @splits {
+    every first in 0..second {
+      if split.receipt is some(at) and @splits[first].receipt == at { is_hotel(@receipts, at) }
+    }
+  }
+
   claim every split in @splits { is_backed(split, @receipts, @policy) }
 
   // A receipt never supports more than it's worth, however many pieces it was paid in.
@@ -67,6 +82,17 @@ pub type Ledger {
         and @splits[at].unsupported == 0
     }
   }
+
+pub spec fn may_support(receipt: Receipt, charge: Charge, policy: Policy) -> Bool {
+  days = time.days_between(receipt.date, charge.posted)
+  receipt.employee.key == charge.employee.key
+    and (days >= -1 or (receipt.category is :hotel and days >= -policy.deposit_days))
+    and (days <= policy.posting_days or days <= policy.late_days)
+}
+
+pub spec fn is_hotel(receipts: [Receipt], at: Int) -> Bool {
+  receipts.get(at) is some(receipt) and receipt.category is :hotel
+}
 
 spec fn given_back(charge: Int, refunds: [Refund]) -> Int {
   refunds.sum(refund => if refund.cancels is some(at) and at == charge {
@@ -127,11 +153,23 @@ pub fn Ledger.new(
     if found is some(at) { at < receipts.size }
   }
 
+  proved require every at, found in matches {
+    if found is some(receipt) { may_support(receipts[receipt], charges[at], policy) }
+  }
+
+  proved require every second, found in matches {
+    every first in 0..second {
+      if found is some(at) and matches[first] == at { is_hotel(receipts, at) }
+    }
+  }
+
   claim result.charges == old charges
     and result.receipts == old receipts
     and result.policy == policy
     and result.refunds.is_empty()
   claim every at, split in result.splits { split.receipt == matches[at] }
+
+  claim every at, outcome in result.outcomes { (outcome is :on_card) == matches.has(at) }
 
   // A cash receipt is reimbursed unless it's matched or held, and no other receipt is.
   claim every at, outcome in result.outcomes {

@@ -4,6 +4,7 @@ import ./copies { Copies }
 import ./expenses { Charge, Money, Paid, Receipt }
 import ./hotels { Demands, Piece }
 import ./learning { Directory }
+import ./ledger
 import ./lists { Lists }
 import ./policy { Policy }
 import ./rounds { Basis }
@@ -31,9 +32,38 @@ type Matcher {
   matches: List<Match?>,          // for each charge
   charged: List<Money?>,          // for each receipt, the total of its charges
 }
+  claim @matches.size == @lists.charges.size and @charged.size == @lists.receipts.size
+  claim are_allowed(@matches, @lists, @policy)
+  claim every found in @matches {
+    if found is some(made) { @charged[made.receipt] is not none }
+  }
+
+pub spec fn are_allowed(matches: [Match?], lists: Lists, rules: Policy) -> Bool {
+  matches.size == lists.charges.size and every at, found in matches {
+    if found is some(made) {
+      may_pair(made.receipt, at, lists, rules) and every earlier in 0..at {
+        if matches[earlier] is some(other) and other.receipt == made.receipt {
+          ledger.is_hotel(lists.receipts, made.receipt)
+        }
+      }
+    }
+  }
+}
+
+spec fn may_pair(receipt_at: Int, charge_at: Int, lists: Lists, rules: Policy) -> Bool {
+  lists.receipts.get(receipt_at) is some(receipt)
+    and lists.charges.get(charge_at) is some(charge)
+    and ledger.may_support(receipt, charge, rules)
+}
+
+spec fn Matcher.has_same_inputs(self, other: Matcher) -> Bool {
+  @policy == other.policy and identical(@lists, other.lists)
+}
 
 // Returns each charge's receipt, if it has one.
 pub fn match_all(rules: Policy, lists: Lists, alike: Copies, directory: Directory) -> List<Match?> {
+  claim are_allowed(result, lists, rules)
+
   var matcher = Matcher {
     policy: rules,
     lists,
@@ -50,7 +80,11 @@ pub fn match_all(rules: Policy, lists: Lists, alike: Copies, directory: Director
   }
 
   for basis in Basis.all {
+    invariant matcher.policy == rules and identical(matcher.lists, lists)
+
     for turn in turns {
+      invariant matcher.policy == rules and identical(matcher.lists, lists)
+
       receipts = turn.filter(at => matcher.takes_part(at, basis))
       if basis.in_pieces {
         matcher.match_hotel_bills(basis, receipts)
@@ -64,10 +98,16 @@ pub fn match_all(rules: Policy, lists: Lists, alike: Copies, directory: Director
 }
 
 fn Matcher.match_pairs(edit self, basis: Basis, receipts: [Size]) {
+  claim @has_same_inputs(old self)
+
   var pairs = List<Pair>()
   for at in receipts {
+    invariant every pair in pairs { may_pair(pair.receipt, pair.charge, @lists, @policy) }
+
     receipt = @lists.receipts[at]
     for charge in @open_charges(receipt, policy.earliest_delay, basis) {
+      invariant every pair in pairs { may_pair(pair.receipt, pair.charge, @lists, @policy) }
+
       fits = @amount_fits(basis, receipt, charge) and @name_fits(basis, at, charge)
       if fits and not @is_spent(at, @lists.charges[charge].amount) {
         pairs.push(Pair { receipt: at, charge, cost: cost(receipt, @lists.charges[charge]) })
@@ -80,6 +120,9 @@ fn Matcher.match_pairs(edit self, basis: Basis, receipts: [Size]) {
 }
 
 fn Matcher.match_hotel_bills(edit self, basis: Basis, receipts: [Size]) {
+  proved require every at in receipts { ledger.is_hotel(@lists.receipts, at) }
+  claim @has_same_inputs(old self)
+
   demands = Demands { must_add_up: basis.fit is :explained, must_be_timely: basis.is_timely }
 
   // The deposit nearest to a check-out may be for a later stay, so the later bills choose first. In
@@ -98,9 +141,18 @@ fn Matcher.match_hotel_bills(edit self, basis: Basis, receipts: [Size]) {
 
 // Returns the charges that could be pieces of this bill, by the merchant that they seem to be from.
 fn Matcher.candidate_pieces(self, bill_at: Size, basis: Basis) -> Map<Text, List<Piece>> {
+  proved require ledger.is_hotel(@lists.receipts, bill_at)
+  claim every _, pieces in result {
+    every piece in pieces { may_pair(bill_at, piece.charge, @lists, @policy) }
+  }
+
   bill = @lists.receipts[bill_at]
   var by_merchant = Map<Text, List<Piece>>()
   for at in @open_charges(bill, -@policy.days_for_deposit(), basis) {
+    invariant every _, pieces in by_merchant {
+      every piece in pieces { may_pair(bill_at, piece.charge, @lists, @policy) }
+    }
+
     if not @name_fits(basis, bill_at, at) { continue }
     name = if basis.needs_name { @lists.receipt_names[bill_at] } else { @lists.charge_names[at] }
     charge = @lists.charges[at]
@@ -122,6 +174,19 @@ fn Matcher.takes_part(self, receipt_at: Size, basis: Basis) -> Bool {
 
 // Returns the owner's charges that have no receipt yet, from `first` days after this one.
 fn Matcher.open_charges(self, receipt: Receipt, first: Int, basis: Basis) -> List<Size> {
+  claim every at in result { at < @lists.charges.size }
+
+  // No charge within the limits is overlooked.
+  claim every at, charge in @lists.charges {
+    days = policy.delay(receipt, charge)
+    result.has(at)
+      == (charge.employee.key == receipt.employee.key
+        and @matches[at] is none
+        and charge.amount > 0
+        and first <= days
+        and (days <= @policy.posting_days or (not basis.is_timely and days <= @policy.late_days)))
+  }
+
   last = if basis.is_timely {
     @policy.posting_days
   } else {
@@ -172,13 +237,34 @@ fn Matcher.is_spent(self, receipt: Size, total: Money) -> Bool {
 
 // Does nothing if a twin has been matched since the pieces were chosen, and has spent the receipt.
 fn Matcher.accept(edit self, receipt: Size, pieces: [Size], basis: Basis) {
+  // No round chooses a receipt or a charge twice. That rests on the graph library's flows, which
+  // claim too little to prove it, so it's checked.
+  require @charged[receipt] is none and pieces.all(at => @matches[at] is none)
+
+  proved require every at in pieces { may_pair(receipt, at, @lists, @policy) }
+  proved require pieces.size == 1 or ledger.is_hotel(@lists.receipts, receipt)
+  claim @has_same_inputs(old self)
+
   total = pieces.sum(at => @lists.charges[at].amount)
   if @is_spent(receipt, total) { return }
 
   twin = @copies.twins(receipt).filter(other => @charged[other] is not none).min()
   @charged[receipt] = total
-  for at in pieces {
+  for done, at in pieces {
+    invariant @matches.size == (old @matches).size
+    invariant every charge, found in @matches {
+      found
+        == if pieces[..done].has(charge) {
+          some(Match { receipt, basis, twin })
+        } else {
+          (old @matches)[charge]
+        }
+    }
+
     @matches[at] = Match { receipt, basis, twin }
+  }
+
+  for at in pieces {
     if @names_agree(receipt, at) { _ = @identified.add(@lists.charge_names[at].key) }
   }
 }

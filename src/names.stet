@@ -26,6 +26,7 @@ const filler: List<Text> = [
 
 // `words` are the ones that tell this merchant from others, and `key` is those run together.
 pub type Name { words: List<Text>, pub readonly key: Text, trade: Trade? }
+  claim not @words.is_empty()
 
 pub fn Name.new(written: Str) -> Name {
   folded = text_search.fold(written).replace("'", "").replace("’", "")
@@ -53,6 +54,8 @@ fn drop_unless_all(edit words: List<Text>, is_noise: fn(Str) -> Bool) {
 // Statements cut names short, run their words together and add the town, so it's mostly the start
 // of a name that counts. One shared word elsewhere isn't enough, as it's often the town.
 pub fn Name.resembles(self, other: Name) -> Bool {
+  claim never panics
+
   if @trade is some(mine) and other.trade is some(theirs) and mine != theirs { return false }
   @is_within(other) or other.is_within(self) or @has_same_brand(other)
 }

@@ -43,5 +43,29 @@ pub fn settle(rules: Policy, lists: Lists, refunded: [Charge]) -> Settlement {
   var books =
     Ledger(rules, lists.charges, lists.receipts, paid_by, held.map(hold => hold is not none))
   refunds.apply(edit books, refunded)
+
+  // Of two unmatched copies only the first can be paid, and each would have to be the first.
+  prove every at, outcome in books.outcomes {
+    if outcome is :reimbursed {
+      held[at] is none and lists.receipts[at].paid is :cash and not paid_by.has(at)
+    }
+  }
+
+  prove every at, outcome in books.outcomes {
+    if outcome is :on_card { paid_by.has(at) }
+  }
+
+  prove every at, outcome in books.outcomes {
+    every other in 0..books.outcomes.size {
+      if outcome is :reimbursed
+          and (copies.are_one_purchase(lists, at, other)
+            or copies.are_one_purchase(lists, other, at)) {
+        other >= at and not paid_by.has(other)
+      }
+    }
+  } by {
+    copies.is_mutual(lists, at, other)
+  }
+
   Settlement { books, matches, holds: held }
 }
