@@ -149,6 +149,8 @@ fn Copies.are_bill_and_slip(self, rules: Policy, first: Size, second: Size) -> B
 
 // Between two receipts in the same currency, only a tip can make a difference.
 fn could_grow_to(rules: Policy, bill: Receipt, slip: Receipt) -> Bool {
+  claim if result { rules.explains(bill, slip.amount) }
+
   is_converted = bill.foreign?.currency != slip.foreign?.currency
   margin = if is_converted { rules.rate_margin } else { 0 }
   Policy { ..rules, rate_margin: margin }.explains(bill, slip.amount)
@@ -198,12 +200,39 @@ pub spec fn comes_first(lists: Lists, at: Int, is_matched: [Bool]) -> Bool {
   }
 }
 
+// Says that there's a reason to hold this receipt as a copy of `other`. The original always comes
+// before its copy, so receipts can't hold each other and leave nobody paid.
+pub spec fn is_copy(
+  lists: Lists,
+  rules: Policy,
+  at: Int,
+  other: Int,
+  is_other_matched: Bool,
+) -> Bool {
+  a = lists.receipts.get(at) else return false
+  b = lists.receipts.get(other) else return false
+  comes_before = is_other_matched or if a.paid == b.paid { other < at } else { b.paid is :card }
+  is_slip = (is_other_matched or b.paid is :card)
+    and a.employee.key == b.employee.key
+    and a.date == b.date
+    and (a.number is none or b.number is none or a.number == b.number)
+    and lists.receipt_names[at].resembles(lists.receipt_names[other])
+    and (rules.explains(a, b.amount) or rules.explains(b, a.amount))
+  comes_before and (are_one_purchase(lists, at, other) or is_slip)
+}
+
 // Returns the receipt that this one apparently claims a second time, if there is one.
 pub fn Copies.original_of(self, rules: Policy, at: Size, is_matched: [Bool]) -> Size? {
   require is_matched.size == @lists.receipts.size and at < is_matched.size
 
   claim if result is none and not is_matched[at] and @lists.receipts[at].paid is :cash {
     comes_first(@lists, at, is_matched)
+  }
+
+  claim if result is some(other) {
+    not is_matched[at]
+      and other < is_matched.size
+      and is_copy(@lists, rules, at, other, is_matched[other])
   }
 
   if is_matched[at] { return none }
@@ -216,6 +245,9 @@ pub fn Copies.original_of(self, rules: Policy, at: Size, is_matched: [Bool]) -> 
         @rank(original, is_matched) <= @rank(earlier, is_matched)
       }
     }
+
+    invariant original < is_matched.size
+    invariant original == at or is_copy(@lists, rules, at, original, is_matched[original])
 
     if @rank(other, is_matched) >= @rank(original, is_matched) { continue }
 

@@ -1,12 +1,47 @@
 // Finds the unmatched receipts that seem to be paid for already.
+import time
 import ./assignment { Pair }
 import ./copies { Copies }
-import ./expenses { Amount }
+import ./expenses { Amount, Receipt }
 import ./learning { Directory }
 import ./lists { Lists }
 import ./policy { Policy }
 
 pub type Hold = copy_of(receipt: Size) | on_other_card(charge: Size)
+
+// Says that there's a reason for this hold. It leaves out that a colleague's charge has to be from
+// the same merchant, which may rest on a learned name.
+pub spec fn is_justified(
+  hold: Hold,
+  at: Int,
+  lists: Lists,
+  rules: Policy,
+  paid_by: [Size?],
+) -> Bool {
+  receipt = lists.receipts.get(at) else return false
+  match hold {
+    :copy_of(other) =>
+      not paid_by.has(at) and copies.is_copy(lists, rules, at, other, paid_by.has(other))
+    :on_other_card(charge_at) => not paid_by.has(at)
+      and receipt.paid is :cash
+      and is_on_other_card(receipt, charge_at, lists, rules, paid_by)
+  }
+}
+
+spec fn is_on_other_card(
+  receipt: Receipt,
+  at: Int,
+  lists: Lists,
+  rules: Policy,
+  paid_by: [Size?],
+) -> Bool {
+  charge = lists.charges.get(at) else return false
+  at < paid_by.size
+    and paid_by[at] is none
+    and charge.employee.key != receipt.employee.key
+    and charge.amount == receipt.amount
+    and -1 <= time.days_between(receipt.date, charge.posted) <= rules.posting_days
+}
 
 // Returns an entry for each receipt. `paid_by` has each charge's receipt, if it has one.
 pub fn find(rules: Policy, alike: Copies, directory: Directory, paid_by: [Size?]) -> List<Hold?> {
@@ -21,12 +56,20 @@ pub fn find(rules: Policy, alike: Copies, directory: Directory, paid_by: [Size?]
     }
   }
 
+  claim every at, hold in result {
+    if hold is some(reason) { is_justified(reason, at, alike.lists, rules, paid_by) }
+  }
+
   lists = alike.lists
   is_matched = mark_matched(lists.receipts.size, paid_by)
   originals = find_originals(rules, alike, is_matched)
 
   var unexplained = List<Size>(), holds = originals.map(found => found.map(at => Hold.copy_of(at)))
   for at, receipt in lists.receipts {
+    invariant every found in unexplained {
+      found < lists.receipts.size and lists.receipts[found].paid is :cash and not paid_by.has(found)
+    }
+
     if originals[at] is none and receipt.paid is :cash and not is_matched[at] {
       unexplained.push(at)
     }
@@ -36,6 +79,10 @@ pub fn find(rules: Policy, alike: Copies, directory: Directory, paid_by: [Size?]
     invariant holds.size == originals.size
     invariant every at, hold in holds {
       if hold is none { originals[at] is none }
+    }
+
+    invariant every at, hold in holds {
+      if hold is some(reason) { is_justified(reason, at, lists, rules, paid_by) }
     }
 
     holds[pair.receipt] = :on_other_card(pair.charge)
@@ -50,6 +97,14 @@ fn find_originals(rules: Policy, alike: Copies, is_matched: [Bool]) -> List<Size
   claim every at, original in result {
     if original is none and not is_matched[at] and alike.lists.receipts[at].paid is :cash {
       copies.comes_first(alike.lists, at, is_matched)
+    }
+  }
+
+  claim every at, original in result {
+    if original is some(other) {
+      not is_matched[at]
+        and other < is_matched.size
+        and copies.is_copy(alike.lists, rules, at, other, is_matched[other])
     }
   }
 
@@ -79,8 +134,18 @@ fn on_other_cards(
   paid_by: [Size?],
   receipts: [Size],
 ) -> List<Pair> {
+  claim every pair in result {
+    receipts.has(pair.receipt)
+      and lists.receipts.get(pair.receipt) is some(held)
+      and is_on_other_card(held, pair.charge, lists, rules, paid_by)
+  }
+
   var open = Map<Amount, List<Size>>(), pairs = List<Pair>()
   for at, charge in lists.charges {
+    invariant every _, filed in open {
+      every found in filed { found < paid_by.size and paid_by[found] is none }
+    }
+
     if paid_by[at] is none { open.get_or_insert(charge.amount, []).push(at) }
   }
 

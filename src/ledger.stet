@@ -169,7 +169,10 @@ pub fn Ledger.new(
     and result.refunds.is_empty()
   claim every at, split in result.splits { split.receipt == matches[at] }
 
-  claim every at, outcome in result.outcomes { (outcome is :on_card) == matches.has(at) }
+  claim every at, outcome in result.outcomes {
+    (outcome is :on_card) == matches.has(at)
+      and (outcome is :held) == (is_held[at] and not matches.has(at))
+  }
 
   // A cash receipt is reimbursed unless it's matched or held, and no other receipt is.
   claim every at, outcome in result.outcomes {
@@ -244,6 +247,7 @@ fn decide(receipts: [Receipt], matches: [Size?], is_held: [Bool]) -> List<Outcom
   claim result.size == receipts.size
   claim every at, outcome in result {
     (outcome is :on_card) == matches.has(at)
+      and (outcome is :held) == (is_held[at] and not matches.has(at))
       and (outcome is :reimbursed)
         == (receipts[at].paid is :cash and not matches.has(at) and not is_held[at])
   }

@@ -14,7 +14,7 @@ pub data Settlement { books: Ledger, matches: List<Match?>, holds: List<Hold?> }
 
 pub fn settle(rules: Policy, lists: Lists, refunded: [Charge]) -> Settlement {
   claim result.books.charges == lists.charges and result.books.receipts == lists.receipts
-  claim result.books.policy == rules
+  claim result.books.policy == rules and result.holds.size == lists.receipts.size
   claim result.books.refunds.size == refunded.size
     and every at, refund in result.books.refunds { refund.line == refunded[at] }
 
@@ -35,6 +35,20 @@ pub fn settle(rules: Policy, lists: Lists, refunded: [Charge]) -> Settlement {
     }
   }
 
+  // A receipt is only held for a reason that the lists bear out.
+  claim every at, hold in result.holds {
+    if hold is some(reason) {
+      result.books.outcomes[at] is :held
+        and holds.is_justified(
+          reason,
+          at,
+          lists,
+          rules,
+          result.books.splits.map(split => split.receipt),
+        )
+    }
+  }
+
   alike = Copies(lists)
   directory = learning.learn(rules, lists)
   matches = matching.match_all(rules, lists, alike, directory)
@@ -43,6 +57,11 @@ pub fn settle(rules: Policy, lists: Lists, refunded: [Charge]) -> Settlement {
   var books =
     Ledger(rules, lists.charges, lists.receipts, paid_by, held.map(hold => hold is not none))
   refunds.apply(edit books, refunded)
+
+  prove books.splits.map(split => split.receipt) == paid_by
+  prove every at, hold in held {
+    if hold is not none { not paid_by.has(at) and books.outcomes[at] is :held }
+  }
 
   // Of two unmatched copies only the first can be paid, and each would have to be the first.
   prove every at, outcome in books.outcomes {
