@@ -77,6 +77,14 @@ pub spec fn are_one_purchase(lists: Lists, first: Int, second: Int) -> Bool {
     }
 }
 
+// Two copies that show the same number are surely one piece of paper.
+pub spec fn are_one_paper(lists: Lists, first: Int, second: Int) -> Bool {
+  first != second
+    and are_one_purchase(lists, first, second)
+    and lists.receipts[first].number is not none
+    and lists.receipts[second].number is not none
+}
+
 pub proof fn is_mutual(lists: Lists, first: Int, second: Int) {
   claim are_one_purchase(lists, first, second) == are_one_purchase(lists, second, first)
 }
@@ -175,6 +183,10 @@ pub fn have_same_number(a: Receipt, b: Receipt) -> Bool {
 // has the same day and price isn't among them, since people who travel together buy the same
 // things.
 pub fn Copies.twins(self, at: Size) -> List<Size> {
+  claim every other in 0..@lists.receipts.size {
+    if are_one_paper(@lists, at, other) { result.has(other) }
+  }
+
   receipt = @lists.receipts[at]
   @near(at).filter(other => {
     twin = @lists.receipts[other]

@@ -38,6 +38,13 @@ type Matcher {
     if found is some(made) { @charged[made.receipt] is not none }
   }
 
+  claim identical(@copies.lists, @lists)
+  claim every at, total in @charged {
+    every other, others in @charged {
+      if total is not none and others is not none { not copies.are_one_paper(@lists, at, other) }
+    }
+  }
+
 pub spec fn are_allowed(matches: [Match?], lists: Lists, rules: Policy) -> Bool {
   matches.size == lists.charges.size and every at, found in matches {
     if found is some(made) {
@@ -62,7 +69,15 @@ spec fn Matcher.has_same_inputs(self, other: Matcher) -> Bool {
 
 // Returns each charge's receipt, if it has one.
 pub fn match_all(rules: Policy, lists: Lists, alike: Copies, directory: Directory) -> List<Match?> {
+  proved require identical(alike.lists, lists)
   claim are_allowed(result, lists, rules)
+  claim every found in result {
+    every other in result {
+      if found is some(one) and other is some(two) {
+        not copies.are_one_paper(lists, one.receipt, two.receipt)
+      }
+    }
+  }
 
   var matcher = Matcher {
     policy: rules,
@@ -228,6 +243,10 @@ fn cost(receipt: Receipt, charge: Charge) -> u32 {
 // One receipt mustn't support two purchases by being submitted twice. But two bus tickets can look
 // the same, so a twin without the same number may have a charge for the very same amount.
 fn Matcher.is_spent(self, receipt: Size, total: Money) -> Bool {
+  claim every other, others in @charged {
+    if others is not none and copies.are_one_paper(@lists, receipt, other) { result }
+  }
+
   @copies.twins(receipt).any(
     twin => @charged[twin] is some(charged)
       and (charged != total
@@ -247,6 +266,11 @@ fn Matcher.accept(edit self, receipt: Size, pieces: [Size], basis: Basis) {
 
   total = pieces.sum(at => @lists.charges[at].amount)
   if @is_spent(receipt, total) { return }
+  prove every other, others in @charged {
+    if others is not none { not copies.are_one_paper(@lists, other, receipt) }
+  } by {
+    copies.is_mutual(@lists, receipt, other)
+  }
 
   twin = @copies.twins(receipt).filter(other => @charged[other] is not none).min()
   @charged[receipt] = total

@@ -28,6 +28,15 @@ pub fn settle(rules: Policy, lists: Lists, refunded: [Charge]) -> Settlement {
     }
   }
 
+  // Nor does a receipt support more by being submitted again, if it has a number.
+  claim every first in result.books.splits {
+    every second in result.books.splits {
+      if first.receipt is some(at) and second.receipt is some(other) {
+        not copies.are_one_paper(lists, at, other)
+      }
+    }
+  }
+
   // A cash receipt that isn't reimbursed has a reason.
   claim every at, outcome in result.books.outcomes {
     if lists.receipts[at].paid is :cash {
