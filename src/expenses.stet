@@ -23,6 +23,12 @@ pub data Employee { name: Text, key: Text }
 
 pub fn Employee.new(name: Str) -> Employee { Employee { name, key: unicode.name_key(name) } }
 
+// In JSON, an employee is just a name.
+pub Employee is StandIn {
+  fn stand_in(self) -> Text { @name }
+  fn from_stand_in(take name: Text) -> Employee? { Employee(name) }
+}
+
 // A line of the card statement. `merchant` is the statement's name for it, which may be cryptic.
 pub data Charge { id: Text, employee: Employee, posted: time.Date, merchant: Text, amount: Amount }
 

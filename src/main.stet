@@ -70,7 +70,7 @@ fn run(options: Options) -> Text {
 fn select(take all: List<Sheet>, employee: Text?) -> List<Sheet> {
   name = employee else return all
   key = Employee(name).key
-  all.retain(sheet => Employee(sheet.employee).key == key)
+  all.retain(sheet => sheet.employee.key == key)
   if all.is_empty() {
     fail BadInput { message: "neither list has an employee called {name}" }
   }

@@ -28,7 +28,7 @@ fn heading(sheet: Sheet) -> Text {
   charged = money(sheet.charges.sum(line => line.amount))
   supported = money(sheet.charges.sum(line => line.supported))
   unsupported = money(sheet.charges.sum(line => line.unsupported))
-  name = printf.replace_control_chars(sheet.employee)
+  name = printf.replace_control_chars(sheet.employee.name)
   "{name}\n  Card: {charged} charged = {supported} supported + {unsupported} unsupported\n"
 }
 

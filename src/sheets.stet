@@ -1,4 +1,6 @@
 // Runs the whole job, and gathers the results for each employee.
+part sheet_rules
+
 import json { Json }
 import time
 import ./expenses { Amount, Charge, Employee, Foreign, Money, Paid, Receipt, Statement }
@@ -8,7 +10,7 @@ import ./lists { Lists }
 import ./matching { Match }
 import ./policy { Policy }
 import ./rounds { Basis }
-import ./settlement
+import ./settlement { Settlement }
 
 // Names a line that may be on someone else's sheet.
 pub data Reference { id: Text, employee: Text }
@@ -45,7 +47,7 @@ pub data ReceiptLine {
 pub data RefundLine { id: Text, posted: time.Date, merchant: Text, amount: Amount, cancels: Text? }
 
 pub data Sheet {
-  employee: Text,
+  employee: Employee,
   charges: List<ChargeLine> = [],
   receipts: List<ReceiptLine> = [],
   refunds: List<RefundLine> = [],
@@ -55,48 +57,68 @@ pub Sheet is Json
 
 // Returns a sheet for everyone who's in either list, in order of their names.
 pub fn reconcile(rules: Policy, statement: Statement, receipts: [Receipt]) -> List<Sheet> {
-  settled = settlement.settle(rules, Lists(statement.charges, receipts), statement.refunds)
-  sheets = gather(settled.books, settled.matches, settled.holds)
-  sheets.keys().sorted().map(key => sheets[key])
+  claim are_faithful(
+    result,
+    settlement.settle(rules, Lists(statement.charges, receipts), statement.refunds),
+  )
+
+  gather(settlement.settle(rules, Lists(statement.charges, receipts), statement.refunds))
 }
 
-fn gather(books: Ledger, matches: [Match?], held: [Hold?]) -> Map<Text, Sheet> {
-  var sheets = Map<Text, Sheet>(), pieces = List.filled(books.receipts.size, List<Text>())
+fn gather(settled: Settlement) -> List<Sheet> {
+  claim are_faithful(result, settled)
+
+  books = settled.books
+  var sheets = Map<Text, Sheet>()
   for at, charge in books.charges {
-    sheet_of(edit sheets, charge.employee).charges.push(charge_line(books, at, matches[at]))
-    if books.splits[at].receipt is some(receipt) { pieces[receipt].push(charge.id) }
+    invariant are_filled(sheets, settled, at, 0, 0)
+
+    line = charge_line(books, at, settled.matches[at])
+    sheet_of(edit sheets, charge.employee).charges.push(line)
   }
 
+  pieces = pieces_by_receipt(books)
   for at, receipt in books.receipts {
-    var line = receipt_line(books, at, pieces[at])
-    match held[at] {
-      some(:copy_of(other)) =>
-        line.copy_of = reference(books.receipts[other].id, books.receipts[other].employee)
-      some(:on_other_card(charge)) =>
-        line.on_other_card = reference(books.charges[charge].id, books.charges[charge].employee)
-      none => {}
-    }
+    invariant are_filled(sheets, settled, books.charges.size, at, 0)
 
+    line = receipt_line(settled, at, pieces[at])
     sheet_of(edit sheets, receipt.employee).receipts.push(line)
   }
 
   for at, refund in books.refunds {
+    invariant are_filled(sheets, settled, books.charges.size, books.receipts.size, at)
+
     sheet_of(edit sheets, refund.line.employee).refunds.push(refund_line(books, at))
   }
 
-  sheets
+  var all = sheets.values()
+  all.sort_by(sheet => sheet.employee.key[..])
+  all
 }
 
-fn reference(id: Str, employee: Employee) -> Reference { Reference { id, employee: employee.name } }
-
 fn sheet_of(edit sheets: Map<Text, Sheet>, employee: Employee) -> edit Sheet {
-  sheets.get_or_insert(employee.key, Sheet { employee: employee.name })
+  sheets.get_or_insert(employee.key, Sheet { employee })
+}
+
+// Returns the ids of each receipt's charges.
+fn pieces_by_receipt(books: Ledger) -> List<List<Text>> {
+  claim result.size == books.receipts.size
+  claim every at, ids in result { ids == charges_paying(at, books, books.charges.size) }
+
+  var pieces = List.filled(books.receipts.size, List<Text>())
+  for done, split in books.splits {
+    invariant pieces.size == books.receipts.size
+    invariant every at, ids in pieces { ids == charges_paying(at, books, done) }
+
+    if split.receipt is some(at) { pieces[at].push(books.charges[done].id) }
+  }
+
+  pieces
 }
 
 fn charge_line(books: Ledger, at: Size, found: Match?) -> ChargeLine {
   require at < books.charges.size
-  claim result.supported + result.unsupported == books.charges[at].amount
-  claim result.supported == books.splits[at].supported() and result.tip == books.splits[at].tip
+  claim shows_charge(result, books, at)
 
   charge = books.charges[at]
   split = books.splits[at]
@@ -125,10 +147,14 @@ fn doubts_about(found: Match, receipts: [Receipt]) -> List<Text> {
   doubts
 }
 
-fn receipt_line(books: Ledger, at: Size, charges: [Text]) -> ReceiptLine {
-  require at < books.receipts.size
-  claim if books.splits.any(split => split.receipt == at) { result.cash_due == 0 }
+fn receipt_line(settled: Settlement, at: Size, charges: [Text]) -> ReceiptLine {
+  require at < settled.books.receipts.size
+  proved require charges == charges_paying(at, settled.books, settled.books.charges.size)
+  claim shows_receipt(result, settled, at)
+  claim if settled.books.splits.any(split => split.receipt == at) { result.cash_due == 0 }
 
+  books = settled.books
+  hold = settled.holds[at]
   receipt = books.receipts[at]
   ReceiptLine {
     id: receipt.id,
@@ -140,10 +166,24 @@ fn receipt_line(books: Ledger, at: Size, charges: [Text]) -> ReceiptLine {
     outcome: books.outcomes[at],
     cash_due: books.cash_due(at),
     charges,
+    copy_of: if hold is some(:copy_of(other)) {
+      reference(books.receipts[other].id, books.receipts[other].employee)
+    } else {
+      none
+    },
+    on_other_card: if hold is some(:on_other_card(charge)) {
+      reference(books.charges[charge].id, books.charges[charge].employee)
+    } else {
+      none
+    },
   }
 }
 
+fn reference(id: Str, employee: Employee) -> Reference { Reference { id, employee: employee.name } }
+
 fn refund_line(books: Ledger, at: Size) -> RefundLine {
+  claim shows_refund(result, books, at)
+
   refund = books.refunds[at]
   RefundLine {
     id: refund.line.id,

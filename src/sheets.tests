@@ -76,8 +76,7 @@ test "every cent of every charge is accounted for" (lines: List<Line>, rules: Po
   sheets = reconcile(rules, statement, receipts)
   expect sheets.sum(sheet => sheet.charges.size) == statement.charges.size
   for charge in statement.charges {
-    sheet =
-      sheets.first_where(sheet => sheet.employee == charge.employee.name) else panic("no sheet")
+    sheet = sheets.first_where(sheet => sheet.employee == charge.employee) else panic("no sheet")
     line = sheet.charges.first_where(line => line.id == charge.id) else panic("no line")
     expect line.supported + line.unsupported == charge.amount
     expect line.refunded

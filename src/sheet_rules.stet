@@ -1,0 +1,119 @@
+// What it means for the sheets to show a ledger. Only claims use these.
+part of sheets
+
+// Everyone with a line has exactly one sheet. It has each of their lines once, in the ledger's
+// order and with its amounts, and has no others.
+pub spec fn are_faithful(sheets: [Sheet], settled: Settlement) -> Bool {
+  books = settled.books
+  sheets.all_distinct(sheet => sheet.employee.key)
+    and (every charge in books.charges { has_sheet(sheets, charge.employee) })
+    and (every receipt in books.receipts { has_sheet(sheets, receipt.employee) })
+    and (every refund in books.refunds { has_sheet(sheets, refund.line.employee) })
+    and every sheet in sheets {
+      shows_charges(sheet.charges, sheet.employee.key, books, books.charges.size)
+        and shows_receipts(sheet.receipts, sheet.employee.key, settled, books.receipts.size)
+        and shows_refunds(sheet.refunds, sheet.employee.key, books, books.refunds.size)
+    }
+}
+
+spec fn has_sheet(sheets: [Sheet], employee: Employee) -> Bool {
+  any sheet in sheets { sheet.employee.key == employee.key }
+}
+
+// The same, while only the first so many lines of each kind have been added.
+spec fn are_filled(
+  sheets: Map<Text, Sheet>,
+  settled: Settlement,
+  charges: Int,
+  receipts: Int,
+  refunds: Int,
+) -> Bool {
+  books = settled.books
+  (every at, charge in books.charges { at >= charges or sheets.has(charge.employee.key) })
+    and (every at, receipt in books.receipts { at >= receipts or sheets.has(receipt.employee.key) })
+    and (every at, refund in books.refunds {
+      at >= refunds or sheets.has(refund.line.employee.key)
+    })
+    and every owner, sheet in sheets {
+      sheet.employee.key == owner
+        and shows_charges(sheet.charges, owner, books, charges)
+        and shows_receipts(sheet.receipts, owner, settled, receipts)
+        and shows_refunds(sheet.refunds, owner, books, refunds)
+    }
+}
+
+spec fn shows_charges(lines: [ChargeLine], owner: Text, books: Ledger, count: Int) -> Bool {
+  own = range_list(0, count).filter(at => books.charges.get(at)?.employee.key == owner)
+  lines.size == own.size and every row, at in own { shows_charge(lines[row], books, at) }
+}
+
+spec fn shows_receipts(lines: [ReceiptLine], owner: Text, settled: Settlement, count: Int) -> Bool {
+  own = range_list(0, count).filter(at => settled.books.receipts.get(at)?.employee.key == owner)
+  lines.size == own.size and every row, at in own { shows_receipt(lines[row], settled, at) }
+}
+
+spec fn shows_refunds(lines: [RefundLine], owner: Text, books: Ledger, count: Int) -> Bool {
+  own = range_list(0, count).filter(at => books.refunds.get(at)?.line.employee.key == owner)
+  lines.size == own.size and every row, at in own { shows_refund(lines[row], books, at) }
+}
+
+spec fn shows_charge(line: ChargeLine, books: Ledger, at: Int) -> Bool {
+  opaque
+  charge = books.charges.get(at) else return false
+  split = books.splits.get(at) else return false
+  (line.id, line.posted, line.merchant, line.amount)
+      == (charge.id, charge.posted, charge.merchant, charge.amount)
+    and line.supported == split.by_receipt + split.tip + split.refunded
+    and (line.tip, line.refunded, line.unsupported)
+      == (split.tip, split.refunded, split.unsupported)
+    and if split.receipt is some(receipt) {
+      books.receipts.get(receipt) is some(paid) and line.receipt == paid.id
+    } else {
+      line.receipt is none
+    }
+}
+
+spec fn shows_receipt(line: ReceiptLine, settled: Settlement, at: Int) -> Bool {
+  opaque
+  books = settled.books
+  hold = settled.holds.get(at) else return false
+  receipt = books.receipts.get(at) else return false
+  outcome = books.outcomes.get(at) else return false
+  (line.id, line.date, line.merchant, line.amount)
+      == (receipt.id, receipt.date, receipt.merchant, receipt.amount)
+    and (line.foreign, line.paid, line.outcome) == (receipt.foreign, receipt.paid, outcome)
+    and (if outcome is :reimbursed { line.cash_due == receipt.amount } else { line.cash_due == 0 })
+    and line.charges == charges_paying(at, books, books.charges.size)
+    and match hold {
+      some(:copy_of(other)) => line.on_other_card is none
+        and books.receipts.get(other) is some(original)
+        and refers_to(line.copy_of, original.id, original.employee)
+      some(:on_other_card(other)) => line.copy_of is none
+        and books.charges.get(other) is some(charge)
+        and refers_to(line.on_other_card, charge.id, charge.employee)
+      none => line.copy_of is none and line.on_other_card is none
+    }
+}
+
+spec fn refers_to(named: Reference?, id: Text, employee: Employee) -> Bool {
+  named is some(line) and line.id == id and line.employee == employee.name
+}
+
+// The ids of those of the first `count` charges that this receipt supports.
+spec fn charges_paying(receipt: Int, books: Ledger, count: Int) -> [Text] {
+  range_list(0, count)
+    .filter(at => books.splits.get(at)?.receipt is some(paid) and paid == receipt)
+    .map(at => books.charges.get(at)?.id else "")
+}
+
+spec fn shows_refund(line: RefundLine, books: Ledger, at: Int) -> Bool {
+  opaque
+  refund = books.refunds.get(at) else return false
+  (line.id, line.posted, line.merchant, line.amount)
+      == (refund.line.id, refund.line.posted, refund.line.merchant, refund.line.amount)
+    and if refund.cancels is some(canceled) {
+      books.charges.get(canceled) is some(charge) and line.cancels == charge.id
+    } else {
+      line.cancels is none
+    }
+}
