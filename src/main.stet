@@ -54,6 +54,23 @@ fn load<T: Owned>(file: cli.File, parse: fn(Str) -> T fails rows.Mistake) -> T {
 }
 
 fn run(options: Options) -> Text {
+  // The sheets are made from the lists as they were read, under the limits that were asked for.
+  claim before sheets.reconcile(rules, statement, receipts) {
+    (rules.tip, rules.rate_margin) == (options.tip, options.rate_margin)
+      and (rules.posting_days, rules.late_days, rules.deposit_days)
+        == (options.posting_days, options.late_days, options.deposit_days)
+      and (any input.read_statement(_) returned read { read == statement })
+      and (any input.read_receipts(_, _) returned read { read == receipts })
+      and receipts.all_distinct(receipt => receipt.id)
+  }
+
+  // What's returned is those sheets, written out.
+  claim if succeeds {
+    any sheets.reconcile(_, _, _) returned all {
+      result == present(select(all, options.employee), options)
+    }
+  }
+
   statement = load(options.charges, input.read_statement)
   exchange = match options.rates {
     some(file) => load(file, text => rates.read_rates(text, options.currency))
@@ -61,13 +78,27 @@ fn run(options: Options) -> Text {
   }
 
   receipts = load(options.receipts, text => input.read_receipts(text, exchange))
-  shown = select(sheets.reconcile(options.policy(), statement, receipts), options.employee)
+  present(
+    select(sheets.reconcile(options.policy(), statement, receipts), options.employee),
+    options,
+  )
+}
+
+fn present(shown: List<Sheet>, options: Options) -> Text {
   if options.json { return json.pretty(json.encode(shown)) + "\n" }
   shown.map(sheet => report.write(sheet, options.all)).join("\n")
 }
 
 // This comes after the matching, which needs everyone's lines to learn names and to find copies.
 fn select(take all: List<Sheet>, employee: Text?) -> List<Sheet> {
+  claim if employee is some(name) {
+    if succeeds {
+      result == (old all).filter(sheet => sheet.employee.key == Employee(name).key)
+    }
+  } else {
+    succeeds and result == old all
+  }
+
   name = employee else return all
   key = Employee(name).key
   all.retain(sheet => sheet.employee.key == key)
@@ -83,6 +114,10 @@ fn report_error(exit_code: u8, message: Str) -> u8 {
 }
 
 fn main() -> u8 {
+  claim if result == 0 and run called {
+    any run(_) returned output { io.printed() == output.bytes }
+  }
+
   options = cli.read<Options>("receipts") catch e { return cli.report(e) }
   output = run(options) catch e { return report_error(2, e.message) }
   io.with_stdout(print => print(output)) catch e {

@@ -20,7 +20,41 @@ spec fn has_sheet(sheets: [Sheet], employee: Employee) -> Bool {
   any sheet in sheets { sheet.employee.key == employee.key }
 }
 
-// The same, while only the first so many lines of each kind have been added.
+// A charge's cents divide exactly. Apart from a refund, they're only supported by a receipt of its
+// owner's, and by a tip within the limit in a category that allows one.
+pub spec fn is_sound(
+  line: ChargeLine,
+  owner: Employee,
+  receipts: [Receipt],
+  rules: Policy,
+) -> Bool {
+  bill = line.supported.units - line.tip.units - line.refunded.units
+  line.supported + line.unsupported == line.amount
+    and bill >= 0
+    and line.tip.units * 100 <= bill * rules.tip
+    and if line.receipt is some(id) {
+      any receipt in receipts {
+        receipt.id == id
+          and receipt.employee.key == owner.key
+          and (line.tip == 0 or receipt.category is :restaurant | :taxi)
+      }
+    } else {
+      line.supported == line.refunded
+    }
+}
+
+// No sheet pays for a receipt that any sheet names beside a charge.
+pub spec fn pay_nothing_on_card(sheets: [Sheet]) -> Bool {
+  every card in sheets {
+    every charge in card.charges {
+      every sheet in sheets {
+        every receipt in sheet.receipts { charge.receipt != receipt.id or receipt.cash_due == 0 }
+      }
+    }
+  }
+}
+
+// This is `are_faithful` while only the first so many lines of each kind have been added.
 spec fn are_filled(
   sheets: Map<Text, Sheet>,
   settled: Settlement,
@@ -116,4 +150,63 @@ spec fn shows_refund(line: RefundLine, books: Ledger, at: Int) -> Bool {
     } else {
       line.cancels is none
     }
+}
+
+proof fn lines_have_places(sheet: Sheet, settled: Settlement) {
+  require shows_charges(
+    sheet.charges, sheet.employee.key, settled.books, settled.books.charges.size,
+  )
+  require shows_receipts(sheet.receipts, sheet.employee.key, settled, settled.books.receipts.size)
+  claim every line in sheet.charges {
+    any at, charge in settled.books.charges {
+      charge.employee.key == sheet.employee.key and shows_charge(line, settled.books, at)
+    }
+  }
+
+  claim every line in sheet.receipts {
+    any at in 0..settled.books.receipts.size { shows_receipt(line, settled, at) }
+  }
+}
+
+proof fn line_is_sound(line: ChargeLine, owner: Employee, books: Ledger, at: Int) {
+  claim if shows_charge(line, books, at) and books.charges[at].employee.key == owner.key {
+    is_sound(line, owner, books.receipts, books.policy)
+  }
+}
+
+proof fn lines_are_sound(sheets: [Sheet], settled: Settlement) {
+  require are_faithful(sheets, settled)
+  claim every sheet in sheets {
+    every line in sheet.charges {
+      is_sound(line, sheet.employee, settled.books.receipts, settled.books.policy)
+    }
+  } by {
+    lines_have_places(sheet, settled)
+    prove every at in 0..settled.books.charges.size {
+      if shows_charge(line, settled.books, at)
+          and settled.books.charges[at].employee.key == sheet.employee.key {
+        is_sound(line, sheet.employee, settled.books.receipts, settled.books.policy)
+      }
+    } by {
+      line_is_sound(line, sheet.employee, settled.books, at)
+    }
+  }
+}
+
+proof fn card_is_not_paid(sheets: [Sheet], settled: Settlement) {
+  require are_faithful(sheets, settled)
+  claim if settled.books.receipts.all_distinct(receipt => receipt.id) {
+    pay_nothing_on_card(sheets)
+  }
+
+  prove every sheet in sheets {
+    (every line in sheet.charges {
+      any at in 0..settled.books.charges.size { shows_charge(line, settled.books, at) }
+    })
+      and every line in sheet.receipts {
+        any at in 0..settled.books.receipts.size { shows_receipt(line, settled, at) }
+      }
+  } by {
+    lines_have_places(sheet, settled)
+  }
 }

@@ -62,7 +62,18 @@ pub fn reconcile(rules: Policy, statement: Statement, receipts: [Receipt]) -> Li
     settlement.settle(rules, Lists(statement.charges, receipts), statement.refunds),
   )
 
-  gather(settlement.settle(rules, Lists(statement.charges, receipts), statement.refunds))
+  // The spec's three rules, as someone would check them who had only the sheets and the receipts.
+  claim every sheet in result {
+    every line in sheet.charges { is_sound(line, sheet.employee, receipts, rules) }
+  }
+
+  claim if receipts.all_distinct(receipt => receipt.id) { pay_nothing_on_card(result) }
+
+  settled = settlement.settle(rules, Lists(statement.charges, receipts), statement.refunds)
+  sheets = gather(settled)
+  proof lines_are_sound(sheets, settled)
+  proof card_is_not_paid(sheets, settled)
+  sheets
 }
 
 fn gather(settled: Settlement) -> List<Sheet> {
