@@ -237,6 +237,41 @@ test "JSON has every charge's division and every receipt's outcome" with scenari
   })
 }
 
+test "JSON has these fields, for each kind of line" with scenarios {
+  with_tool(() => {
+    write_file("rates", "date,currency,rate\n2026-03-01,EUR,1.25\n")
+    write_file(
+      "charges",
+      """
+        id,employee,date,merchant,amount
+        C1,Ann,2026-03-20,CAB,60
+        C2,Ann,2026-03-21,SHOP,5
+        C3,Ann,2026-03-22,SHOP,-5
+        """,
+    )
+    write_file(
+      "receipts",
+      """
+        id,employee,date,merchant,category,paid,amount,currency
+        R1,ANN,2026-03-02,Cab,taxi,cash,40,EUR
+        """,
+    )
+    expected = """
+      [\{"employee":"Ann","charges":[
+      \{"id":"C1","posted":"2026-03-20","merchant":"CAB","amount":60.00,"supported":60.00,
+      "unsupported":0.00,"tip":7.50,"refunded":0.00,"receipt":"R1","basis":"late",
+      "doubts":["posted late"]},
+      \{"id":"C2","posted":"2026-03-21","merchant":"SHOP","amount":5.00,"supported":5.00,
+      "unsupported":0.00,"tip":0.00,"refunded":5.00,"doubts":[]}],
+      "receipts":[\{"id":"R1","date":"2026-03-02","merchant":"Cab","amount":50.00,
+      "foreign":\{"amount":40.000,"currency":"EUR"},"paid":"cash","outcome":"on_card",
+      "cash_due":0.00,"charges":["C1"]}],
+      "refunds":[\{"id":"C3","posted":"2026-03-22","merchant":"SHOP","amount":5.00,"cancels":"C2"}]}]
+      """
+    expect printed("--json --rates rates") == json.pretty(expected.replace("\n", "")) + "\n"
+  })
+}
+
 test "a file can't send escapes to the terminal" with scenarios {
   with_tool(() => {
     write_file("charges", "{charges}\nC\u{1b},E\u{1b}[2J,2026-03-01,M\u{1b}[2J,1")

@@ -117,6 +117,73 @@ test "a cash receipt is in exactly one list, and isn't paid if it supports a cha
   }
 }
 
+fn read_money(printed: Str) -> Money {
+  if printed == "none" { return 0 }
+  Money.read(printed.replace(",", "")) else panic("an amount is printed as a number")
+}
+
+// Returns the id and the amount of each row in a printed list, and checks its total.
+fn printed_rows(title: Str, printed: Str) -> List<(Text, Money)> {
+  var found = List<(Text, Money)>(), total: Money = 0, is_inside = false
+  for line in printed.lines() {
+    if line.starts_with("    ") {
+      cells = line.split_text("  ").filter(cell => not cell.is_blank())
+      if is_inside { found.push((Text(cells[0]), read_money(cells[3].trim()))) }
+    } else {
+      rest = line.strip_prefix("  {title}: ")
+      is_inside = rest is not none
+      if rest is some(amount) { total = read_money(amount) }
+    }
+  }
+
+  expect total == found.sum(row => row.1)
+  found
+}
+
+test "the printed lists have each sheet's lines and amounts" (lines: List<Line>, rules: Policy) {
+  (statement, receipts) = lists_of(lines)
+  for sheet in reconcile(rules, statement, receipts) {
+    printed = report.write(sheet, true)
+    [_, charged, _, _, supported, _, _, unsupported, _] =
+      printed.lines()[1].words().list() else panic("the second line divides the card's total")
+    own = statement.charges.filter(charge => charge.employee == sheet.employee)
+    expect read_money(charged) == own.sum(charge => charge.amount)
+    expect read_money(supported) + read_money(unsupported) == read_money(charged)
+    expect read_money(unsupported) == sheet.charges.sum(line => line.unsupported)
+
+    var expected = Map<Str, List<(Text, Money)>>()
+    for line in sheet.charges {
+      if line.unsupported > 0 {
+        expected.get_or_insert("Charges lacking receipts", []).push((line.id, line.unsupported))
+      }
+
+      if line.receipt is none { continue }
+      title: Str = if line.doubts.is_empty() { "Other matches" } else { "Matches to check" }
+      expected.get_or_insert(title, []).push((line.id, line.amount))
+    }
+
+    for line in sheet.receipts {
+      title: Str = match line.outcome {
+        :reimbursed => "Cash to reimburse"
+        :waiting => "Waiting for a charge"
+        :held if line.copy_of is not none => "Apparently claimed twice"
+        :on_card if line.paid is :card => continue
+        :held | :on_card => "Claimed as cash, but on the card"
+      }
+
+      expected.get_or_insert(title, []).push((line.id, line.amount))
+    }
+
+    for line in sheet.refunds {
+      expected.get_or_insert("Refunds", []).push((line.id, line.amount))
+    }
+
+    for title, rows in expected { expect printed_rows(title, printed) == rows }
+    expect printed.lines().count(line => line.starts_with("    "))
+      == expected.values().sum(rows => rows.size)
+  }
+}
+
 fn cash_due(sheets: [Sheet]) -> Money {
   sheets.sum(sheet => sheet.receipts.sum(line => line.cash_due))
 }
