@@ -121,6 +121,15 @@ fn convert(row: rows.Row, price: Foreign, exchange: Rates) -> Amount {
 }
 
 fn to_cents(amount: ForeignMoney, rate: rates.Rate) -> Amount? {
+  // It's the nearest cent, and half a cent goes up. The exact product has 15 places.
+  claim if result is some(worth) {
+    -5_000_000_000_000
+        <= amount.units * rate.units - worth.units * 10_000_000_000_000
+        < 5_000_000_000_000
+      or amount < 0
+      or rate < 0
+  }
+
   rounded = try amount.mul_to_places(rate, 2, :half_up)
   Amount.of(try Money.from_decimal(rounded, :half_up))
 }

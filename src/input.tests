@@ -93,6 +93,7 @@ test "a foreign receipt is valued at the reference rate, to the nearest cent" {
 test "a foreign receipt that can't be valued is refused" {
   (amount, currency, message) = each(
     ("1", "GBP", "--rates has no rate for GBP within 31 days of 2026-03-02"),
+    ("1.0005", "EUR", "amount must be a number such as 1234.50, with up to 3 places"),
     ("-0.001", "EUR", "amount can't be negative"),
     ("1000000000", "EUR", "amount is worth more than a billion"),
     ("9000000000000000", "KWD", "amount is worth more than a billion"),

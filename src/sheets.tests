@@ -1,5 +1,6 @@
 // Checks the rules on what's finally reported. The lists are drawn from a few values, so that lines
 // often collide.
+import time
 import ./expenses { Category }
 import ./report
 import ./samples
@@ -208,4 +209,81 @@ test "with no card and no repeats, every cash receipt is paid" (drawn: List<Draw
 
   expect cash_due(reconcile(Policy {}, Statement {}, receipts))
     == drawn.sum(one => one.price.amount)
+}
+
+// The tests below look for harm in what's reported, without following the rounds of matching.
+
+// Says whether anyone would take this charge for this receipt's.
+fn plainly_fit(receipt: Receipt, charge: Charge, rules: Policy) -> Bool {
+  tip = (charge.amount - receipt.amount).units
+  most = if receipt.category is :restaurant { receipt.amount.units * rules.tip / 100 } else { 0 }
+  days = time.days_between(receipt.date, charge.posted)
+  Merchant.all.any(
+    known => known is not :cryptic
+      and (known.on_statement, known.on_receipt) == (charge.merchant, receipt.merchant)
+  )
+    and receipt.employee == charge.employee
+    and charge.amount > 0
+    and 0 <= tip <= most
+    and -1 <= days <= max(rules.posting_days, rules.late_days)
+}
+
+test "cash isn't paid, and no receipt waits, beside a plain charge that lacks one" (
+  lines: List<Line>,
+  rules: Policy,
+) {
+  (statement, receipts) = lists_of(lines)
+  sheets = reconcile(rules, statement, receipts)
+  bare = sheets.flat_map(sheet => sheet.charges).filter(line => line.receipt is none)
+  free =
+    sheets.flat_map(sheet => sheet.receipts).filter(line => line.outcome is :reimbursed | :waiting)
+  for receipt in receipts.filter(receipt => free.any(line => line.id == receipt.id)) {
+    for charge in statement.charges.filter(charge => bare.any(line => line.id == charge.id)) {
+      expect not plainly_fit(receipt, charge, rules)
+    }
+  }
+}
+
+test "a match that nobody is asked to check is from the merchant, and leaves nothing over" (
+  lines: List<Line>,
+) {
+  (statement, receipts) = lists_of(lines)
+  for line in reconcile(Policy {}, statement, receipts).flat_map(sheet => sheet.charges) {
+    receipt = receipts.first_where(receipt => line.receipt == receipt.id) else continue
+    if not line.doubts.is_empty() { continue }
+    expect line.unsupported == 0 and line.refunded == 0
+    expect receipt.category is :hotel or time.days_between(receipt.date, line.posted) <= 7
+
+    // A charge for odd cents is all that can teach a name.
+    is_named = Merchant.all.any(
+      known => (known.on_statement, known.on_receipt) == (line.merchant, receipt.merchant)
+    )
+    expect is_named
+      or statement.charges.any(
+        other => other.merchant == line.merchant and other.amount.units % 100 != 0
+      )
+  }
+}
+
+test "with no card, each purchase is paid once, however often it's claimed" (drawn: List<Drawn>) {
+  var receipts = List<Receipt>(), purchases = Set<(When, Merchant, Price)>()
+  for at, one in drawn {
+    receipts.push(one.receipt("R{at}", :cash))
+    _ = purchases.add((one.when, one.merchant, one.price))
+  }
+
+  expect cash_due(reconcile(Policy {}, Statement {}, receipts))
+    == purchases.keys().sum(((_, _, price)) => price.amount)
+}
+
+test "a person's repeated receipt never supports a different amount" (
+  lines: List<Line>,
+  again: Drawn,
+) {
+  (statement, receipts) = lists_of(lines)
+  twice = receipts + [again.receipt("first", :card), again.receipt("second", :card)]
+  charges = reconcile(Policy {}, statement, twice).flat_map(sheet => sheet.charges)
+  first = charges.filter(line => line.receipt == "first").sum(line => line.amount)
+  second = charges.filter(line => line.receipt == "second").sum(line => line.amount)
+  expect first == 0 or second == 0 or first == second
 }
