@@ -37,6 +37,24 @@ test "a deposit is found behind many other rooms' charges" {
   expect chosen(bill_for(800), candidates) == [0, 21]
 }
 
+expect chosen(bill_for(800), [(-40, 200), (1, 599.99)]) == []
+expect chosen(bill_for(800), [(-40, 200), (1, 600.01)]) == []
+expect chosen(bill_for(800), [(0, 300), (0, 500), (0, 800)]) == [2]
+
+test "any of the 12 charges nearest to check-out may be combined" {
+  var candidates = List<(Int, Amount)>.filled_by(20, at => (at - 19, 333))
+  candidates[8].1 = 100
+  candidates[14].1 = 250
+  candidates[19].1 = 450
+  expect chosen(bill_for(800), candidates) == [8, 14, 19]
+}
+
+test "on a busy card, the balance may post on the last day that's in time" {
+  others = List<(Int, Amount)>.filled(12, (0, 333))
+  deposit: List<(Int, Amount)> = [(-60, 200)]
+  expect chosen(bill_for(800), deposit + others + [(7, 600)]) == [0, 13]
+}
+
 type Cents = Int where 1 <= it <= 50_000
 
 test "if some of a few charges add up to the bill, a set that does is found" (

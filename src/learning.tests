@@ -40,3 +40,16 @@ test "a name is learned only if most of its sure matches agree" {
   expect knows(charges, receipts) and not knows(charges, receipts, "Kiosk")
   expect not knows(charges, receipts[..2], each("Kiosk", "Blue Door"))
 }
+
+test "a sure match may post from a day early to the last day that's in time" {
+  lunch = receipt(10, "Blue Door", :restaurant, 12.34)
+  expect [8, 9, 17, 18].map(day => knows([charge(day, cryptic, 12.34)], [lunch]))
+    == [false, true, true, false]
+}
+
+test "a merchant's spellings vote together, and a match with a tip has no vote" {
+  charges = [charge(1, cryptic, 1.11), charge(2, cryptic, 2.22)]
+  coffee = receipt(1, "Blue Door", :restaurant, 1.11)
+  expect knows(charges, [coffee, receipt(2, "Blue Door Chicago", :restaurant, 2.22)])
+  expect knows(charges, [coffee, receipt(2, "JKL Holdings", :restaurant, 2.01)])
+}

@@ -38,6 +38,7 @@ test "a charge may post a day early, or up to 30 days late" {
 }
 
 expect matched_one(:restaurant, 20, "LUIGIS", 60) == "0 late"
+expect matched_one(:restaurant, 20, "LUIGIS", 70) == "-"
 expect matched_one(:restaurant, 17, "XQ 7731", 50) == "0 amount_only"
 expect matched_one(:restaurant, 18, "XQ 7731", 50) == "-"
 
@@ -111,6 +112,7 @@ test "a known merchant's charge only goes to another's receipt for the same odd 
   cases: List<(Amount, Amount, Str)> = [
     (20, 20, "-"),
     (20, 22, "-"),
+    (20, 22.37, "-"),
     (20.37, 20.37, "1 amount_only"),
   ]
   for (bill, charged, expected) in cases {
@@ -196,4 +198,69 @@ test "stays that are booked weeks ahead don't take each other's deposits" {
   }
 
   expect matched(charges, bills) == expected
+}
+
+test "of two bills that a tip could explain, the nearer one is matched" {
+  bills = [Amount(49), Amount(55)].map(amount => receipt(1, "Luigi's", :restaurant, amount))
+  expect matched([charge(2, "LUIGIS", 60)], bills) == ["1 allowance"]
+  expect matched([charge(2, "LUIGIS", 60)], bills.reversed()) == ["0 allowance"]
+}
+
+test "a match on the amount alone doesn't make its merchant a known one" {
+  charges = [charge(2, "XQ", 20), charge(2, "XQ", 60)]
+  receipts = [receipt(1, "Kiosk", :other, 20), receipt(1, "Luigi's", :restaurant, 50)]
+  expect matched(charges, receipts) == ["0 amount_only", "1 guess"]
+}
+
+test "a repeated receipt only gets a charge that the other receipts left" {
+  paid = each(Paid.all)
+  ticket = receipt(3, "Metro", :train, 2.90, paid)
+  charges = List.filled(2, charge(4, "METRO", 2.90))
+  found = matched(charges, [receipt(1, "Metro", :train, 2.90, paid), ticket, ticket])
+  expect found.sorted() == ["0 exact", "1 exact"]
+}
+
+test "a repeated receipt finds the equal charge behind a nearer one" {
+  dinner = receipt(1, "Luigi's", :restaurant, 50)
+  charges = [charge(2, "LUIGIS", 58), charge(3, "LUIGIS", 60), charge(6, "LUIGIS", 58)]
+  expect matched(charges, [dinner, dinner]) == ["0 allowance", "-", "1 allowance"]
+}
+
+test "a receipt that's passed to a colleague doesn't support their charge too" {
+  charges = [charge(2, "LUIGIS", 50), charge(2, "LUIGIS", 50, by: "Bob")]
+  receipts = ["Ann", "Bob"].map(name => Receipt {
+    ..receipt(1, "Luigi's", :restaurant, 50, by: name),
+    number: "7",
+  })
+
+  expect matched(charges, receipts).count(found => found == "-") == 1
+}
+
+test "a hotel bill that's submitted again doesn't support other pieces" {
+  bill = receipt(9, "Hilton", :hotel, 800)
+  charges =
+    [Amount(200), Amount(250), Amount(500), Amount(600)].map(amount => charge(10, "HILTON", amount))
+  expect matched(charges, [bill, bill]) == ["0 pieces", "-", "-", "0 pieces"]
+}
+
+test "a hotel's deposit may be under another of its names" {
+  charges = [charge(1, "HILTON ADVANCE", 200), charge(31, "HILTON CHICAGO", 600)]
+  expect matched(charges, [receipt(30, "Hilton", :hotel, 800)]) == ["0 pieces", "0 pieces"]
+}
+
+test "a later stay doesn't take an earlier one's charge because it comes closer" {
+  charges = [charge(5, "HILTON", 390), charge(12, "HILTON", 380)]
+  bills = [4, 11].map(day => receipt(day, "Hilton", :hotel, 400))
+  expect matched(charges, bills) == ["0 partial_pieces", "1 partial_pieces"]
+}
+
+test "pieces under another name have to be in time, unrivaled and from no known merchant" {
+  bill = receipt(200, "Hilton", :hotel, 800)
+  expect matched_stay(bill, "HH", [(201, 600), (208, 200)]) == ["-", "-"]
+
+  pieces = [charge(199, "UBER", 200), charge(201, "UBER", 600)]
+  expect matched(pieces + [charge(201, "HH", 300), charge(201, "HH", 500)], [bill])
+    == ["-", "-", "-", "-"]
+  expect matched(pieces + [charge(201, "UBER", 9)], [bill, receipt(200, "Uber", :taxi, 9)])
+    == ["-", "-", "1 exact"]
 }

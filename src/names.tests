@@ -9,6 +9,8 @@ test "a statement's name resembles the receipt's" {
     ("INTERCONTINEN", "InterContinental Hotel"),
     ("CAFE MULLER", "Café Müller"),
     ("DELTA AIR 0062341 ATLANTA", "Delta Air Lines"),
+    ("HERTZRENTACAR", "Hertz"),
+    ("HILTON ADVANCE", "Hilton Chicago"),
     ("76", "76"),
     ("TAXI 4411", "Taxi"),
     ("すし大", "すし大"),
@@ -23,6 +25,7 @@ test "different merchants don't resemble each other" {
     ("CITY PARKING", "City Cab"),
     ("HOTEL ADLON", "Hotel Bristol"),
     ("SQ *JKL HOLDINGS", "SQ *Blue Door"),
+    ("GRAND HYATT", "Grand Central"),
     ("AVISTA", "Avis"),
     ("***", "???"),
   )

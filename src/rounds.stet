@@ -29,3 +29,8 @@ pub table doubt(basis: Basis) -> Str? {
   :partial or :partial_pieces     => "same merchant, but the amounts differ"
   :unnamed_pieces or :guess       => "nothing else fits, but the names differ"
 }
+
+// A match only goes unchecked if the names agree, it's in time and the amount is explained.
+claim every basis: Basis {
+  (doubt(basis) is none) == (basis.needs_name and basis.is_timely and basis.fit is not :comparable)
+}
