@@ -58,3 +58,8 @@ test "two tickets in one foreign currency differ by more than an exchange rate" 
   tickets = [receipt(1, "SNCF", :train, 100), receipt(1, "SNCF", :train, 103, :cash)]
   expect originals(tickets.map(in_euros), matched: [0]) == [-1, -1]
 }
+
+test "a slip may be above its bill by the largest tip, and no more" {
+  expect originals([lunch(), Receipt { ..lunch(), amount: 62.50 }], matched: [1]) == [1, -1]
+  expect originals([lunch(), Receipt { ..lunch(), amount: 62.51 }], matched: [1]) == [-1, -1]
+}

@@ -1,9 +1,14 @@
 import ./expenses { Charge, Receipt }
-import ./samples { charge, receipt }
+import ./samples { charge, in_euros, receipt }
 
-fn held(charges: [Charge], receipts: [Receipt], paid_by: [Size?]) -> List<Hold?> {
+fn held(
+  charges: [Charge],
+  receipts: [Receipt],
+  paid_by: [Size?],
+  rules: Policy = Policy {},
+) -> List<Hold?> {
   lists = Lists(charges, receipts)
-  find(Policy {}, Copies(lists), learning.learn(Policy {}, lists), paid_by)
+  find(rules, Copies(lists), learning.learn(rules, lists), paid_by)
 }
 
 fn bobs_ticket(day: Int) -> Receipt { receipt(day, "Amtrak", :train, 88, :cash, by: "Bob") }
@@ -21,4 +26,22 @@ test "it has to have the same merchant and amount, and post in time" {
 test "a colleague's charge that has its own receipt holds nothing" {
   receipts = [bobs_ticket(1), receipt(2, "Amtrak", :train, 88)]
   expect held([charge(3, "AMTRAK", 88)], receipts, [1]) == [none, none]
+}
+
+test "it may post from a day early to the policy's last day that's in time" {
+  rules = Policy { posting_days: each(0, 7, 20) }
+  (days, is_held) =
+    each((-2, false), (-1, true), (rules.posting_days, true), (rules.posting_days + 1, false))
+  charges = [charge(5 + days, "AMTRAK", 88)]
+  expect (held(charges, [bobs_ticket(5)], [none], rules)[0] is not none) == is_held
+}
+
+test "its merchant may be known by a learned name" {
+  charges = [charge(2, "NRPC", 88), charge(21, "NRPC", 12.34)]
+  receipts = [bobs_ticket(1), receipt(20, "Amtrak", :train, 12.34)]
+  expect held(charges, receipts, [none, 1]) == [:on_other_card(0), none]
+}
+
+test "a foreign receipt that happens to convert to the charge isn't held" {
+  expect held([charge(2, "AMTRAK", 88)], [in_euros(bobs_ticket(1))], [none]) == [none]
 }

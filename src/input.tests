@@ -31,6 +31,7 @@ test "a bad charge is refused, with its line" {
     ("C2,Ann,2026-02-30,A,1", "date must be a date such as 2026-03-31"),
     ("C2,Ann,2026-03-02,A,1.005", "amount must be a number such as 1234.50, in whole cents"),
     ("C2,Ann,2026-03-02,A,1.2E+3", "amount must be a number such as 1234.50, in whole cents"),
+    ("C2,Ann,2026-03-02,A,1.2e3", "amount must be a number such as 1234.50, in whole cents"),
     ("C2,Ann,2026-03-02,A,1000000000.01", "amount is more than a billion"),
     ("C2,Ann,2026-03-02,A,-92233720368547758.08", "amount is more than a billion"),
   )
@@ -88,6 +89,12 @@ test "a foreign receipt is valued at the reference rate, to the nearest cent" {
   expect read_priced("1.005", "KWD").amount == 3.27
   expect read_priced("1.005", "KWD").foreign == Foreign { amount: 1.005, currency: "KWD" }
   expect read_priced("1", each("", "USD")).foreign is none
+}
+
+test "a foreign receipt takes the rate of its own day" {
+  days = "date,currency,rate\n2026-03-01,EUR,1\n2026-03-02,EUR,2\n2026-03-03,EUR,3\n"
+  text = "currency,{receipt_columns}EUR,R1,Ann,2026-03-02,A,taxi,cash,10"
+  expect read_receipts(text, rates.read_rates(days, "USD"))[0].amount == 20
 }
 
 test "a foreign receipt that can't be valued is refused" {

@@ -78,9 +78,10 @@ test "the options change the limits" with scenarios {
   })
 }
 
-test "--tip may be raised as far as 100%" with scenarios {
+test "--tip is 25%, and may be raised as far as 100%" with scenarios {
   with_tool(() => {
     write_file("charges", charges.replace("60.00", "100.00"))
+    expect printed("").contains("37.50  R3 supports 62.50 of 100.00\n")
     expect printed("--tip 99").contains("0.50  R3 supports 99.50 of 100.00\n")
     expect printed("--tip 100 --all").contains("R3 (Luigi's, 50.00) with a tip of 50.00\n")
   })
@@ -167,6 +168,47 @@ test "foreign receipts need rates" with scenarios {
     expect printed("--currency JPY").contains("Cash to reimburse: 1,500.00\n")
     expect run_command("charges receipts")
       == refusal("receipts: line 2: --rates has no rate for JPY within 31 days of 2026-03-02")
+  })
+}
+
+test "--rate-margin goes either way, and --currency is the rates' own" with scenarios {
+  (amount, doubt) = each(
+    ("79.99", ": same merchant, but the amounts differ"),
+    ("80.00", ""),
+    ("120.00", ""),
+    ("120.01", ": same merchant, but the amounts differ"),
+  )
+  with_tool(() => {
+    write_file("rates", "date,currency,rate\n2026-03-01,USD,0.8\n")
+    write_file("charges", "id,employee,date,merchant,amount\nC1,Ann,2026-03-03,AMTRAK,{amount}")
+    write_file(
+      "receipts",
+      """
+        id,employee,date,merchant,category,paid,amount,currency
+        R1,Ann,2026-03-02,Amtrak,train,card,125,USD
+        """,
+    )
+    expect printed("--rates rates --currency EUR --rate-margin 20 --all")
+      .contains("{amount}  R1 (Amtrak, USD 125){doubt}\n")
+  })
+}
+
+test "a hotel's cash receipt names all of its pieces" with scenarios {
+  with_tool(() => {
+    write_file("charges", "{charges}\nC5,Ann,2026-02-01,HILTON,200\nC6,Ann,2026-03-05,HILTON,600")
+    write_file("receipts", "{receipts}\nR7,Ann,2026-03-04,Hilton,hotel,cash,800")
+    expect printed("").contains("800.00  charged as C5, C6\n")
+  })
+}
+
+test "sheets are in order of name, whatever its case" with scenarios {
+  with_tool(() => {
+    write_file("charges", "{charges}\nC5,Zed,2026-03-01,A,1\nC6,abe,2026-03-09,A,-1")
+    names = printed("")
+      .lines()
+      .filter(line => not line.is_empty() and not line.starts_with(" "))
+      .join(" ")
+    expect names == "abe Ann Bob Zed"
   })
 }
 
