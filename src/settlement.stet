@@ -18,6 +18,8 @@ pub fn settle(rules: Policy, lists: Lists, refunded: [Charge]) -> Settlement {
   claim result.books.refunds.size == refunded.size
     and every at, refund in result.books.refunds { refund.line == refunded[at] }
 
+  claim every refund in result.books.refunds { refunds.is_well_placed(refund, result.books) }
+
   // Nobody is paid twice: a receipt is only reimbursed if no copy of it is, and none is on the
   // card.
   claim every at, outcome in result.books.outcomes {
