@@ -102,8 +102,17 @@ fn gather(settled: Settlement) -> List<Sheet> {
     sheet_of(edit sheets, refund.line.employee).refunds.push(refund_line(books, at))
   }
 
-  var all = sheets.values()
+  var all = into_values(sheets)
   all.sort_by(sheet => sheet.employee.key[..])
+  all
+}
+
+// Moves the sheets out, where `values` would copy every line.
+fn into_values(take sheets: Map<Text, Sheet>) -> List<Sheet> {
+  claim result == (old sheets).values()
+
+  var all = List<Sheet>()
+  for _, sheet in take sheets { all.push(sheet) }
   all
 }
 
