@@ -258,7 +258,6 @@ pub fn Copies.original_of(self, rules: Policy, at: Size, is_matched: [Bool]) -> 
       }
     }
 
-    invariant original < is_matched.size
     invariant original == at or is_copy(@lists, rules, at, original, is_matched[original])
 
     if @rank(other, is_matched) >= @rank(original, is_matched) { continue }

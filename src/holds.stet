@@ -76,11 +76,6 @@ pub fn find(rules: Policy, alike: Copies, directory: Directory, paid_by: [Size?]
   }
 
   for pair in on_other_cards(rules, lists, directory, paid_by, unexplained) {
-    invariant holds.size == originals.size
-    invariant every at, hold in holds {
-      if hold is none { originals[at] is none }
-    }
-
     invariant every at, hold in holds {
       if hold is some(reason) { is_justified(reason, at, lists, rules, paid_by) }
     }

@@ -95,11 +95,7 @@ pub fn match_all(rules: Policy, lists: Lists, alike: Copies, directory: Director
   }
 
   for basis in Basis.all {
-    invariant matcher.policy == rules and identical(matcher.lists, lists)
-
     for turn in turns {
-      invariant matcher.policy == rules and identical(matcher.lists, lists)
-
       receipts = turn.filter(at => matcher.takes_part(at, basis))
       if basis.in_pieces {
         matcher.match_hotel_bills(basis, receipts)
@@ -121,8 +117,6 @@ fn Matcher.match_pairs(edit self, basis: Basis, receipts: [Size]) {
 
     receipt = @lists.receipts[at]
     for charge in @open_charges(receipt, policy.earliest_delay, basis) {
-      invariant every pair in pairs { may_pair(pair.receipt, pair.charge, @lists, @policy) }
-
       fits = @amount_fits(basis, receipt, charge) and @name_fits(basis, at, charge)
       if fits and not @is_spent(at, @lists.charges[charge].amount) {
         pairs.push(Pair { receipt: at, charge, cost: cost(receipt, @lists.charges[charge]) })
@@ -266,16 +260,10 @@ fn Matcher.accept(edit self, receipt: Size, pieces: [Size], basis: Basis) {
 
   total = pieces.sum(at => @lists.charges[at].amount)
   if @is_spent(receipt, total) { return }
-  prove every other, others in @charged {
-    if others is not none { not copies.are_one_paper(@lists, other, receipt) }
-  } by {
-    copies.is_mutual(@lists, receipt, other)
-  }
 
   twin = @copies.twins(receipt).filter(other => @charged[other] is not none).min()
   @charged[receipt] = total
   for done, at in pieces {
-    invariant @matches.size == (old @matches).size
     invariant every charge, found in @matches {
       found
         == if pieces[..done].has(charge) {

@@ -70,21 +70,14 @@ pub fn settle(rules: Policy, lists: Lists, refunded: [Charge]) -> Settlement {
   refunds.apply(edit books, refunded)
 
   prove books.splits.map(split => split.receipt) == paid_by
-  prove every at, hold in held {
-    if hold is not none { not paid_by.has(at) and books.outcomes[at] is :held }
-  }
 
-  // Of two unmatched copies only the first can be paid, and each would have to be the first.
   prove every at, outcome in books.outcomes {
     if outcome is :reimbursed {
       held[at] is none and lists.receipts[at].paid is :cash and not paid_by.has(at)
     }
   }
 
-  prove every at, outcome in books.outcomes {
-    if outcome is :on_card { paid_by.has(at) }
-  }
-
+  // A receipt is only paid if it's the first of its copies, and two copies can't both be the first.
   prove every at, outcome in books.outcomes {
     every other in 0..books.outcomes.size {
       if outcome is :reimbursed

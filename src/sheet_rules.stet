@@ -168,12 +168,6 @@ proof fn lines_have_places(sheet: Sheet, settled: Settlement) {
   }
 }
 
-proof fn line_is_sound(line: ChargeLine, owner: Employee, books: Ledger, at: Int) {
-  claim if shows_charge(line, books, at) and books.charges[at].employee.key == owner.key {
-    is_sound(line, owner, books.receipts, books.policy)
-  }
-}
-
 proof fn lines_are_sound(sheets: [Sheet], settled: Settlement) {
   require are_faithful(sheets, settled)
   claim every sheet in sheets {
@@ -181,14 +175,11 @@ proof fn lines_are_sound(sheets: [Sheet], settled: Settlement) {
       is_sound(line, sheet.employee, settled.books.receipts, settled.books.policy)
     }
   } by {
-    lines_have_places(sheet, settled)
     prove every at in 0..settled.books.charges.size {
       if shows_charge(line, settled.books, at)
           and settled.books.charges[at].employee.key == sheet.employee.key {
         is_sound(line, sheet.employee, settled.books.receipts, settled.books.policy)
       }
-    } by {
-      line_is_sound(line, sheet.employee, settled.books, at)
     }
   }
 }

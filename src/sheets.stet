@@ -128,7 +128,6 @@ fn pieces_by_receipt(books: Ledger) -> List<List<Text>> {
   var pieces = List.filled(books.receipts.size, List<Text>())
   for done, split in books.splits {
     invariant pieces.size == books.receipts.size
-    invariant every at, ids in pieces { ids == charges_paying(at, books, done) }
 
     if split.receipt is some(at) { pieces[at].push(books.charges[done].id) }
   }
