@@ -10,19 +10,26 @@
   once that charge has a card receipt that fits it as well.
 - **Should a doubtful match count as support?** It does, and it's listed under "Matches to check".
   There's no way to overrule one, other than by correcting the files.
+- **What if a card charge is refunded, and the purchase is then paid in cash?** Refunds come after the
+  matching, so the cash receipt is matched to that charge, or held for it, and isn't reimbursed.
 
 ## Rules that must always hold
 1. A receipt that's matched to the company card is never also reimbursed as cash.
-2. A tip explains a higher charge only in a category that allows tips, and only up to the limit.
+2. A tip explains a higher charge only in a category that allows tips, and only up to the limit. A tip
+   within the limit is supported.
 3. Every charge's cents are divided exactly into supported and unsupported amounts.
 4. A receipt never supports more than it's worth, however many pieces it was paid in.
 5. Nobody is paid twice for the same receipt.
 6. No receipt gets lost: a cash receipt is reimbursed in full, or its owner is told why not.
+7. Every charge, receipt and refund is on its owner's sheet, exactly once.
+8. A receipt only supports its owner's charges. A charge has at most one receipt, and only a hotel
+   bill has several charges.
+9. A refund only cancels a charge on the same card, and is used only once.
+10. The order of a file's rows never changes the answer.
 
 ## Other rules
-- Employees are told apart by name, whatever its case. A receipt only supports its owner's charges.
-- The order of a file's rows never changes the answer. One bad row stops the whole run.
-- A charge has at most one receipt, and only a hotel bill has several charges.
+- Employees are told apart by name, whatever its case.
+- One bad row stops the whole run.
 - Stronger evidence is matched first, and on the same evidence a card receipt comes before a cash one.
 - A charge may post one day before its receipt, because of time zones, whatever the limits are.
 - If the names agree and one amount is at most twice the other, they're matched though the difference
@@ -47,6 +54,7 @@
 - A person's repeated receipt supports a second charge only if that's for the same amount as the
   first. Receipts with the same number never support both.
 - A cash receipt is held if a colleague has a charge with no receipt, in time, for the same merchant
-  and amount. That charge stays unsupported.
-- A refund is set against the latest earlier charge from that merchant that lacks exactly that much,
-  which then counts as supported. Any other refund is only listed, and none reduces "charged".
+  and amount. That charge stays unsupported, unless it's refunded.
+- A refund is set against the latest charge from that merchant, on that day or earlier, that lacks
+  exactly that much, which then counts as supported. Any other refund is only listed, and none reduces
+  "charged".

@@ -61,22 +61,57 @@ and `flight`, `train`, `car_rental`, `fuel`, `parking`, `supplies` and `other`.
 NOTES.md has the finer rules.
 
 ## What's proved
-These hold for the ledger that the report is made from, whichever pairs the matching chooses.
-- A receipt that's matched to the card is never also reimbursed as cash.
-- Only a restaurant's or a taxi's receipt explains a tip, and only up to the limit.
+The proofs begin at the lists that were read from the files, and end at each employee's sheet, which
+is what the report and the JSON are written from. They hold for any run that finishes.
+
+**The sheets**
+- Every charge, receipt and refund is on its owner's sheet exactly once, with the amounts that the
+  rules below give it, and a sheet has no other lines.
+- The limits that are used are the ones on the command line.
+- A report that exits with 0 has printed all the text that was written from the sheets: everyone's,
+  or just the one that `--employee` names.
+
+**Charges**
 - Every charge's cents are divided exactly into supported and unsupported amounts, and neither is
   negative. Only a receipt, a tip or a refund supports any.
+- A receipt only supports its owner's charges. They post at most a day before it, or `--deposit-days`
+  for a hotel, and at most `--posting-days` or `--late-days` after it.
 - Apart from a tip, a receipt supports no more than its amount across all its pieces, or if it's
-  foreign, its converted amount plus the margin. A matched charge only falls short once that's used up.
+  foreign, its converted amount plus the margin. A matched charge only needs a tip, or falls short,
+  once that's used up.
+- Only a restaurant's or a taxi's receipt explains a tip, and only up to the limit. On a matched
+  charge, a tip is supported right up to that limit.
+- A refund cancels at most one charge, and a refunded amount always comes from such a refund. The
+  charge is on the same card, has a similar name, posted no later, and lacked exactly that much. The
+  latest such charge is the one that's canceled, and if there's one, the refund isn't left unused.
+
+**Receipts**
+- A receipt that's matched to the card is never also reimbursed as cash.
 - A receipt isn't reimbursed if a copy of it is reimbursed or is matched to the card. A copy is from a
   merchant with a similar name, shares two of the date, price and number, and has no different number.
-  Which names are similar is only tested.
-- A cash receipt is reimbursed in full unless it's matched, or is held as a copy or as a colleague's
-  charge. That it's held only when it should be is only tested.
+- Two copies that show the same number never both support charges.
+- A cash receipt is reimbursed in full unless it's matched or held. It's only held as a copy of
+  another receipt, as the bill or slip of its owner's card receipt, or because a colleague has a charge
+  in time for the same amount with no receipt. Copies can't hold each other and leave no original.
+
+**The files**
+- Each list is put in order of date and id, and has no id twice, so the same lines have only one order.
+- Multiplying a foreign amount by its rate rounds to the nearest cent.
+
+## What's checked on every run
+Only a hotel bill has several charges. The proof of that rests on a check that no round of matching
+chooses a receipt or a charge twice, which would stop the run.
 
 ## What's only tested
-Reading the files, converting currencies, comparing and learning names, choosing the pairs, the hotel
-pieces and the refunds, and writing the report from the ledger.
+- Reading the rows and cells, and choosing an exchange rate.
+- Which names are similar, learning names, and that a colleague's charge is from the same merchant.
+- Finding the pairs and the hotel pieces, and flagging the doubtful ones. Code that matched nothing would
+  meet the proofs, so tests on generated lists check that no cash is paid beside a charge that plainly
+  fits it.
+- Finding bills and slips and colleagues' charges, and that a repeated receipt with no number only
+  supports an equal amount.
+- Writing a sheet as text or JSON. A test reads the printed lists and totals back, and compares them
+  with the sheet.
 
 Matching is a judgment, and can be wrong. test/year.py makes up a year of travel with 52,000 charges,
 where the truth is known. 99% of them get the right receipt, or rightly none, 99.8% of the false cash
