@@ -114,6 +114,10 @@ fn report_error(exit_code: u8, message: Str) -> u8 {
 }
 
 fn main() -> u8 {
+  claim before run(asked) {
+    any cli.read<Options>(_, _, _, _, _) returned read { identical(read, asked) }
+  }
+
   claim if result == 0 and run called {
     any run(_) returned output { io.printed() == output.bytes }
   }
