@@ -287,3 +287,34 @@ test "a person's repeated receipt never supports a different amount" (
   second = charges.filter(line => line.receipt == "second").sum(line => line.amount)
   expect first == 0 or second == 0 or first == second
 }
+
+// One payment can leave several papers. The tests below claim some of them as cash.
+
+test "a foreign deposit's receipt isn't reimbursed if the hotel's bill has its charge" {
+  charges = [samples.charge(2, "HILTON", 200), samples.charge(31, "HILTON", 600)]
+  papers = [
+    samples.receipt(1, "Hilton", :hotel, 200, :cash),
+    samples.receipt(30, "Hilton", :hotel, 800),
+  ]
+  expect cash_due(reconcile(Policy {}, Statement { charges }, papers.map(samples.in_euros))) == 0
+}
+
+test "a hotel's bill isn't reimbursed if its pieces are on the card under their own receipts" {
+  charges = [samples.charge(2, "HILTON", 600), samples.charge(31, "HILTON", 200)]
+  papers = [
+    samples.receipt(1, "Hilton", :hotel, 600),
+    samples.receipt(30, "Hilton", :hotel, 800, :cash),
+    samples.receipt(30, "Hilton", :hotel, 200),
+  ]
+  expect cash_due(reconcile(Policy {}, Statement { charges }, papers[..each(2, 3)])) == 0
+}
+
+test "a card slip under the statement's name isn't reimbursed once that name is learned" {
+  charges = [samples.charge(2, "JKL HOLDINGS", 7.35), samples.charge(31, "JKL HOLDINGS", 50)]
+  papers = [
+    samples.receipt(1, "Blue Door", :restaurant, 7.35),
+    samples.receipt(30, "Blue Door", :restaurant, 50),
+    samples.receipt(30, "JKL Holdings", :restaurant, 50, :cash),
+  ]
+  expect cash_due(reconcile(Policy {}, Statement { charges }, papers)) == 0
+}
