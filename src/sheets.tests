@@ -318,3 +318,54 @@ test "a card slip under the statement's name isn't reimbursed once that name is 
   ]
   expect cash_due(reconcile(Policy {}, Statement { charges }, papers)) == 0
 }
+
+// A payment to a hotel. `receipt` is how its own receipt is marked, if that's submitted.
+data Payment { is_late: Bool, receipt: Paid? }
+
+test "a stay that's all on the card gets no cash, whichever of its papers are submitted" (
+  balance: Payment,
+  deposits: List<Payment>,
+  bill: Paid?,
+  is_foreign: Bool,
+) {
+  var statement = Statement {}, papers = List<Receipt>()
+  for at, payment in [balance] + deposits.first_items(3) {
+    day = 100 - 20 * at
+    amount = Money.units(10_000 << at)
+    statement.charges.push(
+      samples.charge(day + if payment.is_late { 12 } else { 1 }, "HILTON", amount)
+    )
+    if payment.receipt is some(paid) {
+      papers.push(samples.receipt(day, "Hilton", :hotel, amount, paid))
+    }
+  }
+
+  total = statement.charges.sum(charge => charge.amount)
+  if bill is some(paid) {
+    papers.push(samples.receipt(100, "Hilton", :hotel, total, paid))
+  }
+
+  if is_foreign { papers = papers.map(samples.in_euros) }
+  expect cash_due(reconcile(Policy {}, statement, papers)) == 0
+}
+
+data Paper { has_statement_name: Bool, has_tip: Bool, is_foreign: Bool, paid: Paid }
+
+test "a dinner that's on the card gets no cash, whichever of its papers are submitted" (
+  drawn: List<Paper>,
+  is_late: Bool,
+) {
+  // Bob's coffee teaches the name.
+  charges = [
+    samples.charge(2, "JKL HOLDINGS", 7.35, by: "Bob"),
+    samples.charge(if is_late { 22 } else { 11 }, "JKL HOLDINGS", 60),
+  ]
+  var papers: List<Receipt> = [samples.receipt(1, "Blue Door", :restaurant, 7.35, by: "Bob")]
+  for paper in drawn {
+    name: Str = if paper.has_statement_name { "JKL Holdings" } else { "Blue Door" }
+    home = samples.receipt(10, name, :restaurant, if paper.has_tip { 60 } else { 50 }, paper.paid)
+    papers.push(if paper.is_foreign { samples.in_euros(home) } else { home })
+  }
+
+  expect cash_due(reconcile(Policy {}, Statement { charges }, papers)) == 0
+}
