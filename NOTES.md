@@ -51,6 +51,10 @@
 - A receipt's number is compared without its case or a leading #. A # by itself is no number.
 - A person's receipt also counts as a copy if they have a card receipt from that merchant and day, and
   a tip or a conversion explains the difference.
+- Such a cash receipt is held under another name too, if that's the name of the other's charge.
+- A hotel's cash receipt is held if it's for one piece of a bill that's on its owner's card. So is a cash
+  bill whose pieces are on the card with their own receipts, if the last was paid at check-out. Both are
+  listed as claimed twice, whatever their numbers.
 - A person's repeated receipt supports a second charge only if that's for the same amount as the
   first. Receipts with the same number never support both.
 - A cash receipt is held if a colleague has a charge with no receipt, in time, for the same merchant

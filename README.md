@@ -91,8 +91,9 @@ is what the report and the JSON are written from. They hold for any run that fin
   merchant with a similar name, shares two of the date, price and number, and has no different number.
 - Two copies that show the same number never both support charges.
 - A cash receipt is reimbursed in full unless it's matched or held. It's only held as a copy of
-  another receipt, as the bill or slip of its owner's card receipt, or because a colleague has a charge
-  in time for the same amount with no receipt. Copies can't hold each other and leave no original.
+  another receipt, as the bill or slip of its owner's card receipt, because it could support a charge
+  that went to another of its owner's receipts, or because a colleague has a charge in time for the same
+  amount with no receipt. Copies can't hold each other and leave no original.
 
 **The files**
 - Each list is put in order of date and id, and has no id twice, so the same lines have only one order.
@@ -108,8 +109,9 @@ chooses a receipt or a charge twice, which would stop the run.
 - Finding the pairs and the hotel pieces, and flagging the doubtful ones. Code that matched nothing would
   meet the proofs, so tests on generated lists check that no cash is paid beside a charge that plainly
   fits it.
-- Finding bills and slips and colleagues' charges, and that a repeated receipt with no number only
-  supports an equal amount.
+- Finding a payment's other papers, such as a slip or a deposit's receipt, and that their names and
+  amounts fit. Tests on generated stays and dinners check that none of them gets cash.
+- Finding colleagues' charges, and that a repeated receipt with no number only supports an equal amount.
 - Writing a sheet as text or JSON. A test reads the printed lists and totals back, and compares them
   with the sheet.
 

@@ -141,18 +141,21 @@ fn Copies.are_alike(self, first: Size, second: Size) -> Bool {
   same_day = a.date == b.date
   same_price = price(a) == price(b)
   agree = if have_same_number(a, b) { same_day or same_price } else { same_day and same_price }
-  agree and @could_be_one(first, second)
+  agree and not have_different_numbers(a, b) and @names_resemble(first, second)
+}
+
+fn Copies.are_bill_and_slip(self, rules: Policy, first: Size, second: Size) -> Bool {
+  fit_as_bill_and_slip(rules, @lists.receipts[first], @lists.receipts[second])
+    and @names_resemble(first, second)
 }
 
 // One purchase can leave two papers: the bill and the card slip with its tip, or a foreign bill and
-// its conversion.
-fn Copies.are_bill_and_slip(self, rules: Policy, first: Size, second: Size) -> Bool {
-  a = @lists.receipts[first]
-  b = @lists.receipts[second]
+// its conversion. This compares everything but their merchants.
+pub fn fit_as_bill_and_slip(rules: Policy, a: Receipt, b: Receipt) -> Bool {
   a.date == b.date
     and a.employee.key == b.employee.key
+    and not have_different_numbers(a, b)
     and (could_grow_to(rules, a, b) or could_grow_to(rules, b, a))
-    and @could_be_one(first, second)
 }
 
 // Between two receipts in the same currency, only a tip can make a difference.
@@ -164,15 +167,13 @@ fn could_grow_to(rules: Policy, bill: Receipt, slip: Receipt) -> Bool {
   Policy { ..rules, rate_margin: margin }.explains(bill, slip.amount)
 }
 
-// Different numbers are how an employee shows that two receipts are really two.
-fn Copies.could_be_one(self, first: Size, second: Size) -> Bool {
-  if @lists.receipts[first].number is some(a)
-      and @lists.receipts[second].number is some(b)
-      and a != b {
-    return false
-  }
-
+fn Copies.names_resemble(self, first: Size, second: Size) -> Bool {
   @lists.receipt_names[first].resembles(@lists.receipt_names[second])
+}
+
+// Different numbers are how an employee shows that two receipts are really two.
+fn have_different_numbers(a: Receipt, b: Receipt) -> Bool {
+  a.number is some(one) and b.number is some(other) and one != other
 }
 
 pub fn have_same_number(a: Receipt, b: Receipt) -> Bool {

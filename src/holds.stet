@@ -6,8 +6,9 @@ import ./expenses { Amount, Receipt }
 import ./learning { Directory }
 import ./lists { Lists }
 import ./policy { Policy }
+import ./slips { Slips }
 
-pub type Hold = copy_of(receipt: Size) | on_other_card(charge: Size)
+pub type Hold = copy_of(receipt: Size) | charged_under(receipt: Size) | on_other_card(charge: Size)
 
 // Says that there's a reason for this hold. It leaves out that a colleague's charge has to be from
 // the same merchant, which may rest on a learned name.
@@ -22,6 +23,9 @@ pub spec fn is_justified(
   match hold {
     :copy_of(other) =>
       not paid_by.has(at) and copies.is_copy(lists, rules, at, other, paid_by.has(other))
+    :charged_under(other) => not paid_by.has(at)
+      and receipt.paid is :cash
+      and slips.shares_charge(receipt, other, lists, rules, paid_by)
     :on_other_card(charge_at) => not paid_by.has(at)
       and receipt.paid is :cash
       and is_on_other_card(receipt, charge_at, lists, rules, paid_by)
@@ -63,6 +67,7 @@ pub fn find(rules: Policy, alike: Copies, directory: Directory, paid_by: [Size?]
   lists = alike.lists
   is_matched = mark_matched(lists.receipts.size, paid_by)
   originals = find_originals(rules, alike, is_matched)
+  papers = Slips(rules, lists, directory, paid_by)
 
   var unexplained = List<Size>(), holds = originals.map(found => found.map(at => Hold.copy_of(at)))
   for at, receipt in lists.receipts {
@@ -70,7 +75,14 @@ pub fn find(rules: Policy, alike: Copies, directory: Directory, paid_by: [Size?]
       found < lists.receipts.size and lists.receipts[found].paid is :cash and not paid_by.has(found)
     }
 
-    if originals[at] is none and receipt.paid is :cash and not is_matched[at] {
+    invariant every done, hold in holds {
+      if hold is some(reason) { is_justified(reason, done, lists, rules, paid_by) }
+    }
+
+    if originals[at] is not none or receipt.paid is :card or is_matched[at] { continue }
+    if papers.other_paper(at) is some(other) {
+      holds[at] = :charged_under(other)
+    } else {
       unexplained.push(at)
     }
   }

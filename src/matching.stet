@@ -196,12 +196,7 @@ fn Matcher.open_charges(self, receipt: Receipt, first: Int, basis: Basis) -> Lis
         and (days <= @policy.posting_days or (not basis.is_timely and days <= @policy.late_days)))
   }
 
-  last = if basis.is_timely {
-    @policy.posting_days
-  } else {
-    max(@policy.posting_days, @policy.late_days)
-  }
-
+  last = if basis.is_timely { @policy.posting_days } else { @policy.days_to_post() }
   @lists.charges_near(receipt, first, last)
     .filter(at => @matches[at] is none and @lists.charges[at].amount > 0)
 }

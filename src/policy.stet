@@ -25,6 +25,9 @@ const usual_delay = 1
 pub fn Policy.days_for_deposit(self) -> Int { max(@deposit_days, -earliest_delay) }
 pub fn Policy.days_around_check_out(self) -> Int { max(@posting_days, -earliest_delay) }
 
+// The last day after its receipt that a charge may post, even late.
+pub fn Policy.days_to_post(self) -> Int { max(@posting_days, @late_days) }
+
 // Returns how many days after the receipt's date the charge posted.
 pub fn delay(receipt: Receipt, charge: Charge) -> Int {
   time.days_between(receipt.date, charge.posted)

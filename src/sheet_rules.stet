@@ -119,7 +119,7 @@ spec fn shows_receipt(line: ReceiptLine, settled: Settlement, at: Int) -> Bool {
     and (if outcome is :reimbursed { line.cash_due == receipt.amount } else { line.cash_due == 0 })
     and line.charges == charges_paying(at, books, books.charges.size)
     and match hold {
-      some(:copy_of(other)) => line.on_other_card is none
+      some(:copy_of(other) | :charged_under(other)) => line.on_other_card is none
         and books.receipts.get(other) is some(original)
         and refers_to(line.copy_of, original.id, original.employee)
       some(:on_other_card(other)) => line.copy_of is none

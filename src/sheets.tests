@@ -355,12 +355,15 @@ test "a dinner that's on the card gets no cash, whichever of its papers are subm
   drawn: List<Paper>,
   is_late: Bool,
 ) {
-  // Bob's coffee teaches the name.
-  charges = [
-    samples.charge(2, "JKL HOLDINGS", 7.35, by: "Bob"),
-    samples.charge(if is_late { 22 } else { 11 }, "JKL HOLDINGS", 60),
-  ]
-  var papers: List<Receipt> = [samples.receipt(1, "Blue Door", :restaurant, 7.35, by: "Bob")]
+  var charges: List<Charge> = [samples.charge(if is_late { 22 } else { 11 }, "JKL HOLDINGS", 60)]
+  var papers = List<Receipt>()
+
+  // Bob's coffees teach the name. They have to outvote the slips that show the statement's.
+  for cup in 0..=drawn.size {
+    charges.push(samples.charge(10 * cup + 1, "JKL HOLDINGS", 7.35, by: "Bob"))
+    papers.push(samples.receipt(10 * cup, "Blue Door", :restaurant, 7.35, by: "Bob"))
+  }
+
   for paper in drawn {
     name: Str = if paper.has_statement_name { "JKL Holdings" } else { "Blue Door" }
     home = samples.receipt(10, name, :restaurant, if paper.has_tip { 60 } else { 50 }, paper.paid)

@@ -1,0 +1,118 @@
+// One payment can leave papers that aren't copies of each other: a hotel's bill and its deposit's
+// receipt, or a bill and a slip that shows the statement's name. The matching gives the charge to
+// one of them, and this finds the others.
+import time
+import ./copies
+import ./expenses { Receipt }
+import ./hotels { Demands, Piece }
+import ./learning { Directory }
+import ./ledger
+import ./lists { Lists }
+import ./policy { Policy }
+
+// `paid_by` has each charge's receipt, if it has one.
+pub type Slips {
+  pub readonly policy: Policy,
+  pub readonly lists: read Lists,
+  pub readonly paid_by: [Size?],
+  directory: read Directory,
+  piece_counts: List<Int>,  // for each receipt, how many charges it has
+}
+
+pub fn Slips.new(rules: Policy, lists: Lists, directory: Directory, paid_by: [Size?]) -> Slips {
+  claim result.policy == rules and identical(result.lists, lists) and result.paid_by == paid_by
+
+  var piece_counts = List.filled(lists.receipts.size, 0)
+  for found in paid_by {
+    if found is some(at) { piece_counts[at] += 1 }
+  }
+
+  Slips { policy: rules, lists, paid_by, directory, piece_counts }
+}
+
+// Says that `other` supports a charge which this receipt could have supported too. It leaves out
+// how the names and the amounts have to fit.
+pub spec fn shares_charge(
+  receipt: Receipt,
+  other: Int,
+  lists: Lists,
+  rules: Policy,
+  paid_by: [Size?],
+) -> Bool {
+  (receipt.category is :hotel or lists.receipts.get(other)?.date == receipt.date)
+    and any at, charge in lists.charges {
+      paid_by.get(at) is some(some(found))
+        and found == other
+        and ledger.may_support(receipt, charge, rules)
+    }
+}
+
+// Returns a matched receipt whose charge this unmatched one seems to be for.
+pub fn Slips.other_paper(self, at: Size) -> Size? {
+  require at < @lists.receipts.size
+  claim if result is some(other) {
+    shares_charge(@lists.receipts[at], other, @lists, @policy, @paid_by)
+  }
+
+  receipt = @lists.receipts[at]
+  for charge in @charges_from_merchant(at, policy.earliest_delay) {
+    other = @paid_by[charge] else continue
+    is_piece = receipt.category is :hotel
+      and @piece_counts[other] > 1
+      and @policy.explains(receipt, @lists.charges[charge].amount)
+    if is_piece or copies.fit_as_bill_and_slip(@policy, receipt, @lists.receipts[other]) {
+      return other
+    }
+  }
+
+  if receipt.category is :hotel { @receipt_of_piece(at) } else { none }
+}
+
+// If this bill was paid in pieces, of which some have their own receipts, returns one of those.
+fn Slips.receipt_of_piece(self, bill_at: Size) -> Size? {
+  proved require ledger.is_hotel(@lists.receipts, bill_at)
+  claim if result is some(other) {
+    shares_charge(@lists.receipts[bill_at], other, @lists, @policy, @paid_by)
+  }
+
+  bill = @lists.receipts[bill_at]
+  var candidates = List<Piece>()
+  for at in @charges_from_merchant(bill_at, -@policy.days_for_deposit()) {
+    invariant every piece in candidates {
+      @lists.charges.get(piece.charge) is some(charge) and ledger.may_support(bill, charge, @policy)
+    }
+
+    days = @days_from_check_out(bill, at) else continue
+    candidates.push(Piece { charge: at, amount: @lists.charges[at].amount, days })
+  }
+
+  // One piece has to be paid at check-out, or a regular guest's other stays could add up to it.
+  demands = Demands { must_add_up: true, must_be_timely: true }
+  pieces = hotels.choose(Policy { ..@policy, posting_days: 0 }, bill, candidates, demands)
+  if pieces.size < 2 { return none }
+  for piece in pieces {
+    if @paid_by[piece.charge] is some(other) { return other }
+  }
+
+  none
+}
+
+// Returns when a charge was paid, as near as is known, or none if it belongs to another bill.
+fn Slips.days_from_check_out(self, bill: Receipt, charge: Size) -> Int? {
+  other = @paid_by[charge] else return min(policy.delay(bill, @lists.charges[charge]), 0)
+  days = time.days_between(bill.date, @lists.receipts[other].date)
+  if days <= 0 and @piece_counts[other] == 1 { days } else { none }
+}
+
+// Returns the owner's charges from this receipt's merchant, from `first` days after it.
+fn Slips.charges_from_merchant(self, at: Size, first: Int) -> List<Size> {
+  require at < @lists.receipts.size
+  claim every found in result {
+    @lists.charges.get(found) is some(charge)
+      and charge.employee.key == @lists.receipts[at].employee.key
+      and first <= policy.delay(@lists.receipts[at], charge) <= @policy.days_to_post()
+  }
+
+  @lists.charges_near(@lists.receipts[at], first, @policy.days_to_post())
+    .filter(charge => @directory.agrees(@lists.charge_names[charge], @lists.receipt_names[at]))
+}

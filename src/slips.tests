@@ -1,0 +1,55 @@
+import ./expenses { Amount, Charge }
+import ./samples { charge, in_euros, receipt }
+
+// Returns the other paper of the last receipt, which has no charge.
+fn other_paper_of_last(charges: [Charge], receipts: [Receipt], paid_by: [Size?]) -> Size? {
+  lists = Lists(charges, receipts)
+  directory = learning.learn(Policy {}, lists)
+  Slips(Policy {}, lists, directory, paid_by).other_paper(receipts.size - 1)
+}
+
+fn hilton(day: Int, amount: Amount) -> Receipt { receipt(day, "Hilton", :hotel, amount) }
+
+fn two_pieces() -> List<Charge> { [charge(41, "HILTON", 200), charge(51, "HILTON", 600)] }
+
+test "a piece's receipt has its hotel and its amount, and is within the limits on days" {
+  (slip, is_found) = each(
+    (hilton(40, 200), true),
+    (hilton(11, 200), true),
+    (hilton(42, 200), true),
+    (hilton(10, 200), false),
+    (hilton(43, 200), false),
+    (hilton(40, 199.99), false),
+    (receipt(40, "Hyatt", :hotel, 200), false),
+    (receipt(40, "Hilton", :restaurant, 200), false),
+    (receipt(40, "Hilton", :hotel, 200, by: "Bob"), false),
+  )
+  expect (other_paper_of_last(two_pieces(), [hilton(50, 800), slip], [0, 0]) == 0) == is_found
+}
+
+test "a regular guest's other stays don't pay for this one" {
+  stays = [hilton(40, 200), hilton(50, 600)]
+  expect other_paper_of_last(two_pieces(), stays + [hilton(50, 800)], [0, 1]) is not none
+  expect other_paper_of_last(two_pieces(), stays + [hilton(each(49, 52), 800)], [0, 1]) is none
+  expect other_paper_of_last(two_pieces(), stays + [hilton(50, 800.01)], [0, 1]) is none
+  expect other_paper_of_last(two_pieces(), stays + [hilton(45, 600)], [0, 1]) is none
+}
+
+test "a second room at the same price isn't paid by the first one's charges" {
+  rooms = ["1", "2"].map(number => Receipt { ..hilton(50, 800), number })
+  expect other_paper_of_last(two_pieces(), rooms, [0, 0]) is none
+  expect other_paper_of_last([charge(51, "HILTON", 800)], rooms, [0]) is none
+}
+
+test "a slip under the statement's name has the bill's day and amount, and no other number" {
+  bill = Receipt { ..in_euros(receipt(1, "French Rail", :train, 100)), number: "1" }
+  slip = Receipt { ..bill, merchant: "SNCF", number: none }
+  unrelated = each(
+    Receipt { ..slip, date: samples.march(2) },
+    Receipt { ..slip, merchant: "Trenitalia" },
+    Receipt { ..slip, number: "2" },
+    in_euros(receipt(1, "SNCF", :train, 103)),
+  )
+  expect other_paper_of_last([charge(2, "SNCF", 102)], [bill, slip], [0]) == 0
+  expect other_paper_of_last([charge(2, "SNCF", 102)], [bill, unrelated], [0]) is none
+}
