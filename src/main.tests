@@ -337,3 +337,27 @@ test "a reader that goes away ends the tool with 141" with scenarios {
     expect process.wait_for_exit(1m) == 141
   })
 }
+
+// Returns the report on two cash fares of 23.00, given each one's day of March and number.
+fn two_fares(first: (Int, Str), second: (Int, Str)) -> Text {
+  var text = "id,employee,date,merchant,category,paid,amount,number\n"
+  for at, (day, number) in [first, second] {
+    text += "R{at},Ann,{march(day)},City Cab,taxi,cash,23,{number}\n"
+  }
+
+  write_file("receipts", text)
+  printed("--employee Ann")
+}
+
+test "a copy isn't paid because its number is left out or typed another way" with scenarios {
+  number = each("N/A", "-", "004411", "44-11")
+  with_tool(() => {
+    expect two_fares((2, "4411"), (2, number)).contains("Cash to reimburse: 23.00\n")
+  })
+}
+
+test "two fares aren't copies because both say that they have no number" with scenarios {
+  with_tool(() => {
+    expect two_fares((2, "n/a"), (9, "n/a")).contains("Cash to reimburse: 46.00\n")
+  })
+}
