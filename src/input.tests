@@ -153,3 +153,33 @@ test "every row is read once, and their order changes nothing" (
   expect read_statement(charge_columns + charges.join("")) == statement
   expect read_all(receipt_columns + receipts.join("")) == read
 }
+
+fn number_in(cell: Str) -> Text? {
+  quoted = "\"{cell.replace("\"", "\"\"")}\""
+  read_all("number,{receipt_columns}{quoted},R1,Ann,2026-03-02,A,taxi,cash,1")[0].number
+}
+
+type Printed = Int where 1 <= it <= 999_999
+
+// Types a number with zeros before it, and a mark among its digits.
+fn typed(number: Printed, width: u8, at: u8, mark: Str) -> Text {
+  digits = number.zero_pad(width % 10)
+  cut = at % (digits.size + 1)
+  "{digits[..cut]}{mark}{digits[cut..]}"
+}
+
+test "numbers are the same just if their digits are, however they're typed" (
+  one: Printed,
+  other: Printed,
+  width: u8,
+  at: u8,
+) {
+  read = number_in(typed(one, width, at, each("", "#", "-", " ", "/", ".", "'")))
+  expect read is not none and read == number_in("{one}")
+  expect (read == number_in("{other}")) == (one == other)
+}
+
+test "a cell with no digit is no number, unless it could be a booking's code" (words: Text) {
+  cell = unicode.split_where(words, unicode.is_digit).join("")
+  if unicode.trim(cell).char_count() != 6 { expect number_in(cell) is none }
+}
