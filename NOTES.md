@@ -48,7 +48,8 @@
 - A card receipt with no charge is listed as waiting, and is never reimbursed.
 - Of several copies, the one that counts is the matched one, or else a card one, or else the first by
   date and id. Copies are found across employees. Different numbers show that two aren't copies.
-- A receipt's number is compared without its case or a leading #. A # by itself is no number.
+- A receipt's number is compared without its case, spaces, punctuation or leading zeros. A cell with no
+  other digit, such as n/a, is no number, unless it's six letters like an airline's booking code.
 - A person's receipt also counts as a copy if they have a card receipt from that merchant and day, and
   a tip or a conversion explains the difference.
 - Such a cash receipt is held under another name too, if that's the name of the other's charge.

@@ -73,10 +73,21 @@ pub fn read_receipts(text: Str, exchange: Rates) -> List<Receipt> {
   receipts
 }
 
-// A bare "#" is no number. As one, it would differ from a copy's, and equal other receipts'.
+// People and spreadsheets add and drop punctuation and leading zeros, so those don't count. A cell
+// such as "n/a" or "0" is no number. As one, it would differ from a copy's, and equal other
+// receipts'.
 fn read_number(row: rows.Row) -> Text? {
-  number = unicode.name_key((try row.optional("number")).trim_prefix("#"))
-  if number.is_empty() { none } else { number }
+  cell = unicode.name_key(try row.optional("number"))
+  parts = unicode.split_where(cell, c => not unicode.is_letter(c) and not unicode.is_digit(c))
+  joined = parts.join("")
+  number = unicode.split_prefix_where(joined, c => c == '0').1
+  has_digit = number.char_list().any(unicode.is_digit)
+  if has_digit or is_booking_code(cell) { Text(number) } else { none }
+}
+
+// An airline's code has six characters, which may all be letters.
+fn is_booking_code(cell: Str) -> Bool {
+  cell.size == 6 and cell.bytes.all(byte => byte.is_letter())
 }
 
 // An unknown category is refused, since taking a typo for `other` would quietly disallow a tip.

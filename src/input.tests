@@ -159,6 +159,9 @@ fn number_in(cell: Str) -> Text? {
   read_all("number,{receipt_columns}{quoted},R1,Ann,2026-03-02,A,taxi,cash,1")[0].number
 }
 
+expect number_in("QXZKLM") == "qxzklm"
+expect number_in(each("0", "000", "no #no")) is none
+
 type Printed = Int where 1 <= it <= 999_999
 
 // Types a number with zeros before it, and a mark among its digits.
