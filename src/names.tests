@@ -28,6 +28,7 @@ test "different merchants don't resemble each other" {
     ("GRAND HYATT", "Grand Central"),
     ("AVISTA", "Avis"),
     ("***", "???"),
+    ("मोती", "माता"),
   )
   expect not Name(statement).resembles(Name(receipt))
 }

@@ -372,3 +372,27 @@ test "a dinner that's on the card gets no cash, whichever of its papers are subm
 
   expect cash_due(reconcile(Policy {}, Statement { charges }, papers)) == 0
 }
+
+test "a number that's run into a merchant's name doesn't leave just the town" {
+  statement = Statement {
+    charges: [
+      samples.charge(2, "STARBUCKS12345 SEATTLE", 7.35),
+      samples.charge(2, "CHIPOTLE0412 SEATTLE", 24),
+    ],
+    refunds: [samples.charge(9, "WALGREENS4411 SEATTLE", 24)],
+  }
+
+  receipts = [
+    samples.receipt(1, "Starbucks", :restaurant, 7.35),
+    samples.receipt(1, "Chipotle", :restaurant, 20, :cash),
+  ]
+  sheets = reconcile(Policy {}, statement, receipts)
+  expect cash_due(sheets) == 0 and sheets[0].refunds[0].cancels is none
+}
+
+test "what's learned of a taxi firm doesn't put a tip on a car park's charge" {
+  charges = [samples.charge(2, "CITY CAB", 12.34), samples.charge(31, "CITY PARKING", 24)]
+  rides = [samples.receipt(1, "City Cab", :taxi, 12.34), samples.receipt(30, "City Cab", :taxi, 20)]
+  parking = reconcile(Policy {}, Statement { charges }, rides)[0].charges[1]
+  expect parking.receipt is none or not parking.doubts.is_empty()
+}
