@@ -56,6 +56,9 @@ fn drop_unless_all(edit words: List<Text>, is_noise: fn(Str) -> Bool) {
 pub fn Name.resembles(self, other: Name) -> Bool {
   claim never panics
 
+  // What's learned under a key never reaches a name that's plainly another merchant's.
+  claim if @key == other.key { result }
+
   if @trade is some(mine) and other.trade is some(theirs) and mine != theirs { return false }
   @is_within(other) or other.is_within(self) or @has_same_brand(other)
 }

@@ -39,3 +39,30 @@ test "any name resembles itself, and the order doesn't matter" (a: Text, b: Text
   expect Name(a).resembles(Name(a))
   expect Name(a).resembles(Name(b)) == Name(b).resembles(Name(a))
 }
+
+table Brand | written: Str {
+  chipotle  | "Chipotle"
+  cvs       | "CVS"
+  eleven    | "7-Eleven"
+  adlon     | "Hotel Adlon"
+  bristol   | "Hotel Bristol"
+  moti      | "मोती"
+  mata      | "माता"
+}
+
+fn on_statement(brand: Brand, before_number: Str, branch: u16, service: Str) -> Name {
+  name = unicode.upper(brand.written).replace("-", "")
+  Name("{service}{name}{before_number}{branch} SEATTLE")
+}
+
+test "a statement's name is its own brand's and no other's, wherever the branch's number is" (
+  brand: Brand,
+  other: Brand,
+  branch: u16,
+) {
+  before_number = each("", " ", " #", "*")
+  service = each("", "SQ *")
+  shown = on_statement(brand, before_number, branch, service)
+  expect shown.resembles(Name(other.written)) == (brand == other)
+  expect (shown.key == on_statement(other, " ", 1, "").key) == (brand == other)
+}
