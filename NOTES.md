@@ -40,6 +40,7 @@
 - A match is sure if the receipt says "card", the amounts are the same, it posted in time, and neither
   has a rival from another merchant. A whole amount such as 20.00 isn't enough if the names differ.
 - A name is learned if most of its sure matches agree. It serves every employee, for that run.
+  It holds for all of a merchant's branches, but not for a namesake in another trade.
 - A hotel bill's pieces may be any combination of the 12 charges nearest to check-out, an unbroken run
   of charges, or one deposit and a balance. On a card that pays for many rooms at once, they can be
   mixed up between bills.

@@ -2,12 +2,12 @@
 import ./assignment { Pair }
 import ./expenses { Money }
 import ./lists { Lists }
-import ./names { Name }
+import ./names { Name, NameKey }
 import ./policy { Policy }
 
 // The merchants are found by the key of the statement's name. What's learned from one employee
 // serves them all.
-pub type Directory { merchants: Map<Text, Name> }
+pub type Directory { merchants: Map<NameKey, Name> }
 
 pub fn Directory.agrees(self, on_statement: Name, on_receipt: Name) -> Bool {
   on_statement.resembles(on_receipt)
@@ -15,7 +15,7 @@ pub fn Directory.agrees(self, on_statement: Name, on_receipt: Name) -> Bool {
 }
 
 pub fn learn(rules: Policy, lists: Lists) -> Directory {
-  var seen = Map<Text, List<Name>>(), merchants = Map<Text, Name>()
+  var seen = Map<NameKey, List<Name>>(), merchants = Map<NameKey, Name>()
   for pair in sure_pairs(rules, lists) {
     seen.get_or_insert(lists.charge_names[pair.charge].key, [])
       .push(lists.receipt_names[pair.receipt])
@@ -35,7 +35,7 @@ pub fn is_distinctive(amount: Money) -> Bool { amount.units % 100 != 0 }
 // has a rival from another merchant.
 fn sure_pairs(rules: Policy, lists: Lists) -> List<Pair> {
   pairs = plausible_pairs(rules, lists)
-  var statement_names = Map<Size, Set<Str>>(), receipt_names = Map<Size, Set<Str>>()
+  var statement_names = Map<Size, Set<NameKey>>(), receipt_names = Map<Size, Set<NameKey>>()
   for pair in pairs {
     _ = statement_names.get_or_insert(pair.receipt, Set()).add(lists.charge_names[pair.charge].key)
     _ = receipt_names.get_or_insert(pair.charge, Set()).add(lists.receipt_names[pair.receipt].key)
@@ -68,7 +68,7 @@ fn plausible_pairs(rules: Policy, lists: Lists) -> List<Pair> {
 // Asking for more than half outvotes a coincidence, and learns nothing for a name that many
 // merchants share, such as a payment service's.
 fn majority(candidates: [Name]) -> Name? {
-  var counts = Map<Str, Int>()
+  var counts = Map<NameKey, Int>()
   for name in candidates { counts.increment(name.key) }
   leader = try candidates.max_by(name => counts[name.key])
   if candidates.count(name => name.resembles(leader)) * 2 > candidates.size { leader } else { none }

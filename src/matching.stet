@@ -6,6 +6,7 @@ import ./hotels { Demands, Piece }
 import ./learning { Directory }
 import ./ledger
 import ./lists { Lists }
+import ./names { NameKey }
 import ./policy { Policy }
 import ./rounds { Basis }
 
@@ -28,9 +29,9 @@ type Matcher {
   lists: read Lists,
   copies: read Copies,
   directory: read Directory,
-  identified: Set<Text> = Set(),  // the keys of the statement's names whose merchant is known
-  matches: List<Match?>,          // for each charge
-  charged: List<Money?>,          // for each receipt, the total of its charges
+  identified: Set<NameKey> = Set(),  // the keys of the statement's names whose merchant is known
+  matches: List<Match?>,             // for each charge
+  charged: List<Money?>,             // for each receipt, the total of its charges
 }
   claim @matches.size == @lists.charges.size and @charged.size == @lists.receipts.size
   claim are_allowed(@matches, @lists, @policy)
@@ -149,14 +150,14 @@ fn Matcher.match_hotel_bills(edit self, basis: Basis, receipts: [Size]) {
 }
 
 // Returns the charges that could be pieces of this bill, by the merchant that they seem to be from.
-fn Matcher.candidate_pieces(self, bill_at: Size, basis: Basis) -> Map<Text, List<Piece>> {
+fn Matcher.candidate_pieces(self, bill_at: Size, basis: Basis) -> Map<NameKey, List<Piece>> {
   proved require ledger.is_hotel(@lists.receipts, bill_at)
   claim every _, pieces in result {
     every piece in pieces { may_pair(bill_at, piece.charge, @lists, @policy) }
   }
 
   bill = @lists.receipts[bill_at]
-  var by_merchant = Map<Text, List<Piece>>()
+  var by_merchant = Map<NameKey, List<Piece>>()
   for at in @open_charges(bill, -@policy.days_for_deposit(), basis) {
     invariant every _, pieces in by_merchant {
       every piece in pieces { may_pair(bill_at, piece.charge, @lists, @policy) }

@@ -2,7 +2,7 @@
 import text_search
 import unicode
 
-type Trade = food | lodging | rides | parking | flights
+pub type Trade = food | lodging | rides | parking | flights
 
 // Words that say what a merchant does, and not which merchant it is.
 table trade_of(word: Str) -> Trade? {
@@ -24,8 +24,11 @@ const filler: List<Text> = [
   "inc", "llc", "ltd", "gmbh", "co", "corp", "store", "lines",
 ]
 
-// `words` are the ones that tell this merchant from others, and `key` is those run together.
-pub type Name { words: List<Text>, pub readonly key: Text, trade: Trade? }
+// Names with the same key are taken for one merchant's. `stem` is the name's words run together.
+pub data NameKey { stem: Text, trade: Trade? }
+
+// `words` are the ones that tell this merchant from others.
+pub type Name { words: List<Text>, pub readonly key: NameKey }
   claim not @words.is_empty()
 
 pub fn Name.new(written: Str) -> Name {
@@ -34,17 +37,36 @@ pub fn Name.new(written: Str) -> Name {
     .split_where(folded, c => not is_in_word(c))
     .filter(word => not word.is_empty())
     .map(word => Text(word))
+  if words.find_where(word => not is_filler(word) and trade_of(word) is none) is some(brand) {
+    words[brand] = without_number(words[brand])
+  }
+
   trade = words.filter_map(word => trade_of(word)).first()
 
   // A word with a digit is usually the number of a branch or an order.
-  drop_unless_all(edit words, word => filler.any(known => known == word))
-  drop_unless_all(edit words, word => word.bytes.any(byte => byte.is_digit()))
+  drop_unless_all(edit words, is_filler)
+  drop_unless_all(edit words, has_digit)
   drop_unless_all(edit words, word => trade_of(word) is not none)
   if words.is_empty() { words.push(folded) }
-  Name { key: words.join(""), words, trade }
+  Name { key: NameKey { stem: words.join(""), trade }, words }
 }
 
-fn is_in_word(c: Char) -> Bool { unicode.is_letter(c) or unicode.is_digit(c) }
+// Scripts such as Hindi and Thai write their vowels as marks.
+fn is_in_word(c: Char) -> Bool {
+  unicode.is_letter(c)
+    or unicode.is_digit(c)
+    or (unicode.category(c) is :nonspacing_mark | :spacing_mark
+      and not unicode.is_default_ignorable(c))
+}
+
+fn is_filler(word: Str) -> Bool { filler.any(known => known == word) }
+fn has_digit(word: Str) -> Bool { word.bytes.any(byte => byte.is_digit()) }
+
+// A brand may be run into its branch's number. Dropping both would leave just the town.
+fn without_number(word: Str) -> Text {
+  letters = unicode.trim_where(word, c => c.is_digit())
+  if letters.size >= 3 and not has_digit(letters) { letters } else { word }
+}
 
 // A name such as "76" or "Taxi" keeps its words, since it has no better ones.
 fn drop_unless_all(edit words: List<Text>, is_noise: fn(Str) -> Bool) {
@@ -59,7 +81,10 @@ pub fn Name.resembles(self, other: Name) -> Bool {
   // What's learned under a key never reaches a name that's plainly another merchant's.
   claim if @key == other.key { result }
 
-  if @trade is some(mine) and other.trade is some(theirs) and mine != theirs { return false }
+  if @key.trade is some(mine) and other.key.trade is some(theirs) and mine != theirs {
+    return false
+  }
+
   @is_within(other) or other.is_within(self) or @has_same_brand(other)
 }
 
@@ -67,8 +92,9 @@ const shortest_stem = 5
 const shortest_brand = 6
 
 fn Name.is_within(self, longer: Name) -> Bool {
-  if @key == longer.key or @key == longer.words[0] { return true }
-  if @key.size >= shortest_stem and longer.key.starts_with(@key) { return true }
+  stem = @key.stem
+  if stem == longer.key.stem or stem == longer.words[0] { return true }
+  if stem.size >= shortest_stem and longer.key.stem.starts_with(stem) { return true }
   @words.size >= 2 and @words.all(word => longer.words.has(word))
 }
 
