@@ -53,3 +53,20 @@ test "a merchant's spellings vote together, and a match with a tip has no vote" 
   expect knows(charges, [coffee, receipt(2, "Blue Door Chicago", :restaurant, 2.22)])
   expect knows(charges, [coffee, receipt(2, "JKL Holdings", :restaurant, 2.01)])
 }
+
+test "two spellings outvote a coincidence that comes first" {
+  charges = [charge(1, cryptic, 1.11), charge(2, cryptic, 2.22), charge(3, cryptic, 3.33)]
+  receipts = [
+    receipt(1, "Kiosk", :other, 1.11),
+    receipt(2, "Blue Door", :restaurant, 2.22),
+    receipt(3, "Blue Door Chicago", :restaurant, 3.33),
+  ]
+  expect knows(charges, receipts)
+}
+
+test "two equal purchases have two votes, and not four" {
+  charges = [111, 111, 222, 333, 444].map(cents => charge(2, cryptic, Money.units(cents)))
+  receipts = List.filled(2, receipt(1, "Kiosk", :other, 1.11))
+    + charges[2..].map(paid => receipt(1, "Blue Door", :restaurant, paid.amount))
+  expect knows(charges, receipts) and not knows(charges, receipts, "Kiosk")
+}
