@@ -70,3 +70,26 @@ test "two equal purchases have two votes, and not four" {
     + charges[2..].map(paid => receipt(1, "Blue Door", :restaurant, paid.amount))
   expect knows(charges, receipts) and not knows(charges, receipts, "Kiosk")
 }
+
+table Seller | written: Str        | merchant: Str {
+  short      | "Blue Door"         | "Blue Door"
+  long       | "Blue Door Chicago" | "Blue Door"
+  kiosk      | "Kiosk"             | "Kiosk"
+  florist    | "Florist"           | "Florist"
+}
+
+test "a name is learned just if most purchases under it are from one merchant" (
+  purchases: List<(Seller, Bool)>,
+) {
+  var charges = List<Charge>(), receipts = List<Receipt>()
+  for at, (seller, is_usual_order) in purchases {
+    // Each seller has prices of its own, so every match is sure.
+    amount = Money.units(100 * (if is_usual_order { 0 } else { at + 1 }) + Int(seller) + 1)
+    charges.push(charge(2, cryptic, amount))
+    receipts.push(receipt(1, seller.written, :other, amount))
+  }
+
+  merchant = each(Seller.all).merchant
+  share = purchases.count(((seller, _)) => seller.merchant == merchant)
+  expect knows(charges, receipts, merchant) == (share * 2 > purchases.size)
+}
