@@ -16,7 +16,9 @@ pub fn Directory.agrees(self, on_statement: Name, on_receipt: Name) -> Bool {
 
 pub fn learn(rules: Policy, lists: Lists) -> Directory {
   var seen = Map<NameKey, List<Name>>(), merchants = Map<NameKey, Name>()
-  for pair in sure_pairs(rules, lists) {
+
+  // Equal purchases make a sure pair in every combination, but each has only one vote.
+  for pair in assignment.best(sure_pairs(rules, lists)) {
     seen.get_or_insert(lists.charge_names[pair.charge].key, [])
       .push(lists.receipt_names[pair.receipt])
   }
@@ -66,10 +68,14 @@ fn plausible_pairs(rules: Policy, lists: Lists) -> List<Pair> {
 }
 
 // Asking for more than half outvotes a coincidence, and learns nothing for a name that many
-// merchants share, such as a payment service's.
+// merchants share, such as a payment service's. Spellings that resemble each other vote together,
+// and the commonest one that wins is kept.
 fn majority(candidates: [Name]) -> Name? {
-  var counts = Map<NameKey, Int>()
-  for name in candidates { counts.increment(name.key) }
-  leader = try candidates.max_by(name => counts[name.key])
-  if candidates.count(name => name.resembles(leader)) * 2 > candidates.size { leader } else { none }
+  spellings = candidates.group_by(name => name.key).values().sorted_by(same => -same.size)
+  winner = try spellings.first_where(same => {
+    votes = spellings.sum(other => if other[0].resembles(same[0]) { other.size } else { 0 })
+    votes * 2 > candidates.size
+  })
+
+  winner[0]
 }
