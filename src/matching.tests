@@ -264,3 +264,9 @@ test "pieces under another name have to be in time, unrivaled and from no known 
   expect matched(pieces + [charge(201, "UBER", 9)], [bill, receipt(200, "Uber", :taxi, 9)])
     == ["-", "-", "1 exact"]
 }
+
+test "a guess that two card receipts compete for doesn't go to a cash one, or to a repeat" {
+  dinners = [receipt(1, "Luigi's", :restaurant, 50), receipt(1, "Mario's", :restaurant, 52)]
+  later = each(receipt(1, "City Cab", :taxi, 55, :cash), dinners[1])
+  expect matched([charge(2, "XQ", 60)], dinners + [later]) == ["-"]
+}
