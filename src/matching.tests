@@ -270,3 +270,33 @@ test "a guess that two card receipts compete for doesn't go to a cash one, or to
   later = each(receipt(1, "City Cab", :taxi, 55, :cash), dinners[1])
   expect matched([charge(2, "XQ", 60)], dinners + [later]) == ["-"]
 }
+
+type Bill = Int where 30 <= it <= 70
+
+test "a guess never gives a cash receipt the last charge that a waiting card receipt fits" (
+  charged: List<Bill>,
+  bills: List<(Bill, Paid)>,
+) {
+  // No two names are alike, and no amount is exact.
+  charges = charged.first_items(3).map(dollars => charge(2, "XQ", Money.units(100 * dollars + 1)))
+  var receipts = List<Receipt>()
+  for at, (dollars, paid) in bills.first_items(5) {
+    receipts.push(receipt(1, "{at}", :restaurant, Money.units(100 * dollars), paid))
+  }
+
+  lists = Lists(charges, receipts)
+  found = match_all(Policy {}, lists, Copies(lists), learning.learn(Policy {}, lists))
+  for at, waiting in receipts {
+    if waiting.paid is :cash or found.any(made => made?.receipt == at) { continue }
+    var has_spare = false, has_lost = false
+    for position, line in charges {
+      if not (waiting.amount <= line.amount and line.amount * 4 <= waiting.amount * 5) { continue }
+      match found[position] {
+        none => has_spare = true
+        some(made) => has_lost = has_lost or receipts[made.receipt].paid is :cash
+      }
+    }
+
+    expect has_spare or not has_lost
+  }
+}
