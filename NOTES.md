@@ -36,7 +36,7 @@
   isn't explained. Any excess charge is unsupported, and none of the receipt is paid as cash.
 - If the names differ, the amounts have to be the same, or the charge has to be the only one that a
   tip or a rate explains. A known merchant's charge only goes to another's receipt for the same odd
-  cents.
+  cents. A charge that rival card receipts need goes to none of them, and not to a cash one either.
 - A match is sure if the receipt says "card", the amounts are the same, it posted in time, and neither
   has a rival from another merchant. A whole amount such as 20.00 isn't enough if the names differ.
 - A name is learned if most of its sure matches agree. It serves every employee, for that run.

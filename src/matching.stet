@@ -30,6 +30,7 @@ type Matcher {
   copies: read Copies,
   directory: read Directory,
   identified: Set<NameKey> = Set(),  // the keys of the statement's names whose merchant is known
+  spoken_for: Set<Size> = Set(),     // the charges that earlier turns' guesses have a claim to
   matches: List<Match?>,             // for each charge
   charged: List<Money?>,             // for each receipt, the total of its charges
 }
@@ -125,8 +126,17 @@ fn Matcher.match_pairs(edit self, basis: Basis, receipts: [Size]) {
     }
   }
 
-  chosen = if basis is :guess { assignment.unrivaled(pairs) } else { assignment.best(pairs) }
+  best = assignment.best(pairs)
+
+  // Rivals stop a guess, but the charges that they'd have had aren't left to a later turn.
+  chosen = if basis is :guess {
+    assignment.unrivaled(pairs).filter(pair => not @spoken_for.has(pair.charge))
+  } else {
+    best
+  }
+
   for pair in chosen { @accept(pair.receipt, [pair.charge], basis) }
+  if basis is :guess { @spoken_for.extend(best.map(pair => pair.charge)) }
 }
 
 fn Matcher.match_hotel_bills(edit self, basis: Basis, receipts: [Size]) {
