@@ -361,3 +361,12 @@ test "two fares aren't copies because both say that they have no number" with sc
     expect two_fares((2, "n/a"), (9, "n/a")).contains("Cash to reimburse: 46.00\n")
   })
 }
+
+test "a stray space in a name doesn't make another employee, who'd be paid cash" with scenarios {
+  with_tool(() => {
+    write_file("charges", charges.replace("Ann", "ANN  LEE"))
+    write_file("receipts", receipts.replace("Ann", "Ann Lee").replace("ann", "Ann\u{a0}Lee"))
+    expect printed("--json").count("\"refunds\"") == 2
+    expect printed("").contains("R3  2026-03-03  Luigi's  50.00  charged as C3\n")
+  })
+}
