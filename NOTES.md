@@ -28,7 +28,7 @@
 10. The order of a file's rows never changes the answer.
 
 ## Other rules
-- Employees are told apart by name, whatever its case.
+- Employees are told apart by name, whatever its case and spacing.
 - One bad row stops the whole run.
 - Stronger evidence is matched first, and on the same evidence a card receipt comes before a cash one.
 - A charge may post one day before its receipt, because of time zones, whatever the limits are.

@@ -18,10 +18,12 @@ pub type ForeignMoney = Decimal(3)
 
 pub data Foreign { amount: ForeignMoney, currency: Currency }
 
-// The two lists may spell a name in different cases, so people are compared by `key`.
+// The two lists may spell a name with different cases and spaces, so people are compared by `key`.
 pub data Employee { name: Text, key: Text }
 
-pub fn Employee.new(name: Str) -> Employee { Employee { name, key: unicode.name_key(name) } }
+pub fn Employee.new(name: Str) -> Employee {
+  Employee { name, key: unicode.name_key(unicode.words(name).join(" ")) }
+}
 
 // In JSON, an employee is just a name.
 pub Employee is StandIn {
