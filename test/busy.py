@@ -1,0 +1,18 @@
+#!/usr/bin/env python3
+"""Runs the built program on a card that pays the same fee many times, where every line has rivals."""
+import json
+import os
+import subprocess
+
+count = 1000
+
+with open("charges.csv", "w") as charges, open("receipts.csv", "w") as receipts:
+    print("id,employee,date,merchant,amount", file=charges)
+    print("id,employee,date,merchant,category,paid,amount,number", file=receipts)
+    for at in range(count):
+        print(f"C{at},Desk,2026-03-03,EXPO,99", file=charges)
+        print(f"R{at},Desk,2026-03-02,Expo,other,card,99,{at + 1}", file=receipts)
+
+command = [os.environ["PROGRAM"], "charges.csv", "receipts.csv", "--json"]
+[sheet] = json.loads(subprocess.check_output(command, timeout=15))
+assert len({line["receipt"] for line in sheet["charges"]}) == count
