@@ -118,25 +118,28 @@ fn Matcher.match_pairs(edit self, basis: Basis, receipts: [Size]) {
     invariant every pair in pairs { may_pair(pair.receipt, pair.charge, @lists, @policy) }
 
     receipt = @lists.receipts[at]
-    for charge in @open_charges(receipt, policy.earliest_delay, basis) {
-      fits = @amount_fits(basis, receipt, charge) and @name_fits(basis, at, charge)
-      if fits and not @is_spent(at, @lists.charges[charge].amount) {
+    fitting = @open_charges(receipt, policy.earliest_delay, basis)
+      .filter(charge => @amount_fits(basis, receipt, charge) and @name_fits(basis, at, charge))
+    if fitting.is_empty() { continue }
+    twins = @matched_twins(at)
+    for charge in fitting {
+      if not @is_spent(at, twins, @lists.charges[charge].amount) {
         pairs.push(Pair { receipt: at, charge, cost: cost(receipt, @lists.charges[charge]) })
       }
     }
   }
 
-  best = assignment.best(pairs)
-
-  // Rivals stop a guess, but the charges that they'd have had aren't left to a later turn.
-  chosen = if basis is :guess {
-    assignment.unrivaled(pairs).filter(pair => not @spoken_for.has(pair.charge))
-  } else {
-    best
-  }
-
+  chosen = if basis is :guess { guess(pairs, edit @spoken_for) } else { assignment.best(pairs) }
   for pair in chosen { @accept(pair.receipt, [pair.charge], basis) }
-  if basis is :guess { @spoken_for.extend(best.map(pair => pair.charge)) }
+}
+
+// Rivals stop a guess, but the charges that they'd have had aren't left to a later turn.
+fn guess(pairs: [Pair], edit spoken_for: Set<Size>) -> List<Pair> {
+  claim every pair in result { pairs.has(pair) }
+
+  chosen = assignment.unrivaled(pairs).filter(pair => not spoken_for.has(pair.charge))
+  spoken_for.extend(assignment.best(pairs).map(pair => pair.charge))
+  chosen
 }
 
 fn Matcher.match_hotel_bills(edit self, basis: Basis, receipts: [Size]) {
@@ -240,17 +243,26 @@ fn cost(receipt: Receipt, charge: Charge) -> u32 {
   u32((5 * policy.days_from_usual(receipt, charge)).pow(2) + percent.pow(2))
 }
 
-// One receipt mustn't support two purchases by being submitted twice. But two bus tickets can look
-// the same, so a twin without the same number may have a charge for the very same amount.
-fn Matcher.is_spent(self, receipt: Size, total: Money) -> Bool {
-  claim every other, others in @charged {
-    if others is not none and copies.are_one_paper(@lists, receipt, other) { result }
+// This searches all the receipts that share a clue, so don't call it for each of a receipt's
+// charges.
+fn Matcher.matched_twins(self, receipt: Size) -> List<Size> {
+  claim every other, total in @charged {
+    if total is not none and copies.are_one_paper(@lists, receipt, other) { result.has(other) }
   }
 
-  @copies.twins(receipt).any(
-    twin => @charged[twin] is some(charged)
-      and (charged != total
-        or copies.have_same_number(@lists.receipts[receipt], @lists.receipts[twin]))
+  @copies.twins(receipt).filter(twin => @charged[twin] is not none)
+}
+
+// One receipt mustn't support two purchases by being submitted twice. But two bus tickets can look
+// the same, so a twin without the same number may have a charge for the very same amount.
+fn Matcher.is_spent(self, receipt: Size, twins: [Size], total: Money) -> Bool {
+  claim every twin in twins {
+    if copies.are_one_paper(@lists, receipt, twin) { result }
+  }
+
+  twins.any(
+    twin => @charged[twin] != total
+      or copies.have_same_number(@lists.receipts[receipt], @lists.receipts[twin])
   )
 }
 
@@ -265,9 +277,10 @@ fn Matcher.accept(edit self, receipt: Size, pieces: [Size], basis: Basis) {
   claim @has_same_inputs(old self)
 
   total = pieces.sum(at => @lists.charges[at].amount)
-  if @is_spent(receipt, total) { return }
+  twins = @matched_twins(receipt)
+  if @is_spent(receipt, twins, total) { return }
 
-  twin = @copies.twins(receipt).filter(other => @charged[other] is not none).min()
+  twin = twins.min()
   @charged[receipt] = total
   for done, at in pieces {
     invariant every charge, found in @matches {
