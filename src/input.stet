@@ -77,8 +77,9 @@ pub fn read_receipts(text: Str, exchange: Rates) -> List<Receipt> {
 // such as "n/a" or "0" is no number. As one, it would differ from a copy's, and equal other
 // receipts'.
 fn read_number(row: rows.Row) -> Text? {
-  cell = unicode.name_key(try row.optional("number"))
-  parts = unicode.split_where(cell, c => not unicode.is_letter(c) and not unicode.is_digit(c))
+  cell = try row.optional("number")
+  folded = unicode.name_key(cell)
+  parts = unicode.split_where(folded, c => not unicode.is_letter(c) and not unicode.is_digit(c))
   joined = parts.join("")
   number = unicode.split_prefix_where(joined, c => c == '0').1
   has_digit = number.char_list().any(unicode.is_digit)

@@ -160,7 +160,7 @@ fn number_in(cell: Str) -> Text? {
 }
 
 expect number_in("QXZKLM") == "qxzklm"
-expect number_in(each("0", "000", "no #no")) is none
+expect number_in(each("0", "000", "no #no", "aaaaß")) is none
 
 type Printed = Int where 1 <= it <= 999_999
 
