@@ -11,7 +11,23 @@
 - **Should a doubtful match count as support?** It does, and it's listed under "Matches to check".
   There's no way to overrule one, other than by correcting the files.
 - **What if a card charge is refunded, and the purchase is then paid in cash?** Refunds come after the
-  matching, so the cash receipt is matched to that charge, or held for it, and isn't reimbursed.
+  matching, so the cash receipt is matched to that charge, or held for it, and isn't reimbursed. Likewise,
+  if it's charged again, the receipt stays with the refunded charge, and the new one lacks a receipt.
+- **Should a hotel bill that's partly on the card be paid as cash?** If only its deposit was charged, or
+  less than half of it, the whole bill is reimbursed, and the charge is listed as lacking a receipt. We
+  could hold the bill, or pay the difference.
+- **How hard should we look for one purchase in two papers?** Each of these is paid, with no warning,
+  because holding it would stop honest claims too:
+  - a bill and its slip with a tip, or a foreign bill and its conversion, if both say cash
+  - a cash bill whose slip is a colleague's, or shows another number
+  - a cash receipt that's on a colleague's card with a tip or a conversion
+  - a copy under a name that's neither similar nor learned, even with the same number
+
+  And if a bill and its slip both say card, each can support a charge at that merchant.
+- **Is "JOSE" the same employee as "José", or "LEE, ANN" as "Ann Lee"?** They get separate sheets, so
+  nothing is matched, and cash may be paid for what's on the card. Both files have to spell a name alike.
+- **Can a receipt with no number be the original of two with different numbers?** Both are held as its
+  copies, though at most one can be.
 
 ## Rules that must always hold
 1. A receipt that's matched to the company card is never also reimbursed as cash.
@@ -53,7 +69,7 @@
   other digit, such as n/a, is no number, unless it's six letters like an airline's booking code.
 - A person's receipt also counts as a copy if they have a card receipt from that merchant and day, and
   a tip or a conversion explains the difference.
-- Such a cash receipt is held under another name too, if that's the name of the other's charge.
+- Such a copy, claimed as cash, is held even under another name, if its original's charge has that name.
 - A hotel's cash receipt is held if it's for one piece of a bill that's on its owner's card. So is a cash
   bill whose pieces are on the card with their own receipts, if the last was paid at check-out. Both are
   listed as claimed twice, whatever their numbers.

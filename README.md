@@ -104,11 +104,13 @@ Only a hotel bill has several charges. The proof of that rests on a check that n
 chooses a receipt or a charge twice, which would stop the run.
 
 ## What's only tested
-- Reading the rows and cells, and choosing an exchange rate.
+- Reading the rows and cells, which spellings are one employee or one number, and choosing an exchange
+  rate.
 - Which names are similar, learning names, and that a colleague's charge is from the same merchant.
-- Finding the pairs and the hotel pieces, and flagging the doubtful ones. Code that matched nothing would
-  meet the proofs, so tests on generated lists check that no cash is paid beside a charge that plainly
-  fits it.
+- Finding the pairs and the hotel pieces, and flagging the doubtful ones. Code that matched nothing, or
+  paired a receipt with another merchant's charge, would meet the proofs. So tests on generated lists
+  check that no cash is paid beside a charge that plainly fits it, and that an unflagged match is from
+  the receipt's merchant.
 - Finding a payment's other papers, such as a slip or a deposit's receipt, and that their names and
   amounts fit. Tests on generated stays and dinners check that none of them gets cash.
 - Finding colleagues' charges, and that a repeated receipt with no number only supports an equal amount.
@@ -117,5 +119,7 @@ chooses a receipt or a charge twice, which would stop the run.
 
 Matching is a judgment, and can be wrong. test/year.py makes up a year of travel with 52,000 charges,
 where the truth is known. 99% of them get the right receipt, or rightly none, 99.8% of the false cash
-claims are stopped, and 2% of the honest ones are stopped too. That takes half a second. A million
-charges take about 12 seconds and 2 GB.
+claims are stopped, and 2% of the honest ones are stopped too. That takes about a second. A million
+charges take about half a minute and 2 GB. Lines that are all alike take longer: 4,000 stays at one hotel
+on one card, or 20,000 equal fees on one day, take about 10 seconds, and twice as many take at least
+four times as long.
