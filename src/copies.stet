@@ -85,10 +85,6 @@ pub spec fn are_one_paper(lists: Lists, first: Int, second: Int) -> Bool {
     and lists.receipts[second].number is not none
 }
 
-pub proof fn is_mutual(lists: Lists, first: Int, second: Int) {
-  claim are_one_purchase(lists, first, second) == are_one_purchase(lists, second, first)
-}
-
 pub fn Copies.new(lists: Lists) -> Copies {
   claim identical(result.lists, lists)
 

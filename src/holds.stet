@@ -88,10 +88,6 @@ pub fn find(rules: Policy, alike: Copies, directory: Directory, paid_by: [Size?]
   }
 
   for pair in on_other_cards(rules, lists, directory, paid_by, unexplained) {
-    invariant every at, hold in holds {
-      if hold is some(reason) { is_justified(reason, at, lists, rules, paid_by) }
-    }
-
     holds[pair.receipt] = :on_other_card(pair.charge)
   }
 

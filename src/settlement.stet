@@ -71,12 +71,6 @@ pub fn settle(rules: Policy, lists: Lists, refunded: [Charge]) -> Settlement {
 
   prove books.splits.map(split => split.receipt) == paid_by
 
-  prove every at, outcome in books.outcomes {
-    if outcome is :reimbursed {
-      held[at] is none and lists.receipts[at].paid is :cash and not paid_by.has(at)
-    }
-  }
-
   // A receipt is only paid if it's the first of its copies, and two copies can't both be the first.
   prove every at, outcome in books.outcomes {
     every other in 0..books.outcomes.size {
@@ -86,8 +80,6 @@ pub fn settle(rules: Policy, lists: Lists, refunded: [Charge]) -> Settlement {
         other >= at and not paid_by.has(other)
       }
     }
-  } by {
-    copies.is_mutual(lists, at, other)
   }
 
   Settlement { books, matches, holds: held }

@@ -4,7 +4,6 @@ part sheet_rules
 import json { Json }
 import time
 import ./expenses { Amount, Charge, Employee, Foreign, Money, Paid, Receipt, Statement }
-import ./holds { Hold }
 import ./ledger { Ledger, Outcome }
 import ./lists { Lists }
 import ./matching { Match }
