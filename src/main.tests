@@ -370,3 +370,18 @@ test "a stray space in a name doesn't make another employee, who'd be paid cash"
     expect printed("").contains("R3  2026-03-03  Luigi's  50.00  charged as C3\n")
   })
 }
+
+test "a charge in another currency is refused" with scenarios {
+  statement = """
+    id,employee,date,merchant,amount,currency
+    C1,Ann,2026-03-01,STAPLES,20.15,usd
+    C2,Ann,2026-03-02,SHELL,30.00,
+    C3,Ann,2026-03-03,ICHIRAN,5000,JPY
+    """
+  with_tool(() => {
+    write_file("charges", statement)
+    expect run_command("charges receipts") == refusal("charges: line 4: currency must be USD")
+    expect run_command("charges receipts --currency JPY")
+      == refusal("charges: line 2: currency must be JPY")
+  })
+}
