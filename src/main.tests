@@ -385,3 +385,30 @@ test "a charge in another currency is refused" with scenarios {
       == refusal("charges: line 2: currency must be JPY")
   })
 }
+
+table Unit | cell: Str | code: Str? {
+  blank    | ""        | none
+  spaces   | "  "      | none
+  dollars  | "USD"     | "USD"
+  mixed    | " uSd "   | "USD"
+  euros    | "eur"     | "EUR"
+  yen      | "JPY"     | "JPY"
+  symbol   | "$"       | "$"
+}
+
+test "a statement is only read if all of it is in the card's currency" (
+  drawn: List<(Unit, i8)>,
+  is_european: Bool,
+) with scenarios {
+  home: Str = if is_european { "EUR" } else { "USD" }
+  var statement = "id,employee,date,merchant,amount,Currency\n"
+  for at, (unit, amount) in drawn { statement += "C{at},Ann,2026-03-01,A,{amount},{unit.cell}\n" }
+  with_tool(() => {
+    write_file("charges", statement)
+    ended = run_command("charges receipts --currency {home}")
+    match drawn.find_where(((unit, _)) => unit.code is some(code) and code != home) {
+      some(at) => expect ended == refusal("charges: line {at + 2}: currency must be {home}")
+      none => expect ended.exit_code == 0
+    }
+  })
+}
