@@ -43,7 +43,7 @@ written as 2026-03-31, and amounts as 1234.50, up to a billion. An id is used on
 
 | File | Columns |
 |-|-|
-| Charges | `id`, `employee`, `date` that it posted, `merchant`, and `amount`, which is negative for a refund |
+| Charges | `id`, `employee`, `date` that it posted, `merchant`, `amount`, which is negative for a refund, and optionally `currency`, which has to be blank or the card's |
 | Receipts | `id`, `employee`, `date` (for a hotel, check-out), `merchant`, `category`, `paid` (`card` or `cash`), `amount`, and optionally `currency` and the `number` that's printed on it |
 | Rates | `date`, `currency`, and `rate`, which is what one unit costs in the card's currency (USD, or `--currency`). A foreign receipt takes the nearest, and needs one within 31 days |
 

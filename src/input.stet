@@ -2,7 +2,8 @@
 // rows never changes the answer.
 import unicode
 import ./expenses {
-  Amount, Category, Charge, Employee, Foreign, ForeignMoney, Money, Paid, Receipt, Statement,
+  Amount, Category, Charge, Currency, Employee, Foreign, ForeignMoney, Money, Paid, Receipt,
+  Statement,
 }
 import ./rates { Rates }
 import ./rows
@@ -17,7 +18,8 @@ spec fn receipts_are_ordered(lines: [Receipt]) -> Bool {
   lines.all_distinct(line => line.id) and lines.sorted((a, b) => (a.date, a.id) < (b.date, b.id))
 }
 
-pub fn read_statement(text: Str) -> Statement {
+// `home` is the card's currency.
+pub fn read_statement(text: Str, home: Currency) -> Statement {
   claim if succeeds {
     charges_are_ordered(result.charges) and charges_are_ordered(result.refunds)
   }
@@ -28,6 +30,10 @@ pub fn read_statement(text: Str) -> Statement {
     invariant every line in statement.refunds { ids.has(line.id) }
     invariant statement.charges.all_distinct(line => line.id)
     invariant statement.refunds.all_distinct(line => line.id)
+
+    if row.optional("currency") is some(code) and code.upper_ascii() != home {
+      fail row.mistake("currency must be {home}")
+    }
 
     signed = read_money(row)
     edit lines = if signed < 0 { statement.refunds } else { statement.charges }

@@ -4,7 +4,7 @@ import ./rows { Mistake }
 
 const charge_columns = "id,employee,date,merchant,amount\n"
 
-fn read_charges(text: Str) -> List<Charge> { read_statement(text).charges }
+fn read_charges(text: Str) -> List<Charge> { read_statement(text, "USD").charges }
 
 test "columns may come in any case and order, with others among them" {
   text =
@@ -20,7 +20,7 @@ test "charges are sorted by date and id" {
 }
 
 test "a negative amount is a refund" {
-  statement = read_statement("{charge_columns}C1,Ann,2026-03-02,A,-5\n")
+  statement = read_statement("{charge_columns}C1,Ann,2026-03-02,A,-5\n", "USD")
   expect statement.charges.is_empty() and statement.refunds.map(refund => refund.amount) == [5]
 }
 
@@ -120,7 +120,7 @@ test "a # by itself is no number" {
 
 test "refunds and receipts are sorted by date and id too" {
   text = "C3,Ann,2026-03-02,A,-1\nC2,Ann,2026-03-02,A,-1\nC9,Ann,2026-03-01,A,-1\n"
-  expect read_statement(charge_columns + text).refunds.map(refund => refund.id)
+  expect read_statement(charge_columns + text, "USD").refunds.map(refund => refund.id)
     == ["C9", "C2", "C3"]
   expect read_all(receipt_columns + text.replace("-1\n", "taxi,cash,1\n")).map(line => line.id)
     == ["C9", "C2", "C3"]
@@ -139,7 +139,7 @@ test "every row is read once, and their order changes nothing" (
     receipts.push("{at},Ann,2026-03-0{day},A,taxi,cash,{Money.units(cents.abs())}\n")
   }
 
-  statement = read_statement(charge_columns + charges.join(""))
+  statement = read_statement(charge_columns + charges.join(""), "USD")
   read = read_all(receipt_columns + receipts.join(""))
   expect statement.charges.size + statement.refunds.size == drawn.size and read.size == drawn.size
   for at, (_, cents) in drawn {
@@ -150,7 +150,7 @@ test "every row is read once, and their order changes nothing" (
 
   rng.shuffle(edit charges)
   rng.shuffle(edit receipts)
-  expect read_statement(charge_columns + charges.join("")) == statement
+  expect read_statement(charge_columns + charges.join(""), "USD") == statement
   expect read_all(receipt_columns + receipts.join("")) == read
 }
 

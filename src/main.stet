@@ -59,7 +59,7 @@ fn run(options: Options) -> Text {
     (rules.tip, rules.rate_margin) == (options.tip, options.rate_margin)
       and (rules.posting_days, rules.late_days, rules.deposit_days)
         == (options.posting_days, options.late_days, options.deposit_days)
-      and (any input.read_statement(_) returned read { read == statement })
+      and (any input.read_statement(_, _) returned read { read == statement })
       and (any input.read_receipts(_, _) returned read { read == receipts })
       and receipts.all_distinct(receipt => receipt.id)
   }
@@ -71,7 +71,7 @@ fn run(options: Options) -> Text {
     }
   }
 
-  statement = load(options.charges, input.read_statement)
+  statement = load(options.charges, text => input.read_statement(text, options.currency))
   exchange = match options.rates {
     some(file) => load(file, text => rates.read_rates(text, options.currency))
     none => Rates(options.currency)
