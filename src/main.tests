@@ -412,3 +412,54 @@ test "a statement is only read if all of it is in the card's currency" (
     }
   })
 }
+
+// Checks the whole report on two files. A euro is worth 1.10.
+fn expect_report(statement: Str, papers: Str, stdout: Str) {
+  with_tool(() => {
+    write_file("charges", statement)
+    write_file("receipts", papers)
+    write_file("rates", "date,currency,rate\n2026-03-01,EUR,1.10\n")
+    expect run_command("charges receipts --all --rates rates") == CommandResult { stdout }
+  })
+}
+
+test "accents, or a surname that's put first, don't make another employee" with scenarios {
+  statement = """
+    id,employee,date,merchant,amount
+    C1,JOSE GARCIA,2026-03-03,LUIGIS,60.00
+    C2,"LEE, ANN",2026-03-04,STAPLES,20.15
+    """
+  papers = """
+    id,employee,date,merchant,category,paid,amount,currency,number
+    R1,José García,2026-03-02,Luigi's,restaurant,cash,50.00,,
+    R2,Ann Lee,2026-03-03,Staples,supplies,card,20.15,,
+    """
+  stdout = """
+    LEE, ANN
+      Card: 20.15 charged = 20.15 supported + 0.00 unsupported
+      Charges lacking receipts: none
+      Cash to reimburse: none
+      Apparently claimed twice: none
+      Other matches: 20.15
+        C2  2026-03-04  STAPLES  20.15  R2 (Staples, 20.15)
+
+    JOSE GARCIA
+      Card: 60.00 charged = 60.00 supported + 0.00 unsupported
+      Charges lacking receipts: none
+      Cash to reimburse: none
+      Apparently claimed twice: none
+      Claimed as cash, but on the card: 50.00
+        R1  2026-03-02  Luigi's  50.00  charged as C1
+      Other matches: 60.00
+        C1  2026-03-03  LUIGIS  60.00  R1 (Luigi's, 50.00) with a tip of 10.00
+
+    """
+  expect_report(statement, papers, stdout)
+}
+
+test "--employee is read like the names in the files" with scenarios {
+  with_tool(() => {
+    write_file("charges", charges.replace("Ann", "JOSE GARCIA"))
+    expect printed("--employee García,José").starts_with("JOSE GARCIA\n")
+  })
+}
