@@ -24,8 +24,6 @@
   - a copy under a name that's neither similar nor learned, even with the same number
 
   And if a bill and its slip both say card, each can support a charge at that merchant.
-- **Is "JOSE" the same employee as "José", or "LEE, ANN" as "Ann Lee"?** They get separate sheets, so
-  nothing is matched, and cash may be paid for what's on the card. Both files have to spell a name alike.
 - **Can a receipt with no number be the original of two with different numbers?** Both are held as its
   copies, though at most one can be.
 
@@ -44,7 +42,10 @@
 10. The order of a file's rows never changes the answer.
 
 ## Other rules
-- Employees are told apart by name, whatever its case and spacing.
+- Employees are told apart by name, in `--employee` too, whatever its case, its spacing and the accents
+  on its Latin letters. Letters such as ø, ł and æ count as o, l and ae. A name with exactly one comma is
+  read with the part after it first. Sheets are in order of the name so read, and are headed by the
+  spelling on the first charge, or else receipt, or else refund.
 - One bad row stops the whole run.
 - Stronger evidence is matched first, and on the same evidence a card receipt comes before a cash one.
 - A charge may post one day before its receipt, because of time zones, whatever the limits are.

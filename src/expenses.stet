@@ -1,4 +1,5 @@
 // What the two lists hold.
+import text_search
 import time
 import unicode
 
@@ -18,11 +19,34 @@ pub type ForeignMoney = Decimal(3)
 
 pub data Foreign { amount: ForeignMoney, currency: Currency }
 
-// The two lists may spell a name with different cases and spaces, so people are compared by `key`.
+// The two lists may spell a name differently, so people are compared by `key`.
 pub data Employee { name: Text, key: Text }
 
 pub fn Employee.new(name: Str) -> Employee {
-  Employee { name, key: unicode.name_key(unicode.words(name).join(" ")) }
+  in_order = if name.split(',').list() is [surname, given] {
+    "{given} {surname}"
+  } else {
+    Text(name)
+  }
+
+  Employee { name, key: without_accents(unicode.name_key(unicode.words(in_order).join(" "))) }
+}
+
+// Only Latin letters lose their marks. In other scripts, a mark often makes another letter.
+fn without_accents(take name: Text) -> Text {
+  if name.is_ascii() { return name }
+
+  var plain = ""
+  for marked in unicode.graphemes(name) {
+    letter = marked.char_list()[0]
+    plain += if unicode.script(letter) is :latin {
+      text_search.fold("{letter}")
+    } else {
+      Text(marked)
+    }
+  }
+
+  plain
 }
 
 // In JSON, an employee is just a name.
