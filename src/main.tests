@@ -463,3 +463,28 @@ test "--employee is read like the names in the files" with scenarios {
     expect printed("--employee García,José").starts_with("JOSE GARCIA\n")
   })
 }
+
+test "a copy with the same date, price and number isn't paid under another name" with scenarios {
+  statement = """
+    id,employee,date,merchant,amount
+    """
+  papers = """
+    id,employee,date,merchant,category,paid,amount,currency,number
+    R1,Ann,2026-03-02,Blue Door Cafe,restaurant,cash,51.37,,4411
+    R2,Ann,2026-03-02,JKL Holdings,restaurant,cash,51.37,,4411
+    R3,Ann,2026-03-02,Staples,supplies,cash,12.00,,4411
+    """
+  stdout = """
+    Ann
+      Card: 0.00 charged = 0.00 supported + 0.00 unsupported
+      Charges lacking receipts: none
+      Cash to reimburse: 63.37
+        R1  2026-03-02  Blue Door Cafe  51.37
+        R3  2026-03-02  Staples         12.00
+      Apparently claimed twice: 51.37
+        R2  2026-03-02  JKL Holdings  51.37  looks like Ann's R1
+      Other matches: none
+
+    """
+  expect_report(statement, papers, stdout)
+}
