@@ -1,6 +1,6 @@
 // Takes the two lists through learning, matching, holding and refunds, to a ledger.
 import ./copies { Copies }
-import ./expenses { Charge }
+import ./expenses { Charge, Receipt }
 import ./holds { Hold }
 import ./learning
 import ./ledger { Ledger }
@@ -26,6 +26,15 @@ pub fn settle(rules: Policy, lists: Lists, refunded: [Charge]) -> Settlement {
     every other, others in result.books.outcomes {
       if outcome is :reimbursed and other != at and copies.are_one_purchase(lists, at, other) {
         others is not :reimbursed and others is not :on_card
+      }
+    }
+  }
+
+  // Whatever counts as a copy, receipts that show the same things are never both paid.
+  claim every at, outcome in result.books.outcomes {
+    every other, others in result.books.outcomes {
+      if other != at and show_the_same(lists.receipts[at], lists.receipts[other]) {
+        outcome is :held | :waiting or others is :held | :waiting
       }
     }
   }
@@ -83,4 +92,10 @@ pub fn settle(rules: Policy, lists: Lists, refunded: [Charge]) -> Settlement {
   }
 
   Settlement { books, matches, holds: held }
+}
+
+// Says that two receipts have the same date, price and number.
+spec fn show_the_same(a: Receipt, b: Receipt) -> Bool {
+  a.number is not none
+    and (a.date, a.amount, a.foreign, a.number) == (b.date, b.amount, b.foreign, b.number)
 }
