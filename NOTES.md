@@ -21,7 +21,7 @@
   - a bill and its slip with a tip, or a foreign bill and its conversion, if both say cash
   - a cash bill whose slip is a colleague's, or shows another number
   - a cash receipt that's on a colleague's card with a tip or a conversion
-  - a copy under a name that's neither similar nor learned, even with the same number
+  - a copy under a name that's neither similar nor learned, unless its date, price and number all agree
 
   And if a bill and its slip both say card, each can support a charge at that merchant.
 - **Can a receipt with no number be the original of two with different numbers?** Both are held as its
@@ -33,7 +33,8 @@
    within the limit is supported.
 3. Every charge's cents are divided exactly into supported and unsupported amounts.
 4. A receipt never supports more than it's worth, however many pieces it was paid in.
-5. Nobody is paid twice for the same receipt.
+5. Nobody is paid twice for the same receipt. Receipts with the same date, price and number are never
+   both paid, whatever their merchants' names.
 6. No receipt gets lost: a cash receipt is reimbursed in full, or its owner is told why not.
 7. Every charge, receipt and refund is on its owner's sheet, exactly once.
 8. A receipt only supports its owner's charges. A charge has at most one receipt, and only a hotel

@@ -89,6 +89,7 @@ is what the report and the JSON are written from. They hold for any run that fin
 - A receipt that's matched to the card is never also reimbursed as cash.
 - A receipt isn't reimbursed if a copy of it is reimbursed or is matched to the card. A copy is from a
   merchant with a similar name, shares two of the date, price and number, and has no different number.
+  If it shares all three, its merchant's name doesn't matter.
 - Two copies that show the same number never both support charges.
 - A cash receipt is reimbursed in full unless it's matched or held. It's only held as a copy of
   another receipt, as the bill or slip of its owner's card receipt, because it could support a charge

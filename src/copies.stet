@@ -61,7 +61,8 @@ spec fn is_indexed(receipts: [Receipt], by_clue: Map<Clue, List<Size>>) -> Bool 
 }
 
 // Two receipts claim the same purchase if their merchants' names resemble each other, their numbers
-// don't differ, and at least two of their date, price and number are the same.
+// don't differ, and at least two of their date, price and number are the same. If all three are,
+// the names don't matter.
 pub spec fn are_one_purchase(lists: Lists, first: Int, second: Int) -> Bool {
   a = lists.receipts.get(first) else return false
   b = lists.receipts.get(second) else return false
@@ -69,12 +70,12 @@ pub spec fn are_one_purchase(lists: Lists, first: Int, second: Int) -> Bool {
   second_name = lists.receipt_names.get(second) else return false
   same_day = a.date == b.date
   same_price = a.foreign == b.foreign and (a.foreign is not none or a.amount == b.amount)
-  first_name.resembles(second_name)
-    and if a.number is some(one) and b.number is some(other) {
-      one == other and (same_day or same_price)
-    } else {
-      same_day and same_price
-    }
+  same_merchant = first_name.resembles(second_name)
+  if a.number is some(one) and b.number is some(other) {
+    one == other and if same_merchant { same_day or same_price } else { same_day and same_price }
+  } else {
+    same_merchant and same_day and same_price
+  }
 }
 
 // Two copies that show the same number are surely one piece of paper.
@@ -130,12 +131,14 @@ fn Copies.near(self, at: Size) -> List<Size> {
 }
 
 // Receipts from one merchant are alike if two of their date, price and number are the same, whoever
-// submitted them.
+// submitted them. If all three are, one merchant has just gone by two names.
 fn Copies.are_alike(self, first: Size, second: Size) -> Bool {
   a = @lists.receipts[first]
   b = @lists.receipts[second]
   same_day = a.date == b.date
   same_price = price(a) == price(b)
+  if same_day and same_price and have_same_number(a, b) { return true }
+
   agree = if have_same_number(a, b) { same_day or same_price } else { same_day and same_price }
   agree and not have_different_numbers(a, b) and @names_resemble(first, second)
 }

@@ -63,3 +63,16 @@ test "a slip may be above its bill by the largest tip, and no more" {
   expect originals([lunch(), Receipt { ..lunch(), amount: 62.50 }], matched: [1]) == [1, -1]
   expect originals([lunch(), Receipt { ..lunch(), amount: 62.51 }], matched: [1]) == [-1, -1]
 }
+
+test "under another name, a copy has to have the same date, price and number" {
+  renamed = Receipt { ..receipt(1, "JKL", :other, 50, :cash, by: each("Ann", "Bob")), number: "7" }
+  expect originals([numbered("7"), renamed]) == [-1, 0]
+
+  other = each(
+    Receipt { ..renamed, date: march(2) },
+    Receipt { ..renamed, amount: 55 },
+    Receipt { ..renamed, number: none },
+    in_euros(renamed),
+  )
+  expect originals([numbered("7"), other]) == [-1, -1]
+}
