@@ -488,3 +488,40 @@ test "a copy with the same date, price and number isn't paid under another name"
     """
   expect_report(statement, papers, stdout)
 }
+
+test "a brand of two letters isn't lost with its branch's number" with scenarios {
+  statement = """
+    id,employee,date,merchant,amount
+    C1,Ann,2026-03-14,BP1234 SEATTLE,45.10
+    C2,Bob,2026-03-03,BP1234 SEATTLE,38.00
+    C3,Bob,2026-03-05,QT0412 SEATTLE,-38.00
+    """
+  papers = """
+    id,employee,date,merchant,category,paid,amount,currency,number
+    R1,Ann,2026-03-02,BP,fuel,cash,45.10,,
+    """
+  stdout = """
+    Ann
+      Card: 45.10 charged = 45.10 supported + 0.00 unsupported
+      Charges lacking receipts: none
+      Cash to reimburse: none
+      Apparently claimed twice: none
+      Claimed as cash, but on the card: 45.10
+        R1  2026-03-02  BP  45.10  charged as C1
+      Matches to check: 45.10
+        C1  2026-03-14  BP1234 SEATTLE  45.10  R1 (BP, 45.10): posted late
+      Other matches: none
+
+    Bob
+      Card: 38.00 charged = 0.00 supported + 38.00 unsupported
+      Charges lacking receipts: 38.00
+        C2  2026-03-03  BP1234 SEATTLE  38.00
+      Cash to reimburse: none
+      Apparently claimed twice: none
+      Refunds: 38.00
+        C3  2026-03-05  QT0412 SEATTLE  38.00
+      Other matches: none
+
+    """
+  expect_report(statement, papers, stdout)
+}
