@@ -43,6 +43,8 @@ test "any name resembles itself, and the order doesn't matter" (a: Text, b: Text
 table Brand | written: Str {
   chipotle  | "Chipotle"
   cvs       | "CVS"
+  bp        | "BP"
+  qt        | "QT"
   eleven    | "7-Eleven"
   adlon     | "Hotel Adlon"
   bristol   | "Hotel Bristol"
@@ -66,3 +68,18 @@ test "a statement's name is its own brand's and no other's, wherever the branch'
   expect shown.resembles(Name(other.written)) == (brand == other)
   expect (shown.key == on_statement(other, " ", 1, "").key) == (brand == other)
 }
+
+type Capital = u8 where 'A' <= it <= 'Z'
+
+test "a brand that's run into its branch's number is read as if there were a space" (
+  first: Capital,
+  second: Capital,
+  rest: List<Capital>,
+  branch: u16,
+) {
+  brand = "{Char(first)}{Char(second)}{rest.map(letter => "{Char(letter)}").join("")}"
+  expect Name("{brand}{branch} SEATTLE") == Name("{brand} {branch} SEATTLE")
+}
+
+// The letters of an ordinal are no brand.
+expect Name("5TH AVENUE DELI").resembles(Name("Fifth Avenue Deli"))
