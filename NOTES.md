@@ -57,6 +57,8 @@
   cents. A charge that rival card receipts need goes to none of them, and not to a cash one either.
 - A match is sure if the receipt says "card", the amounts are the same, it posted in time, and neither
   has a rival from another merchant. A whole amount such as 20.00 isn't enough if the names differ.
+- A brand of two letters or more may be run into its branch's number, so BP1234 is read as BP 1234. One
+  letter with digits, as in T1234, is taken for a code.
 - A name is learned if most of its sure matches agree. It serves every employee, for that run.
   It holds for all of a merchant's branches, but not for a namesake in another trade.
 - A hotel bill's pieces may be any combination of the 12 charges nearest to check-out, an unbroken run

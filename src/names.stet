@@ -62,10 +62,12 @@ fn is_in_word(c: Char) -> Bool {
 fn is_filler(word: Str) -> Bool { filler.any(known => known == word) }
 fn has_digit(word: Str) -> Bool { word.bytes.any(byte => byte.is_digit()) }
 
-// A brand may be run into its branch's number. Dropping both would leave just the town.
+// A brand may be run into its branch's number. Dropping both would leave just the town. One
+// letter is more often part of a code, and two after a number are an ordinal's, as in "5th".
 fn without_number(word: Str) -> Text {
   letters = unicode.trim_where(word, c => c.is_digit())
-  if letters.size >= 3 and not has_digit(letters) { letters } else { word }
+  is_brand = letters.size >= 3 or (letters.char_count() == 2 and word.starts_with(letters))
+  if is_brand and not has_digit(letters) { letters } else { word }
 }
 
 // A name such as "76" or "Taxi" keeps its words, since it has no better ones.
