@@ -525,3 +525,44 @@ test "a brand of two letters isn't lost with its branch's number" with scenarios
     """
   expect_report(statement, papers, stdout)
 }
+
+test "a refund of a foreign overcharge is set against it, if the rest is explained" with scenarios {
+  statement = """
+    id,employee,date,merchant,amount
+    C1,Ann,2026-03-03,SNCF,160.00
+    C2,Ann,2026-03-05,SNCF,-50.00
+    C3,Bob,2026-03-10,SNCF,160.00
+    C4,Bob,2026-03-12,SNCF,-55.51
+    """
+  papers = """
+    id,employee,date,merchant,category,paid,amount,currency,number
+    R1,Ann,2026-03-02,SNCF,train,card,100.00,EUR,
+    R2,Bob,2026-03-09,SNCF,train,card,100.00,EUR,
+    """
+  stdout = """
+    Ann
+      Card: 160.00 charged = 160.00 supported + 0.00 unsupported
+      Charges lacking receipts: none
+      Cash to reimburse: none
+      Apparently claimed twice: none
+      Refunds: 50.00
+        C2  2026-03-05  SNCF  50.00  set against C1
+      Matches to check: 160.00
+        C1  2026-03-03  SNCF  160.00  R1 (SNCF, EUR 100): same merchant, but the amounts differ
+      Other matches: none
+
+    Bob
+      Card: 160.00 charged = 115.50 supported + 44.50 unsupported
+      Charges lacking receipts: 44.50
+        C3  2026-03-10  SNCF  44.50  R2 supports 115.50 of 160.00
+      Cash to reimburse: none
+      Apparently claimed twice: none
+      Refunds: 55.51
+        C4  2026-03-12  SNCF  55.51
+      Matches to check: 160.00
+        C3  2026-03-10  SNCF  160.00  R2 (SNCF, EUR 100): same merchant, but the amounts differ
+      Other matches: none
+
+    """
+  expect_report(statement, papers, stdout)
+}
