@@ -1,0 +1,151 @@
+// Compares the steps that follow the matching with a slow, plain model of their rules. The lines
+// are drawn from a few values, so that they often compete. Whole amounts teach no names.
+import ./expenses { Amount, Category, Money, Paid, Statement }
+import ./samples
+
+table Merchant | category: Category {
+  hilton       | :hotel
+  sncf         | :train
+  luigis       | :restaurant
+}
+
+table Price | amount: Amount {
+  small     | 50
+  bill      | 100
+  above     | 104
+  large     | 150
+}
+
+table Wait | days: Int {
+  same     | 0
+  next     | 1
+  late     | 30
+  too_late | 31
+  before   | -30
+}
+
+data Drawn { is_bobs: Bool, day: Wait, merchant: Merchant, price: Price }
+
+// A charge after a receipt, which may be given back.
+data Attempt { wait: Wait, price: Price?, refund: GivenBack? }
+type GivenBack = whole | part
+
+type Line =
+  | charge(Drawn)
+  | refund(Drawn)
+  | purchase(Drawn, paid: Paid, is_foreign: Bool, attempts: List<Attempt>)
+
+fn Drawn.owner(self) -> Str {
+  if @is_bobs { "Bob" } else { "Ann" }
+}
+
+fn Drawn.charge(self, amount: Amount, wait: Int = 0) -> Charge {
+  samples.charge(@day.days + wait, @merchant.name, amount, @owner())
+}
+
+fn lists_of(lines: [Line]) -> (Statement, List<Receipt>) {
+  var statement = Statement {}, receipts = List<Receipt>()
+  for line in lines.first_items(8) {
+    match line {
+      :charge(drawn) => statement.charges.push(drawn.charge(drawn.price.amount))
+      :refund(drawn) => statement.refunds.push(drawn.charge(drawn.price.amount))
+      :purchase(drawn, paid, is_foreign, attempts) => {
+        merchant = drawn.merchant
+        home = samples.receipt(
+          drawn.day.days,
+          merchant.name,
+          merchant.category,
+          drawn.price.amount,
+          paid,
+          drawn.owner(),
+        )
+        receipts.push(if is_foreign { samples.in_euros(home) } else { home })
+        for attempt in attempts.first_items(4) {
+          amount = (attempt.price else drawn.price).amount
+          statement.charges.push(drawn.charge(amount, attempt.wait.days))
+          given = attempt.refund else continue
+          back: Amount = if given is :whole { amount } else { 50 }
+          statement.refunds.push(drawn.charge(back, attempt.wait.days))
+        }
+      }
+    }
+  }
+
+  statement.charges.sort_by(charge => charge.posted)
+  statement.refunds.sort_by(refund => refund.posted)
+  (statement, receipts.sorted_by(receipt => receipt.date))
+}
+
+// `paid_by` has each charge's receipt, and `cancels` each refund's charge.
+data Model {
+  charges: List<Charge>,
+  receipts: List<Receipt>,
+  refunds: List<Charge>,
+  paid_by: List<Size?>,
+  cancels: List<Size?>,
+}
+
+fn Model.positions(self) -> List<Size> { List<Size>.filled_by(@charges.size, at => at) }
+
+fn Model.pieces(self, receipt: Size) -> List<Size> {
+  @positions().filter(at => @paid_by[at] == receipt)
+}
+
+fn Model.total(self, pieces: [Size]) -> Money { pieces.sum(at => @charges[at].amount) }
+
+fn Model.lacking(self, charge: Size) -> Amount {
+  if @cancels.has(charge) { return 0 }
+  books = Ledger(Policy {}, @charges, @receipts, @paid_by, List.filled(@receipts.size, false))
+  books.splits[charge].unsupported
+}
+
+// Returns the charges whose card, merchant and date fit an unused refund, from the latest.
+fn Model.fitting(self, refund: Size) -> List<Size> {
+  if @cancels[refund] is not none { return [] }
+  line = @refunds[refund]
+  @positions().reversed().filter(at => {
+    charge = @charges[at]
+    (charge.employee, charge.merchant) == (line.employee, line.merchant)
+      and charge.posted <= line.posted
+  })
+}
+
+fn Model.cancel_what_lacks(edit self, refund: Size) {
+  found = @fitting(refund).first_where(at => @lacking(at) == @refunds[refund].amount) else return
+  @cancels[refund] = found
+}
+
+fn Model.cancel_overcharge(edit self, refund: Size) {
+  for at in @fitting(refund) {
+    receipt = @paid_by[at] else continue
+    rest = @total(@pieces(receipt)) - @refunds[refund].amount
+    if @lacking(at) > 0 and Policy {}.explains(@receipts[receipt], rest) {
+      @cancels[refund] = at
+      return
+    }
+  }
+}
+
+test "the steps after the matching agree with a plain model" (lines: List<Line>) {
+  (statement, receipts) = lists_of(lines)
+  lists = Lists(statement.charges, receipts)
+  alike = Copies(lists)
+  directory = learning.learn(Policy {}, lists)
+  var model = Model {
+    charges: statement.charges,
+    receipts,
+    refunds: statement.refunds,
+    paid_by: matching.match_all(Policy {}, lists, alike, directory).map(found => found?.receipt),
+    cancels: List<Size?>.filled(statement.refunds.size, none),
+  }
+
+  for refund in 0..statement.refunds.size { model.cancel_what_lacks(refund) }
+  for refund in 0..statement.refunds.size { model.cancel_overcharge(refund) }
+
+  settled = settle(Policy {}, lists, statement.refunds)
+  expect settled.books.refunds.map(refund => refund.cancels) == model.cancels
+  expect settled.matches.map(found => found?.receipt) == model.paid_by
+  for at, split in settled.books.splits {
+    expect split.receipt == model.paid_by[at] and split.unsupported == model.lacking(at)
+  }
+}
