@@ -39,7 +39,8 @@
 7. Every charge, receipt and refund is on its owner's sheet, exactly once.
 8. A receipt only supports its owner's charges. A charge has at most one receipt, and only a hotel
    bill has several charges.
-9. A refund only cancels a charge on the same card, and is used only once.
+9. A refund only cancels a charge on the same card, is used only once, and never supports more than its
+   own amount.
 10. The order of a file's rows never changes the answer.
 
 ## Other rules
@@ -82,5 +83,8 @@
 - A cash receipt is held if a colleague has a charge with no receipt, in time, for the same merchant
   and amount. That charge stays unsupported, unless it's refunded.
 - A refund is set against the latest charge from that merchant, on that day or earlier, that lacks
-  exactly that much, which then counts as supported. Any other refund is only listed, and none reduces
-  "charged".
+  exactly that much, which then counts as supported.
+- A refund that's still unused is set against the latest such charge that lacks support, and whose
+  receipt explains its charges less the refund. What it lacked counts as refunded, and its match is
+  listed as before.
+- Any other refund is only listed, and none reduces "charged".

@@ -70,15 +70,18 @@ pub type Ledger {
   // A tip within the limit is never left unsupported.
   claim every split in @splits { has_full_tip(split, @receipts, @policy) }
 
-  // What counts as refunded is just what the refunds gave back, and each names at most one charge.
-  claim every at, split in @splits { split.refunded.units == given_back(at, @refunds) }
+  // A refunded amount comes from exactly one refund, and each refund names at most one charge.
+  claim every at, split in @splits {
+    @refunds.count(refund => refund.cancels == at) == if split.refunded > 0 { 1 } else { 0 }
+  }
 
-  // A refund only cancels a charge that's already on the same card, and then all that it lacked.
+  // A refund only cancels a charge that's already on the same card, and then all that it lacked. It
+  // never supports more than its own amount.
   claim every refund in @refunds {
     if refund.cancels is some(at) {
       at < @charges.size
         and follows(refund.line, @charges[at])
-        and @splits[at].refunded == refund.line.amount
+        and 0 < @splits[at].refunded <= refund.line.amount
         and @splits[at].unsupported == 0
     }
   }
@@ -92,14 +95,6 @@ pub spec fn may_support(receipt: Receipt, charge: Charge, policy: Policy) -> Boo
 
 pub spec fn is_hotel(receipts: [Receipt], at: Int) -> Bool {
   receipts.get(at) is some(receipt) and receipt.category is :hotel
-}
-
-spec fn given_back(charge: Int, refunds: [Refund]) -> Int {
-  refunds.sum(refund => if refund.cancels is some(at) and at == charge {
-    refund.line.amount.units
-  } else {
-    0
-  })
 }
 
 pub spec fn follows(refund: Charge, charge: Charge) -> Bool {
@@ -267,25 +262,39 @@ table if_unmatched(paid: Paid, is_held: Bool) -> Outcome {
   :cash | false => :reimbursed
 }
 
-// Records a refund. If it cancels a charge, what that lacked counts as supported, because the
-// merchant gave it back.
-pub fn Ledger.add_refund(edit self, refund: Refund) {
-  proved require if refund.cancels is some(at) {
-    at < @charges.size
-      and follows(refund.line, @charges[at])
-      and 0 < @splits[at].unsupported == refund.line.amount
+// Records a refund, which is unused so far.
+pub fn Ledger.add_refund(edit self, line: Charge) {
+  claim @refunds == old @refunds + [Refund { line, cancels: none }]
+  claim @has_same_matches(old self) and @splits == old @splits
+
+  @refunds.push(Refund { line, cancels: none })
+}
+
+// What the charge lacked counts as supported, because the merchant gave it back.
+pub fn Ledger.set_against(edit self, refund: Size, charge: Size) {
+  require refund < @refunds.size and charge < @charges.size
+  proved require @refunds[refund].cancels is none
+  proved require follows(@refunds[refund].line, @charges[charge])
+  proved require 0 < @splits[charge].unsupported <= @refunds[refund].line.amount
+
+  claim @has_same_matches(old self) and @refunds.size == (old @refunds).size
+  claim every at, before in old @refunds {
+    @refunds[at] == if at == refund { Refund { ..before, cancels: charge } } else { before }
   }
 
-  claim @refunds == old @refunds + [refund] and @has_same_matches(old self)
-  claim every at, split in @splits { refund.cancels == at or split == (old @splits)[at] }
-
-  if refund.cancels is some(at) {
-    edit split = @splits[at]
-    split.refunded = refund.line.amount
-    split.unsupported = 0
+  claim every at, before in old @splits {
+    @splits[at]
+      == if at == charge {
+        Split { ..before, refunded: before.unsupported, unsupported: 0 }
+      } else {
+        before
+      }
   }
 
-  @refunds.push(refund)
+  edit split = @splits[charge]
+  split.refunded = split.unsupported
+  split.unsupported = 0
+  @refunds[refund].cancels = charge
 }
 
 // Says that the two differ only in their refunds.

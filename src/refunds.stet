@@ -1,6 +1,7 @@
-// Sets refunds against charges that have no receipt, such as a hotel's returned deposit.
-import ./expenses { Amount, Charge }
+// Sets refunds against charges that lack support, such as a hotel's returned deposit.
+import ./expenses { Amount, Charge, Money }
 import ./ledger { Ledger, Refund }
+import ./lists { Lists }
 import ./names { Name }
 
 // The charges that lack some support, by their card and what they lack, in the ledger's order.
@@ -9,8 +10,8 @@ type Open = Map<(Text, Amount), List<Size>>
 // Adds the refunds to the ledger, each with the charge that it cancels, if any. A refund has to
 // equal all that's unsupported, since one for a different amount is probably for a different
 // purchase.
-pub fn apply(edit books: Ledger, refunds: [Charge]) {
-  proved require books.refunds.is_empty()
+pub fn apply(edit books: Ledger, lists: Lists, refunds: [Charge]) {
+  proved require books.refunds.is_empty() and lists.charges == books.charges
   claim books.has_same_matches(old books)
 
   // Each refund is used once, and the ledger gets no others.
@@ -26,9 +27,40 @@ pub fn apply(edit books: Ledger, refunds: [Charge]) {
     invariant every refund in books.refunds { is_well_placed(refund, books) }
     invariant lists_only_open(open, books) and lists_all_open(open, books, books.splits.size)
 
+    merchant = Name(line.merchant)
     edit candidates = open.get_or_insert((line.employee.key, line.amount), [])
-    latest = candidates.find_last_where(at => could_cancel(line, books.charges[at]))
-    books.add_refund(Refund { line, cancels: latest.map(position => candidates.remove(position)) })
+    latest = candidates.find_last_where(at => could_cancel(line, merchant, lists, at))
+    books.add_refund(line)
+    if latest is some(position) { books.set_against(done, candidates.remove(position)) }
+  }
+}
+
+// A margin or a tip can cover part of an overcharge, so that its refund is for more than the charge
+// lacks. This sets each unused refund against the latest charge whose receipt explains the rest.
+pub fn cancel_overcharges(edit books: Ledger, lists: Lists) {
+  proved require lists.charges == books.charges
+
+  var charged = List<Money>.filled(books.receipts.size, 0), short = Map<Text, List<(Size, Size)>>()
+  for at, split in books.splits {
+    receipt = split.receipt else continue
+    charged[receipt] += books.charges[at].amount
+    if split.unsupported > 0 {
+      short.get_or_insert(books.charges[at].employee.key, []).push((at, receipt))
+    }
+  }
+
+  for at in 0..books.refunds.size {
+    if books.refunds[at].cancels is not none { continue }
+    line = books.refunds[at].line
+    merchant = Name(line.merchant)
+    candidates = short.get(line.employee.key) else continue
+    latest = candidates.last_where(((charge, receipt)) => {
+      0 < books.splits[charge].unsupported <= line.amount
+        and books.policy.explains(books.receipts[receipt], charged[receipt] - line.amount)
+        and could_cancel(line, merchant, lists, charge)
+    })
+
+    if latest is some((charge, _)) { books.set_against(at, charge) }
   }
 }
 
@@ -85,8 +117,13 @@ fn find_open(books: Ledger) -> Open {
   open
 }
 
-fn could_cancel(refund: Charge, charge: Charge) -> Bool {
-  charge.posted <= refund.posted and has_same_merchant(refund, charge)
+// Says whether a refund's card, date and merchant fit a charge. `merchant` is the refund's own
+// name, which is slow to read again for each charge.
+pub fn could_cancel(refund: Charge, merchant: Name, lists: Lists, at: Size) -> Bool {
+  charge = lists.charges[at]
+  charge.employee.key == refund.employee.key
+    and charge.posted <= refund.posted
+    and merchant.resembles(lists.charge_names[at])
 }
 
 fn has_same_merchant(refund: Charge, charge: Charge) -> Bool {

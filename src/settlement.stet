@@ -76,7 +76,8 @@ pub fn settle(rules: Policy, lists: Lists, refunded: [Charge]) -> Settlement {
   held = holds.find(rules, alike, directory, paid_by)
   var books =
     Ledger(rules, lists.charges, lists.receipts, paid_by, held.map(hold => hold is not none))
-  refunds.apply(edit books, refunded)
+  refunds.apply(edit books, lists, refunded)
+  refunds.cancel_overcharges(edit books, lists)
 
   prove books.splits.map(split => split.receipt) == paid_by
 

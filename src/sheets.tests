@@ -80,14 +80,16 @@ test "every cent of every charge is accounted for" (lines: List<Line>, rules: Po
     sheet = sheets.first_where(sheet => sheet.employee == charge.employee) else panic("no sheet")
     line = sheet.charges.first_where(line => line.id == charge.id) else panic("no line")
     expect line.supported + line.unsupported == charge.amount
-    expect line.refunded
-      == sheet.refunds.filter(refund => refund.cancels == charge.id).sum(refund => refund.amount)
+    given = sheet.refunds.filter(refund => refund.cancels == charge.id).sum(refund => refund.amount)
 
     receipt = receipts.first_where(receipt => line.receipt == receipt.id) else {
-      expect line.supported == line.refunded
+      expect line.supported == line.refunded and line.refunded == given
       continue
     }
 
+    charged = sheet.charges.filter(piece => piece.receipt == receipt.id).sum(piece => piece.amount)
+    expect line.refunded == given
+      or (0 < line.refunded < given and rules.explains(receipt, charged - given))
     expect receipt.employee == charge.employee
     expect line.tip == 0 or receipt.category is :restaurant
   }
