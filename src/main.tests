@@ -566,3 +566,44 @@ test "a refund of a foreign overcharge is set against it, if the rest is explain
     """
   expect_report(statement, papers, stdout)
 }
+
+test "a receipt moves from a refunded charge to the one that replaced it" with scenarios {
+  statement = """
+    id,employee,date,merchant,amount
+    C1,Ann,2026-03-03,DELTA AIR,450.25
+    C2,Ann,2026-03-04,DELTA AIR,-450.25
+    C3,Ann,2026-03-05,DELTA AIR,450.25
+    C4,Bob,2026-03-03,STAPLES,50.25
+    C5,Bob,2026-03-03,STAPLES,-50.25
+    """
+  papers = """
+    id,employee,date,merchant,category,paid,amount,currency,number
+    R1,Ann,2026-03-02,Delta,flight,card,450.25,,
+    R2,Bob,2026-03-02,Staples,supplies,cash,50.25,,
+    """
+  stdout = """
+    Ann
+      Card: 900.50 charged = 900.50 supported + 0.00 unsupported
+      Charges lacking receipts: none
+      Cash to reimburse: none
+      Apparently claimed twice: none
+      Refunds: 450.25
+        C2  2026-03-04  DELTA AIR  450.25  set against C1
+      Other matches: 450.25
+        C3  2026-03-05  DELTA AIR  450.25  R1 (Delta, 450.25)
+
+    Bob
+      Card: 50.25 charged = 50.25 supported + 0.00 unsupported
+      Charges lacking receipts: none
+      Cash to reimburse: none
+      Apparently claimed twice: none
+      Claimed as cash, but on the card: 50.25
+        R2  2026-03-02  Staples  50.25  charged as C4
+      Refunds: 50.25
+        C5  2026-03-03  STAPLES  50.25
+      Other matches: 50.25
+        C4  2026-03-03  STAPLES  50.25  R2 (Staples, 50.25)
+
+    """
+  expect_report(statement, papers, stdout)
+}
