@@ -1,5 +1,6 @@
 // Compares the steps that follow the matching with a slow, plain model of their rules. The lines
 // are drawn from a few values, so that they often compete. Whole amounts teach no names.
+import time
 import ./expenses { Amount, Category, Money, Paid, Statement }
 import ./samples
 
@@ -115,6 +116,48 @@ fn Model.cancel_what_lacks(edit self, refund: Size) {
   @cancels[refund] = found
 }
 
+fn Model.days(self, receipt: Size, charge: Size) -> Int {
+  time.days_between(@receipts[receipt].date, @charges[charge].posted)
+}
+
+// Returns the owner's charges within the limits on days that have no receipt or refund.
+fn Model.open(self, receipt: Size) -> List<Size> {
+  first = if @receipts[receipt].category is :hotel { -120 } else { -1 }
+  @positions().filter(at => {
+    @charges[at].employee == @receipts[receipt].employee
+      and first <= @days(receipt, at) <= 30
+      and @paid_by[at] is none
+      and not @cancels.has(at)
+  })
+}
+
+// Charges under another name have to be in time, and a repeated receipt needs an equal amount.
+fn Model.could_have(self, receipt: Size, pieces: [Size], alike: Copies) -> Bool {
+  is_named = pieces.all(at => @charges[at].merchant == @receipts[receipt].merchant)
+  is_in_time =
+    pieces.all(at => @days(receipt, at) <= 7) and pieces.any(at => @days(receipt, at) >= -7)
+  repeats = alike.twins(receipt).map(twin => @total(@pieces(twin)))
+  Policy {}.explains(@receipts[receipt], @total(pieces))
+    and (is_named or is_in_time)
+    and repeats.all(total => total == 0 or total == @total(pieces))
+}
+
+fn Model.move_receipt(edit self, refund: Size, alike: Copies) {
+  for from in @fitting(refund).filter(at => @charges[at].amount == @refunds[refund].amount) {
+    receipt = @paid_by[from] else continue
+    if @pieces(receipt).any(at => @cancels.has(at)) { continue }
+    to = @open(receipt).first_where(at => {
+      at > from
+        and [@charges[from].merchant, @receipts[receipt].merchant].has(@charges[at].merchant)
+        and @could_have(receipt, @pieces(receipt).filter(piece => piece != from) + [at], alike)
+    }) else continue
+
+    @paid_by.swap(from, to)
+    @cancels[refund] = from
+    return
+  }
+}
+
 fn Model.cancel_overcharge(edit self, refund: Size) {
   for at in @fitting(refund) {
     receipt = @paid_by[at] else continue
@@ -140,6 +183,7 @@ test "the steps after the matching agree with a plain model" (lines: List<Line>)
   }
 
   for refund in 0..statement.refunds.size { model.cancel_what_lacks(refund) }
+  for refund in 0..statement.refunds.size { model.move_receipt(refund, alike) }
   for refund in 0..statement.refunds.size { model.cancel_overcharge(refund) }
 
   settled = settle(Policy {}, lists, statement.refunds)
