@@ -1,5 +1,5 @@
 // Settles the money, given which receipt goes with which charge. The rules about money are claims
-// here, and ask little of the matching: only what `Ledger.new` requires.
+// here, and ask little of the matching: only what the ledger's methods require.
 import time
 import ./expenses { Amount, Charge, Money, Paid, Receipt }
 import ./policy { Policy, Worth }
@@ -22,7 +22,8 @@ pub type Outcome = on_card | held | waiting | reimbursed
 // A refund on the statement, and the position of the charge that it's set against.
 pub data Refund { line: Charge, cancels: Size? }
 
-// There's a split for each charge, and an outcome for each receipt, at the same position.
+// There's a split for each charge, and an outcome for each receipt, at the same position. Each
+// receipt also has its `pieces`, which are its charges' positions, and what's `left` of its worth.
 pub type Ledger {
   pub readonly policy: Policy,
   pub readonly charges: List<Charge>,
@@ -30,8 +31,33 @@ pub type Ledger {
   pub readonly splits: List<Split>,
   pub readonly outcomes: List<Outcome>,
   pub readonly refunds: List<Refund>,
+  pub readonly pieces: List<List<Size>>,
+  left: List<Worth>,
 }
   claim @splits.size == @charges.size and @outcomes.size == @receipts.size
+  claim @pieces.size == @receipts.size and @left.size == @receipts.size
+  claim every at, split in @splits {
+    if split.receipt is some(receipt) { @pieces.get(receipt) is some(own) and own.has(at) }
+  }
+
+  claim every receipt, own in @pieces {
+    every at in own { at < @splits.size and @splits[at].receipt == receipt }
+  }
+
+  claim every at, receipt in @receipts {
+    drawn_from(at, @splits) + @left[at].units == most_cents(receipt, @policy)
+  }
+
+  // A receipt is on the card just if it has a charge. Only a cash one is reimbursed, and it never
+  // waits.
+  claim every at, outcome in @outcomes {
+    (outcome is :on_card) == (@pieces[at].size > 0)
+      and if @receipts[at].paid is :cash {
+        outcome is not :waiting
+      } else {
+        outcome is not :reimbursed
+      }
+  }
 
   // Every charge's cents are divided exactly into supported and unsupported amounts.
   claim every at, split in @splits { split.supported() + split.unsupported == @charges[at].amount }
@@ -135,15 +161,14 @@ spec fn is_used_up(at: Int, receipts: [Receipt], splits: [Split], policy: Policy
   receipts.get(at) is some(receipt) and drawn_from(at, splits) == most_cents(receipt, policy)
 }
 
-// `matches` has each charge's receipt, if it has one, and `is_held` has an entry for each receipt.
+// `matches` has each charge's receipt, if it has one.
 pub fn Ledger.new(
   policy: Policy,
-  take charges: List<Charge>,
-  take receipts: List<Receipt>,
+  charges: [Charge],
+  receipts: [Receipt],
   matches: [Size?],
-  is_held: [Bool],
 ) -> Ledger {
-  require matches.size == charges.size and is_held.size == receipts.size
+  require matches.size == charges.size
   require every found in matches {
     if found is some(at) { at < receipts.size }
   }
@@ -158,108 +183,71 @@ pub fn Ledger.new(
     }
   }
 
-  claim result.charges == old charges
-    and result.receipts == old receipts
+  claim result.charges == charges
+    and result.receipts == receipts
     and result.policy == policy
     and result.refunds.is_empty()
   claim every at, split in result.splits { split.receipt == matches[at] }
+  claim every outcome in result.outcomes { outcome is not :held }
 
-  claim every at, outcome in result.outcomes {
-    (outcome is :on_card) == matches.has(at)
-      and (outcome is :held) == (is_held[at] and not matches.has(at))
+  var books = Ledger {
+    policy,
+    charges,
+    receipts,
+    splits: charges.map(unsupported),
+    outcomes: receipts.map(receipt => if_unmatched(receipt.paid)),
+    refunds: [],
+    pieces: List.filled(receipts.size, List<Size>()),
+    left: receipts.map(receipt => policy.highest_worth(receipt)),
   }
 
-  // A cash receipt is reimbursed unless it's matched or held, and no other receipt is.
-  claim every at, outcome in result.outcomes {
-    (outcome is :reimbursed)
-      == (result.receipts[at].paid is :cash and not matches.has(at) and not is_held[at])
+  for charge, found in matches {
+    if found is some(receipt) { books.add_piece(receipt, charge) }
   }
 
-  splits = divide(policy, charges, receipts, matches)
-  outcomes = decide(receipts, matches, is_held)
-  Ledger { policy, charges, receipts, splits, outcomes, refunds: [] }
+  books
 }
 
-// A receipt's pieces draw on it in the order that they posted, so any excess falls on the last.
-fn divide(policy: Policy, charges: [Charge], receipts: [Receipt], matches: [Size?]) -> List<Split> {
-  require matches.size == charges.size
-  require every found in matches {
-    if found is some(at) { at < receipts.size }
-  }
-
-  claim result.size == charges.size
-  claim every at, split in result {
-    split.receipt == matches[at] and split.supported() + split.unsupported == charges[at].amount
-  }
-
-  claim every split in result { is_backed(split, receipts, policy) }
-  claim every at, receipt in receipts { drawn_from(at, result) <= most_cents(receipt, policy) }
-  claim every split in result {
-    if split.receipt is some(at) and split.tip + split.unsupported > 0 {
-      is_used_up(at, receipts, result, policy)
-    }
-  }
-
-  claim every split in result {
-    split.refunded == 0 and has_full_tip(split, receipts, policy)
-  }
-
-  var splits = List<Split>()
-  var left: List<Worth> = receipts.map(receipt => policy.highest_worth(receipt))
-  for position, charge in charges {
-    invariant every split in splits {
-      if split.receipt is some(at) and split.tip + split.unsupported > 0 { left.get(at) == 0 }
-    }
-
-    invariant every at, receipt in receipts {
-      drawn_from(at, splits) + left[at].units == most_cents(receipt, policy)
-    }
-
-    if matches[position] is some(at) {
-      by_receipt = min(charge.amount, left[at])
-      tip = min(charge.amount - by_receipt, policy.largest_tip(receipts[at], by_receipt))
-      left[at] -= by_receipt
-      splits.push(Split {
-        receipt: at,
-        by_receipt,
-        tip,
-        unsupported: charge.amount - by_receipt - tip,
-      })
-    } else {
-      splits.push(Split { receipt: none, by_receipt: 0, tip: 0, unsupported: charge.amount })
-    }
-  }
-
-  splits
+fn unsupported(charge: Charge) -> Split {
+  Split { receipt: none, by_receipt: 0, tip: 0, unsupported: charge.amount }
 }
 
-fn decide(receipts: [Receipt], matches: [Size?], is_held: [Bool]) -> List<Outcome> {
-  require is_held.size == receipts.size
-  require every found in matches {
-    if found is some(at) { at < receipts.size }
-  }
-
-  claim result.size == receipts.size
-  claim every at, outcome in result {
-    (outcome is :on_card) == matches.has(at)
-      and (outcome is :held) == (is_held[at] and not matches.has(at))
-      and (outcome is :reimbursed)
-        == (receipts[at].paid is :cash and not matches.has(at) and not is_held[at])
-  }
-
-  var outcomes =
-    List<Outcome>.filled_by(receipts.size, at => if_unmatched(receipts[at].paid, is_held[at]))
-  for found in matches {
-    if found is some(at) { outcomes[at] = :on_card }
-  }
-
-  outcomes
+table if_unmatched(paid: Paid) -> Outcome {
+  :card => :waiting
+  :cash => :reimbursed
 }
 
-table if_unmatched(paid: Paid, is_held: Bool) -> Outcome {
-  _     | true  => :held
-  :card | false => :waiting
-  :cash | false => :reimbursed
+// Says whether neither a receipt nor a refund accounts for any of this charge.
+pub fn Split.is_open(self) -> Bool { @receipt is none and @refunded == 0 }
+
+// A receipt's pieces draw on it in the order that they're added, so any excess falls on the last.
+fn Ledger.add_piece(edit self, receipt: Size, charge: Size) {
+  require receipt < @receipts.size and charge < @charges.size
+  proved require @splits[charge].is_open()
+  proved require may_support(@receipts[receipt], @charges[charge], @policy)
+  proved require @pieces[receipt].is_empty() or is_hotel(@receipts, receipt)
+
+  amount = @charges[charge].amount
+  by_receipt = min(amount, @left[receipt])
+  tip = min(amount - by_receipt, @policy.largest_tip(@receipts[receipt], by_receipt))
+  @left[receipt] -= by_receipt
+  @splits[charge] = Split { receipt, by_receipt, tip, unsupported: amount - by_receipt - tip }
+  @pieces[receipt].push(charge)
+  @outcomes[receipt] = :on_card
+}
+
+// Returns each charge's receipt, if it has one.
+pub fn Ledger.paid_by(self) -> List<Size?> { @splits.map(split => split.receipt) }
+
+pub fn Ledger.total(self, charges: [Size]) -> Money { charges.sum(at => @charges[at].amount) }
+
+// `is_held` has an entry for each receipt.
+pub fn Ledger.hold(edit self, is_held: [Bool]) {
+  require is_held.size == @receipts.size
+  proved require every at, outcome in @outcomes { outcome is not :on_card or not is_held[at] }
+
+  @outcomes =
+    List<Outcome>.filled_by(is_held.size, at => if is_held[at] { :held } else { @outcomes[at] })
 }
 
 // Records a refund, which is unused so far.
@@ -303,6 +291,7 @@ pub spec fn Ledger.has_same_matches(self, other: Ledger) -> Bool {
     and @charges == other.charges
     and @receipts == other.receipts
     and @outcomes == other.outcomes
+    and @pieces == other.pieces
     and @splits.size == other.splits.size
     and every at, split in @splits { split.receipt == other.splits[at].receipt }
 }

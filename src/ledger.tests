@@ -9,7 +9,6 @@ fn splits_of(category: Category, bill: Amount, amounts: [Amount]) -> List<Text> 
     charges,
     [receipt(1, "A", category, bill)],
     List<Size?>.filled(amounts.size, 0),
-    [false],
   )
   ledger.splits.map(split => "{split.by_receipt} + {split.tip} tip + {split.unsupported}")
 }
@@ -29,13 +28,8 @@ test "only a cash receipt that is neither on the card nor held is reimbursed" {
     receipt(1, "C", :taxi, 30, :card),
     receipt(1, "B", :taxi, 20, :cash),
   ]
-  ledger = Ledger(
-    Policy {},
-    [charge(1, "A", 10), charge(1, "D", 5)],
-    receipts,
-    [0, none],
-    [false, false, false, true],
-  )
+  var ledger = Ledger(Policy {}, [charge(1, "A", 10), charge(1, "D", 5)], receipts, [0, none])
+  ledger.hold([false, false, false, true])
   expect ledger.outcomes == [:on_card, :reimbursed, :waiting, :held]
   expect [0, 1, 2, 3].map(at => ledger.cash_due(at)) == [0, 20, 0, 0]
   expect ledger.splits[1].unsupported == 5
@@ -43,7 +37,7 @@ test "only a cash receipt that is neither on the card nor held is reimbursed" {
 
 test "a foreign receipt supports up to the highest plausible rate, and then a tip" {
   bill = in_euros(receipt(1, "A", :restaurant, 100))
-  ledger = Ledger(Policy {}, [charge(1, "A", 140)], [bill], [0], [false])
+  ledger = Ledger(Policy {}, [charge(1, "A", 140)], [bill], [0])
   expect ledger.splits == [Split { receipt: 0, by_receipt: 105, tip: 26.25, unsupported: 8.75 }]
 }
 
@@ -54,8 +48,7 @@ test "a tip is supported up to the policy's limit, and not a cent more" (
 ) {
   dinner = receipt(1, "A", :restaurant, Money.units(bill))
   charged = charge(1, "A", Money.units(Int(bill) + extra))
-  [split] = Ledger(Policy { tip }, [charged], [dinner], [0], [false]).splits
-    else panic("there's one charge")
+  [split] = Ledger(Policy { tip }, [charged], [dinner], [0]).splits else panic("there's one charge")
   expect split.by_receipt == dinner.amount
   expect split.tip.units == min(Int(extra), Int(bill) * tip / 100)
 }

@@ -1,5 +1,5 @@
 // Sets refunds against charges that lack support, such as a hotel's returned deposit.
-import ./expenses { Amount, Charge, Money }
+import ./expenses { Amount, Charge }
 import ./ledger { Ledger, Refund }
 import ./lists { Lists }
 import ./names { Name }
@@ -40,11 +40,9 @@ pub fn apply(edit books: Ledger, lists: Lists, refunds: [Charge]) {
 pub fn cancel_overcharges(edit books: Ledger, lists: Lists) {
   proved require lists.charges == books.charges
 
-  var charged = List<Money>.filled(books.receipts.size, 0), short = Map<Text, List<(Size, Size)>>()
+  var short = Map<Text, List<(Size, Size)>>()
   for at, split in books.splits {
-    receipt = split.receipt else continue
-    charged[receipt] += books.charges[at].amount
-    if split.unsupported > 0 {
+    if split.unsupported > 0 and split.receipt is some(receipt) {
       short.get_or_insert(books.charges[at].employee.key, []).push((at, receipt))
     }
   }
@@ -56,7 +54,10 @@ pub fn cancel_overcharges(edit books: Ledger, lists: Lists) {
     candidates = short.get(line.employee.key) else continue
     latest = candidates.last_where(((charge, receipt)) => {
       0 < books.splits[charge].unsupported <= line.amount
-        and books.policy.explains(books.receipts[receipt], charged[receipt] - line.amount)
+        and books.policy.explains(
+          books.receipts[receipt],
+          books.total(books.pieces[receipt]) - line.amount,
+        )
         and could_cancel(line, merchant, lists, charge)
     })
 

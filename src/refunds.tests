@@ -1,10 +1,11 @@
+import ./expenses { Money }
 import ./policy { Policy }
 import ./samples { charge, in_euros, receipt }
 
 // The second charge is 200.00 more than its bill.
 fn stays() -> Ledger {
   charges = [charge(1, "HILTON", 200), charge(5, "HILTON", 1000)]
-  Ledger(Policy {}, charges, [receipt(4, "Hilton", :hotel, 800)], [none, 0], [false])
+  Ledger(Policy {}, charges, [receipt(4, "Hilton", :hotel, 800)], [none, 0])
 }
 
 fn canceled(edit books: Ledger, refunds: [Charge]) -> List<Size?> {
@@ -43,7 +44,7 @@ test "a refund may post on the day of its charge, and passes over later charges"
 fn tickets() -> Ledger {
   charges = [charge(1, "SNCF", 48), charge(2, "SNCF", 150), charge(4, "SNCF", 150)]
   papers = [1, 3].map(day => in_euros(receipt(day, "SNCF", :train, 100)))
-  Ledger(Policy {}, charges, papers, [none, 0, 1], [false, false])
+  Ledger(Policy {}, charges, papers, [none, 0, 1])
 }
 
 test "an overcharge's refund has to leave an amount that the receipt explains" {
@@ -61,7 +62,7 @@ test "refunds for just what's lacking go first, and the others take the latest t
 
 test "a refund may bring a tip back within the limit" {
   dinner = receipt(1, "Luigi's", :restaurant, 50)
-  var books = Ledger(Policy {}, [charge(2, "LUIGIS", 80)], [dinner], [0], [false])
+  var books = Ledger(Policy {}, [charge(2, "LUIGIS", 80)], [dinner], [0])
   expect canceled(edit books, [charge(3, "LUIGIS", 20)]) == [0]
   expect (books.splits[0].refunded, books.splits[0].unsupported) == (17.50, 0)
 }

@@ -74,8 +74,8 @@ pub fn settle(rules: Policy, lists: Lists, refunded: [Charge]) -> Settlement {
   matches = matching.match_all(rules, lists, alike, directory)
   paid_by = matches.map(found => found?.receipt)
   held = holds.find(rules, alike, directory, paid_by)
-  var books =
-    Ledger(rules, lists.charges, lists.receipts, paid_by, held.map(hold => hold is not none))
+  var books = Ledger(rules, lists.charges, lists.receipts, paid_by)
+  books.hold(held.map(hold => hold is not none))
   refunds.apply(edit books, lists, refunded)
   refunds.cancel_overcharges(edit books, lists)
 

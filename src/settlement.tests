@@ -96,7 +96,7 @@ fn Model.total(self, pieces: [Size]) -> Money { pieces.sum(at => @charges[at].am
 
 fn Model.lacking(self, charge: Size) -> Amount {
   if @cancels.has(charge) { return 0 }
-  books = Ledger(Policy {}, @charges, @receipts, @paid_by, List.filled(@receipts.size, false))
+  books = Ledger(Policy {}, @charges, @receipts, @paid_by)
   books.splits[charge].unsupported
 }
 
