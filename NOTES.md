@@ -11,8 +11,7 @@
 - **Should a doubtful match count as support?** It does, and it's listed under "Matches to check".
   There's no way to overrule one, other than by correcting the files.
 - **What if a card charge is refunded, and the purchase is then paid in cash?** Refunds come after the
-  matching, so the cash receipt is matched to that charge, or held for it, and isn't reimbursed. Likewise,
-  if it's charged again, the receipt stays with the refunded charge, and the new one lacks a receipt.
+  matching, so the cash receipt is matched to that charge, or held for it, and isn't reimbursed.
 - **Should a hotel bill that's partly on the card be paid as cash?** If only its deposit was charged, or
   less than half of it, the whole bill is reimbursed, and the charge is listed as lacking a receipt. We
   could hold the bill, or pay the difference.
@@ -84,6 +83,10 @@
   and amount. That charge stays unsupported, unless it's refunded.
 - A refund is set against the latest charge from that merchant, on that day or earlier, that lacks
   exactly that much, which then counts as supported.
+- An otherwise unused refund of a whole matched charge cancels it, if its receipt can move to a later
+  charge from that merchant with no receipt or refund. It moves to the earliest, within the limits on
+  days, that leaves its amount explained, and the match is flagged as if it had been made so at first.
+  A receipt stays if another refund was set against one of its charges.
 - A refund that's still unused is set against the latest such charge that lacks support, and whose
   receipt explains its charges less the refund. What it lacked counts as refunded, and its match is
   listed as before.

@@ -217,13 +217,16 @@ table if_unmatched(paid: Paid) -> Outcome {
   :cash => :reimbursed
 }
 
-// Says whether neither a receipt nor a refund accounts for any of this charge.
-pub fn Split.is_open(self) -> Bool { @receipt is none and @refunded == 0 }
+// Says whether all of this charge is still to be accounted for, by a receipt or a refund.
+pub fn Ledger.is_open(self, charge: Size) -> Bool {
+  split = @splits[charge]
+  split.receipt is none and split.unsupported > 0
+}
 
 // A receipt's pieces draw on it in the order that they're added, so any excess falls on the last.
 fn Ledger.add_piece(edit self, receipt: Size, charge: Size) {
   require receipt < @receipts.size and charge < @charges.size
-  proved require @splits[charge].is_open()
+  proved require @splits[charge].receipt is none and @splits[charge].refunded == 0
   proved require may_support(@receipts[receipt], @charges[charge], @policy)
   proved require @pieces[receipt].is_empty() or is_hotel(@receipts, receipt)
 
@@ -234,6 +237,19 @@ fn Ledger.add_piece(edit self, receipt: Size, charge: Size) {
   @splits[charge] = Split { receipt, by_receipt, tip, unsupported: amount - by_receipt - tip }
   @pieces[receipt].push(charge)
   @outcomes[receipt] = :on_card
+}
+
+// Gives a receipt these charges in place of any that it had. It has to cover them in full.
+pub fn Ledger.rematch(edit self, receipt: Size, pieces: [Size]) {
+  @unmatch(receipt)
+  for charge in pieces { @add_piece(receipt, charge) }
+}
+
+fn Ledger.unmatch(edit self, receipt: Size) {
+  for charge in @pieces[receipt] { @splits[charge] = unsupported(@charges[charge]) }
+  @pieces[receipt] = []
+  @left[receipt] = @policy.highest_worth(@receipts[receipt])
+  @outcomes[receipt] = if_unmatched(@receipts[receipt].paid)
 }
 
 // Returns each charge's receipt, if it has one.

@@ -2,7 +2,7 @@
 import time
 import ./expenses { Charge, Receipt }
 import ./names { Name }
-import ./policy
+import ./policy { Policy }
 
 pub type Lists {
   pub readonly charges: [Charge],
@@ -74,6 +74,12 @@ pub fn Lists.charges_near(self, receipt: Receipt, first: Int, last: Int) -> List
   start = card.partition_point(at => policy.delay(receipt, @charges[at]) < first)
   end = card.partition_point(at => policy.delay(receipt, @charges[at]) <= last)
   copy card[start..end]
+}
+
+// Returns the owner's charges that are within the widest limits on days for this receipt.
+pub fn Lists.charges_in_reach(self, receipt: Receipt, rules: Policy) -> List<Size> {
+  first = if receipt.category is :hotel { -rules.days_for_deposit() } else { policy.earliest_delay }
+  @charges_near(receipt, first, rules.days_to_post())
 }
 
 pub fn Lists.names_resemble(self, receipt: Size, charge: Size) -> Bool {

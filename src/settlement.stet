@@ -7,6 +7,7 @@ import ./ledger { Ledger }
 import ./lists { Lists }
 import ./matching { Match }
 import ./policy { Policy }
+import ./recharges
 import ./refunds
 
 // `matches` has an entry for each charge, and `holds` for each receipt.
@@ -71,12 +72,14 @@ pub fn settle(rules: Policy, lists: Lists, refunded: [Charge]) -> Settlement {
 
   alike = Copies(lists)
   directory = learning.learn(rules, lists)
-  matches = matching.match_all(rules, lists, alike, directory)
-  paid_by = matches.map(found => found?.receipt)
-  held = holds.find(rules, alike, directory, paid_by)
-  var books = Ledger(rules, lists.charges, lists.receipts, paid_by)
-  books.hold(held.map(hold => hold is not none))
+  var matches = matching.match_all(rules, lists, alike, directory)
+  var books = Ledger(rules, lists.charges, lists.receipts, matches.map(found => found?.receipt))
   refunds.apply(edit books, lists, refunded)
+  recharges.move_receipts(edit books, edit matches, alike, directory)
+
+  paid_by = books.paid_by()
+  held = holds.find(rules, alike, directory, paid_by)
+  books.hold(held.map(hold => hold is not none))
   refunds.cancel_overcharges(edit books, lists)
 
   prove books.splits.map(split => split.receipt) == paid_by

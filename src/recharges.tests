@@ -1,0 +1,71 @@
+import ./expenses { Charge, Receipt }
+import ./policy { Policy }
+import ./samples { charge, receipt }
+import ./settlement
+
+// Returns what accounts for each charge: the basis of its match, "refund", or "-" for nothing.
+fn accounts(charges: [Charge], refunded: [Charge], receipts: [Receipt]) -> List<Text> {
+  settled = settlement.settle(Policy {}, Lists(charges, receipts), refunded)
+  List<Text>.filled_by(charges.size, at => match settled.matches[at] {
+    some(made) => made.basis.name
+    none if settled.books.splits[at].refunded > 0 => "refund"
+    none => "-"
+  })
+}
+
+fn dinner() -> Receipt { receipt(1, "Luigi's", :restaurant, 50) }
+
+test "a receipt moves to a charge from its merchant that it explains, within the limits on days" {
+  (again, expected) = each(
+    (charge(8, "LUIGIS", 50), "refund exact"),
+    (charge(8, "LUIGIS", 62.50), "refund allowance"),
+    (charge(9, "LUIGIS", 50), "refund late_exact"),
+    (charge(31, "LUIGIS", 60), "refund late"),
+    (charge(32, "LUIGIS", 50), "exact -"),
+    (charge(8, "LUIGIS", 62.51), "exact -"),
+    (charge(8, "LUIGIS", 49.99), "exact -"),
+    (charge(8, "MARIOS", 50), "exact -"),
+    (charge(8, "LUIGIS", 50, by: "Bob"), "exact -"),
+  )
+  first = charge(2, "LUIGIS", 50)
+  expect accounts([first, again], [first], [dinner()]).join(" ") == expected
+}
+
+test "the refund has to be of the whole charge, on its card, from its merchant and no earlier" {
+  refund = each(
+    charge(3, "LUIGIS", 49.99),
+    charge(3, "LUIGIS", 50.01),
+    charge(3, "LUIGIS", 50, by: "Bob"),
+    charge(3, "MARIOS", 50),
+    charge(1, "LUIGIS", 50),
+  )
+  charges = [2, 4].map(day => charge(day, "LUIGIS", 50))
+  expect accounts(charges, [refund], [dinner()]) == ["exact", "-"]
+}
+
+test "it moves to the earliest later charge that isn't refunded itself" {
+  charges = [2, 4, 6, 7].map(day => charge(day, "LUIGIS", 50))
+  expect accounts(charges, charges[..2], [dinner()]) == ["refund", "refund", "exact", "-"]
+  expect accounts([charge(1, "LUIGIS", 60), charges[0]], charges[..1], [dinner()]) == ["-", "exact"]
+}
+
+test "under a name that isn't learned, it moves only in time, and is still to be checked" {
+  first = charge(2, "XQ", 50)
+  expect accounts([first, charge(8, "XQ", 50)], [first], [dinner()]) == ["refund", "amount_only"]
+  expect accounts([first, charge(9, "XQ", 50)], [first], [dinner()]) == ["amount_only", "-"]
+}
+
+test "a hotel's bill keeps its other pieces" {
+  (day, basis) = each((44, "pieces"), (60, "untimely_pieces"))
+  charges = [charge(1, "HILTON", 200), charge(41, "HILTON", 600), charge(day, "HILTON", 600)]
+  expect accounts(charges, [charges[1]], [receipt(40, "Hilton", :hotel, 800)]).join(" ")
+    == "{basis} refund {basis}"
+}
+
+test "a repeated receipt only moves to an equal charge" {
+  equal = List.filled(2, charge(2, "LUIGIS", 50))
+  expect accounts(equal + [charge(4, "LUIGIS", 50)], equal[..1], [dinner(), dinner()])
+    == ["exact", "refund", "exact"]
+  expect accounts(equal + [charge(4, "LUIGIS", 60)], equal[..1], [dinner(), dinner()])
+    == ["exact", "exact", "-"]
+}
