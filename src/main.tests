@@ -607,3 +607,86 @@ test "a receipt moves from a refunded charge to the one that replaced it" with s
     """
   expect_report(statement, papers, stdout)
 }
+
+test "a hotel's bill isn't reimbursed, or left waiting, beside a part that's on the card"
+    with scenarios {
+  statement = """
+    id,employee,date,merchant,amount
+    C1,Ann,2026-02-01,MARRIOTT DOWNTOWN,200.00
+    C2,Bob,2026-02-02,HILTON CHICAGO,600.00
+    C3,Bob,2026-03-06,HILTON CHICAGO,190.10
+    """
+  papers = """
+    id,employee,date,merchant,category,paid,amount,currency,number
+    R1,Ann,2026-03-05,Marriott,hotel,cash,812.40,,
+    R2,Bob,2026-02-01,Hilton,hotel,card,600.00,,
+    R3,Bob,2026-03-05,Hilton,hotel,card,790.10,,
+    """
+  stdout = """
+    Ann
+      Card: 200.00 charged = 200.00 supported + 0.00 unsupported
+      Charges lacking receipts: none
+      Cash to reimburse: none
+      Apparently claimed twice: none
+      Claimed as cash, but on the card: 812.40
+        R1  2026-03-05  Marriott  812.40  charged as C1
+      Matches to check: 200.00
+        C1  2026-02-01  MARRIOTT DOWNTOWN  200.00  R1 (Marriott, 812.40): same merchant, but the amounts differ
+      Other matches: none
+
+    Bob
+      Card: 790.10 charged = 790.10 supported + 0.00 unsupported
+      Charges lacking receipts: none
+      Cash to reimburse: none
+      Apparently claimed twice: none
+      Matches to check: 190.10
+        C3  2026-03-06  HILTON CHICAGO  190.10  R3 (Hilton, 790.10): same merchant, but the amounts differ
+      Other matches: 600.00
+        C2  2026-02-02  HILTON CHICAGO  600.00  R2 (Hilton, 600.00)
+
+    """
+  expect_report(statement, papers, stdout)
+}
+
+test "a hotel's bill takes the nearest charges that fit, and none that was refunded"
+    with scenarios {
+  statement = """
+    id,employee,date,merchant,amount
+    C1,Ann,2026-03-02,MARRIOTT DOWNTOWN,150.00
+    C2,Ann,2026-03-06,MARRIOTT DOWNTOWN,-150.00
+    C3,Bob,2026-02-09,HILTON,60.00
+    C4,Bob,2026-02-10,HILTON,100.00
+    C5,Bob,2026-04-01,HILTON,450.00
+    C6,Bob,2026-05-01,HILTON,120.00
+    """
+  papers = """
+    id,employee,date,merchant,category,paid,amount,currency,number
+    R1,Ann,2026-03-05,Marriott,hotel,cash,812.40,,
+    R2,Bob,2026-06-10,Hilton,hotel,card,500.00,,
+    """
+  stdout = """
+    Ann
+      Card: 150.00 charged = 150.00 supported + 0.00 unsupported
+      Charges lacking receipts: none
+      Cash to reimburse: 812.40
+        R1  2026-03-05  Marriott  812.40
+      Apparently claimed twice: none
+      Refunds: 150.00
+        C2  2026-03-06  MARRIOTT DOWNTOWN  150.00  set against C1
+      Other matches: none
+
+    Bob
+      Card: 730.00 charged = 220.00 supported + 510.00 unsupported
+      Charges lacking receipts: 510.00
+        C3  2026-02-09  HILTON   60.00
+        C5  2026-04-01  HILTON  450.00
+      Cash to reimburse: none
+      Apparently claimed twice: none
+      Matches to check: 220.00
+        C4  2026-02-10  HILTON  100.00  R2 (Hilton, 500.00): same merchant, but the amounts differ
+        C6  2026-05-01  HILTON  120.00  R2 (Hilton, 500.00): same merchant, but the amounts differ
+      Other matches: none
+
+    """
+  expect_report(statement, papers, stdout)
+}
