@@ -169,6 +169,19 @@ fn Model.cancel_overcharge(edit self, refund: Size) {
   }
 }
 
+fn Model.take_deposits(edit self, bill: Size, held: [Hold?]) {
+  paper = @receipts[bill]
+  if paper.category is not :hotel or held[bill] is not none or @paid_by.has(bill) { return }
+  for distance in 0..=120 {
+    for at in @open(bill).filter(at => @days(bill, at).abs() == distance) {
+      fits = @charges[at].merchant == paper.merchant
+        and not held.has(:on_other_card(at))
+        and @total(@pieces(bill) + [at]) <= Policy {}.highest_worth(paper)
+      if fits { @paid_by[at] = bill }
+    }
+  }
+}
+
 test "the steps after the matching agree with a plain model" (lines: List<Line>) {
   (statement, receipts) = lists_of(lines)
   lists = Lists(statement.charges, receipts)
@@ -185,11 +198,38 @@ test "the steps after the matching agree with a plain model" (lines: List<Line>)
   for refund in 0..statement.refunds.size { model.cancel_what_lacks(refund) }
   for refund in 0..statement.refunds.size { model.move_receipt(refund, alike) }
   for refund in 0..statement.refunds.size { model.cancel_overcharge(refund) }
+  held = holds.find(Policy {}, alike, directory, model.paid_by)
+  for bill in 0..receipts.size { model.take_deposits(bill, held) }
 
   settled = settle(Policy {}, lists, statement.refunds)
   expect settled.books.refunds.map(refund => refund.cancels) == model.cancels
   expect settled.matches.map(found => found?.receipt) == model.paid_by
   for at, split in settled.books.splits {
     expect split.receipt == model.paid_by[at] and split.unsupported == model.lacking(at)
+  }
+}
+
+test "no hotel's bill is paid, or waits, beside a smaller charge that nothing accounts for" (
+  lines: List<Line>,
+  rules: Policy,
+) {
+  (statement, receipts) = lists_of(lines)
+  settled = settle(rules, Lists(statement.charges, receipts), statement.refunds)
+  for position, bill in receipts {
+    if bill.category is not :hotel or settled.books.outcomes[position] is :on_card | :held {
+      continue
+    }
+
+    for at, charge in statement.charges {
+      days = time.days_between(bill.date, charge.posted)
+      could_be_part = (charge.employee, charge.merchant) == (bill.employee, bill.merchant)
+        and charge.amount <= bill.amount
+        and -max(rules.deposit_days, 1) <= days <= max(rules.posting_days, rules.late_days)
+      if could_be_part {
+        expect settled.books.splits[at].receipt is not none
+          or settled.books.refunds.any(refund => refund.cancels == at)
+          or settled.holds.has(:on_other_card(at))
+      }
+    }
   }
 }
