@@ -12,9 +12,6 @@
   There's no way to overrule one, other than by correcting the files.
 - **What if a card charge is refunded, and the purchase is then paid in cash?** Refunds come after the
   matching, so the cash receipt is matched to that charge, or held for it, and isn't reimbursed.
-- **Should a hotel bill that's partly on the card be paid as cash?** If only its deposit was charged, or
-  less than half of it, the whole bill is reimbursed, and the charge is listed as lacking a receipt. We
-  could hold the bill, or pay the difference.
 - **How hard should we look for one purchase in two papers?** Each of these is paid, with no warning,
   because holding it would stop honest claims too:
   - a bill and its slip with a tip, or a foreign bill and its conversion, if both say cash
@@ -41,6 +38,7 @@
 9. A refund only cancels a charge on the same card, is used only once, and never supports more than its
    own amount.
 10. The order of a file's rows never changes the answer.
+11. A hotel bill is never reimbursed beside a leftover charge that it could take (see below).
 
 ## Other rules
 - Employees are told apart by name, in `--employee` too, whatever its case, its spacing and the accents
@@ -64,6 +62,11 @@
 - A hotel bill's pieces may be any combination of the 12 charges nearest to check-out, an unbroken run
   of charges, or one deposit and a balance. On a card that pays for many rooms at once, they can be
   mixed up between bills.
+- A hotel bill that would be reimbursed or left waiting takes its owner's leftover charges from that hotel,
+  within the limits on days: those above 0.00 that no receipt, refund or colleague's held receipt accounts
+  for. It takes the nearest to check-out first, and skips any that would take their total past its worth,
+  which for a foreign bill includes the margin. Earlier bills choose first, and ties go by date and id.
+  These are matches to check, and the bill's other papers are then held like any matched bill's.
 - Foreign cash is reimbursed at the reference rate, to the nearest cent.
 - On a foreign charge, only what's above the highest plausible rate counts as a tip.
 - A card receipt with no charge is listed as waiting, and is never reimbursed.

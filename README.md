@@ -60,6 +60,10 @@ and `flight`, `train`, `car_rental`, `fuel`, `parking`, `supplies` and `other`.
 
 NOTES.md has the finer rules.
 
+## Limits
+- A hotel bill with no other match takes its owner's leftover charges from that hotel, up to its worth, and
+  then none of it is reimbursed. This can take another stay's charge, so look at "Matches to check".
+
 ## What's proved
 The proofs begin at the lists that were read from the files, and end at each employee's sheet, which
 is what the report and the JSON are written from. They hold for any run that finishes.

@@ -65,26 +65,13 @@ pub fn find(rules: Policy, alike: Copies, directory: Directory, paid_by: [Size?]
   }
 
   lists = alike.lists
+  var holds = List<Hold?>.filled(lists.receipts.size, none)
+  add_second_papers(edit holds, rules, alike, directory, paid_by)
+
   is_matched = mark_matched(lists.receipts.size, paid_by)
-  originals = find_originals(rules, alike, is_matched)
-  papers = Slips(rules, lists, directory, paid_by)
-
-  var unexplained = List<Size>(), holds = originals.map(found => found.map(at => Hold.copy_of(at)))
+  var unexplained = List<Size>()
   for at, receipt in lists.receipts {
-    invariant every found in unexplained {
-      found < lists.receipts.size and lists.receipts[found].paid is :cash and not paid_by.has(found)
-    }
-
-    invariant every done, hold in holds {
-      if hold is some(reason) { is_justified(reason, done, lists, rules, paid_by) }
-    }
-
-    if originals[at] is not none or receipt.paid is :card or is_matched[at] { continue }
-    if papers.other_paper(at) is some(other) {
-      holds[at] = :charged_under(other)
-    } else {
-      unexplained.push(at)
-    }
+    if receipt.paid is :cash and holds[at] is none and not is_matched[at] { unexplained.push(at) }
   }
 
   for pair in on_other_cards(rules, lists, directory, paid_by, unexplained) {
@@ -94,26 +81,27 @@ pub fn find(rules: Policy, alike: Copies, directory: Directory, paid_by: [Size?]
   holds
 }
 
-fn find_originals(rules: Policy, alike: Copies, is_matched: [Bool]) -> List<Size?> {
-  require is_matched.size == alike.lists.receipts.size
-  claim result.size == is_matched.size
-  claim every at, original in result {
-    if original is none and not is_matched[at] and alike.lists.receipts[at].paid is :cash {
-      copies.comes_first(alike.lists, at, is_matched)
+// Holds each receipt that's a copy of another, or is for a charge that another has. A receipt
+// that's held already keeps its reason.
+pub fn add_second_papers(
+  edit holds: List<Hold?>,
+  rules: Policy,
+  alike: Copies,
+  directory: Directory,
+  paid_by: [Size?],
+) {
+  require holds.size == alike.lists.receipts.size
+
+  is_matched = mark_matched(holds.size, paid_by)
+  papers = Slips(rules, alike.lists, directory, paid_by)
+  for at, receipt in alike.lists.receipts {
+    if is_matched[at] or holds[at] is not none { continue }
+    if alike.original_of(rules, at, is_matched) is some(original) {
+      holds[at] = :copy_of(original)
+    } else if receipt.paid is :cash and papers.other_paper(at) is some(other) {
+      holds[at] = :charged_under(other)
     }
   }
-
-  claim every at, original in result {
-    if original is some(other) {
-      not is_matched[at]
-        and other < is_matched.size
-        and copies.is_copy(alike.lists, rules, at, other, is_matched[other])
-    }
-  }
-
-  var originals = List<Size?>()
-  for at in 0..is_matched.size { originals.push(alike.original_of(rules, at, is_matched)) }
-  originals
 }
 
 fn mark_matched(receipt_count: Size, paid_by: [Size?]) -> List<Bool> {

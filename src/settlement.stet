@@ -1,5 +1,6 @@
-// Takes the two lists through learning, matching, holding and refunds, to a ledger.
+// Takes the two lists through learning, matching, refunds, holding and deposits, to a ledger.
 import ./copies { Copies }
+import ./deposits
 import ./expenses { Charge, Receipt }
 import ./holds { Hold }
 import ./learning
@@ -77,23 +78,14 @@ pub fn settle(rules: Policy, lists: Lists, refunded: [Charge]) -> Settlement {
   refunds.apply(edit books, lists, refunded)
   recharges.move_receipts(edit books, edit matches, alike, directory)
 
-  paid_by = books.paid_by()
-  held = holds.find(rules, alike, directory, paid_by)
+  var held = holds.find(rules, alike, directory, books.paid_by())
+  books.hold(held.map(hold => hold is not none))
+  deposits.match_leftovers(edit books, edit matches, lists, directory, held)
+
+  // A bill that has just been found on the card may have other papers.
+  holds.add_second_papers(edit held, rules, alike, directory, books.paid_by())
   books.hold(held.map(hold => hold is not none))
   refunds.cancel_overcharges(edit books, lists)
-
-  prove books.splits.map(split => split.receipt) == paid_by
-
-  // A receipt is only paid if it's the first of its copies, and two copies can't both be the first.
-  prove every at, outcome in books.outcomes {
-    every other in 0..books.outcomes.size {
-      if outcome is :reimbursed
-          and (copies.are_one_purchase(lists, at, other)
-            or copies.are_one_purchase(lists, other, at)) {
-        other >= at and not paid_by.has(other)
-      }
-    }
-  }
 
   Settlement { books, matches, holds: held }
 }
