@@ -47,28 +47,18 @@ spec fn is_on_other_card(
     and -1 <= time.days_between(receipt.date, charge.posted) <= rules.posting_days
 }
 
-// Returns an entry for each receipt. `paid_by` has each charge's receipt, if it has one.
-pub fn find(rules: Policy, alike: Copies, directory: Directory, paid_by: [Size?]) -> List<Hold?> {
-  claim result.size == alike.lists.receipts.size
-  claim every at, receipt in alike.lists.receipts {
-    if result[at] is none and receipt.paid is :cash and not paid_by.has(at) {
-      every other in 0..result.size {
-        if copies.are_one_purchase(alike.lists, at, other) {
-          other >= at and not paid_by.has(other)
-        }
-      }
-    }
-  }
+// Holds each cash receipt that seems to be on a colleague's card. `holds` has an entry for each
+// receipt, and `paid_by` has each charge's receipt, if it has one.
+pub fn add_other_cards(
+  edit holds: List<Hold?>,
+  rules: Policy,
+  lists: Lists,
+  directory: Directory,
+  paid_by: [Size?],
+) {
+  require holds.size == lists.receipts.size
 
-  claim every at, hold in result {
-    if hold is some(reason) { is_justified(reason, at, alike.lists, rules, paid_by) }
-  }
-
-  lists = alike.lists
-  var holds = List<Hold?>.filled(lists.receipts.size, none)
-  add_second_papers(edit holds, rules, alike, directory, paid_by)
-
-  is_matched = mark_matched(lists.receipts.size, paid_by)
+  is_matched = mark_matched(holds.size, paid_by)
   var unexplained = List<Size>()
   for at, receipt in lists.receipts {
     if receipt.paid is :cash and holds[at] is none and not is_matched[at] { unexplained.push(at) }
@@ -77,8 +67,6 @@ pub fn find(rules: Policy, alike: Copies, directory: Directory, paid_by: [Size?]
   for pair in on_other_cards(rules, lists, directory, paid_by, unexplained) {
     holds[pair.receipt] = :on_other_card(pair.charge)
   }
-
-  holds
 }
 
 // Holds each receipt that's a copy of another, or is for a charge that another has. A receipt

@@ -8,7 +8,11 @@ fn held(
   rules: Policy = Policy {},
 ) -> List<Hold?> {
   lists = Lists(charges, receipts)
-  find(rules, Copies(lists), learning.learn(rules, lists), paid_by)
+  directory = learning.learn(rules, lists)
+  var holds = List<Hold?>.filled(receipts.size, none)
+  add_second_papers(edit holds, rules, Copies(lists), directory, paid_by)
+  add_other_cards(edit holds, rules, lists, directory, paid_by)
+  holds
 }
 
 fn bobs_ticket(day: Int) -> Receipt { receipt(day, "Amtrak", :train, 88, :cash, by: "Bob") }

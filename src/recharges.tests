@@ -1,6 +1,6 @@
 import ./expenses { Charge, Receipt }
 import ./policy { Policy }
-import ./samples { charge, receipt }
+import ./samples { charge, in_euros, receipt }
 import ./settlement
 
 // Returns what accounts for each charge: the basis of its match, "refund", or "-" for nothing.
@@ -68,4 +68,11 @@ test "a repeated receipt only moves to an equal charge" {
     == ["exact", "refund", "exact"]
   expect accounts(equal + [charge(4, "LUIGIS", 60)], equal[..1], [dinner(), dinner()])
     == ["exact", "exact", "-"]
+}
+
+test "a deposit's cash receipt stays held when its bill moves to a much later charge" {
+  charges = [charge(2, "HILTON", 200), charge(61, "HILTON", 600), charge(70, "HILTON", 200)]
+  papers = [receipt(1, "Hilton", :hotel, 200, :cash), receipt(60, "Hilton", :hotel, 800)]
+  books = settlement.settle(Policy {}, Lists(charges, papers.map(in_euros)), charges[..1]).books
+  expect books.paid_by() == [none, 1, 1] and books.outcomes == [:held, :on_card]
 }

@@ -76,9 +76,12 @@ pub fn settle(rules: Policy, lists: Lists, refunded: [Charge]) -> Settlement {
   var matches = matching.match_all(rules, lists, alike, directory)
   var books = Ledger(rules, lists.charges, lists.receipts, matches.map(found => found?.receipt))
   refunds.apply(edit books, lists, refunded)
-  recharges.move_receipts(edit books, edit matches, alike, directory)
 
-  var held = holds.find(rules, alike, directory, books.paid_by())
+  // Papers are held before any receipt moves, so that one for a refunded charge stays unpaid.
+  var held = List<Hold?>.filled(lists.receipts.size, none)
+  holds.add_second_papers(edit held, rules, alike, directory, books.paid_by())
+  recharges.move_receipts(edit books, edit matches, alike, directory)
+  holds.add_other_cards(edit held, rules, lists, directory, books.paid_by())
   books.hold(held.map(hold => hold is not none))
   deposits.match_leftovers(edit books, edit matches, lists, directory, held)
 

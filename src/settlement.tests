@@ -195,10 +195,12 @@ test "the steps after the matching agree with a plain model" (lines: List<Line>)
     cancels: List<Size?>.filled(statement.refunds.size, none),
   }
 
+  var held = List<Hold?>.filled(receipts.size, none)
+  holds.add_second_papers(edit held, Policy {}, alike, directory, model.paid_by)
   for refund in 0..statement.refunds.size { model.cancel_what_lacks(refund) }
   for refund in 0..statement.refunds.size { model.move_receipt(refund, alike) }
   for refund in 0..statement.refunds.size { model.cancel_overcharge(refund) }
-  held = holds.find(Policy {}, alike, directory, model.paid_by)
+  holds.add_other_cards(edit held, Policy {}, lists, directory, model.paid_by)
   for bill in 0..receipts.size { model.take_deposits(bill, held) }
 
   settled = settle(Policy {}, lists, statement.refunds)
