@@ -203,11 +203,24 @@ fn Copies.rank(self, at: Size, is_matched: [Bool]) -> (Int, Size) {
   (if is_matched[at] { 0 } else if @lists.receipts[at].paid is :card { 1 } else { 2 }, at)
 }
 
-// Says that all of this receipt's copies are later ones, which are claimed as cash and unmatched.
+// Says that all of this receipt's copies are unmatched, and rank after it.
 pub spec fn comes_first(lists: Lists, at: Int, is_matched: [Bool]) -> Bool {
   every other, receipt in lists.receipts {
     if are_one_purchase(lists, at, other) {
-      other >= at and receipt.paid is :cash and is_matched.get(other) == false
+      is_matched.get(other) == false
+        and if receipt.paid == lists.receipts[at].paid {
+          other >= at
+        } else {
+          receipt.paid is :cash
+        }
+    }
+  }
+}
+
+pub proof fn is_mutual(lists: Lists) {
+  claim every first in 0..lists.receipts.size {
+    every second in 0..lists.receipts.size {
+      are_one_purchase(lists, first, second) == are_one_purchase(lists, second, first)
     }
   }
 }
@@ -237,9 +250,7 @@ pub spec fn is_copy(
 pub fn Copies.original_of(self, rules: Policy, at: Size, is_matched: [Bool]) -> Size? {
   require is_matched.size == @lists.receipts.size and at < is_matched.size
 
-  claim if result is none and not is_matched[at] and @lists.receipts[at].paid is :cash {
-    comes_first(@lists, at, is_matched)
-  }
+  claim if result is none and not is_matched[at] { comes_first(@lists, at, is_matched) }
 
   claim if result is some(other) {
     not is_matched[at]

@@ -16,12 +16,17 @@ pub fn match_leftovers(
   directory: Directory,
   held: [Hold?],
 ) {
-  var holding = Set<Size>()
-  for hold in held {
-    if hold is some(:on_other_card(charge)) { _ = holding.add(charge) }
-  }
+  proved require lists.charges == books.charges and lists.receipts == books.receipts
+  claim books.builds_on(old books) and books.refunds == (old books).refunds
+  claim respects_holds(books, old books, held)
+  claim every at in 0..books.receipts.size { has_no_leftover(at, books, lists, directory, held) }
 
+  holding = charges_holding(held)
   for at, bill in lists.receipts {
+    invariant books.builds_on(old books) and books.refunds == (old books).refunds
+    invariant respects_holds(books, old books, held)
+    invariant every done in 0..at { has_no_leftover(done, books, lists, directory, held) }
+
     if bill.category is not :hotel or books.outcomes[at] is :on_card | :held { continue }
     leftovers = lists.charges_in_reach(bill, books.policy).filter(charge => {
       books.is_open(charge)
@@ -38,12 +43,78 @@ pub fn match_leftovers(
   }
 }
 
+// Says that if this is a hotel bill that's reimbursed or waiting, something accounts for every
+// charge from that hotel that could be part of it.
+pub spec fn has_no_leftover(
+  bill_at: Int,
+  books: Ledger,
+  lists: Lists,
+  directory: Directory,
+  held: [Hold?],
+) -> Bool {
+  bill = books.receipts.get(bill_at) else return false
+  hotel = lists.receipt_names.get(bill_at) else return false
+  if bill.category is not :hotel or books.outcomes[bill_at] is :on_card | :held { return true }
+
+  every at, charge in books.charges {
+    if ledger.may_support(bill, charge, books.policy)
+        and 0 < charge.amount <= books.policy.highest_worth(bill)
+        and lists.charge_names.get(at) is some(name)
+        and directory.agrees(name, hotel) {
+      books.splits[at].receipt is not none
+        or books.splits[at].refunded > 0
+        or held.has(:on_other_card(at))
+    }
+  }
+}
+
+// Says that receipts have only gone onto the card, and that no hold has lost its receipt or its
+// charge.
+spec fn respects_holds(books: Ledger, earlier: Ledger, held: [Hold?]) -> Bool {
+  (every at, before in earlier.outcomes {
+    books.outcomes.get(at) == before or (before is not :held and books.outcomes.get(at) == :on_card)
+  })
+    and every at, before in earlier.splits {
+      books.splits.get(at) == before or not held.has(:on_other_card(at))
+    }
+}
+
+// Returns the charges that hold a colleague's receipt.
+fn charges_holding(held: [Hold?]) -> Set<Size> {
+  claim every at: Size { result.has(at) == held.has(:on_other_card(at)) }
+
+  var charges = Set<Size>()
+  for done, hold in held {
+    invariant every at: Size { charges.has(at) == held[..done].has(:on_other_card(at)) }
+
+    if hold is some(:on_other_card(charge)) { _ = charges.add(charge) }
+  }
+
+  charges
+}
+
 // Goes outward from check-out, and skips any charge that would take the total past the bill's
 // worth.
 fn nearest_that_fit(books: Ledger, bill_at: Size, charges: [Size]) -> List<Size> {
+  require bill_at < books.receipts.size
+  proved require charges.all_distinct(at => at) and every at in charges { at < books.charges.size }
+  spec worth = books.policy.highest_worth(books.receipts[bill_at])
+  claim result.all_distinct(at => at) and every at in result { charges.has(at) }
+  claim ledger.cents_in(result, books.charges) <= worth.units
+  claim if result.is_empty() {
+    every at in charges { books.charges[at].amount > worth }
+  }
+
   bill = books.receipts[bill_at]
   var pieces = List<Size>(), left: Money = books.policy.highest_worth(bill)
-  for charge in charges.sorted_by(at => (policy.delay(bill, books.charges[at]).abs(), at)) {
+  nearest = charges.sorted_by(at => (policy.delay(bill, books.charges[at]).abs(), at))
+  for done, charge in nearest {
+    invariant left >= 0 and ledger.cents_in(pieces, books.charges) + left.units == worth.units
+    invariant pieces.all_distinct(at => at) and every at in pieces { nearest[..done].has(at) }
+    invariant if pieces.is_empty() {
+      every at in nearest[..done] { books.charges[at].amount > worth }
+    }
+
     amount = books.charges[charge].amount
     if amount > left { continue }
     left -= amount

@@ -47,6 +47,22 @@ spec fn is_on_other_card(
     and -1 <= time.days_between(receipt.date, charge.posted) <= rules.posting_days
 }
 
+// Says that no hold was dropped or changed, and that each new one is justified.
+spec fn only_adds(
+  holds: [Hold?],
+  earlier: [Hold?],
+  lists: Lists,
+  rules: Policy,
+  paid_by: [Size?],
+) -> Bool {
+  holds.size == earlier.size and every at, hold in holds {
+    hold == earlier[at]
+      or (earlier[at] is none
+        and hold is some(reason)
+        and is_justified(reason, at, lists, rules, paid_by))
+  }
+}
+
 // Holds each cash receipt that seems to be on a colleague's card. `holds` has an entry for each
 // receipt, and `paid_by` has each charge's receipt, if it has one.
 pub fn add_other_cards(
@@ -57,10 +73,19 @@ pub fn add_other_cards(
   paid_by: [Size?],
 ) {
   require holds.size == lists.receipts.size
+  claim only_adds(holds, old holds, lists, rules, paid_by)
+  claim every at, hold in holds { hold == (old holds)[at] or hold is some(:on_other_card(_)) }
 
   is_matched = mark_matched(holds.size, paid_by)
   var unexplained = List<Size>()
   for at, receipt in lists.receipts {
+    invariant every found in unexplained {
+      found < holds.size
+        and lists.receipts[found].paid is :cash
+        and holds[found] is none
+        and not paid_by.has(found)
+    }
+
     if receipt.paid is :cash and holds[at] is none and not is_matched[at] { unexplained.push(at) }
   }
 
@@ -79,10 +104,35 @@ pub fn add_second_papers(
   paid_by: [Size?],
 ) {
   require holds.size == alike.lists.receipts.size
+  claim only_adds(holds, old holds, alike.lists, rules, paid_by)
+  claim every at, hold in holds {
+    hold == (old holds)[at] or hold is not some(:on_other_card(_))
+  }
+
+  // Two copies only both go unheld if both are matched.
+  claim every at, hold in holds {
+    every other, others in holds {
+      if hold is none
+          and others is none
+          and other != at
+          and copies.are_one_purchase(alike.lists, at, other) {
+        paid_by.has(at) and paid_by.has(other)
+      }
+    }
+  }
+
+  proof copies.is_mutual(alike.lists)
 
   is_matched = mark_matched(holds.size, paid_by)
   papers = Slips(rules, alike.lists, directory, paid_by)
   for at, receipt in alike.lists.receipts {
+    invariant only_adds(holds, old holds, alike.lists, rules, paid_by)
+    invariant every done in 0..at {
+      is_matched[done]
+        or holds[done] is not none
+        or copies.comes_first(alike.lists, done, is_matched)
+    }
+
     if is_matched[at] or holds[at] is not none { continue }
     if alike.original_of(rules, at, is_matched) is some(original) {
       holds[at] = :copy_of(original)

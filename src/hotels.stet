@@ -33,6 +33,15 @@ type Search {
   best: List<Piece> = [],
   best_score: Score? = none,
 }
+  claim if @demands.must_add_up and not @best.is_empty() { add_up(@best, @bill, @policy) }
+
+pub spec fn add_up(pieces: [Piece], bill: Receipt, rules: Policy) -> Bool {
+  rules.lowest_worth(bill).units <= cents_in(pieces) <= rules.highest_worth(bill).units
+}
+
+spec fn cents_in(pieces: [Piece]) -> Int { pieces.sum(piece => piece.amount.units) }
+
+pub spec fn are_distinct(pieces: [Piece]) -> Bool { pieces.all_distinct(piece => piece.charge) }
 
 // Returns the best of the sets that meet the demands, or an empty list. It tries every combination
 // of the charges nearest to check-out. If there are more, it also tries every unbroken run, for a
@@ -40,6 +49,8 @@ type Search {
 // that they posted.
 pub fn choose(rules: Policy, bill: Receipt, candidates: [Piece], demands: Demands) -> List<Piece> {
   claim every piece in result { candidates.has(piece) }
+  claim if are_distinct(candidates) { are_distinct(result) }
+  claim if demands.must_add_up and not result.is_empty() { add_up(result, bill, rules) }
 
   var search = Search { policy: rules, bill, demands }, chosen = List<Piece>()
   nearest = candidates.sorted_by(piece => piece.days.abs())
@@ -54,15 +65,25 @@ pub fn choose(rules: Policy, bill: Receipt, candidates: [Piece], demands: Demand
 
 // Tries every way to add some of `rest` to `chosen`.
 fn Search.combine(edit self, edit chosen: List<Piece>, so_far: Tally, rest: [Piece]) {
+  proved require so_far.total.units == cents_in(chosen)
   claim chosen == old chosen
+  claim @policy == old @policy and @bill == old @bill and @demands == old @demands
+  claim if are_distinct(old @best) and are_distinct(chosen + rest) { are_distinct(@best) }
   claim every piece in @best {
     (old @best).has(piece) or chosen.has(piece) or rest.has(piece)
   }
 
   for at, piece in rest {
+    invariant chosen == old chosen
+    invariant if are_distinct(old @best) and are_distinct(chosen + rest) { are_distinct(@best) }
+
     tally = so_far.plus(piece)
     if policy.is_far_above(@bill, tally.total) { continue }
     chosen.push(piece)
+    prove if are_distinct(old chosen + rest) {
+      are_distinct(chosen) and are_distinct(chosen + rest[at + 1..])
+    }
+
     @consider(chosen, tally)
     @combine(edit chosen, tally, rest[at + 1..])
     _ = chosen.pop()
@@ -72,9 +93,12 @@ fn Search.combine(edit self, edit chosen: List<Piece>, so_far: Tally, rest: [Pie
 // Tries each run that begins with the first piece.
 fn Search.try_runs(edit self, pieces: [Piece]) {
   claim every piece in @best { (old @best).has(piece) or pieces.has(piece) }
+  claim if are_distinct(old @best) and are_distinct(pieces) { are_distinct(@best) }
 
   var tally = Tally {}
   for at, piece in pieces {
+    invariant tally.total.units == cents_in(pieces[..at])
+
     tally = tally.plus(piece)
     if policy.is_far_above(@bill, tally.total) { return }
     @consider(pieces[..at + 1], tally)
@@ -83,6 +107,7 @@ fn Search.try_runs(edit self, pieces: [Piece]) {
 
 fn Search.try_deposits(edit self, pieces: [Piece]) {
   claim every piece in @best { (old @best).has(piece) or pieces.has(piece) }
+  claim if are_distinct(old @best) and are_distinct(pieces) { are_distinct(@best) }
 
   for at, balance in pieces {
     if balance.days.abs() > @policy.days_around_check_out() { continue }
@@ -93,6 +118,7 @@ fn Search.try_deposits(edit self, pieces: [Piece]) {
 }
 
 fn Search.consider(edit self, pieces: [Piece], tally: Tally) {
+  proved require tally.total.units == cents_in(pieces)
   claim @best == old @best or @best == pieces
 
   score = @score(tally) else return

@@ -2,6 +2,7 @@
 // here, and ask little of the matching: only what the ledger's methods require.
 import time
 import ./expenses { Amount, Charge, Money, Paid, Receipt }
+import ./names { Name }
 import ./policy { Policy, Worth }
 
 // How one charge is divided. `receipt` is a position in the list of receipts.
@@ -19,8 +20,9 @@ pub fn Split.supported(self) -> Money { @by_receipt + @tip + @refunded }
 // One that's `held` seems to be paid for already, and needs a person's decision.
 pub type Outcome = on_card | held | waiting | reimbursed
 
-// A refund on the statement, and the position of the charge that it's set against.
-pub data Refund { line: Charge, cancels: Size? }
+// A refund on the statement, its merchant's name as it's compared, and the position of the charge
+// that it's set against.
+pub data Refund { line: Charge, merchant: Name, cancels: Size? }
 
 // There's a split for each charge, and an outcome for each receipt, at the same position. Each
 // receipt also has its `pieces`, which are its charges' positions, and what's `left` of its worth.
@@ -41,7 +43,8 @@ pub type Ledger {
   }
 
   claim every receipt, own in @pieces {
-    every at in own { at < @splits.size and @splits[at].receipt == receipt }
+    own.all_distinct(at => at)
+      and every at in own { at < @splits.size and @splits[at].receipt == receipt }
   }
 
   claim every at, receipt in @receipts {
@@ -149,6 +152,11 @@ spec fn most_cents(receipt: Receipt, policy: Policy) -> Int {
   if receipt.foreign is none { cents } else { cents * (100 + policy.rate_margin) / 100 }
 }
 
+pub spec fn most_with_tip(receipt: Receipt, policy: Policy) -> Int {
+  worth = policy.highest_worth(receipt)
+  worth.units + policy.largest_tip(receipt, worth).units
+}
+
 spec fn drawn_from(receipt: Int, splits: [Split]) -> Int {
   splits.sum(split => if split.receipt is some(at) and at == receipt {
     split.by_receipt.units
@@ -202,6 +210,12 @@ pub fn Ledger.new(
   }
 
   for charge, found in matches {
+    invariant books.charges == charges and books.receipts == receipts and books.policy == policy
+    invariant every at, split in books.splits {
+      split.refunded == 0
+        and if at < charge { split.receipt == matches[at] } else { split.receipt is none }
+    }
+
     if found is some(receipt) { books.add_piece(receipt, charge) }
   }
 
@@ -228,7 +242,17 @@ fn Ledger.add_piece(edit self, receipt: Size, charge: Size) {
   require receipt < @receipts.size and charge < @charges.size
   proved require @splits[charge].receipt is none and @splits[charge].refunded == 0
   proved require may_support(@receipts[receipt], @charges[charge], @policy)
-  proved require @pieces[receipt].is_empty() or is_hotel(@receipts, receipt)
+  proved require @outcomes[receipt] is not :on_card or is_hotel(@receipts, receipt)
+
+  claim @has_same_lines(old self) and @refunds == old @refunds
+  claim @outcomes[receipt] is :on_card and @splits[charge].receipt == receipt
+  claim every at, outcome in @outcomes { at == receipt or outcome == (old @outcomes)[at] }
+  claim every at, split in @splits { at == charge or split == (old @splits)[at] }
+  claim @left[receipt] == max((old @left)[receipt] - @charges[charge].amount, 0)
+  claim @splits[charge].refunded == 0
+  claim @splits[charge].unsupported == 0
+    or @charges[charge].amount
+      > (old @left)[receipt] + @policy.largest_tip(@receipts[receipt], (old @left)[receipt])
 
   amount = @charges[charge].amount
   by_receipt = min(amount, @left[receipt])
@@ -241,37 +265,128 @@ fn Ledger.add_piece(edit self, receipt: Size, charge: Size) {
 
 // Gives a receipt these charges in place of any that it had. It has to cover them in full.
 pub fn Ledger.rematch(edit self, receipt: Size, pieces: [Size]) {
+  require receipt < @receipts.size
+  proved require @can_rematch(receipt, pieces)
+
+  claim @has_same_lines(old self) and @refunds == old @refunds and @outcomes[receipt] is :on_card
+  claim every at, outcome in @outcomes { at == receipt or outcome == (old @outcomes)[at] }
+  claim every at, split in @splits {
+    if pieces.has(at) {
+      split.receipt == receipt and split.unsupported == 0 and split.refunded == 0
+    } else if (old @splits)[at].receipt == receipt {
+      split == unsupported(@charges[at])
+    } else {
+      split == (old @splits)[at]
+    }
+  }
+
   @unmatch(receipt)
-  for charge in pieces { @add_piece(receipt, charge) }
+  spec bare = @splits
+  for done, charge in pieces {
+    invariant @has_same_lines(old self) and @refunds == old @refunds
+    invariant (@outcomes[receipt] is :on_card) == (done > 0)
+    invariant every at, outcome in @outcomes { at == receipt or outcome == (old @outcomes)[at] }
+    invariant done > 0 or @left[receipt] == @policy.highest_worth(@receipts[receipt])
+    invariant if is_hotel(@receipts, receipt) {
+      cents_in(pieces[done..], old @charges) <= @left[receipt].units
+    }
+
+    invariant every at, split in @splits {
+      if pieces[..done].has(at) {
+        split.receipt == receipt and split.unsupported == 0 and split.refunded == 0
+      } else {
+        split == bare[at]
+      }
+    }
+
+    @add_piece(receipt, charge)
+  }
+}
+
+pub spec fn Ledger.can_rematch(self, receipt: Size, pieces: [Size]) -> Bool {
+  paper = @receipts.get(receipt) else return false
+  (pieces.size == 1 or (pieces.size > 1 and paper.category is :hotel))
+    and pieces.all_distinct(at => at)
+    and cents_in(pieces, @charges) <= most_with_tip(paper, @policy)
+    and (every split in @splits { split.receipt != receipt or split.refunded == 0 })
+    and every at in pieces {
+      at < @charges.size
+        and may_support(paper, @charges[at], @policy)
+        and (@is_open(at) or @splits[at].receipt == receipt)
+    }
+}
+
+pub spec fn cents_in(pieces: [Size], charges: [Charge]) -> Int {
+  pieces.sum(at => charges.get(at)?.amount.units else 0)
 }
 
 fn Ledger.unmatch(edit self, receipt: Size) {
-  for charge in @pieces[receipt] { @splits[charge] = unsupported(@charges[charge]) }
+  require receipt < @receipts.size
+  proved require every split in @splits { split.receipt != receipt or split.refunded == 0 }
+
+  claim @has_same_lines(old self) and @refunds == old @refunds
+  claim @outcomes[receipt] is not :on_card
+  claim @left[receipt] == @policy.highest_worth(@receipts[receipt])
+  claim every at, outcome in @outcomes { at == receipt or outcome == (old @outcomes)[at] }
+  claim every at, before in old @splits {
+    @splits[at] == if before.receipt == receipt { unsupported(@charges[at]) } else { before }
+  }
+
+  for done, charge in @pieces[receipt] {
+    invariant @splits.size == @charges.size
+    invariant every at, before in old @splits {
+      @splits[at]
+        == if @pieces[receipt][..done].has(at) { unsupported(@charges[at]) } else { before }
+    }
+
+    invariant every at in 0..@receipts.size {
+      at == receipt or drawn_from(at, @splits) == drawn_from(at, old @splits)
+    }
+
+    @splits[charge] = unsupported(@charges[charge])
+  }
+
+  prove every split in @splits { split.receipt != receipt }
+  prove drawn_from(receipt, @splits) == 0
   @pieces[receipt] = []
   @left[receipt] = @policy.highest_worth(@receipts[receipt])
   @outcomes[receipt] = if_unmatched(@receipts[receipt].paid)
 }
 
 // Returns each charge's receipt, if it has one.
-pub fn Ledger.paid_by(self) -> List<Size?> { @splits.map(split => split.receipt) }
+pub fn Ledger.paid_by(self) -> List<Size?> {
+  claim every at, outcome in @outcomes { result.has(at) == (outcome is :on_card) }
 
-pub fn Ledger.total(self, charges: [Size]) -> Money { charges.sum(at => @charges[at].amount) }
+  prove every at, own in @pieces { own.size == 0 or @splits[own[0]].receipt == at }
+  @splits.map(split => split.receipt)
+}
+
+pub fn Ledger.total(self, pieces: [Size]) -> Money {
+  claim result.units == cents_in(pieces, @charges)
+
+  pieces.sum(at => @charges[at].amount)
+}
 
 // `is_held` has an entry for each receipt.
 pub fn Ledger.hold(edit self, is_held: [Bool]) {
   require is_held.size == @receipts.size
   proved require every at, outcome in @outcomes { outcome is not :on_card or not is_held[at] }
 
+  claim @has_same_lines(old self) and @refunds == old @refunds and @splits == old @splits
+  claim every at, outcome in @outcomes {
+    outcome == if is_held[at] { Outcome.held } else { (old @outcomes)[at] }
+  }
+
   @outcomes =
     List<Outcome>.filled_by(is_held.size, at => if is_held[at] { :held } else { @outcomes[at] })
 }
 
 // Records a refund, which is unused so far.
-pub fn Ledger.add_refund(edit self, line: Charge) {
-  claim @refunds == old @refunds + [Refund { line, cancels: none }]
+pub fn Ledger.add_refund(edit self, line: Charge, merchant: Name) {
+  claim @refunds == old @refunds + [Refund { line, merchant, cancels: none }]
   claim @has_same_matches(old self) and @splits == old @splits
 
-  @refunds.push(Refund { line, cancels: none })
+  @refunds.push(Refund { line, merchant, cancels: none })
 }
 
 // What the charge lacked counts as supported, because the merchant gave it back.
@@ -299,6 +414,27 @@ pub fn Ledger.set_against(edit self, refund: Size, charge: Size) {
   split.refunded = split.unsupported
   split.unsupported = 0
   @refunds[refund].cancels = charge
+}
+
+// Says that the two are made from the same files and limits.
+pub spec fn Ledger.has_same_lines(self, other: Ledger) -> Bool {
+  @policy == other.policy
+    and @charges == other.charges
+    and @receipts == other.receipts
+    and @refunds.size == other.refunds.size
+    and every at, refund in @refunds {
+      refund.line == other.refunds[at].line and refund.merchant == other.refunds[at].merchant
+    }
+}
+
+// Says that no step since `earlier` has undone anything. A charge lacks what it did or nothing, and
+// only loses its receipt to a refund.
+pub spec fn Ledger.builds_on(self, earlier: Ledger) -> Bool {
+  @has_same_lines(earlier) and every at, split in @splits {
+    before = earlier.splits[at]
+    (split == before or (split.unsupported == 0 and before.refunded == 0))
+      and (before.receipt is none or split.receipt == before.receipt or split.refunded > 0)
+  }
 }
 
 // Says that the two differ only in their refunds.

@@ -1,6 +1,7 @@
 // The two lists, arranged for searching. Charges and receipts are known by their positions.
 import time
 import ./expenses { Charge, Receipt }
+import ./ledger
 import ./names { Name }
 import ./policy { Policy }
 
@@ -13,7 +14,7 @@ pub type Lists {
 }
   claim @charge_names.size == @charges.size and @receipt_names.size == @receipts.size
   claim has_only_own(@cards, @charges) and has_first(@cards, @charges, @charges.size)
-  claim every _, card in @cards { is_in_order(card, @charges) }
+  claim every _, card in @cards { is_in_order(card, @charges) and card.all_distinct(at => at) }
 
 spec fn has_only_own(cards: Map<Text, List<Size>>, charges: [Charge]) -> Bool {
   every owner, card in cards {
@@ -45,6 +46,9 @@ pub fn Lists.new(charges: [Charge], receipts: [Receipt]) -> Lists {
   var cards = Map<Text, List<Size>>()
   for at, charge in charges {
     invariant has_only_own(cards, charges) and has_first(cards, charges, at)
+    invariant every _, card in cards {
+      card.all_distinct(filed => filed) and every filed in card { filed < at }
+    }
 
     cards.get_or_insert(charge.employee.key, []).push(at)
   }
@@ -63,7 +67,7 @@ pub fn Lists.new(charges: [Charge], receipts: [Receipt]) -> Lists {
 // Returns the charges on the owner's card that posted from `first` to `last` days after the
 // receipt.
 pub fn Lists.charges_near(self, receipt: Receipt, first: Int, last: Int) -> List<Size> {
-  claim every at in result { at < @charges.size }
+  claim result.all_distinct(at => at) and every at in result { at < @charges.size }
   claim every at, charge in @charges {
     result.has(at)
       == (charge.employee.key == receipt.employee.key
@@ -78,6 +82,11 @@ pub fn Lists.charges_near(self, receipt: Receipt, first: Int, last: Int) -> List
 
 // Returns the owner's charges that are within the widest limits on days for this receipt.
 pub fn Lists.charges_in_reach(self, receipt: Receipt, rules: Policy) -> List<Size> {
+  claim result.all_distinct(at => at) and every at in result { at < @charges.size }
+  claim every at, charge in @charges {
+    result.has(at) == ledger.may_support(receipt, charge, rules)
+  }
+
   first = if receipt.category is :hotel { -rules.days_for_deposit() } else { policy.earliest_delay }
   @charges_near(receipt, first, rules.days_to_post())
 }

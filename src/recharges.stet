@@ -6,7 +6,6 @@ import ./learning { Directory }
 import ./ledger { Ledger }
 import ./lists { Lists }
 import ./matching { Match }
-import ./names { Name }
 import ./policy
 import ./refunds
 import ./rounds { Basis }
@@ -22,24 +21,56 @@ pub fn move_receipts(
   alike: Copies,
   directory: Directory,
 ) {
+  proved require alike.lists.charges == books.charges and refunds.are_exact(books)
+  proved require every refund in books.refunds {
+    refunds.is_well_placed(refund, books, alike.lists)
+  }
+
+  claim books.builds_on(old books) and refunds.are_exact(books)
+  claim every refund in books.refunds { refunds.is_well_placed(refund, books, alike.lists) }
+
+  // A receipt that moves is still on the card.
+  claim books.outcomes == (old books).outcomes
+
   refundable = find_refundable(books)
 
   // Without this, many equal refunds would each search again for every equal charge.
   var stuck = Set<Size>()
   for at in 0..books.refunds.size {
+    invariant books.builds_on(old books) and books.outcomes == (old books).outcomes
+    invariant refunds.are_exact(books)
+    invariant every refund in books.refunds { refunds.is_well_placed(refund, books, alike.lists) }
+
     if books.refunds[at].cancels is not none { continue }
     line = books.refunds[at].line
-    merchant = Name(line.merchant)
     for from in reverse refundable[(line.employee.key, line.amount)] {
+      invariant books.builds_on(old books) and books.outcomes == (old books).outcomes
+      invariant refunds.are_exact(books)
+      invariant every refund in books.refunds { refunds.is_well_placed(refund, books, alike.lists) }
+      invariant books.refunds[at].cancels is none and books.refunds[at].line == line
+
       receipt = books.splits[from].receipt else continue
-      if stuck.has(from) or not refunds.could_cancel(line, merchant, alike.lists, from) { continue }
+      if stuck.has(from) or not refunds.could_cancel(books.refunds[at], alike.lists, from) {
+        continue
+      }
+
       move = find_move(books, receipt, from, alike, directory) else {
         _ = stuck.add(from)
         continue
       }
 
+      spec before = books
       books.rematch(receipt, move.pieces)
       books.set_against(at, from)
+      prove books.builds_on(before)
+      prove books.builds_on(old books)
+      prove books.splits[from].refunded == books.refunds[at].line.amount
+      prove refunds.is_well_placed(before.refunds[at], before, alike.lists)
+      prove refunds.is_well_placed(books.refunds[at], books, alike.lists)
+      proof refunds.stay_well_placed(before, books, alike.lists)
+      prove every other, refund in books.refunds { other == at or refund == before.refunds[other] }
+      prove refunds.are_exact(books)
+      prove every refund in books.refunds { refunds.is_well_placed(refund, books, alike.lists) }
       made = matches[from].take() else panic("a charge with a receipt has a match")
       for piece in move.pieces {
         matches[piece] = Match { ..made, basis: move.basis }
@@ -53,6 +84,12 @@ pub fn move_receipts(
 
 // Returns the charges for each refund's card and amount, in the ledger's order.
 fn find_refundable(books: Ledger) -> Map<(Text, Amount), List<Size>> {
+  claim every key, equal in result {
+    every at in equal {
+      at < books.charges.size and 0 < books.charges[at].amount == key.1
+    }
+  }
+
   var found = Map<(Text, Amount), List<Size>>()
   for refund in books.refunds { found[(refund.line.employee.key, refund.line.amount)] = [] }
   for at, charge in books.charges {
@@ -72,12 +109,26 @@ fn find_move(
   alike: Copies,
   directory: Directory,
 ) -> Move? {
+  proved require alike.lists.charges == books.charges and books.splits.get(from)?.receipt == receipt
+  claim if result is some(move) {
+    books.can_rematch(receipt, move.pieces) and every at, split in books.splits {
+      if split.receipt == receipt { move.pieces.has(at) == (at != from) }
+    }
+  }
+
   // A refund that's been set against one of the charges was worked out from this match.
   if books.pieces[receipt].any(at => books.splits[at].refunded > 0) { return none }
 
   lists = alike.lists
   paper = books.receipts[receipt]
   kept = books.pieces[receipt].filter(at => at != from)
+  prove kept.all_distinct(at => at)
+  prove every at in kept {
+    at != from and at < books.splits.size and books.splits[at].receipt == receipt
+  }
+
+  prove kept.size == 0 or (kept[0] != from and books.splits[kept[0]].receipt == receipt)
+  prove kept.size == 0 or paper.category is :hotel
   later = lists.charges_in_reach(paper, books.policy).filter(at => {
     at > from
       and books.is_open(at)
@@ -93,6 +144,8 @@ fn find_move(
     .map(twin => books.total(books.pieces[twin]))
   for to in later {
     pieces = kept + [to]
+    prove books.is_open(to) and not kept.has(to)
+    prove pieces.all_distinct(at => at)
     total = books.total(pieces)
     if not books.policy.explains(paper, total) or repeats.any(other => other != total) { continue }
     if basis_for(books, receipt, pieces, lists, directory) is some(basis) {

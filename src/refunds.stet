@@ -15,68 +15,132 @@ pub fn apply(edit books: Ledger, lists: Lists, refunds: [Charge]) {
   claim books.has_same_matches(old books)
 
   // Each refund is used once, and the ledger gets no others.
-  claim books.refunds.size == refunds.size
-    and every at, refund in books.refunds { refund.line == refunds[at] }
+  claim books.refunds.size == refunds.size and every at, refund in books.refunds {
+    refund.line == refunds[at] and refund.merchant == Name(refunds[at].merchant)
+  }
 
-  claim every refund in books.refunds { is_well_placed(refund, books) }
+  claim are_exact(books)
+  claim every refund in books.refunds { is_well_placed(refund, books, lists) }
 
   var open = find_open(books)
   for done, line in refunds {
     invariant books.has_same_matches(old books) and books.refunds.size == done
-    invariant every at, refund in books.refunds { refund.line == refunds[at] }
-    invariant every refund in books.refunds { is_well_placed(refund, books) }
+    invariant every at, refund in books.refunds {
+      refund.line == refunds[at] and refund.merchant == Name(refunds[at].merchant)
+    }
+
+    invariant are_exact(books)
+    invariant every refund in books.refunds { is_well_placed(refund, books, lists) }
     invariant lists_only_open(open, books) and lists_all_open(open, books, books.splits.size)
 
-    merchant = Name(line.merchant)
+    spec before = books
+    books.add_refund(line, Name(line.merchant))
     edit candidates = open.get_or_insert((line.employee.key, line.amount), [])
-    latest = candidates.find_last_where(at => could_cancel(line, merchant, lists, at))
-    books.add_refund(line)
+    latest = candidates.find_last_where(at => could_cancel(books.refunds[done], lists, at))
     if latest is some(position) { books.set_against(done, candidates.remove(position)) }
+    prove every at, split in books.splits {
+      if books.refunds[done].cancels == at {
+        split.unsupported == 0
+          and split.refunded == line.amount
+          and before.splits[at].unsupported > 0
+      } else {
+        split == before.splits[at]
+      }
+    }
+
+    prove every at in 0..done { books.refunds[at] == before.refunds[at] }
+    proof stay_well_placed(before, books, lists)
+    prove is_well_placed(books.refunds[done], books, lists)
   }
 }
 
 // A margin or a tip can cover part of an overcharge, so that its refund is for more than the charge
 // lacks. This sets each unused refund against the latest charge whose receipt explains the rest.
 pub fn cancel_overcharges(edit books: Ledger, lists: Lists) {
-  proved require lists.charges == books.charges
+  proved require lists.charges == books.charges and are_exact(books)
+  proved require every refund in books.refunds { is_well_placed(refund, books, lists) }
+  claim books.has_same_matches(old books) and books.builds_on(old books)
+  claim every refund in books.refunds {
+    is_well_placed(refund, books, lists) and is_explained(refund, books)
+  }
 
   var short = Map<Text, List<(Size, Size)>>()
   for at, split in books.splits {
+    invariant every _, filed in short {
+      every pair in filed { books.splits.get(pair.0)?.receipt == pair.1 }
+    }
+
     if split.unsupported > 0 and split.receipt is some(receipt) {
       short.get_or_insert(books.charges[at].employee.key, []).push((at, receipt))
     }
   }
 
   for at in 0..books.refunds.size {
+    invariant books.has_same_matches(old books) and books.builds_on(old books)
+    invariant every refund in books.refunds { is_well_placed(refund, books, lists) }
+    invariant every refund in books.refunds { is_explained(refund, books) }
+
     if books.refunds[at].cancels is not none { continue }
     line = books.refunds[at].line
-    merchant = Name(line.merchant)
     candidates = short.get(line.employee.key) else continue
-    latest = candidates.last_where(((charge, receipt)) => {
-      0 < books.splits[charge].unsupported <= line.amount
+    for (charge, receipt) in reverse candidates {
+      fits = 0 < books.splits[charge].unsupported <= line.amount
         and books.policy.explains(
           books.receipts[receipt],
           books.total(books.pieces[receipt]) - line.amount,
         )
-        and could_cancel(line, merchant, lists, charge)
-    })
-
-    if latest is some((charge, _)) { books.set_against(at, charge) }
+        and could_cancel(books.refunds[at], lists, charge)
+      if fits {
+        books.set_against(at, charge)
+        break
+      }
+    }
   }
 }
 
 // A refund goes to a charge from its merchant, and passes over no later one that it would settle.
 // If it goes to none, there's none that it would settle.
-pub spec fn is_well_placed(refund: Refund, books: Ledger) -> Bool {
+pub spec fn is_well_placed(refund: Refund, books: Ledger, lists: Lists) -> Bool {
   every at, charge in books.charges {
     if refund.cancels == at {
-      has_same_merchant(refund.line, charge)
+      has_same_merchant(refund, lists, at)
     } else if ledger.follows(refund.line, charge)
         and 0 < books.splits[at].unsupported == refund.line.amount
-        and has_same_merchant(refund.line, charge) {
+        and has_same_merchant(refund, lists, at) {
       refund.cancels is some(chosen) and at < chosen
     }
   }
+}
+
+// Settling other charges never makes a refund's place wrong.
+pub proof fn stay_well_placed(before: Ledger, after: Ledger, lists: Lists) {
+  require after.charges == before.charges
+  require every at, split in after.splits {
+    split.unsupported == 0 or split.unsupported == before.splits[at].unsupported
+  }
+
+  require every refund in before.refunds { is_well_placed(refund, before, lists) }
+  claim every refund in before.refunds { is_well_placed(refund, after, lists) }
+}
+
+// Says that each canceled charge lacked exactly its refund's amount.
+pub spec fn are_exact(books: Ledger) -> Bool {
+  every refund in books.refunds {
+    if refund.cancels is some(at) { books.splits[at].refunded == refund.line.amount }
+  }
+}
+
+// A refund is only for more than its charge lacked if the receipt explains its charges less the
+// refund.
+pub spec fn is_explained(refund: Refund, books: Ledger) -> Bool {
+  at = refund.cancels else return true
+  split = books.splits.get(at) else return false
+  if split.refunded == refund.line.amount { return true }
+
+  paid_by = split.receipt else return false
+  receipt = books.receipts[paid_by]
+  rest = ledger.cents_in(books.pieces[paid_by], books.charges) - refund.line.amount.units
+  books.policy.lowest_worth(receipt).units <= rest <= ledger.most_with_tip(receipt, books.policy)
 }
 
 spec fn lists_only_open(open: Open, books: Ledger) -> Bool {
@@ -118,15 +182,14 @@ fn find_open(books: Ledger) -> Open {
   open
 }
 
-// Says whether a refund's card, date and merchant fit a charge. `merchant` is the refund's own
-// name, which is slow to read again for each charge.
-pub fn could_cancel(refund: Charge, merchant: Name, lists: Lists, at: Size) -> Bool {
+// Says whether a refund's card, date and merchant fit a charge.
+pub fn could_cancel(refund: Refund, lists: Lists, at: Size) -> Bool {
   charge = lists.charges[at]
-  charge.employee.key == refund.employee.key
-    and charge.posted <= refund.posted
-    and merchant.resembles(lists.charge_names[at])
+  charge.employee.key == refund.line.employee.key
+    and charge.posted <= refund.line.posted
+    and refund.merchant.resembles(lists.charge_names[at])
 }
 
-fn has_same_merchant(refund: Charge, charge: Charge) -> Bool {
-  Name(refund.merchant).resembles(Name(charge.merchant))
+spec fn has_same_merchant(refund: Refund, lists: Lists, at: Int) -> Bool {
+  lists.charge_names.get(at) is some(name) and refund.merchant.resembles(name)
 }

@@ -7,20 +7,36 @@ import ./learning
 import ./ledger { Ledger }
 import ./lists { Lists }
 import ./matching { Match }
+import ./names { Name }
 import ./policy { Policy }
 import ./recharges
 import ./refunds
 
-// `matches` has an entry for each charge, and `holds` for each receipt.
-pub data Settlement { books: Ledger, matches: List<Match?>, holds: List<Hold?> }
+// `matches` has an entry for each charge, and `holds` for each receipt. `first_paid_by` has each
+// charge's receipt from before any receipt moved or took leftovers.
+pub data Settlement {
+  books: Ledger,
+  matches: List<Match?>,
+  holds: List<Hold?>,
+  first_paid_by: List<Size?>,
+}
 
 pub fn settle(rules: Policy, lists: Lists, refunded: [Charge]) -> Settlement {
   claim result.books.charges == lists.charges and result.books.receipts == lists.receipts
   claim result.books.policy == rules and result.holds.size == lists.receipts.size
-  claim result.books.refunds.size == refunded.size
-    and every at, refund in result.books.refunds { refund.line == refunded[at] }
+  claim result.books.refunds.size == refunded.size and every at, refund in result.books.refunds {
+    refund.line == refunded[at] and refund.merchant == Name(refunded[at].merchant)
+  }
 
-  claim every refund in result.books.refunds { refunds.is_well_placed(refund, result.books) }
+  claim every refund in result.books.refunds {
+    refunds.is_well_placed(refund, result.books, lists)
+      and refunds.is_explained(refund, result.books)
+  }
+
+  // A hotel bill is never reimbursed beside a charge that it could take.
+  claim every at in 0..lists.receipts.size {
+    deposits.has_no_leftover(at, result.books, lists, learning.learn(rules, lists), result.holds)
+  }
 
   // Nobody is paid twice: a receipt is only reimbursed if no copy of it is, and none is on the
   // card.
@@ -57,40 +73,78 @@ pub fn settle(rules: Policy, lists: Lists, refunded: [Charge]) -> Settlement {
     }
   }
 
-  // A receipt is only held for a reason that the lists bear out.
+  // A receipt is only held for a reason that the lists bear out. If that's another paper's charge,
+  // the charge may have been refunded since.
   claim every at, hold in result.holds {
     if hold is some(reason) {
       result.books.outcomes[at] is :held
-        and holds.is_justified(
-          reason,
-          at,
-          lists,
-          rules,
-          result.books.splits.map(split => split.receipt),
-        )
+        and (holds.is_justified(reason, at, lists, rules, result.books.paid_by())
+          or (reason is :charged_under(_)
+            and holds.is_justified(reason, at, lists, rules, result.first_paid_by)))
     }
+  }
+
+  claim result.first_paid_by.size == lists.charges.size and every at, split in result.books.splits {
+    result.first_paid_by[at] is none
+      or result.first_paid_by[at] == split.receipt
+      or split.refunded > 0
   }
 
   alike = Copies(lists)
   directory = learning.learn(rules, lists)
   var matches = matching.match_all(rules, lists, alike, directory)
-  var books = Ledger(rules, lists.charges, lists.receipts, matches.map(found => found?.receipt))
-  refunds.apply(edit books, lists, refunded)
+  first_paid_by = matches.map(found => found?.receipt)
+  var books = Ledger(rules, lists.charges, lists.receipts, first_paid_by)
+  prove books.paid_by() == first_paid_by
+  prove every at, outcome in books.outcomes { first_paid_by.has(at) == (outcome is :on_card) }
 
   // Papers are held before any receipt moves, so that one for a refunded charge stays unpaid.
   var held = List<Hold?>.filled(lists.receipts.size, none)
-  holds.add_second_papers(edit held, rules, alike, directory, books.paid_by())
+  holds.add_second_papers(edit held, rules, alike, directory, first_paid_by)
+  spec first_held = held
+  prove every at, hold in first_held {
+    if hold is some(reason) {
+      holds.is_justified(reason, at, alike.lists, rules, first_paid_by)
+    }
+  }
+
+  prove every at, hold in first_held {
+    if hold is some(reason) { holds.is_justified(reason, at, lists, rules, first_paid_by) }
+  }
+
+  prove every at, hold in held {
+    every other, others in held {
+      if hold is none and others is none { not copies.are_one_paper(lists, at, other) }
+    }
+  }
+
+  refunds.apply(edit books, lists, refunded)
   recharges.move_receipts(edit books, edit matches, alike, directory)
   holds.add_other_cards(edit held, rules, lists, directory, books.paid_by())
   books.hold(held.map(hold => hold is not none))
   deposits.match_leftovers(edit books, edit matches, lists, directory, held)
 
   // A bill that has just been found on the card may have other papers.
-  holds.add_second_papers(edit held, rules, alike, directory, books.paid_by())
+  paid_by = books.paid_by()
+  prove every at in 0..held.size { not first_paid_by.has(at) or paid_by.has(at) }
+  prove every at, hold in held { hold is none or not paid_by.has(at) }
+  prove every at, hold in held {
+    if hold is some(:copy_of(other)) { copies.is_copy(lists, rules, at, other, paid_by.has(other)) }
+  }
+
+  prove every at, hold in held { hold == first_held[at] or hold is some(:on_other_card(_)) }
+  prove every hold in held {
+    if hold is some(:on_other_card(charge)) { charge < paid_by.size and paid_by[charge] is none }
+  }
+
+  holds.add_second_papers(edit held, rules, alike, directory, paid_by)
   books.hold(held.map(hold => hold is not none))
   refunds.cancel_overcharges(edit books, lists)
 
-  Settlement { books, matches, holds: held }
+  prove books.paid_by() == paid_by
+  prove every at, outcome in books.outcomes { (outcome is :held) == (held[at] is not none) }
+
+  Settlement { books, matches, holds: held, first_paid_by }
 }
 
 // Says that two receipts have the same date, price and number.

@@ -18,6 +18,7 @@ pub type Slips {
   directory: read Directory,
   piece_counts: List<Int>,  // for each receipt, how many charges it has
 }
+  claim @piece_counts.size == @lists.receipts.size
 
 pub fn Slips.new(rules: Policy, lists: Lists, directory: Directory, paid_by: [Size?]) -> Slips {
   claim result.policy == rules and identical(result.lists, lists) and result.paid_by == paid_by
@@ -30,8 +31,9 @@ pub fn Slips.new(rules: Policy, lists: Lists, directory: Directory, paid_by: [Si
   Slips { policy: rules, lists, paid_by, directory, piece_counts }
 }
 
-// Says that `other` supports a charge which this receipt could have supported too. It leaves out
-// how the names and the amounts have to fit.
+// Says that `other` supports a charge which this receipt could have supported too, and that the
+// receipt's amount fits as a bill or slip, as one piece of a stay, or as a whole stay. It leaves
+// out how the names have to fit.
 pub spec fn shares_charge(
   receipt: Receipt,
   other: Int,
@@ -39,12 +41,36 @@ pub spec fn shares_charge(
   rules: Policy,
   paid_by: [Size?],
 ) -> Bool {
-  (receipt.category is :hotel or lists.receipts.get(other)?.date == receipt.date)
-    and any at, charge in lists.charges {
-      paid_by.get(at) is some(some(found))
-        and found == other
-        and ledger.may_support(receipt, charge, rules)
-    }
+  opaque
+  paper = lists.receipts.get(other) else return false
+  is_slip = paper.date == receipt.date
+    and (rules.explains(receipt, paper.amount) or rules.explains(paper, receipt.amount))
+  any at, charge in lists.charges {
+    paid_by.get(at) is some(some(found))
+      and found == other
+      and ledger.may_support(receipt, charge, rules)
+      and (is_slip
+        or (receipt.category is :hotel
+          and (rules.explains(receipt, charge.amount) or is_piece_of(receipt, at, lists, rules))))
+  }
+}
+
+// Says that this charge is one of several that add up to the bill.
+spec fn is_piece_of(bill: Receipt, charge: Int, lists: Lists, rules: Policy) -> Bool {
+  any pieces: List<Piece> {
+    (any piece in pieces { piece.charge == charge })
+      and could_be_pieces(pieces, bill, lists, rules)
+      and hotels.add_up(pieces, bill, rules)
+  }
+}
+
+// Says that these are different charges, with their true amounts, which the bill could support.
+spec fn could_be_pieces(pieces: [Piece], bill: Receipt, lists: Lists, rules: Policy) -> Bool {
+  hotels.are_distinct(pieces) and every piece in pieces {
+    lists.charges.get(piece.charge) is some(charge)
+      and piece.amount == charge.amount
+      and ledger.may_support(bill, charge, rules)
+  }
 }
 
 // Returns a matched receipt whose charge this unmatched one seems to be for.
@@ -77,10 +103,10 @@ fn Slips.receipt_of_piece(self, bill_at: Size) -> Size? {
 
   bill = @lists.receipts[bill_at]
   var candidates = List<Piece>()
-  for at in @charges_from_merchant(bill_at, -@policy.days_for_deposit()) {
-    invariant every piece in candidates {
-      @lists.charges.get(piece.charge) is some(charge) and ledger.may_support(bill, charge, @policy)
-    }
+  charges = @charges_from_merchant(bill_at, -@policy.days_for_deposit())
+  for done, at in charges {
+    invariant could_be_pieces(candidates, bill, @lists, @policy)
+    invariant every piece in candidates { charges[..done].has(piece.charge) }
 
     days = @days_from_check_out(bill, at) else continue
     candidates.push(Piece { charge: at, amount: @lists.charges[at].amount, days })
@@ -90,7 +116,9 @@ fn Slips.receipt_of_piece(self, bill_at: Size) -> Size? {
   demands = Demands { must_add_up: true, must_be_timely: true }
   pieces = hotels.choose(Policy { ..@policy, posting_days: 0 }, bill, candidates, demands)
   if pieces.size < 2 { return none }
+  prove could_be_pieces(pieces, bill, @lists, @policy) and hotels.add_up(pieces, bill, @policy)
   for piece in pieces {
+    prove is_piece_of(bill, piece.charge, @lists, @policy)
     if @paid_by[piece.charge] is some(other) { return other }
   }
 
@@ -107,6 +135,7 @@ fn Slips.days_from_check_out(self, bill: Receipt, charge: Size) -> Int? {
 // Returns the owner's charges from this receipt's merchant, from `first` days after it.
 fn Slips.charges_from_merchant(self, at: Size, first: Int) -> List<Size> {
   require at < @lists.receipts.size
+  claim result.all_distinct(found => found)
   claim every found in result {
     @lists.charges.get(found) is some(charge)
       and charge.employee.key == @lists.receipts[at].employee.key
