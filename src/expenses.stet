@@ -23,13 +23,13 @@ pub data Foreign { amount: ForeignMoney, currency: Currency }
 pub data Employee { name: Text, key: Text }
 
 pub fn Employee.new(name: Str) -> Employee {
-  in_order = if name.split(',').list() is [surname, given] {
-    "{given} {surname}"
+  words = if name.cut(',') is (surname, some(given)) and not given.has(',') {
+    unicode.words(given) + unicode.words(surname)
   } else {
-    Text(name)
+    unicode.words(name)
   }
 
-  Employee { name, key: without_accents(unicode.name_key(unicode.words(in_order).join(" "))) }
+  Employee { name, key: without_accents(unicode.name_key(words.join(" "))) }
 }
 
 // Only Latin letters lose their marks. In other scripts, a mark often makes another letter.

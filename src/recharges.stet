@@ -32,6 +32,8 @@ pub fn move_receipts(
   // A receipt that moves is still on the card.
   claim books.outcomes == (old books).outcomes
 
+  if books.refunds.all(refund => refund.cancels is not none) { return }
+
   refundable = find_refundable(books)
 
   // Without this, many equal refunds would each search again for every equal charge.

@@ -16,3 +16,13 @@ with open("charges.csv", "w") as charges, open("receipts.csv", "w") as receipts:
 command = [os.environ["PROGRAM"], "charges.csv", "receipts.csv", "--json"]
 [sheet] = json.loads(subprocess.check_output(command, timeout=15))
 assert len({line["receipt"] for line in sheet["charges"]}) == count
+
+# Every fee is then refunded and charged again, half of them for an amount that no receipt explains.
+with open("charges.csv", "a") as charges:
+    for at in range(count):
+        print(f"F{at},Desk,2026-03-04,EXPO,-99", file=charges)
+        print(f"N{at},Desk,2026-03-20,EXPO,{99 - at % 2}", file=charges)
+
+[sheet] = json.loads(subprocess.check_output(command, timeout=15))
+assert sum("cancels" in line for line in sheet["refunds"]) == count // 2
+assert sum(line["unsupported"] for line in sheet["charges"]) == 98 * count // 2
