@@ -1,27 +1,7 @@
 # Notes
 
 ## Open questions
-- **Should a run remember earlier ones?** The spec names only the two lists, so nothing is saved. A
-  receipt that's paid as cash in one run, and whose charge or copy only shows up in the next, is
-  caught only if both are in the same files.
-- **Which categories allow tips, and how much?** We chose restaurants and taxis, and 25%.
-- **What if a receipt says "cash" but fits a card charge?** We believe the card, even on thin
-  evidence, since a late reimbursement is easier to put right than a double one. It's released
-  once that charge has a card receipt that fits it as well.
-- **Should a doubtful match count as support?** It does, and it's listed under "Matches to check".
-  There's no way to overrule one, other than by correcting the files.
-- **What if a card charge is refunded, and the purchase is then paid in cash?** Refunds come after the
-  matching, so the cash receipt is matched to that charge, or held for it, and isn't reimbursed.
-- **How hard should we look for one purchase in two papers?** Each of these is paid, with no warning,
-  because holding it would stop honest claims too:
-  - a bill and its slip with a tip, or a foreign bill and its conversion, if both say cash
-  - a cash bill whose slip is a colleague's, or shows another number
-  - a cash receipt that's on a colleague's card with a tip or a conversion
-  - a copy under a name that's neither similar nor learned, unless its date, price and number all agree
-
-  And if a bill and its slip both say card, each can support a charge at that merchant.
-- **Can a receipt with no number be the original of two with different numbers?** Both are held as its
-  copies, though at most one can be.
+None. What the owner has settled is in README.md, under "Limits".
 
 ## Rules that must always hold
 1. A receipt that's matched to the company card is never also reimbursed as cash.
@@ -89,7 +69,8 @@
 - An otherwise unused refund of a whole matched charge cancels it, if its receipt can move to a later
   charge from that merchant with no receipt or refund. It moves to the earliest, within the limits on
   days, that leaves its amount explained, and the match is flagged as if it had been made so at first.
-  A receipt stays if another refund was set against one of its charges.
+  Of several such matched charges, the latest is canceled. On one day, a higher id is later. A receipt
+  stays if another refund was set against one of its charges. Its other papers stay held when it moves.
 - A refund that's still unused is set against the latest such charge that lacks support, and whose
   receipt explains its charges less the refund. What it lacked counts as refunded, and its match is
   listed as before.

@@ -63,6 +63,23 @@ NOTES.md has the finer rules.
 ## Limits
 - A hotel bill with no other match takes its owner's leftover charges from that hotel, up to its worth, and
   then none of it is reimbursed. This can take another stay's charge, so look at "Matches to check".
+- A cash receipt whose charge was refunded stays unpaid, since it may be for a canceled purchase.
+- Nothing is saved between runs. A receipt's charge or copy is only found if it's in the same files.
+- Only restaurants and taxis allow tips, and the default limits are those above.
+- The card is believed on thin evidence: a cash receipt that fits a charge isn't paid, until that charge
+  has a card receipt that fits it as well.
+- A doubtful match counts as support, and is listed under "Matches to check". It can only be overruled by
+  correcting the files.
+- These second papers are paid, with no warning, because holding them would stop honest claims too:
+  - a bill and its slip with a tip, or a foreign bill and its conversion, if both say cash and neither is
+    matched
+  - a cash bill whose slip is a colleague's, or shows another number
+  - a cash receipt that's on a colleague's card with a tip or a conversion
+  - a copy under a name that's neither similar nor learned, unless its date, price and number all agree
+
+  And if a bill and its slip both say card, each can support a charge at that merchant.
+- A receipt with no number may hold two with different numbers as its copies.
+- A regular guest's cash night may be held, if it equals a piece of a card bill at that hotel.
 
 ## What's proved
 The proofs begin at the lists that were read from the files, and end at each employee's sheet, which
@@ -85,20 +102,30 @@ is what the report and the JSON are written from. They hold for any run that fin
   once that's used up.
 - Only a restaurant's or a taxi's receipt explains a tip, and only up to the limit. On a matched
   charge, a tip is supported right up to that limit.
-- A refund cancels at most one charge, and a refunded amount always comes from such a refund. The
-  charge is on the same card, has a similar name, posted no later, and lacked exactly that much. The
-  latest such charge is the one that's canceled, and if there's one, the refund isn't left unused.
+- A refund cancels at most one charge, and never supports more than its own amount. A refunded amount
+  always comes from one such refund. The charge is on the same card, has a similar name and posted no
+  later. Either it lacked exactly that much, once any receipt had moved off it, or its receipt explains its
+  charges less the refund.
+- A refund isn't left unused, or set against an earlier charge, while such a charge lacks exactly that much.
 
 **Receipts**
 - A receipt that's matched to the card is never also reimbursed as cash.
 - A receipt isn't reimbursed if a copy of it is reimbursed or is matched to the card. A copy is from a
   merchant with a similar name, shares two of the date, price and number, and has no different number.
   If it shares all three, its merchant's name doesn't matter.
-- Two copies that show the same number never both support charges.
+- Two copies that show the same number never both support charges. So receipts with the same date, price
+  and number are never both paid.
+- A hotel bill isn't reimbursed, or left waiting, beside its owner's charge from that hotel that's above
+  0.00, within its worth and within the limits on days, unless a receipt, a refund or a colleague's held
+  receipt accounts for that charge.
 - A cash receipt is reimbursed in full unless it's matched or held. It's only held as a copy of
   another receipt, as the bill or slip of its owner's card receipt, because it could support a charge
-  that went to another of its owner's receipts, or because a colleague has a charge in time for the same
-  amount with no receipt. Copies can't hold each other and leave no original.
+  that went to another of its owner's receipts (even one that's since been refunded), or because a
+  colleague has a charge in time for the same amount with no receipt. Copies can't hold each other and
+  leave no original.
+- A held receipt's amount fits what holds it, unless it's a copy with the same date and number. A bill and
+  its slip differ by no more than a tip and the rate's margin. A hotel's receipt explains either the other
+  receipt's charge, or the total of some of its owner's charges, each counted once, that include it.
 
 **The files**
 - Each list is put in order of date and id, and has no id twice, so the same lines have only one order.
@@ -109,15 +136,17 @@ Only a hotel bill has several charges. The proof of that rests on a check that n
 chooses a receipt or a charge twice, which would stop the run.
 
 ## What's only tested
-- Reading the rows and cells, which spellings are one employee or one number, and choosing an exchange
-  rate.
+- Reading the rows and cells, refusing a charge in another currency, which spellings are one employee or
+  one number, and choosing an exchange rate.
 - Which names are similar, learning names, and that a colleague's charge is from the same merchant.
 - Finding the pairs and the hotel pieces, and flagging the doubtful ones. Code that matched nothing, or
   paired a receipt with another merchant's charge, would meet the proofs. So tests on generated lists
   check that no cash is paid beside a charge that plainly fits it, and that an unflagged match is from
   the receipt's merchant.
-- Finding a payment's other papers, such as a slip or a deposit's receipt, and that their names and
-  amounts fit. Tests on generated stays and dinners check that none of them gets cash.
+- Finding a payment's other papers, such as a slip or a deposit's receipt, and that their names fit. Tests
+  on generated stays and dinners check that none of them gets cash.
+- Which leftover charges a hotel bill takes, whether and where a receipt moves after a refund, and finding
+  the overcharge that a refund is for. These are compared with a plain model, on generated lists.
 - Finding colleagues' charges, and that a repeated receipt with no number only supports an equal amount.
 - Writing a sheet as text or JSON. A test reads the printed lists and totals back, and compares them
   with the sheet.
