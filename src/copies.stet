@@ -90,11 +90,7 @@ pub fn Copies.new(lists: Lists) -> Copies {
   claim identical(result.lists, lists)
 
   var by_clue = Map<Clue, List<Size>>()
-  for at, receipt in lists.receipts {
-    invariant is_indexed(lists.receipts[..at], by_clue)
-
-    file(edit by_clue, clues(receipt), at)
-  }
+  for at, receipt in lists.receipts { file(edit by_clue, clues(receipt), at) }
 
   Copies { lists, by_clue }
 }

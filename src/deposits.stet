@@ -84,9 +84,7 @@ fn charges_holding(held: [Hold?]) -> Set<Size> {
   claim every at: Size { result.has(at) == held.has(:on_other_card(at)) }
 
   var charges = Set<Size>()
-  for done, hold in held {
-    invariant every at: Size { charges.has(at) == held[..done].has(:on_other_card(at)) }
-
+  for hold in held {
     if hold is some(:on_other_card(charge)) { _ = charges.add(charge) }
   }
 

@@ -126,7 +126,6 @@ pub fn add_second_papers(
   is_matched = mark_matched(holds.size, paid_by)
   papers = Slips(rules, alike.lists, directory, paid_by)
   for at, receipt in alike.lists.receipts {
-    invariant only_adds(holds, old holds, alike.lists, rules, paid_by)
     invariant every done in 0..at {
       is_matched[done]
         or holds[done] is not none

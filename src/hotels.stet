@@ -74,15 +74,9 @@ fn Search.combine(edit self, edit chosen: List<Piece>, so_far: Tally, rest: [Pie
   }
 
   for at, piece in rest {
-    invariant chosen == old chosen
-    invariant if are_distinct(old @best) and are_distinct(chosen + rest) { are_distinct(@best) }
-
     tally = so_far.plus(piece)
     if policy.is_far_above(@bill, tally.total) { continue }
     chosen.push(piece)
-    prove if are_distinct(old chosen + rest) {
-      are_distinct(chosen) and are_distinct(chosen + rest[at + 1..])
-    }
 
     @consider(chosen, tally)
     @combine(edit chosen, tally, rest[at + 1..])
@@ -97,8 +91,6 @@ fn Search.try_runs(edit self, pieces: [Piece]) {
 
   var tally = Tally {}
   for at, piece in pieces {
-    invariant tally.total.units == cents_in(pieces[..at])
-
     tally = tally.plus(piece)
     if policy.is_far_above(@bill, tally.total) { return }
     @consider(pieces[..at + 1], tally)

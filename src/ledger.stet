@@ -210,7 +210,6 @@ pub fn Ledger.new(
   }
 
   for charge, found in matches {
-    invariant books.charges == charges and books.receipts == receipts and books.policy == policy
     invariant every at, split in books.splits {
       split.refunded == 0
         and if at < charge { split.receipt == matches[at] } else { split.receipt is none }
@@ -283,9 +282,7 @@ pub fn Ledger.rematch(edit self, receipt: Size, pieces: [Size]) {
   @unmatch(receipt)
   spec bare = @splits
   for done, charge in pieces {
-    invariant @has_same_lines(old self) and @refunds == old @refunds
     invariant (@outcomes[receipt] is :on_card) == (done > 0)
-    invariant every at, outcome in @outcomes { at == receipt or outcome == (old @outcomes)[at] }
     invariant done > 0 or @left[receipt] == @policy.highest_worth(@receipts[receipt])
     invariant if is_hotel(@receipts, receipt) {
       cents_in(pieces[done..], old @charges) <= @left[receipt].units
@@ -357,7 +354,6 @@ fn Ledger.unmatch(edit self, receipt: Size) {
 pub fn Ledger.paid_by(self) -> List<Size?> {
   claim every at, outcome in @outcomes { result.has(at) == (outcome is :on_card) }
 
-  prove every at, own in @pieces { own.size == 0 or @splits[own[0]].receipt == at }
   @splits.map(split => split.receipt)
 }
 

@@ -46,11 +46,6 @@ pub fn move_receipts(
     if books.refunds[at].cancels is not none { continue }
     line = books.refunds[at].line
     for from in reverse refundable[(line.employee.key, line.amount)] {
-      invariant books.builds_on(old books) and books.outcomes == (old books).outcomes
-      invariant refunds.are_exact(books)
-      invariant every refund in books.refunds { refunds.is_well_placed(refund, books, alike.lists) }
-      invariant books.refunds[at].cancels is none and books.refunds[at].line == line
-
       receipt = books.splits[from].receipt else continue
       if stuck.has(from) or not refunds.could_cancel(books.refunds[at], alike.lists, from) {
         continue
@@ -65,14 +60,13 @@ pub fn move_receipts(
       books.rematch(receipt, move.pieces)
       books.set_against(at, from)
       prove books.builds_on(before)
-      prove books.builds_on(old books)
       prove books.splits[from].refunded == books.refunds[at].line.amount
-      prove refunds.is_well_placed(before.refunds[at], before, alike.lists)
       prove refunds.is_well_placed(books.refunds[at], books, alike.lists)
       proof refunds.stay_well_placed(before, books, alike.lists)
       prove every other, refund in books.refunds { other == at or refund == before.refunds[other] }
       prove refunds.are_exact(books)
       prove every refund in books.refunds { refunds.is_well_placed(refund, books, alike.lists) }
+
       made = matches[from].take() else panic("a charge with a receipt has a match")
       for piece in move.pieces {
         matches[piece] = Match { ..made, basis: move.basis }
@@ -129,7 +123,6 @@ fn find_move(
     at != from and at < books.splits.size and books.splits[at].receipt == receipt
   }
 
-  prove kept.size == 0 or (kept[0] != from and books.splits[kept[0]].receipt == receipt)
   prove kept.size == 0 or paper.category is :hotel
   later = lists.charges_in_reach(paper, books.policy).filter(at => {
     at > from

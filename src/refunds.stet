@@ -7,8 +7,8 @@ import ./names { Name }
 // The charges that lack some support, by their card and what they lack, in the ledger's order.
 type Open = Map<(Text, Amount), List<Size>>
 
-// Adds the refunds to the ledger, each with the charge that it cancels, if any. A refund has to
-// equal all that's unsupported, since one for a different amount is probably for a different
+// Adds the refunds to the ledger, each with the charge that it cancels, if any. Here a refund has
+// to equal all that's unsupported, since one for a different amount is probably for a different
 // purchase.
 pub fn apply(edit books: Ledger, lists: Lists, refunds: [Charge]) {
   proved require books.refunds.is_empty() and lists.charges == books.charges
@@ -25,12 +25,6 @@ pub fn apply(edit books: Ledger, lists: Lists, refunds: [Charge]) {
   var open = find_open(books)
   for done, line in refunds {
     invariant books.has_same_matches(old books) and books.refunds.size == done
-    invariant every at, refund in books.refunds {
-      refund.line == refunds[at] and refund.merchant == Name(refunds[at].merchant)
-    }
-
-    invariant are_exact(books)
-    invariant every refund in books.refunds { is_well_placed(refund, books, lists) }
     invariant lists_only_open(open, books) and lists_all_open(open, books, books.splits.size)
 
     spec before = books
@@ -48,7 +42,6 @@ pub fn apply(edit books: Ledger, lists: Lists, refunds: [Charge]) {
       }
     }
 
-    prove every at in 0..done { books.refunds[at] == before.refunds[at] }
     proof stay_well_placed(before, books, lists)
     prove is_well_placed(books.refunds[done], books, lists)
   }

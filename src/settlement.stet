@@ -96,21 +96,10 @@ pub fn settle(rules: Policy, lists: Lists, refunded: [Charge]) -> Settlement {
   first_paid_by = matches.map(found => found?.receipt)
   var books = Ledger(rules, lists.charges, lists.receipts, first_paid_by)
   prove books.paid_by() == first_paid_by
-  prove every at, outcome in books.outcomes { first_paid_by.has(at) == (outcome is :on_card) }
 
   // Papers are held before any receipt moves, so that one for a refunded charge stays unpaid.
   var held = List<Hold?>.filled(lists.receipts.size, none)
   holds.add_second_papers(edit held, rules, alike, directory, first_paid_by)
-  spec first_held = held
-  prove every at, hold in first_held {
-    if hold is some(reason) {
-      holds.is_justified(reason, at, alike.lists, rules, first_paid_by)
-    }
-  }
-
-  prove every at, hold in first_held {
-    if hold is some(reason) { holds.is_justified(reason, at, lists, rules, first_paid_by) }
-  }
 
   prove every at, hold in held {
     every other, others in held {
@@ -126,13 +115,11 @@ pub fn settle(rules: Policy, lists: Lists, refunded: [Charge]) -> Settlement {
 
   // A bill that has just been found on the card may have other papers.
   paid_by = books.paid_by()
-  prove every at in 0..held.size { not first_paid_by.has(at) or paid_by.has(at) }
   prove every at, hold in held { hold is none or not paid_by.has(at) }
   prove every at, hold in held {
     if hold is some(:copy_of(other)) { copies.is_copy(lists, rules, at, other, paid_by.has(other)) }
   }
 
-  prove every at, hold in held { hold == first_held[at] or hold is some(:on_other_card(_)) }
   prove every hold in held {
     if hold is some(:on_other_card(charge)) { charge < paid_by.size and paid_by[charge] is none }
   }
