@@ -1,26 +1,36 @@
 # Notes
 
 ## Open questions
-None. What the owner has settled is in README.md, under "Limits".
+- Should `apart` reach a receipt's copies? It only binds the receipt that it names, so a copy may still
+  take that charge, and then hold the receipt.
+- Should a ride's separate tip receipt, claimed as cash, be held once `match` gives the tip's charge to the
+  ride? Only a hotel's receipt is held as one piece of a bill, so it's paid unless the clerk rejects it.
+
+What the owner has settled is in README.md, under "Limits".
 
 ## Rules that must always hold
 1. A receipt that's matched to the company card is never also reimbursed as cash.
 2. A tip explains a higher charge only in a category that allows tips, and only up to the limit. A tip
    within the limit is supported.
 3. Every charge's cents are divided exactly into supported and unsupported amounts.
-4. A receipt never supports more than it's worth, however many pieces it was paid in.
-5. Nobody is paid twice for the same receipt. Receipts with the same date, price and number are never
-   both paid, whatever their merchants' names.
+4. A receipt never supports more than it's worth and one allowed tip, however many pieces it was paid in.
+5. Nobody is paid twice for the same receipt, though the clerk may pay one that only looks like another.
+   Receipts with the same date, price and number are never both paid, whatever their merchants' names,
+   and whatever is decided.
 6. No receipt gets lost: a cash receipt is reimbursed in full, or its owner is told why not.
 7. Every charge, receipt and refund is on its owner's sheet, exactly once.
 8. A receipt only supports its owner's charges. A charge has at most one receipt, and only a hotel
-   bill has several charges.
+   bill has several charges, unless the clerk matched them.
 9. A refund only cancels a charge on the same card, is used only once, and never supports more than its
    own amount.
-10. The order of a file's rows never changes the answer.
-11. A hotel bill is never reimbursed beside a leftover charge that it could take (see below).
+10. The order of a file's rows never changes the answer, or whether there is one.
+11. A hotel bill is never reimbursed beside a leftover charge that it could take (see below), unless the
+    clerk said to pay it, or that the two are apart.
+12. Every decision is obeyed, or the run is refused.
 
 ## Other rules
+The clerk's decisions, which README.md describes, outrank these.
+
 - Employees are told apart by name, in `--employee` too, whatever its case, its spacing and the accents
   on its Latin letters. Letters such as ø, ł and æ count as o, l and ae. A name with exactly one comma is
   read with the part after it first. Sheets are in order of the name so read, and are headed by the
@@ -75,3 +85,10 @@ None. What the owner has settled is in README.md, under "Limits".
   receipt explains its charges less the refund. What it lacked counts as refunded, and its match is
   listed as before.
 - Any other refund is only listed, and none reduces "charged".
+- A receipt that's named by `match`, `pay` or `reject`, a charge that's named by `match`, and a pair that's
+  `apart` are nobody's rivals, in matching or in learning names. A receipt that's given one charge has one
+  vote on its name, and one that's given several has none.
+- A cash slip under the name of a decided match's charge is held, however early or late that charge posted.
+- A rejected receipt's row still has to be valid, and a foreign one still needs its rate.
+- A `pay` that's refused for a copy gives its own line. Of several mistakes in the decisions, a bad row is
+  reported first, then rows that conflict, and then copies with the same number.
