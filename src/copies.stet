@@ -20,6 +20,7 @@ type Clue =
 
 // These are the clues that can reveal a claim for the same purchase.
 spec fn is_main_clue(receipt: Receipt, clue: Clue) -> Bool {
+  if receipt.is_rejected() { return false }
   match clue {
     :day_and_price(date, cost) => date == receipt.date and cost == price(receipt)
     :day_and_owner(_, _) => false
@@ -32,6 +33,8 @@ fn clues(receipt: Receipt) -> List<Clue> {
   claim every clue: Clue {
     if is_main_clue(receipt, clue) { result.has(clue) }
   }
+
+  if receipt.is_rejected() { return [] }
 
   var found: List<Clue> = [
     :day_and_price(receipt.date, price(receipt)),
@@ -62,12 +65,14 @@ spec fn is_indexed(receipts: [Receipt], by_clue: Map<Clue, List<Size>>) -> Bool 
 
 // Two receipts claim the same purchase if their merchants' names resemble each other, their numbers
 // don't differ, and at least two of their date, price and number are the same. If all three are,
-// the names don't matter.
+// the names don't matter. A rejected receipt claims nothing.
 pub spec fn are_one_purchase(lists: Lists, first: Int, second: Int) -> Bool {
   a = lists.receipts.get(first) else return false
   b = lists.receipts.get(second) else return false
   first_name = lists.receipt_names.get(first) else return false
   second_name = lists.receipt_names.get(second) else return false
+  if a.is_rejected() or b.is_rejected() { return false }
+
   same_day = a.date == b.date
   same_price = a.foreign == b.foreign and (a.foreign is not none or a.amount == b.amount)
   same_merchant = first_name.resembles(second_name)

@@ -77,6 +77,9 @@ pub table Category | allows_tips: Bool {
 // How the employee says that they paid. `cash` stands for any money of their own.
 pub type Paid = card | cash
 
+// What the clerk has decided about a receipt.
+pub type Verdict = match | pay | reject
+
 // A foreign receipt's `amount` is what it's worth at the reference rate.
 pub data Receipt {
   id: Text,
@@ -88,4 +91,7 @@ pub data Receipt {
   amount: Amount,
   foreign: Foreign? = none,
   number: Text? = none,  // what the merchant printed on it
+  decision: Verdict? = none,
 }
+
+pub fn Receipt.is_rejected(self) -> Bool { @decision is some(:reject) }

@@ -20,7 +20,7 @@ pub spec fn is_justified(
   paid_by: [Size?],
 ) -> Bool {
   receipt = lists.receipts.get(at) else return false
-  match hold {
+  receipt.decision is none and match hold {
     :copy_of(other) =>
       not paid_by.has(at) and copies.is_copy(lists, rules, at, other, paid_by.has(other))
     :charged_under(other) => not paid_by.has(at)
@@ -82,10 +82,12 @@ pub fn add_other_cards(
     invariant every found in unexplained {
       found < holds.size
         and lists.receipts[found].paid is :cash
+        and lists.receipts[found].decision is none
         and holds[found] is none
         and not paid_by.has(found)
     }
 
+    if receipt.decision is not none { continue }
     if receipt.paid is :cash and holds[at] is none and not is_matched[at] { unexplained.push(at) }
   }
 
@@ -132,7 +134,7 @@ pub fn add_second_papers(
         or copies.comes_first(alike.lists, done, is_matched)
     }
 
-    if is_matched[at] or holds[at] is not none { continue }
+    if is_matched[at] or holds[at] is not none or receipt.decision is not none { continue }
     if alike.original_of(rules, at, is_matched) is some(original) {
       holds[at] = :copy_of(original)
     } else if receipt.paid is :cash and papers.other_paper(at) is some(other) {

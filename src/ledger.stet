@@ -1,7 +1,7 @@
 // Settles the money, given which receipt goes with which charge. The rules about money are claims
 // here, and ask little of the matching: only what the ledger's methods require.
 import time
-import ./expenses { Amount, Charge, Money, Paid, Receipt }
+import ./expenses { Amount, Charge, Money, Receipt }
 import ./names { Name }
 import ./policy { Policy, Worth }
 
@@ -18,7 +18,7 @@ pub fn Split.supported(self) -> Money { @by_receipt + @tip + @refunded }
 
 // What becomes of a receipt. One that's `waiting` is said to be on the card, but has no charge yet.
 // One that's `held` seems to be paid for already, and needs a person's decision.
-pub type Outcome = on_card | held | waiting | reimbursed
+pub type Outcome = on_card | held | waiting | reimbursed | rejected
 
 // A refund on the statement, its merchant's name as it's compared, and the position of the charge
 // that it's set against.
@@ -115,9 +115,11 @@ pub type Ledger {
     }
   }
 
+// Says that the program may pair the two by itself.
 pub spec fn may_support(receipt: Receipt, charge: Charge, policy: Policy) -> Bool {
   days = time.days_between(receipt.date, charge.posted)
-  receipt.employee.key == charge.employee.key
+  receipt.decision is none
+    and receipt.employee.key == charge.employee.key
     and (days >= -1 or (receipt.category is :hotel and days >= -policy.deposit_days))
     and (days <= policy.posting_days or days <= policy.late_days)
 }
@@ -203,7 +205,7 @@ pub fn Ledger.new(
     charges,
     receipts,
     splits: charges.map(unsupported),
-    outcomes: receipts.map(receipt => if_unmatched(receipt.paid)),
+    outcomes: receipts.map(receipt => if_unmatched(receipt)),
     refunds: [],
     pieces: List.filled(receipts.size, List<Size>()),
     left: receipts.map(receipt => policy.highest_worth(receipt)),
@@ -225,9 +227,12 @@ fn unsupported(charge: Charge) -> Split {
   Split { receipt: none, by_receipt: 0, tip: 0, unsupported: charge.amount }
 }
 
-table if_unmatched(paid: Paid) -> Outcome {
-  :card => :waiting
-  :cash => :reimbursed
+fn if_unmatched(receipt: Receipt) -> Outcome {
+  if receipt.is_rejected() { return :rejected }
+  match receipt.paid {
+    :card => :waiting
+    :cash => :reimbursed
+  }
 }
 
 // Says whether all of this charge is still to be accounted for, by a receipt or a refund.
@@ -347,7 +352,7 @@ fn Ledger.unmatch(edit self, receipt: Size) {
   prove drawn_from(receipt, @splits) == 0
   @pieces[receipt] = []
   @left[receipt] = @policy.highest_worth(@receipts[receipt])
-  @outcomes[receipt] = if_unmatched(@receipts[receipt].paid)
+  @outcomes[receipt] = if_unmatched(@receipts[receipt])
 }
 
 // Returns each charge's receipt, if it has one.

@@ -65,14 +65,17 @@ pub fn Lists.new(charges: [Charge], receipts: [Receipt]) -> Lists {
 }
 
 // Returns the charges on the owner's card that posted from `first` to `last` days after the
-// receipt.
+// receipt. Every search of that card starts here, so it leaves out what the clerk has ruled out.
 pub fn Lists.charges_near(self, receipt: Receipt, first: Int, last: Int) -> List<Size> {
   claim result.all_distinct(at => at) and every at in result { at < @charges.size }
   claim every at, charge in @charges {
     result.has(at)
-      == (charge.employee.key == receipt.employee.key
+      == (receipt.decision is none
+        and charge.employee.key == receipt.employee.key
         and first <= time.days_between(receipt.date, charge.posted) <= last)
   }
+
+  if receipt.decision is not none { return [] }
 
   card = @cards.get(receipt.employee.key) else return []
   start = card.partition_point(at => policy.delay(receipt, @charges[at]) < first)

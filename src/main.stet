@@ -3,6 +3,7 @@ import cli
 import io
 import json
 import system
+import ./decisions { Decision }
 import ./expenses { Currency, Employee }
 import ./input
 import ./policy { Days, Percent, Policy }
@@ -16,6 +17,7 @@ data Options {
   charges: cli.File,           // with columns id, employee, date, merchant, amount
   receipts: cli.File,          // with those, and category and paid
   rates: cli.File?,            // exchange rates, with columns date, currency, rate
+  decisions: cli.File?,        // the clerk's decisions, with columns decision, receipt, charge
   currency: Currency = "USD",  // the card's currency
   employee: Text?,             // print only this person's lists
   json: Bool,                  // print every charge and receipt as JSON
@@ -54,13 +56,25 @@ fn load<T: Owned>(file: cli.File, parse: fn(Str) -> T fails rows.Mistake) -> T {
 }
 
 fn run(options: Options) -> Text {
-  // The sheets are made from the lists as they were read, under the limits that were asked for.
+  // The decisions that were read are applied to the lists as they were read.
+  claim before decisions.apply(decided, statement, receipts) {
+    (any input.read_statement(_, _) returned read { read == statement })
+      and (any input.read_receipts(_, _) returned read { read == receipts })
+      and if options.decisions is none {
+        decided.is_empty()
+      } else {
+        any decisions.read_decisions(_, _, _) returned read { read == decided }
+      }
+  }
+
+  // The sheets are made from those lists, under the limits that were asked for.
   claim before sheets.reconcile(rules, statement, receipts) {
     (rules.tip, rules.rate_margin) == (options.tip, options.rate_margin)
       and (rules.posting_days, rules.late_days, rules.deposit_days)
         == (options.posting_days, options.late_days, options.deposit_days)
-      and (any input.read_statement(_, _) returned read { read == statement })
-      and (any input.read_receipts(_, _) returned read { read == receipts })
+      and (any decisions.apply(_, _, _) returned both {
+        both.0 == statement and both.1 == receipts
+      })
       and receipts.all_distinct(receipt => receipt.id)
   }
 
@@ -78,10 +92,13 @@ fn run(options: Options) -> Text {
   }
 
   receipts = load(options.receipts, text => input.read_receipts(text, exchange))
-  present(
-    select(sheets.reconcile(options.policy(), statement, receipts), options.employee),
-    options,
-  )
+  decided = match options.decisions {
+    some(file) => load(file, text => decisions.read_decisions(text, statement, receipts))
+    none => List<Decision>()
+  }
+
+  (card, papers) = decisions.apply(decided, statement, receipts)
+  present(select(sheets.reconcile(options.policy(), card, papers), options.employee), options)
 }
 
 fn present(shown: List<Sheet>, options: Options) -> Text {

@@ -690,3 +690,63 @@ test "a hotel's bill takes the nearest charges that fit, and none that was refun
     """
   expect_report(statement, papers, stdout)
 }
+
+fn expect_decided(statement: Str, papers: Str, decided: Str, expected: CommandResult) {
+  with_tool(() => {
+    write_file("charges", statement)
+    write_file("receipts", papers)
+    write_file("decisions", decided)
+    write_file("rates", "date,currency,rate\n2026-03-10,EUR,1.10\n")
+    expect run_command("charges receipts --decisions decisions --all --rates rates") == expected
+  })
+}
+
+test "a file with no decisions changes nothing, but needs its columns" with scenarios {
+  with_tool(() => {
+    write_file("decisions", "decision,receipt,charge\n")
+    expect printed("--json --decisions decisions") == printed("--json")
+    write_file("decisions", "decision,receipt\n")
+    expect run_command("charges receipts --decisions decisions")
+      == refusal("decisions: line 1: there's no column called charge")
+  })
+}
+
+test "a rejected receipt supports nothing, and doesn't hold its copy" with scenarios {
+  statement = """
+    id,employee,date,merchant,amount
+    C1,Ann,2026-03-03,STAPLES 0042,50.25
+    """
+  papers = """
+    id,employee,date,merchant,category,paid,amount,currency,number
+    R1,Ann,2026-03-02,Staples,supplies,card,50.25,,
+    R2,Ann,2026-03-10,City Cab,taxi,cash,23.00,,77
+    R3,Bob,2026-03-10,City Cab,taxi,cash,23.00,,77
+    """
+  decided = """
+    decision,receipt,charge
+    reject,R1,
+    reject,R2,
+    """
+  stdout = """
+    Ann
+      Card: 50.25 charged = 0.00 supported + 50.25 unsupported
+      Charges lacking receipts: 50.25
+        C1  2026-03-03  STAPLES 0042  50.25
+      Cash to reimburse: none
+      Apparently claimed twice: none
+      Rejected receipts: 73.25
+        R1  2026-03-02  Staples   50.25
+        R2  2026-03-10  City Cab  23.00
+      Other matches: none
+
+    Bob
+      Card: 0.00 charged = 0.00 supported + 0.00 unsupported
+      Charges lacking receipts: none
+      Cash to reimburse: 23.00
+        R3  2026-03-10  City Cab  23.00
+      Apparently claimed twice: none
+      Other matches: none
+
+    """
+  expect_decided(statement, papers, decided, CommandResult { stdout })
+}

@@ -17,6 +17,7 @@ pub fn write(sheet: Sheet, shows_all: Bool) -> Text {
     + section("Charges lacking receipts", sheet.charges.filter_map(lacking))
     + section("Cash to reimburse", sheet.receipts.filter_map(reimbursed))
     + section("Apparently claimed twice", sheet.receipts.filter_map(claimed_twice))
+    + section_if_any("Rejected receipts", sheet.receipts.filter_map(rejected))
     + section_if_any("Claimed as cash, but on the card", sheet.receipts.filter_map(not_cash))
     + section_if_any("Waiting for a charge", sheet.receipts.filter_map(waiting))
     + section_if_any("Refunds", sheet.refunds.map(refund_entry))
@@ -69,6 +70,10 @@ fn reimbursed(line: ReceiptLine) -> Entry? {
 
 fn claimed_twice(line: ReceiptLine) -> Entry? {
   if line.copy_of is not none { receipt_entry(line) } else { none }
+}
+
+fn rejected(line: ReceiptLine) -> Entry? {
+  if line.outcome is :rejected { receipt_entry(line) } else { none }
 }
 
 fn not_cash(line: ReceiptLine) -> Entry? {

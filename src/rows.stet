@@ -27,7 +27,9 @@ pub fn each_row(text: Str, required_columns: [Str], handle: fn(Row) fails Mistak
   }
 }
 
-pub fn Row.mistake(self, message: Str) -> Mistake { Mistake { line: @reader.line, message } }
+pub fn Row.line(self) -> Int { @reader.line }
+
+pub fn Row.mistake(self, message: Str) -> Mistake { Mistake { line: @line(), message } }
 
 // Returns none if the cell is blank or the file has no such column.
 pub fn Row.optional(self, column: Str) -> Text? {

@@ -117,6 +117,7 @@ spec fn shows_receipt(line: ReceiptLine, settled: Settlement, at: Int) -> Bool {
       == (receipt.id, receipt.date, receipt.merchant, receipt.amount)
     and (line.foreign, line.paid, line.outcome) == (receipt.foreign, receipt.paid, outcome)
     and (if outcome is :reimbursed { line.cash_due == receipt.amount } else { line.cash_due == 0 })
+    and line.decision == receipt.decision
     and line.charges == charges_paying(at, books, books.charges.size)
     and match hold {
       some(:copy_of(other) | :charged_under(other)) => line.on_other_card is none

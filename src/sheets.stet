@@ -3,7 +3,7 @@ part sheet_rules
 
 import json { Json }
 import time
-import ./expenses { Amount, Charge, Employee, Foreign, Money, Paid, Receipt, Statement }
+import ./expenses { Amount, Charge, Employee, Foreign, Money, Paid, Receipt, Statement, Verdict }
 import ./ledger { Ledger, Outcome }
 import ./lists { Lists }
 import ./matching { Match }
@@ -41,6 +41,7 @@ pub data ReceiptLine {
   charges: List<Text>,
   copy_of: Reference? = none,
   on_other_card: Reference? = none,
+  decision: Verdict? = none,
 }
 
 pub data RefundLine { id: Text, posted: time.Date, merchant: Text, amount: Amount, cancels: Text? }
@@ -194,6 +195,7 @@ fn receipt_line(settled: Settlement, at: Size, charges: [Text]) -> ReceiptLine {
     } else {
       none
     },
+    decision: receipt.decision,
   }
 }
 

@@ -169,6 +169,7 @@ test "the printed lists have each sheet's lines and amounts" (lines: List<Line>,
       title: Str = match line.outcome {
         :reimbursed => "Cash to reimburse"
         :waiting => "Waiting for a charge"
+        :rejected => "Rejected receipts"
         :held if line.copy_of is not none => "Apparently claimed twice"
         :on_card if line.paid is :card => continue
         :held | :on_card => "Claimed as cash, but on the card"
