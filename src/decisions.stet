@@ -1,12 +1,16 @@
 // Reads the clerk's decisions, and records them on the lines that they name, where the later steps
 // find them.
-import ./expenses { Receipt, Statement }
-import ./rows
+import ./copies { Copies }
+import ./expenses { Receipt, Statement, Verdict }
+import ./lists { Lists }
+import ./rows { Mistake }
 
-pub type Action = reject
+pub type Action = pay | reject
 
 // `line` is where it is in the file. Receipts and charges are known by their positions.
 pub data Decision { line: Int, receipt: Size, action: Action }
+
+fn Decision.mistake(self, message: Str) -> Mistake { Mistake { line: @line, message } }
 
 // Finds the lines that a row names.
 type Index { receipts: Map<Text, Size> }
@@ -18,7 +22,13 @@ pub fn read_decisions(text: Str, _statement: Statement, receipts: [Receipt]) -> 
 
   rows.each_row(text, ["decision", "receipt", "charge"], row => {
     action = index.action(row)
-    decided.push(Decision { line: row.line(), receipt: index.receipt(row), action })
+    at = index.receipt(row)
+    receipt = receipts[at]
+    if action is :pay and receipt.paid is :card {
+      fail row.mistake("{receipt.id} says card, so it can't be paid")
+    }
+
+    decided.push(Decision { line: row.line(), receipt: at, action })
   })
 
   decided
@@ -27,7 +37,9 @@ pub fn read_decisions(text: Str, _statement: Statement, receipts: [Receipt]) -> 
 fn Index.action(self, row: rows.Row) -> Action {
   word = row.text("decision").lower_ascii()
   match word {
-    "reject" if row.optional("charge") is not none => fail row.mistake("{word} takes no charge")
+    "pay" | "reject" if row.optional("charge") is not none =>
+      fail row.mistake("{word} takes no charge")
+    "pay" => :pay
     "reject" => :reject
     else => fail row.mistake("decision must be match, apart, pay or reject")
   }
@@ -38,12 +50,45 @@ fn Index.receipt(self, row: rows.Row) -> Size {
   @receipts.get(id) else fail row.mistake("there's no receipt with the id {id}")
 }
 
-// Returns the two lists with the decisions recorded on them.
+// Returns the two lists with the decisions recorded on them, or refuses rows that can't all be
+// obeyed.
 pub fn apply(
   decided: [Decision],
   take statement: Statement,
   take receipts: List<Receipt>,
 ) -> (Statement, List<Receipt>) {
-  for decision in decided { receipts[decision.receipt].decision = :reject }
+  for decision in decided { record(decision, edit receipts[decision.receipt]) }
+  check_copies(decided, Lists(statement.charges, receipts))
   (statement, receipts)
+}
+
+// Refuses a decision that conflicts with an earlier one.
+fn record(decision: Decision, edit receipt: Receipt) {
+  verdict: Verdict = match decision.action {
+    :pay => :pay
+    :reject => :reject
+  }
+
+  if receipt.decision is some(earlier) and earlier != verdict {
+    fail decision.mistake("{receipt.id} can't have both {earlier.name} and {verdict.name}")
+  }
+
+  receipt.decision = verdict
+}
+
+// No decision may have one piece of paper paid twice. This comes after all of them are recorded,
+// since a later row may reject a copy.
+fn check_copies(decided: [Decision], lists: Lists) {
+  alike = Copies(lists)
+  for decision in decided {
+    if decision.action is not :pay { continue }
+    receipt = lists.receipts[decision.receipt]
+    for other in alike.twins(decision.receipt) {
+      twin = lists.receipts[other]
+      if not copies.have_same_number(receipt, twin) { continue }
+      fail decision.mistake(
+        "{receipt.id} can't be paid unless {twin.id}, a copy with the same number, is rejected"
+      )
+    }
+  }
 }

@@ -1,6 +1,5 @@
 import ./input
 import ./rates { Rates }
-import ./rows { Mistake }
 
 const charge_rows = """
   id,employee,date,merchant,amount
@@ -34,12 +33,32 @@ test "a bad row is refused, with its line" {
     ("reject,,", "receipt is blank"),
     ("reject,r1,", "there's no receipt with the id r1"),
     ("reject,R1,C1", "reject takes no charge"),
+    ("pay,R1,C1", "pay takes no charge"),
+    ("pay,R2,", "R2 says card, so it can't be paid"),
   )
   expect decide("reject,N3,\n{line}") fails Mistake(mistake)
     and mistake == Mistake { line: 3, message }
 }
 
 test "a repeated row counts once, in either letter case" {
-  line = "reject,R1,"
+  line = each("reject,R1,", "pay,R1,")
   expect decide("{line}\n{line.upper_ascii()}") == decide(line)
+}
+
+test "of two rows that conflict, the later is refused" {
+  (first, second, message) = each(
+    ("pay,R1,", "reject,R1,", "R1 can't have both pay and reject"),
+    ("reject,R1,", "pay,R1,", "R1 can't have both reject and pay"),
+  )
+  expect decide("{first}\nreject,N3,\n{second}\n{first}") fails Mistake(mistake)
+    and mistake == Mistake { line: 4, message }
+}
+
+test "a receipt isn't paid beside a copy with its number, unless that's rejected" {
+  message = "N2 can't be paid unless N1, a copy with the same number, is rejected"
+  expect decide(each("pay,N2,", "pay,N2,\npay,N1,")) fails Mistake(mistake)
+    and mistake == Mistake { line: 2, message }
+
+  (_, receipts) = decide(each("pay,N2,\nreject,N1,\npay,N3,", "pay,N3,\nreject,N1,\npay,N2,"))
+  expect receipts.map(receipt => receipt.decision) == [none, none, :reject, :pay, :pay]
 }

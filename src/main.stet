@@ -3,7 +3,7 @@ import cli
 import io
 import json
 import system
-import ./decisions { Decision }
+import ./decisions
 import ./expenses { Currency, Employee }
 import ./input
 import ./policy { Days, Percent, Policy }
@@ -60,11 +60,7 @@ fn run(options: Options) -> Text {
   claim before decisions.apply(decided, statement, receipts) {
     (any input.read_statement(_, _) returned read { read == statement })
       and (any input.read_receipts(_, _) returned read { read == receipts })
-      and if options.decisions is none {
-        decided.is_empty()
-      } else {
-        any decisions.read_decisions(_, _, _) returned read { read == decided }
-      }
+      and (any decisions.read_decisions(_, _, _) returned read { read == decided })
   }
 
   // The sheets are made from those lists, under the limits that were asked for.
@@ -72,10 +68,13 @@ fn run(options: Options) -> Text {
     (rules.tip, rules.rate_margin) == (options.tip, options.rate_margin)
       and (rules.posting_days, rules.late_days, rules.deposit_days)
         == (options.posting_days, options.late_days, options.deposit_days)
-      and (any decisions.apply(_, _, _) returned both {
-        both.0 == statement and both.1 == receipts
-      })
       and receipts.all_distinct(receipt => receipt.id)
+      and if options.decisions is none {
+        (any input.read_statement(_, _) returned read { read == statement })
+          and (any input.read_receipts(_, _) returned read { read == receipts })
+      } else {
+        any decisions.apply(_, _, _) returned both { both.0 == statement and both.1 == receipts }
+      }
   }
 
   // What's returned is those sheets, written out.
@@ -92,12 +91,13 @@ fn run(options: Options) -> Text {
   }
 
   receipts = load(options.receipts, text => input.read_receipts(text, exchange))
-  decided = match options.decisions {
-    some(file) => load(file, text => decisions.read_decisions(text, statement, receipts))
-    none => List<Decision>()
+  (card, papers) = match options.decisions {
+    some(file) => load(file, text => {
+      decisions.apply(decisions.read_decisions(text, statement, receipts), statement, receipts)
+    })
+    none => (statement, receipts)
   }
 
-  (card, papers) = decisions.apply(decided, statement, receipts)
   present(select(sheets.reconcile(options.policy(), card, papers), options.employee), options)
 }
 

@@ -750,3 +750,74 @@ test "a rejected receipt supports nothing, and doesn't hold its copy" with scena
     """
   expect_decided(statement, papers, decided, CommandResult { stdout })
 }
+
+test "a receipt that the clerk pays is neither matched nor held" with scenarios {
+  statement = """
+    id,employee,date,merchant,amount
+    C1,Bob,2026-03-12,STARBUCKS 0231,9.80
+    """
+  papers = """
+    id,employee,date,merchant,category,paid,amount,currency,number
+    R1,Ann,2026-02-02,Metra,train,cash,6.75,,
+    R2,Bob,2026-02-02,Metra,train,cash,6.75,,
+    R3,Cy,2026-02-02,Metra,train,cash,6.75,,
+    R4,Bob,2026-03-10,Starbucks,restaurant,cash,5,EUR,
+    """
+  decided = """
+    Receipt,Decision,Charge,why
+    R2,PAY,,a ticket of his own
+    R4,pay,,
+    R2,pay,,
+    """
+  stdout = """
+    Ann
+      Card: 0.00 charged = 0.00 supported + 0.00 unsupported
+      Charges lacking receipts: none
+      Cash to reimburse: 6.75
+        R1  2026-02-02  Metra  6.75
+      Apparently claimed twice: none
+      Other matches: none
+
+    Bob
+      Card: 9.80 charged = 0.00 supported + 9.80 unsupported
+      Charges lacking receipts: 9.80
+        C1  2026-03-12  STARBUCKS 0231  9.80
+      Cash to reimburse: 12.25
+        R2  2026-02-02  Metra      6.75  by decision
+        R4  2026-03-10  Starbucks  5.50  EUR 5; by decision
+      Apparently claimed twice: none
+      Other matches: none
+
+    Cy
+      Card: 0.00 charged = 0.00 supported + 0.00 unsupported
+      Charges lacking receipts: none
+      Cash to reimburse: none
+      Apparently claimed twice: 6.75
+        R3  2026-02-02  Metra  6.75  looks like Ann's R1
+      Other matches: none
+
+    """
+  expect_decided(statement, papers, decided, CommandResult { stdout })
+}
+
+test "the clerk can't pay a receipt whose copy has the same number" with scenarios {
+  statement = """
+    id,employee,date,merchant,amount
+    """
+  papers = """
+    id,employee,date,merchant,category,paid,amount,currency,number
+    R1,Ann,2026-03-10,City Cab,taxi,cash,23.00,,77
+    R2,Bob,2026-03-10,City Cab,taxi,cash,23.00,,77
+    R3,Ann,2026-03-12,Metra,train,cash,6.75,,412
+    R4,Bob,2026-03-12,Metra,train,cash,6.75,,412
+    """
+  decided = """
+    decision,receipt,charge
+    pay,R2,
+    reject,R1,
+    pay,R4,
+    """
+  message =
+    "decisions: line 4: R4 can't be paid unless R3, a copy with the same number, is rejected"
+  expect_decided(statement, papers, decided, refusal(message))
+}

@@ -92,6 +92,7 @@ fn charge_entry(line: ChargeLine, amount: Money, note: Str) -> Entry {
 fn receipt_entry(line: ReceiptLine) -> Entry {
   var notes = List<Text>()
   if line.foreign is some(price) { notes.push(foreign_money(price)) }
+  if line.decision is some(:pay) { notes.push("by decision") }
   if not line.charges.is_empty() { notes.push("charged as {line.charges.join(", ")}") }
   if line.copy_of is some(original) { notes.push("looks like {original.employee}'s {original.id}") }
   if line.on_other_card is some(charge) {
