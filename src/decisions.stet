@@ -1,11 +1,11 @@
 // Reads the clerk's decisions, and records them on the lines that they name, where the later steps
 // find them.
 import ./copies { Copies }
-import ./expenses { Receipt, Statement, Verdict }
+import ./expenses { Charge, Receipt, Statement, Verdict }
 import ./lists { Lists }
 import ./rows { Mistake }
 
-pub type Action = pay | reject
+pub type Action = apart(charge: Size) | pay | reject
 
 // `line` is where it is in the file. Receipts and charges are known by their positions.
 pub data Decision { line: Int, receipt: Size, action: Action }
@@ -13,12 +13,14 @@ pub data Decision { line: Int, receipt: Size, action: Action }
 fn Decision.mistake(self, message: Str) -> Mistake { Mistake { line: @line, message } }
 
 // Finds the lines that a row names.
-type Index { receipts: Map<Text, Size> }
+type Index { receipts: Map<Text, Size>, charges: Map<Text, Size>, refunds: Set<Text> }
 
 // Refuses a row that's wrong whatever the other rows say.
-pub fn read_decisions(text: Str, _statement: Statement, receipts: [Receipt]) -> List<Decision> {
-  var index = Index { receipts: Map() }, decided = List<Decision>()
+pub fn read_decisions(text: Str, statement: Statement, receipts: [Receipt]) -> List<Decision> {
+  var index = Index { receipts: Map(), charges: Map(), refunds: Set() }, decided = List<Decision>()
   for at, receipt in receipts { index.receipts[receipt.id] = at }
+  for at, charge in statement.charges { index.charges[charge.id] = at }
+  for refund in statement.refunds { _ = index.refunds.add(refund.id) }
 
   rows.each_row(text, ["decision", "receipt", "charge"], row => {
     action = index.action(row)
@@ -37,6 +39,7 @@ pub fn read_decisions(text: Str, _statement: Statement, receipts: [Receipt]) -> 
 fn Index.action(self, row: rows.Row) -> Action {
   word = row.text("decision").lower_ascii()
   match word {
+    "apart" => :apart(@charge(row))
     "pay" | "reject" if row.optional("charge") is not none =>
       fail row.mistake("{word} takes no charge")
     "pay" => :pay
@@ -50,6 +53,12 @@ fn Index.receipt(self, row: rows.Row) -> Size {
   @receipts.get(id) else fail row.mistake("there's no receipt with the id {id}")
 }
 
+fn Index.charge(self, row: rows.Row) -> Size {
+  id = row.text("charge")
+  if @refunds.has(id) { fail row.mistake("{id} is a refund, and not a charge") }
+  @charges.get(id) else fail row.mistake("there's no charge with the id {id}")
+}
+
 // Returns the two lists with the decisions recorded on them, or refuses rows that can't all be
 // obeyed.
 pub fn apply(
@@ -57,18 +66,24 @@ pub fn apply(
   take statement: Statement,
   take receipts: List<Receipt>,
 ) -> (Statement, List<Receipt>) {
-  for decision in decided { record(decision, edit receipts[decision.receipt]) }
+  for decision in decided {
+    record(decision, edit receipts[decision.receipt], statement.charges)
+  }
+
   check_copies(decided, Lists(statement.charges, receipts))
   (statement, receipts)
 }
 
 // Refuses a decision that conflicts with an earlier one.
-fn record(decision: Decision, edit receipt: Receipt) {
-  verdict: Verdict = match decision.action {
-    :pay => :pay
-    :reject => :reject
+fn record(decision: Decision, edit receipt: Receipt, charges: [Charge]) {
+  match decision.action {
+    :apart(at) => receipt.apart.push(charges[at].id)
+    :pay => set_verdict(decision, edit receipt, :pay)
+    :reject => set_verdict(decision, edit receipt, :reject)
   }
+}
 
+fn set_verdict(decision: Decision, edit receipt: Receipt, verdict: Verdict) {
   if receipt.decision is some(earlier) and earlier != verdict {
     fail decision.mistake("{receipt.id} can't have both {earlier.name} and {verdict.name}")
   }

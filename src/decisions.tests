@@ -33,6 +33,9 @@ test "a bad row is refused, with its line" {
     ("reject,,", "receipt is blank"),
     ("reject,r1,", "there's no receipt with the id r1"),
     ("reject,R1,C1", "reject takes no charge"),
+    ("apart,R1,", "charge is blank"),
+    ("apart,R1,C9", "there's no charge with the id C9"),
+    ("apart,R1,F1", "F1 is a refund, and not a charge"),
     ("pay,R1,C1", "pay takes no charge"),
     ("pay,R2,", "R2 says card, so it can't be paid"),
   )

@@ -92,6 +92,9 @@ pub data Receipt {
   foreign: Foreign? = none,
   number: Text? = none,  // what the merchant printed on it
   decision: Verdict? = none,
+  apart: List<Text> = [],  // the ids of the charges that the clerk says are unrelated to it
 }
 
 pub fn Receipt.is_rejected(self) -> Bool { @decision is some(:reject) }
+
+pub fn Receipt.is_apart_from(self, charge: Charge) -> Bool { @apart.has(charge.id) }

@@ -42,6 +42,7 @@ spec fn is_on_other_card(
   charge = lists.charges.get(at) else return false
   at < paid_by.size
     and paid_by[at] is none
+    and not receipt.is_apart_from(charge)
     and charge.employee.key != receipt.employee.key
     and charge.amount == receipt.amount
     and -1 <= time.days_between(receipt.date, charge.posted) <= rules.posting_days
@@ -187,6 +188,7 @@ fn on_other_cards(
         and charge.employee.key != receipt.employee.key
         and policy.earliest_delay <= policy.delay(receipt, charge) <= rules.posting_days
         and directory.agrees(lists.charge_names[charge_at], lists.receipt_names[at])
+        and not receipt.is_apart_from(charge)
       if fits {
         pairs.push(Pair {
           receipt: at,

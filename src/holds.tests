@@ -49,3 +49,18 @@ test "its merchant may be known by a learned name" {
 test "a foreign receipt that happens to convert to the charge isn't held" {
   expect held([charge(2, "AMTRAK", 88)], [in_euros(bobs_ticket(1))], [none]) == [none]
 }
+
+test "a deposit's receipt isn't held by a piece that it's apart from" {
+  deposit = Charge { ..charge(2, "HILTON", 200), id: "deposit" }
+  charges = [deposit, charge(31, "HILTON", 600)]
+  night = receipt(1, "Hilton", :hotel, 200, :cash)
+  bill = receipt(30, "Hilton", :hotel, 800)
+  expect held(charges, [night, bill], [1, 1]) == [:charged_under(1), none]
+  expect held(charges, [samples.apart(night, deposit), bill], [1, 1]) == [none, none]
+}
+
+test "a receipt that's apart from its original's charge is still held as a copy" {
+  fare = charge(2, "AMTRAK", 88, by: "Bob")
+  tickets = [bobs_ticket(1), samples.apart(bobs_ticket(1), fare)]
+  expect held([fare], tickets, [0]) == [none, :copy_of(0)]
+}

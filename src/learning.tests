@@ -93,3 +93,11 @@ test "a name is learned just if most purchases under it are from one merchant" (
   share = purchases.count(((seller, _)) => seller.merchant == merchant)
   expect knows(charges, receipts, merchant) == (share * 2 > purchases.size)
 }
+
+test "a pair that's apart teaches no name, and is no rival" {
+  unrelated = Charge { ..charge(2, "ZZ TOP", 12.34), id: "unrelated" }
+  lunch = receipt(1, "Blue Door", :restaurant, 12.34)
+  paid = charge(2, cryptic, 12.34)
+  expect not knows([paid], [samples.apart(lunch, paid)])
+  expect knows([paid, unrelated], [samples.apart(lunch, unrelated)])
+}

@@ -119,6 +119,7 @@ pub type Ledger {
 pub spec fn may_support(receipt: Receipt, charge: Charge, policy: Policy) -> Bool {
   days = time.days_between(receipt.date, charge.posted)
   receipt.decision is none
+    and not receipt.is_apart_from(charge)
     and receipt.employee.key == charge.employee.key
     and (days >= -1 or (receipt.category is :hotel and days >= -policy.deposit_days))
     and (days <= policy.posting_days or days <= policy.late_days)

@@ -71,6 +71,7 @@ pub fn Lists.charges_near(self, receipt: Receipt, first: Int, last: Int) -> List
   claim every at, charge in @charges {
     result.has(at)
       == (receipt.decision is none
+        and not receipt.is_apart_from(charge)
         and charge.employee.key == receipt.employee.key
         and first <= time.days_between(receipt.date, charge.posted) <= last)
   }
@@ -80,7 +81,10 @@ pub fn Lists.charges_near(self, receipt: Receipt, first: Int, last: Int) -> List
   card = @cards.get(receipt.employee.key) else return []
   start = card.partition_point(at => policy.delay(receipt, @charges[at]) < first)
   end = card.partition_point(at => policy.delay(receipt, @charges[at]) <= last)
-  copy card[start..end]
+  if receipt.apart.is_empty() { return copy card[start..end] }
+
+  unrelated = Set.of(receipt.apart)
+  card[start..end].filter(at => not unrelated.has(@charges[at].id))
 }
 
 // Returns the owner's charges that are within the widest limits on days for this receipt.

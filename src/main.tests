@@ -821,3 +821,47 @@ test "the clerk can't pay a receipt whose copy has the same number" with scenari
     "decisions: line 4: R4 can't be paid unless R3, a copy with the same number, is rejected"
   expect_decided(statement, papers, decided, refusal(message))
 }
+
+test "a receipt isn't matched or held by a charge that it's apart from" with scenarios {
+  statement = """
+    id,employee,date,merchant,amount
+    C1,Ann,2026-03-08,AMZN MKTP US*2K4LM9,45.99
+    C2,Ann,2026-03-21,STAPLES 0042,31.17
+    C3,Bob,2026-02-01,MARRIOTT DOWNTOWN,200.00
+    """
+  papers = """
+    id,employee,date,merchant,category,paid,amount,currency,number
+    R1,Ann,2026-03-02,Yellow Cab,taxi,cash,40.00,,
+    R2,Bob,2026-03-20,Staples,supplies,cash,31.17,,
+    R3,Bob,2026-03-05,Marriott,hotel,cash,812.40,,
+    """
+  decided = """
+    decision,receipt,charge
+    apart,R1,C1
+    apart,R2,C2
+    apart,R3,C3
+    """
+  stdout = """
+    Ann
+      Card: 77.16 charged = 0.00 supported + 77.16 unsupported
+      Charges lacking receipts: 77.16
+        C1  2026-03-08  AMZN MKTP US*2K4LM9  45.99
+        C2  2026-03-21  STAPLES 0042         31.17
+      Cash to reimburse: 40.00
+        R1  2026-03-02  Yellow Cab  40.00
+      Apparently claimed twice: none
+      Other matches: none
+
+    Bob
+      Card: 200.00 charged = 0.00 supported + 200.00 unsupported
+      Charges lacking receipts: 200.00
+        C3  2026-02-01  MARRIOTT DOWNTOWN  200.00
+      Cash to reimburse: 843.57
+        R3  2026-03-05  Marriott  812.40
+        R2  2026-03-20  Staples    31.17
+      Apparently claimed twice: none
+      Other matches: none
+
+    """
+  expect_decided(statement, papers, decided, CommandResult { stdout })
+}

@@ -199,11 +199,13 @@ fn Matcher.takes_part(self, receipt_at: Size, basis: Basis) -> Bool {
 fn Matcher.open_charges(self, receipt: Receipt, first: Int, basis: Basis) -> List<Size> {
   claim every at in result { at < @lists.charges.size }
 
-  // No charge within the limits is overlooked.
+  // No charge within the limits is overlooked, unless the clerk has ruled it out.
   claim every at, charge in @lists.charges {
     days = policy.delay(receipt, charge)
     result.has(at)
-      == (charge.employee.key == receipt.employee.key
+      == (receipt.decision is none
+        and not receipt.is_apart_from(charge)
+        and charge.employee.key == receipt.employee.key
         and @matches[at] is none
         and charge.amount > 0
         and first <= days

@@ -300,3 +300,12 @@ test "a guess never gives a cash receipt the last charge that a waiting card rec
     expect has_spare or not has_lost
   }
 }
+
+test "a receipt and a charge that are apart may each match something else" {
+  first = Charge { ..charge(11, "LUIGIS", 50), id: "first" }
+  dinner = samples.apart(receipt(10, "Luigi's", :restaurant, 50), first)
+  expect matched(
+    [first, charge(12, "LUIGIS", 60)],
+    [dinner, receipt(9, "Luigi's", :restaurant, 45)],
+  ) == ["1 allowance", "0 allowance"]
+}

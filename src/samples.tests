@@ -21,6 +21,9 @@ pub fn receipt(
   Receipt { id: "R", employee: Employee(by), date: march(day), merchant, category, paid, amount }
 }
 
+// Returns the same receipt, once the clerk has said that it's unrelated to this charge.
+pub fn apart(paper: Receipt, from: Charge) -> Receipt { Receipt { ..paper, apart: [from.id] } }
+
 // Returns the same receipt as if it were in euros, which are worth 1.25.
 pub fn in_euros(home: Receipt) -> Receipt {
   Receipt {

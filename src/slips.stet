@@ -138,6 +138,8 @@ fn Slips.charges_from_merchant(self, at: Size, first: Int) -> List<Size> {
   claim result.all_distinct(found => found)
   claim every found in result {
     @lists.charges.get(found) is some(charge)
+      and @lists.receipts[at].decision is none
+      and not @lists.receipts[at].is_apart_from(charge)
       and charge.employee.key == @lists.receipts[at].employee.key
       and first <= policy.delay(@lists.receipts[at], charge) <= @policy.days_to_post()
   }
