@@ -56,7 +56,14 @@ pub Employee is StandIn {
 }
 
 // A line of the card statement. `merchant` is the statement's name for it, which may be cryptic.
-pub data Charge { id: Text, employee: Employee, posted: time.Date, merchant: Text, amount: Amount }
+pub data Charge {
+  id: Text,
+  employee: Employee,
+  posted: time.Date,
+  merchant: Text,
+  amount: Amount,
+  given_to: Size? = none,  // the position of the receipt that the clerk matched it with
+}
 
 // A refund is a line with a negative amount, and is kept here without its sign.
 pub data Statement { charges: List<Charge> = [], refunds: List<Charge> = [] }

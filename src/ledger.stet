@@ -25,7 +25,8 @@ pub type Outcome = on_card | held | waiting | reimbursed | rejected
 pub data Refund { line: Charge, merchant: Name, cancels: Size? }
 
 // There's a split for each charge, and an outcome for each receipt, at the same position. Each
-// receipt also has its `pieces`, which are its charges' positions, and what's `left` of its worth.
+// receipt also has its `pieces`, which are its charges' positions, what's `left` of its worth, and
+// what's left of the one tip that they share.
 pub type Ledger {
   pub readonly policy: Policy,
   pub readonly charges: List<Charge>,
@@ -35,9 +36,11 @@ pub type Ledger {
   pub readonly refunds: List<Refund>,
   pub readonly pieces: List<List<Size>>,
   left: List<Worth>,
+  tip_left: List<Worth>,
 }
   claim @splits.size == @charges.size and @outcomes.size == @receipts.size
   claim @pieces.size == @receipts.size and @left.size == @receipts.size
+  claim @tip_left.size == @receipts.size
   claim every at, split in @splits {
     if split.receipt is some(receipt) { @pieces.get(receipt) is some(own) and own.has(at) }
   }
@@ -49,6 +52,10 @@ pub type Ledger {
 
   claim every at, receipt in @receipts {
     drawn_from(at, @splits) + @left[at].units == most_cents(receipt, @policy)
+  }
+
+  claim every at, receipt in @receipts {
+    tips_on(at, @splits) + @tip_left[at].units == most_tip(receipt, @policy)
   }
 
   // A receipt is on the card just if it has a charge. Only a cash one is reimbursed, and it never
@@ -70,17 +77,18 @@ pub type Ledger {
     if split.receipt is some(at) { at < @outcomes.size and @outcomes[at] is :on_card }
   }
 
-  // A receipt only supports its owner's charges, and only those within the limits on days.
+  // A receipt only supports its owner's charges, and only those within the limits on days, or else
+  // those that the clerk gave it.
   claim every at, split in @splits {
-    if split.receipt is some(receipt) {
-      @receipts.get(receipt) is some(paid) and may_support(paid, @charges[at], @policy)
-    }
+    if split.receipt is some(receipt) { may_pair(@receipts, receipt, @charges[at], @policy) }
   }
 
-  // Only a hotel bill has several charges.
+  // Only a hotel bill has several charges, unless the clerk matched them.
   claim every second, split in @splits {
     every first in 0..second {
-      if split.receipt is some(at) and @splits[first].receipt == at { is_hotel(@receipts, at) }
+      if split.receipt is some(at) and @splits[first].receipt == at {
+        may_have_several(@receipts, at)
+      }
     }
   }
 
@@ -88,6 +96,9 @@ pub type Ledger {
 
   // A receipt never supports more than it's worth, however many pieces it was paid in.
   claim every at, receipt in @receipts { drawn_from(at, @splits) <= most_cents(receipt, @policy) }
+
+  // Nor do its charges have more than one allowed tip between them.
+  claim every at, receipt in @receipts { tips_on(at, @splits) <= most_tip(receipt, @policy) }
 
   // Nothing is called a tip, or left to a refund or unsupported, while the receipt has money left.
   claim every split in @splits {
@@ -97,7 +108,11 @@ pub type Ledger {
   }
 
   // A tip within the limit is never left unsupported.
-  claim every split in @splits { has_full_tip(split, @receipts, @policy) }
+  claim every split in @splits {
+    if split.receipt is some(at) and split.refunded + split.unsupported > 0 {
+      has_full_tip(at, @receipts, @splits, @policy)
+    }
+  }
 
   // A refunded amount comes from exactly one refund, and each refund names at most one charge.
   claim every at, split in @splits {
@@ -125,6 +140,26 @@ pub spec fn may_support(receipt: Receipt, charge: Charge, policy: Policy) -> Boo
     and (days <= policy.posting_days or days <= policy.late_days)
 }
 
+// Says that the clerk matched this charge with the receipt at `at`, which is its owner's.
+pub spec fn is_given(receipts: [Receipt], at: Int, charge: Charge) -> Bool {
+  receipts.get(at) is some(receipt)
+    and charge.given_to is some(given)
+    and given == at
+    and receipt.decision is some(:match)
+    and receipt.employee.key == charge.employee.key
+    and not receipt.is_apart_from(charge)
+}
+
+pub spec fn may_pair(receipts: [Receipt], at: Int, charge: Charge, policy: Policy) -> Bool {
+  is_given(receipts, at, charge)
+    or (receipts.get(at) is some(receipt) and may_support(receipt, charge, policy))
+}
+
+pub spec fn may_have_several(receipts: [Receipt], at: Int) -> Bool {
+  receipts.get(at) is some(receipt)
+    and (receipt.category is :hotel or receipt.decision is some(:match))
+}
+
 pub spec fn is_hotel(receipts: [Receipt], at: Int) -> Bool {
   receipts.get(at) is some(receipt) and receipt.category is :hotel
 }
@@ -134,25 +169,33 @@ pub spec fn follows(refund: Charge, charge: Charge) -> Bool {
 }
 
 // What isn't refunded needs a receipt. A tip needs a category that allows tips, and has a limit.
+// For a decided match, that's the limit on the tip that its charges share.
 spec fn is_backed(split: Split, receipts: [Receipt], policy: Policy) -> Bool {
   at = split.receipt else return split.by_receipt == 0 and split.tip == 0
   at < receipts.size
     and (split.tip == 0 or receipts[at].category is :restaurant | :taxi)
-    and split.tip.units * 100 <= split.by_receipt.units * policy.tip
+    and if receipts[at].decision is some(:match) {
+      split.tip.units <= most_tip(receipts[at], policy)
+    } else {
+      split.tip.units * 100 <= split.by_receipt.units * policy.tip
+    }
 }
 
-// Either nothing is left to explain, or one more cent of tip would pass the limit.
-spec fn has_full_tip(split: Split, receipts: [Receipt], policy: Policy) -> Bool {
-  at = split.receipt else return true
-  receipt = receipts.get(at) else return false
-  (split.unsupported == 0 and split.refunded == 0)
-    or receipt.category is not :restaurant | :taxi
-    or (split.tip.units + 1) * 100 > split.by_receipt.units * policy.tip
+spec fn has_full_tip(at: Int, receipts: [Receipt], splits: [Split], policy: Policy) -> Bool {
+  receipts.get(at) is some(receipt) and tips_on(at, splits) == most_tip(receipt, policy)
 }
 
 spec fn most_cents(receipt: Receipt, policy: Policy) -> Int {
   cents = receipt.amount.units
   if receipt.foreign is none { cents } else { cents * (100 + policy.rate_margin) / 100 }
+}
+
+pub spec fn most_tip(receipt: Receipt, policy: Policy) -> Int {
+  if receipt.category is :restaurant | :taxi {
+    most_cents(receipt, policy) * policy.tip / 100
+  } else {
+    0
+  }
 }
 
 pub spec fn most_with_tip(receipt: Receipt, policy: Policy) -> Int {
@@ -166,6 +209,10 @@ spec fn drawn_from(receipt: Int, splits: [Split]) -> Int {
   } else {
     0
   })
+}
+
+spec fn tips_on(receipt: Int, splits: [Split]) -> Int {
+  splits.sum(split => if split.receipt is some(at) and at == receipt { split.tip.units } else { 0 })
 }
 
 spec fn is_used_up(at: Int, receipts: [Receipt], splits: [Split], policy: Policy) -> Bool {
@@ -185,12 +232,12 @@ pub fn Ledger.new(
   }
 
   proved require every at, found in matches {
-    if found is some(receipt) { may_support(receipts[receipt], charges[at], policy) }
+    if found is some(receipt) { may_pair(receipts, receipt, charges[at], policy) }
   }
 
   proved require every second, found in matches {
     every first in 0..second {
-      if found is some(at) and matches[first] == at { is_hotel(receipts, at) }
+      if found is some(at) and matches[first] == at { may_have_several(receipts, at) }
     }
   }
 
@@ -210,6 +257,7 @@ pub fn Ledger.new(
     refunds: [],
     pieces: List.filled(receipts.size, List<Size>()),
     left: receipts.map(receipt => policy.highest_worth(receipt)),
+    tip_left: receipts.map(receipt => whole_tip(receipt, policy)),
   }
 
   for charge, found in matches {
@@ -226,6 +274,12 @@ pub fn Ledger.new(
 
 fn unsupported(charge: Charge) -> Split {
   Split { receipt: none, by_receipt: 0, tip: 0, unsupported: charge.amount }
+}
+
+fn whole_tip(receipt: Receipt, policy: Policy) -> Worth {
+  claim result.units == most_tip(receipt, policy)
+
+  policy.largest_tip(receipt, policy.highest_worth(receipt))
 }
 
 fn if_unmatched(receipt: Receipt) -> Outcome {
@@ -246,8 +300,8 @@ pub fn Ledger.is_open(self, charge: Size) -> Bool {
 fn Ledger.add_piece(edit self, receipt: Size, charge: Size) {
   require receipt < @receipts.size and charge < @charges.size
   proved require @splits[charge].receipt is none and @splits[charge].refunded == 0
-  proved require may_support(@receipts[receipt], @charges[charge], @policy)
-  proved require @outcomes[receipt] is not :on_card or is_hotel(@receipts, receipt)
+  proved require may_pair(@receipts, receipt, @charges[charge], @policy)
+  proved require @outcomes[receipt] is not :on_card or may_have_several(@receipts, receipt)
 
   claim @has_same_lines(old self) and @refunds == old @refunds
   claim @outcomes[receipt] is :on_card and @splits[charge].receipt == receipt
@@ -256,13 +310,13 @@ fn Ledger.add_piece(edit self, receipt: Size, charge: Size) {
   claim @left[receipt] == max((old @left)[receipt] - @charges[charge].amount, 0)
   claim @splits[charge].refunded == 0
   claim @splits[charge].unsupported == 0
-    or @charges[charge].amount
-      > (old @left)[receipt] + @policy.largest_tip(@receipts[receipt], (old @left)[receipt])
+    or @charges[charge].amount > (old @left)[receipt] + (old @tip_left)[receipt]
 
   amount = @charges[charge].amount
   by_receipt = min(amount, @left[receipt])
-  tip = min(amount - by_receipt, @policy.largest_tip(@receipts[receipt], by_receipt))
+  tip = min(amount - by_receipt, @tip_left[receipt])
   @left[receipt] -= by_receipt
+  @tip_left[receipt] -= tip
   @splits[charge] = Split { receipt, by_receipt, tip, unsupported: amount - by_receipt - tip }
   @pieces[receipt].push(charge)
   @outcomes[receipt] = :on_card
@@ -353,6 +407,7 @@ fn Ledger.unmatch(edit self, receipt: Size) {
   prove drawn_from(receipt, @splits) == 0
   @pieces[receipt] = []
   @left[receipt] = @policy.highest_worth(@receipts[receipt])
+  @tip_left[receipt] = whole_tip(@receipts[receipt], @policy)
   @outcomes[receipt] = if_unmatched(@receipts[receipt])
 }
 

@@ -2,12 +2,18 @@ import ./expenses { Category }
 import ./samples { charge, in_euros, receipt }
 
 // Returns how the charges are divided if they all pay one bill.
-fn splits_of(category: Category, bill: Amount, amounts: [Amount]) -> List<Text> {
-  charges = amounts.map(amount => charge(1, "A", amount))
+fn splits_of(
+  category: Category,
+  bill: Amount,
+  amounts: [Amount],
+  decision: expenses.Verdict? = none,
+) -> List<Text> {
+  given_to: Size? = if decision is none { none } else { 0 }
+  charges = amounts.map(amount => Charge { ..charge(1, "A", amount), given_to })
   ledger = Ledger(
     Policy {},
     charges,
-    [receipt(1, "A", category, bill)],
+    [Receipt { ..receipt(1, "A", category, bill), decision }],
     List<Size?>.filled(amounts.size, 0),
   )
   ledger.splits.map(split => "{split.by_receipt} + {split.tip} tip + {split.unsupported}")
@@ -20,6 +26,17 @@ expect splits_of(:restaurant, 50, [30]) == ["30.00 + 0.00 tip + 0.00"]
 
 expect splits_of(:hotel, 800, [200, 650])
   == ["200.00 + 0.00 tip + 0.00", "600.00 + 0.00 tip + 50.00"]
+
+test "the charges that the clerk gave a receipt use up its worth, and then one tip" {
+  expect splits_of(:taxi, 24, [20, 6, 3, 3], :match) == [
+    "20.00 + 0.00 tip + 0.00",
+    "4.00 + 2.00 tip + 0.00",
+    "0.00 + 3.00 tip + 0.00",
+    "0.00 + 1.00 tip + 2.00",
+  ]
+  expect splits_of(:flight, 24, [20, 6], :match)
+    == ["20.00 + 0.00 tip + 0.00", "4.00 + 0.00 tip + 2.00"]
+}
 
 test "only a cash receipt that is neither on the card nor held is reimbursed" {
   receipts = [

@@ -21,7 +21,8 @@ spec fn has_sheet(sheets: [Sheet], employee: Employee) -> Bool {
 }
 
 // A charge's cents divide exactly. Apart from a refund, they're only supported by a receipt of its
-// owner's, and by a tip within the limit in a category that allows one.
+// owner's, and by a tip within the limit in a category that allows one. In a decided match, the
+// tip may be a charge of its own, so its limit comes from the receipt.
 pub spec fn is_sound(
   line: ChargeLine,
   owner: Employee,
@@ -31,15 +32,19 @@ pub spec fn is_sound(
   bill = line.supported.units - line.tip.units - line.refunded.units
   line.supported + line.unsupported == line.amount
     and bill >= 0
-    and line.tip.units * 100 <= bill * rules.tip
     and if line.receipt is some(id) {
       any receipt in receipts {
         receipt.id == id
           and receipt.employee.key == owner.key
           and (line.tip == 0 or receipt.category is :restaurant | :taxi)
+          and if receipt.decision is some(:match) {
+            line.tip.units <= ledger.most_tip(receipt, rules)
+          } else {
+            line.tip.units * 100 <= bill * rules.tip
+          }
       }
     } else {
-      line.supported == line.refunded
+      line.supported == line.refunded and line.tip == 0
     }
 }
 
