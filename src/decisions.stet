@@ -5,7 +5,7 @@ import ./expenses { Charge, Receipt, Statement, Verdict }
 import ./lists { Lists }
 import ./rows { Mistake }
 
-pub type Action = apart(charge: Size) | pay | reject
+pub type Action = match(charge: Size) | apart(charge: Size) | pay | reject
 
 // `line` is where it is in the file. Receipts and charges are known by their positions.
 pub data Decision { line: Int, receipt: Size, action: Action }
@@ -26,6 +26,12 @@ pub fn read_decisions(text: Str, statement: Statement, receipts: [Receipt]) -> L
     action = index.action(row)
     at = index.receipt(row)
     receipt = receipts[at]
+    if action is :match(charge) and statement.charges[charge].employee.key != receipt.employee.key {
+      fail row.mistake(
+        "{receipt.id} is {receipt.employee.name}'s, but the charge is someone else's"
+      )
+    }
+
     if action is :pay and receipt.paid is :card {
       fail row.mistake("{receipt.id} says card, so it can't be paid")
     }
@@ -39,6 +45,7 @@ pub fn read_decisions(text: Str, statement: Statement, receipts: [Receipt]) -> L
 fn Index.action(self, row: rows.Row) -> Action {
   word = row.text("decision").lower_ascii()
   match word {
+    "match" => :match(@charge(row))
     "apart" => :apart(@charge(row))
     "pay" | "reject" if row.optional("charge") is not none =>
       fail row.mistake("{word} takes no charge")
@@ -66,21 +73,37 @@ pub fn apply(
   take statement: Statement,
   take receipts: List<Receipt>,
 ) -> (Statement, List<Receipt>) {
-  for decision in decided {
-    record(decision, edit receipts[decision.receipt], statement.charges)
-  }
-
+  for decision in decided { record(decision, edit statement.charges, edit receipts) }
   check_copies(decided, Lists(statement.charges, receipts))
   (statement, receipts)
 }
 
 // Refuses a decision that conflicts with an earlier one.
-fn record(decision: Decision, edit receipt: Receipt, charges: [Charge]) {
+fn record(decision: Decision, edit charges: List<Charge>, edit receipts: List<Receipt>) {
+  edit receipt = receipts[decision.receipt]
   match decision.action {
-    :apart(at) => receipt.apart.push(charges[at].id)
+    :match(at) => {
+      edit charge = charges[at]
+      if charge.given_to is some(other) and other != decision.receipt {
+        fail decision.mistake("{charge.id} is already matched to another receipt")
+      }
+
+      if receipt.is_apart_from(charge) { fail matched_and_apart(decision, receipt, charge) }
+      set_verdict(decision, edit receipt, :match)
+      charge.given_to = decision.receipt
+    }
+    :apart(at) => {
+      charge = charges[at]
+      if charge.given_to == decision.receipt { fail matched_and_apart(decision, receipt, charge) }
+      receipt.apart.push(charge.id)
+    }
     :pay => set_verdict(decision, edit receipt, :pay)
     :reject => set_verdict(decision, edit receipt, :reject)
   }
+}
+
+fn matched_and_apart(decision: Decision, receipt: Receipt, charge: Charge) -> Mistake {
+  decision.mistake("{receipt.id} and {charge.id} can't be both matched and apart")
 }
 
 fn set_verdict(decision: Decision, edit receipt: Receipt, verdict: Verdict) {
@@ -95,15 +118,21 @@ fn set_verdict(decision: Decision, edit receipt: Receipt, verdict: Verdict) {
 // since a later row may reject a copy.
 fn check_copies(decided: [Decision], lists: Lists) {
   alike = Copies(lists)
+  var checked = Set<Size>()
   for decision in decided {
-    if decision.action is not :pay { continue }
+    if decision.action is :apart(_) | :reject or not checked.add(decision.receipt) { continue }
     receipt = lists.receipts[decision.receipt]
     for other in alike.twins(decision.receipt) {
       twin = lists.receipts[other]
       if not copies.have_same_number(receipt, twin) { continue }
-      fail decision.mistake(
-        "{receipt.id} can't be paid unless {twin.id}, a copy with the same number, is rejected"
-      )
+      reason = "{twin.id}, a copy with the same number"
+      if decision.action is :pay {
+        fail decision.mistake("{receipt.id} can't be paid unless {reason}, is rejected")
+      }
+
+      if checked.has(other) {
+        fail decision.mistake("{receipt.id} can't be matched as well as {reason}")
+      }
     }
   }
 }

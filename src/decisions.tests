@@ -33,6 +33,10 @@ test "a bad row is refused, with its line" {
     ("reject,,", "receipt is blank"),
     ("reject,r1,", "there's no receipt with the id r1"),
     ("reject,R1,C1", "reject takes no charge"),
+    ("match,R1,", "charge is blank"),
+    ("match,R9,C1", "there's no receipt with the id R9"),
+    ("match,R1,F1", "F1 is a refund, and not a charge"),
+    ("match,R1,C3", "R1 is Ann's, but the charge is someone else's"),
     ("apart,R1,", "charge is blank"),
     ("apart,R1,C9", "there's no charge with the id C9"),
     ("apart,R1,F1", "F1 is a refund, and not a charge"),
@@ -44,12 +48,27 @@ test "a bad row is refused, with its line" {
 }
 
 test "a repeated row counts once, in either letter case" {
-  line = each("reject,R1,", "pay,R1,")
+  line = each("reject,R1,", "pay,R1,", "match,R1,C2", "match,N1,C1")
   expect decide("{line}\n{line.upper_ascii()}") == decide(line)
 }
 
 test "of two rows that conflict, the later is refused" {
   (first, second, message) = each(
+    ("match,R1,C1", "match,R2,C1", "C1 is already matched to another receipt"),
+    ("match,R1,C1", "apart,R1,C1", "R1 and C1 can't be both matched and apart"),
+    ("apart,R1,C1", "match,R1,C1", "R1 and C1 can't be both matched and apart"),
+    ("match,R1,C1", "pay,R1,", "R1 can't have both match and pay"),
+    ("reject,R1,", "match,R1,C1", "R1 can't have both reject and match"),
+    (
+      "match,N1,C1",
+      "match,N2,C3",
+      "N2 can't be matched as well as N1, a copy with the same number",
+    ),
+    (
+      "match,N2,C3",
+      "match,N1,C1",
+      "N1 can't be matched as well as N2, a copy with the same number",
+    ),
     ("pay,R1,", "reject,R1,", "R1 can't have both pay and reject"),
     ("reject,R1,", "pay,R1,", "R1 can't have both reject and pay"),
   )
@@ -59,9 +78,15 @@ test "of two rows that conflict, the later is refused" {
 
 test "a receipt isn't paid beside a copy with its number, unless that's rejected" {
   message = "N2 can't be paid unless N1, a copy with the same number, is rejected"
-  expect decide(each("pay,N2,", "pay,N2,\npay,N1,")) fails Mistake(mistake)
+  expect decide(each("pay,N2,", "pay,N2,\npay,N1,", "pay,N2,\nmatch,N1,C1")) fails Mistake(mistake)
     and mistake == Mistake { line: 2, message }
 
   (_, receipts) = decide(each("pay,N2,\nreject,N1,\npay,N3,", "pay,N3,\nreject,N1,\npay,N2,"))
   expect receipts.map(receipt => receipt.decision) == [none, none, :reject, :pay, :pay]
+}
+
+test "copies with no number may both be matched, and apart goes with any decision" {
+  (statement, _) =
+    decide("match,R1,C1\nmatch,R2,C2\napart,R1,C2\napart,R2,C3\napart,N3,C1\npay,N3,")
+  expect statement.charges.map(charge => charge.given_to) == [0, 1, none]
 }

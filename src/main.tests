@@ -865,3 +865,120 @@ test "a receipt isn't matched or held by a charge that it's apart from" with sce
     """
   expect_decided(statement, papers, decided, CommandResult { stdout })
 }
+
+test "the clerk may give a receipt several charges, which share one tip" with scenarios {
+  statement = """
+    id,employee,date,merchant,amount
+    C1,Ann,2026-03-03,UBER *TRIP,24.00
+    C2,Ann,2026-03-03,UBER *TRIP,4.00
+    C3,Ann,2026-03-04,UBER *TRIP,3.00
+    C4,Ann,2026-03-05,UNITED 0162341,412.20
+    C5,Ann,2026-03-06,UNITED 0162342,45.00
+    """
+  papers = """
+    id,employee,date,merchant,category,paid,amount,currency,number
+    R1,Ann,2026-03-02,Uber,taxi,card,24.00,,
+    R2,Ann,2026-04-20,United Airlines,flight,cash,451.20,,
+    """
+  decided = """
+    decision,receipt,charge
+    match,R2,C5
+    match,R1,C3
+    match,R1,C2
+    match,R1,C1
+    match,R2,C4
+    """
+  stdout = """
+    Ann
+      Card: 488.20 charged = 481.20 supported + 7.00 unsupported
+      Charges lacking receipts: 7.00
+        C3  2026-03-04  UBER *TRIP      1.00  R1 supports 2.00 of 3.00
+        C5  2026-03-06  UNITED 0162342  6.00  R2 supports 39.00 of 45.00
+      Cash to reimburse: none
+      Apparently claimed twice: none
+      Claimed as cash, but on the card: 451.20
+        R2  2026-04-20  United Airlines  451.20  charged as C4, C5
+      Other matches: 488.20
+        C1  2026-03-03  UBER *TRIP       24.00  R1 (Uber, 24.00); by decision
+        C2  2026-03-03  UBER *TRIP        4.00  R1 (Uber, 24.00) with a tip of 4.00; by decision
+        C3  2026-03-04  UBER *TRIP        3.00  R1 (Uber, 24.00) with a tip of 2.00; by decision
+        C4  2026-03-05  UNITED 0162341  412.20  R2 (United Airlines, 451.20); by decision
+        C5  2026-03-06  UNITED 0162342   45.00  R2 (United Airlines, 451.20); by decision
+
+    """
+  expect_decided(statement, papers, decided, CommandResult { stdout })
+}
+
+test "a decided match takes no other charge, but holds its copy and has its refund" with scenarios {
+  statement = """
+    id,employee,date,merchant,amount
+    C1,Ann,2026-02-01,MARRIOTT DOWNTOWN,200.00
+    C2,Ann,2026-03-06,MARRIOTT DOWNTOWN,612.40
+    C3,Ann,2026-05-20,HERTZ 0231,450.00
+    C4,Ann,2026-05-22,HERTZ 0231,-300.00
+    """
+  papers = """
+    id,employee,date,merchant,category,paid,amount,currency,number
+    R1,Ann,2026-03-05,Marriott,hotel,card,812.40,,9051
+    R2,Ann,2026-03-05,Marriott,hotel,card,812.40,,9051
+    R3,Ann,2026-03-05,Hertz,car_rental,card,150.00,,
+    """
+  decided = """
+    decision,receipt,charge
+    match,R2,C2
+    match,R3,C3
+    """
+  stdout = """
+    Ann
+      Card: 1,262.40 charged = 1,062.40 supported + 200.00 unsupported
+      Charges lacking receipts: 200.00
+        C1  2026-02-01  MARRIOTT DOWNTOWN  200.00
+      Cash to reimburse: none
+      Apparently claimed twice: 812.40
+        R1  2026-03-05  Marriott  812.40  looks like Ann's R2
+      Refunds: 300.00
+        C4  2026-05-22  HERTZ 0231  300.00  set against C3
+      Other matches: 1,062.40
+        C2  2026-03-06  MARRIOTT DOWNTOWN  612.40  R2 (Marriott, 812.40); by decision
+        C3  2026-05-20  HERTZ 0231         450.00  R3 (Hertz, 150.00); by decision
+
+    """
+  expect_decided(statement, papers, decided, CommandResult { stdout })
+}
+
+test "a receipt can't be both paid and matched" with scenarios {
+  statement = """
+    id,employee,date,merchant,amount
+    C1,Ann,2026-03-03,LUIGIS,60.00
+    """
+  papers = """
+    id,employee,date,merchant,category,paid,amount,currency,number
+    R1,Ann,2026-03-02,Luigi's,restaurant,cash,50.00,,
+    """
+  decided = """
+    decision,receipt,charge
+    pay,R1,
+    match,R1,C1
+    """
+  message = "decisions: line 3: R1 can't have both pay and match"
+  expect_decided(statement, papers, decided, refusal(message))
+}
+
+test "JSON says what was decided" with scenarios {
+  with_tool(() => {
+    write_file(
+      "decisions",
+      "decision,receipt,charge\nmatch,R2,C2\npay,R3,\nreject,R1,\napart,R6,C4\n",
+    )
+    all = json.parse(printed("--json --decisions decisions"))
+    ann = all.root().item(0)
+    expect ann.at("charges").item(1).at("basis").text() == "decided"
+    expect ann.at("receipts")
+        .items()
+        .map(
+          line => "{line.at("id").text()} {line.at("decision").text()} {line.at("outcome").text()}"
+        )
+      == ["R1 reject rejected", "R2 match on_card", "R3 pay reimbursed"]
+    expect not printed("--json --decisions decisions --employee Bob").contains("decision")
+  })
+}

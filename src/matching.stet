@@ -50,11 +50,12 @@ type Matcher {
 pub spec fn are_allowed(matches: [Match?], lists: Lists, rules: Policy) -> Bool {
   matches.size == lists.charges.size and every at, found in matches {
     if found is some(made) {
-      may_pair(made.receipt, at, lists, rules) and every earlier in 0..at {
-        if matches[earlier] is some(other) and other.receipt == made.receipt {
-          ledger.is_hotel(lists.receipts, made.receipt)
+      ledger.may_pair(lists.receipts, made.receipt, lists.charges[at], rules)
+        and every earlier in 0..at {
+          if matches[earlier] is some(other) and other.receipt == made.receipt {
+            ledger.may_have_several(lists.receipts, made.receipt)
+          }
         }
-      }
     }
   }
 }
@@ -96,7 +97,9 @@ pub fn match_all(rules: Policy, lists: Lists, alike: Copies, directory: Director
     turns[Int(turn_for(receipt.paid, is_repeat))].push(at)
   }
 
+  matcher.match_as_decided()
   for basis in Basis.all {
+    if basis is :decided { continue }
     for turn in turns {
       receipts = turn.filter(at => matcher.takes_part(at, basis))
       if basis.in_pieces {
@@ -108,6 +111,16 @@ pub fn match_all(rules: Policy, lists: Lists, alike: Copies, directory: Director
   }
 
   matcher.matches
+}
+
+// The clerk's matches come before any other, and don't give way to a twin.
+fn Matcher.match_as_decided(edit self) {
+  for at, charge in @lists.charges {
+    receipt = charge.given_to else continue
+    @matches[at] = Match { receipt, basis: :decided, twin: none }
+    @charged[receipt] = (@charged[receipt] else 0) + charge.amount
+    if @names_agree(receipt, at) { _ = @identified.add(@lists.charge_names[at].key) }
+  }
 }
 
 fn Matcher.match_pairs(edit self, basis: Basis, receipts: [Size]) {
@@ -223,6 +236,7 @@ fn Matcher.amount_fits(self, basis: Basis, receipt: Receipt, charge: Size) -> Bo
     :exact => policy.is_exact(receipt, amount)
     :explained => @policy.explains(receipt, amount)
     :comparable => policy.is_comparable(receipt, amount)
+    :unlimited => true
   }
 }
 

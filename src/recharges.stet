@@ -112,6 +112,8 @@ fn find_move(
     }
   }
 
+  if books.receipts[receipt].decision is not none { return none }
+
   // A refund that's been set against one of the charges was worked out from this match.
   if books.pieces[receipt].any(at => books.splits[at].refunded > 0) { return none }
 
@@ -172,7 +174,7 @@ fn basis_for(
     fits = match basis.fit {
       :exact => is_exact
       :explained => basis.in_pieces == (paper.category is :hotel)
-      :comparable => false
+      :comparable | :unlimited => false
     }
 
     fits and (is_named or not basis.needs_name) and (is_timely or not basis.is_timely)

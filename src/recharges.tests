@@ -76,3 +76,12 @@ test "a deposit's cash receipt stays held when its bill moves to a much later ch
   books = settlement.settle(Policy {}, Lists(charges, papers.map(in_euros)), charges[..1]).books
   expect books.paid_by() == [none, 1, 1] and books.outcomes == [:held, :on_card]
 }
+
+test "a receipt that the clerk matched never moves, and none moves to a charge that's apart" {
+  first = charge(2, "LUIGIS", 50)
+  again = Charge { ..charge(8, "LUIGIS", 50), id: "again" }
+  refunded = [charge(3, "LUIGIS", 50)]
+  decided = Receipt { ..dinner(), decision: :match }
+  expect accounts([Charge { ..first, given_to: 0 }, again], refunded, [decided]) == ["decided", "-"]
+  expect accounts([first, again], refunded, [samples.apart(dinner(), again)]) == ["exact", "-"]
+}

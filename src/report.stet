@@ -56,6 +56,7 @@ fn matched(line: ChargeLine, receipts: Map<Text, ReceiptLine>) -> Entry? {
 
   var note = "{receipt.id} ({receipt.merchant}, {price})"
   if line.tip > 0 { note += " with a tip of {money(line.tip)}" }
+  if line.basis is some(:decided) { note += "; by decision" }
   if has_doubt(line) { note += ": {line.doubts.join("; ")}" }
   charge_entry(line, line.amount, note)
 }
