@@ -17,8 +17,12 @@ pub fn Directory.agrees(self, on_statement: Name, on_receipt: Name) -> Bool {
 pub fn learn(rules: Policy, lists: Lists) -> Directory {
   var seen = Map<NameKey, List<Name>>(), merchants = Map<NameKey, Name>()
 
+  // A decided match votes in its receipt's turn, since the order settles ties between spellings.
+  var sure = sure_pairs(rules, lists) + decided_pairs(lists)
+  sure.sort_by(pair => pair.receipt)
+
   // Equal purchases make a sure pair in every combination, but each has only one vote.
-  for pair in assignment.best(sure_pairs(rules, lists)) {
+  for pair in assignment.best(sure) {
     seen.get_or_insert(lists.charge_names[pair.charge].key, [])
       .push(lists.receipt_names[pair.receipt])
   }
@@ -53,10 +57,25 @@ fn sure_pairs(rules: Policy, lists: Lists) -> List<Pair> {
   })
 }
 
+// Returns each receipt that the clerk gave just one charge, with that charge.
+fn decided_pairs(lists: Lists) -> List<Pair> {
+  var given = Map<Size, List<Size>>()
+  for at, charge in lists.charges {
+    if charge.given_to is some(receipt) { given.get_or_insert(receipt, []).push(at) }
+  }
+
+  given.filter_map((receipt, charges) => if charges is [charge] {
+    some(Pair { receipt, charge })
+  } else {
+    none
+  })
+}
+
 fn plausible_pairs(rules: Policy, lists: Lists) -> List<Pair> {
   var pairs = List<Pair>()
   for at, receipt in lists.receipts {
     for charge in lists.charges_near(receipt, policy.earliest_delay, rules.posting_days) {
+      if lists.charges[charge].given_to is not none { continue }
       amount = lists.charges[charge].amount
       is_plausible = policy.is_exact(receipt, amount)
         or (rules.explains(receipt, amount) and lists.names_resemble(at, charge))

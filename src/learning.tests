@@ -101,3 +101,26 @@ test "a pair that's apart teaches no name, and is no rival" {
   expect not knows([paid], [samples.apart(lunch, paid)])
   expect knows([paid, unrelated], [samples.apart(lunch, unrelated)])
 }
+
+test "a decided match teaches the name if it has just one charge, whatever the amount and day" {
+  lunch = samples.decided(receipt(1, "Blue Door", :restaurant, 12, :cash))
+  paid = samples.given(charge(90, cryptic, 70), 0)
+  expect knows([paid], [lunch])
+  expect not knows([paid, paid], [lunch])
+}
+
+test "a decided match has one vote, like any sure one" {
+  charges = [samples.given(charge(2, cryptic, 12.34), 0), charge(21, cryptic, 56.78)]
+  lunch = samples.decided(receipt(1, "Blue Door", :restaurant, 12.34))
+  expect not knows(
+    charges,
+    [lunch, receipt(20, "Kiosk", :other, 56.78)],
+    each("Blue Door", "Kiosk"),
+  )
+}
+
+test "a charge that the clerk gave to one receipt teaches nothing about another" {
+  pieces = [charge(2, cryptic, 12.34), charge(2, "ZZ TOP", 5)].map(piece => samples.given(piece, 1))
+  lunch = receipt(1, "Blue Door", :restaurant, 12.34)
+  expect not knows(pieces, [lunch, samples.decided(receipt(1, "Kiosk", :other, 17.34))])
+}

@@ -982,3 +982,38 @@ test "JSON says what was decided" with scenarios {
     expect not printed("--json --decisions decisions --employee Bob").contains("decision")
   })
 }
+
+test "a decided match teaches its merchant's name" with scenarios {
+  statement = """
+    id,employee,date,merchant,amount
+    C1,Ann,2026-03-11,SARL DUPONT FILS,44.10
+    C2,Ann,2026-03-12,SAS BVM 75,46.30
+    C3,Ann,2026-03-13,SARL DUPONT FILS,49.90
+    """
+  papers = """
+    id,employee,date,merchant,category,paid,amount,currency,number
+    R1,Ann,2026-03-10,Chez Paul,restaurant,card,40,EUR,
+    R2,Ann,2026-03-11,Le Procope,restaurant,cash,42,EUR,
+    R3,Ann,2026-03-12,Chez Paul,restaurant,card,45,EUR,
+    """
+  decided = """
+    decision,receipt,charge
+    match,R1,C1
+    """
+  stdout = """
+    Ann
+      Card: 140.30 charged = 140.30 supported + 0.00 unsupported
+      Charges lacking receipts: none
+      Cash to reimburse: none
+      Apparently claimed twice: none
+      Claimed as cash, but on the card: 46.20
+        R2  2026-03-11  Le Procope  46.20  EUR 42; charged as C2
+      Matches to check: 46.30
+        C2  2026-03-12  SAS BVM 75  46.30  R2 (Le Procope, EUR 42): nothing else fits, but the names differ
+      Other matches: 94.00
+        C1  2026-03-11  SARL DUPONT FILS  44.10  R1 (Chez Paul, EUR 40); by decision
+        C3  2026-03-13  SARL DUPONT FILS  49.90  R3 (Chez Paul, EUR 45)
+
+    """
+  expect_decided(statement, papers, decided, CommandResult { stdout })
+}

@@ -81,7 +81,7 @@ test "a receipt that the clerk matched never moves, and none moves to a charge t
   first = charge(2, "LUIGIS", 50)
   again = Charge { ..charge(8, "LUIGIS", 50), id: "again" }
   refunded = [charge(3, "LUIGIS", 50)]
-  decided = Receipt { ..dinner(), decision: :match }
-  expect accounts([Charge { ..first, given_to: 0 }, again], refunded, [decided]) == ["decided", "-"]
+  decided = samples.decided(dinner())
+  expect accounts([samples.given(first, 0), again], refunded, [decided]) == ["decided", "-"]
   expect accounts([first, again], refunded, [samples.apart(dinner(), again)]) == ["exact", "-"]
 }

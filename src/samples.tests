@@ -21,6 +21,10 @@ pub fn receipt(
   Receipt { id: "R", employee: Employee(by), date: march(day), merchant, category, paid, amount }
 }
 
+// These return the same lines, once the clerk has matched them. `to` is the receipt's position.
+pub fn given(line: Charge, to: Size) -> Charge { Charge { ..line, given_to: to } }
+pub fn decided(paper: Receipt) -> Receipt { Receipt { ..paper, decision: :match } }
+
 // Returns the same receipt, once the clerk has said that it's unrelated to this charge.
 pub fn apart(paper: Receipt, from: Charge) -> Receipt { Receipt { ..paper, apart: [from.id] } }
 
