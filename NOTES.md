@@ -89,6 +89,7 @@ The clerk's decisions, which README.md describes, outrank these.
   `apart` are nobody's rivals, in matching or in learning names. A receipt that's given one charge has one
   vote on its name, and one that's given several has none.
 - A cash slip under the name of a decided match's charge is held, however early or late that charge posted.
+  So is a hotel's cash receipt for a piece that the clerk gave to a larger bill, even as its only one.
 - A rejected receipt's row still has to be valid, and a foreign one still needs its rate.
 - A `pay` that's refused for a copy gives its own line. Of several mistakes in the decisions, a bad row is
   reported first, then rows that conflict, and then copies with the same number.

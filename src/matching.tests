@@ -309,3 +309,13 @@ test "a receipt and a charge that are apart may each match something else" {
     [dinner, receipt(9, "Luigi's", :restaurant, 45)],
   ) == ["1 allowance", "0 allowance"]
 }
+
+test "a decided receipt's copy is matched like any matched receipt's" {
+  fare = receipt(1, "Metra", :train, 6.75)
+  first = samples.given(charge(2, "METRA", 6.75), 0)
+  fares = [samples.decided(fare), fare]
+  numbered = fares.map(paper => Receipt { ..paper, number: "7" })
+  expect matched([first, charge(2, "METRA", 6.75)], fares) == ["0 decided", "1 exact"]
+  expect matched([first, charge(2, "METRA", 7)], fares) == ["0 decided", "-"]
+  expect matched([first, charge(2, "METRA", 6.75)], numbered) == ["0 decided", "-"]
+}

@@ -17,6 +17,8 @@ pub type Slips {
   pub readonly paid_by: [Size?],
   directory: read Directory,
   piece_counts: List<Int>,  // for each receipt, how many charges it has
+  // the clerk's charges, by their receipt's owner and day
+  decided: Map<(Text, time.Date), List<Size>>,
 }
   claim @piece_counts.size == @lists.receipts.size
 
@@ -28,12 +30,19 @@ pub fn Slips.new(rules: Policy, lists: Lists, directory: Directory, paid_by: [Si
     if found is some(at) { piece_counts[at] += 1 }
   }
 
-  Slips { policy: rules, lists, paid_by, directory, piece_counts }
+  var decided = Map<(Text, time.Date), List<Size>>()
+  for at, charge in lists.charges {
+    paper = lists.receipts[charge.given_to else continue]
+    decided.get_or_insert((paper.employee.key, paper.date), []).push(at)
+  }
+
+  Slips { policy: rules, lists, paid_by, directory, piece_counts, decided }
 }
 
 // Says that `other` supports a charge which this receipt could have supported too, and that the
-// receipt's amount fits as a bill or slip, as one piece of a stay, or as a whole stay. It leaves
-// out how the names have to fit.
+// receipt's amount fits as a bill or slip, as one piece of a stay, or as a whole stay. A slip
+// needn't be within the limits on days of a charge that the clerk matched. It leaves out how the
+// names have to fit.
 pub spec fn shares_charge(
   receipt: Receipt,
   other: Int,
@@ -48,7 +57,11 @@ pub spec fn shares_charge(
   any at, charge in lists.charges {
     paid_by.get(at) is some(some(found))
       and found == other
-      and ledger.may_support(receipt, charge, rules)
+      and (ledger.may_support(receipt, charge, rules)
+        or (is_slip
+          and charge.given_to is not none
+          and paper.employee.key == receipt.employee.key
+          and not receipt.is_apart_from(charge)))
       and (is_slip
         or (receipt.category is :hotel
           and (rules.explains(receipt, charge.amount) or is_piece_of(receipt, at, lists, rules))))
@@ -84,14 +97,44 @@ pub fn Slips.other_paper(self, at: Size) -> Size? {
   for charge in @charges_from_merchant(at, policy.earliest_delay) {
     other = @paid_by[charge] else continue
     is_piece = receipt.category is :hotel
-      and @piece_counts[other] > 1
+      and @is_part_of(other, charge)
       and @policy.explains(receipt, @lists.charges[charge].amount)
     if is_piece or copies.fit_as_bill_and_slip(@policy, receipt, @lists.receipts[other]) {
       return other
     }
   }
 
+  if @decided_bill(at) is some(other) { return other }
   if receipt.category is :hotel { @receipt_of_piece(at) } else { none }
+}
+
+// Says whether a matched bill was paid in pieces. The clerk may have given it just one of them.
+fn Slips.is_part_of(self, bill_at: Size, charge: Size) -> Bool {
+  bill = @lists.receipts[bill_at]
+  @piece_counts[bill_at] > 1
+    or (bill.decision is some(:match)
+      and bill.category is :hotel
+      and @lists.charges[charge].amount < @policy.lowest_worth(bill))
+}
+
+// Returns a receipt that this is the bill or slip of, and whose charge the clerk matched, however
+// early or late it posted.
+fn Slips.decided_bill(self, at: Size) -> Size? {
+  require at < @lists.receipts.size
+  claim if result is some(other) {
+    shares_charge(@lists.receipts[at], other, @lists, @policy, @paid_by)
+  }
+
+  receipt = @lists.receipts[at]
+  for charge in try @decided.get((receipt.employee.key, receipt.date)) {
+    other = @paid_by[charge] else continue
+    fits = copies.fit_as_bill_and_slip(@policy, receipt, @lists.receipts[other])
+      and @directory.agrees(@lists.charge_names[charge], @lists.receipt_names[at])
+      and not receipt.is_apart_from(@lists.charges[charge])
+    if fits { return other }
+  }
+
+  none
 }
 
 // If this bill was paid in pieces, of which some have their own receipts, returns one of those.

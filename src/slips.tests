@@ -53,3 +53,24 @@ test "a slip under the statement's name has the bill's day and amount, and no ot
   expect other_paper_of_last([charge(2, "SNCF", 102)], [bill, slip], [0]) == 0
   expect other_paper_of_last([charge(2, "SNCF", 102)], [bill, unrelated], [0]) is none
 }
+
+test "a slip under the name of a decided match's charge is found, however early or late that is" {
+  paid = samples.given(charge(each(-50, 2, 90), "JKL HOLDINGS", 60), 0)
+  dinner = samples.decided(receipt(1, "Blue Door", :restaurant, 50))
+  tipped = receipt(1, "JKL Holdings", :restaurant, 60, :cash)
+  (slip, is_found) = each(
+    (tipped, true),
+    (samples.apart(tipped, paid), false),
+    (Receipt { ..tipped, amount: 70 }, false),
+    (Receipt { ..tipped, merchant: "Kiosk" }, false),
+    (Receipt { ..tipped, date: samples.march(2) }, false),
+  )
+  expect (other_paper_of_last([paid], [dinner, slip], [0]) == 0) == is_found
+}
+
+test "a deposit's receipt is found if the clerk gave the bill just that piece" {
+  deposit = samples.given(charge(41, "HILTON", 200), 0)
+  (bill, is_found) = each((hilton(50, 800), true), (hilton(50, 200), false))
+  papers = [samples.decided(bill), hilton(40, 200)]
+  expect (other_paper_of_last([deposit], papers, [0]) == 0) == is_found
+}
