@@ -26,3 +26,14 @@ with open("charges.csv", "a") as charges:
 [sheet] = json.loads(subprocess.check_output(command, timeout=15))
 assert sum("cancels" in line for line in sheet["refunds"]) == count // 2
 assert sum(line["unsupported"] for line in sheet["charges"]) == 98 * count // 2
+
+# The clerk gives one receipt all the first fees, and says that another is apart from every charge.
+with open("decisions.csv", "w") as decisions:
+    print("decision,receipt,charge", file=decisions)
+    for at in range(count):
+        print(f"match,R0,C{at}\napart,R1,C{at}\napart,R1,N{at}", file=decisions)
+
+[sheet] = json.loads(subprocess.check_output(command + ["--decisions", "decisions.csv"], timeout=15))
+pieces = {line["id"]: len(line["charges"]) for line in sheet["receipts"]}
+assert (pieces["R0"], pieces["R1"]) == (count, 0)
+assert sum("cancels" in line for line in sheet["refunds"]) == count - 1

@@ -88,12 +88,12 @@ def write(path, header, rows):
         csv.writer(file).writerows([header.split()] + rng.sample(rows, len(rows)))
 
 
-def run():
+def run(*options):
     """Writes the files, each time in a new order, and returns the program's output."""
     write("charges.csv", "id employee date merchant amount", charges)
     write("receipts.csv", "id employee date merchant category paid amount currency", receipts)
     write("rates.csv", "date currency rate", [[date(day), "EUR", 1.1] for day in range(0, 390, 30)])
-    arguments = ["charges.csv", "receipts.csv", "--rates", "rates.csv", "--json"]
+    arguments = ["charges.csv", "receipts.csv", "--rates", "rates.csv", "--json", *options]
     return subprocess.check_output([os.environ["PROGRAM"]] + arguments)
 
 
@@ -119,3 +119,14 @@ expect_share("charges with the right receipt, or rightly none", is_right.values(
 expect_share("right among the matches that aren't flagged", [is_right[id] for id in undoubted], 0.99)
 expect_share("honest cash claims that are paid", [id in paid for id in honest_cash], 0.95)
 expect_share("false cash claims that are stopped", [id not in paid for id in false_cash], 0.99)
+
+# A clerk who knows the truth can put every line right, in any order.
+rulings = [["match", receipt, charge] for charge, receipt in true_receipt.items() if receipt]
+rulings += [["pay", id, ""] for id in sorted(honest_cash)]
+rulings += [["reject", id, ""] for id in sorted(false_cash - set(true_receipt.values()))]
+rulings += [["apart", line["receipt"], line["id"]]
+            for line in lines if "receipt" in line and not is_right[line["id"]]]
+write("decisions.csv", "decision receipt charge", rulings)
+sheets = json.loads(run("--decisions", "decisions.csv"))
+assert {line["id"]: line.get("receipt") for sheet in sheets for line in sheet["charges"]} == true_receipt
+assert {line["id"] for sheet in sheets for line in sheet["receipts"] if line["cash_due"] > 0} == honest_cash
