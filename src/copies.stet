@@ -34,6 +34,8 @@ fn clues(receipt: Receipt) -> List<Clue> {
     if is_main_clue(receipt, clue) { result.has(clue) }
   }
 
+  claim result.is_empty() == receipt.is_rejected()
+
   if receipt.is_rejected() { return [] }
 
   var found: List<Clue> = [
@@ -49,7 +51,7 @@ fn clues(receipt: Receipt) -> List<Clue> {
 }
 
 pub type Copies { pub readonly lists: read Lists, by_clue: Map<Clue, List<Size>> }
-  claim is_indexed(@lists.receipts, @by_clue)
+  claim is_indexed(@lists.receipts, @by_clue) and has_no_rejected(@lists.receipts, @by_clue)
 
 spec fn is_filed(by_clue: Map<Clue, List<Size>>, clue: Clue, at: Int) -> Bool {
   by_clue.get(clue) is some(filed) and any other in filed { other == at }
@@ -59,6 +61,14 @@ spec fn is_indexed(receipts: [Receipt], by_clue: Map<Clue, List<Size>>) -> Bool 
   every at, receipt in receipts {
     every clue: Clue {
       if is_main_clue(receipt, clue) { is_filed(by_clue, clue, at) }
+    }
+  }
+}
+
+spec fn has_no_rejected(receipts: [Receipt], by_clue: Map<Clue, List<Size>>) -> Bool {
+  every clue: Clue, at: Int {
+    if is_filed(by_clue, clue, at) {
+      receipts.get(at) is some(receipt) and not receipt.is_rejected()
     }
   }
 }
@@ -106,14 +116,26 @@ fn file(edit by_clue: Map<Clue, List<Size>>, found: [Clue], at: Size) {
     if is_filed(old by_clue, clue, other) { is_filed(by_clue, clue, other) }
   }
 
+  claim every clue: Clue, other: Int {
+    if is_filed(by_clue, clue, other) {
+      is_filed(old by_clue, clue, other) or (other == at and not found.is_empty())
+    }
+  }
+
   for clue in found { by_clue.get_or_insert(clue, []).push(at) }
 }
 
-// Returns the receipts that share a clue with this one, which include itself.
+// Returns the receipts that share a clue with this one, which include itself unless it's rejected.
 fn Copies.near(self, at: Size) -> List<Size> {
   require at < @lists.receipts.size
   claim every other in 0..@lists.receipts.size {
     if are_one_purchase(@lists, at, other) { result.has(other) }
+  }
+
+  claim every other in result {
+    other < @lists.receipts.size
+      and not @lists.receipts[other].is_rejected()
+      and not @lists.receipts[at].is_rejected()
   }
 
   var found = List<Size>()
@@ -124,6 +146,12 @@ fn Copies.near(self, at: Size) -> List<Size> {
         if is_filed(@by_clue, earlier, other) { found.has(other) }
       }
     }
+
+    invariant every other in found {
+      any known: Clue { is_filed(@by_clue, known, other) }
+    }
+
+    invariant found.is_empty() or not mine.is_empty()
 
     found.extend(@by_clue[clue])
   }
@@ -244,7 +272,7 @@ pub spec fn is_copy(
     and (a.number is none or b.number is none or a.number == b.number)
     and lists.receipt_names[at].resembles(lists.receipt_names[other])
     and (rules.explains(a, b.amount) or rules.explains(b, a.amount))
-  comes_before and (are_one_purchase(lists, at, other) or is_slip)
+  comes_before and not b.is_rejected() and (are_one_purchase(lists, at, other) or is_slip)
 }
 
 // Returns the receipt that this one apparently claims a second time, if there is one.

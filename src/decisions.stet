@@ -1,7 +1,10 @@
 // Reads the clerk's decisions, and records them on the lines that they name, where the later steps
 // find them.
+part decision_rules
+
 import ./copies { Copies }
 import ./expenses { Charge, Receipt, Statement, Verdict }
+import ./ledger
 import ./lists { Lists }
 import ./rows { Mistake }
 
@@ -17,12 +20,19 @@ type Index { receipts: Map<Text, Size>, charges: Map<Text, Size>, refunds: Set<T
 
 // Refuses a row that's wrong whatever the other rows say.
 pub fn read_decisions(text: Str, statement: Statement, receipts: [Receipt]) -> List<Decision> {
+  claim if succeeds {
+    every decision in result { is_valid(decision, statement.charges, receipts) }
+  }
+
   var index = Index { receipts: Map(), charges: Map(), refunds: Set() }, decided = List<Decision>()
   for at, receipt in receipts { index.receipts[receipt.id] = at }
   for at, charge in statement.charges { index.charges[charge.id] = at }
+  prove every _, at in index.charges { at < statement.charges.size }
   for refund in statement.refunds { _ = index.refunds.add(refund.id) }
 
   rows.each_row(text, ["decision", "receipt", "charge"], row => {
+    invariant every decision in decided { is_valid(decision, statement.charges, receipts) }
+
     action = index.action(row)
     at = index.receipt(row)
     receipt = receipts[at]
@@ -36,13 +46,19 @@ pub fn read_decisions(text: Str, statement: Statement, receipts: [Receipt]) -> L
       fail row.mistake("{receipt.id} says card, so it can't be paid")
     }
 
-    decided.push(Decision { line: row.line(), receipt: at, action })
+    decision = Decision { line: row.line(), receipt: at, action }
+    prove is_valid(decision, statement.charges, receipts)
+    decided.push(decision)
   })
 
   decided
 }
 
 fn Index.action(self, row: rows.Row) -> Action {
+  claim if succeeds and result is :match(at) | :apart(at) {
+    any _, known in @charges { known == at }
+  }
+
   word = row.text("decision").lower_ascii()
   match word {
     "match" => :match(@charge(row))
@@ -73,13 +89,64 @@ pub fn apply(
   take statement: Statement,
   take receipts: List<Receipt>,
 ) -> (Statement, List<Receipt>) {
-  for decision in decided { record(decision, edit statement.charges, edit receipts) }
+  proved require are_undecided(statement.charges, receipts)
+  proved require statement.charges.all_distinct(charge => charge.id)
+  proved require every decision in decided { is_valid(decision, statement.charges, receipts) }
+
+  // The lines stay as they were read, apart from what's decided.
+  claim if succeeds {
+    result.0.refunds == (old statement).refunds
+      and are_same_lines(result.0.charges, result.1, (old statement).charges, old receipts)
+  }
+
+  claim if succeeds { show_exactly(decided, result.0.charges, result.1) }
+  claim if succeeds { can_be_obeyed(Lists(result.0.charges, result.1)) }
+
+  for done, decision in decided {
+    invariant statement.refunds == (old statement).refunds
+    invariant are_same_lines(statement.charges, receipts, (old statement).charges, old receipts)
+    invariant show_exactly(decided[..done], statement.charges, receipts)
+    invariant are_consistent(statement.charges, receipts)
+
+    record(decision, edit statement.charges, edit receipts)
+  }
+
   check_copies(decided, Lists(statement.charges, receipts))
   (statement, receipts)
 }
 
 // Refuses a decision that conflicts with an earlier one.
 fn record(decision: Decision, edit charges: List<Charge>, edit receipts: List<Receipt>) {
+  proved require is_valid(decision, charges, receipts) and are_consistent(charges, receipts)
+  proved require charges.all_distinct(charge => charge.id)
+  claim if succeeds { are_consistent(charges, receipts) }
+  claim if succeeds { are_same_lines(charges, receipts, old charges, old receipts) }
+  claim if succeeds {
+    every at, charge in charges {
+      if decision.action == :match(at) {
+        charge.given_to == decision.receipt
+          and ((old charges)[at].given_to is none or (old charges)[at].given_to == decision.receipt)
+      } else {
+        charge.given_to == (old charges)[at].given_to
+      }
+    }
+  }
+
+  claim if succeeds {
+    every at, receipt in receipts {
+      before = (old receipts)[at]
+      if at != decision.receipt {
+        receipt == before
+      } else if decision.action is :apart(charge) {
+        receipt.decision == before.decision and receipt.apart == before.apart + [charges[charge].id]
+      } else {
+        receipt.apart == before.apart
+          and receipt.decision == verdict_of(decision.action)
+          and (before.decision is none or before.decision == receipt.decision)
+      }
+    }
+  }
+
   edit receipt = receipts[decision.receipt]
   match decision.action {
     :match(at) => {
@@ -117,9 +184,27 @@ fn set_verdict(decision: Decision, edit receipt: Receipt, verdict: Verdict) {
 // No decision may have one piece of paper paid twice. This comes after all of them are recorded,
 // since a later row may reject a copy.
 fn check_copies(decided: [Decision], lists: Lists) {
+  proved require every decision in decided { is_shown(decision, lists.charges, lists.receipts) }
+  proved require verdicts_come_from(decided, lists.receipts)
+  claim if succeeds { pays_no_paper_twice(lists) }
+
+  proof copies.is_mutual(lists)
+
   alike = Copies(lists)
   var checked = Set<Size>()
-  for decision in decided {
+  for done, decision in decided {
+    invariant every earlier in decided[..done] {
+      earlier.action is :apart(_) | :reject or checked.has(earlier.receipt)
+    }
+
+    invariant every at in checked {
+      every other in 0..lists.receipts.size {
+        if copies.are_one_paper(lists, at, other) {
+          lists.receipts[at].decision is not some(:pay) and not checked.has(other)
+        }
+      }
+    }
+
     if decision.action is :apart(_) | :reject or not checked.add(decision.receipt) { continue }
     receipt = lists.receipts[decision.receipt]
     for other in alike.twins(decision.receipt) {

@@ -112,14 +112,17 @@ pub fn add_second_papers(
     hold == (old holds)[at] or hold is not some(:on_other_card(_))
   }
 
-  // Two copies only both go unheld if both are matched.
+  // An unmatched receipt only goes unheld beside an unheld copy if the clerk has decided about
+  // it, or about the copy and that's unmatched too.
   claim every at, hold in holds {
     every other, others in holds {
       if hold is none
           and others is none
           and other != at
           and copies.are_one_purchase(alike.lists, at, other) {
-        paid_by.has(at) and paid_by.has(other)
+        paid_by.has(at)
+          or alike.lists.receipts[at].decision is not none
+          or (alike.lists.receipts[other].decision is not none and not paid_by.has(other))
       }
     }
   }
@@ -132,6 +135,7 @@ pub fn add_second_papers(
     invariant every done in 0..at {
       is_matched[done]
         or holds[done] is not none
+        or alike.lists.receipts[done].decision is not none
         or copies.comes_first(alike.lists, done, is_matched)
     }
 

@@ -24,9 +24,13 @@ pub fn read_statement(text: Str, home: Currency) -> Statement {
     charges_are_ordered(result.charges) and charges_are_ordered(result.refunds)
   }
 
+  claim if succeeds {
+    every charge in result.charges { charge.given_to is none }
+  }
+
   var statement = Statement {}, ids = Set<Text>()
   rows.each_row(text, ["id", "employee", "date", "merchant", "amount"], row => {
-    invariant every line in statement.charges { ids.has(line.id) }
+    invariant every line in statement.charges { ids.has(line.id) and line.given_to is none }
     invariant every line in statement.refunds { ids.has(line.id) }
     invariant statement.charges.all_distinct(line => line.id)
     invariant statement.refunds.all_distinct(line => line.id)
@@ -53,11 +57,17 @@ pub fn read_statement(text: Str, home: Currency) -> Statement {
 
 pub fn read_receipts(text: Str, exchange: Rates) -> List<Receipt> {
   claim if succeeds { receipts_are_ordered(result) }
+  claim if succeeds {
+    every receipt in result { receipt.decision is none and receipt.apart.is_empty() }
+  }
 
   var receipts = List<Receipt>(), ids = Set<Text>()
   columns = ["id", "employee", "date", "merchant", "category", "paid", "amount"]
   rows.each_row(text, columns, row => {
-    invariant every line in receipts { ids.has(line.id) }
+    invariant every line in receipts {
+      ids.has(line.id) and line.decision is none and line.apart.is_empty()
+    }
+
     invariant receipts.all_distinct(line => line.id)
 
     foreign = read_foreign(row, exchange)

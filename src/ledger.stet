@@ -69,6 +69,10 @@ pub type Ledger {
       }
   }
 
+  claim every at, outcome in @outcomes {
+    outcome is :held or (outcome is :rejected) == @receipts[at].is_rejected()
+  }
+
   // Every charge's cents are divided exactly into supported and unsupported amounts.
   claim every at, split in @splits { split.supported() + split.unsupported == @charges[at].amount }
 
@@ -312,6 +316,11 @@ fn Ledger.add_piece(edit self, receipt: Size, charge: Size) {
   claim @splits[charge].unsupported == 0
     or @charges[charge].amount > (old @left)[receipt] + (old @tip_left)[receipt]
 
+  prove if @outcomes[receipt] is not :on_card {
+    every split in @splits { split.receipt != receipt }
+  }
+
+  prove if @outcomes[receipt] is not :on_card { drawn_from(receipt, @splits) == 0 }
   amount = @charges[charge].amount
   by_receipt = min(amount, @left[receipt])
   tip = min(amount - by_receipt, @tip_left[receipt])
@@ -344,6 +353,7 @@ pub fn Ledger.rematch(edit self, receipt: Size, pieces: [Size]) {
   for done, charge in pieces {
     invariant (@outcomes[receipt] is :on_card) == (done > 0)
     invariant done > 0 or @left[receipt] == @policy.highest_worth(@receipts[receipt])
+    invariant done > 0 or @tip_left[receipt].units == most_tip(@receipts[receipt], @policy)
     invariant if is_hotel(@receipts, receipt) {
       cents_in(pieces[done..], old @charges) <= @left[receipt].units
     }
@@ -384,6 +394,7 @@ fn Ledger.unmatch(edit self, receipt: Size) {
   claim @has_same_lines(old self) and @refunds == old @refunds
   claim @outcomes[receipt] is not :on_card
   claim @left[receipt] == @policy.highest_worth(@receipts[receipt])
+  claim @tip_left[receipt].units == most_tip(@receipts[receipt], @policy)
   claim every at, outcome in @outcomes { at == receipt or outcome == (old @outcomes)[at] }
   claim every at, before in old @splits {
     @splits[at] == if before.receipt == receipt { unsupported(@charges[at]) } else { before }
@@ -400,11 +411,16 @@ fn Ledger.unmatch(edit self, receipt: Size) {
       at == receipt or drawn_from(at, @splits) == drawn_from(at, old @splits)
     }
 
+    invariant every at in 0..@receipts.size {
+      at == receipt or tips_on(at, @splits) == tips_on(at, old @splits)
+    }
+
     @splits[charge] = unsupported(@charges[charge])
   }
 
   prove every split in @splits { split.receipt != receipt }
   prove drawn_from(receipt, @splits) == 0
+  prove tips_on(receipt, @splits) == 0
   @pieces[receipt] = []
   @left[receipt] = @policy.highest_worth(@receipts[receipt])
   @tip_left[receipt] = whole_tip(@receipts[receipt], @policy)
@@ -485,12 +501,14 @@ pub spec fn Ledger.has_same_lines(self, other: Ledger) -> Bool {
 }
 
 // Says that no step since `earlier` has undone anything. A charge lacks what it did or nothing, and
-// only loses its receipt to a refund.
+// only loses its receipt to a refund, and then not one that the clerk gave it.
 pub spec fn Ledger.builds_on(self, earlier: Ledger) -> Bool {
   @has_same_lines(earlier) and every at, split in @splits {
     before = earlier.splits[at]
     (split == before or (split.unsupported == 0 and before.refunded == 0))
-      and (before.receipt is none or split.receipt == before.receipt or split.refunded > 0)
+      and if before.receipt is some(receipt) and split.receipt != receipt {
+        split.refunded > 0 and @receipts[receipt].decision is none
+      }
   }
 }
 

@@ -1,6 +1,7 @@
 // Pairs receipts with charges, in rounds that go from the strongest evidence to the weakest.
 import ./assignment { Pair }
 import ./copies { Copies }
+import ./decisions
 import ./expenses { Charge, Money, Paid, Receipt }
 import ./hotels { Demands, Piece }
 import ./learning { Directory }
@@ -60,20 +61,31 @@ pub spec fn are_allowed(matches: [Match?], lists: Lists, rules: Policy) -> Bool 
   }
 }
 
+pub spec fn has_decided(matches: [Match?], lists: Lists) -> Bool {
+  every at, charge in lists.charges {
+    if charge.given_to is some(receipt) {
+      matches.get(at) is some(some(made)) and made.receipt == receipt
+    }
+  }
+}
+
 spec fn may_pair(receipt_at: Int, charge_at: Int, lists: Lists, rules: Policy) -> Bool {
   lists.receipts.get(receipt_at) is some(receipt)
     and lists.charges.get(charge_at) is some(charge)
     and ledger.may_support(receipt, charge, rules)
 }
 
-spec fn Matcher.has_same_inputs(self, other: Matcher) -> Bool {
-  @policy == other.policy and identical(@lists, other.lists)
+// Says that the inputs are the same, and that no match has been undone.
+spec fn Matcher.builds_on(self, earlier: Matcher) -> Bool {
+  @policy == earlier.policy
+    and identical(@lists, earlier.lists)
+    and every at, found in earlier.matches { found is none or @matches.get(at) == some(found) }
 }
 
 // Returns each charge's receipt, if it has one.
 pub fn match_all(rules: Policy, lists: Lists, alike: Copies, directory: Directory) -> List<Match?> {
-  proved require identical(alike.lists, lists)
-  claim are_allowed(result, lists, rules)
+  proved require identical(alike.lists, lists) and decisions.can_be_obeyed(lists)
+  claim are_allowed(result, lists, rules) and has_decided(result, lists)
   claim every found in result {
     every other in result {
       if found is some(one) and other is some(two) {
@@ -115,7 +127,20 @@ pub fn match_all(rules: Policy, lists: Lists, alike: Copies, directory: Director
 
 // The clerk's matches come before any other, and don't give way to a twin.
 fn Matcher.match_as_decided(edit self) {
+  proved require decisions.can_be_obeyed(@lists)
+  proved require @matches.all(found => found is none) and @charged.all(total => total is none)
+  claim @builds_on(old self) and has_decided(@matches, @lists)
+
   for at, charge in @lists.charges {
+    invariant @matches.size == @lists.charges.size and @charged.size == @lists.receipts.size
+    invariant every done, found in @matches {
+      found?.receipt == if done < at { @lists.charges[done].given_to } else { none }
+    }
+
+    invariant every receipt, total in @charged {
+      total is none or @lists.receipts[receipt].decision is some(:match)
+    }
+
     receipt = charge.given_to else continue
     @matches[at] = Match { receipt, basis: :decided, twin: none }
     @charged[receipt] = (@charged[receipt] else 0) + charge.amount
@@ -124,7 +149,7 @@ fn Matcher.match_as_decided(edit self) {
 }
 
 fn Matcher.match_pairs(edit self, basis: Basis, receipts: [Size]) {
-  claim @has_same_inputs(old self)
+  claim @builds_on(old self)
 
   var pairs = List<Pair>()
   for at in receipts {
@@ -157,7 +182,7 @@ fn guess(pairs: [Pair], edit spoken_for: Set<Size>) -> List<Pair> {
 
 fn Matcher.match_hotel_bills(edit self, basis: Basis, receipts: [Size]) {
   proved require every at in receipts { ledger.is_hotel(@lists.receipts, at) }
-  claim @has_same_inputs(old self)
+  claim @builds_on(old self)
 
   demands = Demands { must_add_up: basis.fit is :explained, must_be_timely: basis.is_timely }
 
@@ -290,7 +315,7 @@ fn Matcher.accept(edit self, receipt: Size, pieces: [Size], basis: Basis) {
 
   proved require every at in pieces { may_pair(receipt, at, @lists, @policy) }
   proved require pieces.size == 1 or ledger.is_hotel(@lists.receipts, receipt)
-  claim @has_same_inputs(old self)
+  claim @builds_on(old self)
 
   total = pieces.sum(at => @lists.charges[at].amount)
   twins = @matched_twins(receipt)

@@ -1,5 +1,6 @@
 // Takes the two lists through learning, matching, refunds, holding and deposits, to a ledger.
 import ./copies { Copies }
+import ./decisions
 import ./deposits
 import ./expenses { Charge, Receipt }
 import ./holds { Hold }
@@ -22,6 +23,7 @@ pub data Settlement {
 }
 
 pub fn settle(rules: Policy, lists: Lists, refunded: [Charge]) -> Settlement {
+  proved require decisions.can_be_obeyed(lists)
   claim result.books.charges == lists.charges and result.books.receipts == lists.receipts
   claim result.books.policy == rules and result.holds.size == lists.receipts.size
   claim result.books.refunds.size == refunded.size and every at, refund in result.books.refunds {
@@ -33,26 +35,49 @@ pub fn settle(rules: Policy, lists: Lists, refunded: [Charge]) -> Settlement {
       and refunds.is_explained(refund, result.books)
   }
 
+  // Every decision is obeyed. A charge has the receipt that it was given, or else only one that's
+  // undecided. The claim about holds, below, adds that none rests on a charge that's apart.
+  claim every at, charge in lists.charges {
+    found = result.books.splits[at].receipt
+    (charge.given_to is none or found == charge.given_to)
+      and if found is some(receipt) {
+        not lists.receipts[receipt].is_apart_from(charge)
+          and (lists.receipts[receipt].decision is none or found == charge.given_to)
+      }
+  }
+
+  claim every at, outcome in result.books.outcomes {
+    match lists.receipts[at].decision {
+      some(:match) => outcome is :on_card
+      some(:pay) => outcome is :reimbursed
+      some(:reject) => outcome is :rejected
+      none => outcome is not :rejected
+    }
+  }
+
   // A hotel bill is never reimbursed beside a charge that it could take.
   claim every at in 0..lists.receipts.size {
     deposits.has_no_leftover(at, result.books, lists, learning.learn(rules, lists), result.holds)
   }
 
   // Nobody is paid twice: a receipt is only reimbursed if no copy of it is, and none is on the
-  // card.
+  // card, unless the clerk said to pay one of them.
   claim every at, outcome in result.books.outcomes {
     every other, others in result.books.outcomes {
       if outcome is :reimbursed and other != at and copies.are_one_purchase(lists, at, other) {
-        others is not :reimbursed and others is not :on_card
+        lists.receipts[at].decision is some(:pay)
+          or lists.receipts[other].decision is some(:pay)
+          or others is not :reimbursed | :on_card
       }
     }
   }
 
-  // Whatever counts as a copy, receipts that show the same things are never both paid.
+  // Whatever counts as a copy, and whatever is decided, receipts that show the same things are
+  // never both paid.
   claim every at, outcome in result.books.outcomes {
     every other, others in result.books.outcomes {
       if other != at and show_the_same(lists.receipts[at], lists.receipts[other]) {
-        outcome is :held | :waiting or others is :held | :waiting
+        outcome is :held | :waiting | :rejected or others is :held | :waiting | :rejected
       }
     }
   }
@@ -69,7 +94,7 @@ pub fn settle(rules: Policy, lists: Lists, refunded: [Charge]) -> Settlement {
   // A cash receipt that isn't reimbursed has a reason.
   claim every at, outcome in result.books.outcomes {
     if lists.receipts[at].paid is :cash {
-      outcome is :reimbursed or outcome is :on_card or result.holds[at] is not none
+      outcome is :reimbursed | :on_card | :rejected or result.holds[at] is not none
     }
   }
 
@@ -96,6 +121,15 @@ pub fn settle(rules: Policy, lists: Lists, refunded: [Charge]) -> Settlement {
   first_paid_by = matches.map(found => found?.receipt)
   var books = Ledger(rules, lists.charges, lists.receipts, first_paid_by)
   prove books.paid_by() == first_paid_by
+  prove every at, charge in lists.charges {
+    charge.given_to is none or first_paid_by[at] == charge.given_to
+  }
+
+  prove every at, receipt in lists.receipts {
+    receipt.decision is not some(:match) or first_paid_by.has(at)
+  }
+
+  proof copies.is_mutual(lists)
 
   // Papers are held before any receipt moves, so that one for a refunded charge stays unpaid.
   var held = List<Hold?>.filled(lists.receipts.size, none)
@@ -116,6 +150,7 @@ pub fn settle(rules: Policy, lists: Lists, refunded: [Charge]) -> Settlement {
   // A bill that has just been found on the card may have other papers.
   paid_by = books.paid_by()
   prove every at, hold in held { hold is none or not paid_by.has(at) }
+  prove every at in 0..lists.receipts.size { not first_paid_by.has(at) or paid_by.has(at) }
   prove every at, hold in held {
     if hold is some(:copy_of(other)) { copies.is_copy(lists, rules, at, other, paid_by.has(other)) }
   }

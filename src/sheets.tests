@@ -2,7 +2,6 @@
 // often collide.
 import random
 import time
-import ./decisions
 import ./expenses { Category }
 import ./report
 import ./samples

@@ -21,6 +21,9 @@ pub type Slips {
   decided: Map<(Text, time.Date), List<Size>>,
 }
   claim @piece_counts.size == @lists.receipts.size
+  claim every _, filed in @decided {
+    every at in filed { @lists.charges.get(at)?.given_to is not none }
+  }
 
 pub fn Slips.new(rules: Policy, lists: Lists, directory: Directory, paid_by: [Size?]) -> Slips {
   claim result.policy == rules and identical(result.lists, lists) and result.paid_by == paid_by
