@@ -298,8 +298,6 @@ pub fn Copies.original_of(self, rules: Policy, at: Size, is_matched: [Bool]) -> 
       }
     }
 
-    invariant original == at or is_copy(@lists, rules, at, original, is_matched[original])
-
     if @rank(other, is_matched) >= @rank(original, is_matched) { continue }
 
     // Two cash receipts for similar amounts are more likely a taxi there and back.

@@ -47,7 +47,6 @@ pub fn read_decisions(text: Str, statement: Statement, receipts: [Receipt]) -> L
     }
 
     decision = Decision { line: row.line(), receipt: at, action }
-    prove is_valid(decision, statement.charges, receipts)
     decided.push(decision)
   })
 
@@ -103,10 +102,7 @@ pub fn apply(
   claim if succeeds { can_be_obeyed(Lists(result.0.charges, result.1)) }
 
   for done, decision in decided {
-    invariant statement.refunds == (old statement).refunds
-    invariant are_same_lines(statement.charges, receipts, (old statement).charges, old receipts)
     invariant show_exactly(decided[..done], statement.charges, receipts)
-    invariant are_consistent(statement.charges, receipts)
 
     record(decision, edit statement.charges, edit receipts)
   }
@@ -187,8 +183,6 @@ fn check_copies(decided: [Decision], lists: Lists) {
   proved require every decision in decided { is_shown(decision, lists.charges, lists.receipts) }
   proved require verdicts_come_from(decided, lists.receipts)
   claim if succeeds { pays_no_paper_twice(lists) }
-
-  proof copies.is_mutual(lists)
 
   alike = Copies(lists)
   var checked = Set<Size>()

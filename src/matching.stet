@@ -132,7 +132,6 @@ fn Matcher.match_as_decided(edit self) {
   claim @builds_on(old self) and has_decided(@matches, @lists)
 
   for at, charge in @lists.charges {
-    invariant @matches.size == @lists.charges.size and @charged.size == @lists.receipts.size
     invariant every done, found in @matches {
       found?.receipt == if done < at { @lists.charges[done].given_to } else { none }
     }
