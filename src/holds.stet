@@ -113,7 +113,7 @@ pub fn add_second_papers(
   }
 
   // An unmatched receipt only goes unheld beside an unheld copy if the clerk has decided about
-  // it, or about the copy and that's unmatched too.
+  // it, or about the copy and that's unmatched and ranks after it.
   claim every at, hold in holds {
     every other, others in holds {
       if hold is none
@@ -122,7 +122,9 @@ pub fn add_second_papers(
           and copies.are_one_purchase(alike.lists, at, other) {
         paid_by.has(at)
           or alike.lists.receipts[at].decision is not none
-          or (alike.lists.receipts[other].decision is not none and not paid_by.has(other))
+          or (alike.lists.receipts[other].decision is not none
+            and not paid_by.has(other)
+            and (alike.lists.receipts[at].paid is :card or at < other))
       }
     }
   }

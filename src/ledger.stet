@@ -84,7 +84,7 @@ pub type Ledger {
   // A receipt only supports its owner's charges, and only those within the limits on days, or else
   // those that the clerk gave it.
   claim every at, split in @splits {
-    if split.receipt is some(receipt) { may_pair(@receipts, receipt, @charges[at], @policy) }
+    if split.receipt is some(receipt) { may_have(@receipts, receipt, @charges[at], @policy) }
   }
 
   // Only a hotel bill has several charges, unless the clerk matched them.
@@ -154,7 +154,7 @@ pub spec fn is_given(receipts: [Receipt], at: Int, charge: Charge) -> Bool {
     and not receipt.is_apart_from(charge)
 }
 
-pub spec fn may_pair(receipts: [Receipt], at: Int, charge: Charge, policy: Policy) -> Bool {
+pub spec fn may_have(receipts: [Receipt], at: Int, charge: Charge, policy: Policy) -> Bool {
   is_given(receipts, at, charge)
     or (receipts.get(at) is some(receipt) and may_support(receipt, charge, policy))
 }
@@ -236,7 +236,7 @@ pub fn Ledger.new(
   }
 
   proved require every at, found in matches {
-    if found is some(receipt) { may_pair(receipts, receipt, charges[at], policy) }
+    if found is some(receipt) { may_have(receipts, receipt, charges[at], policy) }
   }
 
   proved require every second, found in matches {
@@ -304,7 +304,7 @@ pub fn Ledger.is_open(self, charge: Size) -> Bool {
 fn Ledger.add_piece(edit self, receipt: Size, charge: Size) {
   require receipt < @receipts.size and charge < @charges.size
   proved require @splits[charge].receipt is none and @splits[charge].refunded == 0
-  proved require may_pair(@receipts, receipt, @charges[charge], @policy)
+  proved require may_have(@receipts, receipt, @charges[charge], @policy)
   proved require @outcomes[receipt] is not :on_card or may_have_several(@receipts, receipt)
 
   claim @has_same_lines(old self) and @refunds == old @refunds

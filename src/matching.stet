@@ -51,7 +51,7 @@ type Matcher {
 pub spec fn are_allowed(matches: [Match?], lists: Lists, rules: Policy) -> Bool {
   matches.size == lists.charges.size and every at, found in matches {
     if found is some(made) {
-      ledger.may_pair(lists.receipts, made.receipt, lists.charges[at], rules)
+      ledger.may_have(lists.receipts, made.receipt, lists.charges[at], rules)
         and every earlier in 0..at {
           if matches[earlier] is some(other) and other.receipt == made.receipt {
             ledger.may_have_several(lists.receipts, made.receipt)

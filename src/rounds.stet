@@ -3,9 +3,9 @@
 // How near the charges have to come to the receipt's amount.
 pub type Fit = exact | explained | comparable | unlimited
 
-// Why a receipt and a charge were paired. There's a round for each, in this order. Those that are
-// `in_pieces` are for hotel bills, and those that aren't `is_timely` look further from the
-// receipt's date.
+// Why a receipt and a charge were paired. After the clerk's matches, there's a round for each, in
+// this order. Those that are `in_pieces` are for hotel bills, and those that aren't `is_timely`
+// look further from the receipt's date.
 pub table Basis   | fit: Fit    | needs_name: Bool | is_timely: Bool | in_pieces: Bool {
   decided         | :unlimited  | false            | false           | false
   exact           | :exact      | true             | true            | false

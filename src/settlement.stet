@@ -61,12 +61,12 @@ pub fn settle(rules: Policy, lists: Lists, refunded: [Charge]) -> Settlement {
   }
 
   // Nobody is paid twice: a receipt is only reimbursed if no copy of it is, and none is on the
-  // card, unless the clerk said to pay one of them.
+  // card, unless the clerk said to pay it or that copy, which then has to be the later one.
   claim every at, outcome in result.books.outcomes {
     every other, others in result.books.outcomes {
       if outcome is :reimbursed and other != at and copies.are_one_purchase(lists, at, other) {
         lists.receipts[at].decision is some(:pay)
-          or lists.receipts[other].decision is some(:pay)
+          or (lists.receipts[other].decision is some(:pay) and at < other)
           or others is not :reimbursed | :on_card
       }
     }
@@ -151,6 +151,12 @@ pub fn settle(rules: Policy, lists: Lists, refunded: [Charge]) -> Settlement {
   paid_by = books.paid_by()
   prove every at, hold in held { hold is none or not paid_by.has(at) }
   prove every at in 0..lists.receipts.size { not first_paid_by.has(at) or paid_by.has(at) }
+  prove every at, hold in held {
+    if hold is some(:copy_of(other)) {
+      copies.is_copy(lists, rules, at, other, first_paid_by.has(other))
+    }
+  }
+
   prove every at, hold in held {
     if hold is some(:copy_of(other)) { copies.is_copy(lists, rules, at, other, paid_by.has(other)) }
   }
