@@ -46,6 +46,7 @@ written as 2026-03-31, and amounts as 1234.50, up to a billion. An id is used on
 | Charges | `id`, `employee`, `date` that it posted, `merchant`, `amount`, which is negative for a refund, and optionally `currency`, which has to be blank or the card's |
 | Receipts | `id`, `employee`, `date` (for a hotel, check-out), `merchant`, `category`, `paid` (`card` or `cash`), `amount`, and optionally `currency` and the `number` that's printed on it |
 | Rates | `date`, `currency`, and `rate`, which is what one unit costs in the card's currency (USD, or `--currency`). A foreign receipt takes the nearest, and needs one within 31 days |
+| Decisions | `decision`, `receipt` and `charge`. The last two hold ids |
 
 The categories are `restaurant` and `taxi`, which allow tips, `hotel`, which may be paid in pieces,
 and `flight`, `train`, `car_rental`, `fuel`, `parking`, `supplies` and `other`.
@@ -60,6 +61,35 @@ and `flight`, `train`, `car_rental`, `fuel`, `parking`, `supplies` and `other`.
 
 NOTES.md has the finer rules.
 
+## The clerk's decisions
+`--decisions FILE` overrules the matching. Its rows may be in any order, and a repeated one counts once.
+
+```text
+decision,receipt,charge
+match,R1,C1
+match,R1,C2
+apart,R2,C3
+pay,R4,
+reject,R5,
+```
+
+| Decision, in either case | What it does |
+|-|-|
+| `match` | Pairs a receipt with its owner's charge, whatever their names, amounts and dates. Several rows may give it several charges, which in order of date and id use up its worth, and then one shared tip if its category allows tips. It takes no other charge, never moves after a refund, and is never a match to check. With just one charge, it counts as a sure match for learning names. |
+| `apart` | Says that a receipt and a charge, on anyone's card, are unrelated. They're never paired, teach no name, and the receipt isn't held for that charge. It may still match another, or be held as a copy. |
+| `pay` | Reimburses a cash receipt in full. Its copies are judged as they would be beside an unmatched cash receipt. |
+| `reject` | Lists a receipt under "Rejected receipts", and settles the rest as if it weren't in the file. |
+
+The report notes a `match` or a `pay` as "by decision". In the JSON, such a match's `basis` is `decided`,
+and a receipt that's named by `match`, `pay` or `reject` has that word as its `decision`.
+
+These are bad input:
+- an unknown decision or id, or a refund's id
+- `match` or `apart` with no charge, `pay` or `reject` with one, or `match` with someone else's
+- `pay` for a receipt that says card, or that has a copy with the same number that isn't rejected
+- the later of two rows that conflict: two receipts matched to one charge, a pair both matched and apart,
+  a receipt with two of `match`, `pay` and `reject`, or matches for two copies with the same number
+
 ## Limits
 - A hotel bill with no other match takes its owner's leftover charges from that hotel, up to its worth, and
   then none of it is reimbursed. This can take another stay's charge, so look at "Matches to check".
@@ -68,8 +98,8 @@ NOTES.md has the finer rules.
 - Only restaurants and taxis allow tips, and the default limits are those above.
 - The card is believed on thin evidence: a cash receipt that fits a charge isn't paid, until that charge
   has a card receipt that fits it as well.
-- A doubtful match counts as support, and is listed under "Matches to check". It can only be overruled by
-  correcting the files.
+- A doubtful match counts as support, and is listed under "Matches to check". It stands until the clerk
+  decides otherwise.
 - These second papers are paid, with no warning, because holding them would stop honest claims too:
   - a bill and its slip with a tip, or a foreign bill and its conversion, if both say cash and neither is
     matched
@@ -92,16 +122,22 @@ is what the report and the JSON are written from. They hold for any run that fin
 - A report that exits with 0 has printed all the text that was written from the sheets: everyone's,
   or just the one that `--employee` names.
 
+**Decisions**
+- If there's a report, every decision that was read is obeyed, and the lines are otherwise as they were
+  read. A receipt named by `match` has just the charges that it was given. One named by `pay` is
+  reimbursed in full, and one named by `reject` supports nothing, isn't paid and holds no other.
+- A pair that's `apart` isn't matched, and the receipt is only held as a copy, or for another charge.
+
 **Charges**
 - Every charge's cents are divided exactly into supported and unsupported amounts, and neither is
   negative. Only a receipt, a tip or a refund supports any.
-- A receipt only supports its owner's charges. They post at most a day before it, or `--deposit-days`
-  for a hotel, and at most `--posting-days` or `--late-days` after it.
+- A receipt only supports its owner's charges. Unless the clerk matched them, they post at most a day
+  before it, or `--deposit-days` for a hotel, and at most `--posting-days` or `--late-days` after it.
 - Apart from a tip, a receipt supports no more than its amount across all its pieces, or if it's
   foreign, its converted amount plus the margin. A matched charge only needs a tip, or falls short,
   once that's used up.
-- Only a restaurant's or a taxi's receipt explains a tip, and only up to the limit. On a matched
-  charge, a tip is supported right up to that limit.
+- Only a restaurant's or a taxi's receipt explains a tip, and only up to the limit, which all its charges
+  share. While one of them is short, the tip is supported right up to that limit.
 - A refund cancels at most one charge, and never supports more than its own amount. A refunded amount
   always comes from one such refund. The charge is on the same card, has a similar name and posted no
   later. Either it lacked exactly that much, once any receipt had moved off it, or its receipt explains its
@@ -112,13 +148,14 @@ is what the report and the JSON are written from. They hold for any run that fin
 - A receipt that's matched to the card is never also reimbursed as cash.
 - A receipt isn't reimbursed if a copy of it is reimbursed or is matched to the card. A copy is from a
   merchant with a similar name, shares two of the date, price and number, and has no different number.
-  If it shares all three, its merchant's name doesn't matter.
-- Two copies that show the same number never both support charges. So receipts with the same date, price
-  and number are never both paid.
+  If it shares all three, its merchant's name doesn't matter. The exceptions are a receipt that the clerk
+  said to pay, and an earlier copy of one.
+- Whatever is decided, two copies that show the same number never both support charges, and receipts with
+  the same date, price and number are never both paid.
 - A hotel bill isn't reimbursed, or left waiting, beside its owner's charge from that hotel that's above
   0.00, within its worth and within the limits on days, unless a receipt, a refund or a colleague's held
-  receipt accounts for that charge.
-- A cash receipt is reimbursed in full unless it's matched or held. It's only held as a copy of
+  receipt accounts for that charge, or the clerk said to pay the bill or that the two are apart.
+- A cash receipt is reimbursed in full unless it's matched, held or rejected. It's only held as a copy of
   another receipt, as the bill or slip of its owner's card receipt, because it could support a charge
   that went to another of its owner's receipts (even one that's since been refunded), or because a
   colleague has a charge in time for the same amount with no receipt. Copies can't hold each other and
@@ -132,8 +169,9 @@ is what the report and the JSON are written from. They hold for any run that fin
 - Multiplying a foreign amount by its rate rounds to the nearest cent.
 
 ## What's checked on every run
-Only a hotel bill has several charges. The proof of that rests on a check that no round of matching
-chooses a receipt or a charge twice, which would stop the run.
+Only a hotel bill has several charges, unless the clerk matched them, and no later round takes a charge that
+the clerk matched. The proofs of those rest on a check that no round of matching chooses a receipt or a
+charge twice, which would stop the run.
 
 ## What's only tested
 - Reading the rows and cells, refusing a charge in another currency, which spellings are one employee or
@@ -148,6 +186,10 @@ chooses a receipt or a charge twice, which would stop the run.
 - Which leftover charges a hotel bill takes, whether and where a receipt moves after a refund, and finding
   the overcharge that a refund is for. These are compared with a plain model, on generated lists.
 - Finding colleagues' charges, and that a repeated receipt with no number only supports an equal amount.
+- That decisions are only refused for the reasons above, and at which line. Code that refused them all would
+  meet the proofs, so tests on generated lists compare it with a plain model. They also check that the
+  order of the decisions changes nothing, and that the rest is settled as if a rejected receipt weren't there.
+- The order in which a decided match's charges use up its receipt, and what decisions teach about names.
 - Writing a sheet as text or JSON. A test reads the printed lists and totals back, and compares them
   with the sheet.
 
