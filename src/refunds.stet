@@ -68,6 +68,8 @@ pub fn cancel_overcharges(edit books: Ledger, lists: Lists) {
     }
   }
 
+  // The clerk may have given a receipt any number of charges, so each is only added up once.
+  totals = books.pieces.map(own => books.total(own))
   for at in 0..books.refunds.size {
     invariant books.has_same_matches(old books) and books.builds_on(old books)
     invariant every refund in books.refunds { is_well_placed(refund, books, lists) }
@@ -78,10 +80,7 @@ pub fn cancel_overcharges(edit books: Ledger, lists: Lists) {
     candidates = short.get(line.employee.key) else continue
     for (charge, receipt) in reverse candidates {
       fits = 0 < books.splits[charge].unsupported <= line.amount
-        and books.policy.explains(
-          books.receipts[receipt],
-          books.total(books.pieces[receipt]) - line.amount,
-        )
+        and books.policy.explains(books.receipts[receipt], totals[receipt] - line.amount)
         and could_cancel(books.refunds[at], lists, charge)
       if fits {
         books.set_against(at, charge)
