@@ -275,6 +275,13 @@ pub spec fn is_copy(
   comes_before and not b.is_rejected() and (are_one_purchase(lists, at, other) or is_slip)
 }
 
+// Matching the original never takes that reason away.
+pub proof fn stay_copies(lists: Lists, rules: Policy) {
+  claim every at: Int, other: Int {
+    if is_copy(lists, rules, at, other, false) { is_copy(lists, rules, at, other, true) }
+  }
+}
+
 // Returns the receipt that this one apparently claims a second time, if there is one.
 pub fn Copies.original_of(self, rules: Policy, at: Size, is_matched: [Bool]) -> Size? {
   require is_matched.size == @lists.receipts.size and at < is_matched.size

@@ -159,13 +159,22 @@ pub fn settle(rules: Policy, lists: Lists, refunded: [Charge]) -> Settlement {
 
   prove every at, hold in held {
     if hold is some(:copy_of(other)) { copies.is_copy(lists, rules, at, other, paid_by.has(other)) }
+  } by {
+    copies.stay_copies(lists, rules)
   }
 
   prove every hold in held {
     if hold is some(:on_other_card(charge)) { charge < paid_by.size and paid_by[charge] is none }
   }
 
+  spec earlier = held
   holds.add_second_papers(edit held, rules, alike, directory, paid_by)
+
+  // What accounted for a hotel's leftover charge still does.
+  prove every charge: Size {
+    if earlier.has(:on_other_card(charge)) { held.has(:on_other_card(charge)) }
+  }
+
   books.hold(held.map(hold => hold is not none))
   refunds.cancel_overcharges(edit books, lists)
 
