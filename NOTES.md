@@ -1,10 +1,9 @@
 # Notes
 
 ## Open questions
-- Should `apart` reach a receipt's copies? It only binds the receipt that it names, so a copy may still
-  take that charge, and then hold the receipt.
-- Should a ride's separate tip receipt, claimed as cash, be held once `match` gives the tip's charge to the
-  ride? Only a hotel's receipt is held as one piece of a bill, so it's paid unless the clerk rejects it.
+- Should `--petty` pay two colleagues whose receipts have the same date, price and number? The ticket makes
+  no exception for them, but rule 5 says that they're never both paid, so they're still copies. If just the
+  number and one of the other two agree, `--petty` applies.
 
 What the owner has settled is in README.md, under "Limits".
 
@@ -16,7 +15,7 @@ What the owner has settled is in README.md, under "Limits".
 4. A receipt never supports more than it's worth and one allowed tip, however many pieces it was paid in.
 5. Nobody is paid twice for the same receipt, though the clerk may pay one that only looks like another.
    Receipts with the same date, price and number are never both paid, whatever their merchants' names,
-   and whatever is decided.
+   whatever is decided, and however petty they are.
 6. No receipt gets lost: a cash receipt is reimbursed in full, or its owner is told why not.
 7. Every charge, receipt and refund is on its owner's sheet, exactly once.
 8. A receipt only supports its owner's charges. A charge has at most one receipt, and only a hotel
@@ -27,6 +26,8 @@ What the owner has settled is in README.md, under "Limits".
 11. A hotel bill is never reimbursed beside a leftover charge that it could take (see below), unless the
     clerk said to pay it, or that the two are apart.
 12. Every decision is obeyed, or the run is refused.
+13. `--petty` doesn't change which receipts are copies of one that's worth more than its amount.
+14. Nor does it change which of one person's receipts are copies of each other.
 
 ## Other rules
 The clerk's decisions, which README.md describes, outrank these.
@@ -62,6 +63,8 @@ The clerk's decisions, which README.md describes, outrank these.
 - A card receipt with no charge is listed as waiting, and is never reimbursed.
 - Of several copies, the one that counts is the matched one, or else a card one, or else the first by
   date and id. Copies are found across employees. Different numbers show that two aren't copies.
+- Two employees' receipts aren't copies if each is worth no more than `--petty`, except under rule 5. That
+  goes for matching, and for refusing a decision, too. A foreign receipt's worth has no margin here.
 - A receipt's number is compared without its case, spaces, punctuation or leading zeros. A cell with no
   other digit, such as n/a, is no number, unless it's six letters like an airline's booking code.
 - A person's receipt also counts as a copy if they have a card receipt from that merchant and day, and
@@ -73,7 +76,7 @@ The clerk's decisions, which README.md describes, outrank these.
 - A person's repeated receipt supports a second charge only if that's for the same amount as the
   first. Receipts with the same number never support both.
 - A cash receipt is held if a colleague has a charge with no receipt, in time, for the same merchant
-  and amount. That charge stays unsupported, unless it's refunded.
+  and amount, however small. That charge holds only one, and stays unsupported, unless it's refunded.
 - A refund is set against the latest charge from that merchant, on that day or earlier, that lacks
   exactly that much, which then counts as supported.
 - An otherwise unused refund of a whole matched charge cancels it, if its receipt can move to a later
@@ -90,6 +93,10 @@ The clerk's decisions, which README.md describes, outrank these.
   vote on its name, and one that's given several has none.
 - A cash slip under the name of a decided match's charge is held, however early or late that charge posted.
   So is a hotel's cash receipt for a piece that the clerk gave to a larger bill, even as its only one.
+- If the clerk gave a receipt several charges, its owner's unmatched cash receipt for one of them is held,
+  whatever their categories and numbers. Its name has to be similar to that charge's, or learned for it, and
+  its amount the same with no tip, or within the margin if it's foreign. The charge has to post within the
+  limits on days, even late, and holds every receipt that fits it.
 - A rejected receipt's row still has to be valid, and a foreign one still needs its rate.
 - A `pay` that's refused for a copy gives its own line. Of several mistakes in the decisions, a bad row is
   reported first, then rows that conflict, and then copies with the same number.
