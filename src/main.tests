@@ -1017,3 +1017,67 @@ test "a decided match teaches its merchant's name" with scenarios {
     """
   expect_decided(statement, papers, decided, CommandResult { stdout })
 }
+
+test "a cash receipt for one of a decided match's charges is held, in any category" with scenarios {
+  statement = """
+    id,employee,date,merchant,amount
+    C1,Ann,2026-03-03,UBER *TRIP,24.00
+    C2,Ann,2026-03-03,UBER *TRIP,4.00
+    C3,Ann,2026-03-05,UNITED 0162341,412.20
+    C4,Ann,2026-03-06,UNITED 0162342,39.00
+    """
+  papers = """
+    id,employee,date,merchant,category,paid,amount,currency,number
+    R1,Ann,2026-03-02,Uber,taxi,card,24.00,,
+    R2,Ann,2026-03-02,Uber,taxi,cash,4.00,,
+    R3,Ann,2026-03-01,Uber,taxi,cash,21.00,,
+    R4,Ann,2026-03-04,United Airlines,flight,card,451.20,,
+    R5,Ann,2026-03-05,United Airlines,flight,cash,39.00,,
+    R6,Ann,2026-03-12,United Airlines,flight,cash,39.00,,
+    """
+  decided = """
+    decision,receipt,charge
+    match,R1,C1
+    match,R1,C2
+    match,R4,C3
+    match,R4,C4
+    """
+  stdout = """
+    Ann
+      Card: 479.20 charged = 479.20 supported + 0.00 unsupported
+      Charges lacking receipts: none
+      Cash to reimburse: 60.00
+        R3  2026-03-01  Uber             21.00
+        R6  2026-03-12  United Airlines  39.00
+      Apparently claimed twice: 43.00
+        R2  2026-03-02  Uber              4.00  looks like Ann's R1
+        R5  2026-03-05  United Airlines  39.00  looks like Ann's R4
+
+    """
+  with_tool(() => {
+    write_file("charges", statement)
+    write_file("receipts", papers)
+    write_file("decisions", decided)
+    expect run_command("charges receipts --decisions decisions") == CommandResult { stdout }
+  })
+}
+
+test "pay, or apart from that very charge, frees a decided piece's receipt" with scenarios {
+  (ruling, cash) = each(("pay,R2,", "4.00"), ("apart,R2,C2", "4.00"), ("apart,R2,C1", "none"))
+  with_tool(() => {
+    write_file(
+      "charges",
+      "id,employee,date,merchant,amount\nC1,Ann,2026-03-03,UBER,24\nC2,Ann,2026-03-03,UBER,4",
+    )
+    write_file(
+      "receipts",
+      """
+        id,employee,date,merchant,category,paid,amount
+        R1,Ann,2026-03-02,Uber,taxi,card,24
+        R2,Ann,2026-03-02,Uber,taxi,cash,4
+        """,
+    )
+    write_file("decisions", "decision,receipt,charge\nmatch,R1,C1\nmatch,R1,C2\n{ruling}")
+    expect printed("--decisions decisions").contains("Cash to reimburse: {cash}\n")
+  })
+}

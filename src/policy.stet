@@ -72,6 +72,10 @@ pub fn Policy.explains(self, receipt: Receipt, charged: Money) -> Bool {
   @lowest_worth(receipt) <= charged <= highest + @largest_tip(receipt, highest)
 }
 
+pub fn Policy.explains_without_tip(self, receipt: Receipt, charged: Money) -> Bool {
+  @lowest_worth(receipt) <= charged <= @highest_worth(receipt)
+}
+
 // Says whether the two could be one purchase, even though the difference isn't explained.
 pub fn is_comparable(receipt: Receipt, charged: Money) -> Bool {
   not is_far_above(receipt, charged) and receipt.amount <= charged * 2

@@ -576,3 +576,28 @@ test "the rest is settled as if a rejected receipt weren't in the file" (
       .filter(sheet => sheet != Sheet { employee: sheet.employee })
     == without
 }
+
+test "no cash is paid for one of several charges that the clerk gave another receipt" (
+  lines: List<Line>,
+  bill: Drawn,
+  pieces: (Drawn, Drawn),
+  is_foreign: Bool,
+  rules: Policy,
+) {
+  (others, papers) = lists_of(lines)
+  whole = bill.receipt("whole", :card)
+  first = Drawn { ..pieces.0, person: bill.person }
+  given = [first.charge("first"), Drawn { ..pieces.1, person: bill.person }.charge("second")]
+
+  // The cryptic merchant's name may not have been learned.
+  home = Receipt { ..first.receipt("piece", :cash), merchant: first.merchant.on_statement }
+  sheets = decide(
+    rules,
+    given.map(charge => Ruling { word: :match, receipt: whole, charge }),
+    Statement { ..others, charges: others.charges + given },
+    papers + [whole, if is_foreign { samples.in_euros(home) } else { home }],
+  ) else panic("these are acceptable")
+  for sheet in sheets {
+    expect sheet.receipts.all(line => line.id != "piece" or line.outcome is :held | :on_card)
+  }
+}

@@ -1,6 +1,6 @@
 // One payment can leave papers that aren't copies of each other: a hotel's bill and its deposit's
-// receipt, or a bill and a slip that shows the statement's name. The matching gives the charge to
-// one of them, and this finds the others.
+// receipt, a ride's receipt and its tip's, or a bill and a slip that shows the statement's name.
+// The matching gives the charge to one of them, and this finds the others.
 import time
 import ./copies
 import ./expenses { Receipt }
@@ -43,9 +43,9 @@ pub fn Slips.new(rules: Policy, lists: Lists, directory: Directory, paid_by: [Si
 }
 
 // Says that `other` supports a charge which this receipt could have supported too, and that the
-// receipt's amount fits as a bill or slip, as one piece of a stay, or as a whole stay. A slip
-// needn't be within the limits on days of a charge that the clerk matched. It leaves out how the
-// names have to fit.
+// receipt's amount fits as a bill or slip, as one piece of a stay or of a decided match, or as a
+// whole stay. A slip needn't be within the limits on days of a charge that the clerk matched. It
+// leaves out how the names have to fit.
 pub spec fn shares_charge(
   receipt: Receipt,
   other: Int,
@@ -66,6 +66,9 @@ pub spec fn shares_charge(
           and paper.employee.key == receipt.employee.key
           and not receipt.is_apart_from(charge)))
       and (is_slip
+        or (paper.decision is some(:match)
+          and paid_by.count(one => one == found) > 1
+          and Policy { ..rules, tip: 0 }.explains(receipt, charge.amount))
         or (receipt.category is :hotel
           and (rules.explains(receipt, charge.amount) or is_piece_of(receipt, at, lists, rules))))
   }
@@ -99,9 +102,8 @@ pub fn Slips.other_paper(self, at: Size) -> Size? {
   receipt = @lists.receipts[at]
   for charge in @charges_from_merchant(at, policy.earliest_delay) {
     other = @paid_by[charge] else continue
-    is_piece = receipt.category is :hotel
-      and @is_part_of(other, charge)
-      and @policy.explains(receipt, @lists.charges[charge].amount)
+    is_piece = @is_part_of(other, charge, receipt)
+      and @policy.explains_without_tip(receipt, @lists.charges[charge].amount)
     if is_piece or copies.fit_as_bill_and_slip(@policy, receipt, @lists.receipts[other]) {
       return other
     }
@@ -111,9 +113,14 @@ pub fn Slips.other_paper(self, at: Size) -> Size? {
   if receipt.category is :hotel { @receipt_of_piece(at) } else { none }
 }
 
-// Says whether a matched bill was paid in pieces. The clerk may have given it just one of them.
-fn Slips.is_part_of(self, bill_at: Size, charge: Size) -> Bool {
+// Says whether a matched bill was paid in pieces that could hold this receipt. Unless it's a
+// hotel's, the clerk has to have matched them. For a hotel's, the clerk may have matched just one.
+fn Slips.is_part_of(self, bill_at: Size, charge: Size, receipt: Receipt) -> Bool {
   bill = @lists.receipts[bill_at]
+  if receipt.category is not :hotel {
+    return bill.decision is some(:match) and @piece_counts[bill_at] > 1
+  }
+
   @piece_counts[bill_at] > 1
     or (bill.decision is some(:match)
       and bill.category is :hotel

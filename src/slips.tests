@@ -1,4 +1,4 @@
-import ./expenses { Amount, Charge }
+import ./expenses { Amount, Category, Charge }
 import ./samples { charge, in_euros, receipt }
 
 // Returns the other paper of the last receipt, which has no charge.
@@ -73,4 +73,37 @@ test "a deposit's receipt is found if the clerk gave the bill just that piece" {
   (bill, is_found) = each((hilton(50, 800), true), (hilton(50, 200), false))
   papers = [samples.decided(bill), hilton(40, 200)]
   expect (other_paper_of_last([deposit], papers, [0]) == 0) == is_found
+}
+
+// A ride and its tip, which the clerk gave to the first receipt.
+fn ride_and_tip() -> List<Charge> {
+  [charge(41, "UBER *TRIP", 24), charge(41, "UBER *TRIP", 4)].map(line => samples.given(line, 0))
+}
+
+fn uber(day: Int, amount: Amount) -> Receipt { receipt(day, "Uber", :taxi, amount, :cash) }
+
+test "a decided piece's receipt has its merchant and its amount with no tip, and is in time" {
+  ride = samples.decided(Receipt { ..receipt(40, "Uber", each(Category.all), 24), number: "1" })
+  (slip, is_found) = each(
+    (uber(40, 4), true),
+    (Receipt { ..uber(40, 4), category: :other, number: "2" }, true),
+    (uber(11, 4), true),
+    (uber(42, 4), true),
+    (uber(10, 4), false),
+    (uber(43, 4), false),
+    (uber(40, 3.99), false),
+    (uber(40, 4.01), false),
+    (in_euros(uber(40, 3.81)), true),
+    (in_euros(uber(40, 4.21)), true),
+    (in_euros(uber(40, 3.80)), false),
+    (in_euros(uber(40, 4.22)), false),
+    (receipt(40, "Lyft", :taxi, 4, :cash), false),
+    (receipt(40, "Uber", :taxi, 4, :cash, by: "Bob"), false),
+  )
+  expect (other_paper_of_last(ride_and_tip(), [ride, slip], [0, 0]) == 0) == is_found
+}
+
+test "a decided match with one charge has no pieces, unless both receipts are a hotel's" {
+  bill = samples.decided(receipt(40, "Uber", each(:taxi, :hotel), 24))
+  expect other_paper_of_last(ride_and_tip()[1..], [bill, uber(40, 4)], [0]) is none
 }
