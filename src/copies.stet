@@ -50,7 +50,11 @@ fn clues(receipt: Receipt) -> List<Clue> {
   found
 }
 
-pub type Copies { pub readonly lists: read Lists, by_clue: Map<Clue, List<Size>> }
+pub type Copies {
+  pub readonly policy: Policy,
+  pub readonly lists: read Lists,
+  by_clue: Map<Clue, List<Size>>,
+}
   claim is_indexed(@lists.receipts, @by_clue) and has_no_rejected(@lists.receipts, @by_clue)
 
 spec fn is_filed(by_clue: Map<Clue, List<Size>>, clue: Clue, at: Int) -> Bool {
@@ -75,8 +79,9 @@ spec fn has_no_rejected(receipts: [Receipt], by_clue: Map<Clue, List<Size>>) -> 
 
 // Two receipts claim the same purchase if their merchants' names resemble each other, their numbers
 // don't differ, and at least two of their date, price and number are the same. If all three are,
-// the names don't matter. A rejected receipt claims nothing.
-pub spec fn are_one_purchase(lists: Lists, first: Int, second: Int) -> Bool {
+// the names don't matter. Two colleagues' petty receipts need all three. A rejected receipt claims
+// nothing.
+pub spec fn are_one_purchase(lists: Lists, rules: Policy, first: Int, second: Int) -> Bool {
   a = lists.receipts.get(first) else return false
   b = lists.receipts.get(second) else return false
   first_name = lists.receipt_names.get(first) else return false
@@ -85,29 +90,31 @@ pub spec fn are_one_purchase(lists: Lists, first: Int, second: Int) -> Bool {
 
   same_day = a.date == b.date
   same_price = a.foreign == b.foreign and (a.foreign is not none or a.amount == b.amount)
-  same_merchant = first_name.resembles(second_name)
+  are_petty = rules.petty is some(limit) and a.amount <= limit and b.amount <= limit
+  may_be_one =
+    first_name.resembles(second_name) and (a.employee.key == b.employee.key or not are_petty)
   if a.number is some(one) and b.number is some(other) {
-    one == other and if same_merchant { same_day or same_price } else { same_day and same_price }
+    one == other and if may_be_one { same_day or same_price } else { same_day and same_price }
   } else {
-    same_merchant and same_day and same_price
+    may_be_one and same_day and same_price
   }
 }
 
 // Two copies that show the same number are surely one piece of paper.
-pub spec fn are_one_paper(lists: Lists, first: Int, second: Int) -> Bool {
+pub spec fn are_one_paper(lists: Lists, rules: Policy, first: Int, second: Int) -> Bool {
   first != second
-    and are_one_purchase(lists, first, second)
+    and are_one_purchase(lists, rules, first, second)
     and lists.receipts[first].number is not none
     and lists.receipts[second].number is not none
 }
 
-pub fn Copies.new(lists: Lists) -> Copies {
-  claim identical(result.lists, lists)
+pub fn Copies.new(rules: Policy, lists: Lists) -> Copies {
+  claim result.policy == rules and identical(result.lists, lists)
 
   var by_clue = Map<Clue, List<Size>>()
   for at, receipt in lists.receipts { file(edit by_clue, clues(receipt), at) }
 
-  Copies { lists, by_clue }
+  Copies { policy: rules, lists, by_clue }
 }
 
 fn file(edit by_clue: Map<Clue, List<Size>>, found: [Clue], at: Size) {
@@ -129,7 +136,7 @@ fn file(edit by_clue: Map<Clue, List<Size>>, found: [Clue], at: Size) {
 fn Copies.near(self, at: Size) -> List<Size> {
   require at < @lists.receipts.size
   claim every other in 0..@lists.receipts.size {
-    if are_one_purchase(@lists, at, other) { result.has(other) }
+    if are_one_purchase(@lists, @policy, at, other) { result.has(other) }
   }
 
   claim every other in result {
@@ -159,21 +166,25 @@ fn Copies.near(self, at: Size) -> List<Size> {
   found
 }
 
-// Receipts from one merchant are alike if two of their date, price and number are the same, whoever
-// submitted them. If all three are, one merchant has just gone by two names.
+// Receipts from one merchant are alike if two of their date, price and number are the same, unless
+// they're two colleagues' petty ones. If all three are, it's one piece of paper, however petty, and
+// one merchant may just have gone by two names.
 fn Copies.are_alike(self, first: Size, second: Size) -> Bool {
   a = @lists.receipts[first]
   b = @lists.receipts[second]
   same_day = a.date == b.date
   same_price = price(a) == price(b)
   if same_day and same_price and have_same_number(a, b) { return true }
+  if @policy.is_petty(a) and @policy.is_petty(b) and a.employee.key != b.employee.key {
+    return false
+  }
 
   agree = if have_same_number(a, b) { same_day or same_price } else { same_day and same_price }
   agree and not have_different_numbers(a, b) and @names_resemble(first, second)
 }
 
-fn Copies.are_bill_and_slip(self, rules: Policy, first: Size, second: Size) -> Bool {
-  fit_as_bill_and_slip(rules, @lists.receipts[first], @lists.receipts[second])
+fn Copies.are_bill_and_slip(self, first: Size, second: Size) -> Bool {
+  fit_as_bill_and_slip(@policy, @lists.receipts[first], @lists.receipts[second])
     and @names_resemble(first, second)
 }
 
@@ -213,7 +224,7 @@ pub fn have_same_number(a: Receipt, b: Receipt) -> Bool {
 // things.
 pub fn Copies.twins(self, at: Size) -> List<Size> {
   claim every other in 0..@lists.receipts.size {
-    if are_one_paper(@lists, at, other) { result.has(other) }
+    if are_one_paper(@lists, @policy, at, other) { result.has(other) }
   }
 
   receipt = @lists.receipts[at]
@@ -233,9 +244,9 @@ fn Copies.rank(self, at: Size, is_matched: [Bool]) -> (Int, Size) {
 }
 
 // Says that all of this receipt's copies are unmatched, and rank after it.
-pub spec fn comes_first(lists: Lists, at: Int, is_matched: [Bool]) -> Bool {
+pub spec fn comes_first(lists: Lists, rules: Policy, at: Int, is_matched: [Bool]) -> Bool {
   every other, receipt in lists.receipts {
-    if are_one_purchase(lists, at, other) {
+    if are_one_purchase(lists, rules, at, other) {
       is_matched.get(other) == false
         and if receipt.paid == lists.receipts[at].paid {
           other >= at
@@ -246,10 +257,10 @@ pub spec fn comes_first(lists: Lists, at: Int, is_matched: [Bool]) -> Bool {
   }
 }
 
-pub proof fn is_mutual(lists: Lists) {
+pub proof fn is_mutual(lists: Lists, rules: Policy) {
   claim every first in 0..lists.receipts.size {
     every second in 0..lists.receipts.size {
-      are_one_purchase(lists, first, second) == are_one_purchase(lists, second, first)
+      are_one_purchase(lists, rules, first, second) == are_one_purchase(lists, rules, second, first)
     }
   }
 }
@@ -272,7 +283,7 @@ pub spec fn is_copy(
     and (a.number is none or b.number is none or a.number == b.number)
     and lists.receipt_names[at].resembles(lists.receipt_names[other])
     and (rules.explains(a, b.amount) or rules.explains(b, a.amount))
-  comes_before and not b.is_rejected() and (are_one_purchase(lists, at, other) or is_slip)
+  comes_before and not b.is_rejected() and (are_one_purchase(lists, rules, at, other) or is_slip)
 }
 
 // Matching the original never takes that reason away.
@@ -283,15 +294,15 @@ pub proof fn stay_copies(lists: Lists, rules: Policy) {
 }
 
 // Returns the receipt that this one apparently claims a second time, if there is one.
-pub fn Copies.original_of(self, rules: Policy, at: Size, is_matched: [Bool]) -> Size? {
+pub fn Copies.original_of(self, at: Size, is_matched: [Bool]) -> Size? {
   require is_matched.size == @lists.receipts.size and at < is_matched.size
 
-  claim if result is none and not is_matched[at] { comes_first(@lists, at, is_matched) }
+  claim if result is none and not is_matched[at] { comes_first(@lists, @policy, at, is_matched) }
 
   claim if result is some(other) {
     not is_matched[at]
       and other < is_matched.size
-      and is_copy(@lists, rules, at, other, is_matched[other])
+      and is_copy(@lists, @policy, at, other, is_matched[other])
   }
 
   if is_matched[at] { return none }
@@ -300,7 +311,7 @@ pub fn Copies.original_of(self, rules: Policy, at: Size, is_matched: [Bool]) -> 
   others = @near(at)
   for done, other in others {
     invariant every earlier in others[..done] {
-      if are_one_purchase(@lists, at, earlier) {
+      if are_one_purchase(@lists, @policy, at, earlier) {
         @rank(original, is_matched) <= @rank(earlier, is_matched)
       }
     }
@@ -309,9 +320,7 @@ pub fn Copies.original_of(self, rules: Policy, at: Size, is_matched: [Bool]) -> 
 
     // Two cash receipts for similar amounts are more likely a taxi there and back.
     is_on_card = is_matched[other] or @lists.receipts[other].paid is :card
-    if @are_alike(at, other) or (is_on_card and @are_bill_and_slip(rules, at, other)) {
-      original = other
-    }
+    if @are_alike(at, other) or (is_on_card and @are_bill_and_slip(at, other)) { original = other }
   }
 
   if original == at { none } else { original }

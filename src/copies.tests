@@ -1,14 +1,15 @@
+import ./expenses { Amount }
 import ./samples { in_euros, march, receipt }
 
 // Returns each receipt's original, or -1. `matched` has the positions of those that are on the
 // card.
-fn originals(receipts: [Receipt], matched: [Int] = []) -> List<Int> {
+fn originals(receipts: [Receipt], matched: [Int] = [], petty: Amount? = none) -> List<Int> {
   lists = Lists([], receipts)
-  copies = Copies(lists)
+  copies = Copies(Policy { petty }, lists)
   is_matched = List.filled_by(receipts.size, at => matched.has(at))
   List.filled_by(
     receipts.size,
-    at => copies.original_of(Policy {}, at, is_matched).map(found => Int(found)) else -1,
+    at => copies.original_of(at, is_matched).map(found => Int(found)) else -1,
   )
 }
 
@@ -75,4 +76,44 @@ test "under another name, a copy has to have the same date, price and number" {
     in_euros(renamed),
   )
   expect originals([numbered("7"), other]) == [-1, -1]
+}
+
+fn bobs(paper: Receipt) -> Receipt { Receipt { ..paper, employee: expenses.Employee("Bob") } }
+
+test "colleagues' receipts aren't copies up to the petty amount, with no margin" {
+  home = Receipt { ..lunch(), paid: each(:card, :cash) }
+  paper = each(home, in_euros(home))
+  expect originals([paper, bobs(paper)], petty: 50) == [-1, -1]
+  expect originals([paper, bobs(paper)], matched: [1], petty: 50) == [-1, -1]
+  expect originals([paper, bobs(paper)], petty: 49.99) == [-1, 0]
+}
+
+test "with no petty amount, not even a free receipt is petty" {
+  free = Receipt { ..lunch(), amount: 0 }
+  expect originals([free, bobs(free)]) == [-1, 0]
+  expect originals([free, bobs(free)], petty: 0) == [-1, -1]
+}
+
+test "a person's own petty receipts are still copies" {
+  expect originals([lunch(), bobs(lunch()), bobs(lunch())], petty: 50) == [-1, -1, 1]
+  expect originals([lunch(), Receipt { ..lunch(), amount: 60 }], matched: [1], petty: 60) == [1, -1]
+}
+
+test "a larger receipt and a colleague's petty one are still copies, whichever is first" {
+  larger = bobs(Receipt { ..numbered("7"), amount: 90 })
+  expect originals([numbered("7"), larger], petty: 89.99) == [-1, 0]
+  expect originals([larger, numbered("7")], petty: 89.99) == [-1, 0]
+  expect originals([numbered("7"), larger], petty: 90) == [-1, -1]
+}
+
+test "colleagues' petty receipts are only copies if their date, price and number all agree" {
+  same = bobs(Receipt { ..numbered("7"), merchant: each("Luigi's", "JKL") })
+  expect originals([numbered("7"), same], petty: 50) == [-1, 0]
+
+  other = each(
+    Receipt { ..same, date: march(2) },
+    Receipt { ..same, amount: 45 },
+    Receipt { ..same, number: none },
+  )
+  expect originals([numbered("7"), other], petty: 50) == [-1, -1]
 }

@@ -6,6 +6,7 @@ import ./copies { Copies }
 import ./expenses { Charge, Receipt, Statement, Verdict }
 import ./ledger
 import ./lists { Lists }
+import ./policy { Policy }
 import ./rows { Mistake }
 
 pub type Action = match(charge: Size) | apart(charge: Size) | pay | reject
@@ -84,6 +85,7 @@ fn Index.charge(self, row: rows.Row) -> Size {
 // Returns the two lists with the decisions recorded on them, or refuses rows that can't all be
 // obeyed.
 pub fn apply(
+  rules: Policy,
   decided: [Decision],
   take statement: Statement,
   take receipts: List<Receipt>,
@@ -99,7 +101,7 @@ pub fn apply(
   }
 
   claim if succeeds { show_exactly(decided, result.0.charges, result.1) }
-  claim if succeeds { can_be_obeyed(Lists(result.0.charges, result.1)) }
+  claim if succeeds { can_be_obeyed(Lists(result.0.charges, result.1), rules) }
 
   for done, decision in decided {
     invariant show_exactly(decided[..done], statement.charges, receipts)
@@ -107,7 +109,7 @@ pub fn apply(
     record(decision, edit statement.charges, edit receipts)
   }
 
-  check_copies(decided, Lists(statement.charges, receipts))
+  check_copies(rules, decided, Lists(statement.charges, receipts))
   (statement, receipts)
 }
 
@@ -179,12 +181,12 @@ fn set_verdict(decision: Decision, edit receipt: Receipt, verdict: Verdict) {
 
 // No decision may have one piece of paper paid twice. This comes after all of them are recorded,
 // since a later row may reject a copy.
-fn check_copies(decided: [Decision], lists: Lists) {
+fn check_copies(rules: Policy, decided: [Decision], lists: Lists) {
   proved require every decision in decided { is_shown(decision, lists.charges, lists.receipts) }
   proved require verdicts_come_from(decided, lists.receipts)
-  claim if succeeds { pays_no_paper_twice(lists) }
+  claim if succeeds { pays_no_paper_twice(lists, rules) }
 
-  alike = Copies(lists)
+  alike = Copies(rules, lists)
   var checked = Set<Size>()
   for done, decision in decided {
     invariant every earlier in decided[..done] {
@@ -193,7 +195,7 @@ fn check_copies(decided: [Decision], lists: Lists) {
 
     invariant every at in checked {
       every other in 0..lists.receipts.size {
-        if copies.are_one_paper(lists, at, other) {
+        if copies.are_one_paper(lists, rules, at, other) {
           lists.receipts[at].decision is not some(:pay) and not checked.has(other)
         }
       }

@@ -107,6 +107,7 @@ pub fn add_second_papers(
   paid_by: [Size?],
 ) {
   require holds.size == alike.lists.receipts.size
+  proved require alike.policy == rules
   claim only_adds(holds, old holds, alike.lists, rules, paid_by)
   claim every at, hold in holds {
     hold == (old holds)[at] or hold is not some(:on_other_card(_))
@@ -119,7 +120,7 @@ pub fn add_second_papers(
       if hold is none
           and others is none
           and other != at
-          and copies.are_one_purchase(alike.lists, at, other) {
+          and copies.are_one_purchase(alike.lists, rules, at, other) {
         paid_by.has(at)
           or alike.lists.receipts[at].decision is not none
           or (alike.lists.receipts[other].decision is not none
@@ -129,7 +130,7 @@ pub fn add_second_papers(
     }
   }
 
-  proof copies.is_mutual(alike.lists)
+  proof copies.is_mutual(alike.lists, rules)
 
   is_matched = mark_matched(holds.size, paid_by)
   papers = Slips(rules, alike.lists, directory, paid_by)
@@ -138,11 +139,11 @@ pub fn add_second_papers(
       is_matched[done]
         or holds[done] is not none
         or alike.lists.receipts[done].decision is not none
-        or copies.comes_first(alike.lists, done, is_matched)
+        or copies.comes_first(alike.lists, rules, done, is_matched)
     }
 
     if is_matched[at] or holds[at] is not none or receipt.decision is not none { continue }
-    if alike.original_of(rules, at, is_matched) is some(original) {
+    if alike.original_of(at, is_matched) is some(original) {
       holds[at] = :copy_of(original)
     } else if receipt.paid is :cash and papers.other_paper(at) is some(other) {
       holds[at] = :charged_under(other)

@@ -10,7 +10,7 @@ fn held(
   lists = Lists(charges, receipts)
   directory = learning.learn(rules, lists)
   var holds = List<Hold?>.filled(receipts.size, none)
-  add_second_papers(edit holds, rules, Copies(lists), directory, paid_by)
+  add_second_papers(edit holds, rules, Copies(rules, lists), directory, paid_by)
   add_other_cards(edit holds, rules, lists, directory, paid_by)
   holds
 }

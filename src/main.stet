@@ -57,7 +57,7 @@ fn load<T: Owned>(file: cli.File, parse: fn(Str) -> T fails rows.Mistake) -> T {
 
 fn run(options: Options) -> Text {
   // The decisions that were read are applied to the lists as they were read.
-  claim before decisions.apply(decided, statement, receipts) {
+  claim before decisions.apply(_, decided, statement, receipts) {
     (any input.read_statement(_, _) returned read { read == statement })
       and (any input.read_receipts(_, _) returned read { read == receipts })
       and (any decisions.read_decisions(_, _, _) returned read { read == decided })
@@ -73,7 +73,7 @@ fn run(options: Options) -> Text {
         (any input.read_statement(_, _) returned read { read == statement })
           and (any input.read_receipts(_, _) returned read { read == receipts })
       } else {
-        any decisions.apply(_, _, _) returned both { both.0 == statement and both.1 == receipts }
+        any decisions.apply(_, _, _, _) returned both { both.0 == statement and both.1 == receipts }
       }
   }
 
@@ -93,7 +93,8 @@ fn run(options: Options) -> Text {
   receipts = load(options.receipts, text => input.read_receipts(text, exchange))
   (card, papers) = match options.decisions {
     some(file) => load(file, text => {
-      decisions.apply(decisions.read_decisions(text, statement, receipts), statement, receipts)
+      decided = decisions.read_decisions(text, statement, receipts)
+      decisions.apply(options.policy(), decided, statement, receipts)
     })
     none => (statement, receipts)
   }

@@ -1,4 +1,4 @@
-// How far a charge may differ from its receipt, in amount and in date.
+// How far a charge may differ from its receipt in amount and date, and which receipts are petty.
 import time
 import ./expenses { Amount, Charge, Money, Receipt }
 
@@ -14,6 +14,7 @@ pub data Policy {
   posting_days: Days = 7,
   late_days: Days = 30,
   deposit_days: Days = 120,
+  petty: Amount? = none,
 }
 
 // A purchase on the far side of the date line can post on the day before its receipt.
@@ -27,6 +28,11 @@ pub fn Policy.days_around_check_out(self) -> Int { max(@posting_days, -earliest_
 
 // The last day after its receipt that a charge may post, even late.
 pub fn Policy.days_to_post(self) -> Int { max(@posting_days, @late_days) }
+
+// A foreign receipt has no margin here.
+pub fn Policy.is_petty(self, receipt: Receipt) -> Bool {
+  @petty is some(limit) and receipt.amount <= limit
+}
 
 // Returns how many days after the receipt's date the charge posted.
 pub fn delay(receipt: Receipt, charge: Charge) -> Int {

@@ -23,7 +23,7 @@ pub data Settlement {
 }
 
 pub fn settle(rules: Policy, lists: Lists, refunded: [Charge]) -> Settlement {
-  proved require decisions.can_be_obeyed(lists)
+  proved require decisions.can_be_obeyed(lists, rules)
   claim result.books.charges == lists.charges and result.books.receipts == lists.receipts
   claim result.books.policy == rules and result.holds.size == lists.receipts.size
   claim result.books.refunds.size == refunded.size and every at, refund in result.books.refunds {
@@ -64,7 +64,9 @@ pub fn settle(rules: Policy, lists: Lists, refunded: [Charge]) -> Settlement {
   // card, unless the clerk said to pay it or that copy, which then has to be the later one.
   claim every at, outcome in result.books.outcomes {
     every other, others in result.books.outcomes {
-      if outcome is :reimbursed and other != at and copies.are_one_purchase(lists, at, other) {
+      if outcome is :reimbursed
+          and other != at
+          and copies.are_one_purchase(lists, rules, at, other) {
         lists.receipts[at].decision is some(:pay)
           or (lists.receipts[other].decision is some(:pay) and at < other)
           or others is not :reimbursed | :on_card
@@ -86,7 +88,7 @@ pub fn settle(rules: Policy, lists: Lists, refunded: [Charge]) -> Settlement {
   claim every first in result.books.splits {
     every second in result.books.splits {
       if first.receipt is some(at) and second.receipt is some(other) {
-        not copies.are_one_paper(lists, at, other)
+        not copies.are_one_paper(lists, rules, at, other)
       }
     }
   }
@@ -115,7 +117,7 @@ pub fn settle(rules: Policy, lists: Lists, refunded: [Charge]) -> Settlement {
       or split.refunded > 0
   }
 
-  alike = Copies(lists)
+  alike = Copies(rules, lists)
   directory = learning.learn(rules, lists)
   var matches = matching.match_all(rules, lists, alike, directory)
   first_paid_by = matches.map(found => found?.receipt)
@@ -129,7 +131,7 @@ pub fn settle(rules: Policy, lists: Lists, refunded: [Charge]) -> Settlement {
     receipt.decision is not some(:match) or first_paid_by.has(at)
   }
 
-  proof copies.is_mutual(lists)
+  proof copies.is_mutual(lists, rules)
 
   // Papers are held before any receipt moves, so that one for a refunded charge stays unpaid.
   var held = List<Hold?>.filled(lists.receipts.size, none)
@@ -137,7 +139,7 @@ pub fn settle(rules: Policy, lists: Lists, refunded: [Charge]) -> Settlement {
 
   prove every at, hold in held {
     every other, others in held {
-      if hold is none and others is none { not copies.are_one_paper(lists, at, other) }
+      if hold is none and others is none { not copies.are_one_paper(lists, rules, at, other) }
     }
   }
 

@@ -185,7 +185,7 @@ fn Model.take_deposits(edit self, bill: Size, held: [Hold?]) {
 test "the steps after the matching agree with a plain model" (lines: List<Line>) {
   (statement, receipts) = lists_of(lines)
   lists = Lists(statement.charges, receipts)
-  alike = Copies(lists)
+  alike = Copies(Policy {}, lists)
   directory = learning.learn(Policy {}, lists)
   var model = Model {
     charges: statement.charges,

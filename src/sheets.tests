@@ -280,6 +280,31 @@ test "with no card, each purchase is paid once, however often it's claimed" (dra
     == purchases.keys().sum(((_, _, price)) => price.amount)
 }
 
+test "with no card, a petty purchase is paid once to each who claims it, and any other once" (
+  drawn: List<Drawn>,
+  petty: Price,
+) {
+  var receipts = List<Receipt>(), purchases = Set<(When, Merchant, Price, Person?)>()
+  for at, one in drawn {
+    receipts.push(one.receipt("R{at}", :cash))
+    buyer = if one.price.amount <= petty.amount { some(one.person) } else { none }
+    _ = purchases.add((one.when, one.merchant, one.price, buyer))
+  }
+
+  expect cash_due(reconcile(Policy { petty: petty.amount }, Statement {}, receipts))
+    == purchases.keys().sum(((_, _, price, _)) => price.amount)
+}
+
+test "the petty amount changes nothing if only one person has petty receipts" (
+  lines: List<Line>,
+  petty: Price,
+) {
+  (statement, all) = lists_of(lines)
+  receipts = all.filter(receipt => receipt.employee.key == "ann" or receipt.amount > petty.amount)
+  expect reconcile(Policy { petty: petty.amount }, statement, receipts)
+    == reconcile(Policy {}, statement, receipts)
+}
+
 test "a person's repeated receipt never supports a different amount" (
   lines: List<Line>,
   again: Drawn,
@@ -436,6 +461,7 @@ fn decide(
   text = "decision,receipt,charge\n"
     + rulings.map(one => "{one.word.name},{one.receipt.id},{one.charge?.id else ""}\n").join("")
   (card, papers) = decisions.apply(
+    rules,
     decisions.read_decisions(text, statement, receipts),
     statement,
     receipts,
@@ -447,48 +473,53 @@ fn decide(
 }
 
 // The drawn merchants' names don't resemble each other.
-fn are_numbered_copies(a: Receipt, b: Receipt) -> Bool {
+fn are_numbered_copies(a: Receipt, b: Receipt, rules: Policy) -> Bool {
   agreeing = [
     a.merchant == b.merchant,
     a.date == b.date,
     (a.amount, a.foreign) == (b.amount, b.foreign),
   ]
+  is_let_off = a.employee != b.employee
+    and rules.petty is some(limit)
+    and max(a.amount, b.amount) <= limit
+    and not (agreeing[1] and agreeing[2])
   a.id != b.id
     and a.number is not none
     and a.number == b.number
     and agreeing.count(is_same => is_same) >= 2
+    and not is_let_off
 }
 
-fn conflict(a: Ruling, b: Ruling) -> Bool {
+fn conflict(a: Ruling, b: Ruling, rules: Policy) -> Bool {
   if a.receipt.id != b.receipt.id {
     return (a.word, b.word) is (:match, :match)
-      and (a.charge == b.charge or are_numbered_copies(a.receipt, b.receipt))
+      and (a.charge == b.charge or are_numbered_copies(a.receipt, b.receipt, rules))
   }
 
   a.word != b.word and (a.charge == b.charge or (a.word is not :apart and b.word is not :apart))
 }
 
 // A plain model of when the run is refused.
-fn must_refuse(rulings: [Ruling], receipts: [Receipt]) -> Bool {
+fn must_refuse(rulings: [Ruling], receipts: [Receipt], rules: Policy) -> Bool {
   standing = receipts.filter(
     receipt => not rulings.any(one => one.word is :reject and one.receipt == receipt)
   )
   rulings.any(
-    one => rulings.any(other => conflict(one, other)) or match one.word {
+    one => rulings.any(other => conflict(one, other, rules)) or match one.word {
       :match => one.charge?.employee != one.receipt.employee
       :apart => one.charge is none
-      :pay =>
-        one.receipt.paid is :card or standing.any(twin => are_numbered_copies(one.receipt, twin))
+      :pay => one.receipt.paid is :card
+        or standing.any(twin => are_numbered_copies(one.receipt, twin, rules))
       :reject => false
     }
   )
 }
 
 // Leaves out each one that would have the run refused.
-fn acceptable(rulings: [Ruling], receipts: [Receipt]) -> List<Ruling> {
+fn acceptable(rulings: [Ruling], receipts: [Receipt], rules: Policy) -> List<Ruling> {
   var kept = List<Ruling>()
   for one in rulings {
-    if not must_refuse(kept + [one], receipts) { kept.push(one) }
+    if not must_refuse(kept + [one], receipts, rules) { kept.push(one) }
   }
 
   kept
@@ -498,18 +529,20 @@ test "decisions are refused just if a plain model refuses them, in any order" (
   lines: List<Line>,
   drawn: List<DrawnRuling>,
   seed: u64,
+  petty: Price?,
 ) {
+  rules = Policy { petty: petty?.amount }
   (statement, receipts) = lists_of(lines)
   all = rulings_of(drawn, statement, receipts)
   var rng = random.new(seed)
   for one in all {
-    rulings = acceptable(all, receipts) + [one]
-    sheets = decide(Policy {}, rulings, statement, receipts)
-    expect (sheets is none) == must_refuse(rulings, receipts)
+    rulings = acceptable(all, receipts, rules) + [one]
+    sheets = decide(rules, rulings, statement, receipts)
+    expect (sheets is none) == must_refuse(rulings, receipts, rules)
 
     var repeated = rulings + rulings
     rng.shuffle(edit repeated)
-    expect decide(Policy {}, repeated, statement, receipts) == sheets
+    expect decide(rules, repeated, statement, receipts) == sheets
   }
 }
 
@@ -519,7 +552,7 @@ test "every decision is obeyed, and none has anything paid twice or beyond its w
   rules: Policy,
 ) {
   (statement, receipts) = lists_of(lines)
-  rulings = acceptable(rulings_of(drawn, statement, receipts), receipts)
+  rulings = acceptable(rulings_of(drawn, statement, receipts), receipts, rules)
   sheets = decide(rules, rulings, statement, receipts) else panic("these are acceptable")
   charges = Map.of(sheets.flat_map(sheet => sheet.charges), line => (line.id, line))
   shown = Map.of(sheets.flat_map(sheet => sheet.receipts), line => (line.id, line))
@@ -548,7 +581,7 @@ test "every decision is obeyed, and none has anything paid twice or beyond its w
     expect own.sum(line => line.supported - line.refunded).units
       == min(own.sum(line => line.amount).units, worth + tip)
     expect own.is_empty() or shown[receipt.id].cash_due == 0
-    for twin in receipts.filter(twin => are_numbered_copies(receipt, twin)) {
+    for twin in receipts.filter(twin => are_numbered_copies(receipt, twin, rules)) {
       expect not (is_paid[receipt.id] and is_paid[twin.id])
     }
   }
@@ -559,7 +592,7 @@ test "the rest is settled as if a rejected receipt weren't in the file" (
   drawn: List<DrawnRuling>,
 ) {
   (statement, receipts) = lists_of(lines)
-  rulings = acceptable(rulings_of(drawn, statement, receipts), receipts)
+  rulings = acceptable(rulings_of(drawn, statement, receipts), receipts, Policy {})
   rejected = rulings.filter(one => one.word is :reject).map(one => one.receipt)
   with_all = decide(Policy {}, rulings, statement, receipts) else panic("these are acceptable")
   without = decide(
