@@ -3,8 +3,9 @@ import cli
 import io
 import json
 import system
+import unicode
 import ./decisions
-import ./expenses { Currency, Employee }
+import ./expenses { Amount, Currency, Employee, Money }
 import ./input
 import ./policy { Days, Percent, Policy }
 import ./rates { Rates }
@@ -27,13 +28,30 @@ data Options {
   posting_days: Days = 7,      // how long a charge usually takes to post, at most
   late_days: Days = 30,        // how late one may post if the merchant's name agrees
   deposit_days: Days = 120,    // how long before check-out a hotel may take a deposit
+  petty: WrittenAmount?,       // colleagues may each claim the same purchase up to this amount
 }
 
 Options is cli.Cli {
   charges as "CHARGES.csv",
   receipts as "RECEIPTS.csv",
   currency as "--currency CODE",
-  employee as "--employee NAME"
+  employee as "--employee NAME",
+  petty as "--petty AMOUNT"
+}
+
+// An amount that's written as it would be in the files.
+data WrittenAmount { amount: Amount }
+
+WrittenAmount is Shown {
+  fn text(self) -> Text { @amount.text() }
+}
+
+WrittenAmount is FromText {
+  misfit = "must be a number such as 1234.50, in whole cents, from 0 to a billion"
+
+  fn read(text: Str) -> WrittenAmount? {
+    WrittenAmount { amount: try Amount.of(try rows.read_decimal<Money>(unicode.trim(text))) }
+  }
 }
 
 fn Options.policy(self) -> Policy {
@@ -43,6 +61,7 @@ fn Options.policy(self) -> Policy {
     posting_days: @posting_days,
     late_days: @late_days,
     deposit_days: @deposit_days,
+    petty: @petty?.amount,
   }
 }
 
@@ -68,6 +87,7 @@ fn run(options: Options) -> Text {
     (rules.tip, rules.rate_margin) == (options.tip, options.rate_margin)
       and (rules.posting_days, rules.late_days, rules.deposit_days)
         == (options.posting_days, options.late_days, options.deposit_days)
+      and rules.petty == options.petty?.amount
       and receipts.all_distinct(receipt => receipt.id)
       and if options.decisions is none {
         (any input.read_statement(_, _) returned read { read == statement })

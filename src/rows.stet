@@ -45,10 +45,11 @@ pub fn Row.date(self, column: Str) -> time.Date {
   time.Date.read(@text(column)) else fail @mistake("{column} must be a date such as 2026-03-31")
 }
 
+pub fn Row.decimal<D: Decimal>(self, column: Str) -> D? { read_decimal<D>(try @optional(column)) }
+
 // Returns none unless the cell is a plain number that `D` can hold without rounding. An exponent is
 // refused, since a spreadsheet that writes 1.2E+3 has already dropped digits.
-pub fn Row.decimal<D: Decimal>(self, column: Str) -> D? {
-  cell = try @optional(column)
+pub fn read_decimal<D: Decimal>(cell: Str) -> D? {
   if cell.has('e') or cell.has('E') { none } else { D.read(cell) }
 }
 
