@@ -286,6 +286,23 @@ pub spec fn is_copy(
   comes_before and not b.is_rejected() and (are_one_purchase(lists, rules, at, other) or is_slip)
 }
 
+// The petty amount changes nothing for a receipt that's worth more, or between one person's own.
+pub proof fn petty_changes_no_others(lists: Lists, rules: Policy) {
+  spec without = Policy { ..rules, petty: none }
+  claim every at, a in lists.receipts {
+    every other, b in lists.receipts {
+      if a.employee.key == b.employee.key
+          or (rules.petty is some(limit) and max(a.amount, b.amount) > limit) {
+        are_one_purchase(lists, rules, at, other) == are_one_purchase(lists, without, at, other)
+          and every is_matched: Bool {
+            is_copy(lists, rules, at, other, is_matched)
+              == is_copy(lists, without, at, other, is_matched)
+          }
+      }
+    }
+  }
+}
+
 // Matching the original never takes that reason away.
 pub proof fn stay_copies(lists: Lists, rules: Policy) {
   claim every at: Int, other: Int {

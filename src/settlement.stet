@@ -111,6 +111,19 @@ pub fn settle(rules: Policy, lists: Lists, refunded: [Charge]) -> Settlement {
     }
   }
 
+  // A petty receipt is only held as a copy of a colleague's petty one if it's the same paper.
+  claim every at, hold in result.holds {
+    if hold is some(:copy_of(other)) and rules.petty is some(limit) {
+      a = lists.receipts[at]
+      b = lists.receipts[other]
+      a.employee.key == b.employee.key
+        or max(a.amount, b.amount) > limit
+        or (a.number is not none
+          and (a.date, a.foreign, a.number) == (b.date, b.foreign, b.number)
+          and (a.foreign is not none or a.amount == b.amount))
+    }
+  }
+
   claim result.first_paid_by.size == lists.charges.size and every at, split in result.books.splits {
     result.first_paid_by[at] is none
       or result.first_paid_by[at] == split.receipt
@@ -163,6 +176,10 @@ pub fn settle(rules: Policy, lists: Lists, refunded: [Charge]) -> Settlement {
     if hold is some(:copy_of(other)) { copies.is_copy(lists, rules, at, other, paid_by.has(other)) }
   } by {
     copies.stay_copies(lists, rules)
+    if hold is some(:copy_of(other)) {
+      prove copies.is_copy(lists, rules, at, other, first_paid_by.has(other))
+      prove not first_paid_by.has(other) or paid_by.has(other)
+    }
   }
 
   prove every hold in held {

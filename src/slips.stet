@@ -21,9 +21,14 @@ pub type Slips {
   decided: Map<(Text, time.Date), List<Size>>,
 }
   claim @piece_counts.size == @lists.receipts.size
+  claim every at, count in @piece_counts { count == count_pieces(at, @paid_by) }
   claim every _, filed in @decided {
     every at in filed { @lists.charges.get(at)?.given_to is not none }
   }
+
+spec fn count_pieces(receipt: Int, paid_by: [Size?]) -> Int {
+  paid_by.count(found => found is some(at) and at == receipt)
+}
 
 pub fn Slips.new(rules: Policy, lists: Lists, directory: Directory, paid_by: [Size?]) -> Slips {
   claim result.policy == rules and identical(result.lists, lists) and result.paid_by == paid_by
@@ -67,7 +72,7 @@ pub spec fn shares_charge(
           and not receipt.is_apart_from(charge)))
       and (is_slip
         or (paper.decision is some(:match)
-          and paid_by.count(one => one == found) > 1
+          and count_pieces(other, paid_by) > 1
           and Policy { ..rules, tip: 0 }.explains(receipt, charge.amount))
         or (receipt.category is :hotel
           and (rules.explains(receipt, charge.amount) or is_piece_of(receipt, at, lists, rules))))
