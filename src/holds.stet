@@ -130,6 +130,7 @@ pub fn add_second_papers(
     }
   }
 
+  // Each of two copies finds the other, so the later one is held.
   proof copies.is_mutual(alike.lists, rules)
 
   is_matched = mark_matched(holds.size, paid_by)

@@ -144,6 +144,7 @@ pub fn settle(rules: Policy, lists: Lists, refunded: [Charge]) -> Settlement {
     receipt.decision is not some(:match) or first_paid_by.has(at)
   }
 
+  // Being copies goes both ways, petty or not.
   proof copies.is_mutual(lists, rules)
 
   // Papers are held before any receipt moves, so that one for a refunded charge stays unpaid.
@@ -164,8 +165,12 @@ pub fn settle(rules: Policy, lists: Lists, refunded: [Charge]) -> Settlement {
 
   // A bill that has just been found on the card may have other papers.
   paid_by = books.paid_by()
+
+  // The earlier holds still stand, since receipts have only gone onto the card.
   prove every at, hold in held { hold is none or not paid_by.has(at) }
   prove every at in 0..lists.receipts.size { not first_paid_by.has(at) or paid_by.has(at) }
+
+  // Each copy had its reason under the first matches.
   prove every at, hold in held {
     if hold is some(:copy_of(other)) {
       copies.is_copy(lists, rules, at, other, first_paid_by.has(other))
@@ -175,11 +180,9 @@ pub fn settle(rules: Policy, lists: Lists, refunded: [Charge]) -> Settlement {
   prove every at, hold in held {
     if hold is some(:copy_of(other)) { copies.is_copy(lists, rules, at, other, paid_by.has(other)) }
   } by {
+    // It keeps that reason if its original has been matched since.
     copies.stay_copies(lists, rules)
-    if hold is some(:copy_of(other)) {
-      prove copies.is_copy(lists, rules, at, other, first_paid_by.has(other))
-      prove not first_paid_by.has(other) or paid_by.has(other)
-    }
+    if hold is some(:copy_of(other)) { prove not first_paid_by.has(other) or paid_by.has(other) }
   }
 
   prove every hold in held {
