@@ -37,3 +37,16 @@ with open("decisions.csv", "w") as decisions:
 pieces = {line["id"]: len(line["charges"]) for line in sheet["receipts"]}
 assert (pieces["R0"], pieces["R1"]) == (count, 0)
 assert sum("cancels" in line for line in sheet["refunds"]) == count - 1
+
+# Many colleagues pay one petty fare in cash. Each claims it twice, and ten fares are on Desk's card.
+with open("charges.csv", "w") as charges, open("receipts.csv", "w") as receipts:
+    print("id,employee,date,merchant,amount", file=charges)
+    print("id,employee,date,merchant,category,paid,amount", file=receipts)
+    for at in range(10):
+        print(f"C{at},Desk,2026-03-03,METRA,6.75", file=charges)
+    for at in range(2 * count):
+        print(f"R{at},Employee {at % count},2026-03-02,Metra,train,cash,6.75", file=receipts)
+
+sheets = json.loads(subprocess.check_output(command + ["--petty", "10"], timeout=15))
+paid = [sum(line["cash_due"] > 0 for line in sheet["receipts"]) for sheet in sheets]
+assert (max(paid), sum(paid)) == (1, count - 10)
