@@ -59,6 +59,12 @@ and `flight`, `train`, `car_rental`, `fuel`, `parking`, `supplies` and `other`.
 | posted late, if the names agree | 30 days | `--late-days` |
 | a hotel's deposit, before check-out | 120 days | `--deposit-days` |
 
+People who travel together buy the same things. With `--petty AMOUNT`, two employees' receipts aren't taken
+for copies of each other if each is worth no more than AMOUNT, unless their date, price and number all agree.
+AMOUNT is in the card's currency, and is written as in the files. A foreign receipt's worth is its converted
+amount. One person's repeats are still copies, and a colleague's charge with no receipt still holds a cash
+receipt. Without the option, no receipt is petty.
+
 NOTES.md has the finer rules.
 
 ## The clerk's decisions
@@ -75,7 +81,7 @@ reject,R5,
 
 | Decision, in either case | What it does |
 |-|-|
-| `match` | Pairs a receipt with its owner's charge, whatever their names, amounts and dates. Several rows may give it several charges, which in order of date and id use up its worth, and then one shared tip if its category allows tips. It takes no other charge, never moves after a refund, and is never a match to check. With just one charge, it counts as a sure match for learning names. |
+| `match` | Pairs a receipt with its owner's charge, whatever their names, amounts and dates. Several rows may give it several charges, which in order of date and id use up its worth, and then one shared tip if its category allows tips. Its owner's unmatched cash receipt for one of those is then held as claimed twice. It takes no other charge, never moves after a refund, and is never a match to check. With just one charge, it counts as a sure match for learning names. |
 | `apart` | Says that a receipt and a charge, on anyone's card, are unrelated. They're never paired, teach no name, and the receipt isn't held for that charge. It may still match another, or be held as a copy. |
 | `pay` | Reimburses a cash receipt in full. Its copies are judged as they would be beside an unmatched cash receipt. |
 | `reject` | Lists a receipt under "Rejected receipts", and settles the rest as if it weren't in the file. |
@@ -100,6 +106,9 @@ These are bad input:
   has a card receipt that fits it as well.
 - A doubtful match counts as support, and is listed under "Matches to check". It stands until the clerk
   decides otherwise.
+- `apart` binds only the receipt that it names. A copy may still take that charge, and then hold the receipt.
+- With `--petty`, colleagues who pass one petty receipt around are each paid for it, unless their rows have
+  the same date, price and number.
 - These second papers are paid, with no warning, because holding them would stop honest claims too:
   - a bill and its slip with a tip, or a foreign bill and its conversion, if both say cash and neither is
     matched
@@ -109,7 +118,8 @@ These are bad input:
 
   And if a bill and its slip both say card, each can support a charge at that merchant.
 - A receipt with no number may hold two with different numbers as its copies.
-- A regular guest's cash night may be held, if it equals a piece of a card bill at that hotel.
+- A regular guest's cash night may be held, if it equals a piece of a card bill at that hotel. So may any
+  cash receipt that equals one of several charges from its merchant that the clerk gave to another.
 
 ## What's proved
 The proofs begin at the lists that were read from the files, and end at each employee's sheet, which
@@ -150,6 +160,9 @@ is what the report and the JSON are written from. They hold for any run that fin
   merchant with a similar name, shares two of the date, price and number, and has no different number.
   If it shares all three, its merchant's name doesn't matter. The exceptions are a receipt that the clerk
   said to pay, and an earlier copy of one.
+- Two colleagues' receipts that are both within `--petty` are only copies if they share all three, and
+  otherwise neither is held as the other's copy. `--petty` doesn't change whether any other two receipts are
+  copies: one person's, or two of which either is worth more.
 - Whatever is decided, two copies that show the same number never both support charges, and receipts with
   the same date, price and number are never both paid.
 - A hotel bill isn't reimbursed, or left waiting, beside its owner's charge from that hotel that's above
@@ -163,6 +176,7 @@ is what the report and the JSON are written from. They hold for any run that fin
 - A held receipt's amount fits what holds it, unless it's a copy with the same date and number. A bill and
   its slip differ by no more than a tip and the rate's margin. A hotel's receipt explains either the other
   receipt's charge, or the total of some of its owner's charges, each counted once, that include it.
+  A receipt in any category may also explain, with no tip, one of several charges that the clerk gave the other.
 
 **The files**
 - Each list is put in order of date and id, and has no id twice, so the same lines have only one order.
@@ -174,15 +188,15 @@ the clerk matched. The proofs of those rest on a check that no round of matching
 charge twice, which would stop the run.
 
 ## What's only tested
-- Reading the rows and cells, refusing a charge in another currency, which spellings are one employee or
-  one number, and choosing an exchange rate.
+- Reading the rows, the cells and the amount of `--petty`, refusing a charge in another currency,
+  which spellings are one employee or one number, and choosing an exchange rate.
 - Which names are similar, learning names, and that a colleague's charge is from the same merchant.
 - Finding the pairs and the hotel pieces, and flagging the doubtful ones. Code that matched nothing, or
   paired a receipt with another merchant's charge, would meet the proofs. So tests on generated lists
   check that no cash is paid beside a charge that plainly fits it, and that an unflagged match is from
   the receipt's merchant.
-- Finding a payment's other papers, such as a slip or a deposit's receipt, and that their names fit. Tests
-  on generated stays and dinners check that none of them gets cash.
+- Finding a payment's other papers, such as a slip, a deposit's receipt or one for a decided match's charge,
+  and that their names fit. Tests on generated stays, dinners and decisions check that none of them gets cash.
 - Which leftover charges a hotel bill takes, whether and where a receipt moves after a refund, and finding
   the overcharge that a refund is for. These are compared with a plain model, on generated lists.
 - Finding colleagues' charges, and that a repeated receipt with no number only supports an equal amount.
@@ -198,4 +212,5 @@ where the truth is known. 99% of them get the right receipt, or rightly none, 99
 claims are stopped, and 2% of the honest ones are stopped too. That takes about a second. A million
 charges take about half a minute and 2 GB. Lines that are all alike take longer: 4,000 stays at one hotel
 on one card, or 20,000 equal fees on one day, take about 10 seconds, and twice as many take at least
-four times as long.
+four times as long. With `--petty`, 500 people who pay one fare on each of 250 days, with 3,000 of those
+charges lacking receipts, take about 10 seconds too.
