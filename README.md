@@ -125,6 +125,9 @@ These are bad input:
 The proofs begin at the lists that were read from the files, and end at each employee's sheet, which
 is what the report and the JSON are written from. They hold for any run that finishes.
 
+They don't say that nothing on the card is ever paid as cash. That takes finding each charge's receipt, and the
+payment's other papers, which is only tested. REVIEWS.md has cases where a paper is missed, and is paid.
+
 **The sheets**
 - Every charge, receipt and refund is on its owner's sheet exactly once, with the amounts that the
   rules below give it, and a sheet has no other lines.
@@ -156,27 +159,27 @@ is what the report and the JSON are written from. They hold for any run that fin
 
 **Receipts**
 - A receipt that's matched to the card is never also reimbursed as cash.
-- A receipt isn't reimbursed if a copy of it is reimbursed or is matched to the card. A copy is from a
-  merchant with a similar name, shares two of the date, price and number, and has no different number.
-  If it shares all three, its merchant's name doesn't matter. The exceptions are a receipt that the clerk
-  said to pay, and an earlier copy of one.
+- A receipt isn't reimbursed if a copy of it is reimbursed or is matched to the card, unless the clerk said to
+  pay the receipt or a later copy. It may still be reimbursed if its copy is only held.
+- Here, two receipts are copies if they share their date, price and number. They're also copies if they share
+  two of those, their numbers don't differ, and their merchants' names are similar. A learned name doesn't count.
 - Two colleagues' receipts that are both within `--petty` are only copies if they share all three, and
-  otherwise neither is held as the other's copy. `--petty` doesn't change whether any other two receipts are
-  copies: one person's, or two of which either is worth more.
+  otherwise neither is held as the other's copy. For one person's receipts, or if either is worth more,
+  `--petty` doesn't change what counts as a copy.
 - Whatever is decided, two copies that show the same number never both support charges, and receipts with
   the same date, price and number are never both paid.
 - A hotel bill isn't reimbursed, or left waiting, beside its owner's charge from that hotel that's above
   0.00, within its worth and within the limits on days, unless a receipt, a refund or a colleague's held
   receipt accounts for that charge, or the clerk said to pay the bill or that the two are apart.
-- A cash receipt is reimbursed in full unless it's matched, held or rejected. It's only held as a copy of
-  another receipt, as the bill or slip of its owner's card receipt, because it could support a charge
-  that went to another of its owner's receipts (even one that's since been refunded), or because a
-  colleague has a charge in time for the same amount with no receipt. Copies can't hold each other and
-  leave no original.
-- A held receipt's amount fits what holds it, unless it's a copy with the same date and number. A bill and
-  its slip differ by no more than a tip and the rate's margin. A hotel's receipt explains either the other
-  receipt's charge, or the total of some of its owner's charges, each counted once, that include it.
-  A receipt in any category may also explain, with no tip, one of several charges that the clerk gave the other.
+- A cash receipt is reimbursed in full unless it's matched, held or rejected. It's only held for one of these
+  reasons:
+  - It's a copy of another receipt. One of the copies always counts as the original.
+  - It's the bill or slip of its owner's receipt from that day, which says card or is matched. The two differ by
+    no more than a tip and the rate's margin.
+  - It fits a charge that went to another of its owner's receipts, even if that charge has since been refunded.
+    It may be that receipt's bill or slip, or be for one of several charges that the clerk gave that receipt,
+    with no tip. A hotel's may be for the charge, or for a total of its owner's charges that includes it.
+  - A colleague has a charge for the same amount, in time, with no receipt.
 
 **The files**
 - Each list is put in order of date and id, and has no id twice, so the same lines have only one order.
@@ -190,13 +193,16 @@ charge twice, which would stop the run.
 ## What's only tested
 - Reading the rows, the cells and the amount of `--petty`, refusing a charge in another currency,
   which spellings are one employee or one number, and choosing an exchange rate.
+- How closely a foreign receipt has to fit what holds it, or what's left of its charges after a refund. The
+  proofs take those limits from the code. They do show that it never supports more than it's worth.
 - Which names are similar, learning names, and that a colleague's charge is from the same merchant.
 - Finding the pairs and the hotel pieces, and flagging the doubtful ones. Code that matched nothing, or
-  paired a receipt with another merchant's charge, would meet the proofs. So tests on generated lists
-  check that no cash is paid beside a charge that plainly fits it, and that an unflagged match is from
-  the receipt's merchant.
+  paired a receipt with a charge from any merchant and for any amount, would meet the proofs. So tests on
+  generated lists check that no cash is paid beside a charge that plainly fits it, and that an unflagged match
+  is from the receipt's merchant.
 - Finding a payment's other papers, such as a slip, a deposit's receipt or one for a decided match's charge,
-  and that their names fit. Tests on generated stays, dinners and decisions check that none of them gets cash.
+  and that their names fit. Tests on generated stays, dinners and decisions check that the papers that they
+  make up get no cash.
 - Which leftover charges a hotel bill takes, whether and where a receipt moves after a refund, and finding
   the overcharge that a refund is for. These are compared with a plain model, on generated lists.
 - Finding colleagues' charges, and that a repeated receipt with no number only supports an equal amount.
