@@ -117,3 +117,115 @@ Size, from one run each:
   cash fares, took 33 s and 6.9 GB. Without it they took 1.2 s. With 200 and 20 people it was 5 s and 1.1 GB, so
   memory grows with the square. README.md doesn't warn of that.
 - 8,000 stays on one card, at 200 hotels whose statement names aren't known, took 29 s, against 2 s if they are.
+
+## 2027-01-07, second review, at de82e2a
+The code hasn't changed, so everything above still stands, and isn't repeated. Tried on the built program:
+- Prepaid stays, refunds that meet holds, foreign tips and pieces, and real shapes of merchants' and people's names.
+- 5,000 random small cases, each run again with a change that shouldn't pay more: a cash copy added, a match or a
+  payment confirmed by a decision, a held copy rejected, or the refunds put in. None panicked. I read the smallest
+  of each kind that changed what's paid. They showed bug 1, and otherwise followed the written rules.
+- Files that are cut short, doubled, swapped, in UTF-16 or with bare CRs, odd numbers and dates, a pipe, a link
+  and a full disk. They were refused or read rightly, apart from the two cases under "Misread" below.
+- One shared card with up to 40,000 rides, or 20,000 tolls or foreign fares.
+
+### Bugs, worst first
+Each pays cash that isn't owed, and exits with 0, with nothing under "Matches to check". Options are the defaults.
+The rows have these columns:
+
+    id,employee,date,merchant,amount                                 charges
+    id,employee,date,merchant,category,paid,amount,currency,number   receipts
+
+**1. A colleague's copy of a hotel bill is paid in full, though the bill's deposit is on the card.**
+
+    C1,Ann,2026-02-10,HILTON CHICAGO,200.00
+
+    R1,Bob,2026-03-05,Hilton,hotel,cash,812.40,,777
+    R2,Ann,2026-03-05,Hilton,hotel,cash,812.40,,777
+
+- Right: R2 takes C1, R1 is held, and nobody is paid. The two are one piece of paper. NOTES.md never reimburses a
+  bill beside a leftover charge that it could take (rule 11), and the copy that counts is the matched one.
+- Seen: Bob is reimbursed 812.40, R2 "looks like Bob's R1", and C1 lacks a receipt. Rename R1 to R3, and the answer
+  is right. Unlike the first review's bug 3, it needs no decisions.
+
+**2. A stay that was prepaid on the card is paid again, if the bill came to less.**
+
+    C1,Ann,2026-02-10,HILTON CHICAGO,900.00
+    C2,Ann,2026-03-06,HILTON CHICAGO,-87.60
+
+    R1,Ann,2026-03-05,Hilton,hotel,cash,812.40,,
+
+- Right: R1 is matched with C1, and isn't paid. The card paid exactly 812.40, within `--deposit-days`. NOTES.md says
+  "If the names agree and one amount is at most twice the other, they're matched", with no tighter limit on days.
+- Seen: R1 is reimbursed 812.40, all of C1 is unsupported, and C2 is only listed. If R1 says card, it's left waiting.
+  With C1 on 02-26 the answer is right, and on 02-25 it isn't.
+- With no refund, a C1 of 812.39 or 812.40 stops the payment, but 812.41 doesn't. src/deposits.tests expects such a
+  bill to be paid, so a fix has to change a case there.
+- Late charges have the same gap. A cash Staples receipt for 50.00 is matched with a STAPLES charge of 50.01 that
+  posts after 7 days, but is paid after 8, though `--late-days` is 30.
+
+**3. A bill is paid beside its own charge, though the statement shows the hotel's name.**
+
+    C1,Ann,2026-02-10,HOTEL 1000 SEATTLE,812.40
+    C2,Bob,2026-02-11,HILTON CHICAGO AIR,640.15
+
+    R1,Ann,2026-03-05,Hotel 1000,hotel,cash,812.40,,
+    R2,Bob,2026-03-06,Hilton Hotel,hotel,cash,640.15,,
+
+- Right: each bill takes its charge, by rule 11. C1 only adds the town, and C2 is AIRPORT cut short.
+- Seen: both are reimbursed in full, and both charges lack receipts. As `HOTEL 1000` and `HILTON CHICAGO AIRP`,
+  they're matched. `DAYSINN CHICAGO` and Days Inn fail too, as do `SEATTLE MARRIOTT` and Marriott.
+- It goes wrong the other way too. A card bill from Seattle Marriott for 300.00 supports the next day's
+  `HOTEL 1000 SEATTLE` charge of 300.00, and isn't a match to check.
+
+**4. A foreign bill is paid beside its card slip, if the tip is exactly the limit.** The rates file has
+`2026-03-02,EUR,1.0853`.
+
+    C1,Ann,2026-03-03,CHEZ PAUL,65.12
+
+    R1,Ann,2026-03-02,Chez Paul,restaurant,card,60,EUR,
+    R2,Ann,2026-03-02,Chez Paul,restaurant,cash,48,EUR,
+
+- Right: R2 is held. 60 is 48 and 25%, and NOTES.md makes it a copy if "a tip or a conversion explains the difference".
+- Seen: R2 is reimbursed 52.09. It's held at a rate of 1.0854, or if both are in dollars. Of 1,000 such dinners with
+  whole bills, 425 were paid. With `--tip 20` and tips of 20%, 411 were.
+
+**5. A learned name doesn't reach a branch in another town.**
+
+    C1,Ann,2026-03-03,JKL HOLDINGS CHICAGO,47.35
+    C2,Bob,2026-03-20,JKL HOLDINGS BOSTON,31.17
+
+    R1,Ann,2026-03-02,Blue Door Cafe,restaurant,card,47.35,,
+    R2,Bob,2026-03-10,Blue Door Cafe,restaurant,cash,31.17,,
+
+- Right: R2 is matched with C2, as posted late. NOTES.md says that a learned name "holds for all of a merchant's branches".
+- Seen: R2 is reimbursed 31.17, and C2 lacks a receipt. With `01` and `02` in place of the towns, it's matched.
+
+### For the owner to decide
+These were seen too. They follow the written rules, or no rule covers them.
+
+Paid, though it's on the card:
+- A cash flight of 412.37 is paid beside its owner's equal DELTA AIR charge from two days before. So a ticket that's
+  dated by the day of travel is paid again. README.md only says how to date a hotel's receipt.
+- Pat O'Brien and Pat O’Brien are two employees, whose headings look alike. The cash dinner of one is paid beside the
+  tipped charge of the other. A hyphen, the comma in "John Smith, Jr." or a zero-width space also splits a person.
+- A cash receipt for 50.00 is paid beside a mistyped charge of 500.00 and its refund of 450.00.
+- `INV-00123` differs from `INV-123`, though leading zeros are said not to count, so such a cash copy is paid.
+- A cash dinner of 50.00 is paid beside its charge of 60.00 that posts after 10 days, if another cash dinner there,
+  of 31.00, is nearer in time. That one takes the charge, as a match to check, and isn't paid.
+- Bob's cash receipt is paid beside an equal charge on Ann's card from the next day, if her receipt for a refunded
+  purchase 17 days earlier moves onto that charge. It's a match to check, but nothing points to Bob.
+
+Misread:
+- Two ditto marks (`"`) in a hand-typed `note` column make one cell of all that's between them. The second row's
+  receipt vanishes with no warning. That's valid CSV, but a line break in a cell could be reported.
+- A foreign amount may have three places in any currency, so EUR `1.250` is read as 1.25, and JPY `12.000` as 12.
+
+Not paid, or wrongly unsupported:
+- Long numbers that a spreadsheet has turned into `1.23457E+11` count as one number. So a second, equal fare a week
+  later is held as a copy. An amount that's written so is refused.
+- A foreign stay loses a small piece. A bill of EUR 1,000 at 1.10, charged as 44.00 and 1,056.00, supports only the
+  second. The 44.00 lacks a receipt, though the two add up to the cent.
+
+Size, from one run each:
+- A year of rides on one shared card, with varied fares and tips, took 13 s for 20,000 and 68 s for 40,000. README.md
+  only warns of lines that are all alike.
