@@ -1273,3 +1273,27 @@ test "the clerk may pay a petty receipt beside a colleague's, unless it's the sa
     expect run_command("charges receipts --decisions decisions --petty 10").exit_code == exit_code
   })
 }
+
+test "yen aren't paid as dollars because of a no-break space after a heading" with scenarios {
+  stdout = """
+    Ann
+      Card: 0.00 charged = 0.00 supported + 0.00 unsupported
+      Charges lacking receipts: none
+      Cash to reimburse: 80.52
+        R1  2026-03-02  Ichiran  80.52  JPY 12,000
+      Apparently claimed twice: none
+
+    """
+  with_tool(() => {
+    write_file("charges", "id,employee,date,merchant,amount\n")
+    write_file(
+      "receipts",
+      """
+        id,employee,date,merchant,category,paid,amount,currency\u{a0}
+        R1,Ann,2026-03-02,Ichiran,restaurant,cash,12000,JPY
+        """,
+    )
+    write_file("rates", "date,currency,\u{a0}rate\u{3000}\n2026-03-02,JPY,0.00671\n")
+    expect run_command("charges receipts --rates rates") == CommandResult { stdout }
+  })
+}
