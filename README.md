@@ -38,8 +38,9 @@ Bob
 code is 0 for any report, 2 for bad input, with its file and line, and 3 if output was lost.
 
 ## The files
-They're UTF-8 CSV with a header. Columns may be in any order, and others are ignored. Dates are
-written as 2026-03-31, and amounts as 1234.50, up to a billion. An id is used only once in its file.
+They're UTF-8 CSV with a header. Columns may be in any order, and others are ignored. So is any white space
+around a heading. Dates are written as 2026-03-31, and amounts as 1234.50, up to a billion. An id is used only
+once in its file.
 
 | File | Columns |
 |-|-|

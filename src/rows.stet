@@ -11,7 +11,7 @@ pub type Row { reader: read csv.Reader }
 pub fn each_row(text: Str, required_columns: [Str], handle: fn(Row) fails Mistake) {
   {
     var reader = csv.named_reader(text, ',')
-    reader.rename_columns(name => name.trim().lower_ascii())
+    reader.rename_columns(name => unicode.trim_where(name, is_white_space).lower_ascii())
     for column in required_columns {
       if not reader.names.any(name => name == column) {
         fail Mistake { line: 1, message: "there's no column called {column}" }
@@ -26,6 +26,9 @@ pub fn each_row(text: Str, required_columns: [Str], handle: fn(Row) fails Mistak
     fail Mistake { line: e.line, message: "{e.kind.message()}" }
   }
 }
+
+// Unlike `Char.is_space`, this includes the spaces that have no width.
+fn is_white_space(c: Char) -> Bool { "{c}".is_blank() }
 
 pub fn Row.line(self) -> Int { @reader.line }
 
