@@ -1297,3 +1297,71 @@ test "yen aren't paid as dollars because of a no-break space after a heading" wi
     expect run_command("charges receipts --rates rates") == CommandResult { stdout }
   })
 }
+
+// Checks the whole report with no options, which leaves out the matches that need no attention.
+fn expect_plain(statement: Str, papers: Str, stdout: Str) {
+  with_tool(() => {
+    write_file("charges", statement)
+    write_file("receipts", papers)
+    expect run_command("charges receipts") == CommandResult { stdout }
+  })
+}
+
+test "cash isn't paid beside its charge, wherever the statement's name has the merchant's"
+    with scenarios {
+  statement = """
+    id,employee,date,merchant,amount
+    C1,Ann,2026-02-10,HOTEL 1000 SEATTLE,812.40
+    C2,Bob,2026-02-11,SEATTLE MARRIOTT,340.15
+    C3,Cy,2026-03-20,Q8 MILANO,50.25
+    C4,Di,2026-02-11,BERLIN FRITZ,140.15
+    """
+  papers = """
+    id,employee,date,merchant,category,paid,amount,currency,number
+    R1,Ann,2026-03-05,Hotel 1000,hotel,cash,812.40,,
+    R2,Bob,2026-03-06,Marriott,hotel,cash,340.15,,
+    R3,Cy,2026-03-02,Q8,fuel,cash,50.25,,
+    R4,Di,2026-03-06,Ritz,hotel,cash,140.15,,
+    """
+  stdout = """
+    Ann
+      Card: 812.40 charged = 812.40 supported + 0.00 unsupported
+      Charges lacking receipts: none
+      Cash to reimburse: none
+      Apparently claimed twice: none
+      Claimed as cash, but on the card: 812.40
+        R1  2026-03-05  Hotel 1000  812.40  charged as C1
+      Matches to check: 812.40
+        C1  2026-02-10  HOTEL 1000 SEATTLE  812.40  R1 (Hotel 1000, 812.40): posted early or late
+
+    Bob
+      Card: 340.15 charged = 340.15 supported + 0.00 unsupported
+      Charges lacking receipts: none
+      Cash to reimburse: none
+      Apparently claimed twice: none
+      Claimed as cash, but on the card: 340.15
+        R2  2026-03-06  Marriott  340.15  charged as C2
+      Matches to check: 340.15
+        C2  2026-02-11  SEATTLE MARRIOTT  340.15  R2 (Marriott, 340.15): posted early or late
+
+    Cy
+      Card: 50.25 charged = 50.25 supported + 0.00 unsupported
+      Charges lacking receipts: none
+      Cash to reimburse: none
+      Apparently claimed twice: none
+      Claimed as cash, but on the card: 50.25
+        R3  2026-03-02  Q8  50.25  charged as C3
+      Matches to check: 50.25
+        C3  2026-03-20  Q8 MILANO  50.25  R3 (Q8, 50.25): posted late
+
+    Di
+      Card: 140.15 charged = 0.00 supported + 140.15 unsupported
+      Charges lacking receipts: 140.15
+        C4  2026-02-11  BERLIN FRITZ  140.15
+      Cash to reimburse: 140.15
+        R4  2026-03-06  Ritz  140.15
+      Apparently claimed twice: none
+
+    """
+  expect_plain(statement, papers, stdout)
+}
