@@ -83,3 +83,52 @@ test "a brand that's run into its branch's number is read as if there were a spa
 
 // The letters of an ordinal are no brand.
 expect Name("5TH AVENUE DELI").resembles(Name("Fifth Avenue Deli"))
+
+// There's one of each kind that a name may be read without.
+table Word | written: Str | on_statement: Str {
+  brand    | "Marriott"   | "MARRIOTT"
+  short    | "Ritz"       | "RITZ"
+  town     | "São Paulo"  | "SAO PAULO"
+  lodging  | "Hôtel"      | "HOTEL"
+  parking  | "Garage"     | "GARAGE"
+  filler   | "The"        | "THE"
+  number   | "1000"       | "1000"
+  code     | "Q8"         | "Q8"
+  run_in   | "Motel6"     | "MOTEL6"
+  owner    | "Luigi’s"    | "LUIGIS"
+}
+
+test "a name resembles any that has all of its words in a row" (
+  before: List<Word>,
+  first: Word,
+  rest: List<Word>,
+  after: List<Word>,
+) {
+  own = [first] + rest.first_items(2)
+  all = before.first_items(2) + own + after.first_items(2)
+  receipt = Name(own.map(word => word.written).join(each(" ", "-", ", ")))
+  statement = Name(all.map(word => word.on_statement).join(each(" ", "*")))
+  expect statement.resembles(receipt) and receipt.resembles(statement)
+}
+
+test "punctuation may be left out, or be a space" {
+  (statement, receipt) = each(
+    ("SEATTLE PF CHANGS", "P.F. Chang's"),
+    ("SEATTLE P F CHANGS", "P.F. Chang's"),
+    ("SEATTLE WAL-MART", "Walmart"),
+    ("SEATTLE WAL-MART", "Wal Mart"),
+  )
+  expect Name(statement).resembles(Name(receipt))
+}
+
+test "a name isn't found in part of a word, or in words that aren't in a row" {
+  (statement, receipt) = each(
+    ("BERLIN FRITZ", "Ritz"),
+    ("BERLIN RITZY", "Ritz"),
+    ("Q80 MILANO", "Q8"),
+    ("HOTEL 10000 SEATTLE", "Hotel 1000"),
+    ("HOTEL SEATTLE 1000", "Hotel 1000"),
+    ("SEATTLE * MARRIOTT", "*"),
+  )
+  expect not Name(statement).resembles(Name(receipt))
+}
