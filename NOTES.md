@@ -46,6 +46,8 @@ The clerk's decisions, which README.md describes, outrank these.
   cents. A charge that rival card receipts need goes to none of them, and not to a cash one either.
 - A match is sure if the receipt says "card", the amounts are the same, it posted in time, and neither
   has a rival from another merchant. A whole amount such as 20.00 isn't enough if the names differ.
+- Two names are similar if one has all of the other in it, as whole words in a row, whatever their case, accents
+  and trades. Punctuation may part two words or be left out, but an apostrophe never parts them.
 - A brand of two letters or more may be run into its branch's number, so BP1234 is read as BP 1234. One
   letter with digits, as in T1234, is taken for a code.
 - A name is learned if most of its sure matches agree. It serves every employee, for that run.

@@ -105,6 +105,10 @@ These are bad input:
 - Only restaurants and taxis allow tips, and the default limits are those above.
 - The card is believed on thin evidence: a cash receipt that fits a charge isn't paid, until that charge
   has a card receipt that fits it as well.
+- Merchants' names are a guess. Two are similar if they start alike, or if one has all of the other's words in
+  a row. One that's cut short or run together may be missed, as HILTON CHICAGO AIR is for Hilton Hotel, and its
+  cash is then paid. A shared town may join two merchants, such as Chicago Transit Authority and CHICAGO
+  PARKING METER.
 - A doubtful match counts as support, and is listed under "Matches to check". It stands until the clerk
   decides otherwise.
 - `apart` binds only the receipt that it names. A copy may still take that charge, and then hold the receipt.

@@ -27,16 +27,20 @@ const filler: List<Text> = [
 // Names with the same key are taken for one merchant's. `stem` is the name's words run together.
 pub data NameKey { stem: Text, trade: Trade? }
 
-// `words` are the ones that tell this merchant from others.
-pub type Name { words: List<Text>, pub readonly key: NameKey }
+// `words` are the ones that tell this merchant from others. A phrase has all of its words, and
+// there's a second one if it reads differently with its punctuation left out.
+pub type Name { words: List<Text>, phrases: List<Text>, pub readonly key: NameKey }
   claim not @words.is_empty()
 
 pub fn Name.new(written: Str) -> Name {
   folded = text_search.fold(written).replace("'", "").replace("’", "")
-  var words = unicode
-    .split_where(folded, c => not is_in_word(c))
-    .filter(word => not word.is_empty())
-    .map(word => Text(word))
+  var words = words_in(folded), phrases = List<Text>()
+  if not words.is_empty() {
+    phrases.push(phrase(words))
+    unpunctuated = unicode.split_where(folded, c => not is_in_word(c) and not c.is_space()).join("")
+    if unpunctuated != folded { phrases.push_unique(phrase(words_in(unpunctuated))) }
+  }
+
   if words.find_where(word => not is_filler(word) and trade_of(word) is none) is some(brand) {
     words[brand] = without_number(words[brand])
   }
@@ -48,7 +52,27 @@ pub fn Name.new(written: Str) -> Name {
   drop_unless_all(edit words, has_digit)
   drop_unless_all(edit words, word => trade_of(word) is not none)
   if words.is_empty() { words.push(folded) }
-  Name { key: NameKey { stem: words.join(""), trade }, words }
+  Name { key: NameKey { stem: words.join(""), trade }, words, phrases }
+}
+
+fn words_in(text: Str) -> List<Text> {
+  unicode
+    .split_where(text, c => not is_in_word(c))
+    .filter(word => not word.is_empty())
+    .map(word => Text(word))
+}
+
+// Each word has a space on both sides, so that a search finds only whole ones. A brand is parted
+// from a number that it's run into.
+fn phrase(words: [Text]) -> Text {
+  var spaced = " "
+  for word in words {
+    brand = without_number(word)
+    spaced += if brand == word { word } else { Text(word.replace(brand, " {brand} ").trim()) }
+    spaced += " "
+  }
+
+  spaced
 }
 
 // Scripts such as Hindi and Thai write their vowels as marks.
@@ -76,18 +100,23 @@ fn drop_unless_all(edit words: List<Text>, is_noise: fn(Str) -> Bool) {
 }
 
 // Statements cut names short, run their words together and add the town, so it's mostly the start
-// of a name that counts. One shared word elsewhere isn't enough, as it's often the town.
+// of a name that counts. Elsewhere it takes the whole name, as one shared word is often the town.
 pub fn Name.resembles(self, other: Name) -> Bool {
   claim never panics
 
   // What's learned under a key never reaches a name that's plainly another merchant's.
   claim if @key == other.key { result }
 
+  if @has_all_of(other) or other.has_all_of(self) { return true }
   if @key.trade is some(mine) and other.key.trade is some(theirs) and mine != theirs {
     return false
   }
 
   @is_within(other) or other.is_within(self) or @has_same_brand(other)
+}
+
+fn Name.has_all_of(self, other: Name) -> Bool {
+  @phrases.any(whole => other.phrases.any(part => whole.contains(part)))
 }
 
 const shortest_stem = 5
