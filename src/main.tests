@@ -1365,3 +1365,39 @@ test "cash isn't paid beside its charge, wherever the statement's name has the m
     """
   expect_plain(statement, papers, stdout)
 }
+
+test "--petty doesn't free two receipts with the same number" with scenarios {
+  papers = """
+    id,employee,date,merchant,category,paid,amount,currency,number
+    R1,Ann,2026-03-02,Metra,train,cash,6.75,,77
+    R2,Bob,2026-03-03,Metra,train,cash,6.75,,77
+    R3,Cy,2026-03-02,Metra,train,cash,6.75,,
+    R4,Ann,2026-03-10,Yellow Cab,taxi,card,20.00,,884213
+    R5,Bob,2026-03-10,Yellow Cab,taxi,cash,23.00,,884213
+    """
+  stdout = """
+    Ann
+      Card: 23.00 charged = 23.00 supported + 0.00 unsupported
+      Charges lacking receipts: none
+      Cash to reimburse: 6.75
+        R1  2026-03-02  Metra  6.75
+      Apparently claimed twice: none
+
+    Bob
+      Card: 0.00 charged = 0.00 supported + 0.00 unsupported
+      Charges lacking receipts: none
+      Cash to reimburse: none
+      Apparently claimed twice: 29.75
+        R2  2026-03-03  Metra        6.75  looks like Ann's R1
+        R5  2026-03-10  Yellow Cab  23.00  looks like Ann's R4
+
+    Cy
+      Card: 0.00 charged = 0.00 supported + 0.00 unsupported
+      Charges lacking receipts: none
+      Cash to reimburse: 6.75
+        R3  2026-03-02  Metra  6.75
+      Apparently claimed twice: none
+
+    """
+  expect_petty("C1,Ann,2026-03-11,YELLOW CAB,23.00", papers, "--petty 25", stdout)
+}
