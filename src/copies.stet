@@ -286,12 +286,14 @@ pub spec fn is_copy(
   comes_before and not b.is_rejected() and (are_one_purchase(lists, rules, at, other) or is_slip)
 }
 
-// The petty amount changes nothing for a receipt that's worth more, or between one person's own.
+// The petty amount changes nothing for a receipt that's worth more, between one person's own, or
+// between two with the same number.
 pub proof fn petty_changes_no_others(lists: Lists, rules: Policy) {
   spec without = Policy { ..rules, petty: none }
   claim every at, a in lists.receipts {
     every other, b in lists.receipts {
       if a.employee.key == b.employee.key
+          or (a.number is not none and a.number == b.number)
           or (rules.petty is some(limit) and max(a.amount, b.amount) > limit) {
         are_one_purchase(lists, rules, at, other) == are_one_purchase(lists, without, at, other)
           and every is_matched: Bool {

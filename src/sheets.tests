@@ -305,6 +305,16 @@ test "the petty amount changes nothing if only one person has petty receipts" (
     == reconcile(Policy {}, statement, receipts)
 }
 
+test "the petty amount changes nothing if every receipt has a number" (
+  lines: List<Line>,
+  petty: Price,
+) {
+  (statement, drawn) = lists_of(lines)
+  receipts = drawn.map(receipt => Receipt { ..receipt, number: receipt.number else "one" })
+  expect reconcile(Policy { petty: petty.amount }, statement, receipts)
+    == reconcile(Policy {}, statement, receipts)
+}
+
 test "a person's repeated receipt never supports a different amount" (
   lines: List<Line>,
   again: Drawn,
