@@ -1,11 +1,7 @@
 # Notes
 
 ## Open questions
-- Should `--petty` pay two colleagues whose receipts have the same date, price and number? The ticket makes
-  no exception for them, but rule 5 says that they're never both paid, so they're still copies. If just the
-  number and one of the other two agree, `--petty` applies.
-
-What the owner has settled is in README.md, under "Limits".
+None. What the owner has settled is in README.md.
 
 ## Rules that must always hold
 1. A receipt that's matched to the company card is never also reimbursed as cash.
@@ -28,6 +24,7 @@ What the owner has settled is in README.md, under "Limits".
 12. Every decision is obeyed, or the run is refused.
 13. `--petty` doesn't change which receipts are copies of one that's worth more than its amount.
 14. Nor does it change which of one person's receipts are copies of each other.
+15. Nor whether two receipts with the same number are copies.
 
 ## Other rules
 The clerk's decisions, which README.md describes, outrank these.
@@ -65,8 +62,8 @@ The clerk's decisions, which README.md describes, outrank these.
 - A card receipt with no charge is listed as waiting, and is never reimbursed.
 - Of several copies, the one that counts is the matched one, or else a card one, or else the first by
   date and id. Copies are found across employees. Different numbers show that two aren't copies.
-- Two employees' receipts aren't copies if each is worth no more than `--petty`, except under rule 5. That
-  goes for matching, and for refusing a decision, too. A foreign receipt's worth has no margin here.
+- Two employees' receipts aren't copies if each is worth no more than `--petty`, unless they have the same
+  number. A foreign receipt's worth has no margin here.
 - A receipt's number is compared without its case, spaces, punctuation or leading zeros. A cell with no
   other digit, such as n/a, is no number, unless it's six letters like an airline's booking code.
 - A person's receipt also counts as a copy if they have a card receipt from that merchant and day, and

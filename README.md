@@ -61,7 +61,7 @@ and `flight`, `train`, `car_rental`, `fuel`, `parking`, `supplies` and `other`.
 | a hotel's deposit, before check-out | 120 days | `--deposit-days` |
 
 People who travel together buy the same things. With `--petty AMOUNT`, two employees' receipts aren't taken
-for copies of each other if each is worth no more than AMOUNT, unless their date, price and number all agree.
+for copies of each other if each is worth no more than AMOUNT, unless they have the same number.
 AMOUNT is in the card's currency, and is written as in the files. A foreign receipt's worth is its converted
 amount. One person's repeats are still copies, and a colleague's charge with no receipt still holds a cash
 receipt. Without the option, no receipt is petty.
@@ -113,7 +113,7 @@ These are bad input:
   decides otherwise.
 - `apart` binds only the receipt that it names. A copy may still take that charge, and then hold the receipt.
 - With `--petty`, colleagues who pass one petty receipt around are each paid for it, unless their rows have
-  the same date, price and number.
+  the same number.
 - These second papers are paid, with no warning, because holding them would stop honest claims too:
   - a bill and its slip with a tip, or a foreign bill and its conversion, if both say cash and neither is
     matched
@@ -168,11 +168,12 @@ payment's other papers, which is only tested. REVIEWS.md has cases where a paper
   pay the receipt or a later copy. It may still be reimbursed if its copy is only held.
 - Here, two receipts are copies if they share their date, price and number. They're also copies if they share
   two of those, their numbers don't differ, and their merchants' names are similar. A learned name doesn't count.
-- Two colleagues' receipts that are both within `--petty` are only copies if they share all three, and
-  otherwise neither is held as the other's copy. For one person's receipts, or if either is worth more,
-  `--petty` doesn't change what counts as a copy.
-- Whatever is decided, two copies that show the same number never both support charges, and receipts with
-  the same date, price and number are never both paid.
+- Two colleagues' receipts that are both within `--petty` aren't copies, and neither is held as the other's,
+  unless they have the same number. For two with the same number, for one person's receipts, or if either is
+  worth more, `--petty` doesn't change what counts as a copy.
+- Whatever is decided, and however petty they are, two copies that show the same number never both support
+  charges, and receipts with the same date, price and number are never both paid. Decisions that pay such a
+  copy, or match both, are refused.
 - A hotel bill isn't reimbursed, or left waiting, beside its owner's charge from that hotel that's above
   0.00, within its worth and within the limits on days, unless a receipt, a refund or a colleague's held
   receipt accounts for that charge, or the clerk said to pay the bill or that the two are apart.

@@ -79,8 +79,8 @@ spec fn has_no_rejected(receipts: [Receipt], by_clue: Map<Clue, List<Size>>) -> 
 
 // Two receipts claim the same purchase if their merchants' names resemble each other, their numbers
 // don't differ, and at least two of their date, price and number are the same. If all three are,
-// the names don't matter. Two colleagues' petty receipts need all three. A rejected receipt claims
-// nothing.
+// the names don't matter. Two colleagues' petty receipts need the same number. A rejected receipt
+// claims nothing.
 pub spec fn are_one_purchase(lists: Lists, rules: Policy, first: Int, second: Int) -> Bool {
   a = lists.receipts.get(first) else return false
   b = lists.receipts.get(second) else return false
@@ -90,20 +90,22 @@ pub spec fn are_one_purchase(lists: Lists, rules: Policy, first: Int, second: In
 
   same_day = a.date == b.date
   same_price = a.foreign == b.foreign and (a.foreign is not none or a.amount == b.amount)
-  are_petty = rules.petty is some(limit) and a.amount <= limit and b.amount <= limit
-  may_be_one =
-    first_name.resembles(second_name) and (a.employee.key == b.employee.key or not are_petty)
+  same_merchant = first_name.resembles(second_name)
   if a.number is some(one) and b.number is some(other) {
-    one == other and if may_be_one { same_day or same_price } else { same_day and same_price }
+    one == other and if same_merchant { same_day or same_price } else { same_day and same_price }
   } else {
-    may_be_one and same_day and same_price
+    are_petty = rules.petty is some(limit) and a.amount <= limit and b.amount <= limit
+    same_merchant
+      and same_day
+      and same_price
+      and (a.employee.key == b.employee.key or not are_petty)
   }
 }
 
-// Two copies that show the same number are surely one piece of paper.
-pub spec fn are_one_paper(lists: Lists, rules: Policy, first: Int, second: Int) -> Bool {
+// Two copies that show the same number are surely one piece of paper, whatever the limits.
+pub spec fn are_one_paper(lists: Lists, first: Int, second: Int) -> Bool {
   first != second
-    and are_one_purchase(lists, rules, first, second)
+    and are_one_purchase(lists, Policy {}, first, second)
     and lists.receipts[first].number is not none
     and lists.receipts[second].number is not none
 }
@@ -166,21 +168,24 @@ fn Copies.near(self, at: Size) -> List<Size> {
   found
 }
 
-// Receipts from one merchant are alike if two of their date, price and number are the same, unless
-// they're two colleagues' petty ones. If all three are, it's one piece of paper, however petty, and
-// one merchant may just have gone by two names.
+// Receipts from one merchant are alike if two of their date, price and number are the same. If all
+// three are, one merchant has just gone by two names. Two colleagues' petty receipts are only alike
+// if they have the same number.
 fn Copies.are_alike(self, first: Size, second: Size) -> Bool {
   a = @lists.receipts[first]
   b = @lists.receipts[second]
   same_day = a.date == b.date
   same_price = price(a) == price(b)
-  if same_day and same_price and have_same_number(a, b) { return true }
+  if have_same_number(a, b) {
+    return (same_day and same_price)
+      or ((same_day or same_price) and @names_resemble(first, second))
+  }
+
   if @policy.is_petty(a) and @policy.is_petty(b) and a.employee.key != b.employee.key {
     return false
   }
 
-  agree = if have_same_number(a, b) { same_day or same_price } else { same_day and same_price }
-  agree and not have_different_numbers(a, b) and @names_resemble(first, second)
+  same_day and same_price and not have_different_numbers(a, b) and @names_resemble(first, second)
 }
 
 fn Copies.are_bill_and_slip(self, first: Size, second: Size) -> Bool {
@@ -224,7 +229,7 @@ pub fn have_same_number(a: Receipt, b: Receipt) -> Bool {
 // things.
 pub fn Copies.twins(self, at: Size) -> List<Size> {
   claim every other in 0..@lists.receipts.size {
-    if are_one_paper(@lists, @policy, at, other) { result.has(other) }
+    if are_one_paper(@lists, at, other) { result.has(other) }
   }
 
   receipt = @lists.receipts[at]

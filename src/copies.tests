@@ -99,21 +99,18 @@ test "a person's own petty receipts are still copies" {
   expect originals([lunch(), Receipt { ..lunch(), amount: 60 }], matched: [1], petty: 60) == [1, -1]
 }
 
-test "a larger receipt and a colleague's petty one are still copies, whichever is first" {
-  larger = bobs(Receipt { ..numbered("7"), amount: 90 })
-  expect originals([numbered("7"), larger], petty: 89.99) == [-1, 0]
-  expect originals([larger, numbered("7")], petty: 89.99) == [-1, 0]
-  expect originals([numbered("7"), larger], petty: 90) == [-1, -1]
+test "colleagues' petty receipts with the same number are copies as usual, whichever is first" {
+  other = each(
+    numbered("7"),
+    Receipt { ..numbered("7"), merchant: "JKL" },
+    Receipt { ..numbered("7"), date: march(2) },
+    Receipt { ..numbered("7"), amount: 90 },
+  )
+  petty: Amount = each(50, 89.99, 90)
+  expect originals([numbered("7"), bobs(other)], petty: petty) == [-1, 0]
+  expect originals([bobs(other), numbered("7")], petty: petty) == [-1, 0]
 }
 
-test "colleagues' petty receipts are only copies if their date, price and number all agree" {
-  same = bobs(Receipt { ..numbered("7"), merchant: each("Luigi's", "JKL") })
-  expect originals([numbered("7"), same], petty: 50) == [-1, 0]
-
-  other = each(
-    Receipt { ..same, date: march(2) },
-    Receipt { ..same, amount: 45 },
-    Receipt { ..same, number: none },
-  )
-  expect originals([numbered("7"), other], petty: 50) == [-1, -1]
+test "colleagues' petty receipts aren't copies if only one has a number" {
+  expect originals([numbered("7"), bobs(lunch())], petty: 50) == [-1, -1]
 }

@@ -89,8 +89,8 @@ spec fn aparts_come_from(decided: [Decision], charges: [Charge], receipts: [Rece
 }
 
 // This is what the later steps rely on.
-pub spec fn can_be_obeyed(lists: Lists, rules: Policy) -> Bool {
-  are_consistent(lists.charges, lists.receipts) and pays_no_paper_twice(lists, rules)
+pub spec fn can_be_obeyed(lists: Lists) -> Bool {
+  are_consistent(lists.charges, lists.receipts) and pays_no_paper_twice(lists)
 }
 
 // Says that the two lists agree about each match, and that only cash is paid.
@@ -106,10 +106,10 @@ pub spec fn are_consistent(charges: [Charge], receipts: [Receipt]) -> Bool {
 }
 
 // Of two copies with the same number, neither is paid by decision, and at most one is matched.
-pub spec fn pays_no_paper_twice(lists: Lists, rules: Policy) -> Bool {
+pub spec fn pays_no_paper_twice(lists: Lists) -> Bool {
   every at, receipt in lists.receipts {
     every other, twin in lists.receipts {
-      if copies.are_one_paper(lists, rules, at, other) {
+      if copies.are_one_paper(lists, at, other) {
         receipt.decision is not some(:pay) and (receipt.decision is none or twin.decision is none)
       }
     }

@@ -85,7 +85,6 @@ fn Index.charge(self, row: rows.Row) -> Size {
 // Returns the two lists with the decisions recorded on them, or refuses rows that can't all be
 // obeyed.
 pub fn apply(
-  rules: Policy,
   decided: [Decision],
   take statement: Statement,
   take receipts: List<Receipt>,
@@ -101,7 +100,7 @@ pub fn apply(
   }
 
   claim if succeeds { show_exactly(decided, result.0.charges, result.1) }
-  claim if succeeds { can_be_obeyed(Lists(result.0.charges, result.1), rules) }
+  claim if succeeds { can_be_obeyed(Lists(result.0.charges, result.1)) }
 
   for done, decision in decided {
     invariant show_exactly(decided[..done], statement.charges, receipts)
@@ -109,7 +108,7 @@ pub fn apply(
     record(decision, edit statement.charges, edit receipts)
   }
 
-  check_copies(rules, decided, Lists(statement.charges, receipts))
+  check_copies(decided, Lists(statement.charges, receipts))
   (statement, receipts)
 }
 
@@ -181,12 +180,12 @@ fn set_verdict(decision: Decision, edit receipt: Receipt, verdict: Verdict) {
 
 // No decision may have one piece of paper paid twice. This comes after all of them are recorded,
 // since a later row may reject a copy.
-fn check_copies(rules: Policy, decided: [Decision], lists: Lists) {
+fn check_copies(decided: [Decision], lists: Lists) {
   proved require every decision in decided { is_shown(decision, lists.charges, lists.receipts) }
   proved require verdicts_come_from(decided, lists.receipts)
-  claim if succeeds { pays_no_paper_twice(lists, rules) }
+  claim if succeeds { pays_no_paper_twice(lists) }
 
-  alike = Copies(rules, lists)
+  alike = Copies(Policy {}, lists)  // No limit bears on copies with the same number.
   var checked = Set<Size>()
   for done, decision in decided {
     invariant every earlier in decided[..done] {
@@ -195,7 +194,7 @@ fn check_copies(rules: Policy, decided: [Decision], lists: Lists) {
 
     invariant every at in checked {
       every other in 0..lists.receipts.size {
-        if copies.are_one_paper(lists, rules, at, other) {
+        if copies.are_one_paper(lists, at, other) {
           lists.receipts[at].decision is not some(:pay) and not checked.has(other)
         }
       }

@@ -19,11 +19,11 @@ const receipt_rows = """
   N3,Bob,2026-03-11,Metra,train,cash,6.75,77
   """
 
-fn decide(lines: Str, rules: Policy = Policy {}) -> (Statement, List<Receipt>) {
+fn decide(lines: Str) -> (Statement, List<Receipt>) {
   statement = input.read_statement(charge_rows, "USD")
   receipts = input.read_receipts(receipt_rows, Rates("USD"))
   decided = read_decisions("decision,receipt,charge\n{lines}", statement, receipts)
-  apply(rules, decided, statement, receipts)
+  apply(decided, statement, receipts)
 }
 
 test "a bad row is refused, with its line" {
@@ -89,11 +89,4 @@ test "copies with no number may both be matched, and apart goes with any decisio
   (statement, _) =
     decide("match,R1,C1\nmatch,R2,C2\napart,R1,C2\napart,R2,C3\napart,N3,C1\npay,N3,")
   expect statement.charges.map(charge => charge.given_to) == [0, 1, none]
-}
-
-test "colleagues' petty receipts may both be paid or matched, with one number on two days" {
-  lines = each("pay,N1,\npay,N2,", "match,N1,C1\nmatch,N2,C3")
-  (_, receipts) = decide(lines, Policy { petty: 23 })
-  expect receipts.count(receipt => receipt.decision is not none) == 2
-  expect decide(lines, Policy { petty: 22.99 }) fails Mistake(_)
 }

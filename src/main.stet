@@ -76,7 +76,7 @@ fn load<T: Owned>(file: cli.File, parse: fn(Str) -> T fails rows.Mistake) -> T {
 
 fn run(options: Options) -> Text {
   // The decisions that were read are applied to the lists as they were read.
-  claim before decisions.apply(_, decided, statement, receipts) {
+  claim before decisions.apply(decided, statement, receipts) {
     (any input.read_statement(_, _) returned read { read == statement })
       and (any input.read_receipts(_, _) returned read { read == receipts })
       and (any decisions.read_decisions(_, _, _) returned read { read == decided })
@@ -93,7 +93,7 @@ fn run(options: Options) -> Text {
         (any input.read_statement(_, _) returned read { read == statement })
           and (any input.read_receipts(_, _) returned read { read == receipts })
       } else {
-        any decisions.apply(_, _, _, _) returned both { both.0 == statement and both.1 == receipts }
+        any decisions.apply(_, _, _) returned both { both.0 == statement and both.1 == receipts }
       }
   }
 
@@ -114,7 +114,7 @@ fn run(options: Options) -> Text {
   (card, papers) = match options.decisions {
     some(file) => load(file, text => {
       decided = decisions.read_decisions(text, statement, receipts)
-      decisions.apply(options.policy(), decided, statement, receipts)
+      decisions.apply(decided, statement, receipts)
     })
     none => (statement, receipts)
   }

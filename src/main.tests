@@ -1257,19 +1257,20 @@ test "--petty may have a sign, or more zeros, and may be 0" with scenarios {
   })
 }
 
-test "the clerk may pay a petty receipt beside a colleague's, unless it's the same paper"
+test "the clerk may only pay or match colleagues' petty receipts that don't share a number"
     with scenarios {
-  (day, exit_code) = each((2, 2), (3, 0))
+  (day, number, exit_code) = each((2, "77", 2), (3, "77", 2), (2, "", 0))
+  decided = each("pay,R2,", "pay,R1,\npay,R2,", "match,R1,C1\nmatch,R2,C4")
   with_tool(() => {
     write_file(
       "receipts",
       """
         id,employee,date,merchant,category,paid,amount,number
         R1,Ann,2026-03-02,Metra,train,cash,6.75,77
-        R2,Bob,{march(day)},Metra,train,cash,6.75,77
+        R2,Bob,{march(day)},Metra,train,cash,6.75,{number}
         """,
     )
-    write_file("decisions", "decision,receipt,charge\npay,R2,")
+    write_file("decisions", "decision,receipt,charge\n{decided}")
     expect run_command("charges receipts --decisions decisions --petty 10").exit_code == exit_code
   })
 }

@@ -44,9 +44,7 @@ type Matcher {
   claim identical(@copies.lists, @lists) and @copies.policy == @policy
   claim every at, total in @charged {
     every other, others in @charged {
-      if total is not none and others is not none {
-        not copies.are_one_paper(@lists, @policy, at, other)
-      }
+      if total is not none and others is not none { not copies.are_one_paper(@lists, at, other) }
     }
   }
 
@@ -87,12 +85,12 @@ spec fn Matcher.builds_on(self, earlier: Matcher) -> Bool {
 // Returns each charge's receipt, if it has one.
 pub fn match_all(rules: Policy, lists: Lists, alike: Copies, directory: Directory) -> List<Match?> {
   proved require identical(alike.lists, lists) and alike.policy == rules
-  proved require decisions.can_be_obeyed(lists, rules)
+  proved require decisions.can_be_obeyed(lists)
   claim are_allowed(result, lists, rules) and has_decided(result, lists)
   claim every found in result {
     every other in result {
       if found is some(one) and other is some(two) {
-        not copies.are_one_paper(lists, rules, one.receipt, two.receipt)
+        not copies.are_one_paper(lists, one.receipt, two.receipt)
       }
     }
   }
@@ -130,7 +128,7 @@ pub fn match_all(rules: Policy, lists: Lists, alike: Copies, directory: Director
 
 // The clerk's matches come before any other, and don't give way to a twin.
 fn Matcher.match_as_decided(edit self) {
-  proved require decisions.can_be_obeyed(@lists, @policy)
+  proved require decisions.can_be_obeyed(@lists)
   proved require @matches.all(found => found is none) and @charged.all(total => total is none)
   claim @builds_on(old self) and has_decided(@matches, @lists)
 
@@ -290,9 +288,7 @@ fn cost(receipt: Receipt, charge: Charge) -> u32 {
 // charges.
 fn Matcher.matched_twins(self, receipt: Size) -> List<Size> {
   claim every other, total in @charged {
-    if total is not none and copies.are_one_paper(@lists, @policy, receipt, other) {
-      result.has(other)
-    }
+    if total is not none and copies.are_one_paper(@lists, receipt, other) { result.has(other) }
   }
 
   @copies.twins(receipt).filter(twin => @charged[twin] is not none)
@@ -302,7 +298,7 @@ fn Matcher.matched_twins(self, receipt: Size) -> List<Size> {
 // the same, so a twin without the same number may have a charge for the very same amount.
 fn Matcher.is_spent(self, receipt: Size, twins: [Size], total: Money) -> Bool {
   claim every twin in twins {
-    if copies.are_one_paper(@lists, @policy, receipt, twin) { result }
+    if copies.are_one_paper(@lists, receipt, twin) { result }
   }
 
   twins.any(

@@ -23,7 +23,7 @@ pub data Settlement {
 }
 
 pub fn settle(rules: Policy, lists: Lists, refunded: [Charge]) -> Settlement {
-  proved require decisions.can_be_obeyed(lists, rules)
+  proved require decisions.can_be_obeyed(lists)
   claim result.books.charges == lists.charges and result.books.receipts == lists.receipts
   claim result.books.policy == rules and result.holds.size == lists.receipts.size
   claim result.books.refunds.size == refunded.size and every at, refund in result.books.refunds {
@@ -88,7 +88,7 @@ pub fn settle(rules: Policy, lists: Lists, refunded: [Charge]) -> Settlement {
   claim every first in result.books.splits {
     every second in result.books.splits {
       if first.receipt is some(at) and second.receipt is some(other) {
-        not copies.are_one_paper(lists, rules, at, other)
+        not copies.are_one_paper(lists, at, other)
       }
     }
   }
@@ -111,16 +111,14 @@ pub fn settle(rules: Policy, lists: Lists, refunded: [Charge]) -> Settlement {
     }
   }
 
-  // A petty receipt is only held as a copy of a colleague's petty one if it's the same paper.
+  // A petty receipt is only held as a copy of a colleague's petty one if it has the same number.
   claim every at, hold in result.holds {
     if hold is some(:copy_of(other)) and rules.petty is some(limit) {
       a = lists.receipts[at]
       b = lists.receipts[other]
       a.employee.key == b.employee.key
         or max(a.amount, b.amount) > limit
-        or (a.number is not none
-          and (a.date, a.foreign, a.number) == (b.date, b.foreign, b.number)
-          and (a.foreign is not none or a.amount == b.amount))
+        or (a.number is not none and a.number == b.number)
     }
   }
 
@@ -153,7 +151,7 @@ pub fn settle(rules: Policy, lists: Lists, refunded: [Charge]) -> Settlement {
 
   prove every at, hold in held {
     every other, others in held {
-      if hold is none and others is none { not copies.are_one_paper(lists, rules, at, other) }
+      if hold is none and others is none { not copies.are_one_paper(lists, at, other) }
     }
   }
 

@@ -59,7 +59,7 @@ pub Sheet is Json
 // Returns a sheet for everyone who's in either list, in order of their names.
 pub fn reconcile(rules: Policy, statement: Statement, receipts: [Receipt]) -> List<Sheet> {
   proved require decisions.are_undecided(statement.charges, receipts)
-    or decisions.can_be_obeyed(Lists(statement.charges, receipts), rules)
+    or decisions.can_be_obeyed(Lists(statement.charges, receipts))
   claim are_faithful(
     result,
     settlement.settle(rules, Lists(statement.charges, receipts), statement.refunds),

@@ -471,7 +471,6 @@ fn decide(
   text = "decision,receipt,charge\n"
     + rulings.map(one => "{one.word.name},{one.receipt.id},{one.charge?.id else ""}\n").join("")
   (card, papers) = decisions.apply(
-    rules,
     decisions.read_decisions(text, statement, receipts),
     statement,
     receipts,
@@ -483,53 +482,48 @@ fn decide(
 }
 
 // The drawn merchants' names don't resemble each other.
-fn are_numbered_copies(a: Receipt, b: Receipt, rules: Policy) -> Bool {
+fn are_numbered_copies(a: Receipt, b: Receipt) -> Bool {
   agreeing = [
     a.merchant == b.merchant,
     a.date == b.date,
     (a.amount, a.foreign) == (b.amount, b.foreign),
   ]
-  is_let_off = a.employee != b.employee
-    and rules.petty is some(limit)
-    and max(a.amount, b.amount) <= limit
-    and not (agreeing[1] and agreeing[2])
   a.id != b.id
     and a.number is not none
     and a.number == b.number
     and agreeing.count(is_same => is_same) >= 2
-    and not is_let_off
 }
 
-fn conflict(a: Ruling, b: Ruling, rules: Policy) -> Bool {
+fn conflict(a: Ruling, b: Ruling) -> Bool {
   if a.receipt.id != b.receipt.id {
     return (a.word, b.word) is (:match, :match)
-      and (a.charge == b.charge or are_numbered_copies(a.receipt, b.receipt, rules))
+      and (a.charge == b.charge or are_numbered_copies(a.receipt, b.receipt))
   }
 
   a.word != b.word and (a.charge == b.charge or (a.word is not :apart and b.word is not :apart))
 }
 
 // A plain model of when the run is refused.
-fn must_refuse(rulings: [Ruling], receipts: [Receipt], rules: Policy) -> Bool {
+fn must_refuse(rulings: [Ruling], receipts: [Receipt]) -> Bool {
   standing = receipts.filter(
     receipt => not rulings.any(one => one.word is :reject and one.receipt == receipt)
   )
   rulings.any(
-    one => rulings.any(other => conflict(one, other, rules)) or match one.word {
+    one => rulings.any(other => conflict(one, other)) or match one.word {
       :match => one.charge?.employee != one.receipt.employee
       :apart => one.charge is none
-      :pay => one.receipt.paid is :card
-        or standing.any(twin => are_numbered_copies(one.receipt, twin, rules))
+      :pay =>
+        one.receipt.paid is :card or standing.any(twin => are_numbered_copies(one.receipt, twin))
       :reject => false
     }
   )
 }
 
 // Leaves out each one that would have the run refused.
-fn acceptable(rulings: [Ruling], receipts: [Receipt], rules: Policy) -> List<Ruling> {
+fn acceptable(rulings: [Ruling], receipts: [Receipt]) -> List<Ruling> {
   var kept = List<Ruling>()
   for one in rulings {
-    if not must_refuse(kept + [one], receipts, rules) { kept.push(one) }
+    if not must_refuse(kept + [one], receipts) { kept.push(one) }
   }
 
   kept
@@ -546,9 +540,9 @@ test "decisions are refused just if a plain model refuses them, in any order" (
   all = rulings_of(drawn, statement, receipts)
   var rng = random.new(seed)
   for one in all {
-    rulings = acceptable(all, receipts, rules) + [one]
+    rulings = acceptable(all, receipts) + [one]
     sheets = decide(rules, rulings, statement, receipts)
-    expect (sheets is none) == must_refuse(rulings, receipts, rules)
+    expect (sheets is none) == must_refuse(rulings, receipts)
 
     var repeated = rulings + rulings
     rng.shuffle(edit repeated)
@@ -562,7 +556,7 @@ test "every decision is obeyed, and none has anything paid twice or beyond its w
   rules: Policy,
 ) {
   (statement, receipts) = lists_of(lines)
-  rulings = acceptable(rulings_of(drawn, statement, receipts), receipts, rules)
+  rulings = acceptable(rulings_of(drawn, statement, receipts), receipts)
   sheets = decide(rules, rulings, statement, receipts) else panic("these are acceptable")
   charges = Map.of(sheets.flat_map(sheet => sheet.charges), line => (line.id, line))
   shown = Map.of(sheets.flat_map(sheet => sheet.receipts), line => (line.id, line))
@@ -591,7 +585,7 @@ test "every decision is obeyed, and none has anything paid twice or beyond its w
     expect own.sum(line => line.supported - line.refunded).units
       == min(own.sum(line => line.amount).units, worth + tip)
     expect own.is_empty() or shown[receipt.id].cash_due == 0
-    for twin in receipts.filter(twin => are_numbered_copies(receipt, twin, rules)) {
+    for twin in receipts.filter(twin => are_numbered_copies(receipt, twin)) {
       expect not (is_paid[receipt.id] and is_paid[twin.id])
     }
   }
@@ -602,7 +596,7 @@ test "the rest is settled as if a rejected receipt weren't in the file" (
   drawn: List<DrawnRuling>,
 ) {
   (statement, receipts) = lists_of(lines)
-  rulings = acceptable(rulings_of(drawn, statement, receipts), receipts, Policy {})
+  rulings = acceptable(rulings_of(drawn, statement, receipts), receipts)
   rejected = rulings.filter(one => one.word is :reject).map(one => one.receipt)
   with_all = decide(Policy {}, rulings, statement, receipts) else panic("these are acceptable")
   without = decide(
