@@ -1402,3 +1402,76 @@ test "--petty doesn't free two receipts with the same number" with scenarios {
     """
   expect_petty("C1,Ann,2026-03-11,YELLOW CAB,23.00", papers, "--petty 25", stdout)
 }
+
+test "a deposit's receipt that's dated at check-out isn't paid beside the card bill"
+    with scenarios {
+  statement = """
+    id,employee,date,merchant,amount
+    C1,Ann,2026-02-10,HILTON CHICAGO,200.00
+    C2,Ann,2026-03-06,HILTON CHICAGO,612.40
+    C3,Bob,2026-03-06,WESTIN BOSTON,150.00
+    """
+  papers = """
+    id,employee,date,merchant,category,paid,amount,currency,number
+    R1,Ann,2026-03-05,Hilton,hotel,card,812.40,,
+    R2,Ann,2026-03-05,Hilton,hotel,cash,200.00,,
+    R3,Ann,2026-03-05,Hilton,hotel,cash,14.00,,
+    R4,Bob,2026-03-05,Westin,hotel,card,150.00,,501
+    R5,Bob,2026-03-05,Westin,hotel,cash,150.00,,502
+    """
+  stdout = """
+    Ann
+      Card: 812.40 charged = 812.40 supported + 0.00 unsupported
+      Charges lacking receipts: none
+      Cash to reimburse: 14.00
+        R3  2026-03-05  Hilton  14.00
+      Apparently claimed twice: 200.00
+        R2  2026-03-05  Hilton  200.00  looks like Ann's R1
+
+    Bob
+      Card: 150.00 charged = 150.00 supported + 0.00 unsupported
+      Charges lacking receipts: none
+      Cash to reimburse: 150.00
+        R5  2026-03-05  Westin  150.00
+      Apparently claimed twice: none
+
+    """
+  expect_plain(statement, papers, stdout)
+}
+
+test "a stay isn't paid again because its balance took two charges" with scenarios {
+  statement = """
+    id,employee,date,merchant,amount
+    C1,Ann,2026-02-10,HILTON CHICAGO,200.00
+    C2,Ann,2026-03-06,HILTON CHICAGO,612.40
+    C3,Ann,2026-03-06,HILTON CHICAGO,50.00
+    C4,Bob,2026-02-10,WESTIN BOSTON,300.00
+    C5,Bob,2026-03-06,WESTIN BOSTON,410.10
+    C6,Bob,2026-03-06,WESTIN BOSTON,35.00
+    """
+  papers = """
+    id,employee,date,merchant,category,paid,amount,currency,number
+    R1,Ann,2026-03-05,Hilton,hotel,cash,862.40,,
+    R2,Ann,2026-02-10,Hilton,hotel,card,200.00,,
+    R3,Ann,2026-03-05,Hilton,hotel,card,662.40,,
+    R4,Bob,2026-03-05,Westin,hotel,card,745.10,,501
+    R5,Bob,2026-03-05,Westin,hotel,cash,445.10,,502
+    """
+  stdout = """
+    Ann
+      Card: 862.40 charged = 862.40 supported + 0.00 unsupported
+      Charges lacking receipts: none
+      Cash to reimburse: none
+      Apparently claimed twice: 862.40
+        R1  2026-03-05  Hilton  862.40  looks like Ann's R3
+
+    Bob
+      Card: 745.10 charged = 745.10 supported + 0.00 unsupported
+      Charges lacking receipts: none
+      Cash to reimburse: none
+      Apparently claimed twice: 445.10
+        R5  2026-03-05  Westin  445.10  looks like Bob's R4
+
+    """
+  expect_plain(statement, papers, stdout)
+}
