@@ -388,6 +388,32 @@ test "a stay that's all on the card gets no cash, whichever of its papers are su
   expect cash_due(reconcile(Policy {}, statement, papers)) == 0
 }
 
+// A paper that's dated at check-out. Its bits choose the charges that it's for.
+data Folio { bits: FiveBits, paid: Paid }
+type FiveBits = Int where 1 <= it < 32
+
+test "a stay that's all on the card gets no cash, however check-out's papers divide it" (
+  folios: List<Folio>,
+  deposit: Paid?,
+  is_foreign: Bool,
+) {
+  var statement = Statement {}, papers = List<Receipt>()
+  for at, day in [1, 60, 97, 101, 112] {
+    statement.charges.push(samples.charge(day, "HILTON", Money.units(10_000 << at)))
+  }
+
+  // The first charge may have a receipt from its own day, in place of one from check-out.
+  if deposit is some(paid) { papers.push(samples.receipt(0, "Hilton", :hotel, 100, paid)) }
+  for folio in folios.first_items(4) {
+    if folio.bits == 1 and deposit is not none { continue }
+    paper = samples.receipt(100, "Hilton", :hotel, Money.units(10_000 * folio.bits), folio.paid)
+    papers.push(Receipt { ..paper, number: "{folio.bits}" })
+  }
+
+  if is_foreign { papers = papers.map(samples.in_euros) }
+  expect cash_due(reconcile(Policy {}, statement, papers)) == 0
+}
+
 data Paper { has_statement_name: Bool, has_tip: Bool, is_foreign: Bool, paid: Paid }
 
 test "a dinner that's on the card gets no cash, whichever of its papers are submitted" (

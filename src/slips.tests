@@ -41,6 +41,38 @@ test "a second room at the same price isn't paid by the first one's charges" {
   expect other_paper_of_last([charge(51, "HILTON", 800)], rooms, [0]) is none
 }
 
+test "a paper from check-out is found if its charges include one of another amount's from that day" {
+  bill = Receipt { ..receipt(50, "Hilton", each(:hotel, :other), 800), number: "1" }
+  paper = Receipt { ..hilton(50, 200), number: each(none, "2") }
+  deposit = Charge { ..charge(41, "HILTON", 200), id: "deposit" }
+  charges = [deposit, charge(51, "HILTON", 600)]
+  (slip, is_found) = each(
+    (paper, true),
+    (in_euros(hilton(50, 210)), true),
+    (in_euros(hilton(50, 211)), false),
+    (hilton(50, 200.01), false),
+    (hilton(each(49, 51), 200), false),
+    (samples.apart(paper, deposit), false),
+    (receipt(50, "Hyatt", :hotel, 200), false),
+    (receipt(50, "Hilton", :restaurant, 200), false),
+  )
+  expect (other_paper_of_last(charges, [bill, slip], [0, 0]) == 0) == is_found
+}
+
+test "its charges are within the limits on days, and one for nothing isn't a piece" {
+  (day, is_found) = each((-71, false), (-70, true), (80, true), (81, false))
+  charges = [charge(day, "HILTON", 200), samples.given(charge(51, "HILTON", 0), 0)]
+  papers = [samples.decided(hilton(50, 900)), hilton(50, 200)]
+  expect (other_paper_of_last(charges, papers, [0, 0]) == 0) == is_found
+  expect other_paper_of_last(charges, papers, [none, 0]) is none
+}
+
+test "it's the first such receipt, though nearer charges add up too" {
+  charges = [1, 10, 20, 30].map(day => charge(day, "HILTON", if day == 1 { 300 } else { 200 }))
+  papers = [hilton(30, 200), hilton(50, 300), hilton(50, 900), hilton(50, 700), hilton(50, 200)]
+  expect other_paper_of_last(charges, papers, [1, 2, 3, 0]) == 2
+}
+
 test "a slip under the statement's name has the bill's day and amount, and no other number" {
   bill = Receipt { ..in_euros(receipt(1, "French Rail", :train, 100)), number: "1" }
   slip = Receipt { ..bill, merchant: "SNCF", number: none }
