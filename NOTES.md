@@ -72,6 +72,9 @@ The clerk's decisions, which README.md describes, outrank these.
 - A hotel's cash receipt is held if it's for one piece of a bill that's on its owner's card. So is a cash
   bill whose pieces are on the card with their own receipts, if the last was paid at check-out. Both are
   listed as claimed twice, whatever their numbers.
+- Failing those, a hotel's unmatched cash receipt is held if one or more of its owner's charges from that hotel
+  add up to it, as a bill's pieces do, and one of them went to a receipt with the same date but another amount.
+  It looks like the first such receipt by id, whatever their numbers. A held bill takes no leftover charges.
 - A person's repeated receipt supports a second charge only if that's for the same amount as the
   first. Receipts with the same number never support both.
 - A cash receipt is held if a colleague has a charge with no receipt, in time, for the same merchant

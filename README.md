@@ -123,7 +123,8 @@ These are bad input:
 
   And if a bill and its slip both say card, each can support a charge at that merchant.
 - A receipt with no number may hold two with different numbers as its copies.
-- A regular guest's cash night may be held, if it equals a piece of a card bill at that hotel. So may any
+- A regular guest's cash night may be held, if it equals a piece of a card bill at that hotel. So may a second
+  room, if some of that hotel's charges happen to add up to it with one of the first room's. So may any
   cash receipt that equals one of several charges from its merchant that the clerk gave to another.
 
 ## What's proved

@@ -2,8 +2,9 @@
 import ./expenses { Amount, Money, Receipt }
 import ./policy { Policy }
 
-// `days` counts from check-out, and is negative for a deposit.
-pub data Piece { charge: Size, amount: Amount, days: Int }
+// `days` counts from check-out, and is negative for a deposit. A search may be for the `rival`
+// receipts that have some of the charges, and then a set with the first of them beats any other.
+pub data Piece { charge: Size, amount: Amount, days: Int, rival: Size? = none }
 
 // With `must_add_up`, the pieces have to explain the bill. Otherwise they only have to come close.
 // With `must_be_timely`, one of them has to post around check-out.
@@ -13,7 +14,13 @@ pub data Demands { must_add_up: Bool, must_be_timely: Bool }
 const freely_combined = 12
 
 // What matters about a set of pieces. `nearest` and `farthest` are days from check-out.
-data Tally { total: Money = 0, count: Int = 0, nearest: Int = Int.max_value(), farthest: Int = 0 }
+data Tally {
+  total: Money = 0,
+  count: Int = 0,
+  nearest: Int = Int.max_value(),
+  farthest: Int = 0,
+  first_rival: Int = Int.max_value(),
+}
 
 fn Tally.plus(self, piece: Piece) -> Tally {
   Tally {
@@ -21,10 +28,11 @@ fn Tally.plus(self, piece: Piece) -> Tally {
     count: @count + 1,
     nearest: min(@nearest, piece.days.abs()),
     farthest: max(@farthest, piece.days.abs()),
+    first_rival: if piece.rival is some(rival) { min(@first_rival, rival) } else { @first_rival },
   }
 }
 
-type Score = (Money, Int, Money, Int)
+type Score = (Int, Money, Int, Money, Int)
 
 type Search {
   policy: Policy,
@@ -119,8 +127,8 @@ fn Search.consider(edit self, pieces: [Piece], tally: Tally) {
   @best_score = score
 }
 
-// Lower is better. The least money left unexplained comes first, then the shortest reach from
-// check-out, the nearest to the reference rate, and the fewest pieces.
+// Lower is better. After the first rival comes the least money left unexplained, then the shortest
+// reach from check-out, the nearest to the reference rate, and the fewest pieces.
 fn Search.score(self, tally: Tally) -> Score? {
   short = @policy.lowest_worth(@bill) - tally.total
   over = tally.total - @policy.highest_worth(@bill)
@@ -128,5 +136,5 @@ fn Search.score(self, tally: Tally) -> Score? {
   if @demands.must_add_up and unexplained > 0 { return none }
   if @demands.must_be_timely and tally.nearest > @policy.days_around_check_out() { return none }
   if not policy.is_comparable(@bill, tally.total) { return none }
-  (unexplained, tally.farthest, (tally.total - @bill.amount).abs(), tally.count)
+  (tally.first_rival, unexplained, tally.farthest, (tally.total - @bill.amount).abs(), tally.count)
 }

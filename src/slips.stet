@@ -115,7 +115,8 @@ pub fn Slips.other_paper(self, at: Size) -> Size? {
   }
 
   if @decided_bill(at) is some(other) { return other }
-  if receipt.category is :hotel { @receipt_of_piece(at) } else { none }
+  if receipt.category is not :hotel { return none }
+  @receipt_of_piece(at) else @overlapping_paper(at)
 }
 
 // Says whether a matched bill was paid in pieces that could hold this receipt. Unless it's a
@@ -177,6 +178,39 @@ fn Slips.receipt_of_piece(self, bill_at: Size) -> Size? {
   }
 
   none
+}
+
+// A stay's papers may all be dated at check-out, and divide its charges in different ways. Returns
+// the first receipt from that day that has one of this paper's pieces. One for the same amount is
+// left out, as it's either a copy or for a second room.
+fn Slips.overlapping_paper(self, at: Size) -> Size? {
+  proved require ledger.is_hotel(@lists.receipts, at)
+  claim if result is some(other) {
+    shares_charge(@lists.receipts[at], other, @lists, @policy, @paid_by)
+  }
+
+  paper = @lists.receipts[at]
+  var candidates = List<Piece>()
+  charges = @charges_from_merchant(at, -@policy.days_for_deposit())
+  for found in charges {
+    charge = @lists.charges[found]
+    if charge.amount == 0 { continue }
+    is_rival = @paid_by[found] is some(other)
+      and @lists.receipts[other].date == paper.date
+      and @lists.receipts[other].amount != paper.amount
+    candidates.push(Piece {
+      charge: found,
+      amount: charge.amount,
+      days: policy.delay(paper, charge),
+      rival: if is_rival { @paid_by[found] } else { none },
+    })
+  }
+
+  if candidates.all(piece => piece.rival is none) { return none }
+
+  demands = Demands { must_add_up: true, must_be_timely: false }
+  pieces = hotels.choose(@policy, paper, candidates, demands)
+  pieces.filter_map(piece => piece.rival).min()
 }
 
 // Returns when a charge was paid, as near as is known, or none if it belongs to another bill.

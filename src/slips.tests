@@ -61,10 +61,11 @@ test "a paper from check-out is found if its charges include one of another amou
 
 test "its charges are within the limits on days, and one for nothing isn't a piece" {
   (day, is_found) = each((-71, false), (-70, true), (80, true), (81, false))
-  charges = [charge(day, "HILTON", 200), samples.given(charge(51, "HILTON", 0), 0)]
+  free = samples.given(charge(51, "HILTON", 0), 0)
+  charges = [charge(day, "HILTON", 200), free, free]
   papers = [samples.decided(hilton(50, 900)), hilton(50, 200)]
-  expect (other_paper_of_last(charges, papers, [0, 0]) == 0) == is_found
-  expect other_paper_of_last(charges, papers, [none, 0]) is none
+  expect (other_paper_of_last(charges, papers, [0, 0, 0]) == 0) == is_found
+  expect other_paper_of_last(charges, papers, [none, 0, 0]) is none
 }
 
 test "it's the first such receipt, though nearer charges add up too" {
