@@ -1475,3 +1475,78 @@ test "a stay isn't paid again because its balance took two charges" with scenari
     """
   expect_plain(statement, papers, stdout)
 }
+
+test "a colleague's copy of a bill isn't paid beside its deposit, even if it comes first"
+    with scenarios {
+  statement = """
+    id,employee,date,merchant,amount
+    C1,Ann,2026-02-10,HILTON CHICAGO,200.00
+    """
+  papers = """
+    id,employee,date,merchant,category,paid,amount,currency,number
+    R1,Bob,2026-03-05,Hilton,hotel,cash,812.40,,777
+    R2,Ann,2026-03-05,Hilton,hotel,cash,812.40,,777
+    """
+  stdout = """
+    Ann
+      Card: 200.00 charged = 200.00 supported + 0.00 unsupported
+      Charges lacking receipts: none
+      Cash to reimburse: none
+      Apparently claimed twice: none
+      Claimed as cash, but on the card: 812.40
+        R2  2026-03-05  Hilton  812.40  charged as C1
+      Matches to check: 200.00
+        C1  2026-02-10  HILTON CHICAGO  200.00  R2 (Hilton, 812.40): same merchant, but the amounts differ
+
+    Bob
+      Card: 0.00 charged = 0.00 supported + 0.00 unsupported
+      Charges lacking receipts: none
+      Cash to reimburse: none
+      Apparently claimed twice: 812.40
+        R1  2026-03-05  Hilton  812.40  looks like Ann's R2
+
+    """
+  expect_plain(statement, papers, stdout)
+}
+
+test "a copy of a held piece or slip isn't paid, even if it comes first" with scenarios {
+  statement = """
+    id,employee,date,merchant,amount
+    C1,Ann,2026-03-03,DELTA AIR,400.00
+    C2,Ann,2026-03-03,DELTA AIR,35.00
+    C3,Ann,2026-03-11,LUIGIS,60.00
+    """
+  papers = """
+    id,employee,date,merchant,category,paid,amount,currency,number
+    R1,Ann,2026-03-02,Delta,flight,card,435.00,,
+    R2,Bob,2026-03-02,Delta,flight,cash,400.00,,777
+    R3,Ann,2026-03-02,Delta,flight,cash,400.00,,777
+    R4,Bob,2026-03-10,Luigi's,restaurant,cash,50.00,,
+    R5,Ann,2026-03-10,Luigi's,restaurant,cash,50.00,,
+    R6,Ann,2026-03-10,Luigi's,restaurant,card,60.00,,
+    """
+  stdout = """
+    Ann
+      Card: 495.00 charged = 495.00 supported + 0.00 unsupported
+      Charges lacking receipts: none
+      Cash to reimburse: none
+      Apparently claimed twice: 450.00
+        R3  2026-03-02  Delta    400.00  looks like Ann's R1
+        R5  2026-03-10  Luigi's   50.00  looks like Ann's R6
+
+    Bob
+      Card: 0.00 charged = 0.00 supported + 0.00 unsupported
+      Charges lacking receipts: none
+      Cash to reimburse: none
+      Apparently claimed twice: 450.00
+        R2  2026-03-02  Delta    400.00  looks like Ann's R3
+        R4  2026-03-10  Luigi's   50.00  looks like Ann's R5
+
+    """
+  with_tool(() => {
+    write_file("charges", statement)
+    write_file("receipts", papers)
+    write_file("decisions", "decision,receipt,charge\nmatch,R1,C1\nmatch,R1,C2\n")
+    expect run_command("charges receipts --decisions decisions") == CommandResult { stdout }
+  })
+}
