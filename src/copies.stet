@@ -110,6 +110,17 @@ pub spec fn are_one_paper(lists: Lists, first: Int, second: Int) -> Bool {
     and lists.receipts[second].number is not none
 }
 
+// Says that this receipt is the bill or slip of a matched one with a similar name.
+pub spec fn has_matched_bill(lists: Lists, rules: Policy, at: Int, paid_by: [Size?]) -> Bool {
+  receipt = lists.receipts.get(at) else return false
+  any other, bill in lists.receipts {
+    paid_by.has(other)
+      and not bill.is_rejected()
+      and fit_as_bill_and_slip(rules, receipt, bill)
+      and lists.receipt_names[at].resembles(lists.receipt_names[other])
+  }
+}
+
 pub fn Copies.new(rules: Policy, lists: Lists) -> Copies {
   claim result.policy == rules and identical(result.lists, lists)
 

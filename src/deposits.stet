@@ -43,8 +43,8 @@ pub fn match_leftovers(
   }
 }
 
-// Says that if this is a hotel bill that's reimbursed or waiting, something accounts for every
-// charge from that hotel that could be part of it.
+// Says that if this is a hotel bill that's reimbursed or waiting, or is held as the copy of one
+// that's reimbursed, something accounts for every charge from that hotel that could be part of it.
 pub spec fn has_no_leftover(
   bill_at: Int,
   books: Ledger,
@@ -54,7 +54,10 @@ pub spec fn has_no_leftover(
 ) -> Bool {
   bill = books.receipts.get(bill_at) else return false
   hotel = lists.receipt_names.get(bill_at) else return false
-  if bill.category is not :hotel or books.outcomes[bill_at] is :on_card | :held { return true }
+  is_off_card = books.outcomes[bill_at] is not :on_card | :held
+    or (held.get(bill_at) is some(some(:copy_of(first)))
+      and books.outcomes.get(first) == :reimbursed)
+  if bill.category is not :hotel or not is_off_card { return true }
 
   every at, charge in books.charges {
     if ledger.may_support(bill, charge, books.policy)

@@ -55,7 +55,7 @@ pub fn settle(rules: Policy, lists: Lists, refunded: [Charge]) -> Settlement {
     }
   }
 
-  // A hotel bill is never reimbursed beside a charge that it could take.
+  // A hotel bill is never reimbursed beside a charge that it, or a copy that it holds, could take.
   claim every at in 0..lists.receipts.size {
     deposits.has_no_leftover(at, result.books, lists, learning.learn(rules, lists), result.holds)
   }
@@ -70,6 +70,19 @@ pub fn settle(rules: Policy, lists: Lists, refunded: [Charge]) -> Settlement {
         lists.receipts[at].decision is some(:pay)
           or (lists.receipts[other].decision is some(:pay) and at < other)
           or others is not :reimbursed | :on_card
+      }
+    }
+  }
+
+  // Nor is it if a copy of it is the bill, slip or piece of a matched receipt.
+  claim every at, outcome in result.books.outcomes {
+    every other, hold in result.holds {
+      if outcome is :reimbursed
+          and lists.receipts[at].decision is none
+          and lists.receipts[other].decision is none
+          and copies.are_one_purchase(lists, rules, at, other) {
+        hold is not some(:charged_under(_))
+          and not copies.has_matched_bill(lists, rules, other, result.books.paid_by())
       }
     }
   }

@@ -205,6 +205,32 @@ test "submitting a receipt again as cash gets it no second payment" (
   }
 }
 
+test "a colleague's copy of a paper that's on the card isn't paid, wherever it comes" (
+  charged: List<(When, Price)>,
+  claimed: List<(When, Price, Paid)>,
+) {
+  merchant = each(Merchant.all)
+  var statement = Statement {}, receipts = List<Receipt>()
+  for at, (when, price) in charged.first_items(3) {
+    statement.charges.push(Drawn { person: :ann, when, merchant, price }.charge("C{at}"))
+  }
+
+  for at, (when, price, paid) in claimed.first_items(5) {
+    receipts.push(Drawn { person: :ann, when, merchant, price }.receipt("R{at}", paid))
+  }
+
+  anns = reconcile(Policy {}, statement, receipts).first() else return
+  for at, line in anns.receipts {
+    paper = line.copy_of?.id else line.id
+    if not anns.charges.any(charge => charge.receipt == paper) { continue }
+    for place in 0..=receipts.size {
+      var all = copy receipts
+      all.insert(place, Receipt { ..receipts[at], id: "R", employee: Employee("Bob"), paid: :cash })
+      expect cash_due(reconcile(Policy {}, statement, all)[1..]) == 0
+    }
+  }
+}
+
 test "with no card and no repeats, every cash receipt is paid" (drawn: List<Drawn>) {
   var receipts = List<Receipt>()
   for at, one in drawn {
