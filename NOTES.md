@@ -25,6 +25,8 @@ None. What the owner has settled is in README.md.
 13. `--petty` doesn't change which receipts are copies of one that's worth more than its amount.
 14. Nor does it change which of one person's receipts are copies of each other.
 15. Nor whether two receipts with the same number are copies.
+16. Unless the clerk decides otherwise, cash isn't paid for a copy of a receipt that's matched, or is held
+    as a matched one's bill, slip or piece.
 
 ## Other rules
 The clerk's decisions, which README.md describes, outrank these.
@@ -57,11 +59,14 @@ The clerk's decisions, which README.md describes, outrank these.
   for. It takes the nearest to check-out first, and skips any that would take their total past its worth,
   which for a foreign bill includes the margin. Earlier bills choose first, and ties go by date and id.
   These are matches to check, and the bill's other papers are then held like any matched bill's.
+- A bill that's only held because a copy comes first takes leftover charges in its own turn, if that copy would
+  be reimbursed or left waiting, and both say cash or both say card. Of several copies, only one takes any.
 - Foreign cash is reimbursed at the reference rate, to the nearest cent.
 - On a foreign charge, only what's above the highest plausible rate counts as a tip.
 - A card receipt with no charge is listed as waiting, and is never reimbursed.
-- Of several copies, the one that counts is the matched one, or else a card one, or else the first by
-  date and id. Copies are found across employees. Different numbers show that two aren't copies.
+- Of several copies, the one that counts is the matched one, or else a card one, or else one that's a matched
+  receipt's bill, slip or piece, or else the first by date and id. The others look like it. Copies are found
+  across employees. Different numbers show that two aren't copies.
 - Two employees' receipts aren't copies if each is worth no more than `--petty`, unless they have the same
   number. A foreign receipt's worth has no margin here.
 - A receipt's number is compared without its case, spaces, punctuation or leading zeros. A cell with no
@@ -74,7 +79,7 @@ The clerk's decisions, which README.md describes, outrank these.
   listed as claimed twice, whatever their numbers.
 - Failing those, a hotel's unmatched cash receipt is held if one or more of its owner's charges from that hotel
   add up to it, as a bill's pieces do, and one of them went to a receipt with the same date but another amount.
-  It looks like the first such receipt by id, whatever their numbers. A held bill takes no leftover charges.
+  It looks like the first such receipt by id, whatever their numbers. It then takes no leftover charges.
 - A person's repeated receipt supports a second charge only if that's for the same amount as the
   first. Receipts with the same number never support both.
 - A cash receipt is held if a colleague has a charge with no receipt, in time, for the same merchant

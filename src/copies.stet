@@ -1,6 +1,6 @@
 // Finds receipts that seem to be for the same purchase.
 import time
-import ./expenses { Money, Receipt }
+import ./expenses { Money, Paid, Receipt }
 import ./lists { Lists }
 import ./policy { Policy }
 
@@ -18,12 +18,11 @@ type Clue =
   | number_and_day(Text, time.Date)
   | number_and_price(Text, Price)
 
-// These are the clues that can reveal a claim for the same purchase.
-spec fn is_main_clue(receipt: Receipt, clue: Clue) -> Bool {
+spec fn has_clue(receipt: Receipt, clue: Clue) -> Bool {
   if receipt.is_rejected() { return false }
   match clue {
     :day_and_price(date, cost) => date == receipt.date and cost == price(receipt)
-    :day_and_owner(_, _) => false
+    :day_and_owner(date, owner) => date == receipt.date and owner == receipt.employee.key
     :number_and_day(number, date) => receipt.number == number and date == receipt.date
     :number_and_price(number, cost) => receipt.number == number and cost == price(receipt)
   }
@@ -31,7 +30,7 @@ spec fn is_main_clue(receipt: Receipt, clue: Clue) -> Bool {
 
 fn clues(receipt: Receipt) -> List<Clue> {
   claim every clue: Clue {
-    if is_main_clue(receipt, clue) { result.has(clue) }
+    if has_clue(receipt, clue) { result.has(clue) }
   }
 
   claim result.is_empty() == receipt.is_rejected()
@@ -64,7 +63,7 @@ spec fn is_filed(by_clue: Map<Clue, List<Size>>, clue: Clue, at: Int) -> Bool {
 spec fn is_indexed(receipts: [Receipt], by_clue: Map<Clue, List<Size>>) -> Bool {
   every at, receipt in receipts {
     every clue: Clue {
-      if is_main_clue(receipt, clue) { is_filed(by_clue, clue, at) }
+      if has_clue(receipt, clue) { is_filed(by_clue, clue, at) }
     }
   }
 }
@@ -252,23 +251,57 @@ pub fn Copies.twins(self, at: Size) -> List<Size> {
   })
 }
 
-// Of several copies, the lowest rank is the original: one that's matched, or else one that's said
-// to be on the card, or else the first. So a cash copy of a card receipt is never the one that
-// counts.
-fn Copies.rank(self, at: Size, is_matched: [Bool]) -> (Int, Size) {
-  (if is_matched[at] { 0 } else if @lists.receipts[at].paid is :card { 1 } else { 2 }, at)
+// Returns the other receipts that claim the same purchase.
+pub fn Copies.copies_of(self, at: Size) -> List<Size> {
+  require at < @lists.receipts.size
+  claim every other in result { other < @lists.receipts.size }
+  claim every other in 0..@lists.receipts.size {
+    result.has(other) == (other != at and are_one_purchase(@lists, @policy, at, other))
+  }
+
+  @near(at).filter(other => other != at and @are_alike(at, other))
 }
 
-// Says that all of this receipt's copies are unmatched, and rank after it.
-pub spec fn comes_first(lists: Lists, rules: Policy, at: Int, is_matched: [Bool]) -> Bool {
-  every other, receipt in lists.receipts {
+// Returns a matched receipt that this one is the bill or slip of.
+pub fn Copies.matched_bill(self, at: Size, is_matched: [Bool]) -> Size? {
+  require is_matched.size == @lists.receipts.size and at < is_matched.size
+  claim if result is some(other) {
+    other < is_matched.size and is_matched[other] and is_slip(@lists, @policy, at, other)
+  } else {
+    every other, bill in @lists.receipts {
+      not is_matched[other] or bill.is_rejected() or not @are_bill_and_slip(at, other)
+    }
+  }
+
+  receipt = @lists.receipts[at]
+  same_day = try @by_clue.get(:day_and_owner(receipt.date, receipt.employee.key))
+  same_day.first_where(other => is_matched[other] and @are_bill_and_slip(at, other))
+}
+
+// Of several copies, the original is the first with the best standing. So a cash copy never counts
+// before what's on the card, or before a `second_paper`: a matched receipt's bill, slip or piece.
+pub type Standing = matched | card | second_paper | cash
+
+pub table standing(is_matched: Bool, paid: Paid, is_second_paper: Bool) -> Standing {
+  true  | _     | _     => :matched
+  false | :card | _     => :card
+  false | :cash | true  => :second_paper
+  false | :cash | false => :cash
+}
+
+pub fn rank(at: Size, rating: Standing) -> (Int, Size) { (Int(rating), at) }
+
+// Says that `first` ranks no later than any copy of this receipt.
+pub spec fn comes_first(
+  lists: Lists,
+  rules: Policy,
+  at: Size,
+  first: Size,
+  standings: [Standing],
+) -> Bool {
+  first < standings.size and every other, rating in standings {
     if are_one_purchase(lists, rules, at, other) {
-      is_matched.get(other) == false
-        and if receipt.paid == lists.receipts[at].paid {
-          other >= at
-        } else {
-          receipt.paid is :cash
-        }
+      rank(first, standings[first]) <= rank(other, rating)
     }
   }
 }
@@ -281,25 +314,32 @@ pub proof fn is_mutual(lists: Lists, rules: Policy) {
   }
 }
 
-// Says that there's a reason to hold this receipt as a copy of `other`. The original always comes
-// before its copy, so receipts can't hold each other and leave nobody paid.
-pub spec fn is_copy(
-  lists: Lists,
-  rules: Policy,
-  at: Int,
-  other: Int,
-  is_other_matched: Bool,
-) -> Bool {
+// Says that two of one person's receipts could be a bill and its slip.
+pub spec fn is_slip(lists: Lists, rules: Policy, at: Int, other: Int) -> Bool {
   a = lists.receipts.get(at) else return false
   b = lists.receipts.get(other) else return false
-  comes_before = is_other_matched or if a.paid == b.paid { other < at } else { b.paid is :card }
-  is_slip = (is_other_matched or b.paid is :card)
+  not b.is_rejected()
     and a.employee.key == b.employee.key
     and a.date == b.date
     and (a.number is none or b.number is none or a.number == b.number)
     and lists.receipt_names[at].resembles(lists.receipt_names[other])
     and (rules.explains(a, b.amount) or rules.explains(b, a.amount))
-  comes_before and not b.is_rejected() and (are_one_purchase(lists, rules, at, other) or is_slip)
+}
+
+// Says that there's a reason to hold this receipt as a copy of `other`, given the standing of each.
+// The original always ranks before its copy, so receipts can't hold each other and leave nobody
+// paid.
+pub spec fn is_copy(
+  lists: Lists,
+  rules: Policy,
+  at: Size,
+  other: Size,
+  own: Standing,
+  others: Standing,
+) -> Bool {
+  rank(other, others) < rank(at, own)
+    and (are_one_purchase(lists, rules, at, other)
+      or (others is :matched | :card and is_slip(lists, rules, at, other)))
 }
 
 // The petty amount changes nothing for a receipt that's worth more, between one person's own, or
@@ -312,49 +352,39 @@ pub proof fn petty_changes_no_others(lists: Lists, rules: Policy) {
           or (a.number is not none and a.number == b.number)
           or (rules.petty is some(limit) and max(a.amount, b.amount) > limit) {
         are_one_purchase(lists, rules, at, other) == are_one_purchase(lists, without, at, other)
-          and every is_matched: Bool {
-            is_copy(lists, rules, at, other, is_matched)
-              == is_copy(lists, without, at, other, is_matched)
-          }
+          and is_slip(lists, rules, at, other) == is_slip(lists, without, at, other)
       }
     }
   }
 }
 
-// Matching the original never takes that reason away.
-pub proof fn stay_copies(lists: Lists, rules: Policy) {
-  claim every at: Int, other: Int {
-    if is_copy(lists, rules, at, other, false) { is_copy(lists, rules, at, other, true) }
-  }
-}
-
 // Returns the receipt that this one apparently claims a second time, if there is one.
-pub fn Copies.original_of(self, at: Size, is_matched: [Bool]) -> Size? {
-  require is_matched.size == @lists.receipts.size and at < is_matched.size
+pub fn Copies.original_of(self, at: Size, standings: [Standing]) -> Size? {
+  require standings.size == @lists.receipts.size and at < standings.size
 
-  claim if result is none and not is_matched[at] { comes_first(@lists, @policy, at, is_matched) }
+  claim standings[at] is :matched or comes_first(@lists, @policy, at, result else at, standings)
 
   claim if result is some(other) {
-    not is_matched[at]
-      and other < is_matched.size
-      and is_copy(@lists, @policy, at, other, is_matched[other])
+    standings[at] is not :matched
+      and other < standings.size
+      and is_copy(@lists, @policy, at, other, standings[at], standings[other])
   }
 
-  if is_matched[at] { return none }
+  if standings[at] is :matched { return none }
 
   var original = at
   others = @near(at)
   for done, other in others {
     invariant every earlier in others[..done] {
       if are_one_purchase(@lists, @policy, at, earlier) {
-        @rank(original, is_matched) <= @rank(earlier, is_matched)
+        rank(original, standings[original]) <= rank(earlier, standings[earlier])
       }
     }
 
-    if @rank(other, is_matched) >= @rank(original, is_matched) { continue }
+    if rank(other, standings[other]) >= rank(original, standings[original]) { continue }
 
     // Two cash receipts for similar amounts are more likely a taxi there and back.
-    is_on_card = is_matched[other] or @lists.receipts[other].paid is :card
+    is_on_card = standings[other] is :matched | :card
     if @are_alike(at, other) or (is_on_card and @are_bill_and_slip(at, other)) { original = other }
   }
 

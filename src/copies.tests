@@ -6,10 +6,11 @@ import ./samples { in_euros, march, receipt }
 fn originals(receipts: [Receipt], matched: [Int] = [], petty: Amount? = none) -> List<Int> {
   lists = Lists([], receipts)
   copies = Copies(Policy { petty }, lists)
-  is_matched = List.filled_by(receipts.size, at => matched.has(at))
+  standings =
+    List.filled_by(receipts.size, at => standing(matched.has(at), receipts[at].paid, false))
   List.filled_by(
     receipts.size,
-    at => copies.original_of(at, is_matched).map(found => Int(found)) else -1,
+    at => copies.original_of(at, standings).map(found => Int(found)) else -1,
   )
 }
 

@@ -1,5 +1,6 @@
 // A hotel bill that no round matched may still be partly on the card, as when only its deposit was
 // charged. This gives it the hotel's charges that are left, so that it isn't paid in full as cash.
+import ./copies { Copies }
 import ./expenses { Money }
 import ./holds { Hold }
 import ./learning { Directory }
@@ -12,22 +13,21 @@ import ./policy
 pub fn match_leftovers(
   edit books: Ledger,
   edit matches: List<Match?>,
-  lists: Lists,
+  alike: Copies,
   directory: Directory,
   held: [Hold?],
 ) {
-  proved require lists.charges == books.charges and lists.receipts == books.receipts
+  proved require alike.lists.charges == books.charges and alike.lists.receipts == books.receipts
   claim books.builds_on(old books) and books.refunds == (old books).refunds
   claim respects_holds(books, old books, held)
-  claim every at in 0..books.receipts.size { has_no_leftover(at, books, lists, directory, held) }
 
+  lists = alike.lists
   holding = charges_holding(held)
   for at, bill in lists.receipts {
     invariant books.builds_on(old books) and books.refunds == (old books).refunds
     invariant respects_holds(books, old books, held)
-    invariant every done in 0..at { has_no_leftover(done, books, lists, directory, held) }
 
-    if bill.category is not :hotel or books.outcomes[at] is :on_card | :held { continue }
+    if bill.category is not :hotel or books.outcomes[at] is :on_card { continue }
     leftovers = lists.charges_in_reach(bill, books.policy).filter(charge => {
       books.is_open(charge)
         and not holding.has(charge)
@@ -35,11 +35,26 @@ pub fn match_leftovers(
     })
 
     pieces = nearest_that_fit(books, at, leftovers)
-    if pieces.is_empty() { continue }
+    if pieces.is_empty() or not may_take(books, at, alike, held) { continue }
     books.rematch(at, pieces)
     for piece in pieces {
       matches[piece] = Match { receipt: at, basis: :partial_pieces, twin: none }
     }
+  }
+}
+
+// A bill may take leftovers if it would be reimbursed or left waiting. So may one that's only held
+// because such a copy comes first, since the charge may be on either's card. Only one of them does.
+fn may_take(books: Ledger, at: Size, alike: Copies, held: [Hold?]) -> Bool {
+  same = alike.copies_of(at)
+  if same.any(other => books.outcomes[other] is :on_card) { return false }
+  match held[at] {
+    none => true
+    some(:copy_of(original)) => books.outcomes[original] is not :on_card
+      and same.any(
+        other => held[other] is none and books.receipts[other].paid == books.receipts[at].paid
+      )
+    some(_) => false
   }
 }
 
@@ -71,11 +86,12 @@ pub spec fn has_no_leftover(
   }
 }
 
-// Says that receipts have only gone onto the card, and that no hold has lost its receipt or its
-// charge.
+// Says that receipts have only gone onto the card, and that no hold for a charge has lost its
+// receipt or that charge.
 spec fn respects_holds(books: Ledger, earlier: Ledger, held: [Hold?]) -> Bool {
   (every at, before in earlier.outcomes {
-    books.outcomes.get(at) == before or (before is not :held and books.outcomes.get(at) == :on_card)
+    books.outcomes.get(at) == before
+      or (held.get(at) is some(none | some(:copy_of(_))) and books.outcomes.get(at) == :on_card)
   })
     and every at, before in earlier.splits {
       books.splits.get(at) == before or not held.has(:on_other_card(at))

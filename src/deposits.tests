@@ -55,3 +55,34 @@ test "once a foreign bill has its deposit, its conversion isn't reimbursed" {
   papers = [in_euros(hilton(30, 800)), hilton(30, 810)]
   expect settled([charge(1, "HILTON", 200)], papers).outcomes == [:on_card, :held]
 }
+
+fn bobs(bill: Receipt) -> Receipt { Receipt { ..bill, employee: expenses.Employee("Bob") } }
+
+fn held(charges: [Charge], receipts: [Receipt]) -> List<Hold?> {
+  settlement.settle(Policy {}, Lists(charges, receipts), []).holds
+}
+
+test "a bill takes its deposit behind any copies, which then all look like it" {
+  bill = Receipt { ..hilton(30, 800), paid: each(:cash, :card), number: "7" }
+  first = each(bobs(bill), Receipt { ..bill, date: samples.march(-40) })
+  expect held([charge(1, "HILTON", 200)], [first, bobs(bill), bill])
+    == [:copy_of(2), :copy_of(2), none]
+}
+
+test "of two copies with a deposit on each card, only the first takes one" {
+  charges = [charge(1, "HILTON", 200), charge(1, "HILTON", 200, by: "Bob")]
+  expect settled(charges, [bobs(hilton(30, 800)), hilton(30, 800)]).paid_by() == [none, 0]
+}
+
+test "a copy takes nothing if it would be held wherever it came" {
+  bill = hilton(30, 800)
+  deposit = charge(1, "HILTON", 200)
+  expect held([deposit], [Receipt { ..bobs(bill), paid: :card }, bill]) == [none, :copy_of(0)]
+  expect held([deposit, charge(31, "HILTON", 800, by: "Cy")], [bobs(bill), bill])
+    == [:on_other_card(1), :copy_of(0)]
+}
+
+test "once a foreign bill has its deposit, an earlier copy of its conversion isn't reimbursed" {
+  papers = [in_euros(hilton(30, 800)), bobs(hilton(30, 810)), hilton(30, 810)]
+  expect held([charge(1, "HILTON", 200)], papers) == [none, :copy_of(2), :copy_of(0)]
+}

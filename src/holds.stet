@@ -1,7 +1,7 @@
 // Finds the unmatched receipts that seem to be paid for already.
 import time
 import ./assignment { Pair }
-import ./copies { Copies }
+import ./copies { Copies, Standing }
 import ./expenses { Amount, Receipt }
 import ./learning { Directory }
 import ./lists { Lists }
@@ -14,22 +14,47 @@ pub type Hold = copy_of(receipt: Size) | charged_under(receipt: Size) | on_other
 // the same merchant, which may rest on a learned name.
 pub spec fn is_justified(
   hold: Hold,
-  at: Int,
+  at: Size,
+  lists: Lists,
+  rules: Policy,
+  paid_by: [Size?],
+  other_papers: [Size?],
+) -> Bool {
+  receipt = lists.receipts.get(at) else return false
+  receipt.decision is none and not paid_by.has(at) and match hold {
+    :copy_of(other) => other < lists.receipts.size
+      and copies.is_copy(
+        lists,
+        rules,
+        at,
+        other,
+        standing_of(at, lists, paid_by, other_papers),
+        standing_of(other, lists, paid_by, other_papers),
+      )
+    :charged_under(other) => other_papers.get(at) == some(some(other))
+    :on_other_card(charge) =>
+      receipt.paid is :cash and is_on_other_card(receipt, charge, lists, rules, paid_by)
+  }
+}
+
+spec fn standing_of(at: Size, lists: Lists, paid_by: [Size?], other_papers: [Size?]) -> Standing {
+  receipt = lists.receipts.get(at) else return :cash
+  copies.standing(paid_by.has(at), receipt.paid, other_papers.get(at) is some(some(_)))
+}
+
+// Says that this cash receipt is the bill, slip or piece of `other`, which is matched.
+pub spec fn is_second_paper(
+  at: Size,
+  other: Size,
   lists: Lists,
   rules: Policy,
   paid_by: [Size?],
 ) -> Bool {
   receipt = lists.receipts.get(at) else return false
-  receipt.decision is none and match hold {
-    :copy_of(other) =>
-      not paid_by.has(at) and copies.is_copy(lists, rules, at, other, paid_by.has(other))
-    :charged_under(other) => not paid_by.has(at)
-      and receipt.paid is :cash
-      and slips.shares_charge(receipt, other, lists, rules, paid_by)
-    :on_other_card(charge_at) => not paid_by.has(at)
-      and receipt.paid is :cash
-      and is_on_other_card(receipt, charge_at, lists, rules, paid_by)
-  }
+  receipt.decision is none
+    and receipt.paid is :cash
+    and ((paid_by.has(other) and copies.is_slip(lists, rules, at, other))
+      or slips.shares_charge(receipt, other, lists, rules, paid_by))
 }
 
 spec fn is_on_other_card(
@@ -48,22 +73,6 @@ spec fn is_on_other_card(
     and -1 <= time.days_between(receipt.date, charge.posted) <= rules.posting_days
 }
 
-// Says that no hold was dropped or changed, and that each new one is justified.
-spec fn only_adds(
-  holds: [Hold?],
-  earlier: [Hold?],
-  lists: Lists,
-  rules: Policy,
-  paid_by: [Size?],
-) -> Bool {
-  holds.size == earlier.size and every at, hold in holds {
-    hold == earlier[at]
-      or (earlier[at] is none
-        and hold is some(reason)
-        and is_justified(reason, at, lists, rules, paid_by))
-  }
-}
-
 // Holds each cash receipt that seems to be on a colleague's card. `holds` has an entry for each
 // receipt, and `paid_by` has each charge's receipt, if it has one.
 pub fn add_other_cards(
@@ -74,8 +83,12 @@ pub fn add_other_cards(
   paid_by: [Size?],
 ) {
   require holds.size == lists.receipts.size
-  claim only_adds(holds, old holds, lists, rules, paid_by)
-  claim every at, hold in holds { hold == (old holds)[at] or hold is some(:on_other_card(_)) }
+  claim holds.size == (old holds).size and every at, hold in holds {
+    hold == (old holds)[at]
+      or ((old holds)[at] is none
+        and hold is some(:on_other_card(charge))
+        and is_justified(:on_other_card(charge), at, lists, rules, paid_by, []))
+  }
 
   is_matched = mark_matched(holds.size, paid_by)
   var unexplained = List<Size>()
@@ -97,57 +110,63 @@ pub fn add_other_cards(
   }
 }
 
-// Holds each receipt that's a copy of another, or is for a charge that another has. A receipt
-// that's held already keeps its reason.
-pub fn add_second_papers(
-  edit holds: List<Hold?>,
-  rules: Policy,
+// For each unmatched cash receipt, finds the matched one that it's the bill, slip or piece of, if
+// there is one. What was found earlier stays, even if its charge has been refunded since.
+pub fn find_other_papers(
+  edit other_papers: List<Size?>,
   alike: Copies,
   directory: Directory,
   paid_by: [Size?],
 ) {
-  require holds.size == alike.lists.receipts.size
-  proved require alike.policy == rules
-  claim only_adds(holds, old holds, alike.lists, rules, paid_by)
-  claim every at, hold in holds {
-    hold == (old holds)[at] or hold is not some(:on_other_card(_))
+  require other_papers.size == alike.lists.receipts.size
+  claim other_papers.size == (old other_papers).size and every at, found in other_papers {
+    found == (old other_papers)[at]
+      or (found is some(other) and is_second_paper(at, other, alike.lists, alike.policy, paid_by))
   }
 
-  // An unmatched receipt only goes unheld beside an unheld copy if the clerk has decided about
-  // it, or about the copy and that's unmatched and ranks after it.
-  claim every at, hold in holds {
-    every other, others in holds {
-      if hold is none
-          and others is none
-          and other != at
-          and copies.are_one_purchase(alike.lists, rules, at, other) {
-        paid_by.has(at)
-          or alike.lists.receipts[at].decision is not none
-          or (alike.lists.receipts[other].decision is not none
-            and not paid_by.has(other)
-            and (alike.lists.receipts[at].paid is :card or at < other))
-      }
+  claim every at, receipt in alike.lists.receipts {
+    if receipt.paid is :cash and receipt.decision is none and other_papers[at] is none {
+      paid_by.has(at) or not copies.has_matched_bill(alike.lists, alike.policy, at, paid_by)
     }
   }
 
-  // Each of two copies finds the other, so the later one is held.
-  proof copies.is_mutual(alike.lists, rules)
+  is_matched = mark_matched(other_papers.size, paid_by)
+  papers = Slips(alike.policy, alike.lists, directory, paid_by)
+  for at, receipt in alike.lists.receipts {
+    if is_matched[at] or receipt.paid is :card or receipt.decision is not none { continue }
+    if other_papers[at] is none {
+      other_papers[at] = alike.matched_bill(at, is_matched) else papers.other_paper(at)
+    }
+  }
+}
+
+// Holds each unmatched receipt that's a copy of another, or has another paper. Which copy counts
+// changes as more is found on the card, so only the holds for colleagues' charges are kept.
+pub fn hold_second_papers(
+  edit holds: List<Hold?>,
+  alike: Copies,
+  paid_by: [Size?],
+  other_papers: [Size?],
+) {
+  require holds.size == alike.lists.receipts.size and other_papers.size == holds.size
 
   is_matched = mark_matched(holds.size, paid_by)
-  papers = Slips(rules, alike.lists, directory, paid_by)
+  standings = List.filled_by(
+    holds.size,
+    at => copies.standing(
+      is_matched[at],
+      alike.lists.receipts[at].paid,
+      other_papers[at] is not none,
+    ),
+  )
   for at, receipt in alike.lists.receipts {
-    invariant every done in 0..at {
-      is_matched[done]
-        or holds[done] is not none
-        or alike.lists.receipts[done].decision is not none
-        or copies.comes_first(alike.lists, rules, done, is_matched)
-    }
-
-    if is_matched[at] or holds[at] is not none or receipt.decision is not none { continue }
-    if alike.original_of(at, is_matched) is some(original) {
-      holds[at] = :copy_of(original)
-    } else if receipt.paid is :cash and papers.other_paper(at) is some(other) {
-      holds[at] = :charged_under(other)
+    if holds[at] is some(:on_other_card(_)) { continue }
+    holds[at] = if is_matched[at] or receipt.decision is not none {
+      none
+    } else if alike.original_of(at, standings) is some(original) {
+      :copy_of(original)
+    } else {
+      other_papers[at].map(other => Hold.charged_under(other))
     }
   }
 }

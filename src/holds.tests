@@ -10,7 +10,10 @@ fn held(
   lists = Lists(charges, receipts)
   directory = learning.learn(rules, lists)
   var holds = List<Hold?>.filled(receipts.size, none)
-  add_second_papers(edit holds, rules, Copies(rules, lists), directory, paid_by)
+  var other_papers = List<Size?>.filled(receipts.size, none)
+  alike = Copies(rules, lists)
+  find_other_papers(edit other_papers, alike, directory, paid_by)
+  hold_second_papers(edit holds, alike, paid_by, other_papers)
   add_other_cards(edit holds, rules, lists, directory, paid_by)
   holds
 }
@@ -63,4 +66,25 @@ test "a receipt that's apart from its original's charge is still held as a copy"
   fare = charge(2, "AMTRAK", 88, by: "Bob")
   tickets = [bobs_ticket(1), samples.apart(bobs_ticket(1), fare)]
   expect held([fare], tickets, [0]) == [none, :copy_of(0)]
+}
+
+test "every copy of a held piece looks like it, unless the clerk says that it's apart" {
+  deposit = Charge { ..charge(2, "HILTON", 200), id: "deposit" }
+  charges = [deposit, charge(31, "HILTON", 600)]
+  [anns, bobs] = ["Ann", "Bob"].map(by => receipt(1, "Hilton", :hotel, 200, :cash, by))
+    else panic("there are two")
+  bill = receipt(30, "Hilton", :hotel, 800)
+  expect held(charges, [bobs, bobs, anns, anns, bill], [4, 4])
+    == [:copy_of(2), :copy_of(2), :charged_under(4), :copy_of(2), none]
+  expect held(charges, [bobs, samples.apart(anns, deposit), bill], [2, 2])
+    == [none, :copy_of(0), none]
+}
+
+test "a colleague's petty receipt isn't held beside a slip, unless it has the same number" {
+  (number, hold) = each((none, none), (some("7"), some(Hold.copy_of(1))))
+  bill = Receipt { ..receipt(1, "Luigi's", :restaurant, 50, :cash), number: "7" }
+  bobs = Receipt { ..bill, employee: expenses.Employee("Bob"), number }
+  papers = [bobs, bill, receipt(1, "Luigi's", :restaurant, 60)]
+  expect held([charge(2, "LUIGIS", 60)], papers, [2], Policy { petty: 50 })
+    == [hold, :copy_of(2), none]
 }

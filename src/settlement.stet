@@ -13,12 +13,14 @@ import ./policy { Policy }
 import ./recharges
 import ./refunds
 
-// `matches` has an entry for each charge, and `holds` for each receipt. `first_paid_by` has each
+// `matches` has an entry for each charge, and `holds` for each receipt. So has `other_papers`,
+// which is the matched receipt that it's the bill, slip or piece of. `first_paid_by` has each
 // charge's receipt from before any receipt moved or took leftovers.
 pub data Settlement {
   books: Ledger,
   matches: List<Match?>,
   holds: List<Hold?>,
+  other_papers: List<Size?>,
   first_paid_by: List<Size?>,
 }
 
@@ -113,14 +115,26 @@ pub fn settle(rules: Policy, lists: Lists, refunded: [Charge]) -> Settlement {
     }
   }
 
-  // A receipt is only held for a reason that the lists bear out. If that's another paper's charge,
-  // the charge may have been refunded since.
+  // A receipt is only held for a reason that the lists bear out.
   claim every at, hold in result.holds {
     if hold is some(reason) {
       result.books.outcomes[at] is :held
-        and (holds.is_justified(reason, at, lists, rules, result.books.paid_by())
-          or (reason is :charged_under(_)
-            and holds.is_justified(reason, at, lists, rules, result.first_paid_by)))
+        and holds.is_justified(
+          reason,
+          at,
+          lists,
+          rules,
+          result.books.paid_by(),
+          result.other_papers,
+        )
+    }
+  }
+
+  // If that's another paper's charge, the charge may have been refunded since.
+  claim every at, found in result.other_papers {
+    if found is some(other) {
+      holds.is_second_paper(at, other, lists, rules, result.books.paid_by())
+        or holds.is_second_paper(at, other, lists, rules, result.first_paid_by)
     }
   }
 
@@ -155,66 +169,25 @@ pub fn settle(rules: Policy, lists: Lists, refunded: [Charge]) -> Settlement {
     receipt.decision is not some(:match) or first_paid_by.has(at)
   }
 
-  // Being copies goes both ways, petty or not.
-  proof copies.is_mutual(lists, rules)
-
-  // Papers are held before any receipt moves, so that one for a refunded charge stays unpaid.
+  // Papers are found before any receipt moves, so that one for a refunded charge stays unpaid.
+  var other_papers = List<Size?>.filled(lists.receipts.size, none)
   var held = List<Hold?>.filled(lists.receipts.size, none)
-  holds.add_second_papers(edit held, rules, alike, directory, first_paid_by)
-
-  prove every at, hold in held {
-    every other, others in held {
-      if hold is none and others is none { not copies.are_one_paper(lists, at, other) }
-    }
-  }
+  holds.find_other_papers(edit other_papers, alike, directory, first_paid_by)
+  holds.hold_second_papers(edit held, alike, first_paid_by, other_papers)
 
   refunds.apply(edit books, lists, refunded)
   recharges.move_receipts(edit books, edit matches, alike, directory)
   holds.add_other_cards(edit held, rules, lists, directory, books.paid_by())
-  books.hold(held.map(hold => hold is not none))
-  deposits.match_leftovers(edit books, edit matches, lists, directory, held)
+  deposits.match_leftovers(edit books, edit matches, alike, directory, held)
 
   // A bill that has just been found on the card may have other papers.
   paid_by = books.paid_by()
-
-  // The earlier holds still stand, since receipts have only gone onto the card.
-  prove every at, hold in held { hold is none or not paid_by.has(at) }
-  prove every at in 0..lists.receipts.size { not first_paid_by.has(at) or paid_by.has(at) }
-
-  // Each copy had its reason under the first matches.
-  prove every at, hold in held {
-    if hold is some(:copy_of(other)) {
-      copies.is_copy(lists, rules, at, other, first_paid_by.has(other))
-    }
-  }
-
-  prove every at, hold in held {
-    if hold is some(:copy_of(other)) { copies.is_copy(lists, rules, at, other, paid_by.has(other)) }
-  } by {
-    // It keeps that reason if its original has been matched since.
-    copies.stay_copies(lists, rules)
-    if hold is some(:copy_of(other)) { prove not first_paid_by.has(other) or paid_by.has(other) }
-  }
-
-  prove every hold in held {
-    if hold is some(:on_other_card(charge)) { charge < paid_by.size and paid_by[charge] is none }
-  }
-
-  spec earlier = held
-  holds.add_second_papers(edit held, rules, alike, directory, paid_by)
-
-  // What accounted for a hotel's leftover charge still does.
-  prove every charge: Size {
-    if earlier.has(:on_other_card(charge)) { held.has(:on_other_card(charge)) }
-  }
-
+  holds.find_other_papers(edit other_papers, alike, directory, paid_by)
+  holds.hold_second_papers(edit held, alike, paid_by, other_papers)
   books.hold(held.map(hold => hold is not none))
   refunds.cancel_overcharges(edit books, lists)
 
-  prove books.paid_by() == paid_by
-  prove every at, outcome in books.outcomes { (outcome is :held) == (held[at] is not none) }
-
-  Settlement { books, matches, holds: held, first_paid_by }
+  Settlement { books, matches, holds: held, other_papers, first_paid_by }
 }
 
 // Says that two receipts have the same date, price and number.

@@ -169,9 +169,26 @@ fn Model.cancel_overcharge(edit self, refund: Size) {
   }
 }
 
+// The drawn receipts have no numbers.
+fn Model.copies(self, receipt: Size) -> List<Size> {
+  paper = @receipts[receipt]
+  List<Size>
+    .filled_by(@receipts.size, at => at)
+    .filter(at => Receipt { ..@receipts[at], employee: paper.employee, paid: paper.paid } == paper)
+}
+
+// Says whether it would be reimbursed or left waiting, if it came first among its copies.
+fn Model.is_free(self, receipt: Size, held: [Hold?]) -> Bool {
+  same = @copies(receipt)
+  is_slip = held[receipt] is some(:copy_of(other)) and @paid_by.has(other)
+  not same.any(at => @paid_by.has(at))
+    and not is_slip
+    and same.any(at => held[at] is none and @receipts[at].paid == @receipts[receipt].paid)
+}
+
 fn Model.take_deposits(edit self, bill: Size, held: [Hold?]) {
   paper = @receipts[bill]
-  if paper.category is not :hotel or held[bill] is not none or @paid_by.has(bill) { return }
+  if paper.category is not :hotel or not @is_free(bill, held) { return }
   for distance in 0..=120 {
     for at in @open(bill).filter(at => @days(bill, at).abs() == distance) {
       fits = @charges[at].merchant == paper.merchant
@@ -196,7 +213,9 @@ test "the steps after the matching agree with a plain model" (lines: List<Line>)
   }
 
   var held = List<Hold?>.filled(receipts.size, none)
-  holds.add_second_papers(edit held, Policy {}, alike, directory, model.paid_by)
+  var other_papers = List<Size?>.filled(receipts.size, none)
+  holds.find_other_papers(edit other_papers, alike, directory, model.paid_by)
+  holds.hold_second_papers(edit held, alike, model.paid_by, other_papers)
   for refund in 0..statement.refunds.size { model.cancel_what_lacks(refund) }
   for refund in 0..statement.refunds.size { model.move_receipt(refund, alike) }
   for refund in 0..statement.refunds.size { model.cancel_overcharge(refund) }
