@@ -1550,3 +1550,63 @@ test "a copy of a held piece or slip isn't paid, even if it comes first" with sc
     expect run_command("charges receipts --decisions decisions") == CommandResult { stdout }
   })
 }
+
+test "a prepaid stay isn't paid again, if its charge is up to twice its worth" with scenarios {
+  statement = """
+    id,employee,date,merchant,amount
+    C1,Ann,2026-02-10,HILTON CHICAGO,900.00
+    C2,Ann,2026-03-06,HILTON CHICAGO,-87.60
+    C3,Bob,2026-02-10,WESTIN BOSTON,700.00
+    C4,Bob,2026-02-20,WESTIN BOSTON,-700.00
+    C5,Cy,2026-02-10,HYATT DENVER,800.00
+    C6,Di,2026-02-10,OMNI DALLAS,600.01
+    """
+  papers = """
+    id,employee,date,merchant,category,paid,amount,currency,number
+    R1,Ann,2026-03-05,Hilton,hotel,cash,812.40,,
+    R2,Bob,2026-03-05,Westin,hotel,cash,640.15,,
+    R3,Cy,2026-03-05,Hyatt,hotel,card,400.00,,
+    R4,Di,2026-03-05,Omni,hotel,cash,300.00,,
+    """
+  stdout = """
+    Ann
+      Card: 900.00 charged = 900.00 supported + 0.00 unsupported
+      Charges lacking receipts: none
+      Cash to reimburse: none
+      Apparently claimed twice: none
+      Claimed as cash, but on the card: 812.40
+        R1  2026-03-05  Hilton  812.40  charged as C1
+      Refunds: 87.60
+        C2  2026-03-06  HILTON CHICAGO  87.60  set against C1
+      Matches to check: 900.00
+        C1  2026-02-10  HILTON CHICAGO  900.00  R1 (Hilton, 812.40): same merchant, but the amounts differ
+
+    Bob
+      Card: 700.00 charged = 700.00 supported + 0.00 unsupported
+      Charges lacking receipts: none
+      Cash to reimburse: 640.15
+        R2  2026-03-05  Westin  640.15
+      Apparently claimed twice: none
+      Refunds: 700.00
+        C4  2026-02-20  WESTIN BOSTON  700.00  set against C3
+
+    Cy
+      Card: 800.00 charged = 400.00 supported + 400.00 unsupported
+      Charges lacking receipts: 400.00
+        C5  2026-02-10  HYATT DENVER  400.00  R3 supports 400.00 of 800.00
+      Cash to reimburse: none
+      Apparently claimed twice: none
+      Matches to check: 800.00
+        C5  2026-02-10  HYATT DENVER  800.00  R3 (Hyatt, 400.00): same merchant, but the amounts differ
+
+    Di
+      Card: 600.01 charged = 0.00 supported + 600.01 unsupported
+      Charges lacking receipts: 600.01
+        C6  2026-02-10  OMNI DALLAS  600.01
+      Cash to reimburse: 300.00
+        R4  2026-03-05  Omni  300.00
+      Apparently claimed twice: none
+
+    """
+  expect_plain(statement, papers, stdout)
+}
