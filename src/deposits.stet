@@ -59,7 +59,7 @@ fn may_take(books: Ledger, at: Size, alike: Copies, held: [Hold?]) -> Bool {
 }
 
 // Says that if this is a hotel bill that's reimbursed or waiting, or is held as the copy of one
-// that's reimbursed, something accounts for every charge from that hotel that could be part of it.
+// that's reimbursed, something accounts for every charge from that hotel of up to twice its worth.
 pub spec fn has_no_leftover(
   bill_at: Int,
   books: Ledger,
@@ -76,7 +76,7 @@ pub spec fn has_no_leftover(
 
   every at, charge in books.charges {
     if ledger.may_support(bill, charge, books.policy)
-        and 0 < charge.amount <= books.policy.highest_worth(bill)
+        and 0 < charge.amount.units <= 2 * books.policy.highest_worth(bill).units
         and lists.charge_names.get(at) is some(name)
         and directory.agrees(name, hotel) {
       books.splits[at].receipt is not none

@@ -230,7 +230,7 @@ test "the steps after the matching agree with a plain model" (lines: List<Line>)
   }
 }
 
-test "no hotel's bill is paid, or waits, beside a smaller charge that nothing accounts for" (
+test "no hotel's bill is paid, or waits, beside a charge up to twice its size that's left over" (
   lines: List<Line>,
   rules: Policy,
 ) {
@@ -244,7 +244,7 @@ test "no hotel's bill is paid, or waits, beside a smaller charge that nothing ac
     for at, charge in statement.charges {
       days = time.days_between(bill.date, charge.posted)
       could_be_part = (charge.employee, charge.merchant) == (bill.employee, bill.merchant)
-        and charge.amount <= bill.amount
+        and charge.amount <= bill.amount * 2
         and -max(rules.deposit_days, 1) <= days <= max(rules.posting_days, rules.late_days)
       if could_be_part {
         expect settled.books.splits[at].receipt is not none
