@@ -19,8 +19,8 @@ None. What the owner has settled is in README.md.
 9. A refund only cancels a charge on the same card, is used only once, and never supports more than its
    own amount.
 10. The order of a file's rows never changes the answer, or whether there is one.
-11. A hotel bill is never reimbursed beside a leftover charge that it could take (see below), unless the
-    clerk said to pay it, or that the two are apart.
+11. A hotel bill is never reimbursed beside a leftover charge that it could take (see below), up to twice its
+    worth, unless the clerk said to pay it, or that the two are apart.
 12. Every decision is obeyed, or the run is refused.
 13. `--petty` doesn't change which receipts are copies of one that's worth more than its amount.
 14. Nor does it change which of one person's receipts are copies of each other.
@@ -39,7 +39,9 @@ The clerk's decisions, which README.md describes, outrank these.
 - Stronger evidence is matched first, and on the same evidence a card receipt comes before a cash one.
 - A charge may post one day before its receipt, because of time zones, whatever the limits are.
 - If the names agree and one amount is at most twice the other, they're matched though the difference
-  isn't explained. Any excess charge is unsupported, and none of the receipt is paid as cash.
+  isn't explained. The charge has to post from a day before the receipt to `--posting-days` after it:
+  `--late-days` is only for amounts that are explained. Only a hotel bill reaches further (see below). Any
+  excess charge is unsupported, and none of the receipt is paid as cash.
 - If the names differ, the amounts have to be the same, or the charge has to be the only one that a
   tip or a rate explains. A known merchant's charge only goes to another's receipt for the same odd
   cents. A charge that rival card receipts need goes to none of them, and not to a cash one either.
@@ -59,6 +61,9 @@ The clerk's decisions, which README.md describes, outrank these.
   for. It takes the nearest to check-out first, and skips any that would take their total past its worth,
   which for a foreign bill includes the margin. Earlier bills choose first, and ties go by date and id.
   These are matches to check, and the bill's other papers are then held like any matched bill's.
+- Once every bill has had those, one that would still be reimbursed or left waiting takes one leftover charge of
+  up to twice its worth, with the same limits on days, order, ties and flag. The refunds are then set as if it
+  had been matched from the start, so it may have one that an earlier charge would have had.
 - A bill that's only held because a copy comes first takes leftover charges in its own turn, if that copy would
   be reimbursed or left waiting, and both say cash or both say card. Of several copies, only one takes any.
 - Foreign cash is reimbursed at the reference rate, to the nearest cent.

@@ -98,8 +98,9 @@ These are bad input:
   a receipt with two of `match`, `pay` and `reject`, or matches for two copies with the same number
 
 ## Limits
-- A hotel bill with no other match takes its owner's leftover charges from that hotel, up to its worth, and
-  then none of it is reimbursed. This can take another stay's charge, so look at "Matches to check".
+- A hotel bill with no other match takes its owner's leftover charges from that hotel, up to its worth, or
+  else one of up to twice its worth, and then none of it is reimbursed. This can take another stay's charge, so
+  look at "Matches to check".
 - A cash receipt whose charge was refunded stays unpaid, since it may be for a canceled purchase.
 - Nothing is saved between runs. A receipt's charge or copy is only found if it's in the same files.
 - Only restaurants and taxis allow tips, and the default limits are those above.
@@ -176,7 +177,7 @@ payment's other papers, which is only tested. REVIEWS.md has cases where a paper
   charges, and receipts with the same date, price and number are never both paid. Decisions that pay such a
   copy, or match both, are refused.
 - A hotel bill isn't reimbursed, or left waiting, beside its owner's charge from that hotel that's above
-  0.00, within its worth and within the limits on days, unless a receipt, a refund or a colleague's held
+  0.00, up to twice its worth and within the limits on days, unless a receipt, a refund or a colleague's held
   receipt accounts for that charge, or the clerk said to pay the bill or that the two are apart.
 - A cash receipt is reimbursed in full unless it's matched, held or rejected. It's only held for one of these
   reasons:

@@ -1,5 +1,6 @@
-// A hotel bill that no round matched may still be partly on the card, as when only its deposit was
-// charged. This gives it the hotel's charges that are left, so that it isn't paid in full as cash.
+// A hotel bill that no round matched may still be on the card, as when only its deposit was
+// charged, or it was prepaid for more. This gives it the hotel's charges that are left, so that it
+// isn't paid in full as cash.
 import ./copies { Copies }
 import ./expenses { Money }
 import ./holds { Hold }
@@ -21,39 +22,82 @@ pub fn match_leftovers(
   claim books.builds_on(old books) and books.refunds == (old books).refunds
   claim respects_holds(books, old books, held)
 
-  lists = alike.lists
   holding = charges_holding(held)
-  for at, bill in lists.receipts {
+  var is_matched = books.outcomes.map(outcome => outcome is :on_card)
+  for at, bill in alike.lists.receipts {
     invariant books.builds_on(old books) and books.refunds == (old books).refunds
     invariant respects_holds(books, old books, held)
 
-    if bill.category is not :hotel or books.outcomes[at] is :on_card { continue }
-    leftovers = lists.charges_in_reach(bill, books.policy).filter(charge => {
-      books.is_open(charge)
-        and not holding.has(charge)
-        and directory.agrees(lists.charge_names[charge], lists.receipt_names[at])
-    })
-
-    pieces = nearest_that_fit(books, at, leftovers)
-    if pieces.is_empty() or not may_take(books, at, alike, held) { continue }
+    if bill.category is not :hotel or is_matched[at] { continue }
+    pieces = that_fit(books, at, leftovers(books, at, alike.lists, directory, holding))
+    if pieces.is_empty() or not may_take(at, is_matched, alike, held) { continue }
     books.rematch(at, pieces)
-    for piece in pieces {
-      matches[piece] = Match { receipt: at, basis: :partial_pieces, twin: none }
-    }
+    is_matched[at] = true
+    for piece in pieces { matches[piece] = leftover_match(at) }
   }
+}
+
+// Gives each bill that's still free one leftover charge of up to twice its worth, and says whether
+// any took one. They're added to the `matches` that the books began with, to be settled again.
+pub fn match_prepaid(
+  edit matches: List<Match?>,
+  books: Ledger,
+  alike: Copies,
+  directory: Directory,
+  held: [Hold?],
+) -> Bool {
+  proved require alike.lists.charges == books.charges and alike.lists.receipts == books.receipts
+
+  var taken = charges_holding(held), has_added = false
+  var is_matched = books.outcomes.map(outcome => outcome is :on_card)
+  for at, bill in alike.lists.receipts {
+    if bill.category is not :hotel or is_matched[at] { continue }
+    most = books.policy.highest_worth(bill) * 2
+    open = leftovers(books, at, alike.lists, directory, taken)
+    charge = open.first_where(found => books.charges[found].amount <= most) else continue
+    if not may_take(at, is_matched, alike, held) { continue }
+    matches[charge] = leftover_match(at)
+    is_matched[at] = true
+    _ = taken.add(charge)
+    has_added = true
+  }
+
+  has_added
+}
+
+fn leftover_match(bill: Size) -> Match {
+  Match { receipt: bill, basis: :partial_pieces, twin: none }
+}
+
+// Returns the open charges from this bill's hotel that aren't `taken`, going outward from
+// check-out.
+fn leftovers(
+  books: Ledger,
+  bill_at: Size,
+  lists: Lists,
+  directory: Directory,
+  taken: Set<Size>,
+) -> List<Size> {
+  bill = books.receipts[bill_at]
+  open = lists.charges_in_reach(bill, books.policy).filter(at => {
+    books.is_open(at)
+      and not taken.has(at)
+      and directory.agrees(lists.charge_names[at], lists.receipt_names[bill_at])
+  })
+
+  open.sorted_by(at => (policy.delay(bill, books.charges[at]).abs(), at))
 }
 
 // A bill may take leftovers if it would be reimbursed or left waiting. So may one that's only held
 // because such a copy comes first, since the charge may be on either's card. Only one of them does.
-fn may_take(books: Ledger, at: Size, alike: Copies, held: [Hold?]) -> Bool {
+fn may_take(at: Size, is_matched: [Bool], alike: Copies, held: [Hold?]) -> Bool {
+  receipts = alike.lists.receipts
   same = alike.copies_of(at)
-  if same.any(other => books.outcomes[other] is :on_card) { return false }
+  if same.any(other => is_matched[other]) { return false }
   match held[at] {
     none => true
-    some(:copy_of(original)) => books.outcomes[original] is not :on_card
-      and same.any(
-        other => held[other] is none and books.receipts[other].paid == books.receipts[at].paid
-      )
+    some(:copy_of(original)) => not is_matched[original]
+      and same.any(other => held[other] is none and receipts[other].paid == receipts[at].paid)
     some(_) => false
   }
 }
@@ -110,9 +154,8 @@ fn charges_holding(held: [Hold?]) -> Set<Size> {
   charges
 }
 
-// Goes outward from check-out, and skips any charge that would take the total past the bill's
-// worth.
-fn nearest_that_fit(books: Ledger, bill_at: Size, charges: [Size]) -> List<Size> {
+// Skips any charge that would take the total past the bill's worth.
+fn that_fit(books: Ledger, bill_at: Size, charges: [Size]) -> List<Size> {
   require bill_at < books.receipts.size
   proved require charges.all_distinct(at => at) and every at in charges { at < books.charges.size }
   spec worth = books.policy.highest_worth(books.receipts[bill_at])
@@ -122,14 +165,12 @@ fn nearest_that_fit(books: Ledger, bill_at: Size, charges: [Size]) -> List<Size>
     every at in charges { books.charges[at].amount > worth }
   }
 
-  bill = books.receipts[bill_at]
-  var pieces = List<Size>(), left: Money = books.policy.highest_worth(bill)
-  nearest = charges.sorted_by(at => (policy.delay(bill, books.charges[at]).abs(), at))
-  for done, charge in nearest {
+  var pieces = List<Size>(), left: Money = books.policy.highest_worth(books.receipts[bill_at])
+  for done, charge in charges {
     invariant left >= 0 and ledger.cents_in(pieces, books.charges) + left.units == worth.units
-    invariant pieces.all_distinct(at => at) and every at in pieces { nearest[..done].has(at) }
+    invariant pieces.all_distinct(at => at) and every at in pieces { charges[..done].has(at) }
     invariant if pieces.is_empty() {
-      every at in nearest[..done] { books.charges[at].amount > worth }
+      every at in charges[..done] { books.charges[at].amount > worth }
     }
 
     amount = books.charges[charge].amount

@@ -9,13 +9,18 @@ fn settled(charges: [Charge], receipts: [Receipt], refunded: [Charge] = []) -> L
 
 fn hilton(day: Int, amount: Amount) -> Receipt { receipt(day, "Hilton", :hotel, amount, :cash) }
 
-test "a bill only takes its owner's charge from that hotel, within its worth and the limits on days" {
+test "a bill only takes its owner's charge from that hotel, up to twice its worth and in time" {
   (deposit, is_taken) = each(
     (charge(-120, "HILTON", 200), true),
     (charge(30, "HILTON", 200), true),
     (charge(-121, "HILTON", 200), false),
     (charge(31, "HILTON", 200), false),
-    (charge(-30, "HILTON", 800.01), false),
+    (charge(-30, "HILTON", 800.01), true),
+    (charge(-120, "HILTON", 1600), true),
+    (charge(30, "HILTON", 1600), true),
+    (charge(-30, "HILTON", 1600.01), false),
+    (charge(-121, "HILTON", 900), false),
+    (charge(31, "HILTON", 900), false),
     (charge(-30, "HILTON", 0), false),
     (charge(-30, "HYATT", 200), false),
     (charge(-30, "HILTON", 200, by: "Bob"), false),
@@ -65,12 +70,13 @@ fn held(charges: [Charge], receipts: [Receipt]) -> List<Hold?> {
 test "a bill takes its deposit behind any copies, which then all look like it" {
   bill = Receipt { ..hilton(30, 800), paid: each(:cash, :card), number: "7" }
   first = each(bobs(bill), Receipt { ..bill, date: samples.march(-40) })
-  expect held([charge(1, "HILTON", 200)], [first, bobs(bill), bill])
+  expect held([charge(1, "HILTON", each(200, 900))], [first, bobs(bill), bill])
     == [:copy_of(2), :copy_of(2), none]
 }
 
 test "of two copies with a deposit on each card, only the first takes one" {
-  charges = [charge(1, "HILTON", 200), charge(1, "HILTON", 200, by: "Bob")]
+  amount: Amount = each(200, 900)
+  charges = [charge(1, "HILTON", amount), charge(1, "HILTON", amount, by: "Bob")]
   expect settled(charges, [bobs(hilton(30, 800)), hilton(30, 800)]).paid_by() == [none, 0]
 }
 
@@ -85,4 +91,40 @@ test "a copy takes nothing if it would be held wherever it came" {
 test "once a foreign bill has its deposit, an earlier copy of its conversion isn't reimbursed" {
   papers = [in_euros(hilton(30, 800)), bobs(hilton(30, 810)), hilton(30, 810)]
   expect held([charge(1, "HILTON", 200)], papers) == [none, :copy_of(2), :copy_of(0)]
+}
+
+test "twice a foreign bill's worth includes the margin" {
+  bills = [in_euros(hilton(30, 800))]
+  expect settled([charge(1, "HILTON", 1680)], bills).cash_due(0) == 0
+  expect settled([charge(1, "HILTON", 1680.01)], bills).cash_due(0) == 800
+}
+
+test "a bill takes just one larger charge: the nearest, and of two the earlier" {
+  charges = [1, 10, 50].map(day => charge(day, "HILTON", 900))
+  expect settled(charges, [hilton(30, 800)]).paid_by() == [none, 0, none]
+  expect settled(charges[..1], [hilton(30, 800), hilton(40, 700)]).paid_by() == [0]
+}
+
+test "a larger charge is only taken once every bill has had those within its worth" {
+  charges = [charge(1, "HILTON", 200), charge(10, "HILTON", 900)]
+  expect settled(charges, [hilton(30, 800)]).paid_by() == [0, none]
+  expect settled(charges[1..], [hilton(30, 800), hilton(40, 2000)]).paid_by() == [1]
+}
+
+test "only a hotel's receipt takes a larger charge that's early or late" {
+  ticket = receipt(30, "Hilton", :other, 800, :cash)
+  expect settled([charge(each(28, 38), "HILTON", 900)], [ticket]).cash_due(0) == 800
+}
+
+test "a prepaid charge has a refund of what it lacks before an earlier charge does" {
+  refund = charge(31, "HILTON", 100)
+  charges = [charge(1, "HILTON", 100), charge(10, "HILTON", 900)]
+  expect settled(charges, [hilton(30, 800)], [refund]).refunds[0].cancels == 1
+
+  // That leaves the earlier charge over, for a bill that would be paid.
+  expect settled(charges, [hilton(-25, 300), hilton(30, 800)], [refund]).paid_by() == [0, 1]
+
+  later = [charge(1, "HILTON", 900), charge(10, "HILTON", 100)]
+  books = settled(later, [hilton(30, 800)], [refund])
+  expect books.refunds[0].cancels == 1 and books.splits[0].unsupported == 100
 }

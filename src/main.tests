@@ -147,7 +147,9 @@ test "a hotel may post a day early, even if a limit is 0 days" with scenarios {
   with_tool(() => {
     expect bases("hotel", [(-1, 200), (-1, 600)], options) == ["pieces", "pieces"]
     expect bases("hotel", [(-1, 810)], options) == ["partial_pieces"]
-    expect bases("hotel", [(-2, 810)], options) == ["-"]
+    expect bases("hotel", [(-2, 810)], "--deposit-days 0") == ["-"]
+    expect bases("hotel", [(-2, 200), (-2, 600)], "--posting-days 0")
+      == ["untimely_pieces", "untimely_pieces"]
   })
 }
 

@@ -4,7 +4,7 @@ import ./decisions
 import ./deposits
 import ./expenses { Charge, Receipt }
 import ./holds { Hold }
-import ./learning
+import ./learning { Directory }
 import ./ledger { Ledger }
 import ./lists { Lists }
 import ./matching { Match }
@@ -158,6 +158,25 @@ pub fn settle(rules: Policy, lists: Lists, refunded: [Charge]) -> Settlement {
   alike = Copies(rules, lists)
   directory = learning.learn(rules, lists)
   var matches = matching.match_all(rules, lists, alike, directory)
+
+  // A prepaid stay is found last, and leaves part of a charge that may have the best claim to a
+  // refund. So the rest is settled again, as if the stay had been matched from the start.
+  loop {
+    settled = settle_matches(matches, refunded, alike, directory)
+    if not deposits.match_prepaid(edit matches, settled.books, alike, directory, settled.holds) {
+      return settled
+    }
+  }
+}
+
+fn settle_matches(
+  take matches: List<Match?>,
+  refunded: [Charge],
+  alike: Copies,
+  directory: Directory,
+) -> Settlement {
+  rules = alike.policy
+  lists = alike.lists
   first_paid_by = matches.map(found => found?.receipt)
   var books = Ledger(rules, lists.charges, lists.receipts, first_paid_by)
   prove books.paid_by() == first_paid_by

@@ -186,41 +186,64 @@ fn Model.is_free(self, receipt: Size, held: [Hold?]) -> Bool {
     and same.any(at => held[at] is none and @receipts[at].paid == @receipts[receipt].paid)
 }
 
-fn Model.take_deposits(edit self, bill: Size, held: [Hold?]) {
+// Returns the leftover charges from a free bill's hotel, from the nearest to check-out.
+fn Model.leftovers(self, bill: Size, held: [Hold?]) -> List<Size> {
   paper = @receipts[bill]
-  if paper.category is not :hotel or not @is_free(bill, held) { return }
-  for distance in 0..=120 {
-    for at in @open(bill).filter(at => @days(bill, at).abs() == distance) {
-      fits = @charges[at].merchant == paper.merchant
-        and not held.has(:on_other_card(at))
-        and @total(@pieces(bill) + [at]) <= Policy {}.highest_worth(paper)
-      if fits { @paid_by[at] = bill }
+  if paper.category is not :hotel or not @is_free(bill, held) { return [] }
+  List
+    .filled_by(121, distance => distance)
+    .flat_map(distance => @open(bill).filter(at => @days(bill, at).abs() == distance))
+    .filter(at => @charges[at].merchant == paper.merchant and not held.has(:on_other_card(at)))
+}
+
+fn modeled(lists: Lists, refunded: [Charge], first_paid_by: [Size?]) -> Model {
+  alike = Copies(Policy {}, lists)
+  directory = learning.learn(Policy {}, lists)
+  var model = Model {
+    charges: lists.charges,
+    receipts: lists.receipts,
+    refunds: refunded,
+    paid_by: first_paid_by,
+    cancels: List<Size?>.filled(refunded.size, none),
+  }
+
+  var held = List<Hold?>.filled(lists.receipts.size, none)
+  var other_papers = List<Size?>.filled(lists.receipts.size, none)
+  holds.find_other_papers(edit other_papers, alike, directory, model.paid_by)
+  holds.hold_second_papers(edit held, alike, model.paid_by, other_papers)
+  for refund in 0..refunded.size { model.cancel_what_lacks(refund) }
+  for refund in 0..refunded.size { model.move_receipt(refund, alike) }
+  for refund in 0..refunded.size { model.cancel_overcharge(refund) }
+  holds.add_other_cards(edit held, Policy {}, lists, directory, model.paid_by)
+  for bill, paper in lists.receipts {
+    for at in model.leftovers(bill, held) {
+      total = model.total(model.pieces(bill) + [at])
+      if total <= Policy {}.highest_worth(paper) { model.paid_by[at] = bill }
     }
   }
+
+  holds.find_other_papers(edit other_papers, alike, directory, model.paid_by)
+  holds.hold_second_papers(edit held, alike, model.paid_by, other_papers)
+
+  // The usual rules for refunds hold for a prepaid charge just as if it had been matched at first.
+  var with_prepaid = copy first_paid_by
+  for bill, paper in lists.receipts {
+    most = Policy {}.highest_worth(paper) * 2
+    open = model.leftovers(bill, held)
+    prepaid = open.first_where(at => lists.charges[at].amount <= most) else continue
+    model.paid_by[prepaid] = bill
+    with_prepaid[prepaid] = bill
+  }
+
+  if with_prepaid == first_paid_by { model } else { modeled(lists, refunded, with_prepaid) }
 }
 
 test "the steps after the matching agree with a plain model" (lines: List<Line>) {
   (statement, receipts) = lists_of(lines)
   lists = Lists(statement.charges, receipts)
-  alike = Copies(Policy {}, lists)
   directory = learning.learn(Policy {}, lists)
-  var model = Model {
-    charges: statement.charges,
-    receipts,
-    refunds: statement.refunds,
-    paid_by: matching.match_all(Policy {}, lists, alike, directory).map(found => found?.receipt),
-    cancels: List<Size?>.filled(statement.refunds.size, none),
-  }
-
-  var held = List<Hold?>.filled(receipts.size, none)
-  var other_papers = List<Size?>.filled(receipts.size, none)
-  holds.find_other_papers(edit other_papers, alike, directory, model.paid_by)
-  holds.hold_second_papers(edit held, alike, model.paid_by, other_papers)
-  for refund in 0..statement.refunds.size { model.cancel_what_lacks(refund) }
-  for refund in 0..statement.refunds.size { model.move_receipt(refund, alike) }
-  for refund in 0..statement.refunds.size { model.cancel_overcharge(refund) }
-  holds.add_other_cards(edit held, Policy {}, lists, directory, model.paid_by)
-  for bill in 0..receipts.size { model.take_deposits(bill, held) }
+  matches = matching.match_all(Policy {}, lists, Copies(Policy {}, lists), directory)
+  model = modeled(lists, statement.refunds, matches.map(found => found?.receipt))
 
   settled = settle(Policy {}, lists, statement.refunds)
   expect settled.books.refunds.map(refund => refund.cancels) == model.cancels
