@@ -109,9 +109,16 @@ fn Search.try_deposits(edit self, pieces: [Piece]) {
   claim every piece in @best { (old @best).has(piece) or pieces.has(piece) }
   claim if are_distinct(old @best) and are_distinct(pieces) { are_distinct(@best) }
 
+  // A busy card has very many pairs, and few of them add up.
+  lowest = @policy.lowest_worth(@bill)
+  highest = @policy.highest_worth(@bill)
   for at, balance in pieces {
     if balance.days.abs() > @policy.days_around_check_out() { continue }
     for deposit in pieces[..at] {
+      if @demands.must_add_up and not (lowest <= deposit.amount + balance.amount <= highest) {
+        continue
+      }
+
       @consider([deposit, balance], Tally {}.plus(deposit).plus(balance))
     }
   }
