@@ -20,13 +20,16 @@ pub fn match_leftovers(
 ) {
   proved require alike.lists.charges == books.charges and alike.lists.receipts == books.receipts
   claim books.builds_on(old books) and books.refunds == (old books).refunds
-  claim respects_holds(books, old books, held)
+  proved require has_no_paper_twice(books, alike.lists)
+  claim respects_holds(books, old books, held) and has_no_paper_twice(books, alike.lists)
 
   holding = charges_holding(held)
   var is_matched = books.outcomes.map(outcome => outcome is :on_card)
   for at, bill in alike.lists.receipts {
     invariant books.builds_on(old books) and books.refunds == (old books).refunds
-    invariant respects_holds(books, old books, held)
+    invariant respects_holds(books, old books, held) and has_no_paper_twice(books, alike.lists)
+    invariant is_matched.size == books.outcomes.size
+      and every receipt, outcome in books.outcomes { is_matched[receipt] == (outcome is :on_card) }
 
     if bill.category is not :hotel or is_matched[at] { continue }
     pieces = that_fit(books, at, leftovers(books, at, alike.lists, directory, holding))
@@ -47,10 +50,34 @@ pub fn match_prepaid(
   held: [Hold?],
 ) -> Bool {
   proved require alike.lists.charges == books.charges and alike.lists.receipts == books.receipts
+  proved require matching.can_be_settled(matches, alike.lists, books.policy)
+  proved require began_with(books, matches)
+  claim matching.can_be_settled(matches, alike.lists, books.policy)
+  claim result or every at, _ in books.receipts {
+    if is_free(at, books, alike, held) { is_accounted_for(at, books, alike.lists, directory, held) }
+  }
 
   var taken = charges_holding(held), has_added = false
   var is_matched = books.outcomes.map(outcome => outcome is :on_card)
   for at, bill in alike.lists.receipts {
+    invariant matching.can_be_settled(matches, alike.lists, books.policy)
+    invariant is_matched.size == books.receipts.size
+    invariant every charge, found in matches {
+      if found is some(made) {
+        is_matched[made.receipt] and (taken.has(charge) or not books.is_open(charge))
+      }
+    }
+
+    invariant has_added
+      or (every receipt, outcome in books.outcomes { is_matched[receipt] == (outcome is :on_card) })
+    invariant has_added
+      or every charge: Size { taken.has(charge) == held.has(:on_other_card(charge)) }
+    invariant has_added or every done in 0..at {
+      if is_free(done, books, alike, held) {
+        is_accounted_for(done, books, alike.lists, directory, held)
+      }
+    }
+
     if bill.category is not :hotel or is_matched[at] { continue }
     most = books.policy.highest_worth(bill) * 2
     open = leftovers(books, at, alike.lists, directory, taken)
@@ -78,6 +105,17 @@ fn leftovers(
   directory: Directory,
   taken: Set<Size>,
 ) -> List<Size> {
+  require bill_at < books.receipts.size
+  proved require lists.charges == books.charges and lists.receipts == books.receipts
+  claim result.all_distinct(at => at) and every at in result { at < books.charges.size }
+  claim every at, charge in books.charges {
+    result.has(at)
+      == (ledger.may_support(books.receipts[bill_at], charge, books.policy)
+        and books.is_open(at)
+        and not taken.has(at)
+        and directory.agrees(lists.charge_names[at], lists.receipt_names[bill_at]))
+  }
+
   bill = books.receipts[bill_at]
   open = lists.charges_in_reach(bill, books.policy).filter(at => {
     books.is_open(at)
@@ -103,8 +141,24 @@ fn may_take(at: Size, is_matched: [Bool], alike: Copies, held: [Hold?]) -> Bool 
 }
 
 // Says that if this is a hotel bill that's reimbursed or waiting, or is held as the copy of one
-// that's reimbursed, something accounts for every charge from that hotel of up to twice its worth.
+// that's reimbursed, it has no leftover charge.
 pub spec fn has_no_leftover(
+  bill_at: Int,
+  books: Ledger,
+  lists: Lists,
+  directory: Directory,
+  held: [Hold?],
+) -> Bool {
+  outcome = books.outcomes.get(bill_at) else return false
+  is_off_card = outcome is not :on_card | :held
+    or (held.get(bill_at) is some(some(:copy_of(first)))
+      and books.outcomes.get(first) == :reimbursed)
+  not is_off_card or is_accounted_for(bill_at, books, lists, directory, held)
+}
+
+// Says that if this is a hotel bill, something accounts for every charge from that hotel of up to
+// twice its worth.
+spec fn is_accounted_for(
   bill_at: Int,
   books: Ledger,
   lists: Lists,
@@ -113,12 +167,7 @@ pub spec fn has_no_leftover(
 ) -> Bool {
   bill = books.receipts.get(bill_at) else return false
   hotel = lists.receipt_names.get(bill_at) else return false
-  is_off_card = books.outcomes[bill_at] is not :on_card | :held
-    or (held.get(bill_at) is some(some(:copy_of(first)))
-      and books.outcomes.get(first) == :reimbursed)
-  if bill.category is not :hotel or not is_off_card { return true }
-
-  every at, charge in books.charges {
+  bill.category is not :hotel or every at, charge in books.charges {
     if ledger.may_support(bill, charge, books.policy)
         and 0 < charge.amount.units <= 2 * books.policy.highest_worth(bill).units
         and lists.charge_names.get(at) is some(name)
@@ -126,6 +175,42 @@ pub spec fn has_no_leftover(
       books.splits[at].receipt is not none
         or books.splits[at].refunded > 0
         or held.has(:on_other_card(at))
+    }
+  }
+}
+
+// Says that neither this receipt nor a copy is on the card, and that it's unheld, or is held as the
+// copy of an unheld one that's marked the same way.
+spec fn is_free(at: Int, books: Ledger, alike: Copies, held: [Hold?]) -> Bool {
+  receipt = books.receipts.get(at) else return false
+  (every other, outcome in books.outcomes {
+    if other == at or copies.are_one_purchase(alike.lists, alike.policy, at, other) {
+      outcome is not :on_card
+    }
+  })
+    and match held.get(at) {
+      some(none) => true
+      some(some(:copy_of(first))) => copies.are_one_purchase(alike.lists, alike.policy, at, first)
+        and held.get(first) == some(none)
+        and books.receipts.get(first)?.paid == receipt.paid
+      else => false
+    }
+}
+
+// Says that no two copies with the same number are on the card.
+pub spec fn has_no_paper_twice(books: Ledger, lists: Lists) -> Bool {
+  every at, outcome in books.outcomes {
+    every other, others in books.outcomes {
+      if outcome is :on_card and others is :on_card { not copies.are_one_paper(lists, at, other) }
+    }
+  }
+}
+
+// Says that each of these matches' receipts is still on the card, and that its charge isn't open.
+pub spec fn began_with(books: Ledger, matches: [Match?]) -> Bool {
+  matches.size == books.charges.size and every at, found in matches {
+    if found is some(made) {
+      books.outcomes.get(made.receipt) == :on_card and not books.is_open(at)
     }
   }
 }

@@ -37,6 +37,55 @@ pub spec fn is_justified(
   }
 }
 
+pub spec fn are_right(
+  holds: [Hold?],
+  lists: Lists,
+  rules: Policy,
+  paid_by: [Size?],
+  other_papers: [Size?],
+) -> Bool {
+  holds.size == lists.receipts.size
+    and every at, hold in holds { is_right(hold, at, lists, rules, paid_by, other_papers) }
+}
+
+// Says that a hold is justified, and that none is missing: an unmatched receipt that the clerk left
+// alone only goes unheld if it's no second paper and ranks first among its copies. A copy looks
+// like the one that does.
+spec fn is_right(
+  hold: Hold?,
+  at: Size,
+  lists: Lists,
+  rules: Policy,
+  paid_by: [Size?],
+  other_papers: [Size?],
+) -> Bool {
+  receipt = lists.receipts.get(at) else return false
+  reason = hold
+    else return paid_by.has(at)
+      or receipt.decision is not none
+      or (other_papers.get(at) == some(none)
+        and ranks_first(at, at, lists, rules, paid_by, other_papers))
+  is_justified(reason, at, lists, rules, paid_by, other_papers)
+    and if reason is :copy_of(first) { ranks_first(first, at, lists, rules, paid_by, other_papers) }
+}
+
+// Says that `first` ranks no later than any copy of the receipt at `at`.
+spec fn ranks_first(
+  first: Size,
+  at: Size,
+  lists: Lists,
+  rules: Policy,
+  paid_by: [Size?],
+  other_papers: [Size?],
+) -> Bool {
+  every other, _ in lists.receipts {
+    if copies.are_one_purchase(lists, rules, at, other) {
+      copies.rank(first, standing_of(first, lists, paid_by, other_papers))
+        <= copies.rank(other, standing_of(other, lists, paid_by, other_papers))
+    }
+  }
+}
+
 spec fn standing_of(at: Size, lists: Lists, paid_by: [Size?], other_papers: [Size?]) -> Standing {
   receipt = lists.receipts.get(at) else return :cash
   copies.standing(paid_by.has(at), receipt.paid, other_papers.get(at) is some(some(_)))
@@ -55,6 +104,20 @@ pub spec fn is_second_paper(
     and receipt.paid is :cash
     and ((paid_by.has(other) and copies.is_slip(lists, rules, at, other))
       or slips.shares_charge(receipt, other, lists, rules, paid_by))
+}
+
+// Says that no unmatched cash bill or slip is missed, if its other paper has a similar name.
+pub spec fn are_found(
+  other_papers: [Size?],
+  lists: Lists,
+  rules: Policy,
+  paid_by: [Size?],
+) -> Bool {
+  other_papers.size == lists.receipts.size and every at, receipt in lists.receipts {
+    if receipt.paid is :cash and receipt.decision is none and other_papers[at] is none {
+      paid_by.has(at) or not copies.has_matched_bill(lists, rules, at, paid_by)
+    }
+  }
 }
 
 spec fn is_on_other_card(
@@ -124,11 +187,7 @@ pub fn find_other_papers(
       or (found is some(other) and is_second_paper(at, other, alike.lists, alike.policy, paid_by))
   }
 
-  claim every at, receipt in alike.lists.receipts {
-    if receipt.paid is :cash and receipt.decision is none and other_papers[at] is none {
-      paid_by.has(at) or not copies.has_matched_bill(alike.lists, alike.policy, at, paid_by)
-    }
-  }
+  claim are_found(other_papers, alike.lists, alike.policy, paid_by)
 
   is_matched = mark_matched(other_papers.size, paid_by)
   papers = Slips(alike.policy, alike.lists, directory, paid_by)
@@ -149,6 +208,16 @@ pub fn hold_second_papers(
   other_papers: [Size?],
 ) {
   require holds.size == alike.lists.receipts.size and other_papers.size == holds.size
+  proved require every at, hold in holds {
+    if hold is some(:on_other_card(charge)) {
+      is_justified(:on_other_card(charge), at, alike.lists, alike.policy, paid_by, [])
+    }
+  }
+
+  claim are_right(holds, alike.lists, alike.policy, paid_by, other_papers)
+  claim every at, hold in holds {
+    hold == (old holds)[at] or hold is not some(:on_other_card(_))
+  }
 
   is_matched = mark_matched(holds.size, paid_by)
   standings = List.filled_by(
@@ -159,7 +228,19 @@ pub fn hold_second_papers(
       other_papers[at] is not none,
     ),
   )
+  prove every at, rating in standings {
+    rating == standing_of(at, alike.lists, paid_by, other_papers)
+  }
+
   for at, receipt in alike.lists.receipts {
+    invariant holds.size == (old holds).size and every done, hold in holds {
+      hold == (old holds)[done] or (done < at and hold is not some(:on_other_card(_)))
+    }
+
+    invariant every done in 0..at {
+      is_right(holds[done], done, alike.lists, alike.policy, paid_by, other_papers)
+    }
+
     if holds[at] is some(:on_other_card(_)) { continue }
     holds[at] = if is_matched[at] or receipt.decision is not none {
       none

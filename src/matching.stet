@@ -69,6 +69,17 @@ pub spec fn has_decided(matches: [Match?], lists: Lists) -> Bool {
   }
 }
 
+// Says that the matches are allowed, include the clerk's, and have no piece of paper twice.
+pub spec fn can_be_settled(matches: [Match?], lists: Lists, rules: Policy) -> Bool {
+  are_allowed(matches, lists, rules) and has_decided(matches, lists) and every found in matches {
+    every other in matches {
+      if found is some(one) and other is some(two) {
+        not copies.are_one_paper(lists, one.receipt, two.receipt)
+      }
+    }
+  }
+}
+
 spec fn may_pair(receipt_at: Int, charge_at: Int, lists: Lists, rules: Policy) -> Bool {
   lists.receipts.get(receipt_at) is some(receipt)
     and lists.charges.get(charge_at) is some(charge)
@@ -86,14 +97,7 @@ spec fn Matcher.builds_on(self, earlier: Matcher) -> Bool {
 pub fn match_all(rules: Policy, lists: Lists, alike: Copies, directory: Directory) -> List<Match?> {
   proved require identical(alike.lists, lists) and alike.policy == rules
   proved require decisions.can_be_obeyed(lists)
-  claim are_allowed(result, lists, rules) and has_decided(result, lists)
-  claim every found in result {
-    every other in result {
-      if found is some(one) and other is some(two) {
-        not copies.are_one_paper(lists, one.receipt, two.receipt)
-      }
-    }
-  }
+  claim can_be_settled(result, lists, rules)
 
   var matcher = Matcher {
     policy: rules,

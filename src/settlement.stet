@@ -159,34 +159,69 @@ pub fn settle(rules: Policy, lists: Lists, refunded: [Charge]) -> Settlement {
   directory = learning.learn(rules, lists)
   var matches = matching.match_all(rules, lists, alike, directory)
 
+  // Being copies goes both ways, petty or not.
+  proof copies.is_mutual(lists, rules)
+
   // A prepaid stay is found last, and leaves part of a charge that may have the best claim to a
   // refund. So the rest is settled again, as if the stay had been matched from the start.
   loop {
-    settled = settle_matches(matches, refunded, alike, directory)
+    invariant matching.can_be_settled(matches, lists, rules)
+
+    settled = settle_matches(rules, lists, refunded, matches, alike, directory)
     if not deposits.match_prepaid(edit matches, settled.books, alike, directory, settled.holds) {
       return settled
     }
   }
 }
 
+// Takes the matches through refunds, holds and a hotel's smaller leftovers.
 fn settle_matches(
-  take matches: List<Match?>,
+  rules: Policy,
+  lists: Lists,
   refunded: [Charge],
+  take matches: List<Match?>,
   alike: Copies,
   directory: Directory,
 ) -> Settlement {
-  rules = alike.policy
-  lists = alike.lists
+  proved require identical(alike.lists, lists) and alike.policy == rules
+  proved require matching.can_be_settled(matches, lists, rules)
+  claim result.books.charges == lists.charges and result.books.receipts == lists.receipts
+  claim result.books.policy == rules and result.holds.size == lists.receipts.size
+  claim result.books.refunds.size == refunded.size and every at, refund in result.books.refunds {
+    refund.line == refunded[at] and refund.merchant == Name(refunded[at].merchant)
+  }
+
+  claim every refund in result.books.refunds {
+    refunds.is_well_placed(refund, result.books, lists)
+      and refunds.is_explained(refund, result.books)
+  }
+
+  // A charge only loses its first receipt to a refund, and then not one that the clerk gave it.
+  claim result.first_paid_by.size == lists.charges.size and every at, split in result.books.splits {
+    if result.first_paid_by[at] is some(receipt) and split.receipt != receipt {
+      split.refunded > 0 and lists.receipts.get(receipt)?.decision is none
+    }
+  }
+
+  claim every at, found in old matches { result.first_paid_by.get(at) == some(found?.receipt) }
+  claim deposits.began_with(result.books, old matches)
+  claim deposits.has_no_paper_twice(result.books, lists)
+  claim every at, outcome in result.books.outcomes {
+    (outcome is :held) == (result.holds[at] is not none)
+  }
+
+  claim holds.are_right(result.holds, lists, rules, result.books.paid_by(), result.other_papers)
+  claim holds.are_found(result.other_papers, lists, rules, result.books.paid_by())
+  claim every at, found in result.other_papers {
+    if found is some(other) {
+      holds.is_second_paper(at, other, lists, rules, result.books.paid_by())
+        or holds.is_second_paper(at, other, lists, rules, result.first_paid_by)
+    }
+  }
+
   first_paid_by = matches.map(found => found?.receipt)
   var books = Ledger(rules, lists.charges, lists.receipts, first_paid_by)
   prove books.paid_by() == first_paid_by
-  prove every at, charge in lists.charges {
-    charge.given_to is none or first_paid_by[at] == charge.given_to
-  }
-
-  prove every at, receipt in lists.receipts {
-    receipt.decision is not some(:match) or first_paid_by.has(at)
-  }
 
   // Papers are found before any receipt moves, so that one for a refunded charge stays unpaid.
   var other_papers = List<Size?>.filled(lists.receipts.size, none)
@@ -201,10 +236,25 @@ fn settle_matches(
 
   // A bill that has just been found on the card may have other papers.
   paid_by = books.paid_by()
+
+  // The holds for colleagues' charges still stand, since no leftover was one of those.
+  prove every at, hold in held {
+    if hold is some(:on_other_card(charge)) {
+      held.has(:on_other_card(charge))
+        and charge < paid_by.size
+        and paid_by[charge] is none
+        and not paid_by.has(at)
+    }
+  }
+
   holds.find_other_papers(edit other_papers, alike, directory, paid_by)
   holds.hold_second_papers(edit held, alike, paid_by, other_papers)
   books.hold(held.map(hold => hold is not none))
   refunds.cancel_overcharges(edit books, lists)
+
+  prove books.paid_by() == paid_by
+  prove every at, outcome in books.outcomes { (outcome is :held) == (held[at] is not none) }
+  prove every at in 0..lists.receipts.size { not first_paid_by.has(at) or paid_by.has(at) }
 
   Settlement { books, matches, holds: held, other_papers, first_paid_by }
 }

@@ -192,7 +192,15 @@ fn Slips.overlapping_paper(self, at: Size) -> Size? {
   paper = @lists.receipts[at]
   var candidates = List<Piece>()
   charges = @charges_from_merchant(at, -@policy.days_for_deposit())
-  for found in charges {
+  for done, found in charges {
+    invariant hotels.are_distinct(candidates) and every piece in candidates {
+      charges[..done].has(piece.charge)
+        and piece.amount == @lists.charges[piece.charge].amount
+        and if piece.rival is some(other) {
+          other < @lists.receipts.size and @paid_by.get(piece.charge) == some(some(other))
+        }
+    }
+
     charge = @lists.charges[found]
     if charge.amount == 0 { continue }
     is_rival = @paid_by[found] is some(other)
@@ -210,7 +218,10 @@ fn Slips.overlapping_paper(self, at: Size) -> Size? {
 
   demands = Demands { must_add_up: true, must_be_timely: false }
   pieces = hotels.choose(@policy, paper, candidates, demands)
-  pieces.filter_map(piece => piece.rival).min()
+  first = try pieces.filter_map(piece => piece.rival).min()
+  prove could_be_pieces(pieces, paper, @lists, @policy) and hotels.add_up(pieces, paper, @policy)
+  prove any piece in pieces { piece.rival == first }
+  first
 }
 
 // Returns when a charge was paid, as near as is known, or none if it belongs to another bill.
