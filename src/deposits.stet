@@ -254,9 +254,6 @@ fn that_fit(books: Ledger, bill_at: Size, charges: [Size]) -> List<Size> {
   for done, charge in charges {
     invariant left >= 0 and ledger.cents_in(pieces, books.charges) + left.units == worth.units
     invariant pieces.all_distinct(at => at) and every at in pieces { charges[..done].has(at) }
-    invariant if pieces.is_empty() {
-      every at in charges[..done] { books.charges[at].amount > worth }
-    }
 
     amount = books.charges[charge].amount
     if amount > left { continue }

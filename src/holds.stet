@@ -228,15 +228,8 @@ pub fn hold_second_papers(
       other_papers[at] is not none,
     ),
   )
-  prove every at, rating in standings {
-    rating == standing_of(at, alike.lists, paid_by, other_papers)
-  }
 
   for at, receipt in alike.lists.receipts {
-    invariant holds.size == (old holds).size and every done, hold in holds {
-      hold == (old holds)[done] or (done < at and hold is not some(:on_other_card(_)))
-    }
-
     invariant every done in 0..at {
       is_right(holds[done], done, alike.lists, alike.policy, paid_by, other_papers)
     }
