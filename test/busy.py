@@ -50,3 +50,17 @@ with open("charges.csv", "w") as charges, open("receipts.csv", "w") as receipts:
 sheets = json.loads(subprocess.check_output(command + ["--petty", "10"], timeout=15))
 paid = [sum(line["cash_due"] > 0 for line in sheet["receipts"]) for sheet in sheets]
 assert (max(paid), sum(paid)) == (1, count - 10)
+
+# Desk prepays every stay and has the rest refunded. A colleague's copy of each bill comes first.
+with open("charges.csv", "w") as charges, open("receipts.csv", "w") as receipts:
+    print("id,employee,date,merchant,amount", file=charges)
+    print("id,employee,date,merchant,category,paid,amount,number", file=receipts)
+    for at in range(count):
+        print(f"C{at},Desk,2026-02-10,SEATTLE MARRIOTT,900", file=charges)
+        print(f"F{at},Desk,2026-03-06,SEATTLE MARRIOTT,-87.60", file=charges)
+        print(f"A{at},Guest {at},2026-03-05,Marriott,hotel,cash,812.40,{at + 1}", file=receipts)
+        print(f"R{at},Desk,2026-03-05,Marriott,hotel,cash,812.40,{at + 1}", file=receipts)
+
+sheets = json.loads(subprocess.check_output(command, timeout=60))
+assert not any(line["cash_due"] for sheet in sheets for line in sheet["receipts"])
+assert [line["unsupported"] for sheet in sheets for line in sheet["charges"]] == [0] * count
