@@ -19,8 +19,8 @@ pub fn match_leftovers(
   held: [Hold?],
 ) {
   proved require alike.lists.charges == books.charges and alike.lists.receipts == books.receipts
-  claim books.builds_on(old books) and books.refunds == (old books).refunds
   proved require has_no_paper_twice(books, alike.lists)
+  claim books.builds_on(old books) and books.refunds == (old books).refunds
   claim respects_holds(books, old books, held) and has_no_paper_twice(books, alike.lists)
 
   holding = charges_holding(held)

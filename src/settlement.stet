@@ -15,7 +15,7 @@ import ./refunds
 
 // `matches` has an entry for each charge, and `holds` for each receipt. So has `other_papers`,
 // which is the matched receipt that it's the bill, slip or piece of. `first_paid_by` has each
-// charge's receipt from before any receipt moved or took leftovers.
+// charge's receipt from before any receipt moved or took leftovers within its worth.
 pub data Settlement {
   books: Ledger,
   matches: List<Match?>,
@@ -163,7 +163,8 @@ pub fn settle(rules: Policy, lists: Lists, refunded: [Charge]) -> Settlement {
   proof copies.is_mutual(lists, rules)
 
   // A prepaid stay is found last, and leaves part of a charge that may have the best claim to a
-  // refund. So the rest is settled again, as if the stay had been matched from the start.
+  // refund. So the rest is settled again, as if the stay had been matched from the start. Each pass
+  // but the last matches another bill for good.
   loop {
     invariant matching.can_be_settled(matches, lists, rules)
 
