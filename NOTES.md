@@ -1,7 +1,10 @@
 # Notes
 
 ## Open questions
-None. What the owner has settled is in README.md.
+- Should a copy of a cash bill be held while that bill's card slip is still waiting for its charge? Rule 16 only
+  covers a matched slip, so until the charge is in the files, a colleague's copy is paid if it comes first.
+
+What the owner has settled is in README.md.
 
 ## Rules that must always hold
 1. A receipt that's matched to the company card is never also reimbursed as cash.

@@ -120,6 +120,7 @@ These are bad input:
     matched
   - a cash bill whose slip is a colleague's, or shows another number
   - a cash receipt that's on a colleague's card with a tip or a conversion
+  - a colleague's earlier copy of a cash bill whose card slip is still waiting for its charge
   - a copy under a name that's neither similar nor learned, unless its date, price and number all agree
 
   And if a bill and its slip both say card, each can support a charge at that merchant.
@@ -133,7 +134,8 @@ The proofs begin at the lists that were read from the files, and end at each emp
 is what the report and the JSON are written from. They hold for any run that finishes.
 
 They don't say that nothing on the card is ever paid as cash. That takes finding each charge's receipt, and the
-payment's other papers, which is only tested. REVIEWS.md has cases where a paper is missed, and is paid.
+payment's other papers, which is only tested. REVIEWS.md has cases where a paper was missed, and a few of
+those are still paid.
 
 **The sheets**
 - Every charge, receipt and refund is on its owner's sheet exactly once, with the amounts that the
@@ -167,7 +169,10 @@ payment's other papers, which is only tested. REVIEWS.md has cases where a paper
 **Receipts**
 - A receipt that's matched to the card is never also reimbursed as cash.
 - A receipt isn't reimbursed if a copy of it is reimbursed or is matched to the card, unless the clerk said to
-  pay the receipt or a later copy. It may still be reimbursed if its copy is only held.
+  pay the receipt or a later copy.
+- Nor is it if a copy is held as a matched receipt's piece or slip, or fits as the bill or slip of one with a
+  similar name, whichever copy comes first, unless the clerk said to pay one of the two. It may still be
+  reimbursed if its copy is held for another reason.
 - Here, two receipts are copies if they share their date, price and number. They're also copies if they share
   two of those, their numbers don't differ, and their merchants' names are similar. A learned name doesn't count.
 - Two colleagues' receipts that are both within `--petty` aren't copies, and neither is held as the other's,
@@ -178,10 +183,12 @@ payment's other papers, which is only tested. REVIEWS.md has cases where a paper
   copy, or match both, are refused.
 - A hotel bill isn't reimbursed, or left waiting, beside its owner's charge from that hotel that's above
   0.00, up to twice its worth and within the limits on days, unless a receipt, a refund or a colleague's held
-  receipt accounts for that charge, or the clerk said to pay the bill or that the two are apart.
+  receipt accounts for that charge, or the clerk said to pay the bill or that the two are apart. Nor is
+  there such a charge for a bill that's held as the copy of a reimbursed one.
 - A cash receipt is reimbursed in full unless it's matched, held or rejected. It's only held for one of these
   reasons:
-  - It's a copy of another receipt. One of the copies always counts as the original.
+  - It's a copy of another receipt. One of the copies always counts as the original, though that may be held
+    for one of the other reasons.
   - It's the bill or slip of its owner's receipt from that day, which says card or is matched. The two differ by
     no more than a tip and the rate's margin.
   - It fits a charge that went to another of its owner's receipts, even if that charge has since been refunded.
@@ -208,11 +215,12 @@ charge twice, which would stop the run.
   paired a receipt with a charge from any merchant and for any amount, would meet the proofs. So tests on
   generated lists check that no cash is paid beside a charge that plainly fits it, and that an unflagged match
   is from the receipt's merchant.
-- Finding a payment's other papers, such as a slip, a deposit's receipt or one for a decided match's charge,
-  and that their names fit. Tests on generated stays, dinners and decisions check that the papers that they
-  make up get no cash.
-- Which leftover charges a hotel bill takes, whether and where a receipt moves after a refund, and finding
-  the overcharge that a refund is for. These are compared with a plain model, on generated lists.
+- Finding a payment's other papers, such as a slip under another name, a deposit's receipt or one for a decided
+  match's charge, and that their names fit. Tests on generated stays, dinners and decisions check that the papers
+  that they make up get no cash, and nor does a colleague's copy of one.
+- Which leftover charges a hotel bill takes, and that it takes none above twice its worth; whether and where
+  a receipt moves after a refund; and finding the overcharge that a refund is for. These are compared with a
+  plain model, on generated lists.
 - Finding colleagues' charges, and that a repeated receipt with no number only supports an equal amount.
 - That decisions are only refused for the reasons above, and at which line. Code that refused them all would
   meet the proofs, so tests on generated lists compare it with a plain model. They also check that the
