@@ -31,6 +31,34 @@ fn with_tool(scene: fn()) {
   )
 }
 
+const no_charges = "id,employee,date,merchant,amount\n"
+const euro_rate = "date,currency,rate\n2026-03-01,EUR,1.10\n"
+
+// Runs the command once, on files with these contents.
+fn run_on(
+  statement: Str,
+  papers: Str,
+  options: Str = "",
+  decided: Str? = none,
+  rates: Str = euro_rate,
+) -> CommandResult {
+  var ended = CommandResult {}
+  with_tool(() => {
+    write_file("charges", statement)
+    write_file("receipts", papers)
+    write_file("rates", rates)
+    var command = "charges receipts --rates rates {options}"
+    if decided is some(rows) {
+      write_file("decisions", rows)
+      command += " --decisions decisions"
+    }
+
+    ended = run_command(command)
+  })
+
+  ended
+}
+
 fn refusal(message: Str) -> CommandResult {
   CommandResult { exit_code: 2, stderr: "receipts: {message}\n" }
 }
@@ -180,19 +208,14 @@ test "--rate-margin goes either way, and --currency is the rates' own" with scen
     ("120.00", ""),
     ("120.01", ": same merchant, but the amounts differ"),
   )
-  with_tool(() => {
-    write_file("rates", "date,currency,rate\n2026-03-01,USD,0.8\n")
-    write_file("charges", "id,employee,date,merchant,amount\nC1,Ann,2026-03-03,AMTRAK,{amount}")
-    write_file(
-      "receipts",
-      """
-        id,employee,date,merchant,category,paid,amount,currency
-        R1,Ann,2026-03-02,Amtrak,train,card,125,USD
-        """,
-    )
-    expect printed("--rates rates --currency EUR --rate-margin 20 --all")
-      .contains("{amount}  R1 (Amtrak, USD 125){doubt}\n")
-  })
+  statement = "id,employee,date,merchant,amount\nC1,Ann,2026-03-03,AMTRAK,{amount}"
+  papers = """
+    id,employee,date,merchant,category,paid,amount,currency
+    R1,Ann,2026-03-02,Amtrak,train,card,125,USD
+    """
+  rates = "date,currency,rate\n2026-03-01,USD,0.8\n"
+  ended = run_on(statement, papers, "--currency EUR --rate-margin 20 --all", rates: rates)
+  expect ended.stdout.contains("{amount}  R1 (Amtrak, USD 125){doubt}\n")
 }
 
 test "a hotel's cash receipt names all of its pieces" with scenarios {
@@ -282,38 +305,31 @@ test "JSON has every charge's division and every receipt's outcome" with scenari
 }
 
 test "JSON has these fields, for each kind of line" with scenarios {
-  with_tool(() => {
-    write_file("rates", "date,currency,rate\n2026-03-01,EUR,1.25\n")
-    write_file(
-      "charges",
-      """
-        id,employee,date,merchant,amount
-        C1,Ann,2026-03-20,CAB,60
-        C2,Ann,2026-03-21,SHOP,5
-        C3,Ann,2026-03-22,SHOP,-5
-        """,
-    )
-    write_file(
-      "receipts",
-      """
-        id,employee,date,merchant,category,paid,amount,currency
-        R1,ANN,2026-03-02,Cab,taxi,cash,40,EUR
-        """,
-    )
-    expected = """
-      [\{"employee":"Ann","charges":[
-      \{"id":"C1","posted":"2026-03-20","merchant":"CAB","amount":60.00,"supported":60.00,
-      "unsupported":0.00,"tip":7.50,"refunded":0.00,"receipt":"R1","basis":"late",
-      "doubts":["posted late"]},
-      \{"id":"C2","posted":"2026-03-21","merchant":"SHOP","amount":5.00,"supported":5.00,
-      "unsupported":0.00,"tip":0.00,"refunded":5.00,"doubts":[]}],
-      "receipts":[\{"id":"R1","date":"2026-03-02","merchant":"Cab","amount":50.00,
-      "foreign":\{"amount":40.000,"currency":"EUR"},"paid":"cash","outcome":"on_card",
-      "cash_due":0.00,"charges":["C1"]}],
-      "refunds":[\{"id":"C3","posted":"2026-03-22","merchant":"SHOP","amount":5.00,"cancels":"C2"}]}]
-      """
-    expect printed("--json --rates rates") == json.pretty(expected.replace("\n", "")) + "\n"
-  })
+  statement = """
+    id,employee,date,merchant,amount
+    C1,Ann,2026-03-20,CAB,60
+    C2,Ann,2026-03-21,SHOP,5
+    C3,Ann,2026-03-22,SHOP,-5
+    """
+  papers = """
+    id,employee,date,merchant,category,paid,amount,currency
+    R1,ANN,2026-03-02,Cab,taxi,cash,40,EUR
+    """
+  rates = "date,currency,rate\n2026-03-01,EUR,1.25\n"
+  expected = """
+    [\{"employee":"Ann","charges":[
+    \{"id":"C1","posted":"2026-03-20","merchant":"CAB","amount":60.00,"supported":60.00,
+    "unsupported":0.00,"tip":7.50,"refunded":0.00,"receipt":"R1","basis":"late",
+    "doubts":["posted late"]},
+    \{"id":"C2","posted":"2026-03-21","merchant":"SHOP","amount":5.00,"supported":5.00,
+    "unsupported":0.00,"tip":0.00,"refunded":5.00,"doubts":[]}],
+    "receipts":[\{"id":"R1","date":"2026-03-02","merchant":"Cab","amount":50.00,
+    "foreign":\{"amount":40.000,"currency":"EUR"},"paid":"cash","outcome":"on_card",
+    "cash_due":0.00,"charges":["C1"]}],
+    "refunds":[\{"id":"C3","posted":"2026-03-22","merchant":"SHOP","amount":5.00,"cancels":"C2"}]}]
+    """
+  stdout = json.pretty(expected.replace("\n", "")) + "\n"
+  expect run_on(statement, papers, "--json", rates: rates) == CommandResult { stdout }
 }
 
 test "a file can't send escapes to the terminal" with scenarios {
@@ -415,16 +431,6 @@ test "a statement is only read if all of it is in the card's currency" (
   })
 }
 
-// Checks the whole report on two files. A euro is worth 1.10.
-fn expect_report(statement: Str, papers: Str, stdout: Str) {
-  with_tool(() => {
-    write_file("charges", statement)
-    write_file("receipts", papers)
-    write_file("rates", "date,currency,rate\n2026-03-01,EUR,1.10\n")
-    expect run_command("charges receipts --all --rates rates") == CommandResult { stdout }
-  })
-}
-
 test "accents, or a surname that's put first, don't make another employee" with scenarios {
   statement = """
     id,employee,date,merchant,amount
@@ -456,7 +462,7 @@ test "accents, or a surname that's put first, don't make another employee" with 
         C1  2026-03-03  LUIGIS  60.00  R1 (Luigi's, 50.00) with a tip of 10.00
 
     """
-  expect_report(statement, papers, stdout)
+  expect run_on(statement, papers, "--all") == CommandResult { stdout }
 }
 
 test "--employee is read like the names in the files" with scenarios {
@@ -467,9 +473,6 @@ test "--employee is read like the names in the files" with scenarios {
 }
 
 test "a copy with the same date, price and number isn't paid under another name" with scenarios {
-  statement = """
-    id,employee,date,merchant,amount
-    """
   papers = """
     id,employee,date,merchant,category,paid,amount,currency,number
     R1,Ann,2026-03-02,Blue Door Cafe,restaurant,cash,51.37,,4411
@@ -488,7 +491,7 @@ test "a copy with the same date, price and number isn't paid under another name"
       Other matches: none
 
     """
-  expect_report(statement, papers, stdout)
+  expect run_on(no_charges, papers, "--all") == CommandResult { stdout }
 }
 
 test "a brand of two letters isn't lost with its branch's number" with scenarios {
@@ -525,7 +528,7 @@ test "a brand of two letters isn't lost with its branch's number" with scenarios
       Other matches: none
 
     """
-  expect_report(statement, papers, stdout)
+  expect run_on(statement, papers, "--all") == CommandResult { stdout }
 }
 
 test "a refund of a foreign overcharge is set against it, if the rest is explained" with scenarios {
@@ -566,7 +569,7 @@ test "a refund of a foreign overcharge is set against it, if the rest is explain
       Other matches: none
 
     """
-  expect_report(statement, papers, stdout)
+  expect run_on(statement, papers, "--all") == CommandResult { stdout }
 }
 
 test "a receipt moves from a refunded charge to the one that replaced it" with scenarios {
@@ -607,7 +610,7 @@ test "a receipt moves from a refunded charge to the one that replaced it" with s
         C4  2026-03-03  STAPLES  50.25  R2 (Staples, 50.25)
 
     """
-  expect_report(statement, papers, stdout)
+  expect run_on(statement, papers, "--all") == CommandResult { stdout }
 }
 
 test "a hotel's bill isn't reimbursed, or left waiting, beside a part that's on the card"
@@ -647,7 +650,7 @@ test "a hotel's bill isn't reimbursed, or left waiting, beside a part that's on 
         C2  2026-02-02  HILTON CHICAGO  600.00  R2 (Hilton, 600.00)
 
     """
-  expect_report(statement, papers, stdout)
+  expect run_on(statement, papers, "--all") == CommandResult { stdout }
 }
 
 test "a hotel's bill takes the nearest charges that fit, and none that was refunded"
@@ -690,17 +693,7 @@ test "a hotel's bill takes the nearest charges that fit, and none that was refun
       Other matches: none
 
     """
-  expect_report(statement, papers, stdout)
-}
-
-fn expect_decided(statement: Str, papers: Str, decided: Str, expected: CommandResult) {
-  with_tool(() => {
-    write_file("charges", statement)
-    write_file("receipts", papers)
-    write_file("decisions", decided)
-    write_file("rates", "date,currency,rate\n2026-03-10,EUR,1.10\n")
-    expect run_command("charges receipts --decisions decisions --all --rates rates") == expected
-  })
+  expect run_on(statement, papers, "--all") == CommandResult { stdout }
 }
 
 test "a file with no decisions changes nothing, but needs its columns" with scenarios {
@@ -750,7 +743,7 @@ test "a rejected receipt supports nothing, and doesn't hold its copy" with scena
       Other matches: none
 
     """
-  expect_decided(statement, papers, decided, CommandResult { stdout })
+  expect run_on(statement, papers, "--all", decided) == CommandResult { stdout }
 }
 
 test "a receipt that the clerk pays is neither matched nor held" with scenarios {
@@ -799,13 +792,10 @@ test "a receipt that the clerk pays is neither matched nor held" with scenarios 
       Other matches: none
 
     """
-  expect_decided(statement, papers, decided, CommandResult { stdout })
+  expect run_on(statement, papers, "--all", decided) == CommandResult { stdout }
 }
 
 test "the clerk can't pay a receipt whose copy has the same number" with scenarios {
-  statement = """
-    id,employee,date,merchant,amount
-    """
   papers = """
     id,employee,date,merchant,category,paid,amount,currency,number
     R1,Ann,2026-03-10,City Cab,taxi,cash,23.00,,77
@@ -821,7 +811,7 @@ test "the clerk can't pay a receipt whose copy has the same number" with scenari
     """
   message =
     "decisions: line 4: R4 can't be paid unless R3, a copy with the same number, is rejected"
-  expect_decided(statement, papers, decided, refusal(message))
+  expect run_on(no_charges, papers, "--all", decided) == refusal(message)
 }
 
 test "a receipt isn't matched or held by a charge that it's apart from" with scenarios {
@@ -865,7 +855,7 @@ test "a receipt isn't matched or held by a charge that it's apart from" with sce
       Other matches: none
 
     """
-  expect_decided(statement, papers, decided, CommandResult { stdout })
+  expect run_on(statement, papers, "--all", decided) == CommandResult { stdout }
 }
 
 test "the clerk may give a receipt several charges, which share one tip" with scenarios {
@@ -908,7 +898,7 @@ test "the clerk may give a receipt several charges, which share one tip" with sc
         C5  2026-03-06  UNITED 0162342   45.00  R2 (United Airlines, 451.20); by decision
 
     """
-  expect_decided(statement, papers, decided, CommandResult { stdout })
+  expect run_on(statement, papers, "--all", decided) == CommandResult { stdout }
 }
 
 test "a decided match takes no other charge, but holds its copy and has its refund" with scenarios {
@@ -945,7 +935,7 @@ test "a decided match takes no other charge, but holds its copy and has its refu
         C3  2026-05-20  HERTZ 0231         450.00  R3 (Hertz, 150.00); by decision
 
     """
-  expect_decided(statement, papers, decided, CommandResult { stdout })
+  expect run_on(statement, papers, "--all", decided) == CommandResult { stdout }
 }
 
 test "a receipt can't be both paid and matched" with scenarios {
@@ -963,7 +953,7 @@ test "a receipt can't be both paid and matched" with scenarios {
     match,R1,C1
     """
   message = "decisions: line 3: R1 can't have both pay and match"
-  expect_decided(statement, papers, decided, refusal(message))
+  expect run_on(statement, papers, "--all", decided) == refusal(message)
 }
 
 test "JSON says what was decided" with scenarios {
@@ -1017,7 +1007,7 @@ test "a decided match teaches its merchant's name" with scenarios {
         C3  2026-03-13  SARL DUPONT FILS  49.90  R3 (Chez Paul, EUR 45)
 
     """
-  expect_decided(statement, papers, decided, CommandResult { stdout })
+  expect run_on(statement, papers, "--all", decided) == CommandResult { stdout }
 }
 
 test "a cash receipt for one of a decided match's charges is held, in any category" with scenarios {
@@ -1056,42 +1046,23 @@ test "a cash receipt for one of a decided match's charges is held, in any catego
         R5  2026-03-05  United Airlines  39.00  looks like Ann's R4
 
     """
-  with_tool(() => {
-    write_file("charges", statement)
-    write_file("receipts", papers)
-    write_file("decisions", decided)
-    expect run_command("charges receipts --decisions decisions") == CommandResult { stdout }
-  })
+  expect run_on(statement, papers, decided: decided) == CommandResult { stdout }
 }
 
 test "pay, or apart from that very charge, frees a decided piece's receipt" with scenarios {
   (ruling, cash) = each(("pay,R2,", "4.00"), ("apart,R2,C2", "4.00"), ("apart,R2,C1", "none"))
-  with_tool(() => {
-    write_file(
-      "charges",
-      "id,employee,date,merchant,amount\nC1,Ann,2026-03-03,UBER,24\nC2,Ann,2026-03-03,UBER,4",
-    )
-    write_file(
-      "receipts",
-      """
-        id,employee,date,merchant,category,paid,amount
-        R1,Ann,2026-03-02,Uber,taxi,card,24
-        R2,Ann,2026-03-02,Uber,taxi,cash,4
-        """,
-    )
-    write_file("decisions", "decision,receipt,charge\nmatch,R1,C1\nmatch,R1,C2\n{ruling}")
-    expect printed("--decisions decisions").contains("Cash to reimburse: {cash}\n")
-  })
-}
-
-// Checks the whole report, with these options. A euro is worth 1.10.
-fn expect_petty(charge_rows: Str, papers: Str, options: Str, stdout: Str) {
-  with_tool(() => {
-    write_file("charges", "id,employee,date,merchant,amount\n{charge_rows}")
-    write_file("receipts", papers)
-    write_file("rates", "date,currency,rate\n2026-03-10,EUR,1.10\n")
-    expect run_command("charges receipts {options}") == CommandResult { stdout }
-  })
+  statement = """
+    id,employee,date,merchant,amount
+    C1,Ann,2026-03-03,UBER,24
+    C2,Ann,2026-03-03,UBER,4
+    """
+  papers = """
+    id,employee,date,merchant,category,paid,amount
+    R1,Ann,2026-03-02,Uber,taxi,card,24
+    R2,Ann,2026-03-02,Uber,taxi,cash,4
+    """
+  decided = "decision,receipt,charge\nmatch,R1,C1\nmatch,R1,C2\n{ruling}"
+  expect run_on(statement, papers, decided: decided).stdout.contains("Cash to reimburse: {cash}\n")
 }
 
 test "colleagues are each paid a petty fare, but not a larger one" with scenarios {
@@ -1128,7 +1099,7 @@ test "colleagues are each paid a petty fare, but not a larger one" with scenario
       Apparently claimed twice: none
 
     """
-  expect_petty("", papers, "--petty 10", stdout)
+  expect run_on(no_charges, papers, "--petty 10") == CommandResult { stdout }
 }
 
 test "a receipt that's worth just --petty is petty, once it's converted" with scenarios {
@@ -1155,7 +1126,7 @@ test "a receipt that's worth just --petty is petty, once it's converted" with sc
         R8  2026-03-11  RATP   10.45  EUR 9.50; looks like Ann's R7
 
     """
-  expect_petty("", papers, "--rates rates --petty 9.90 --employee Bob", stdout)
+  expect run_on(no_charges, papers, "--petty 9.90 --employee Bob") == CommandResult { stdout }
 }
 
 test "a person's repeated petty receipt looks like their own" with scenarios {
@@ -1182,10 +1153,14 @@ test "a person's repeated petty receipt looks like their own" with scenarios {
         R3  2026-03-02  Metra  6.75  looks like Bob's R2
 
     """
-  expect_petty("", papers, "--petty 10", stdout)
+  expect run_on(no_charges, papers, "--petty 10") == CommandResult { stdout }
 }
 
 test "a petty receipt isn't held by a colleague's that's on the card" with scenarios {
+  statement = """
+    id,employee,date,merchant,amount
+    C1,Ann,2026-03-03,METRA 0412,6.75
+    """
   papers = """
     id,employee,date,merchant,category,paid,amount,currency,number
     R1,Ann,2026-03-02,Metra,train,card,6.75,,
@@ -1215,10 +1190,14 @@ test "a petty receipt isn't held by a colleague's that's on the card" with scena
         R3  2026-03-02  Metra  6.75
 
     """
-  expect_petty("C1,Ann,2026-03-03,METRA 0412,6.75", papers, "--petty 10", stdout)
+  expect run_on(statement, papers, "--petty 10") == CommandResult { stdout }
 }
 
 test "a colleague's charge with no receipt still holds a petty receipt" with scenarios {
+  statement = """
+    id,employee,date,merchant,amount
+    C1,Ann,2026-03-03,METRA 0412,6.75
+    """
   papers = """
     id,employee,date,merchant,category,paid,amount,currency,number
     R1,Bob,2026-03-02,Metra,train,cash,6.75,,
@@ -1240,7 +1219,7 @@ test "a colleague's charge with no receipt still holds a petty receipt" with sce
         R1  2026-03-02  Metra  6.75  looks like Ann's charge C1
 
     """
-  expect_petty("C1,Ann,2026-03-03,METRA 0412,6.75", papers, "--petty 1000000000", stdout)
+  expect run_on(statement, papers, "--petty 1000000000") == CommandResult { stdout }
 }
 
 test "--petty is refused unless it's written like an amount in the files" with scenarios {
@@ -1262,19 +1241,14 @@ test "--petty may have a sign, or more zeros, and may be 0" with scenarios {
 test "the clerk may only pay or match colleagues' petty receipts that don't share a number"
     with scenarios {
   (day, number, exit_code) = each((2, "77", 2), (3, "77", 2), (2, "", 0))
-  decided = each("pay,R2,", "pay,R1,\npay,R2,", "match,R1,C1\nmatch,R2,C4")
-  with_tool(() => {
-    write_file(
-      "receipts",
-      """
-        id,employee,date,merchant,category,paid,amount,number
-        R1,Ann,2026-03-02,Metra,train,cash,6.75,77
-        R2,Bob,{march(day)},Metra,train,cash,6.75,{number}
-        """,
-    )
-    write_file("decisions", "decision,receipt,charge\n{decided}")
-    expect run_command("charges receipts --decisions decisions --petty 10").exit_code == exit_code
-  })
+  rulings = each("pay,R2,", "pay,R1,\npay,R2,", "match,R1,C1\nmatch,R2,C4")
+  papers = """
+    id,employee,date,merchant,category,paid,amount,number
+    R1,Ann,2026-03-02,Metra,train,cash,6.75,77
+    R2,Bob,{march(day)},Metra,train,cash,6.75,{number}
+    """
+  decided = "decision,receipt,charge\n{rulings}"
+  expect run_on(charges, papers, "--petty 10", decided).exit_code == exit_code
 }
 
 test "yen aren't paid as dollars because of a no-break space after a heading" with scenarios {
@@ -1287,27 +1261,12 @@ test "yen aren't paid as dollars because of a no-break space after a heading" wi
       Apparently claimed twice: none
 
     """
-  with_tool(() => {
-    write_file("charges", "id,employee,date,merchant,amount\n")
-    write_file(
-      "receipts",
-      """
-        id,employee,date,merchant,category,paid,amount,currency\u{a0}
-        R1,Ann,2026-03-02,Ichiran,restaurant,cash,12000,JPY
-        """,
-    )
-    write_file("rates", "date,currency,\u{a0}rate\u{3000}\n2026-03-02,JPY,0.00671\n")
-    expect run_command("charges receipts --rates rates") == CommandResult { stdout }
-  })
-}
-
-// Checks the whole report with no options, which leaves out the matches that need no attention.
-fn expect_plain(statement: Str, papers: Str, stdout: Str) {
-  with_tool(() => {
-    write_file("charges", statement)
-    write_file("receipts", papers)
-    expect run_command("charges receipts") == CommandResult { stdout }
-  })
+  papers = """
+    id,employee,date,merchant,category,paid,amount,currency\u{a0}
+    R1,Ann,2026-03-02,Ichiran,restaurant,cash,12000,JPY
+    """
+  rates = "date,currency,\u{a0}rate\u{3000}\n2026-03-02,JPY,0.00671\n"
+  expect run_on(no_charges, papers, rates: rates) == CommandResult { stdout }
 }
 
 test "cash isn't paid beside its charge, wherever the statement's name has the merchant's"
@@ -1366,10 +1325,14 @@ test "cash isn't paid beside its charge, wherever the statement's name has the m
       Apparently claimed twice: none
 
     """
-  expect_plain(statement, papers, stdout)
+  expect run_on(statement, papers) == CommandResult { stdout }
 }
 
 test "--petty doesn't free two receipts with the same number" with scenarios {
+  statement = """
+    id,employee,date,merchant,amount
+    C1,Ann,2026-03-11,YELLOW CAB,23.00
+    """
   papers = """
     id,employee,date,merchant,category,paid,amount,currency,number
     R1,Ann,2026-03-02,Metra,train,cash,6.75,,77
@@ -1402,7 +1365,7 @@ test "--petty doesn't free two receipts with the same number" with scenarios {
       Apparently claimed twice: none
 
     """
-  expect_petty("C1,Ann,2026-03-11,YELLOW CAB,23.00", papers, "--petty 25", stdout)
+  expect run_on(statement, papers, "--petty 25") == CommandResult { stdout }
 }
 
 test "a deposit's receipt that's dated at check-out isn't paid beside the card bill"
@@ -1438,7 +1401,7 @@ test "a deposit's receipt that's dated at check-out isn't paid beside the card b
       Apparently claimed twice: none
 
     """
-  expect_plain(statement, papers, stdout)
+  expect run_on(statement, papers) == CommandResult { stdout }
 }
 
 test "a stay isn't paid again because its balance took two charges" with scenarios {
@@ -1475,7 +1438,7 @@ test "a stay isn't paid again because its balance took two charges" with scenari
         R5  2026-03-05  Westin  445.10  looks like Bob's R4
 
     """
-  expect_plain(statement, papers, stdout)
+  expect run_on(statement, papers) == CommandResult { stdout }
 }
 
 test "a colleague's copy of a bill isn't paid beside its deposit, even if it comes first"
@@ -1508,7 +1471,7 @@ test "a colleague's copy of a bill isn't paid beside its deposit, even if it com
         R1  2026-03-05  Hilton  812.40  looks like Ann's R2
 
     """
-  expect_plain(statement, papers, stdout)
+  expect run_on(statement, papers) == CommandResult { stdout }
 }
 
 test "a copy of a held piece or slip isn't paid, even if it comes first" with scenarios {
@@ -1545,12 +1508,8 @@ test "a copy of a held piece or slip isn't paid, even if it comes first" with sc
         R4  2026-03-10  Luigi's   50.00  looks like Ann's R5
 
     """
-  with_tool(() => {
-    write_file("charges", statement)
-    write_file("receipts", papers)
-    write_file("decisions", "decision,receipt,charge\nmatch,R1,C1\nmatch,R1,C2\n")
-    expect run_command("charges receipts --decisions decisions") == CommandResult { stdout }
-  })
+  decided = "decision,receipt,charge\nmatch,R1,C1\nmatch,R1,C2\n"
+  expect run_on(statement, papers, decided: decided) == CommandResult { stdout }
 }
 
 test "a prepaid stay isn't paid again, if its charge is up to twice its worth" with scenarios {
@@ -1610,5 +1569,5 @@ test "a prepaid stay isn't paid again, if its charge is up to twice its worth" w
       Apparently claimed twice: none
 
     """
-  expect_plain(statement, papers, stdout)
+  expect run_on(statement, papers) == CommandResult { stdout }
 }
