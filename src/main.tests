@@ -1571,3 +1571,291 @@ test "a prepaid stay isn't paid again, if its charge is up to twice its worth" w
     """
   expect run_on(statement, papers) == CommandResult { stdout }
 }
+
+test "a bill's leftover charges are listed by date, though it took the nearest first"
+    with scenarios {
+  statement = """
+    id,employee,date,merchant,amount
+    C1,Ann,2026-01-10,HILTON CHICAGO,100.00
+    C2,Ann,2026-02-01,HILTON CHICAGO,750.00
+    C3,Ann,2026-02-20,HILTON CHICAGO,150.00
+    """
+  papers = """
+    id,employee,date,merchant,category,paid,amount,currency,number
+    R1,Ann,2026-03-05,Hilton,hotel,cash,812.40,,
+    """
+  stdout = """
+    Ann
+      Card: 1,000.00 charged = 250.00 supported + 750.00 unsupported
+      Charges lacking receipts: 750.00
+        C2  2026-02-01  HILTON CHICAGO  750.00
+      Cash to reimburse: none
+      Apparently claimed twice: none
+      Claimed as cash, but on the card: 812.40
+        R1  2026-03-05  Hilton  812.40  charged as C1, C3
+      Matches to check: 250.00
+        C1  2026-01-10  HILTON CHICAGO  100.00  R1 (Hilton, 812.40): same merchant, but the amounts differ
+        C3  2026-02-20  HILTON CHICAGO  150.00  R1 (Hilton, 812.40): same merchant, but the amounts differ
+
+    """
+  expect run_on(statement, papers) == CommandResult { stdout }
+}
+
+test "a prepaid charge takes an earlier charge's refund, which leaves that one for another bill"
+    with scenarios {
+  statement = """
+    id,employee,date,merchant,amount
+    C1,Ann,2026-03-01,HILTON CHICAGO,100.00
+    C2,Ann,2026-03-10,HILTON CHICAGO,900.00
+    C3,Ann,2026-03-31,HILTON CHICAGO,-100.00
+    """
+  papers = """
+    id,employee,date,merchant,category,paid,amount,currency,number
+    R1,Ann,2026-02-03,Hilton,hotel,cash,300.00,,
+    R2,Ann,2026-03-30,Hilton,hotel,cash,800.00,,
+    """
+  stdout = """
+    Ann
+      Card: 1,000.00 charged = 1,000.00 supported + 0.00 unsupported
+      Charges lacking receipts: none
+      Cash to reimburse: none
+      Apparently claimed twice: none
+      Claimed as cash, but on the card: 1,100.00
+        R1  2026-02-03  Hilton  300.00  charged as C1
+        R2  2026-03-30  Hilton  800.00  charged as C2
+      Refunds: 100.00
+        C3  2026-03-31  HILTON CHICAGO  100.00  set against C2
+      Matches to check: 1,000.00
+        C1  2026-03-01  HILTON CHICAGO  100.00  R1 (Hilton, 300.00): same merchant, but the amounts differ
+        C2  2026-03-10  HILTON CHICAGO  900.00  R2 (Hilton, 800.00): same merchant, but the amounts differ
+
+    """
+  expect run_on(statement, papers) == CommandResult { stdout }
+}
+
+test "a paper that shares a stay with several receipts looks like just one of them" with scenarios {
+  statement = """
+    id,employee,date,merchant,amount
+    C1,Ann,2026-01-10,HILTON CHICAGO,200.00
+    C2,Ann,2026-02-20,HILTON CHICAGO,200.00
+    C3,Ann,2026-03-06,HILTON CHICAGO,300.00
+    C4,Ann,2026-03-06,HILTON CHICAGO,700.00
+    C5,Bob,2026-02-10,WESTIN BOSTON,300.00
+    C6,Bob,2026-03-06,WESTIN BOSTON,410.10
+    """
+  papers = """
+    id,employee,date,merchant,category,paid,amount,currency,number
+    R1,Ann,2026-03-05,Hilton,hotel,card,900.00,,
+    R2,Ann,2026-03-05,Hilton,hotel,card,500.00,,
+    R3,Ann,2026-03-05,Hilton,hotel,cash,200.00,,
+    R4,Bob,2026-02-10,Westin,hotel,card,300.00,,
+    R5,Bob,2026-03-05,Westin,hotel,card,410.10,,
+    R6,Bob,2026-03-05,Westin,hotel,cash,710.10,,
+    """
+  decided = """
+    decision,receipt,charge
+    match,R1,C1
+    match,R1,C4
+    match,R2,C2
+    match,R2,C3
+    """
+  stdout = """
+    Ann
+      Card: 1,400.00 charged = 1,400.00 supported + 0.00 unsupported
+      Charges lacking receipts: none
+      Cash to reimburse: none
+      Apparently claimed twice: 200.00
+        R3  2026-03-05  Hilton  200.00  looks like Ann's R1
+
+    Bob
+      Card: 710.10 charged = 710.10 supported + 0.00 unsupported
+      Charges lacking receipts: none
+      Cash to reimburse: none
+      Apparently claimed twice: 710.10
+        R6  2026-03-05  Westin  710.10  looks like Bob's R5
+
+    """
+  expect run_on(statement, papers, decided: decided) == CommandResult { stdout }
+}
+
+test "a slip under a decided charge's name is held, and a learned name finds a late charge"
+    with scenarios {
+  statement = """
+    id,employee,date,merchant,amount
+    C1,Ann,2026-06-01,JKL HOLDINGS,60.00
+    C2,Bob,2026-03-03,SQ *MNO PARTNERS,47.35
+    C3,Bob,2026-03-25,SQ *MNO PARTNERS,36.00
+    """
+  papers = """
+    id,employee,date,merchant,category,paid,amount,currency,number
+    R1,Ann,2026-03-02,Blue Door,restaurant,card,50.00,,
+    R2,Ann,2026-03-02,JKL Holdings,restaurant,cash,60.00,,
+    R3,Bob,2026-03-02,Green Fork,restaurant,card,47.35,,
+    R4,Bob,2026-03-10,Green Fork,restaurant,cash,30.00,,
+    """
+  decided = """
+    decision,receipt,charge
+    match,R1,C1
+    """
+  stdout = """
+    Ann
+      Card: 60.00 charged = 60.00 supported + 0.00 unsupported
+      Charges lacking receipts: none
+      Cash to reimburse: none
+      Apparently claimed twice: 60.00
+        R2  2026-03-02  JKL Holdings  60.00  looks like Ann's R1
+      Other matches: 60.00
+        C1  2026-06-01  JKL HOLDINGS  60.00  R1 (Blue Door, 50.00) with a tip of 10.00; by decision
+
+    Bob
+      Card: 83.35 charged = 83.35 supported + 0.00 unsupported
+      Charges lacking receipts: none
+      Cash to reimburse: none
+      Apparently claimed twice: none
+      Claimed as cash, but on the card: 30.00
+        R4  2026-03-10  Green Fork  30.00  charged as C3
+      Matches to check: 36.00
+        C3  2026-03-25  SQ *MNO PARTNERS  36.00  R4 (Green Fork, 30.00) with a tip of 6.00: posted late
+      Other matches: 47.35
+        C2  2026-03-03  SQ *MNO PARTNERS  47.35  R3 (Green Fork, 47.35)
+
+    """
+  expect run_on(statement, papers, "--all", decided) == CommandResult { stdout }
+}
+
+test "all the limits can be set in one run" with scenarios {
+  statement = """
+    id,employee,date,merchant,amount
+    C1,Ann,2026-02-12,HILTON,200.00
+    C2,Ann,2026-03-03,LUIGIS,60.00
+    C3,Ann,2026-03-04,AMTRAK,92.00
+    C4,Ann,2026-03-05,HERTZ,75.40
+    C5,Ann,2026-03-13,SHELL,30.25
+    """
+  papers = """
+    id,employee,date,merchant,category,paid,amount,currency,number
+    R1,Ann,2026-03-02,Luigi's,restaurant,card,50.00,,
+    R2,Ann,2026-03-02,Hertz,car_rental,card,75.40,EUR,
+    R3,Ann,2026-03-02,Shell,fuel,cash,30.25,,
+    R4,Ann,2026-03-03,Amtrak,train,card,100.00,USD,
+    R5,Ann,2026-03-05,Hilton,hotel,cash,812.40,,
+    """
+  options =
+    "--currency EUR --tip 10 --rate-margin 2 " + "--posting-days 2 --late-days 10 --deposit-days 20"
+  rates = """
+    date,currency,rate
+    2026-03-01,USD,0.90
+    2026-03-20,USD,0.80
+    """
+  stdout = """
+    Ann
+      Card: 457.65 charged = 222.20 supported + 235.45 unsupported
+      Charges lacking receipts: 235.45
+        C1  2026-02-12  HILTON  200.00
+        C2  2026-03-03  LUIGIS    5.00  R1 supports 55.00 of 60.00
+        C3  2026-03-04  AMTRAK    0.20  R4 supports 91.80 of 92.00
+        C5  2026-03-13  SHELL    30.25
+      Cash to reimburse: 842.65
+        R3  2026-03-02  Shell    30.25
+        R5  2026-03-05  Hilton  812.40
+      Apparently claimed twice: none
+      Matches to check: 227.40
+        C2  2026-03-03  LUIGIS  60.00  R1 (Luigi's, 50.00) with a tip of 5.00: same merchant, but the amounts differ
+        C3  2026-03-04  AMTRAK  92.00  R4 (Amtrak, USD 100): same merchant, but the amounts differ
+        C4  2026-03-05  HERTZ   75.40  R2 (Hertz, 75.40): posted late
+
+    """
+  expect run_on(statement, papers, options, rates: rates) == CommandResult { stdout }
+}
+
+test "a repeated ticket supports a second charge, unless it has the same number" with scenarios {
+  statement = """
+    id,employee,date,merchant,amount
+    C1,Ann,2026-03-03,METRA,6.75
+    C2,Ann,2026-03-04,METRA,6.75
+    C3,Bob,2026-03-11,AMTRAK,88.00
+    C4,Bob,2026-03-12,AMTRAK,88.00
+    """
+  papers = """
+    id,employee,date,merchant,category,paid,amount,currency,number
+    R1,Ann,2026-03-02,Metra,train,card,6.75,,
+    R2,Ann,2026-03-02,Metra,train,card,6.75,,
+    R3,Bob,2026-03-10,Amtrak,train,card,88.00,,77
+    R4,Bob,2026-03-10,Amtrak,train,card,88.00,,0077
+    """
+  stdout = """
+    Ann
+      Card: 13.50 charged = 13.50 supported + 0.00 unsupported
+      Charges lacking receipts: none
+      Cash to reimburse: none
+      Apparently claimed twice: none
+      Matches to check: 6.75
+        C2  2026-03-04  METRA  6.75  R2 (Metra, 6.75): looks like R1, but both were charged
+
+    Bob
+      Card: 176.00 charged = 88.00 supported + 88.00 unsupported
+      Charges lacking receipts: 88.00
+        C4  2026-03-12  AMTRAK  88.00
+      Cash to reimburse: none
+      Apparently claimed twice: 88.00
+        R4  2026-03-10  Amtrak  88.00  looks like Bob's R3
+
+    """
+  expect run_on(statement, papers) == CommandResult { stdout }
+}
+
+test "a prepaid stay's copy is held, and JSON shows what was refunded" with scenarios {
+  statement = """
+    id,employee,date,merchant,amount
+    C1,Ann,2026-02-10,HILTON CHICAGO,900.00
+    C2,Ann,2026-03-06,HILTON CHICAGO,-87.60
+    """
+  papers = """
+    id,employee,date,merchant,category,paid,amount,currency,number
+    R1,Ann,2026-03-05,Hilton,hotel,cash,812.40,,
+    R2,Ann,2026-03-05,Hilton,hotel,cash,812.40,,
+    """
+  expected = """
+    [\{"employee":"Ann","charges":[
+    \{"id":"C1","posted":"2026-02-10","merchant":"HILTON CHICAGO","amount":900.00,
+    "supported":900.00,"unsupported":0.00,"tip":0.00,"refunded":87.60,"receipt":"R1",
+    "basis":"partial_pieces","doubts":["same merchant, but the amounts differ"]}],
+    "receipts":[
+    \{"id":"R1","date":"2026-03-05","merchant":"Hilton","amount":812.40,"paid":"cash",
+    "outcome":"on_card","cash_due":0.00,"charges":["C1"]},
+    \{"id":"R2","date":"2026-03-05","merchant":"Hilton","amount":812.40,"paid":"cash",
+    "outcome":"held","cash_due":0.00,"charges":[],"copy_of":\{"id":"R1","employee":"Ann"}}],
+    "refunds":[
+    \{"id":"C2","posted":"2026-03-06","merchant":"HILTON CHICAGO","amount":87.60,"cancels":"C1"}]}]
+    """
+  stdout = json.pretty(expected.replace("\n", "")) + "\n"
+  expect run_on(statement, papers, "--json") == CommandResult { stdout }
+}
+
+test "a colleague's earlier copy of a bill is paid while its card slip is waiting" with scenarios {
+  papers = """
+    id,employee,date,merchant,category,paid,amount,currency,number
+    R1,Bob,2026-03-02,Luigi's,restaurant,cash,50.00,,
+    R2,Ann,2026-03-02,Luigi's,restaurant,cash,50.00,,
+    R3,Ann,2026-03-02,Luigi's,restaurant,card,60.00,,
+    """
+  stdout = """
+    Ann
+      Card: 0.00 charged = 0.00 supported + 0.00 unsupported
+      Charges lacking receipts: none
+      Cash to reimburse: none
+      Apparently claimed twice: 50.00
+        R2  2026-03-02  Luigi's  50.00  looks like Ann's R3
+      Waiting for a charge: 60.00
+        R3  2026-03-02  Luigi's  60.00
+
+    Bob
+      Card: 0.00 charged = 0.00 supported + 0.00 unsupported
+      Charges lacking receipts: none
+      Cash to reimburse: 50.00
+        R1  2026-03-02  Luigi's  50.00
+      Apparently claimed twice: none
+
+    """
+  expect run_on(no_charges, papers) == CommandResult { stdout }
+}
