@@ -66,3 +66,14 @@ test "if some of a few charges add up to the bill, a set that does is found" (
   found = chosen(bill_for(Money.units(total)), candidates)
   expect found.sum(at => few[at].0) == total and Set.of(found).size == found.size
 }
+
+test "a search by rank finds the lowest that's in any set, anywhere in a long run" {
+  wanted: Size = each(0, 20, 39, 41, 42)
+  nights = List.filled_by(42, charge => Piece { charge, amount: 10, days: charge - 41 })
+  candidates = nights + [Piece { charge: 42, amount: 999, days: 0 }]
+  pieces = choose_by_rank(Policy {}, in_euros(bill_for(400)), candidates, strict, piece => {
+    if piece.charge == wanted { some(0) } else { some(1) }
+  })
+
+  expect 38 <= pieces.size <= 42 and pieces.any(piece => piece.charge == wanted) == (wanted < 42)
+}

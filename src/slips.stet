@@ -104,6 +104,17 @@ pub fn Slips.other_paper(self, at: Size) -> Size? {
     shares_charge(@lists.receipts[at], other, @lists, @policy, @paid_by)
   }
 
+  @by_fitting_charge(at) else @by_decided_charge(at) else @by_shared_stay(at)
+}
+
+// Looks among the charges that this receipt could have had by itself, for one that it's a piece's
+// receipt for, or whose receipt it's the bill or slip of.
+fn Slips.by_fitting_charge(self, at: Size) -> Size? {
+  require at < @lists.receipts.size
+  claim if result is some(other) {
+    shares_charge(@lists.receipts[at], other, @lists, @policy, @paid_by)
+  }
+
   receipt = @lists.receipts[at]
   for charge in @charges_from_merchant(at, policy.earliest_delay) {
     other = @paid_by[charge] else continue
@@ -114,9 +125,7 @@ pub fn Slips.other_paper(self, at: Size) -> Size? {
     }
   }
 
-  if @decided_bill(at) is some(other) { return other }
-  if receipt.category is not :hotel { return none }
-  @receipt_of_piece(at) else @overlapping_paper(at)
+  none
 }
 
 // Says whether a matched bill was paid in pieces that could hold this receipt. Unless it's a
@@ -133,9 +142,9 @@ fn Slips.is_part_of(self, bill_at: Size, charge: Size, receipt: Receipt) -> Bool
       and @lists.charges[charge].amount < @policy.lowest_worth(bill))
 }
 
-// Returns a receipt that this is the bill or slip of, and whose charge the clerk matched, however
-// early or late it posted.
-fn Slips.decided_bill(self, at: Size) -> Size? {
+// Looks among the charges that the clerk matched, however early or late they posted, for one whose
+// receipt this is the bill or slip of.
+fn Slips.by_decided_charge(self, at: Size) -> Size? {
   require at < @lists.receipts.size
   claim if result is some(other) {
     shares_charge(@lists.receipts[at], other, @lists, @policy, @paid_by)
@@ -153,80 +162,68 @@ fn Slips.decided_bill(self, at: Size) -> Size? {
   none
 }
 
-// If this bill was paid in pieces, of which some have their own receipts, returns one of those.
-fn Slips.receipt_of_piece(self, bill_at: Size) -> Size? {
-  proved require ledger.is_hotel(@lists.receipts, bill_at)
-  claim if result is some(other) {
-    shares_charge(@lists.receipts[bill_at], other, @lists, @policy, @paid_by)
-  }
-
-  bill = @lists.receipts[bill_at]
-  var candidates = List<Piece>()
-  charges = @charges_from_merchant(bill_at, -@policy.days_for_deposit())
-  for at in charges {
-    days = @days_from_check_out(bill, at) else continue
-    candidates.push(Piece { charge: at, amount: @lists.charges[at].amount, days })
-  }
-
-  // One piece has to be paid at check-out, or a regular guest's other stays could add up to it.
-  demands = Demands { must_add_up: true, must_be_timely: true }
-  pieces = hotels.choose(Policy { ..@policy, posting_days: 0 }, bill, candidates, demands)
-  if pieces.size < 2 { return none }
-  prove could_be_pieces(pieces, bill, @lists, @policy) and hotels.add_up(pieces, bill, @policy)
-  for piece in pieces {
-    if @paid_by[piece.charge] is some(other) { return other }
-  }
-
-  none
-}
-
-// A stay's papers may all be dated at check-out, and divide its charges in different ways. Returns
-// the first receipt from that day that has one of this paper's pieces. One for the same amount is
-// left out, as it's either a copy or for a second room.
-fn Slips.overlapping_paper(self, at: Size) -> Size? {
-  proved require ledger.is_hotel(@lists.receipts, at)
+// Looks for charges that add up to a hotel's paper, of which one went to another of the stay's.
+fn Slips.by_shared_stay(self, at: Size) -> Size? {
+  require at < @lists.receipts.size
   claim if result is some(other) {
     shares_charge(@lists.receipts[at], other, @lists, @policy, @paid_by)
   }
 
   paper = @lists.receipts[at]
-  var candidates = List<Piece>()
-  charges = @charges_from_merchant(at, -@policy.days_for_deposit())
-  for done, found in charges {
-    invariant hotels.are_distinct(candidates) and every piece in candidates {
-      charges[..done].has(piece.charge)
-        and piece.amount == @lists.charges[piece.charge].amount
-        and if piece.rival is some(other) {
-          other < @lists.receipts.size and @paid_by.get(piece.charge) == some(some(other))
-        }
-    }
-
+  if paper.category is not :hotel { return none }
+  stay = @charges_from_merchant(at, -@policy.days_for_deposit()).map(found => {
     charge = @lists.charges[found]
-    if charge.amount == 0 { continue }
-    is_rival = @paid_by[found] is some(other)
-      and @lists.receipts[other].date == paper.date
-      and @lists.receipts[other].amount != paper.amount
-    candidates.push(Piece {
-      charge: found,
-      amount: charge.amount,
-      days: policy.delay(paper, charge),
-      rival: if is_rival { @paid_by[found] } else { none },
-    })
-  }
+    Piece { charge: found, amount: charge.amount, days: policy.delay(paper, charge) }
+  })
 
-  if candidates.all(piece => piece.rival is none) { return none }
-
-  demands = Demands { must_add_up: true, must_be_timely: false }
-  pieces = hotels.choose(@policy, paper, candidates, demands)
-  first = try pieces.filter_map(piece => piece.rival).min()
-  prove could_be_pieces(pieces, paper, @lists, @policy) and hotels.add_up(pieces, paper, @policy)
-  prove any piece in pieces { piece.rival == first }
-  first
+  shared = try (@piece_with_own_receipt(paper, stay) else @piece_from_check_out(paper, stay))
+  @paid_by[shared]
 }
 
-// Returns when a charge was paid, as near as is known, or none if it belongs to another bill.
-fn Slips.days_from_check_out(self, bill: Receipt, charge: Size) -> Int? {
-  other = @paid_by[charge] else return min(policy.delay(bill, @lists.charges[charge]), 0)
+// A stay's payments may each have their own receipt, beside the bill for them all. Returns the
+// first of this bill's pieces that has one.
+fn Slips.piece_with_own_receipt(self, bill: Receipt, stay: [Piece]) -> Size? {
+  proved require could_be_pieces(stay, bill, @lists, @policy)
+  claim if result is some(charge) { is_piece_of(bill, charge, @lists, @policy) }
+
+  candidates = stay.filter_map(piece => some(Piece { ..piece, days: try @day_paid(bill, piece) }))
+
+  // One piece has to be paid at check-out, or a regular guest's other stays could add up to it.
+  demands = Demands { must_add_up: true, must_be_timely: true }
+  pieces = hotels.choose(Policy { ..@policy, posting_days: 0 }, bill, candidates, demands)
+  if pieces.size < 2 { return none }
+  pieces.first_where(piece => @paid_by[piece.charge] is not none)?.charge
+}
+
+// A stay's papers may all be dated at check-out, and divide its charges in different ways. Returns
+// a piece of this paper that went to another from that day, which is the first that has any.
+fn Slips.piece_from_check_out(self, paper: Receipt, stay: [Piece]) -> Size? {
+  proved require could_be_pieces(stay, paper, @lists, @policy)
+  claim if result is some(charge) { is_piece_of(paper, charge, @lists, @policy) }
+
+  candidates = stay.filter(piece => piece.amount > 0)
+  if candidates.all(piece => @paper_from_same_day(paper, piece) is none) { return none }
+
+  demands = Demands { must_add_up: true, must_be_timely: false }
+  pieces = hotels.choose_by_rank(@policy, paper, candidates, demands, piece => {
+    @paper_from_same_day(paper, piece)
+  })
+
+  first = try pieces.filter_map(piece => @paper_from_same_day(paper, piece)).min()
+  pieces.first_where(piece => @paid_by[piece.charge] == first)?.charge
+}
+
+// Returns a piece's receipt if it has this paper's date. One for the same amount is left out, as
+// it's either a copy or for a second room.
+fn Slips.paper_from_same_day(self, paper: Receipt, piece: Piece) -> Size? {
+  at = try @paid_by[piece.charge]
+  other = @lists.receipts[at]
+  if other.date == paper.date and other.amount != paper.amount { at } else { none }
+}
+
+// Returns when a piece was paid, as near as is known, or none if it belongs to another bill.
+fn Slips.day_paid(self, bill: Receipt, piece: Piece) -> Int? {
+  other = @paid_by[piece.charge] else return min(piece.days, 0)
   days = time.days_between(bill.date, @lists.receipts[other].date)
   if days <= 0 and @piece_counts[other] == 1 { days } else { none }
 }
