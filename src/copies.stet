@@ -109,17 +109,6 @@ pub spec fn are_one_paper(lists: Lists, first: Int, second: Int) -> Bool {
     and lists.receipts[second].number is not none
 }
 
-// Says that this receipt is the bill or slip of a matched one with a similar name.
-pub spec fn has_matched_bill(lists: Lists, rules: Policy, at: Int, paid_by: [Size?]) -> Bool {
-  receipt = lists.receipts.get(at) else return false
-  any other, bill in lists.receipts {
-    paid_by.has(other)
-      and not bill.is_rejected()
-      and fit_as_bill_and_slip(rules, receipt, bill)
-      and lists.receipt_names[at].resembles(lists.receipt_names[other])
-  }
-}
-
 pub fn Copies.new(rules: Policy, lists: Lists) -> Copies {
   claim result.policy == rules and identical(result.lists, lists)
 
@@ -198,7 +187,7 @@ fn Copies.are_alike(self, first: Size, second: Size) -> Bool {
   same_day and same_price and not have_different_numbers(a, b) and @names_resemble(first, second)
 }
 
-fn Copies.are_bill_and_slip(self, first: Size, second: Size) -> Bool {
+pub fn Copies.are_bill_and_slip(self, first: Size, second: Size) -> Bool {
   fit_as_bill_and_slip(@policy, @lists.receipts[first], @lists.receipts[second])
     and @names_resemble(first, second)
 }
@@ -262,24 +251,24 @@ pub fn Copies.copies_of(self, at: Size) -> List<Size> {
   @near(at).filter(other => other != at and @are_alike(at, other))
 }
 
-// Returns a matched receipt that this one is the bill or slip of.
-pub fn Copies.matched_bill(self, at: Size, is_matched: [Bool]) -> Size? {
-  require is_matched.size == @lists.receipts.size and at < is_matched.size
-  claim if result is some(other) {
-    other < is_matched.size and is_matched[other] and is_slip(@lists, @policy, at, other)
-  } else {
-    every other, bill in @lists.receipts {
-      not is_matched[other] or bill.is_rejected() or not @are_bill_and_slip(at, other)
-    }
+// Returns the receipts with this one's owner and date, apart from any that are rejected.
+pub fn Copies.same_day(self, at: Size) -> [Size] {
+  require at < @lists.receipts.size
+  spec receipt = @lists.receipts[at]
+  claim every other in result {
+    other < @lists.receipts.size and not @lists.receipts[other].is_rejected()
   }
 
-  receipt = @lists.receipts[at]
-  same_day = try @by_clue.get(:day_and_owner(receipt.date, receipt.employee.key))
-  same_day.first_where(other => is_matched[other] and @are_bill_and_slip(at, other))
+  claim every other, paper in @lists.receipts {
+    if has_clue(paper, :day_and_owner(receipt.date, receipt.employee.key)) { result.has(other) }
+  }
+
+  own = @lists.receipts[at]
+  @by_clue.get(:day_and_owner(own.date, own.employee.key)) else return []
 }
 
 // Of several copies, the original is the first with the best standing. So a cash copy never counts
-// before what's on the card, or before a `second_paper`: a matched receipt's bill, slip or piece.
+// before what's on the card, or before a matched receipt's second paper.
 pub type Standing = matched | card | second_paper | cash
 
 pub table standing(is_matched: Bool, paid: Paid, is_second_paper: Bool) -> Standing {

@@ -6,9 +6,16 @@ import ./expenses { Amount, Receipt }
 import ./learning { Directory }
 import ./lists { Lists }
 import ./policy { Policy }
-import ./slips { Slips }
+import ./second_papers { Finder }
 
-pub type Hold = copy_of(receipt: Size) | charged_under(receipt: Size) | on_other_card(charge: Size)
+// `copy_of` is judged from two receipts alone, so it doesn't wait for a charge. `second_paper_of`
+// is for what only a charge can show, such as a piece, or a slip under the statement's name. A slip
+// with a similar name is both, and is held as a copy, so that it ranks among any other copies. The
+// sheets show the two alike.
+pub type Hold =
+  | copy_of(receipt: Size)
+  | second_paper_of(receipt: Size)
+  | on_other_card(charge: Size)
 
 // Says that there's a reason for this hold. It leaves out that a colleague's charge has to be from
 // the same merchant, which may rest on a learned name.
@@ -18,7 +25,7 @@ pub spec fn is_justified(
   lists: Lists,
   rules: Policy,
   paid_by: [Size?],
-  other_papers: [Size?],
+  second_paper_of: [Size?],
 ) -> Bool {
   receipt = lists.receipts.get(at) else return false
   receipt.decision is none and not paid_by.has(at) and match hold {
@@ -28,10 +35,10 @@ pub spec fn is_justified(
         rules,
         at,
         other,
-        standing_of(at, lists, paid_by, other_papers),
-        standing_of(other, lists, paid_by, other_papers),
+        standing_of(at, lists, paid_by, second_paper_of),
+        standing_of(other, lists, paid_by, second_paper_of),
       )
-    :charged_under(other) => other_papers.get(at) == some(some(other))
+    :second_paper_of(other) => second_paper_of.get(at) == some(some(other))
     :on_other_card(charge) =>
       receipt.paid is :cash and is_on_other_card(receipt, charge, lists, rules, paid_by)
   }
@@ -42,10 +49,10 @@ pub spec fn are_right(
   lists: Lists,
   rules: Policy,
   paid_by: [Size?],
-  other_papers: [Size?],
+  second_paper_of: [Size?],
 ) -> Bool {
   holds.size == lists.receipts.size
-    and every at, hold in holds { is_right(hold, at, lists, rules, paid_by, other_papers) }
+    and every at, hold in holds { is_right(hold, at, lists, rules, paid_by, second_paper_of) }
 }
 
 // Says that a hold is justified, and that none is missing: an unmatched receipt that the clerk left
@@ -57,16 +64,18 @@ spec fn is_right(
   lists: Lists,
   rules: Policy,
   paid_by: [Size?],
-  other_papers: [Size?],
+  second_paper_of: [Size?],
 ) -> Bool {
   receipt = lists.receipts.get(at) else return false
   reason = hold
     else return paid_by.has(at)
       or receipt.decision is not none
-      or (other_papers.get(at) == some(none)
-        and ranks_first(at, at, lists, rules, paid_by, other_papers))
-  is_justified(reason, at, lists, rules, paid_by, other_papers)
-    and if reason is :copy_of(first) { ranks_first(first, at, lists, rules, paid_by, other_papers) }
+      or (second_paper_of.get(at) == some(none)
+        and ranks_first(at, at, lists, rules, paid_by, second_paper_of))
+  is_justified(reason, at, lists, rules, paid_by, second_paper_of)
+    and if reason is :copy_of(first) {
+      ranks_first(first, at, lists, rules, paid_by, second_paper_of)
+    }
 }
 
 // Says that `first` ranks no later than any copy of the receipt at `at`.
@@ -76,46 +85,36 @@ spec fn ranks_first(
   lists: Lists,
   rules: Policy,
   paid_by: [Size?],
-  other_papers: [Size?],
+  second_paper_of: [Size?],
 ) -> Bool {
   every other, _ in lists.receipts {
     if copies.are_one_purchase(lists, rules, at, other) {
-      copies.rank(first, standing_of(first, lists, paid_by, other_papers))
-        <= copies.rank(other, standing_of(other, lists, paid_by, other_papers))
+      copies.rank(first, standing_of(first, lists, paid_by, second_paper_of))
+        <= copies.rank(other, standing_of(other, lists, paid_by, second_paper_of))
     }
   }
 }
 
-spec fn standing_of(at: Size, lists: Lists, paid_by: [Size?], other_papers: [Size?]) -> Standing {
-  receipt = lists.receipts.get(at) else return :cash
-  copies.standing(paid_by.has(at), receipt.paid, other_papers.get(at) is some(some(_)))
-}
-
-// Says that this cash receipt is the bill, slip or piece of `other`, which is matched.
-pub spec fn is_second_paper(
+spec fn standing_of(
   at: Size,
-  other: Size,
   lists: Lists,
-  rules: Policy,
   paid_by: [Size?],
-) -> Bool {
-  receipt = lists.receipts.get(at) else return false
-  receipt.decision is none
-    and receipt.paid is :cash
-    and ((paid_by.has(other) and copies.is_slip(lists, rules, at, other))
-      or slips.shares_charge(receipt, other, lists, rules, paid_by))
+  second_paper_of: [Size?],
+) -> Standing {
+  receipt = lists.receipts.get(at) else return :cash
+  copies.standing(paid_by.has(at), receipt.paid, second_paper_of.get(at) is some(some(_)))
 }
 
-// Says that no unmatched cash bill or slip is missed, if its other paper has a similar name.
+// Says that no unmatched cash bill or slip is missed, if its matched receipt has a similar name.
 pub spec fn are_found(
-  other_papers: [Size?],
+  second_paper_of: [Size?],
   lists: Lists,
   rules: Policy,
   paid_by: [Size?],
 ) -> Bool {
-  other_papers.size == lists.receipts.size and every at, receipt in lists.receipts {
-    if receipt.paid is :cash and receipt.decision is none and other_papers[at] is none {
-      paid_by.has(at) or not copies.has_matched_bill(lists, rules, at, paid_by)
+  second_paper_of.size == lists.receipts.size and every at, receipt in lists.receipts {
+    if receipt.paid is :cash and receipt.decision is none and second_paper_of[at] is none {
+      paid_by.has(at) or not second_papers.fits_by_name(lists, rules, at, paid_by)
     }
   }
 }
@@ -173,48 +172,47 @@ pub fn add_other_cards(
   }
 }
 
-// For each unmatched cash receipt, finds the matched one that it's the bill, slip or piece of, if
+// For each unmatched cash receipt, finds the matched one that it's a second paper of, if
 // there is one. What was found earlier stays, even if its charge has been refunded since.
-pub fn find_other_papers(
-  edit other_papers: List<Size?>,
+pub fn find_second_papers(
+  edit second_paper_of: List<Size?>,
   alike: Copies,
   directory: Directory,
   paid_by: [Size?],
 ) {
-  require other_papers.size == alike.lists.receipts.size
-  claim other_papers.size == (old other_papers).size and every at, found in other_papers {
-    found == (old other_papers)[at]
-      or (found is some(other) and is_second_paper(at, other, alike.lists, alike.policy, paid_by))
+  require second_paper_of.size == alike.lists.receipts.size
+  claim second_paper_of.size == (old second_paper_of).size and every at, found in second_paper_of {
+    found == (old second_paper_of)[at]
+      or (found is some(other)
+        and second_papers.is_second_paper(at, other, alike.lists, alike.policy, paid_by))
   }
 
-  claim are_found(other_papers, alike.lists, alike.policy, paid_by)
+  claim are_found(second_paper_of, alike.lists, alike.policy, paid_by)
 
-  is_matched = mark_matched(other_papers.size, paid_by)
-  papers = Slips(alike.policy, alike.lists, directory, paid_by)
+  is_matched = mark_matched(second_paper_of.size, paid_by)
+  finder = Finder(alike, directory, paid_by)
   for at, receipt in alike.lists.receipts {
     if is_matched[at] or receipt.paid is :card or receipt.decision is not none { continue }
-    if other_papers[at] is none {
-      other_papers[at] = alike.matched_bill(at, is_matched) else papers.other_paper(at)
-    }
+    if second_paper_of[at] is none { second_paper_of[at] = finder.find(at) }
   }
 }
 
-// Holds each unmatched receipt that's a copy of another, or has another paper. Which copy counts
+// Holds each unmatched receipt that's a copy of another, or is a second paper. Which copy counts
 // changes as more is found on the card, so only the holds for colleagues' charges are kept.
-pub fn hold_second_papers(
+pub fn hold_claimed_twice(
   edit holds: List<Hold?>,
   alike: Copies,
   paid_by: [Size?],
-  other_papers: [Size?],
+  second_paper_of: [Size?],
 ) {
-  require holds.size == alike.lists.receipts.size and other_papers.size == holds.size
+  require holds.size == alike.lists.receipts.size and second_paper_of.size == holds.size
   proved require every at, hold in holds {
     if hold is some(:on_other_card(charge)) {
       is_justified(:on_other_card(charge), at, alike.lists, alike.policy, paid_by, [])
     }
   }
 
-  claim are_right(holds, alike.lists, alike.policy, paid_by, other_papers)
+  claim are_right(holds, alike.lists, alike.policy, paid_by, second_paper_of)
   claim every at, hold in holds {
     hold == (old holds)[at] or hold is not some(:on_other_card(_))
   }
@@ -225,13 +223,13 @@ pub fn hold_second_papers(
     at => copies.standing(
       is_matched[at],
       alike.lists.receipts[at].paid,
-      other_papers[at] is not none,
+      second_paper_of[at] is not none,
     ),
   )
 
   for at, receipt in alike.lists.receipts {
     invariant every done in 0..at {
-      is_right(holds[done], done, alike.lists, alike.policy, paid_by, other_papers)
+      is_right(holds[done], done, alike.lists, alike.policy, paid_by, second_paper_of)
     }
 
     if holds[at] is some(:on_other_card(_)) { continue }
@@ -240,7 +238,7 @@ pub fn hold_second_papers(
     } else if alike.original_of(at, standings) is some(original) {
       :copy_of(original)
     } else {
-      other_papers[at].map(other => Hold.charged_under(other))
+      second_paper_of[at].map(other => Hold.second_paper_of(other))
     }
   }
 }

@@ -10,10 +10,10 @@ fn held(
   lists = Lists(charges, receipts)
   directory = learning.learn(rules, lists)
   var holds = List<Hold?>.filled(receipts.size, none)
-  var other_papers = List<Size?>.filled(receipts.size, none)
+  var second_paper_of = List<Size?>.filled(receipts.size, none)
   alike = Copies(rules, lists)
-  find_other_papers(edit other_papers, alike, directory, paid_by)
-  hold_second_papers(edit holds, alike, paid_by, other_papers)
+  find_second_papers(edit second_paper_of, alike, directory, paid_by)
+  hold_claimed_twice(edit holds, alike, paid_by, second_paper_of)
   add_other_cards(edit holds, rules, lists, directory, paid_by)
   holds
 }
@@ -58,7 +58,7 @@ test "a deposit's receipt isn't held by a piece that it's apart from" {
   charges = [deposit, charge(31, "HILTON", 600)]
   night = receipt(1, "Hilton", :hotel, 200, :cash)
   bill = receipt(30, "Hilton", :hotel, 800)
-  expect held(charges, [night, bill], [1, 1]) == [:charged_under(1), none]
+  expect held(charges, [night, bill], [1, 1]) == [:second_paper_of(1), none]
   expect held(charges, [samples.apart(night, deposit), bill], [1, 1]) == [none, none]
 }
 
@@ -75,7 +75,7 @@ test "every copy of a held piece looks like it, unless the clerk says that it's 
     else panic("there are two")
   bill = receipt(30, "Hilton", :hotel, 800)
   expect held(charges, [bobs, bobs, anns, anns, bill], [4, 4])
-    == [:copy_of(2), :copy_of(2), :charged_under(4), :copy_of(2), none]
+    == [:copy_of(2), :copy_of(2), :second_paper_of(4), :copy_of(2), none]
   expect held(charges, [bobs, samples.apart(anns, deposit), bill], [2, 2])
     == [none, :copy_of(0), none]
 }

@@ -12,15 +12,16 @@ import ./names { Name }
 import ./policy { Policy }
 import ./recharges
 import ./refunds
+import ./second_papers
 
-// `matches` has an entry for each charge, and `holds` for each receipt. So has `other_papers`,
-// which is the matched receipt that it's the bill, slip or piece of. `first_paid_by` has each
+// `matches` has an entry for each charge, and `holds` for each receipt. So has `second_paper_of`,
+// which is the matched receipt that it's a second paper of. `first_paid_by` has each
 // charge's receipt from before any receipt moved or took leftovers within its worth.
 pub data Settlement {
   books: Ledger,
   matches: List<Match?>,
   holds: List<Hold?>,
-  other_papers: List<Size?>,
+  second_paper_of: List<Size?>,
   first_paid_by: List<Size?>,
 }
 
@@ -83,8 +84,8 @@ pub fn settle(rules: Policy, lists: Lists, refunded: [Charge]) -> Settlement {
           and lists.receipts[at].decision is none
           and lists.receipts[other].decision is none
           and copies.are_one_purchase(lists, rules, at, other) {
-        hold is not some(:charged_under(_))
-          and not copies.has_matched_bill(lists, rules, other, result.books.paid_by())
+        hold is not some(:second_paper_of(_))
+          and not second_papers.fits_by_name(lists, rules, other, result.books.paid_by())
       }
     }
   }
@@ -125,16 +126,16 @@ pub fn settle(rules: Policy, lists: Lists, refunded: [Charge]) -> Settlement {
           lists,
           rules,
           result.books.paid_by(),
-          result.other_papers,
+          result.second_paper_of,
         )
     }
   }
 
   // If that's another paper's charge, the charge may have been refunded since.
-  claim every at, found in result.other_papers {
+  claim every at, found in result.second_paper_of {
     if found is some(other) {
-      holds.is_second_paper(at, other, lists, rules, result.books.paid_by())
-        or holds.is_second_paper(at, other, lists, rules, result.first_paid_by)
+      second_papers.is_second_paper(at, other, lists, rules, result.books.paid_by())
+        or second_papers.is_second_paper(at, other, lists, rules, result.first_paid_by)
     }
   }
 
@@ -211,12 +212,12 @@ fn settle_matches(
     (outcome is :held) == (result.holds[at] is not none)
   }
 
-  claim holds.are_right(result.holds, lists, rules, result.books.paid_by(), result.other_papers)
-  claim holds.are_found(result.other_papers, lists, rules, result.books.paid_by())
-  claim every at, found in result.other_papers {
+  claim holds.are_right(result.holds, lists, rules, result.books.paid_by(), result.second_paper_of)
+  claim holds.are_found(result.second_paper_of, lists, rules, result.books.paid_by())
+  claim every at, found in result.second_paper_of {
     if found is some(other) {
-      holds.is_second_paper(at, other, lists, rules, result.books.paid_by())
-        or holds.is_second_paper(at, other, lists, rules, result.first_paid_by)
+      second_papers.is_second_paper(at, other, lists, rules, result.books.paid_by())
+        or second_papers.is_second_paper(at, other, lists, rules, result.first_paid_by)
     }
   }
 
@@ -225,17 +226,17 @@ fn settle_matches(
   prove books.paid_by() == first_paid_by
 
   // Papers are found before any receipt moves, so that one for a refunded charge stays unpaid.
-  var other_papers = List<Size?>.filled(lists.receipts.size, none)
+  var second_paper_of = List<Size?>.filled(lists.receipts.size, none)
   var held = List<Hold?>.filled(lists.receipts.size, none)
-  holds.find_other_papers(edit other_papers, alike, directory, first_paid_by)
-  holds.hold_second_papers(edit held, alike, first_paid_by, other_papers)
+  holds.find_second_papers(edit second_paper_of, alike, directory, first_paid_by)
+  holds.hold_claimed_twice(edit held, alike, first_paid_by, second_paper_of)
 
   refunds.apply(edit books, lists, refunded)
   recharges.move_receipts(edit books, edit matches, alike, directory)
   holds.add_other_cards(edit held, rules, lists, directory, books.paid_by())
   deposits.match_leftovers(edit books, edit matches, alike, directory, held)
 
-  // A bill that has just been found on the card may have other papers.
+  // A bill that has just been found on the card may have second papers.
   paid_by = books.paid_by()
 
   // The holds for colleagues' charges still stand, since no leftover was one of those.
@@ -248,8 +249,8 @@ fn settle_matches(
     }
   }
 
-  holds.find_other_papers(edit other_papers, alike, directory, paid_by)
-  holds.hold_second_papers(edit held, alike, paid_by, other_papers)
+  holds.find_second_papers(edit second_paper_of, alike, directory, paid_by)
+  holds.hold_claimed_twice(edit held, alike, paid_by, second_paper_of)
   books.hold(held.map(hold => hold is not none))
   refunds.cancel_overcharges(edit books, lists)
 
@@ -257,7 +258,7 @@ fn settle_matches(
   prove every at, outcome in books.outcomes { (outcome is :held) == (held[at] is not none) }
   prove every at in 0..lists.receipts.size { not first_paid_by.has(at) or paid_by.has(at) }
 
-  Settlement { books, matches, holds: held, other_papers, first_paid_by }
+  Settlement { books, matches, holds: held, second_paper_of, first_paid_by }
 }
 
 // Says that two receipts have the same date, price and number.

@@ -208,9 +208,9 @@ fn modeled(lists: Lists, refunded: [Charge], first_paid_by: [Size?]) -> Model {
   }
 
   var held = List<Hold?>.filled(lists.receipts.size, none)
-  var other_papers = List<Size?>.filled(lists.receipts.size, none)
-  holds.find_other_papers(edit other_papers, alike, directory, model.paid_by)
-  holds.hold_second_papers(edit held, alike, model.paid_by, other_papers)
+  var second_paper_of = List<Size?>.filled(lists.receipts.size, none)
+  holds.find_second_papers(edit second_paper_of, alike, directory, model.paid_by)
+  holds.hold_claimed_twice(edit held, alike, model.paid_by, second_paper_of)
   for refund in 0..refunded.size { model.cancel_what_lacks(refund) }
   for refund in 0..refunded.size { model.move_receipt(refund, alike) }
   for refund in 0..refunded.size { model.cancel_overcharge(refund) }
@@ -222,8 +222,8 @@ fn modeled(lists: Lists, refunded: [Charge], first_paid_by: [Size?]) -> Model {
     }
   }
 
-  holds.find_other_papers(edit other_papers, alike, directory, model.paid_by)
-  holds.hold_second_papers(edit held, alike, model.paid_by, other_papers)
+  holds.find_second_papers(edit second_paper_of, alike, directory, model.paid_by)
+  holds.hold_claimed_twice(edit held, alike, model.paid_by, second_paper_of)
 
   // The usual rules for refunds hold for a prepaid charge just as if it had been matched at first.
   var with_prepaid = copy first_paid_by

@@ -125,7 +125,7 @@ spec fn shows_receipt(line: ReceiptLine, settled: Settlement, at: Int) -> Bool {
     and line.decision == receipt.decision
     and line.charges == charges_paying(at, books, books.charges.size)
     and match hold {
-      some(:copy_of(other) | :charged_under(other)) => line.on_other_card is none
+      some(:copy_of(other) | :second_paper_of(other)) => line.on_other_card is none
         and books.receipts.get(other) is some(original)
         and refers_to(line.copy_of, original.id, original.employee)
       some(:on_other_card(other)) => line.copy_of is none

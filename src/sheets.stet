@@ -188,7 +188,7 @@ fn receipt_line(settled: Settlement, at: Size, charges: [Text]) -> ReceiptLine {
     outcome: books.outcomes[at],
     cash_due: books.cash_due(at),
     charges,
-    copy_of: if hold is some(:copy_of(other) | :charged_under(other)) {
+    copy_of: if hold is some(:copy_of(other) | :second_paper_of(other)) {
       reference(books.receipts[other].id, books.receipts[other].employee)
     } else {
       none

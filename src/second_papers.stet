@@ -1,8 +1,9 @@
 // One payment can leave papers that aren't copies of each other: a hotel's bill and its deposit's
 // receipt, a ride's receipt and its tip's, or a bill and a slip that shows the statement's name.
-// The matching gives the charge to one of them, and this finds the others.
+// The matching gives the charge to one of them. Each of the others is a *second paper* of that
+// receipt, and this finds them.
 import time
-import ./copies
+import ./copies { Copies }
 import ./expenses { Receipt }
 import ./hotels { Demands, Piece }
 import ./learning { Directory }
@@ -11,28 +12,28 @@ import ./lists { Lists }
 import ./policy { Policy }
 
 // `paid_by` has each charge's receipt, if it has one.
-pub type Slips {
-  pub readonly policy: Policy,
-  pub readonly lists: read Lists,
+pub type Finder {
+  pub readonly alike: read Copies,
   pub readonly paid_by: [Size?],
   directory: read Directory,
   piece_counts: List<Int>,  // for each receipt, how many charges it has
   // the clerk's charges, by their receipt's owner and day
   decided: Map<(Text, time.Date), List<Size>>,
 }
-  claim @piece_counts.size == @lists.receipts.size
+  claim @piece_counts.size == @alike.lists.receipts.size
   claim every at, count in @piece_counts { count == count_pieces(at, @paid_by) }
   claim every _, filed in @decided {
-    every at in filed { @lists.charges.get(at)?.given_to is not none }
+    every at in filed { @alike.lists.charges.get(at)?.given_to is not none }
   }
 
 spec fn count_pieces(receipt: Int, paid_by: [Size?]) -> Int {
   paid_by.count(found => found is some(at) and at == receipt)
 }
 
-pub fn Slips.new(rules: Policy, lists: Lists, directory: Directory, paid_by: [Size?]) -> Slips {
-  claim result.policy == rules and identical(result.lists, lists) and result.paid_by == paid_by
+pub fn Finder.new(alike: Copies, directory: Directory, paid_by: [Size?]) -> Finder {
+  claim identical(result.alike, alike) and result.paid_by == paid_by
 
+  lists = alike.lists
   var piece_counts = List.filled(lists.receipts.size, 0)
   for found in paid_by {
     if found is some(at) { piece_counts[at] += 1 }
@@ -44,14 +45,40 @@ pub fn Slips.new(rules: Policy, lists: Lists, directory: Directory, paid_by: [Si
     decided.get_or_insert((paper.employee.key, paper.date), []).push(at)
   }
 
-  Slips { policy: rules, lists, paid_by, directory, piece_counts, decided }
+  Finder { alike, paid_by, directory, piece_counts, decided }
+}
+
+// Says that this cash receipt is a second paper of `other`, which is matched.
+pub spec fn is_second_paper(
+  at: Size,
+  other: Size,
+  lists: Lists,
+  rules: Policy,
+  paid_by: [Size?],
+) -> Bool {
+  receipt = lists.receipts.get(at) else return false
+  receipt.decision is none
+    and receipt.paid is :cash
+    and ((paid_by.has(other) and copies.is_slip(lists, rules, at, other))
+      or shares_charge(receipt, other, lists, rules, paid_by))
+}
+
+// Says that this receipt fits as the bill or slip of a matched one with a similar name.
+pub spec fn fits_by_name(lists: Lists, rules: Policy, at: Int, paid_by: [Size?]) -> Bool {
+  receipt = lists.receipts.get(at) else return false
+  any other, bill in lists.receipts {
+    paid_by.has(other)
+      and not bill.is_rejected()
+      and copies.fit_as_bill_and_slip(rules, receipt, bill)
+      and lists.receipt_names[at].resembles(lists.receipt_names[other])
+  }
 }
 
 // Says that `other` supports a charge which this receipt could have supported too, and that the
 // receipt's amount fits as a bill or slip, as one piece of a stay or of a decided match, or as a
 // whole stay. A slip needn't be within the limits on days of a charge that the clerk matched. It
 // leaves out how the names have to fit.
-pub spec fn shares_charge(
+spec fn shares_charge(
   receipt: Receipt,
   other: Int,
   lists: Lists,
@@ -97,30 +124,53 @@ spec fn could_be_pieces(pieces: [Piece], bill: Receipt, lists: Lists, rules: Pol
   }
 }
 
-// Returns a matched receipt whose charge this unmatched one seems to be for.
-pub fn Slips.other_paper(self, at: Size) -> Size? {
-  require at < @lists.receipts.size
+// Returns the matched receipt that this unmatched cash one is a second paper of, if there is one.
+pub fn Finder.find(self, at: Size) -> Size? {
+  require at < @alike.lists.receipts.size
+  spec receipt = @alike.lists.receipts[at]
   claim if result is some(other) {
-    shares_charge(@lists.receipts[at], other, @lists, @policy, @paid_by)
+    receipt.paid is :card
+      or receipt.decision is not none
+      or is_second_paper(at, other, @alike.lists, @alike.policy, @paid_by)
+  } else {
+    not fits_by_name(@alike.lists, @alike.policy, at, @paid_by)
   }
 
-  @by_fitting_charge(at) else @by_decided_charge(at) else @by_shared_stay(at)
+  @by_similar_name(at)
+    else @by_fitting_charge(at)
+    else @by_decided_charge(at)
+    else @by_shared_stay(at)
+}
+
+// Looks among the owner's matched receipts from that day, for one that this is the bill or slip of.
+fn Finder.by_similar_name(self, at: Size) -> Size? {
+  require at < @alike.lists.receipts.size
+  claim if result is some(other) {
+    @paid_by.has(other) and copies.is_slip(@alike.lists, @alike.policy, at, other)
+  } else {
+    not fits_by_name(@alike.lists, @alike.policy, at, @paid_by)
+  }
+
+  @alike.same_day(at).first_where(other => {
+    @piece_counts[other] > 0 and @alike.are_bill_and_slip(at, other)
+  })
 }
 
 // Looks among the charges that this receipt could have had by itself, for one that it's a piece's
 // receipt for, or whose receipt it's the bill or slip of.
-fn Slips.by_fitting_charge(self, at: Size) -> Size? {
-  require at < @lists.receipts.size
+fn Finder.by_fitting_charge(self, at: Size) -> Size? {
+  require at < @alike.lists.receipts.size
   claim if result is some(other) {
-    shares_charge(@lists.receipts[at], other, @lists, @policy, @paid_by)
+    shares_charge(@alike.lists.receipts[at], other, @alike.lists, @alike.policy, @paid_by)
   }
 
-  receipt = @lists.receipts[at]
+  receipt = @alike.lists.receipts[at]
   for charge in @charges_from_merchant(at, policy.earliest_delay) {
     other = @paid_by[charge] else continue
     is_piece = @is_part_of(other, charge, receipt)
-      and @policy.explains_without_tip(receipt, @lists.charges[charge].amount)
-    if is_piece or copies.fit_as_bill_and_slip(@policy, receipt, @lists.receipts[other]) {
+      and @alike.policy.explains_without_tip(receipt, @alike.lists.charges[charge].amount)
+    if is_piece
+        or copies.fit_as_bill_and_slip(@alike.policy, receipt, @alike.lists.receipts[other]) {
       return other
     }
   }
@@ -130,8 +180,8 @@ fn Slips.by_fitting_charge(self, at: Size) -> Size? {
 
 // Says whether a matched bill was paid in pieces that could hold this receipt. Unless it's a
 // hotel's, the clerk has to have matched them. For a hotel's, the clerk may have matched just one.
-fn Slips.is_part_of(self, bill_at: Size, charge: Size, receipt: Receipt) -> Bool {
-  bill = @lists.receipts[bill_at]
+fn Finder.is_part_of(self, bill_at: Size, charge: Size, receipt: Receipt) -> Bool {
+  bill = @alike.lists.receipts[bill_at]
   if receipt.category is not :hotel {
     return bill.decision is some(:match) and @piece_counts[bill_at] > 1
   }
@@ -139,23 +189,23 @@ fn Slips.is_part_of(self, bill_at: Size, charge: Size, receipt: Receipt) -> Bool
   @piece_counts[bill_at] > 1
     or (bill.decision is some(:match)
       and bill.category is :hotel
-      and @lists.charges[charge].amount < @policy.lowest_worth(bill))
+      and @alike.lists.charges[charge].amount < @alike.policy.lowest_worth(bill))
 }
 
 // Looks among the charges that the clerk matched, however early or late they posted, for one whose
 // receipt this is the bill or slip of.
-fn Slips.by_decided_charge(self, at: Size) -> Size? {
-  require at < @lists.receipts.size
+fn Finder.by_decided_charge(self, at: Size) -> Size? {
+  require at < @alike.lists.receipts.size
   claim if result is some(other) {
-    shares_charge(@lists.receipts[at], other, @lists, @policy, @paid_by)
+    shares_charge(@alike.lists.receipts[at], other, @alike.lists, @alike.policy, @paid_by)
   }
 
-  receipt = @lists.receipts[at]
+  receipt = @alike.lists.receipts[at]
   for charge in try @decided.get((receipt.employee.key, receipt.date)) {
     other = @paid_by[charge] else continue
-    fits = copies.fit_as_bill_and_slip(@policy, receipt, @lists.receipts[other])
-      and @directory.agrees(@lists.charge_names[charge], @lists.receipt_names[at])
-      and not receipt.is_apart_from(@lists.charges[charge])
+    fits = copies.fit_as_bill_and_slip(@alike.policy, receipt, @alike.lists.receipts[other])
+      and @directory.agrees(@alike.lists.charge_names[charge], @alike.lists.receipt_names[at])
+      and not receipt.is_apart_from(@alike.lists.charges[charge])
     if fits { return other }
   }
 
@@ -163,16 +213,16 @@ fn Slips.by_decided_charge(self, at: Size) -> Size? {
 }
 
 // Looks for charges that add up to a hotel's paper, of which one went to another of the stay's.
-fn Slips.by_shared_stay(self, at: Size) -> Size? {
-  require at < @lists.receipts.size
+fn Finder.by_shared_stay(self, at: Size) -> Size? {
+  require at < @alike.lists.receipts.size
   claim if result is some(other) {
-    shares_charge(@lists.receipts[at], other, @lists, @policy, @paid_by)
+    shares_charge(@alike.lists.receipts[at], other, @alike.lists, @alike.policy, @paid_by)
   }
 
-  paper = @lists.receipts[at]
+  paper = @alike.lists.receipts[at]
   if paper.category is not :hotel { return none }
-  stay = @charges_from_merchant(at, -@policy.days_for_deposit()).map(found => {
-    charge = @lists.charges[found]
+  stay = @charges_from_merchant(at, -@alike.policy.days_for_deposit()).map(found => {
+    charge = @alike.lists.charges[found]
     Piece { charge: found, amount: charge.amount, days: policy.delay(paper, charge) }
   })
 
@@ -182,30 +232,30 @@ fn Slips.by_shared_stay(self, at: Size) -> Size? {
 
 // A stay's payments may each have their own receipt, beside the bill for them all. Returns the
 // first of this bill's pieces that has one.
-fn Slips.piece_with_own_receipt(self, bill: Receipt, stay: [Piece]) -> Size? {
-  proved require could_be_pieces(stay, bill, @lists, @policy)
-  claim if result is some(charge) { is_piece_of(bill, charge, @lists, @policy) }
+fn Finder.piece_with_own_receipt(self, bill: Receipt, stay: [Piece]) -> Size? {
+  proved require could_be_pieces(stay, bill, @alike.lists, @alike.policy)
+  claim if result is some(charge) { is_piece_of(bill, charge, @alike.lists, @alike.policy) }
 
   candidates = stay.filter_map(piece => some(Piece { ..piece, days: try @day_paid(bill, piece) }))
 
   // One piece has to be paid at check-out, or a regular guest's other stays could add up to it.
   demands = Demands { must_add_up: true, must_be_timely: true }
-  pieces = hotels.choose(Policy { ..@policy, posting_days: 0 }, bill, candidates, demands)
+  pieces = hotels.choose(Policy { ..@alike.policy, posting_days: 0 }, bill, candidates, demands)
   if pieces.size < 2 { return none }
   pieces.first_where(piece => @paid_by[piece.charge] is not none)?.charge
 }
 
 // A stay's papers may all be dated at check-out, and divide its charges in different ways. Returns
 // a piece of this paper that went to another from that day, which is the first that has any.
-fn Slips.piece_from_check_out(self, paper: Receipt, stay: [Piece]) -> Size? {
-  proved require could_be_pieces(stay, paper, @lists, @policy)
-  claim if result is some(charge) { is_piece_of(paper, charge, @lists, @policy) }
+fn Finder.piece_from_check_out(self, paper: Receipt, stay: [Piece]) -> Size? {
+  proved require could_be_pieces(stay, paper, @alike.lists, @alike.policy)
+  claim if result is some(charge) { is_piece_of(paper, charge, @alike.lists, @alike.policy) }
 
   candidates = stay.filter(piece => piece.amount > 0)
   if candidates.all(piece => @paper_from_same_day(paper, piece) is none) { return none }
 
   demands = Demands { must_add_up: true, must_be_timely: false }
-  pieces = hotels.choose_by_rank(@policy, paper, candidates, demands, piece => {
+  pieces = hotels.choose_by_rank(@alike.policy, paper, candidates, demands, piece => {
     @paper_from_same_day(paper, piece)
   })
 
@@ -215,31 +265,32 @@ fn Slips.piece_from_check_out(self, paper: Receipt, stay: [Piece]) -> Size? {
 
 // Returns a piece's receipt if it has this paper's date. One for the same amount is left out, as
 // it's either a copy or for a second room.
-fn Slips.paper_from_same_day(self, paper: Receipt, piece: Piece) -> Size? {
+fn Finder.paper_from_same_day(self, paper: Receipt, piece: Piece) -> Size? {
   at = try @paid_by[piece.charge]
-  other = @lists.receipts[at]
+  other = @alike.lists.receipts[at]
   if other.date == paper.date and other.amount != paper.amount { at } else { none }
 }
 
 // Returns when a piece was paid, as near as is known, or none if it belongs to another bill.
-fn Slips.day_paid(self, bill: Receipt, piece: Piece) -> Int? {
+fn Finder.day_paid(self, bill: Receipt, piece: Piece) -> Int? {
   other = @paid_by[piece.charge] else return min(piece.days, 0)
-  days = time.days_between(bill.date, @lists.receipts[other].date)
+  days = time.days_between(bill.date, @alike.lists.receipts[other].date)
   if days <= 0 and @piece_counts[other] == 1 { days } else { none }
 }
 
 // Returns the owner's charges from this receipt's merchant, from `first` days after it.
-fn Slips.charges_from_merchant(self, at: Size, first: Int) -> List<Size> {
-  require at < @lists.receipts.size
+fn Finder.charges_from_merchant(self, at: Size, first: Int) -> List<Size> {
+  require at < @alike.lists.receipts.size
   claim result.all_distinct(found => found)
   claim every found in result {
-    @lists.charges.get(found) is some(charge)
-      and @lists.receipts[at].decision is none
-      and not @lists.receipts[at].is_apart_from(charge)
-      and charge.employee.key == @lists.receipts[at].employee.key
-      and first <= policy.delay(@lists.receipts[at], charge) <= @policy.days_to_post()
+    @alike.lists.charges.get(found) is some(charge)
+      and @alike.lists.receipts[at].decision is none
+      and not @alike.lists.receipts[at].is_apart_from(charge)
+      and charge.employee.key == @alike.lists.receipts[at].employee.key
+      and first <= policy.delay(@alike.lists.receipts[at], charge) <= @alike.policy.days_to_post()
   }
 
-  @lists.charges_near(@lists.receipts[at], first, @policy.days_to_post())
-    .filter(charge => @directory.agrees(@lists.charge_names[charge], @lists.receipt_names[at]))
+  @alike.lists.charges_near(@alike.lists.receipts[at], first, @alike.policy.days_to_post()).filter(
+    charge => @directory.agrees(@alike.lists.charge_names[charge], @alike.lists.receipt_names[at])
+  )
 }

@@ -1,11 +1,11 @@
 import ./expenses { Amount, Category, Charge }
 import ./samples { charge, in_euros, receipt }
 
-// Returns the other paper of the last receipt, which has no charge.
-fn other_paper_of_last(charges: [Charge], receipts: [Receipt], paid_by: [Size?]) -> Size? {
+// Returns the receipt that the last one, which has no charge, is a second paper of.
+fn found_for_last(charges: [Charge], receipts: [Receipt], paid_by: [Size?]) -> Size? {
   lists = Lists(charges, receipts)
   directory = learning.learn(Policy {}, lists)
-  Slips(Policy {}, lists, directory, paid_by).other_paper(receipts.size - 1)
+  Finder(Copies(Policy {}, lists), directory, paid_by).find(receipts.size - 1)
 }
 
 fn hilton(day: Int, amount: Amount) -> Receipt { receipt(day, "Hilton", :hotel, amount) }
@@ -24,21 +24,21 @@ test "a piece's receipt has its hotel and its amount, and is within the limits o
     (receipt(40, "Hilton", :restaurant, 200), false),
     (receipt(40, "Hilton", :hotel, 200, by: "Bob"), false),
   )
-  expect (other_paper_of_last(two_pieces(), [hilton(50, 800), slip], [0, 0]) == 0) == is_found
+  expect (found_for_last(two_pieces(), [hilton(50, 800), slip], [0, 0]) == 0) == is_found
 }
 
 test "a regular guest's other stays don't pay for this one" {
   stays = [hilton(40, 200), hilton(50, 600)]
-  expect other_paper_of_last(two_pieces(), stays + [hilton(50, 800)], [0, 1]) is not none
-  expect other_paper_of_last(two_pieces(), stays + [hilton(each(49, 52), 800)], [0, 1]) is none
-  expect other_paper_of_last(two_pieces(), stays + [hilton(50, 800.01)], [0, 1]) is none
-  expect other_paper_of_last(two_pieces(), stays + [hilton(45, 600)], [0, 1]) is none
+  expect found_for_last(two_pieces(), stays + [hilton(50, 800)], [0, 1]) is not none
+  expect found_for_last(two_pieces(), stays + [hilton(each(49, 52), 800)], [0, 1]) is none
+  expect found_for_last(two_pieces(), stays + [hilton(50, 800.01)], [0, 1]) is none
+  expect found_for_last(two_pieces(), stays + [hilton(45, 600)], [0, 1]) is none
 }
 
 test "a second room at the same price isn't paid by the first one's charges" {
   rooms = ["1", "2"].map(number => Receipt { ..hilton(50, 800), number })
-  expect other_paper_of_last(two_pieces(), rooms, [0, 0]) is none
-  expect other_paper_of_last([charge(51, "HILTON", 800)], rooms, [0]) is none
+  expect found_for_last(two_pieces(), rooms, [0, 0]) is none
+  expect found_for_last([charge(51, "HILTON", 800)], rooms, [0]) is none
 }
 
 test "a paper from check-out is found if its charges include one of another amount's from that day" {
@@ -56,7 +56,7 @@ test "a paper from check-out is found if its charges include one of another amou
     (receipt(50, "Hyatt", :hotel, 200), false),
     (receipt(50, "Hilton", :restaurant, 200), false),
   )
-  expect (other_paper_of_last(charges, [bill, slip], [0, 0]) == 0) == is_found
+  expect (found_for_last(charges, [bill, slip], [0, 0]) == 0) == is_found
 }
 
 test "its charges are within the limits on days, and one for nothing isn't a piece" {
@@ -64,14 +64,14 @@ test "its charges are within the limits on days, and one for nothing isn't a pie
   free = samples.given(charge(51, "HILTON", 0), 0)
   charges = [charge(day, "HILTON", 200), free, free]
   papers = [samples.decided(hilton(50, 900)), hilton(50, 200)]
-  expect (other_paper_of_last(charges, papers, [0, 0, 0]) == 0) == is_found
-  expect other_paper_of_last(charges, papers, [none, 0, 0]) is none
+  expect (found_for_last(charges, papers, [0, 0, 0]) == 0) == is_found
+  expect found_for_last(charges, papers, [none, 0, 0]) is none
 }
 
 test "it's the first such receipt, though nearer charges add up too" {
   charges = [1, 10, 20, 30].map(day => charge(day, "HILTON", if day == 1 { 300 } else { 200 }))
   papers = [hilton(30, 200), hilton(50, 300), hilton(50, 900), hilton(50, 700), hilton(50, 200)]
-  expect other_paper_of_last(charges, papers, [1, 2, 3, 0]) == 2
+  expect found_for_last(charges, papers, [1, 2, 3, 0]) == 2
 }
 
 test "a slip under the statement's name has the bill's day and amount, and no other number" {
@@ -83,8 +83,8 @@ test "a slip under the statement's name has the bill's day and amount, and no ot
     Receipt { ..slip, number: "2" },
     in_euros(receipt(1, "SNCF", :train, 103)),
   )
-  expect other_paper_of_last([charge(2, "SNCF", 102)], [bill, slip], [0]) == 0
-  expect other_paper_of_last([charge(2, "SNCF", 102)], [bill, unrelated], [0]) is none
+  expect found_for_last([charge(2, "SNCF", 102)], [bill, slip], [0]) == 0
+  expect found_for_last([charge(2, "SNCF", 102)], [bill, unrelated], [0]) is none
 }
 
 test "a slip under the name of a decided match's charge is found, however early or late that is" {
@@ -98,14 +98,14 @@ test "a slip under the name of a decided match's charge is found, however early 
     (Receipt { ..tipped, merchant: "Kiosk" }, false),
     (Receipt { ..tipped, date: samples.march(2) }, false),
   )
-  expect (other_paper_of_last([paid], [dinner, slip], [0]) == 0) == is_found
+  expect (found_for_last([paid], [dinner, slip], [0]) == 0) == is_found
 }
 
 test "a deposit's receipt is found if the clerk gave the bill just that piece" {
   deposit = samples.given(charge(41, "HILTON", 200), 0)
   (bill, is_found) = each((hilton(50, 800), true), (hilton(50, 200), false))
   papers = [samples.decided(bill), hilton(40, 200)]
-  expect (other_paper_of_last([deposit], papers, [0]) == 0) == is_found
+  expect (found_for_last([deposit], papers, [0]) == 0) == is_found
 }
 
 // A ride and its tip, which the clerk gave to the first receipt.
@@ -133,10 +133,10 @@ test "a decided piece's receipt has its merchant and its amount with no tip, and
     (receipt(40, "Lyft", :taxi, 4, :cash), false),
     (receipt(40, "Uber", :taxi, 4, :cash, by: "Bob"), false),
   )
-  expect (other_paper_of_last(ride_and_tip(), [ride, slip], [0, 0]) == 0) == is_found
+  expect (found_for_last(ride_and_tip(), [ride, slip], [0, 0]) == 0) == is_found
 }
 
 test "a decided match with one charge has no pieces, unless both receipts are a hotel's" {
   bill = samples.decided(receipt(40, "Uber", each(:taxi, :hotel), 24))
-  expect other_paper_of_last(ride_and_tip()[1..], [bill, uber(40, 4)], [0]) is none
+  expect found_for_last(ride_and_tip()[1..], [bill, uber(40, 4)], [0]) is none
 }
