@@ -64,7 +64,7 @@ test "once a foreign bill has its deposit, its conversion isn't reimbursed" {
 fn bobs(bill: Receipt) -> Receipt { Receipt { ..bill, employee: expenses.Employee("Bob") } }
 
 fn held(charges: [Charge], receipts: [Receipt]) -> List<Hold?> {
-  settlement.settle(Policy {}, Lists(charges, receipts), []).holds
+  settlement.settle(Policy {}, Lists(charges, receipts), []).holds.reasons
 }
 
 test "a bill takes its deposit behind any copies, which then all look like it" {

@@ -9,13 +9,10 @@ fn held(
 ) -> List<Hold?> {
   lists = Lists(charges, receipts)
   directory = learning.learn(rules, lists)
-  var holds = List<Hold?>.filled(receipts.size, none)
-  var second_paper_of = List<Size?>.filled(receipts.size, none)
   alike = Copies(rules, lists)
-  find_second_papers(edit second_paper_of, alike, directory, paid_by)
-  hold_claimed_twice(edit holds, alike, paid_by, second_paper_of)
-  add_other_cards(edit holds, rules, lists, directory, paid_by)
-  holds
+  var holds = Holds(alike, directory, paid_by)
+  holds.add_other_cards(alike, directory, paid_by)
+  holds.reasons
 }
 
 fn bobs_ticket(day: Int) -> Receipt { receipt(day, "Amtrak", :train, 88, :cash, by: "Bob") }

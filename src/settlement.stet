@@ -3,7 +3,7 @@ import ./copies { Copies }
 import ./decisions
 import ./deposits
 import ./expenses { Charge, Receipt }
-import ./holds { Hold }
+import ./holds { Holds }
 import ./learning { Directory }
 import ./ledger { Ledger }
 import ./lists { Lists }
@@ -14,21 +14,19 @@ import ./recharges
 import ./refunds
 import ./second_papers
 
-// `matches` has an entry for each charge, and `holds` for each receipt. So has `second_paper_of`,
-// which is the matched receipt that it's a second paper of. `first_paid_by` has each
-// charge's receipt from before any receipt moved or took leftovers within its worth.
+// `matches` has an entry for each charge. So has `first_paid_by`, which is the charge's receipt
+// from before any receipt moved or took leftovers within its worth.
 pub data Settlement {
   books: Ledger,
   matches: List<Match?>,
-  holds: List<Hold?>,
-  second_paper_of: List<Size?>,
+  holds: Holds,
   first_paid_by: List<Size?>,
 }
 
 pub fn settle(rules: Policy, lists: Lists, refunded: [Charge]) -> Settlement {
   proved require decisions.can_be_obeyed(lists)
   claim result.books.charges == lists.charges and result.books.receipts == lists.receipts
-  claim result.books.policy == rules and result.holds.size == lists.receipts.size
+  claim result.books.policy == rules and result.holds.reasons.size == lists.receipts.size
   claim result.books.refunds.size == refunded.size and every at, refund in result.books.refunds {
     refund.line == refunded[at] and refund.merchant == Name(refunded[at].merchant)
   }
@@ -60,7 +58,13 @@ pub fn settle(rules: Policy, lists: Lists, refunded: [Charge]) -> Settlement {
 
   // A hotel bill is never reimbursed beside a charge that it, or a copy that it holds, could take.
   claim every at in 0..lists.receipts.size {
-    deposits.has_no_leftover(at, result.books, lists, learning.learn(rules, lists), result.holds)
+    deposits.has_no_leftover(
+      at,
+      result.books,
+      lists,
+      learning.learn(rules, lists),
+      result.holds.reasons,
+    )
   }
 
   // Nobody is paid twice: a receipt is only reimbursed if no copy of it is, and none is on the
@@ -79,7 +83,7 @@ pub fn settle(rules: Policy, lists: Lists, refunded: [Charge]) -> Settlement {
 
   // Nor is it if a copy of it is the bill, slip or piece of a matched receipt.
   claim every at, outcome in result.books.outcomes {
-    every other, hold in result.holds {
+    every other, hold in result.holds.reasons {
       if outcome is :reimbursed
           and lists.receipts[at].decision is none
           and lists.receipts[other].decision is none
@@ -112,12 +116,12 @@ pub fn settle(rules: Policy, lists: Lists, refunded: [Charge]) -> Settlement {
   // A cash receipt that isn't reimbursed has a reason.
   claim every at, outcome in result.books.outcomes {
     if lists.receipts[at].paid is :cash {
-      outcome is :reimbursed | :on_card | :rejected or result.holds[at] is not none
+      outcome is :reimbursed | :on_card | :rejected or result.holds.reasons[at] is not none
     }
   }
 
   // A receipt is only held for a reason that the lists bear out.
-  claim every at, hold in result.holds {
+  claim every at, hold in result.holds.reasons {
     if hold is some(reason) {
       result.books.outcomes[at] is :held
         and holds.is_justified(
@@ -126,13 +130,13 @@ pub fn settle(rules: Policy, lists: Lists, refunded: [Charge]) -> Settlement {
           lists,
           rules,
           result.books.paid_by(),
-          result.second_paper_of,
+          result.holds.second_paper_of,
         )
     }
   }
 
   // If that's another paper's charge, the charge may have been refunded since.
-  claim every at, found in result.second_paper_of {
+  claim every at, found in result.holds.second_paper_of {
     if found is some(other) {
       second_papers.is_second_paper(at, other, lists, rules, result.books.paid_by())
         or second_papers.is_second_paper(at, other, lists, rules, result.first_paid_by)
@@ -140,7 +144,7 @@ pub fn settle(rules: Policy, lists: Lists, refunded: [Charge]) -> Settlement {
   }
 
   // A petty receipt is only held as a copy of a colleague's petty one if it has the same number.
-  claim every at, hold in result.holds {
+  claim every at, hold in result.holds.reasons {
     if hold is some(:copy_of(other)) and rules.petty is some(limit) {
       a = lists.receipts[at]
       b = lists.receipts[other]
@@ -170,7 +174,13 @@ pub fn settle(rules: Policy, lists: Lists, refunded: [Charge]) -> Settlement {
     invariant matching.can_be_settled(matches, lists, rules)
 
     settled = settle_matches(rules, lists, refunded, matches, alike, directory)
-    if not deposits.match_prepaid(edit matches, settled.books, alike, directory, settled.holds) {
+    if not deposits.match_prepaid(
+      edit matches,
+      settled.books,
+      alike,
+      directory,
+      settled.holds.reasons,
+    ) {
       return settled
     }
   }
@@ -188,7 +198,7 @@ fn settle_matches(
   proved require identical(alike.lists, lists) and alike.policy == rules
   proved require matching.can_be_settled(matches, lists, rules)
   claim result.books.charges == lists.charges and result.books.receipts == lists.receipts
-  claim result.books.policy == rules and result.holds.size == lists.receipts.size
+  claim result.books.policy == rules and result.holds.reasons.size == lists.receipts.size
   claim result.books.refunds.size == refunded.size and every at, refund in result.books.refunds {
     refund.line == refunded[at] and refund.merchant == Name(refunded[at].merchant)
   }
@@ -209,12 +219,12 @@ fn settle_matches(
   claim deposits.began_with(result.books, old matches)
   claim deposits.has_no_paper_twice(result.books, lists)
   claim every at, outcome in result.books.outcomes {
-    (outcome is :held) == (result.holds[at] is not none)
+    (outcome is :held) == (result.holds.reasons[at] is not none)
   }
 
-  claim holds.are_right(result.holds, lists, rules, result.books.paid_by(), result.second_paper_of)
-  claim holds.are_found(result.second_paper_of, lists, rules, result.books.paid_by())
-  claim every at, found in result.second_paper_of {
+  claim result.holds.are_right(lists, rules, result.books.paid_by())
+  claim result.holds.miss_no_slip(lists, rules, result.books.paid_by())
+  claim every at, found in result.holds.second_paper_of {
     if found is some(other) {
       second_papers.is_second_paper(at, other, lists, rules, result.books.paid_by())
         or second_papers.is_second_paper(at, other, lists, rules, result.first_paid_by)
@@ -226,39 +236,35 @@ fn settle_matches(
   prove books.paid_by() == first_paid_by
 
   // Papers are found before any receipt moves, so that one for a refunded charge stays unpaid.
-  var second_paper_of = List<Size?>.filled(lists.receipts.size, none)
-  var held = List<Hold?>.filled(lists.receipts.size, none)
-  holds.find_second_papers(edit second_paper_of, alike, directory, first_paid_by)
-  holds.hold_claimed_twice(edit held, alike, first_paid_by, second_paper_of)
+  var held = Holds(alike, directory, first_paid_by)
 
   refunds.apply(edit books, lists, refunded)
   recharges.move_receipts(edit books, edit matches, alike, directory)
-  holds.add_other_cards(edit held, rules, lists, directory, books.paid_by())
-  deposits.match_leftovers(edit books, edit matches, alike, directory, held)
+  held.add_other_cards(alike, directory, books.paid_by())
+  deposits.match_leftovers(edit books, edit matches, alike, directory, held.reasons)
 
   // A bill that has just been found on the card may have second papers.
   paid_by = books.paid_by()
 
   // The holds for colleagues' charges still stand, since no leftover was one of those.
-  prove every at, hold in held {
+  prove every at, hold in held.reasons {
     if hold is some(:on_other_card(charge)) {
-      held.has(:on_other_card(charge))
+      held.reasons.has(:on_other_card(charge))
         and charge < paid_by.size
         and paid_by[charge] is none
         and not paid_by.has(at)
     }
   }
 
-  holds.find_second_papers(edit second_paper_of, alike, directory, paid_by)
-  holds.hold_claimed_twice(edit held, alike, paid_by, second_paper_of)
-  books.hold(held.map(hold => hold is not none))
+  held.update(alike, directory, paid_by)
+  books.hold(held.reasons.map(hold => hold is not none))
   refunds.cancel_overcharges(edit books, lists)
 
   prove books.paid_by() == paid_by
-  prove every at, outcome in books.outcomes { (outcome is :held) == (held[at] is not none) }
+  prove every at, outcome in books.outcomes { (outcome is :held) == (held.reasons[at] is not none) }
   prove every at in 0..lists.receipts.size { not first_paid_by.has(at) or paid_by.has(at) }
 
-  Settlement { books, matches, holds: held, second_paper_of, first_paid_by }
+  Settlement { books, matches, holds: held, first_paid_by }
 }
 
 // Says that two receipts have the same date, price and number.

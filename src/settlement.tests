@@ -2,6 +2,7 @@
 // are drawn from a few values, so that they often compete. Whole amounts teach no names.
 import time
 import ./expenses { Amount, Category, Money, Paid, Statement }
+import ./holds { Hold }
 import ./samples
 
 table Merchant | category: Category {
@@ -207,29 +208,25 @@ fn modeled(lists: Lists, refunded: [Charge], first_paid_by: [Size?]) -> Model {
     cancels: List<Size?>.filled(refunded.size, none),
   }
 
-  var held = List<Hold?>.filled(lists.receipts.size, none)
-  var second_paper_of = List<Size?>.filled(lists.receipts.size, none)
-  holds.find_second_papers(edit second_paper_of, alike, directory, model.paid_by)
-  holds.hold_claimed_twice(edit held, alike, model.paid_by, second_paper_of)
+  var held = Holds(alike, directory, model.paid_by)
   for refund in 0..refunded.size { model.cancel_what_lacks(refund) }
   for refund in 0..refunded.size { model.move_receipt(refund, alike) }
   for refund in 0..refunded.size { model.cancel_overcharge(refund) }
-  holds.add_other_cards(edit held, Policy {}, lists, directory, model.paid_by)
+  held.add_other_cards(alike, directory, model.paid_by)
   for bill, paper in lists.receipts {
-    for at in model.leftovers(bill, held) {
+    for at in model.leftovers(bill, held.reasons) {
       total = model.total(model.pieces(bill) + [at])
       if total <= Policy {}.highest_worth(paper) { model.paid_by[at] = bill }
     }
   }
 
-  holds.find_second_papers(edit second_paper_of, alike, directory, model.paid_by)
-  holds.hold_claimed_twice(edit held, alike, model.paid_by, second_paper_of)
+  held.update(alike, directory, model.paid_by)
 
   // The usual rules for refunds hold for a prepaid charge just as if it had been matched at first.
   var with_prepaid = copy first_paid_by
   for bill, paper in lists.receipts {
     most = Policy {}.highest_worth(paper) * 2
-    open = model.leftovers(bill, held)
+    open = model.leftovers(bill, held.reasons)
     prepaid = open.first_where(at => lists.charges[at].amount <= most) else continue
     model.paid_by[prepaid] = bill
     with_prepaid[prepaid] = bill
@@ -272,7 +269,7 @@ test "no hotel's bill is paid, or waits, beside a charge up to twice its size th
       if could_be_part {
         expect settled.books.splits[at].receipt is not none
           or settled.books.refunds.any(refund => refund.cancels == at)
-          or settled.holds.has(:on_other_card(at))
+          or settled.holds.reasons.has(:on_other_card(at))
       }
     }
   }

@@ -115,7 +115,7 @@ spec fn shows_charge(line: ChargeLine, books: Ledger, at: Int) -> Bool {
 spec fn shows_receipt(line: ReceiptLine, settled: Settlement, at: Int) -> Bool {
   opaque
   books = settled.books
-  hold = settled.holds.get(at) else return false
+  hold = settled.holds.reasons.get(at) else return false
   receipt = books.receipts.get(at) else return false
   outcome = books.outcomes.get(at) else return false
   (line.id, line.date, line.merchant, line.amount)

@@ -176,7 +176,7 @@ fn receipt_line(settled: Settlement, at: Size, charges: [Text]) -> ReceiptLine {
   claim if settled.books.splits.any(split => split.receipt == at) { result.cash_due == 0 }
 
   books = settled.books
-  hold = settled.holds[at]
+  hold = settled.holds.reasons[at]
   receipt = books.receipts[at]
   ReceiptLine {
     id: receipt.id,
