@@ -6,6 +6,7 @@ import ./assignment { Pair }
 import ./copies { Copies, Standing }
 import ./expenses { Amount, Receipt }
 import ./learning { Directory }
+import ./ledger { Ledger }
 import ./lists { Lists }
 import ./policy { Policy }
 import ./second_papers { Finder }
@@ -23,13 +24,13 @@ pub type Hold =
 // as a copy too.
 pub data Holds { reasons: List<Hold?>, second_paper_of: List<Size?> }
 
-// Holds what's claimed twice, given each charge's receipt in `paid_by`.
-pub fn Holds.new(alike: Copies, directory: Directory, paid_by: [Size?]) -> Holds {
-  claim result.are_right(alike.lists, alike.policy, paid_by)
-  claim result.miss_no_slip(alike.lists, alike.policy, paid_by)
+// Holds what's claimed twice, given the ledger's matches.
+pub fn Holds.new(alike: Copies, directory: Directory, books: Ledger) -> Holds {
+  claim result.are_right(alike.lists, alike.policy, books.paid_by())
+  claim result.miss_no_slip(alike.lists, alike.policy, books.paid_by())
   claim every at, found in result.second_paper_of {
     if found is some(other) {
-      second_papers.is_second_paper(at, other, alike.lists, alike.policy, paid_by)
+      second_papers.is_second_paper(at, other, alike.lists, alike.policy, books.paid_by())
     }
   }
 
@@ -41,21 +42,21 @@ pub fn Holds.new(alike: Copies, directory: Directory, paid_by: [Size?]) -> Holds
     second_paper_of: List<Size?>.filled(count, none),
   }
 
-  held.update(alike, directory, paid_by)
+  held.update(alike, directory, books)
   held
 }
 
 // Works the holds out again, since which copy counts changes as more is found on the card. A second
 // paper stays one, even if its charge has been refunded, and a colleague's charge keeps its hold.
-pub fn Holds.update(edit self, alike: Copies, directory: Directory, paid_by: [Size?]) {
+pub fn Holds.update(edit self, alike: Copies, directory: Directory, books: Ledger) {
   require @reasons.size == alike.lists.receipts.size and @second_paper_of.size == @reasons.size
-  proved require @other_cards_stand(alike.lists, alike.policy, paid_by)
-  claim @are_right(alike.lists, alike.policy, paid_by)
-  claim @miss_no_slip(alike.lists, alike.policy, paid_by)
+  proved require @other_cards_stand(alike.lists, alike.policy, books.paid_by())
+  claim @are_right(alike.lists, alike.policy, books.paid_by())
+  claim @miss_no_slip(alike.lists, alike.policy, books.paid_by())
   claim every at, found in @second_paper_of {
     if found != (old @second_paper_of)[at] {
       found is some(other)
-        and second_papers.is_second_paper(at, other, alike.lists, alike.policy, paid_by)
+        and second_papers.is_second_paper(at, other, alike.lists, alike.policy, books.paid_by())
     }
   }
 
@@ -63,33 +64,36 @@ pub fn Holds.update(edit self, alike: Copies, directory: Directory, paid_by: [Si
     reason == (old @reasons)[at] or reason is not some(:on_other_card(_))
   }
 
-  is_matched = mark_matched(@reasons.size, paid_by)
-  finder = Finder(alike, directory, paid_by)
+  finder = Finder(alike, directory, books)
   for at, receipt in alike.lists.receipts {
-    if is_matched[at] or receipt.paid is :card or receipt.decision is not none { continue }
+    if books.is_on_card(at) or receipt.paid is :card or receipt.decision is not none { continue }
     if @second_paper_of[at] is none { @second_paper_of[at] = finder.find(at) }
   }
 
-  @hold_claimed_twice(alike, paid_by)
+  @hold_claimed_twice(alike, books)
 }
 
 // Holds each unmatched receipt that's a copy of another, or is a second paper.
-fn Holds.hold_claimed_twice(edit self, alike: Copies, paid_by: [Size?]) {
+fn Holds.hold_claimed_twice(edit self, alike: Copies, books: Ledger) {
   require @reasons.size == alike.lists.receipts.size and @second_paper_of.size == @reasons.size
-  proved require @other_cards_stand(alike.lists, alike.policy, paid_by)
-  claim @are_right(alike.lists, alike.policy, paid_by) and @second_paper_of == old @second_paper_of
+  proved require @other_cards_stand(alike.lists, alike.policy, books.paid_by())
+  claim @are_right(alike.lists, alike.policy, books.paid_by())
+    and @second_paper_of == old @second_paper_of
   claim every at, reason in @reasons {
     reason == (old @reasons)[at] or reason is not some(:on_other_card(_))
   }
 
-  is_matched = mark_matched(@reasons.size, paid_by)
   standings = List.filled_by(@reasons.size, at => {
-    copies.standing(is_matched[at], alike.lists.receipts[at].paid, @second_paper_of[at] is not none)
+    copies.standing(
+      books.is_on_card(at),
+      alike.lists.receipts[at].paid,
+      @second_paper_of[at] is not none,
+    )
   })
 
   for at, receipt in alike.lists.receipts {
     if @reasons[at] is some(:on_other_card(_)) { continue }
-    @reasons[at] = if is_matched[at] or receipt.decision is not none {
+    @reasons[at] = if books.is_on_card(at) or receipt.decision is not none {
       none
     } else if alike.original_of(at, standings) is some(original) {
       :copy_of(original)
@@ -100,42 +104,29 @@ fn Holds.hold_claimed_twice(edit self, alike: Copies, paid_by: [Size?]) {
 }
 
 // Holds each cash receipt that seems to be on a colleague's card, unless it's held already.
-pub fn Holds.add_other_cards(edit self, alike: Copies, directory: Directory, paid_by: [Size?]) {
+pub fn Holds.add_other_cards(edit self, alike: Copies, directory: Directory, books: Ledger) {
   require @reasons.size == alike.lists.receipts.size
   claim @second_paper_of == old @second_paper_of
   claim @reasons.size == (old @reasons).size and every at, reason in @reasons {
     reason == (old @reasons)[at]
       or ((old @reasons)[at] is none
         and reason is some(:on_other_card(charge))
-        and is_on_other_card(at, charge, alike.lists, alike.policy, paid_by))
+        and is_on_other_card(at, charge, alike.lists, alike.policy, books.paid_by()))
   }
 
-  is_matched = mark_matched(@reasons.size, paid_by)
   var unexplained = List<Size>()
   for at, receipt in alike.lists.receipts {
     invariant every found in unexplained {
-      is_open_cash(found, alike.lists, paid_by) and @reasons[found] is none
+      is_open_cash(found, alike.lists, books.paid_by()) and @reasons[found] is none
     }
 
     if receipt.paid is :card or receipt.decision is not none { continue }
-    if @reasons[at] is none and not is_matched[at] { unexplained.push(at) }
+    if @reasons[at] is none and not books.is_on_card(at) { unexplained.push(at) }
   }
 
-  for pair in on_other_cards(alike.policy, alike.lists, directory, paid_by, unexplained) {
+  for pair in on_other_cards(alike.policy, alike.lists, directory, books, unexplained) {
     @reasons[pair.receipt] = :on_other_card(pair.charge)
   }
-}
-
-fn mark_matched(receipt_count: Size, paid_by: [Size?]) -> List<Bool> {
-  claim result.size == receipt_count
-    and every at, is_matched in result { is_matched == paid_by.has(at) }
-
-  var marks = List.filled(receipt_count, false)
-  for found in paid_by {
-    if found is some(at) { marks[at] = true }
-  }
-
-  marks
 }
 
 // One person may pay by card while another keeps the receipt. A large company has many
@@ -144,22 +135,24 @@ fn on_other_cards(
   rules: Policy,
   lists: Lists,
   directory: Directory,
-  paid_by: [Size?],
+  books: Ledger,
   receipts: [Size],
 ) -> List<Pair> {
   claim every pair in result {
     receipts.has(pair.receipt)
       and lists.receipts.get(pair.receipt) is some(held)
-      and fits_other_card(held, pair.charge, lists, rules, paid_by)
+      and fits_other_card(held, pair.charge, lists, rules, books.paid_by())
   }
 
   var open = Map<Amount, List<Size>>(), pairs = List<Pair>()
   for at, charge in lists.charges {
     invariant every _, filed in open {
-      every found in filed { found < paid_by.size and paid_by[found] is none }
+      every found in filed {
+        found < books.splits.size and books.splits[found].receipt is none
+      }
     }
 
-    if paid_by[at] is none { open.get_or_insert(charge.amount, []).push(at) }
+    if books.splits[at].receipt is none { open.get_or_insert(charge.amount, []).push(at) }
   }
 
   for at in receipts {

@@ -10,8 +10,9 @@ fn held(
   lists = Lists(charges, receipts)
   directory = learning.learn(rules, lists)
   alike = Copies(rules, lists)
-  var holds = Holds(alike, directory, paid_by)
-  holds.add_other_cards(alike, directory, paid_by)
+  books = Ledger(rules, charges, receipts, paid_by)
+  var holds = Holds(alike, directory, books)
+  holds.add_other_cards(alike, directory, books)
   holds.reasons
 }
 

@@ -300,6 +300,8 @@ pub fn Ledger.is_open(self, charge: Size) -> Bool {
   split.receipt is none and split.unsupported > 0
 }
 
+pub fn Ledger.is_on_card(self, receipt: Size) -> Bool { @outcomes[receipt] is :on_card }
+
 // A receipt's pieces draw on it in the order that they're added, so any excess falls on the last.
 fn Ledger.add_piece(edit self, receipt: Size, charge: Size) {
   require receipt < @receipts.size and charge < @charges.size

@@ -7,45 +7,32 @@ import ./copies { Copies }
 import ./expenses { Receipt }
 import ./hotels { Demands, Piece }
 import ./learning { Directory }
-import ./ledger
+import ./ledger { Ledger }
 import ./lists { Lists }
 import ./policy { Policy }
 
-// `paid_by` has each charge's receipt, if it has one.
 pub type Finder {
   pub readonly alike: read Copies,
-  pub readonly paid_by: [Size?],
+  pub readonly books: read Ledger,
   directory: read Directory,
-  piece_counts: List<Int>,  // for each receipt, how many charges it has
   // the clerk's charges, by their receipt's owner and day
   decided: Map<(Text, time.Date), List<Size>>,
 }
-  claim @piece_counts.size == @alike.lists.receipts.size
-  claim every at, count in @piece_counts { count == count_pieces(at, @paid_by) }
   claim every _, filed in @decided {
     every at in filed { @alike.lists.charges.get(at)?.given_to is not none }
   }
 
-spec fn count_pieces(receipt: Int, paid_by: [Size?]) -> Int {
-  paid_by.count(found => found is some(at) and at == receipt)
-}
-
-pub fn Finder.new(alike: Copies, directory: Directory, paid_by: [Size?]) -> Finder {
-  claim identical(result.alike, alike) and result.paid_by == paid_by
+pub fn Finder.new(alike: Copies, directory: Directory, books: Ledger) -> Finder {
+  claim identical(result.alike, alike) and identical(result.books, books)
 
   lists = alike.lists
-  var piece_counts = List.filled(lists.receipts.size, 0)
-  for found in paid_by {
-    if found is some(at) { piece_counts[at] += 1 }
-  }
-
   var decided = Map<(Text, time.Date), List<Size>>()
   for at, charge in lists.charges {
     paper = lists.receipts[charge.given_to else continue]
     decided.get_or_insert((paper.employee.key, paper.date), []).push(at)
   }
 
-  Finder { alike, paid_by, directory, piece_counts, decided }
+  Finder { alike, books, directory, decided }
 }
 
 // Says that this cash receipt is a second paper of `other`, which is matched.
@@ -99,11 +86,15 @@ spec fn shares_charge(
           and not receipt.is_apart_from(charge)))
       and (is_slip
         or (paper.decision is some(:match)
-          and count_pieces(other, paid_by) > 1
+          and has_several_charges(other, paid_by)
           and Policy { ..rules, tip: 0 }.explains(receipt, charge.amount))
         or (receipt.category is :hotel
           and (rules.explains(receipt, charge.amount) or is_piece_of(receipt, at, lists, rules))))
   }
+}
+
+spec fn has_several_charges(receipt: Int, paid_by: [Size?]) -> Bool {
+  paid_by.count(found => found is some(at) and at == receipt) > 1
 }
 
 // Says that this charge is one of several that add up to the bill.
@@ -131,9 +122,9 @@ pub fn Finder.find(self, at: Size) -> Size? {
   claim if result is some(other) {
     receipt.paid is :card
       or receipt.decision is not none
-      or is_second_paper(at, other, @alike.lists, @alike.policy, @paid_by)
+      or is_second_paper(at, other, @alike.lists, @alike.policy, @books.paid_by())
   } else {
-    not fits_by_name(@alike.lists, @alike.policy, at, @paid_by)
+    not fits_by_name(@alike.lists, @alike.policy, at, @books.paid_by())
   }
 
   @by_similar_name(at)
@@ -146,13 +137,13 @@ pub fn Finder.find(self, at: Size) -> Size? {
 fn Finder.by_similar_name(self, at: Size) -> Size? {
   require at < @alike.lists.receipts.size
   claim if result is some(other) {
-    @paid_by.has(other) and copies.is_slip(@alike.lists, @alike.policy, at, other)
+    @books.paid_by().has(other) and copies.is_slip(@alike.lists, @alike.policy, at, other)
   } else {
-    not fits_by_name(@alike.lists, @alike.policy, at, @paid_by)
+    not fits_by_name(@alike.lists, @alike.policy, at, @books.paid_by())
   }
 
   @alike.same_day(at).first_where(other => {
-    @piece_counts[other] > 0 and @alike.are_bill_and_slip(at, other)
+    @books.is_on_card(other) and @alike.are_bill_and_slip(at, other)
   })
 }
 
@@ -161,12 +152,12 @@ fn Finder.by_similar_name(self, at: Size) -> Size? {
 fn Finder.by_fitting_charge(self, at: Size) -> Size? {
   require at < @alike.lists.receipts.size
   claim if result is some(other) {
-    shares_charge(@alike.lists.receipts[at], other, @alike.lists, @alike.policy, @paid_by)
+    shares_charge(@alike.lists.receipts[at], other, @alike.lists, @alike.policy, @books.paid_by())
   }
 
   receipt = @alike.lists.receipts[at]
   for charge in @charges_from_merchant(at, policy.earliest_delay) {
-    other = @paid_by[charge] else continue
+    other = @books.splits[charge].receipt else continue
     is_piece = @is_part_of(other, charge, receipt)
       and @alike.policy.explains_without_tip(receipt, @alike.lists.charges[charge].amount)
     if is_piece
@@ -183,10 +174,10 @@ fn Finder.by_fitting_charge(self, at: Size) -> Size? {
 fn Finder.is_part_of(self, bill_at: Size, charge: Size, receipt: Receipt) -> Bool {
   bill = @alike.lists.receipts[bill_at]
   if receipt.category is not :hotel {
-    return bill.decision is some(:match) and @piece_counts[bill_at] > 1
+    return bill.decision is some(:match) and @books.pieces[bill_at].size > 1
   }
 
-  @piece_counts[bill_at] > 1
+  @books.pieces[bill_at].size > 1
     or (bill.decision is some(:match)
       and bill.category is :hotel
       and @alike.lists.charges[charge].amount < @alike.policy.lowest_worth(bill))
@@ -197,12 +188,12 @@ fn Finder.is_part_of(self, bill_at: Size, charge: Size, receipt: Receipt) -> Boo
 fn Finder.by_decided_charge(self, at: Size) -> Size? {
   require at < @alike.lists.receipts.size
   claim if result is some(other) {
-    shares_charge(@alike.lists.receipts[at], other, @alike.lists, @alike.policy, @paid_by)
+    shares_charge(@alike.lists.receipts[at], other, @alike.lists, @alike.policy, @books.paid_by())
   }
 
   receipt = @alike.lists.receipts[at]
   for charge in try @decided.get((receipt.employee.key, receipt.date)) {
-    other = @paid_by[charge] else continue
+    other = @books.splits[charge].receipt else continue
     fits = copies.fit_as_bill_and_slip(@alike.policy, receipt, @alike.lists.receipts[other])
       and @directory.agrees(@alike.lists.charge_names[charge], @alike.lists.receipt_names[at])
       and not receipt.is_apart_from(@alike.lists.charges[charge])
@@ -216,7 +207,7 @@ fn Finder.by_decided_charge(self, at: Size) -> Size? {
 fn Finder.by_shared_stay(self, at: Size) -> Size? {
   require at < @alike.lists.receipts.size
   claim if result is some(other) {
-    shares_charge(@alike.lists.receipts[at], other, @alike.lists, @alike.policy, @paid_by)
+    shares_charge(@alike.lists.receipts[at], other, @alike.lists, @alike.policy, @books.paid_by())
   }
 
   paper = @alike.lists.receipts[at]
@@ -227,7 +218,7 @@ fn Finder.by_shared_stay(self, at: Size) -> Size? {
   })
 
   shared = try (@piece_with_own_receipt(paper, stay) else @piece_from_check_out(paper, stay))
-  @paid_by[shared]
+  @books.splits[shared].receipt
 }
 
 // A stay's payments may each have their own receipt, beside the bill for them all. Returns the
@@ -242,7 +233,7 @@ fn Finder.piece_with_own_receipt(self, bill: Receipt, stay: [Piece]) -> Size? {
   demands = Demands { must_add_up: true, must_be_timely: true }
   pieces = hotels.choose(Policy { ..@alike.policy, posting_days: 0 }, bill, candidates, demands)
   if pieces.size < 2 { return none }
-  pieces.first_where(piece => @paid_by[piece.charge] is not none)?.charge
+  pieces.first_where(piece => @books.splits[piece.charge].receipt is not none)?.charge
 }
 
 // A stay's papers may all be dated at check-out, and divide its charges in different ways. Returns
@@ -260,22 +251,22 @@ fn Finder.piece_from_check_out(self, paper: Receipt, stay: [Piece]) -> Size? {
   })
 
   first = try pieces.filter_map(piece => @paper_from_same_day(paper, piece)).min()
-  pieces.first_where(piece => @paid_by[piece.charge] == first)?.charge
+  pieces.first_where(piece => @books.splits[piece.charge].receipt == first)?.charge
 }
 
 // Returns a piece's receipt if it has this paper's date. One for the same amount is left out, as
 // it's either a copy or for a second room.
 fn Finder.paper_from_same_day(self, paper: Receipt, piece: Piece) -> Size? {
-  at = try @paid_by[piece.charge]
+  at = try @books.splits[piece.charge].receipt
   other = @alike.lists.receipts[at]
   if other.date == paper.date and other.amount != paper.amount { at } else { none }
 }
 
 // Returns when a piece was paid, as near as is known, or none if it belongs to another bill.
 fn Finder.day_paid(self, bill: Receipt, piece: Piece) -> Int? {
-  other = @paid_by[piece.charge] else return min(piece.days, 0)
+  other = @books.splits[piece.charge].receipt else return min(piece.days, 0)
   days = time.days_between(bill.date, @alike.lists.receipts[other].date)
-  if days <= 0 and @piece_counts[other] == 1 { days } else { none }
+  if days <= 0 and @books.pieces[other].size == 1 { days } else { none }
 }
 
 // Returns the owner's charges from this receipt's merchant, from `first` days after it.

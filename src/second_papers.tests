@@ -5,7 +5,8 @@ import ./samples { charge, in_euros, receipt }
 fn found_for_last(charges: [Charge], receipts: [Receipt], paid_by: [Size?]) -> Size? {
   lists = Lists(charges, receipts)
   directory = learning.learn(Policy {}, lists)
-  Finder(Copies(Policy {}, lists), directory, paid_by).find(receipts.size - 1)
+  books = Ledger(Policy {}, charges, receipts, paid_by)
+  Finder(Copies(Policy {}, lists), directory, books).find(receipts.size - 1)
 }
 
 fn hilton(day: Int, amount: Amount) -> Receipt { receipt(day, "Hilton", :hotel, amount) }

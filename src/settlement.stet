@@ -236,15 +236,15 @@ fn settle_matches(
   prove books.paid_by() == first_paid_by
 
   // Papers are found before any receipt moves, so that one for a refunded charge stays unpaid.
-  var held = Holds(alike, directory, first_paid_by)
+  var held = Holds(alike, directory, books)
 
   refunds.apply(edit books, lists, refunded)
   recharges.move_receipts(edit books, edit matches, alike, directory)
-  held.add_other_cards(alike, directory, books.paid_by())
+  held.add_other_cards(alike, directory, books)
   deposits.match_leftovers(edit books, edit matches, alike, directory, held.reasons)
 
   // A bill that has just been found on the card may have second papers.
-  paid_by = books.paid_by()
+  spec paid_by = books.paid_by()
 
   // The holds for colleagues' charges still stand, since no leftover was one of those.
   prove every at, hold in held.reasons {
@@ -256,7 +256,7 @@ fn settle_matches(
     }
   }
 
-  held.update(alike, directory, paid_by)
+  held.update(alike, directory, books)
   books.hold(held.reasons.map(hold => hold is not none))
   refunds.cancel_overcharges(edit books, lists)
 

@@ -95,10 +95,11 @@ fn Model.pieces(self, receipt: Size) -> List<Size> {
 
 fn Model.total(self, pieces: [Size]) -> Money { pieces.sum(at => @charges[at].amount) }
 
+fn Model.books(self) -> Ledger { Ledger(Policy {}, @charges, @receipts, @paid_by) }
+
 fn Model.lacking(self, charge: Size) -> Amount {
   if @cancels.has(charge) { return 0 }
-  books = Ledger(Policy {}, @charges, @receipts, @paid_by)
-  books.splits[charge].unsupported
+  @books().splits[charge].unsupported
 }
 
 // Returns the charges whose card, merchant and date fit an unused refund, from the latest.
@@ -208,11 +209,11 @@ fn modeled(lists: Lists, refunded: [Charge], first_paid_by: [Size?]) -> Model {
     cancels: List<Size?>.filled(refunded.size, none),
   }
 
-  var held = Holds(alike, directory, model.paid_by)
+  var held = Holds(alike, directory, model.books())
   for refund in 0..refunded.size { model.cancel_what_lacks(refund) }
   for refund in 0..refunded.size { model.move_receipt(refund, alike) }
   for refund in 0..refunded.size { model.cancel_overcharge(refund) }
-  held.add_other_cards(alike, directory, model.paid_by)
+  held.add_other_cards(alike, directory, model.books())
   for bill, paper in lists.receipts {
     for at in model.leftovers(bill, held.reasons) {
       total = model.total(model.pieces(bill) + [at])
@@ -220,7 +221,7 @@ fn modeled(lists: Lists, refunded: [Charge], first_paid_by: [Size?]) -> Model {
     }
   }
 
-  held.update(alike, directory, model.paid_by)
+  held.update(alike, directory, model.books())
 
   // The usual rules for refunds hold for a prepaid charge just as if it had been matched at first.
   var with_prepaid = copy first_paid_by

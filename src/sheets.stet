@@ -91,11 +91,10 @@ fn gather(settled: Settlement) -> List<Sheet> {
     sheet_of(edit sheets, charge.employee).charges.push(line)
   }
 
-  pieces = pieces_by_receipt(books)
   for at, receipt in books.receipts {
     invariant are_filled(sheets, settled, books.charges.size, at, 0)
 
-    line = receipt_line(settled, at, pieces[at])
+    line = receipt_line(settled, at)
     sheet_of(edit sheets, receipt.employee).receipts.push(line)
   }
 
@@ -123,19 +122,13 @@ fn sheet_of(edit sheets: Map<Text, Sheet>, employee: Employee) -> edit Sheet {
   sheets.get_or_insert(employee.key, Sheet { employee })
 }
 
-// Returns the ids of each receipt's charges.
-fn pieces_by_receipt(books: Ledger) -> List<List<Text>> {
-  claim result.size == books.receipts.size
-  claim every at, ids in result { ids == charges_paying(at, books, books.charges.size) }
+// Returns the ids of a receipt's charges, by date. The ledger has them in the order that they were
+// taken, which for a bill's leftovers is from the nearest to check-out.
+fn charge_ids(books: Ledger, receipt: Size) -> List<Text> {
+  require receipt < books.receipts.size
+  claim result == charges_paying(receipt, books, books.charges.size)
 
-  var pieces = List.filled(books.receipts.size, List<Text>())
-  for done, split in books.splits {
-    invariant pieces.size == books.receipts.size
-
-    if split.receipt is some(at) { pieces[at].push(books.charges[done].id) }
-  }
-
-  pieces
+  books.pieces[receipt].sorted().map(at => books.charges[at].id)
 }
 
 fn charge_line(books: Ledger, at: Size, found: Match?) -> ChargeLine {
@@ -169,9 +162,8 @@ fn doubts_about(found: Match, receipts: [Receipt]) -> List<Text> {
   doubts
 }
 
-fn receipt_line(settled: Settlement, at: Size, charges: [Text]) -> ReceiptLine {
+fn receipt_line(settled: Settlement, at: Size) -> ReceiptLine {
   require at < settled.books.receipts.size
-  proved require charges == charges_paying(at, settled.books, settled.books.charges.size)
   claim shows_receipt(result, settled, at)
   claim if settled.books.splits.any(split => split.receipt == at) { result.cash_due == 0 }
 
@@ -187,7 +179,7 @@ fn receipt_line(settled: Settlement, at: Size, charges: [Text]) -> ReceiptLine {
     paid: receipt.paid,
     outcome: books.outcomes[at],
     cash_due: books.cash_due(at),
-    charges,
+    charges: charge_ids(books, at),
     copy_of: if hold is some(:copy_of(other) | :second_paper_of(other)) {
       reference(books.receipts[other].id, books.receipts[other].employee)
     } else {
