@@ -22,6 +22,13 @@ pub const earliest_delay = -1
 
 const usual_delay = 1
 
+// A receipt and a charge may be one purchase, unexplained, if neither is more than this many times
+// the other. That goes by a foreign receipt's converted amount, with no margin.
+const comparable_ratio = 2
+
+// A stay may be prepaid for this many times its bill's highest worth, which includes the margin.
+const prepaid_ratio = 2
+
 // A hotel may post a day early too, however few days the next two limits are set to.
 pub fn Policy.days_for_deposit(self) -> Int { max(@deposit_days, -earliest_delay) }
 pub fn Policy.days_around_check_out(self) -> Int { max(@posting_days, -earliest_delay) }
@@ -58,6 +65,10 @@ fn Policy.margin(self, receipt: Receipt) -> Worth {
 pub fn Policy.lowest_worth(self, receipt: Receipt) -> Worth { receipt.amount - @margin(receipt) }
 pub fn Policy.highest_worth(self, receipt: Receipt) -> Worth { receipt.amount + @margin(receipt) }
 
+pub fn Policy.largest_prepayment(self, bill: Receipt) -> Money {
+  @highest_worth(bill) * prepaid_ratio
+}
+
 // A foreign receipt that happens to convert to the very cent is no surer for it.
 pub fn is_exact(receipt: Receipt, charged: Money) -> Bool {
   receipt.foreign is none and charged == receipt.amount
@@ -84,7 +95,9 @@ pub fn Policy.explains_without_tip(self, receipt: Receipt, charged: Money) -> Bo
 
 // Says whether the two could be one purchase, even though the difference isn't explained.
 pub fn is_comparable(receipt: Receipt, charged: Money) -> Bool {
-  not is_far_above(receipt, charged) and receipt.amount <= charged * 2
+  not is_far_above(receipt, charged) and receipt.amount <= charged * comparable_ratio
 }
 
-pub fn is_far_above(receipt: Receipt, charged: Money) -> Bool { charged > receipt.amount * 2 }
+pub fn is_far_above(receipt: Receipt, charged: Money) -> Bool {
+  charged > receipt.amount * comparable_ratio
+}

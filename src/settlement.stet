@@ -1,7 +1,7 @@
-// Takes the two lists through learning, matching, refunds, holding and deposits, to a ledger.
+// Takes the two lists through learning, matching, refunds, holding and leftovers, to a ledger.
 import ./copies { Copies }
 import ./decisions
-import ./deposits
+import ./leftovers
 import ./expenses { Charge, Receipt }
 import ./holds { Holds }
 import ./learning { Directory }
@@ -58,7 +58,7 @@ pub fn settle(rules: Policy, lists: Lists, refunded: [Charge]) -> Settlement {
 
   // A hotel bill is never reimbursed beside a charge that it, or a copy that it holds, could take.
   claim every at in 0..lists.receipts.size {
-    deposits.has_no_leftover(
+    leftovers.has_no_leftover(
       at,
       result.books,
       lists,
@@ -174,7 +174,7 @@ pub fn settle(rules: Policy, lists: Lists, refunded: [Charge]) -> Settlement {
     invariant matching.can_be_settled(matches, lists, rules)
 
     settled = settle_matches(rules, lists, refunded, matches, alike, directory)
-    if not deposits.match_prepaid(
+    if not leftovers.match_prepaid(
       edit matches,
       settled.books,
       alike,
@@ -216,8 +216,8 @@ fn settle_matches(
   }
 
   claim every at, found in old matches { result.first_paid_by.get(at) == some(found?.receipt) }
-  claim deposits.began_with(result.books, old matches)
-  claim deposits.has_no_paper_twice(result.books, lists)
+  claim leftovers.began_with(result.books, old matches)
+  claim leftovers.has_no_paper_twice(result.books, lists)
   claim every at, outcome in result.books.outcomes {
     (outcome is :held) == (result.holds.reasons[at] is not none)
   }
@@ -241,7 +241,7 @@ fn settle_matches(
   refunds.apply(edit books, lists, refunded)
   recharges.move_receipts(edit books, edit matches, alike, directory)
   held.add_other_cards(alike, directory, books)
-  deposits.match_leftovers(edit books, edit matches, alike, directory, held.reasons)
+  leftovers.match_within_worth(edit books, edit matches, alike, directory, held.reasons)
 
   // A bill that has just been found on the card may have second papers.
   spec paid_by = books.paid_by()
