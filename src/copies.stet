@@ -109,6 +109,16 @@ pub spec fn are_one_paper(lists: Lists, first: Int, second: Int) -> Bool {
     and lists.receipts[second].number is not none
 }
 
+// Says that no two copies with the same number both support charges. `paid_by` has each charge's
+// receipt.
+pub spec fn has_no_paper_twice(lists: Lists, paid_by: [Size?]) -> Bool {
+  every first in paid_by {
+    every second in paid_by {
+      if first is some(at) and second is some(other) { not are_one_paper(lists, at, other) }
+    }
+  }
+}
+
 pub fn Copies.new(rules: Policy, lists: Lists) -> Copies {
   claim result.policy == rules and identical(result.lists, lists)
 

@@ -71,15 +71,6 @@ spec fn is_free(at: Int, books: Ledger, alike: Copies, held: [Hold?]) -> Bool {
     }
 }
 
-// Says that no two copies with the same number are on the card.
-pub spec fn has_no_paper_twice(books: Ledger, lists: Lists) -> Bool {
-  every at, outcome in books.outcomes {
-    every other, others in books.outcomes {
-      if outcome is :on_card and others is :on_card { not copies.are_one_paper(lists, at, other) }
-    }
-  }
-}
-
 // Says that each of these matches' receipts is still on the card, and that its charge isn't open.
 pub spec fn began_with(books: Ledger, matches: [Match?]) -> Bool {
   matches.size == books.charges.size and every at, found in matches {

@@ -28,9 +28,10 @@ pub fn match_within_worth(
   held: [Hold?],
 ) {
   proved require alike.lists.charges == books.charges and alike.lists.receipts == books.receipts
-  proved require has_no_paper_twice(books, alike.lists)
+  proved require copies.has_no_paper_twice(alike.lists, books.paid_by())
   claim books.builds_on(old books) and books.refunds == (old books).refunds
-  claim respects_holds(books, old books, held) and has_no_paper_twice(books, alike.lists)
+  claim respects_holds(books, old books, held)
+    and copies.has_no_paper_twice(alike.lists, books.paid_by())
 
   for pick in choose(:within_worth, books, alike, directory, held) {
     books.rematch(pick.bill, pick.charges)

@@ -42,11 +42,10 @@ type Matcher {
   }
 
   claim identical(@copies.lists, @lists) and @copies.policy == @policy
-  claim every at, total in @charged {
-    every other, others in @charged {
-      if total is not none and others is not none { not copies.are_one_paper(@lists, at, other) }
-    }
-  }
+  claim copies.has_no_paper_twice(@lists, paid_by(@matches))
+
+// Returns each charge's receipt, if it has one.
+pub fn paid_by(matches: [Match?]) -> List<Size?> { matches.map(found => found?.receipt) }
 
 pub spec fn are_allowed(matches: [Match?], lists: Lists, rules: Policy) -> Bool {
   matches.size == lists.charges.size and every at, found in matches {
@@ -71,13 +70,9 @@ pub spec fn has_decided(matches: [Match?], lists: Lists) -> Bool {
 
 // Says that the matches are allowed, include the clerk's, and have no piece of paper twice.
 pub spec fn can_be_settled(matches: [Match?], lists: Lists, rules: Policy) -> Bool {
-  are_allowed(matches, lists, rules) and has_decided(matches, lists) and every found in matches {
-    every other in matches {
-      if found is some(one) and other is some(two) {
-        not copies.are_one_paper(lists, one.receipt, two.receipt)
-      }
-    }
-  }
+  are_allowed(matches, lists, rules)
+    and has_decided(matches, lists)
+    and copies.has_no_paper_twice(lists, paid_by(matches))
 }
 
 spec fn may_pair(receipt_at: Int, charge_at: Int, lists: Lists, rules: Policy) -> Bool {
@@ -93,7 +88,7 @@ spec fn Matcher.builds_on(self, earlier: Matcher) -> Bool {
     and every at, found in earlier.matches { found is none or @matches.get(at) == some(found) }
 }
 
-// Returns each charge's receipt, if it has one.
+// Returns each charge's match, if it has one.
 pub fn match_all(rules: Policy, lists: Lists, alike: Copies, directory: Directory) -> List<Match?> {
   proved require identical(alike.lists, lists) and alike.policy == rules
   proved require decisions.can_be_obeyed(lists)

@@ -105,13 +105,7 @@ pub fn settle(rules: Policy, lists: Lists, refunded: [Charge]) -> Settlement {
   }
 
   // Nor does a receipt support more by being submitted again, if it has a number.
-  claim every first in result.books.splits {
-    every second in result.books.splits {
-      if first.receipt is some(at) and second.receipt is some(other) {
-        not copies.are_one_paper(lists, at, other)
-      }
-    }
-  }
+  claim copies.has_no_paper_twice(lists, result.books.paid_by())
 
   // A cash receipt that isn't reimbursed has a reason.
   claim every at, outcome in result.books.outcomes {
@@ -217,7 +211,7 @@ fn settle_matches(
 
   claim every at, found in old matches { result.first_paid_by.get(at) == some(found?.receipt) }
   claim leftovers.began_with(result.books, old matches)
-  claim leftovers.has_no_paper_twice(result.books, lists)
+  claim copies.has_no_paper_twice(lists, result.books.paid_by())
   claim every at, outcome in result.books.outcomes {
     (outcome is :held) == (result.holds.reasons[at] is not none)
   }
@@ -231,7 +225,7 @@ fn settle_matches(
     }
   }
 
-  first_paid_by = matches.map(found => found?.receipt)
+  first_paid_by = matching.paid_by(matches)
   var books = Ledger(rules, lists.charges, lists.receipts, first_paid_by)
   prove books.paid_by() == first_paid_by
 

@@ -241,11 +241,11 @@ test "the steps after the matching agree with a plain model" (lines: List<Line>)
   lists = Lists(statement.charges, receipts)
   directory = learning.learn(Policy {}, lists)
   matches = matching.match_all(Policy {}, lists, Copies(Policy {}, lists), directory)
-  model = modeled(lists, statement.refunds, matches.map(found => found?.receipt))
+  model = modeled(lists, statement.refunds, matching.paid_by(matches))
 
   settled = settle(Policy {}, lists, statement.refunds)
   expect settled.books.refunds.map(refund => refund.cancels) == model.cancels
-  expect settled.matches.map(found => found?.receipt) == model.paid_by
+  expect matching.paid_by(settled.matches) == model.paid_by
   for at, split in settled.books.splits {
     expect split.receipt == model.paid_by[at] and split.unsupported == model.lacking(at)
   }
