@@ -89,13 +89,13 @@ spec fn Matcher.builds_on(self, earlier: Matcher) -> Bool {
 }
 
 // Returns each charge's match, if it has one.
-pub fn match_all(rules: Policy, lists: Lists, alike: Copies, directory: Directory) -> List<Match?> {
-  proved require identical(alike.lists, lists) and alike.policy == rules
-  proved require decisions.can_be_obeyed(lists)
-  claim can_be_settled(result, lists, rules)
+pub fn match_all(alike: Copies, directory: Directory) -> List<Match?> {
+  proved require decisions.can_be_obeyed(alike.lists)
+  claim can_be_settled(result, alike.lists, alike.policy)
 
+  lists = alike.lists
   var matcher = Matcher {
-    policy: rules,
+    policy: alike.policy,
     lists,
     copies: alike,
     directory,

@@ -4,7 +4,7 @@ import ./samples { charge, in_euros, receipt }
 // Returns each charge's receipt and the reason, as in "0 exact", or "-" if it has none.
 fn matched(charges: [Charge], receipts: [Receipt]) -> List<Text> {
   lists = Lists(charges, receipts)
-  match_all(Policy {}, lists, Copies(Policy {}, lists), learning.learn(Policy {}, lists))
+  match_all(Copies(Policy {}, lists), learning.learn(Policy {}, lists))
     .map(found => if found is some(it) { "{it.receipt} {it.basis.name}" } else { "-" })
 }
 
@@ -285,7 +285,7 @@ test "a guess never gives a cash receipt the last charge that a waiting card rec
   }
 
   lists = Lists(charges, receipts)
-  found = match_all(Policy {}, lists, Copies(Policy {}, lists), learning.learn(Policy {}, lists))
+  found = match_all(Copies(Policy {}, lists), learning.learn(Policy {}, lists))
   for at, waiting in receipts {
     if waiting.paid is :cash or found.any(made => made?.receipt == at) { continue }
     var has_spare = false, has_lost = false

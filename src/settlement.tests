@@ -240,7 +240,7 @@ test "the steps after the matching agree with a plain model" (lines: List<Line>)
   (statement, receipts) = lists_of(lines)
   lists = Lists(statement.charges, receipts)
   directory = learning.learn(Policy {}, lists)
-  matches = matching.match_all(Policy {}, lists, Copies(Policy {}, lists), directory)
+  matches = matching.match_all(Copies(Policy {}, lists), directory)
   model = modeled(lists, statement.refunds, matching.paid_by(matches))
 
   settled = settle(Policy {}, lists, statement.refunds)
