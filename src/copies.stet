@@ -274,7 +274,10 @@ pub fn Copies.same_day(self, at: Size) -> [Size] {
   }
 
   own = @lists.receipts[at]
-  @by_clue.get(:day_and_owner(own.date, own.employee.key)) else return []
+  clue = Clue.day_and_owner(own.date, own.employee.key)
+  filed = @by_clue.get(clue) else return []
+  prove every other in filed { is_filed(@by_clue, clue, other) }
+  filed
 }
 
 // Of several copies, the original is the first with the best standing. So a cash copy never counts
@@ -298,9 +301,9 @@ pub spec fn comes_first(
   first: Size,
   standings: [Standing],
 ) -> Bool {
-  first < standings.size and every other, rating in standings {
+  first < standings.size == lists.receipts.size and every other, _ in lists.receipts {
     if are_one_purchase(lists, rules, at, other) {
-      rank(first, standings[first]) <= rank(other, rating)
+      rank(first, standings[first]) <= rank(other, standings[other])
     }
   }
 }

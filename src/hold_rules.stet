@@ -50,6 +50,9 @@ pub spec fn is_justified(
 }
 
 spec fn standings_of(lists: Lists, paid_by: [Size?], second_paper_of: [Size?]) -> [Standing] {
+  claim result.size == lists.receipts.size
+    and every at, rating in result { rating == standing_of(at, lists, paid_by, second_paper_of) }
+
   range_list(0, lists.receipts.size).map(at => standing_of(at, lists, paid_by, second_paper_of))
 }
 

@@ -33,7 +33,15 @@ pub fn match_within_worth(
   claim respects_holds(books, old books, held)
     and copies.has_no_paper_twice(alike.lists, books.paid_by())
 
-  for pick in choose(:within_worth, books, alike, directory, held) {
+  picks = choose(:within_worth, books, alike, directory, held)
+  for done, pick in picks {
+    invariant books.builds_on(old books) and books.refunds == (old books).refunds
+    invariant respects_holds(books, old books, held)
+    invariant copies.has_no_paper_twice(alike.lists, books.paid_by())
+    invariant every at in done..picks.size {
+      is_allowed(picks[at], :within_worth, books, alike.lists, held)
+    }
+
     books.rematch(pick.bill, pick.charges)
     for charge in pick.charges { matches[charge] = leftover_match(pick.bill) }
   }
@@ -56,8 +64,18 @@ pub fn match_prepaid(
   claim result or leaves_none_over(books.receipts.size, books, alike, directory, held)
 
   picks = choose(:prepaid, books, alike, directory, held)
-  for pick in picks {
-    for charge in pick.charges { matches[charge] = leftover_match(pick.bill) }
+  for done, pick in picks {
+    invariant matching.can_be_settled(matches, alike.lists, books.policy)
+    invariant every at, found in matches {
+      if found is some(made) {
+        (books.is_on_card(made.receipt) and not books.is_open(at)) or any earlier in 0..done {
+          picks[earlier].bill == made.receipt and picks[earlier].charges.has(at)
+        }
+      }
+    }
+
+    [charge] = pick.charges else panic("a stay is prepaid with one charge")
+    matches[charge] = leftover_match(pick.bill)
   }
 
   not picks.is_empty()
@@ -81,6 +99,24 @@ fn choose(
   var picks = List<Pick>(), taken = charges_holding(held)
   var is_matched = books.outcomes.map(outcome => outcome is :on_card)
   for at, bill in books.receipts {
+    invariant every pick in picks {
+      pick.bill < at and is_allowed(pick, pass, books, alike.lists, held)
+    }
+
+    invariant are_apart(picks, alike.lists)
+    invariant is_matched.size == books.receipts.size and every receipt, is_marked in is_matched {
+      is_marked == (books.is_on_card(receipt) or any pick in picks { pick.bill == receipt })
+    }
+
+    invariant every charge: Size {
+      taken.has(charge)
+        == (held.has(:on_other_card(charge)) or any pick in picks { pick.charges.has(charge) })
+    }
+
+    invariant if pass is :prepaid and picks.is_empty() {
+      leaves_none_over(at, books, alike, directory, held)
+    }
+
     if bill.category is not :hotel or is_matched[at] { continue }
     open = within_reach(books, at, alike.lists, directory, taken)
     charges = match pass {

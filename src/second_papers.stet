@@ -67,7 +67,7 @@ pub spec fn fits_by_name(lists: Lists, rules: Policy, at: Int, paid_by: [Size?])
 // leaves out how the names have to fit.
 spec fn shares_charge(
   receipt: Receipt,
-  other: Int,
+  other: Size,
   lists: Lists,
   rules: Policy,
   paid_by: [Size?],
@@ -93,8 +93,10 @@ spec fn shares_charge(
   }
 }
 
-spec fn has_several_charges(receipt: Int, paid_by: [Size?]) -> Bool {
-  paid_by.count(found => found is some(at) and at == receipt) > 1
+spec fn has_several_charges(receipt: Size, paid_by: [Size?]) -> Bool {
+  any second, found in paid_by {
+    found == receipt and any first in 0..second { paid_by[first] == receipt }
+  }
 }
 
 // Says that this charge is one of several that add up to the bill.
@@ -104,6 +106,11 @@ spec fn is_piece_of(bill: Receipt, charge: Int, lists: Lists, rules: Policy) -> 
       and could_be_pieces(pieces, bill, lists, rules)
       and hotels.add_up(pieces, bill, rules)
   }
+}
+
+proof fn are_pieces_of(pieces: [Piece], bill: Receipt, lists: Lists, rules: Policy) {
+  require could_be_pieces(pieces, bill, lists, rules) and hotels.add_up(pieces, bill, rules)
+  claim every piece in pieces { is_piece_of(bill, piece.charge, lists, rules) }
 }
 
 // Says that these are different charges, with their true amounts, which the bill could support.
@@ -172,6 +179,15 @@ fn Finder.by_fitting_charge(self, at: Size) -> Size? {
 // Says whether a matched bill was paid in pieces that could hold this receipt. Unless it's a
 // hotel's, the clerk has to have matched them. For a hotel's, the clerk may have matched just one.
 fn Finder.is_part_of(self, bill_at: Size, charge: Size, receipt: Receipt) -> Bool {
+  claim if result and receipt.category is not :hotel {
+    @alike.lists.receipts[bill_at].decision is some(:match)
+      and has_several_charges(bill_at, @books.paid_by())
+  }
+
+  prove if @books.pieces.get(bill_at) is some(own) and own.size > 1 {
+    own[0] != own[1] and @books.paid_by()[own[0]] == bill_at and @books.paid_by()[own[1]] == bill_at
+  }
+
   bill = @alike.lists.receipts[bill_at]
   if receipt.category is not :hotel {
     return bill.decision is some(:match) and @books.pieces[bill_at].size > 1
@@ -233,6 +249,7 @@ fn Finder.piece_with_own_receipt(self, bill: Receipt, stay: [Piece]) -> Size? {
   demands = Demands { must_add_up: true, must_be_timely: true }
   pieces = hotels.choose(Policy { ..@alike.policy, posting_days: 0 }, bill, candidates, demands)
   if pieces.size < 2 { return none }
+  proof are_pieces_of(pieces, bill, @alike.lists, @alike.policy)
   pieces.first_where(piece => @books.splits[piece.charge].receipt is not none)?.charge
 }
 
@@ -251,6 +268,7 @@ fn Finder.piece_from_check_out(self, paper: Receipt, stay: [Piece]) -> Size? {
   })
 
   first = try pieces.filter_map(piece => @paper_from_same_day(paper, piece)).min()
+  proof are_pieces_of(pieces, paper, @alike.lists, @alike.policy)
   pieces.first_where(piece => @books.splits[piece.charge].receipt == first)?.charge
 }
 

@@ -123,7 +123,7 @@ spec fn shows_receipt(line: ReceiptLine, settled: Settlement, at: Int) -> Bool {
     and (line.foreign, line.paid, line.outcome) == (receipt.foreign, receipt.paid, outcome)
     and (if outcome is :reimbursed { line.cash_due == receipt.amount } else { line.cash_due == 0 })
     and line.decision == receipt.decision
-    and line.charges == charges_paying(at, books, books.charges.size)
+    and line.charges == charges_paying(at, books)
     and match hold {
       some(:copy_of(other) | :second_paper_of(other)) => line.on_other_card is none
         and books.receipts.get(other) is some(original)
@@ -139,11 +139,14 @@ spec fn refers_to(named: Reference?, id: Text, employee: Employee) -> Bool {
   named is some(line) and line.id == id and line.employee == employee.name
 }
 
-// The ids of those of the first `count` charges that this receipt supports.
-spec fn charges_paying(receipt: Int, books: Ledger, count: Int) -> [Text] {
-  range_list(0, count)
+// The ids of the charges that this receipt supports.
+spec fn charges_paying(receipt: Int, books: Ledger) -> [Text] {
+  charges_of(receipt, books).map(at => books.charges.get(at)?.id else "")
+}
+
+spec fn charges_of(receipt: Int, books: Ledger) -> [Int] {
+  range_list(0, books.charges.size)
     .filter(at => books.splits.get(at)?.receipt is some(paid) and paid == receipt)
-    .map(at => books.charges.get(at)?.id else "")
 }
 
 spec fn shows_refund(line: RefundLine, books: Ledger, at: Int) -> Bool {
@@ -156,6 +159,19 @@ spec fn shows_refund(line: RefundLine, books: Ledger, at: Int) -> Bool {
     } else {
       line.cancels is none
     }
+}
+
+proof fn pieces_are_its_charges(by_date: [Size], receipt: Size, books: Ledger) {
+  require receipt < books.receipts.size and by_date == books.pieces[receipt].sorted()
+  claim by_date == charges_of(receipt, books)
+
+  spec own = charges_of(receipt, books)
+  prove every at in by_date {
+    books.pieces[receipt].has(at) and range_list(0, books.charges.size)[at] == at and own.has(at)
+  }
+
+  prove every at in own { books.pieces[receipt].has(at) and by_date.has(at) }
+  same_members_sorted(by_date, own, (a, b) => a < b)
 }
 
 proof fn lines_have_places(sheet: Sheet, settled: Settlement) {

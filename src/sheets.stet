@@ -126,9 +126,11 @@ fn sheet_of(edit sheets: Map<Text, Sheet>, employee: Employee) -> edit Sheet {
 // taken, which for a bill's leftovers is from the nearest to check-out.
 fn charge_ids(books: Ledger, receipt: Size) -> List<Text> {
   require receipt < books.receipts.size
-  claim result == charges_paying(receipt, books, books.charges.size)
+  claim result == charges_paying(receipt, books)
 
-  books.pieces[receipt].sorted().map(at => books.charges[at].id)
+  by_date = books.pieces[receipt].sorted()
+  proof pieces_are_its_charges(by_date, receipt, books)
+  by_date.map(at => books.charges[at].id)
 }
 
 fn charge_line(books: Ledger, at: Size, found: Match?) -> ChargeLine {
