@@ -1,5 +1,5 @@
 import ./expenses { Amount }
-import ./samples { in_euros, march, receipt }
+import ./samples { bobs, in_euros, march, receipt }
 
 // Returns each receipt's original, or -1. `matched` has the positions of those that are on the
 // card.
@@ -78,8 +78,6 @@ test "under another name, a copy has to have the same date, price and number" {
   )
   expect originals([numbered("7"), other]) == [-1, -1]
 }
-
-fn bobs(paper: Receipt) -> Receipt { Receipt { ..paper, employee: expenses.Employee("Bob") } }
 
 test "colleagues' receipts aren't copies up to the petty amount, with no margin" {
   home = Receipt { ..lunch(), paid: each(:card, :cash) }

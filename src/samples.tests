@@ -21,6 +21,13 @@ pub fn receipt(
   Receipt { id: "R", employee: Employee(by), date: march(day), merchant, category, paid, amount }
 }
 
+pub fn hilton(day: Int, amount: Amount, paid: Paid) -> Receipt {
+  receipt(day, "Hilton", :hotel, amount, paid)
+}
+
+// Returns the same receipt as if Bob had handed it in.
+pub fn bobs(paper: Receipt) -> Receipt { Receipt { ..paper, employee: Employee("Bob") } }
+
 // These return the same lines, once the clerk has matched them. `to` is the receipt's position.
 pub fn given(line: Charge, to: Size) -> Charge { Charge { ..line, given_to: to } }
 pub fn decided(paper: Receipt) -> Receipt { Receipt { ..paper, decision: :match } }

@@ -1,5 +1,5 @@
 import ./expenses { Amount, Category, Charge }
-import ./samples { charge, in_euros, receipt }
+import ./samples { charge, hilton, in_euros, receipt }
 
 // Returns the receipt that the last one, which has no charge, is a second paper of.
 fn found_for_last(charges: [Charge], receipts: [Receipt], paid_by: [Size?]) -> Size? {
@@ -9,50 +9,48 @@ fn found_for_last(charges: [Charge], receipts: [Receipt], paid_by: [Size?]) -> S
   Finder(Copies(Policy {}, lists), directory, books).find(receipts.size - 1)
 }
 
-fn hilton(day: Int, amount: Amount) -> Receipt { receipt(day, "Hilton", :hotel, amount) }
-
 fn two_pieces() -> List<Charge> { [charge(41, "HILTON", 200), charge(51, "HILTON", 600)] }
 
 test "a piece's receipt has its hotel and its amount, and is within the limits on days" {
   (slip, is_found) = each(
-    (hilton(40, 200), true),
-    (hilton(11, 200), true),
-    (hilton(42, 200), true),
-    (hilton(10, 200), false),
-    (hilton(43, 200), false),
-    (hilton(40, 199.99), false),
+    (hilton(40, 200, :card), true),
+    (hilton(11, 200, :card), true),
+    (hilton(42, 200, :card), true),
+    (hilton(10, 200, :card), false),
+    (hilton(43, 200, :card), false),
+    (hilton(40, 199.99, :card), false),
     (receipt(40, "Hyatt", :hotel, 200), false),
     (receipt(40, "Hilton", :restaurant, 200), false),
     (receipt(40, "Hilton", :hotel, 200, by: "Bob"), false),
   )
-  expect (found_for_last(two_pieces(), [hilton(50, 800), slip], [0, 0]) == 0) == is_found
+  expect (found_for_last(two_pieces(), [hilton(50, 800, :card), slip], [0, 0]) == 0) == is_found
 }
 
 test "a regular guest's other stays don't pay for this one" {
-  stays = [hilton(40, 200), hilton(50, 600)]
-  expect found_for_last(two_pieces(), stays + [hilton(50, 800)], [0, 1]) is not none
-  expect found_for_last(two_pieces(), stays + [hilton(each(49, 52), 800)], [0, 1]) is none
-  expect found_for_last(two_pieces(), stays + [hilton(50, 800.01)], [0, 1]) is none
-  expect found_for_last(two_pieces(), stays + [hilton(45, 600)], [0, 1]) is none
+  stays = [hilton(40, 200, :card), hilton(50, 600, :card)]
+  expect found_for_last(two_pieces(), stays + [hilton(50, 800, :card)], [0, 1]) is not none
+  expect found_for_last(two_pieces(), stays + [hilton(each(49, 52), 800, :card)], [0, 1]) is none
+  expect found_for_last(two_pieces(), stays + [hilton(50, 800.01, :card)], [0, 1]) is none
+  expect found_for_last(two_pieces(), stays + [hilton(45, 600, :card)], [0, 1]) is none
 }
 
 test "a second room at the same price isn't paid by the first one's charges" {
-  rooms = ["1", "2"].map(number => Receipt { ..hilton(50, 800), number })
+  rooms = ["1", "2"].map(number => Receipt { ..hilton(50, 800, :card), number })
   expect found_for_last(two_pieces(), rooms, [0, 0]) is none
   expect found_for_last([charge(51, "HILTON", 800)], rooms, [0]) is none
 }
 
 test "a paper from check-out is found if its charges include one of another amount's from that day" {
   bill = Receipt { ..receipt(50, "Hilton", each(:hotel, :other), 800), number: "1" }
-  paper = Receipt { ..hilton(50, 200), number: each(none, "2") }
+  paper = Receipt { ..hilton(50, 200, :card), number: each(none, "2") }
   deposit = Charge { ..charge(41, "HILTON", 200), id: "deposit" }
   charges = [deposit, charge(51, "HILTON", 600)]
   (slip, is_found) = each(
     (paper, true),
-    (in_euros(hilton(50, 210)), true),
-    (in_euros(hilton(50, 211)), false),
-    (hilton(50, 200.01), false),
-    (hilton(each(49, 51), 200), false),
+    (in_euros(hilton(50, 210, :card)), true),
+    (in_euros(hilton(50, 211, :card)), false),
+    (hilton(50, 200.01, :card), false),
+    (hilton(each(49, 51), 200, :card), false),
     (samples.apart(paper, deposit), false),
     (receipt(50, "Hyatt", :hotel, 200), false),
     (receipt(50, "Hilton", :restaurant, 200), false),
@@ -64,14 +62,20 @@ test "its charges are within the limits on days, and one for nothing isn't a pie
   (day, is_found) = each((-71, false), (-70, true), (80, true), (81, false))
   free = samples.given(charge(51, "HILTON", 0), 0)
   charges = [charge(day, "HILTON", 200), free, free]
-  papers = [samples.decided(hilton(50, 900)), hilton(50, 200)]
+  papers = [samples.decided(hilton(50, 900, :card)), hilton(50, 200, :card)]
   expect (found_for_last(charges, papers, [0, 0, 0]) == 0) == is_found
   expect found_for_last(charges, papers, [none, 0, 0]) is none
 }
 
 test "it's the first such receipt, though nearer charges add up too" {
   charges = [1, 10, 20, 30].map(day => charge(day, "HILTON", if day == 1 { 300 } else { 200 }))
-  papers = [hilton(30, 200), hilton(50, 300), hilton(50, 900), hilton(50, 700), hilton(50, 200)]
+  papers = [
+    hilton(30, 200, :card),
+    hilton(50, 300, :card),
+    hilton(50, 900, :card),
+    hilton(50, 700, :card),
+    hilton(50, 200, :card),
+  ]
   expect found_for_last(charges, papers, [1, 2, 3, 0]) == 2
 }
 
@@ -104,8 +108,8 @@ test "a slip under the name of a decided match's charge is found, however early 
 
 test "a deposit's receipt is found if the clerk gave the bill just that piece" {
   deposit = samples.given(charge(41, "HILTON", 200), 0)
-  (bill, is_found) = each((hilton(50, 800), true), (hilton(50, 200), false))
-  papers = [samples.decided(bill), hilton(40, 200)]
+  (bill, is_found) = each((hilton(50, 800, :card), true), (hilton(50, 200, :card), false))
+  papers = [samples.decided(bill), hilton(40, 200, :card)]
   expect (found_for_last([deposit], papers, [0]) == 0) == is_found
 }
 
