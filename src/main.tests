@@ -3,65 +3,7 @@ import json
 import server/scenarios { CommandResult, run_command, start_command, write_file }
 import ./expenses { Money }
 import ./samples { march }
-
-const charges = """
-  id,employee,date,merchant,amount
-  C1,Ann,2026-03-03,UNITED 0162341,412.30
-  C2,Ann,2026-03-04,STAPLES 0042,18.20
-  C3,Ann,2026-03-05,TST* LUIGIS CHICAGO,60.00
-  C4,Bob,2026-03-05,STAPLES 0042,30.00
-  """
-
-const receipts = """
-  id,employee,date,merchant,category,paid,amount
-  R1,Ann,2026-03-02,United Airlines,flight,card,412.30
-  R2,Ann,2026-03-02,City Cab,taxi,cash,23.00
-  R3,ann,2026-03-03,Luigi's,restaurant,cash,50.00
-  R4,Bob,2026-03-03,Staples,supplies,card,25.00
-  R5,Bob,2026-03-30,Hertz,car_rental,card,1180.00
-  R6,Bob,2026-03-02,City Cab,taxi,cash,23.00
-  """
-
-fn with_tool(scene: fn()) {
-  scenarios.run(
-    main,
-    autostart: false,
-    files: [("charges", charges), ("receipts", receipts)],
-    scene,
-  )
-}
-
-const no_charges = "id,employee,date,merchant,amount\n"
-const euro_rate = "date,currency,rate\n2026-03-01,EUR,1.10\n"
-
-// Runs the command once, on files with these contents.
-fn run_on(
-  statement: Str,
-  papers: Str,
-  options: Str = "",
-  decided: Str? = none,
-  rates: Str = euro_rate,
-) -> CommandResult {
-  var ended = CommandResult {}
-  with_tool(() => {
-    write_file("charges", statement)
-    write_file("receipts", papers)
-    write_file("rates", rates)
-    var command = "charges receipts --rates rates {options}"
-    if decided is some(rows) {
-      write_file("decisions", rows)
-      command += " --decisions decisions"
-    }
-
-    ended = run_command(command)
-  })
-
-  ended
-}
-
-fn refusal(message: Str) -> CommandResult {
-  CommandResult { exit_code: 2, stderr: "receipts: {message}\n" }
-}
+import ./topics/command { charges, no_charges, printed, receipts, refusal, run_on, with_tool }
 
 test "each employee gets their lists" with scenarios {
   stdout = """
@@ -92,8 +34,6 @@ test "each employee gets their lists" with scenarios {
     expect run_command("charges receipts") == CommandResult { stdout }
   })
 }
-
-fn printed(options: Str) -> Text { run_command("charges receipts {options}").stdout }
 
 test "the options change the limits" with scenarios {
   with_tool(() => {

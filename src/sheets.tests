@@ -1,77 +1,9 @@
-// Checks the rules on what's finally reported. The lists are drawn from a few values, so that lines
-// often collide.
+// Checks the rules on what's finally reported, for generated lists.
 import random
 import time
-import ./expenses { Category }
 import ./report
 import ./samples
-
-table Merchant | on_statement: Str | on_receipt: Str | category: Category {
-  diner        | "TST* LUIGIS"     | "Luigi's"       | :restaurant
-  cryptic      | "JKL HOLDINGS"    | "Blue Door"     | :restaurant
-  hotel        | "HILTON 0042"     | "Hilton"        | :hotel
-  shop         | "STAPLES"         | "Staples"       | :supplies
-}
-
-table Price | amount: Amount {
-  nothing   | 0
-  half      | 20.25
-  bill      | 40.50
-  tipped    | 48
-  huge      | 1_000_000_000
-}
-
-table When | day: Int {
-  first    | 1
-  next     | 2
-  late     | 20
-}
-
-type Person = ann | bob
-type Number = one | two
-
-data Drawn { person: Person, when: When, merchant: Merchant, price: Price }
-
-type Line =
-  | charge(Drawn)
-  | refund(Drawn)
-  | receipt(Drawn, paid: Paid, number: Number?, is_foreign: Bool)
-  | both(Drawn, paid: Paid, charged: Price)
-
-fn Drawn.charge(self, id: Str) -> Charge {
-  Charge { ..samples.charge(@when.day, @merchant.on_statement, @price.amount, @person.name), id }
-}
-
-fn Drawn.receipt(self, id: Str, paid: Paid) -> Receipt {
-  plain = samples.receipt(
-    @when.day, @merchant.on_receipt, @merchant.category, @price.amount, paid, @person.name,
-  )
-  Receipt { ..plain, id }
-}
-
-fn lists_of(lines: [Line]) -> (Statement, List<Receipt>) {
-  var statement = Statement {}, receipts = List<Receipt>()
-  for at, line in lines {
-    match line {
-      :charge(drawn) => statement.charges.push(drawn.charge("C{at}"))
-      :refund(drawn) => statement.refunds.push(drawn.charge("C{at}"))
-      :receipt(drawn, paid, number, is_foreign) => {
-        home = Receipt {
-          ..drawn.receipt("R{at}", paid),
-          number: number.map(which => Text(which.name)),
-        }
-
-        receipts.push(if is_foreign { samples.in_euros(home) } else { home })
-      }
-      :both(drawn, paid, charged) => {
-        statement.charges.push(Drawn { ..drawn, price: charged }.charge("C{at}"))
-        receipts.push(drawn.receipt("R{at}", paid))
-      }
-    }
-  }
-
-  (statement, receipts)
-}
+import ./topics/generated { Drawn, Line, Merchant, Person, Price, When, cash_due, lists_of }
 
 test "every cent of every charge is accounted for" (lines: List<Line>, rules: Policy) {
   (statement, receipts) = lists_of(lines)
@@ -187,10 +119,6 @@ test "the printed lists have each sheet's lines and amounts" (lines: List<Line>,
     expect printed.lines().count(line => line.starts_with("    "))
       == expected.values().sum(rows => rows.size)
   }
-}
-
-fn cash_due(sheets: [Sheet]) -> Money {
-  sheets.sum(sheet => sheet.receipts.sum(line => line.cash_due))
 }
 
 test "submitting a receipt again as cash gets it no second payment" (
