@@ -3,7 +3,9 @@ import json
 import server/scenarios { CommandResult, run_command, start_command, write_file }
 import ./expenses { Money }
 import ./samples { march }
-import ./topics/command { charges, no_charges, printed, receipts, refusal, run_on, with_tool }
+import ./topics/command {
+  no_charges, printed, refusal, run_on, usual_charges, usual_receipts, with_tool,
+}
 
 test "each employee gets their lists" with scenarios {
   stdout = """
@@ -48,7 +50,7 @@ test "the options change the limits" with scenarios {
 
 test "--tip is 25%, and may be raised as far as 100%" with scenarios {
   with_tool(() => {
-    write_file("charges", charges.replace("60.00", "100.00"))
+    write_file("charges", usual_charges.replace("60.00", "100.00"))
     expect printed("").contains("37.50  R3 supports 62.50 of 100.00\n")
     expect printed("--tip 99").contains("0.50  R3 supports 99.50 of 100.00\n")
     expect printed("--tip 100 --all").contains("R3 (Luigi's, 50.00) with a tip of 50.00\n")
@@ -160,15 +162,18 @@ test "--rate-margin goes either way, and --currency is the rates' own" with scen
 
 test "a hotel's cash receipt names all of its pieces" with scenarios {
   with_tool(() => {
-    write_file("charges", "{charges}\nC5,Ann,2026-02-01,HILTON,200\nC6,Ann,2026-03-05,HILTON,600")
-    write_file("receipts", "{receipts}\nR7,Ann,2026-03-04,Hilton,hotel,cash,800")
+    write_file(
+      "charges",
+      "{usual_charges}\nC5,Ann,2026-02-01,HILTON,200\nC6,Ann,2026-03-05,HILTON,600",
+    )
+    write_file("receipts", "{usual_receipts}\nR7,Ann,2026-03-04,Hilton,hotel,cash,800")
     expect printed("").contains("800.00  charged as C5, C6\n")
   })
 }
 
 test "sheets are in order of name, whatever its case" with scenarios {
   with_tool(() => {
-    write_file("charges", "{charges}\nC5,Zed,2026-03-01,A,1\nC6,abe,2026-03-09,A,-1")
+    write_file("charges", "{usual_charges}\nC5,Zed,2026-03-01,A,1\nC6,abe,2026-03-09,A,-1")
     names = printed("")
       .lines()
       .filter(line => not line.is_empty() and not line.starts_with(" "))
@@ -179,15 +184,15 @@ test "sheets are in order of name, whatever its case" with scenarios {
 
 test "a repeated receipt with a charge of its own is pointed out" with scenarios {
   with_tool(() => {
-    write_file("charges", "{charges}\nC5,Ann,2026-03-04,UNITED 0162342,412.30")
-    write_file("receipts", "{receipts}\nR7,Ann,2026-03-02,United,flight,card,412.30")
+    write_file("charges", "{usual_charges}\nC5,Ann,2026-03-04,UNITED 0162342,412.30")
+    write_file("receipts", "{usual_receipts}\nR7,Ann,2026-03-02,United,flight,card,412.30")
     expect printed("").contains("R7 (United, 412.30): looks like R1, but both were charged\n")
   })
 }
 
 test "a refunded charge needs no receipt" with scenarios {
   with_tool(() => {
-    write_file("charges", "{charges}\nC5,Ann,2026-03-09,STAPLES 0042,-18.20")
+    write_file("charges", "{usual_charges}\nC5,Ann,2026-03-09,STAPLES 0042,-18.20")
     expect printed("").contains("Charges lacking receipts: none\n")
     expect printed("").contains("C5  2026-03-09  STAPLES 0042  18.20  set against C2\n")
   })
@@ -197,18 +202,18 @@ test "the first of two refunds cancels the charge, whichever row comes first" wi
   first = "C6,Ann,2026-03-09,STAPLES,-18.20"
   second = each("C5,Ann,2026-03-10,STAPLES,-18.20", "C7,Ann,2026-03-09,STAPLES,-18.20")
   with_tool(() => {
-    write_file("charges", "{charges}\n{first}\n{second}")
+    write_file("charges", "{usual_charges}\n{first}\n{second}")
     in_order = printed("")
     expect in_order.contains("C6  2026-03-09  STAPLES  18.20  set against C2\n")
 
-    write_file("charges", "{charges}\n{second}\n{first}")
+    write_file("charges", "{usual_charges}\n{second}\n{first}")
     expect printed("") == in_order
   })
 }
 
 test "cash isn't paid for what's on a colleague's card" with scenarios {
   with_tool(() => {
-    write_file("receipts", "{receipts}\nR7,Cy,2026-03-03,Staples,supplies,cash,18.20")
+    write_file("receipts", "{usual_receipts}\nR7,Cy,2026-03-03,Staples,supplies,cash,18.20")
     expect printed("").ends_with("""
       Cy
         Card: 0.00 charged = 0.00 supported + 0.00 unsupported
@@ -274,14 +279,14 @@ test "JSON has these fields, for each kind of line" with scenarios {
 
 test "a file can't send escapes to the terminal" with scenarios {
   with_tool(() => {
-    write_file("charges", "{charges}\nC\u{1b},E\u{1b}[2J,2026-03-01,M\u{1b}[2J,1")
+    write_file("charges", "{usual_charges}\nC\u{1b},E\u{1b}[2J,2026-03-01,M\u{1b}[2J,1")
     expect printed("").contains("[2J") and not printed("").contains("\u{1b}")
   })
 }
 
 test "bad input is refused, and nothing is printed" with scenarios {
   with_tool(() => {
-    write_file("bad", "{charges}\nC9,Ann,soon,A,1")
+    write_file("bad", "{usual_charges}\nC9,Ann,soon,A,1")
     expect run_command("bad receipts")
       == refusal("bad: line 6: date must be a date such as 2026-03-31")
     expect run_command("missing receipts") == refusal("missing: no such file or folder")
@@ -322,8 +327,8 @@ test "two fares aren't copies because both say that they have no number" with sc
 
 test "a stray space in a name doesn't make another employee, who'd be paid cash" with scenarios {
   with_tool(() => {
-    write_file("charges", charges.replace("Ann", "ANN  LEE"))
-    write_file("receipts", receipts.replace("Ann", "Ann Lee").replace("ann", "Ann\u{a0}Lee"))
+    write_file("charges", usual_charges.replace("Ann", "ANN  LEE"))
+    write_file("receipts", usual_receipts.replace("Ann", "Ann Lee").replace("ann", "Ann\u{a0}Lee"))
     expect printed("--json").count("\"refunds\"") == 2
     expect printed("").contains("R3  2026-03-03  Luigi's  50.00  charged as C3\n")
   })
@@ -407,7 +412,7 @@ test "accents, or a surname that's put first, don't make another employee" with 
 
 test "--employee is read like the names in the files" with scenarios {
   with_tool(() => {
-    write_file("charges", charges.replace("Ann", "JOSE GARCIA"))
+    write_file("charges", usual_charges.replace("Ann", "JOSE GARCIA"))
     expect printed("--employee García,José").starts_with("JOSE GARCIA\n")
   })
 }
@@ -1188,7 +1193,7 @@ test "the clerk may only pay or match colleagues' petty receipts that don't shar
     R2,Bob,{march(day)},Metra,train,cash,6.75,{number}
     """
   decided = "decision,receipt,charge\n{rulings}"
-  expect run_on(charges, papers, "--petty 10", decided).exit_code == exit_code
+  expect run_on(usual_charges, papers, "--petty 10", decided).exit_code == exit_code
 }
 
 test "yen aren't paid as dollars because of a no-break space after a heading" with scenarios {

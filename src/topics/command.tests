@@ -2,7 +2,7 @@
 import server/scenarios { CommandResult, run_command, write_file }
 import ../main
 
-pub const charges = """
+pub const usual_charges = """
   id,employee,date,merchant,amount
   C1,Ann,2026-03-03,UNITED 0162341,412.30
   C2,Ann,2026-03-04,STAPLES 0042,18.20
@@ -10,7 +10,7 @@ pub const charges = """
   C4,Bob,2026-03-05,STAPLES 0042,30.00
   """
 
-pub const receipts = """
+pub const usual_receipts = """
   id,employee,date,merchant,category,paid,amount
   R1,Ann,2026-03-02,United Airlines,flight,card,412.30
   R2,Ann,2026-03-02,City Cab,taxi,cash,23.00
@@ -27,7 +27,7 @@ pub fn with_tool(scene: fn()) {
   scenarios.run(
     main.main,
     autostart: false,
-    files: [("charges", charges), ("receipts", receipts)],
+    files: [("charges", usual_charges), ("receipts", usual_receipts)],
     scene,
   )
 }
