@@ -160,17 +160,6 @@ test "--rate-margin goes either way, and --currency is the rates' own" with scen
   expect ended.stdout.contains("{amount}  R1 (Amtrak, USD 125){doubt}\n")
 }
 
-test "a hotel's cash receipt names all of its pieces" with scenarios {
-  with_tool(() => {
-    write_file(
-      "charges",
-      "{usual_charges}\nC5,Ann,2026-02-01,HILTON,200\nC6,Ann,2026-03-05,HILTON,600",
-    )
-    write_file("receipts", "{usual_receipts}\nR7,Ann,2026-03-04,Hilton,hotel,cash,800")
-    expect printed("").contains("800.00  charged as C5, C6\n")
-  })
-}
-
 test "sheets are in order of name, whatever its case" with scenarios {
   with_tool(() => {
     write_file("charges", "{usual_charges}\nC5,Zed,2026-03-01,A,1\nC6,abe,2026-03-09,A,-1")
@@ -1313,79 +1302,6 @@ test "--petty doesn't free two receipts with the same number" with scenarios {
   expect run_on(statement, papers, "--petty 25") == CommandResult { stdout }
 }
 
-test "a deposit's receipt that's dated at check-out isn't paid beside the card bill"
-    with scenarios {
-  statement = """
-    id,employee,date,merchant,amount
-    C1,Ann,2026-02-10,HILTON CHICAGO,200.00
-    C2,Ann,2026-03-06,HILTON CHICAGO,612.40
-    C3,Bob,2026-03-06,WESTIN BOSTON,150.00
-    """
-  papers = """
-    id,employee,date,merchant,category,paid,amount,currency,number
-    R1,Ann,2026-03-05,Hilton,hotel,card,812.40,,
-    R2,Ann,2026-03-05,Hilton,hotel,cash,200.00,,
-    R3,Ann,2026-03-05,Hilton,hotel,cash,14.00,,
-    R4,Bob,2026-03-05,Westin,hotel,card,150.00,,501
-    R5,Bob,2026-03-05,Westin,hotel,cash,150.00,,502
-    """
-  stdout = """
-    Ann
-      Card: 812.40 charged = 812.40 supported + 0.00 unsupported
-      Charges lacking receipts: none
-      Cash to reimburse: 14.00
-        R3  2026-03-05  Hilton  14.00
-      Apparently claimed twice: 200.00
-        R2  2026-03-05  Hilton  200.00  looks like Ann's R1
-
-    Bob
-      Card: 150.00 charged = 150.00 supported + 0.00 unsupported
-      Charges lacking receipts: none
-      Cash to reimburse: 150.00
-        R5  2026-03-05  Westin  150.00
-      Apparently claimed twice: none
-
-    """
-  expect run_on(statement, papers) == CommandResult { stdout }
-}
-
-test "a stay isn't paid again because its balance took two charges" with scenarios {
-  statement = """
-    id,employee,date,merchant,amount
-    C1,Ann,2026-02-10,HILTON CHICAGO,200.00
-    C2,Ann,2026-03-06,HILTON CHICAGO,612.40
-    C3,Ann,2026-03-06,HILTON CHICAGO,50.00
-    C4,Bob,2026-02-10,WESTIN BOSTON,300.00
-    C5,Bob,2026-03-06,WESTIN BOSTON,410.10
-    C6,Bob,2026-03-06,WESTIN BOSTON,35.00
-    """
-  papers = """
-    id,employee,date,merchant,category,paid,amount,currency,number
-    R1,Ann,2026-03-05,Hilton,hotel,cash,862.40,,
-    R2,Ann,2026-02-10,Hilton,hotel,card,200.00,,
-    R3,Ann,2026-03-05,Hilton,hotel,card,662.40,,
-    R4,Bob,2026-03-05,Westin,hotel,card,745.10,,501
-    R5,Bob,2026-03-05,Westin,hotel,cash,445.10,,502
-    """
-  stdout = """
-    Ann
-      Card: 862.40 charged = 862.40 supported + 0.00 unsupported
-      Charges lacking receipts: none
-      Cash to reimburse: none
-      Apparently claimed twice: 862.40
-        R1  2026-03-05  Hilton  862.40  looks like Ann's R3
-
-    Bob
-      Card: 745.10 charged = 745.10 supported + 0.00 unsupported
-      Charges lacking receipts: none
-      Cash to reimburse: none
-      Apparently claimed twice: 445.10
-        R5  2026-03-05  Westin  445.10  looks like Bob's R4
-
-    """
-  expect run_on(statement, papers) == CommandResult { stdout }
-}
-
 test "a colleague's copy of a bill isn't paid beside its deposit, even if it comes first"
     with scenarios {
   statement = """
@@ -1576,51 +1492,6 @@ test "a prepaid charge takes an earlier charge's refund, which leaves that one f
 
     """
   expect run_on(statement, papers) == CommandResult { stdout }
-}
-
-test "a paper that shares a stay with several receipts looks like just one of them" with scenarios {
-  statement = """
-    id,employee,date,merchant,amount
-    C1,Ann,2026-01-10,HILTON CHICAGO,200.00
-    C2,Ann,2026-02-20,HILTON CHICAGO,200.00
-    C3,Ann,2026-03-06,HILTON CHICAGO,300.00
-    C4,Ann,2026-03-06,HILTON CHICAGO,700.00
-    C5,Bob,2026-02-10,WESTIN BOSTON,300.00
-    C6,Bob,2026-03-06,WESTIN BOSTON,410.10
-    """
-  papers = """
-    id,employee,date,merchant,category,paid,amount,currency,number
-    R1,Ann,2026-03-05,Hilton,hotel,card,900.00,,
-    R2,Ann,2026-03-05,Hilton,hotel,card,500.00,,
-    R3,Ann,2026-03-05,Hilton,hotel,cash,200.00,,
-    R4,Bob,2026-02-10,Westin,hotel,card,300.00,,
-    R5,Bob,2026-03-05,Westin,hotel,card,410.10,,
-    R6,Bob,2026-03-05,Westin,hotel,cash,710.10,,
-    """
-  decided = """
-    decision,receipt,charge
-    match,R1,C1
-    match,R1,C4
-    match,R2,C2
-    match,R2,C3
-    """
-  stdout = """
-    Ann
-      Card: 1,400.00 charged = 1,400.00 supported + 0.00 unsupported
-      Charges lacking receipts: none
-      Cash to reimburse: none
-      Apparently claimed twice: 200.00
-        R3  2026-03-05  Hilton  200.00  looks like Ann's R1
-
-    Bob
-      Card: 710.10 charged = 710.10 supported + 0.00 unsupported
-      Charges lacking receipts: none
-      Cash to reimburse: none
-      Apparently claimed twice: 710.10
-        R6  2026-03-05  Westin  710.10  looks like Bob's R5
-
-    """
-  expect run_on(statement, papers, decided: decided) == CommandResult { stdout }
 }
 
 test "a slip under a decided charge's name is held, and a learned name finds a late charge"

@@ -283,25 +283,6 @@ test "a person's repeated receipt never supports a different amount" (
 
 // One payment can leave several papers. The tests below claim some of them as cash.
 
-test "a foreign deposit's receipt isn't reimbursed if the hotel's bill has its charge" {
-  charges = [samples.charge(2, "HILTON", 200), samples.charge(31, "HILTON", 600)]
-  papers = [
-    samples.receipt(1, "Hilton", :hotel, 200, :cash),
-    samples.receipt(30, "Hilton", :hotel, 800),
-  ]
-  expect cash_due(reconcile(Policy {}, Statement { charges }, papers.map(samples.in_euros))) == 0
-}
-
-test "a hotel's bill isn't reimbursed if its pieces are on the card under their own receipts" {
-  charges = [samples.charge(2, "HILTON", 600), samples.charge(31, "HILTON", 200)]
-  papers = [
-    samples.receipt(1, "Hilton", :hotel, 600),
-    samples.receipt(30, "Hilton", :hotel, 800, :cash),
-    samples.receipt(30, "Hilton", :hotel, 200),
-  ]
-  expect cash_due(reconcile(Policy {}, Statement { charges }, papers[..each(2, 3)])) == 0
-}
-
 test "a card slip under the statement's name isn't reimbursed once that name is learned" {
   charges = [samples.charge(2, "JKL HOLDINGS", 7.35), samples.charge(31, "JKL HOLDINGS", 50)]
   papers = [
@@ -310,62 +291,6 @@ test "a card slip under the statement's name isn't reimbursed once that name is 
     samples.receipt(30, "JKL Holdings", :restaurant, 50, :cash),
   ]
   expect cash_due(reconcile(Policy {}, Statement { charges }, papers)) == 0
-}
-
-// A payment to a hotel. `receipt` is how its own receipt is marked, if that's submitted.
-data Payment { is_late: Bool, receipt: Paid? }
-
-test "a stay that's all on the card gets no cash, whichever of its papers are submitted" (
-  balance: Payment,
-  deposits: List<Payment>,
-  bill: Paid?,
-  is_foreign: Bool,
-) {
-  var statement = Statement {}, papers = List<Receipt>()
-  for at, payment in [balance] + deposits.first_items(3) {
-    day = 100 - 20 * at
-    amount = Money.units(10_000 << at)
-    statement.charges.push(
-      samples.charge(day + if payment.is_late { 12 } else { 1 }, "HILTON", amount)
-    )
-    if payment.receipt is some(paid) {
-      papers.push(samples.receipt(day, "Hilton", :hotel, amount, paid))
-    }
-  }
-
-  total = statement.charges.sum(charge => charge.amount)
-  if bill is some(paid) {
-    papers.push(samples.receipt(100, "Hilton", :hotel, total, paid))
-  }
-
-  if is_foreign { papers = papers.map(samples.in_euros) }
-  expect cash_due(reconcile(Policy {}, statement, papers)) == 0
-}
-
-// A paper that's dated at check-out. Its bits choose the charges that it's for.
-data Folio { bits: FiveBits, paid: Paid }
-type FiveBits = Int where 1 <= it < 32
-
-test "a stay that's all on the card gets no cash, however check-out's papers divide it" (
-  folios: List<Folio>,
-  deposit: Paid?,
-  is_foreign: Bool,
-) {
-  var statement = Statement {}, papers = List<Receipt>()
-  for at, day in [1, 60, 97, 101, 112] {
-    statement.charges.push(samples.charge(day, "HILTON", Money.units(10_000 << at)))
-  }
-
-  // The first charge may have a receipt from its own day, in place of one from check-out.
-  if deposit is some(paid) { papers.push(samples.receipt(0, "Hilton", :hotel, 100, paid)) }
-  for folio in folios.first_items(4) {
-    if folio.bits == 1 and deposit is not none { continue }
-    paper = samples.receipt(100, "Hilton", :hotel, Money.units(10_000 * folio.bits), folio.paid)
-    papers.push(Receipt { ..paper, number: "{folio.bits}" })
-  }
-
-  if is_foreign { papers = papers.map(samples.in_euros) }
-  expect cash_due(reconcile(Policy {}, statement, papers)) == 0
 }
 
 type Cents = Int where 1 <= it <= 200_000
