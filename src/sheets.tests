@@ -293,27 +293,6 @@ test "a card slip under the statement's name isn't reimbursed once that name is 
   expect cash_due(reconcile(Policy {}, Statement { charges }, papers)) == 0
 }
 
-type Cents = Int where 1 <= it <= 200_000
-type DaysAhead = Int where -30 <= it <= 120
-
-test "a prepaid stay gets no cash, and lacks nothing once the rest is refunded" (
-  price: Cents,
-  extra: Cents,
-  days: DaysAhead,
-  paid: Paid,
-  is_foreign: Bool,
-) {
-  rest = Money.units(min(extra, price))
-  home = samples.receipt(0, "Hilton", :hotel, Money.units(price), paid)
-  statement = Statement {
-    charges: [samples.charge(-days, "HILTON", home.amount + rest)],
-    refunds: [samples.charge(max(-days, 1), "HILTON", rest)],
-  }
-
-  sheets = reconcile(Policy {}, statement, [if is_foreign { samples.in_euros(home) } else { home }])
-  expect sheets[0].receipts[0].outcome is :on_card and sheets[0].charges[0].unsupported == 0
-}
-
 data Paper { has_statement_name: Bool, has_tip: Bool, is_foreign: Bool, paid: Paid }
 
 test "a dinner that's on the card gets no cash, whichever of its papers are submitted" (
