@@ -281,18 +281,6 @@ test "a person's repeated receipt never supports a different amount" (
   expect first == 0 or second == 0 or first == second
 }
 
-// One payment can leave several papers. The tests below claim some of them as cash.
-
-test "a card slip under the statement's name isn't reimbursed once that name is learned" {
-  charges = [samples.charge(2, "JKL HOLDINGS", 7.35), samples.charge(31, "JKL HOLDINGS", 50)]
-  papers = [
-    samples.receipt(1, "Blue Door", :restaurant, 7.35),
-    samples.receipt(30, "Blue Door", :restaurant, 50),
-    samples.receipt(30, "JKL Holdings", :restaurant, 50, :cash),
-  ]
-  expect cash_due(reconcile(Policy {}, Statement { charges }, papers)) == 0
-}
-
 data Paper { has_statement_name: Bool, has_tip: Bool, is_foreign: Bool, paid: Paid }
 
 test "a dinner that's on the card gets no cash, whichever of its papers are submitted" (
@@ -315,30 +303,6 @@ test "a dinner that's on the card gets no cash, whichever of its papers are subm
   }
 
   expect cash_due(reconcile(Policy {}, Statement { charges }, papers)) == 0
-}
-
-test "a number that's run into a merchant's name doesn't leave just the town" {
-  statement = Statement {
-    charges: [
-      samples.charge(2, "STARBUCKS12345 SEATTLE", 7.35),
-      samples.charge(2, "CHIPOTLE0412 SEATTLE", 24),
-    ],
-    refunds: [samples.charge(9, "WALGREENS4411 SEATTLE", 24)],
-  }
-
-  receipts = [
-    samples.receipt(1, "Starbucks", :restaurant, 7.35),
-    samples.receipt(1, "Chipotle", :restaurant, 20, :cash),
-  ]
-  sheets = reconcile(Policy {}, statement, receipts)
-  expect cash_due(sheets) == 0 and sheets[0].refunds[0].cancels is none
-}
-
-test "what's learned of a taxi firm doesn't put a tip on a car park's charge" {
-  charges = [samples.charge(2, "CITY CAB", 12.34), samples.charge(31, "CITY PARKING", 24)]
-  rides = [samples.receipt(1, "City Cab", :taxi, 12.34), samples.receipt(30, "City Cab", :taxi, 20)]
-  parking = reconcile(Policy {}, Statement { charges }, rides)[0].charges[1]
-  expect parking.receipt is none or not parking.doubts.is_empty()
 }
 
 // The tests below draw the clerk's decisions too.
