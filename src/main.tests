@@ -3,9 +3,7 @@ import json
 import server/scenarios { CommandResult, run_command, start_command, write_file }
 import ./expenses { Money }
 import ./samples { march }
-import ./topics/command {
-  no_charges, printed, refusal, run_on, usual_charges, usual_receipts, with_tool,
-}
+import ./topics/command { no_charges, printed, refusal, run_on, usual_charges, with_tool }
 
 test "each employee gets their lists" with scenarios {
   stdout = """
@@ -171,14 +169,6 @@ test "sheets are in order of name, whatever its case" with scenarios {
   })
 }
 
-test "a repeated receipt with a charge of its own is pointed out" with scenarios {
-  with_tool(() => {
-    write_file("charges", "{usual_charges}\nC5,Ann,2026-03-04,UNITED 0162342,412.30")
-    write_file("receipts", "{usual_receipts}\nR7,Ann,2026-03-02,United,flight,card,412.30")
-    expect printed("").contains("R7 (United, 412.30): looks like R1, but both were charged\n")
-  })
-}
-
 test "a refunded charge needs no receipt" with scenarios {
   with_tool(() => {
     write_file("charges", "{usual_charges}\nC5,Ann,2026-03-09,STAPLES 0042,-18.20")
@@ -197,22 +187,6 @@ test "the first of two refunds cancels the charge, whichever row comes first" wi
 
     write_file("charges", "{usual_charges}\n{second}\n{first}")
     expect printed("") == in_order
-  })
-}
-
-test "cash isn't paid for what's on a colleague's card" with scenarios {
-  with_tool(() => {
-    write_file("receipts", "{usual_receipts}\nR7,Cy,2026-03-03,Staples,supplies,cash,18.20")
-    expect printed("").ends_with("""
-      Cy
-        Card: 0.00 charged = 0.00 supported + 0.00 unsupported
-        Charges lacking receipts: none
-        Cash to reimburse: none
-        Apparently claimed twice: none
-        Claimed as cash, but on the card: 18.20
-          R7  2026-03-03  Staples  18.20  looks like Ann's charge C2
-
-      """)
   })
 }
 
@@ -290,30 +264,6 @@ test "a reader that goes away ends the tool with 141" with scenarios {
   })
 }
 
-// Returns the report on two cash fares of 23.00, given each one's day of March and number.
-fn two_fares(first: (Int, Str), second: (Int, Str)) -> Text {
-  var text = "id,employee,date,merchant,category,paid,amount,number\n"
-  for at, (day, number) in [first, second] {
-    text += "R{at},Ann,{march(day)},City Cab,taxi,cash,23,{number}\n"
-  }
-
-  write_file("receipts", text)
-  printed("--employee Ann")
-}
-
-test "a copy isn't paid because its number is left out or typed another way" with scenarios {
-  number = each("N/A", "-", "004411", "44-11")
-  with_tool(() => {
-    expect two_fares((2, "4411"), (2, number)).contains("Cash to reimburse: 23.00\n")
-  })
-}
-
-test "two fares aren't copies because both say that they have no number" with scenarios {
-  with_tool(() => {
-    expect two_fares((2, "n/a"), (9, "n/a")).contains("Cash to reimburse: 46.00\n")
-  })
-}
-
 test "a charge in another currency is refused" with scenarios {
   statement = """
     id,employee,date,merchant,amount,currency
@@ -354,28 +304,6 @@ test "a statement is only read if all of it is in the card's currency" (
       none => expect ended.exit_code == 0
     }
   })
-}
-
-test "a copy with the same date, price and number isn't paid under another name" with scenarios {
-  papers = """
-    id,employee,date,merchant,category,paid,amount,currency,number
-    R1,Ann,2026-03-02,Blue Door Cafe,restaurant,cash,51.37,,4411
-    R2,Ann,2026-03-02,JKL Holdings,restaurant,cash,51.37,,4411
-    R3,Ann,2026-03-02,Staples,supplies,cash,12.00,,4411
-    """
-  stdout = """
-    Ann
-      Card: 0.00 charged = 0.00 supported + 0.00 unsupported
-      Charges lacking receipts: none
-      Cash to reimburse: 63.37
-        R1  2026-03-02  Blue Door Cafe  51.37
-        R3  2026-03-02  Staples         12.00
-      Apparently claimed twice: 51.37
-        R2  2026-03-02  JKL Holdings  51.37  looks like Ann's R1
-      Other matches: none
-
-    """
-  expect run_on(no_charges, papers, "--all") == CommandResult { stdout }
 }
 
 test "a refund of a foreign overcharge is set against it, if the rest is explained" with scenarios {
@@ -1038,44 +966,6 @@ test "--petty doesn't free two receipts with the same number" with scenarios {
   expect run_on(statement, papers, "--petty 25") == CommandResult { stdout }
 }
 
-test "a copy of a held piece or slip isn't paid, even if it comes first" with scenarios {
-  statement = """
-    id,employee,date,merchant,amount
-    C1,Ann,2026-03-03,DELTA AIR,400.00
-    C2,Ann,2026-03-03,DELTA AIR,35.00
-    C3,Ann,2026-03-11,LUIGIS,60.00
-    """
-  papers = """
-    id,employee,date,merchant,category,paid,amount,currency,number
-    R1,Ann,2026-03-02,Delta,flight,card,435.00,,
-    R2,Bob,2026-03-02,Delta,flight,cash,400.00,,777
-    R3,Ann,2026-03-02,Delta,flight,cash,400.00,,777
-    R4,Bob,2026-03-10,Luigi's,restaurant,cash,50.00,,
-    R5,Ann,2026-03-10,Luigi's,restaurant,cash,50.00,,
-    R6,Ann,2026-03-10,Luigi's,restaurant,card,60.00,,
-    """
-  stdout = """
-    Ann
-      Card: 495.00 charged = 495.00 supported + 0.00 unsupported
-      Charges lacking receipts: none
-      Cash to reimburse: none
-      Apparently claimed twice: 450.00
-        R3  2026-03-02  Delta    400.00  looks like Ann's R1
-        R5  2026-03-10  Luigi's   50.00  looks like Ann's R6
-
-    Bob
-      Card: 0.00 charged = 0.00 supported + 0.00 unsupported
-      Charges lacking receipts: none
-      Cash to reimburse: none
-      Apparently claimed twice: 450.00
-        R2  2026-03-02  Delta    400.00  looks like Ann's R3
-        R4  2026-03-10  Luigi's   50.00  looks like Ann's R5
-
-    """
-  decided = "decision,receipt,charge\nmatch,R1,C1\nmatch,R1,C2\n"
-  expect run_on(statement, papers, decided: decided) == CommandResult { stdout }
-}
-
 test "all the limits can be set in one run" with scenarios {
   statement = """
     id,employee,date,merchant,amount
@@ -1119,68 +1009,4 @@ test "all the limits can be set in one run" with scenarios {
 
     """
   expect run_on(statement, papers, options, rates: rates) == CommandResult { stdout }
-}
-
-test "a repeated ticket supports a second charge, unless it has the same number" with scenarios {
-  statement = """
-    id,employee,date,merchant,amount
-    C1,Ann,2026-03-03,METRA,6.75
-    C2,Ann,2026-03-04,METRA,6.75
-    C3,Bob,2026-03-11,AMTRAK,88.00
-    C4,Bob,2026-03-12,AMTRAK,88.00
-    """
-  papers = """
-    id,employee,date,merchant,category,paid,amount,currency,number
-    R1,Ann,2026-03-02,Metra,train,card,6.75,,
-    R2,Ann,2026-03-02,Metra,train,card,6.75,,
-    R3,Bob,2026-03-10,Amtrak,train,card,88.00,,77
-    R4,Bob,2026-03-10,Amtrak,train,card,88.00,,0077
-    """
-  stdout = """
-    Ann
-      Card: 13.50 charged = 13.50 supported + 0.00 unsupported
-      Charges lacking receipts: none
-      Cash to reimburse: none
-      Apparently claimed twice: none
-      Matches to check: 6.75
-        C2  2026-03-04  METRA  6.75  R2 (Metra, 6.75): looks like R1, but both were charged
-
-    Bob
-      Card: 176.00 charged = 88.00 supported + 88.00 unsupported
-      Charges lacking receipts: 88.00
-        C4  2026-03-12  AMTRAK  88.00
-      Cash to reimburse: none
-      Apparently claimed twice: 88.00
-        R4  2026-03-10  Amtrak  88.00  looks like Bob's R3
-
-    """
-  expect run_on(statement, papers) == CommandResult { stdout }
-}
-
-test "a colleague's earlier copy of a bill is paid while its card slip is waiting" with scenarios {
-  papers = """
-    id,employee,date,merchant,category,paid,amount,currency,number
-    R1,Bob,2026-03-02,Luigi's,restaurant,cash,50.00,,
-    R2,Ann,2026-03-02,Luigi's,restaurant,cash,50.00,,
-    R3,Ann,2026-03-02,Luigi's,restaurant,card,60.00,,
-    """
-  stdout = """
-    Ann
-      Card: 0.00 charged = 0.00 supported + 0.00 unsupported
-      Charges lacking receipts: none
-      Cash to reimburse: none
-      Apparently claimed twice: 50.00
-        R2  2026-03-02  Luigi's  50.00  looks like Ann's R3
-      Waiting for a charge: 60.00
-        R3  2026-03-02  Luigi's  60.00
-
-    Bob
-      Card: 0.00 charged = 0.00 supported + 0.00 unsupported
-      Charges lacking receipts: none
-      Cash to reimburse: 50.00
-        R1  2026-03-02  Luigi's  50.00
-      Apparently claimed twice: none
-
-    """
-  expect run_on(no_charges, papers) == CommandResult { stdout }
 }

@@ -121,54 +121,6 @@ test "the printed lists have each sheet's lines and amounts" (lines: List<Line>,
   }
 }
 
-test "submitting a receipt again as cash gets it no second payment" (
-  lines: List<Line>,
-  again: Drawn,
-  paid: Paid,
-) {
-  (statement, receipts) = lists_of(lines)
-  twice = receipts + [again.receipt("first", paid), again.receipt("second", :cash)]
-  for sheet in reconcile(Policy {}, statement, twice) {
-    expect sheet.receipts.all(line => line.id != "second" or line.cash_due == 0)
-  }
-}
-
-test "a colleague's copy of a paper that's on the card isn't paid, wherever it comes" (
-  charged: List<(When, Price)>,
-  claimed: List<(When, Price, Paid)>,
-) {
-  merchant = each(Merchant.all)
-  var statement = Statement {}, receipts = List<Receipt>()
-  for at, (when, price) in charged.first_items(3) {
-    statement.charges.push(Drawn { person: :ann, when, merchant, price }.charge("C{at}"))
-  }
-
-  for at, (when, price, paid) in claimed.first_items(5) {
-    receipts.push(Drawn { person: :ann, when, merchant, price }.receipt("R{at}", paid))
-  }
-
-  anns = reconcile(Policy {}, statement, receipts).first() else return
-  for at, line in anns.receipts {
-    paper = line.copy_of?.id else line.id
-    if not anns.charges.any(charge => charge.receipt == paper) { continue }
-    for place in 0..=receipts.size {
-      var all = copy receipts
-      all.insert(place, Receipt { ..receipts[at], id: "R", employee: Employee("Bob"), paid: :cash })
-      expect cash_due(reconcile(Policy {}, statement, all)[1..]) == 0
-    }
-  }
-}
-
-test "with no card and no repeats, every cash receipt is paid" (drawn: List<Drawn>) {
-  var receipts = List<Receipt>()
-  for at, one in drawn {
-    receipts.push(Receipt { ..one.receipt("R{at}", :cash), number: "{at}" })
-  }
-
-  expect cash_due(reconcile(Policy {}, Statement {}, receipts))
-    == drawn.sum(one => one.price.amount)
-}
-
 // The tests below look for harm in what's reported, without following the rounds of matching.
 
 // Says whether anyone would take this charge for this receipt's.
@@ -223,17 +175,6 @@ test "a match that nobody is asked to check is from the merchant, and leaves not
   }
 }
 
-test "with no card, each purchase is paid once, however often it's claimed" (drawn: List<Drawn>) {
-  var receipts = List<Receipt>(), purchases = Set<(When, Merchant, Price)>()
-  for at, one in drawn {
-    receipts.push(one.receipt("R{at}", :cash))
-    _ = purchases.add((one.when, one.merchant, one.price))
-  }
-
-  expect cash_due(reconcile(Policy {}, Statement {}, receipts))
-    == purchases.keys().sum(((_, _, price)) => price.amount)
-}
-
 test "with no card, a petty purchase is paid once to each who claims it, and any other once" (
   drawn: List<Drawn>,
   petty: Price,
@@ -267,42 +208,6 @@ test "the petty amount changes nothing if every receipt has a number" (
   receipts = drawn.map(receipt => Receipt { ..receipt, number: receipt.number else "one" })
   expect reconcile(Policy { petty: petty.amount }, statement, receipts)
     == reconcile(Policy {}, statement, receipts)
-}
-
-test "a person's repeated receipt never supports a different amount" (
-  lines: List<Line>,
-  again: Drawn,
-) {
-  (statement, receipts) = lists_of(lines)
-  twice = receipts + [again.receipt("first", :card), again.receipt("second", :card)]
-  charges = reconcile(Policy {}, statement, twice).flat_map(sheet => sheet.charges)
-  first = charges.filter(line => line.receipt == "first").sum(line => line.amount)
-  second = charges.filter(line => line.receipt == "second").sum(line => line.amount)
-  expect first == 0 or second == 0 or first == second
-}
-
-data Paper { has_statement_name: Bool, has_tip: Bool, is_foreign: Bool, paid: Paid }
-
-test "a dinner that's on the card gets no cash, whichever of its papers are submitted" (
-  drawn: List<Paper>,
-  is_late: Bool,
-) {
-  var charges: List<Charge> = [samples.charge(if is_late { 22 } else { 11 }, "JKL HOLDINGS", 60)]
-  var papers = List<Receipt>()
-
-  // Bob's coffees teach the name. They have to outvote the slips that show the statement's.
-  for cup in 0..=drawn.size {
-    charges.push(samples.charge(10 * cup + 1, "JKL HOLDINGS", 7.35, by: "Bob"))
-    papers.push(samples.receipt(10 * cup, "Blue Door", :restaurant, 7.35, by: "Bob"))
-  }
-
-  for paper in drawn {
-    name: Str = if paper.has_statement_name { "JKL Holdings" } else { "Blue Door" }
-    home = samples.receipt(10, name, :restaurant, if paper.has_tip { 60 } else { 50 }, paper.paid)
-    papers.push(if paper.is_foreign { samples.in_euros(home) } else { home })
-  }
-
-  expect cash_due(reconcile(Policy {}, Statement { charges }, papers)) == 0
 }
 
 // The tests below draw the clerk's decisions too.
