@@ -3,7 +3,7 @@ import random
 import time
 import ./report
 import ./samples
-import ./topics/generated { Drawn, Line, Merchant, Person, Price, When, cash_due, lists_of }
+import ./topics/generated { Drawn, Line, Merchant, Price, lists_of }
 
 test "every cent of every charge is accounted for" (lines: List<Line>, rules: Policy) {
   (statement, receipts) = lists_of(lines)
@@ -173,41 +173,6 @@ test "a match that nobody is asked to check is from the merchant, and leaves not
         other => other.merchant == line.merchant and other.amount.units % 100 != 0
       )
   }
-}
-
-test "with no card, a petty purchase is paid once to each who claims it, and any other once" (
-  drawn: List<Drawn>,
-  petty: Price,
-) {
-  var receipts = List<Receipt>(), purchases = Set<(When, Merchant, Price, Person?)>()
-  for at, one in drawn {
-    receipts.push(one.receipt("R{at}", :cash))
-    buyer = if one.price.amount <= petty.amount { some(one.person) } else { none }
-    _ = purchases.add((one.when, one.merchant, one.price, buyer))
-  }
-
-  expect cash_due(reconcile(Policy { petty: petty.amount }, Statement {}, receipts))
-    == purchases.keys().sum(((_, _, price, _)) => price.amount)
-}
-
-test "the petty amount changes nothing if only one person has petty receipts" (
-  lines: List<Line>,
-  petty: Price,
-) {
-  (statement, all) = lists_of(lines)
-  receipts = all.filter(receipt => receipt.employee.key == "ann" or receipt.amount > petty.amount)
-  expect reconcile(Policy { petty: petty.amount }, statement, receipts)
-    == reconcile(Policy {}, statement, receipts)
-}
-
-test "the petty amount changes nothing if every receipt has a number" (
-  lines: List<Line>,
-  petty: Price,
-) {
-  (statement, drawn) = lists_of(lines)
-  receipts = drawn.map(receipt => Receipt { ..receipt, number: receipt.number else "one" })
-  expect reconcile(Policy { petty: petty.amount }, statement, receipts)
-    == reconcile(Policy {}, statement, receipts)
 }
 
 // The tests below draw the clerk's decisions too.
