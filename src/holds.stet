@@ -124,7 +124,7 @@ pub fn Holds.add_other_cards(edit self, alike: Copies, directory: Directory, boo
     if @reasons[at] is none and not books.is_on_card(at) { unexplained.push(at) }
   }
 
-  for pair in on_other_cards(alike.policy, alike.lists, directory, books, unexplained) {
+  for pair in on_other_cards(alike, directory, books, unexplained) {
     @reasons[pair.receipt] = :on_other_card(pair.charge)
   }
 }
@@ -132,18 +132,18 @@ pub fn Holds.add_other_cards(edit self, alike: Copies, directory: Directory, boo
 // One person may pay by card while another keeps the receipt. A large company has many
 // coincidences, so the amount has to be exact, and each charge holds only one receipt.
 fn on_other_cards(
-  rules: Policy,
-  lists: Lists,
+  alike: Copies,
   directory: Directory,
   books: Ledger,
   receipts: [Size],
 ) -> List<Pair> {
   claim every pair in result {
     receipts.has(pair.receipt)
-      and lists.receipts.get(pair.receipt) is some(held)
-      and fits_other_card(held, pair.charge, lists, rules, books.paid_by())
+      and alike.lists.receipts.get(pair.receipt) is some(held)
+      and fits_other_card(held, pair.charge, alike.lists, alike.policy, books.paid_by())
   }
 
+  lists = alike.lists
   var open = Map<Amount, List<Size>>(), pairs = List<Pair>()
   for at, charge in lists.charges {
     invariant every _, filed in open {
@@ -156,12 +156,18 @@ fn on_other_cards(
   }
 
   for at in receipts {
+    invariant every pair in pairs {
+      receipts.has(pair.receipt)
+        and lists.receipts.get(pair.receipt) is some(held)
+        and fits_other_card(held, pair.charge, lists, alike.policy, books.paid_by())
+    }
+
     receipt = lists.receipts[at]
     for charge_at in open.get(receipt.amount) else continue {
       charge = lists.charges[charge_at]
       fits = policy.is_exact(receipt, charge.amount)
         and charge.employee.key != receipt.employee.key
-        and policy.earliest_delay <= policy.delay(receipt, charge) <= rules.posting_days
+        and policy.earliest_delay <= policy.delay(receipt, charge) <= alike.policy.posting_days
         and directory.agrees(lists.charge_names[charge_at], lists.receipt_names[at])
         and not receipt.is_apart_from(charge)
       if fits {

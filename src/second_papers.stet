@@ -99,6 +99,16 @@ spec fn has_several_charges(receipt: Size, paid_by: [Size?]) -> Bool {
   }
 }
 
+proof fn pieces_are_charges(receipt: Size, books: Ledger) {
+  claim if books.pieces.get(receipt) is some(own) and own.size > 1 {
+    has_several_charges(receipt, books.paid_by())
+  }
+
+  prove if books.pieces.get(receipt) is some(own) and own.size > 1 {
+    own[0] != own[1] and books.paid_by()[own[0]] == receipt and books.paid_by()[own[1]] == receipt
+  }
+}
+
 // Says that this charge is one of several that add up to the bill.
 spec fn is_piece_of(bill: Receipt, charge: Int, lists: Lists, rules: Policy) -> Bool {
   any pieces: List<Piece> {
@@ -122,15 +132,22 @@ spec fn could_be_pieces(pieces: [Piece], bill: Receipt, lists: Lists, rules: Pol
   }
 }
 
+// Says that the receipt at `at` shares a charge with the one that was found, if any was.
+spec fn Finder.found_by_charge(self, at: Size, found: Size?) -> Bool {
+  other = found else return true
+  @alike.lists.receipts.get(at) is some(receipt)
+    and shares_charge(receipt, other, @alike.lists, @alike.policy, @books.paid_by())
+}
+
 // Returns the matched receipt that this unmatched cash one is a second paper of, if there is one.
 pub fn Finder.find(self, at: Size) -> Size? {
   require at < @alike.lists.receipts.size
   spec receipt = @alike.lists.receipts[at]
-  claim if result is some(other) {
-    receipt.paid is :card
-      or receipt.decision is not none
-      or is_second_paper(at, other, @alike.lists, @alike.policy, @books.paid_by())
-  } else {
+  claim if result is some(other) and receipt.paid is :cash and receipt.decision is none {
+    is_second_paper(at, other, @alike.lists, @alike.policy, @books.paid_by())
+  }
+
+  claim if result is none {
     not fits_by_name(@alike.lists, @alike.policy, at, @books.paid_by())
   }
 
@@ -154,13 +171,11 @@ fn Finder.by_similar_name(self, at: Size) -> Size? {
   })
 }
 
-// Looks among the charges that this receipt could have had by itself, for one that it's a piece's
-// receipt for, or whose receipt it's the bill or slip of.
+// Looks among the charges that this receipt could have had by itself. It may be for one that's a
+// piece of a larger bill, or be the bill or slip of a charge's receipt.
 fn Finder.by_fitting_charge(self, at: Size) -> Size? {
   require at < @alike.lists.receipts.size
-  claim if result is some(other) {
-    shares_charge(@alike.lists.receipts[at], other, @alike.lists, @alike.policy, @books.paid_by())
-  }
+  claim @found_by_charge(at, result)
 
   receipt = @alike.lists.receipts[at]
   for charge in @charges_from_merchant(at, policy.earliest_delay) {
@@ -184,11 +199,8 @@ fn Finder.is_part_of(self, bill_at: Size, charge: Size, receipt: Receipt) -> Boo
       and has_several_charges(bill_at, @books.paid_by())
   }
 
-  prove if @books.pieces.get(bill_at) is some(own) and own.size > 1 {
-    own[0] != own[1] and @books.paid_by()[own[0]] == bill_at and @books.paid_by()[own[1]] == bill_at
-  }
-
   bill = @alike.lists.receipts[bill_at]
+  proof pieces_are_charges(bill_at, @books)
   if receipt.category is not :hotel {
     return bill.decision is some(:match) and @books.pieces[bill_at].size > 1
   }
@@ -203,9 +215,7 @@ fn Finder.is_part_of(self, bill_at: Size, charge: Size, receipt: Receipt) -> Boo
 // receipt this is the bill or slip of.
 fn Finder.by_decided_charge(self, at: Size) -> Size? {
   require at < @alike.lists.receipts.size
-  claim if result is some(other) {
-    shares_charge(@alike.lists.receipts[at], other, @alike.lists, @alike.policy, @books.paid_by())
-  }
+  claim @found_by_charge(at, result)
 
   receipt = @alike.lists.receipts[at]
   for charge in try @decided.get((receipt.employee.key, receipt.date)) {
@@ -222,9 +232,7 @@ fn Finder.by_decided_charge(self, at: Size) -> Size? {
 // Looks for charges that add up to a hotel's paper, of which one went to another of the stay's.
 fn Finder.by_shared_stay(self, at: Size) -> Size? {
   require at < @alike.lists.receipts.size
-  claim if result is some(other) {
-    shares_charge(@alike.lists.receipts[at], other, @alike.lists, @alike.policy, @books.paid_by())
-  }
+  claim @found_by_charge(at, result)
 
   paper = @alike.lists.receipts[at]
   if paper.category is not :hotel { return none }
@@ -253,8 +261,8 @@ fn Finder.piece_with_own_receipt(self, bill: Receipt, stay: [Piece]) -> Size? {
   pieces.first_where(piece => @books.splits[piece.charge].receipt is not none)?.charge
 }
 
-// A stay's papers may all be dated at check-out, and divide its charges in different ways. Returns
-// a piece of this paper that went to another from that day, which is the first that has any.
+// A stay's papers may all be dated at check-out, and divide its charges in different ways. Of the
+// others from that day, this finds the first that has a piece of this paper, and returns the piece.
 fn Finder.piece_from_check_out(self, paper: Receipt, stay: [Piece]) -> Size? {
   proved require could_be_pieces(stay, paper, @alike.lists, @alike.policy)
   claim if result is some(charge) { is_piece_of(paper, charge, @alike.lists, @alike.policy) }
@@ -299,7 +307,7 @@ fn Finder.charges_from_merchant(self, at: Size, first: Int) -> List<Size> {
       and first <= policy.delay(@alike.lists.receipts[at], charge) <= @alike.policy.days_to_post()
   }
 
-  @alike.lists.charges_near(@alike.lists.receipts[at], first, @alike.policy.days_to_post()).filter(
-    charge => @directory.agrees(@alike.lists.charge_names[charge], @alike.lists.receipt_names[at])
-  )
+  lists = @alike.lists
+  lists.charges_near(lists.receipts[at], first, @alike.policy.days_to_post())
+    .filter(charge => @directory.agrees(lists.charge_names[charge], lists.receipt_names[at]))
 }

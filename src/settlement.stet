@@ -3,11 +3,11 @@ part settlement_rules
 
 import ./copies { Copies }
 import ./decisions
-import ./leftovers
 import ./expenses { Charge, Receipt }
 import ./holds { Holds }
 import ./learning { Directory }
 import ./ledger { Ledger }
+import ./leftovers
 import ./lists { Lists }
 import ./matching { Match }
 import ./names { Name }
