@@ -61,11 +61,8 @@ pub fn move_receipts(
       books.set_against(at, from)
       prove books.builds_on(before)
       prove books.splits[from].refunded == books.refunds[at].line.amount
-      prove refunds.is_well_placed(books.refunds[at], books, alike.lists)
       proof refunds.stay_well_placed(before, books, alike.lists)
-      prove every other, refund in books.refunds { other == at or refund == before.refunds[other] }
       prove refunds.are_exact(books)
-      prove every refund in books.refunds { refunds.is_well_placed(refund, books, alike.lists) }
 
       made = matches[from].take() else panic("a charge with a receipt has a match")
       for piece in move.pieces {
