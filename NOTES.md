@@ -77,8 +77,9 @@ README.md explains the words that are used here. The clerk's decisions outrank t
 - Of several copies, the one that counts is the matched one, or else a card one, or else a second paper, or
   else the first by date and id. The others look like it.
 - A person's receipt is held as a bill or slip if they have one from that merchant and day that says card or
-  is matched, their numbers don't differ, and a tip or a conversion explains the difference. A cash one is
-  held under another name too, if the other's charge has that name.
+  is matched, their numbers don't differ, and a tip or a conversion explains the difference. Foreign ones
+  are compared once each is converted and rounded. A cash one is held under another name too, if the other's
+  charge has that name.
 - A hotel's unmatched cash receipt is held as claimed twice, whatever its number, if it shares a stay with a
   matched receipt of its owner's, even one that only took leftover charges. It then takes none itself. These
   are tried in order:

@@ -1,9 +1,12 @@
 # Receipts for the Card
 
-A command that pairs travel receipts with company card charges, despite tips, foreign currency, late
-posting and hotel bills paid in pieces. It learns cryptic merchant names from the sure matches. Each
-employee gets a list of charges lacking receipts, cash to reimburse and receipts apparently claimed
-twice.
+This command is for the clerk who settles travel expenses. It reads the company card's charges and the
+employees' receipts, and pairs them up despite tips, foreign currency, late posting and hotel bills that were
+paid in pieces. Each employee gets a list of charges that lack receipts, cash to reimburse, and receipts that
+seem to be claimed twice.
+
+## An example
+Run these from the top of the project. The second command prints the report below.
 
     stet build -o tmp/receipts
     tmp/receipts example/charges.csv example/receipts.csv --rates example/rates.csv
@@ -37,6 +40,21 @@ Bob
 `--json` gives every charge's division and every receipt's outcome. `--help` lists the rest. The exit
 code is 0 for any report, 2 for bad input, with its file and line, and 3 if output was lost.
 
+## The words that it uses
+- A receipt is **matched** when it's paired with a charge. It then **supports** as much of that charge as it
+  explains, and is never reimbursed. A doubtful match counts too, and is listed under "Matches to check".
+- A receipt that says card and has no charge yet is **waiting**. It isn't reimbursed either.
+- A receipt is **held** when it seems to be paid for already, as Bob's R07 is above. It isn't reimbursed, and
+  the report says which receipt, or which colleague's charge, it looks like.
+- Two receipts are **copies** if they seem to be for one purchase, going by their date, price, number and
+  merchant. They may be two people's. One of them counts, and the others are held unless they have charges too.
+- One payment can also leave papers that differ. A restaurant gives a **bill**, and then a card **slip** that
+  includes the tip, and a foreign bill's slip may be in dollars. A hotel may charge one bill in **pieces**, such as
+  a deposit and a balance, and give a receipt for each. Once one of these papers is matched, the others are its
+  **second papers**, and any that the program finds are held.
+- Two merchants' names are **similar** if they start alike, or if one has all of the other's words in a row. A
+  cryptic name on the statement, such as SQ *JKL HOLDINGS, is **learned** from the matches that are sure.
+
 ## The files
 They're UTF-8 CSV with a header. Columns may be in any order, and others are ignored. So is any white space
 around a heading. Dates are written as 2026-03-31, and amounts as 1234.50, up to a billion. An id is used only
@@ -62,9 +80,7 @@ and `flight`, `train`, `car_rental`, `fuel`, `parking`, `supplies` and `other`.
 
 People who travel together buy the same things. With `--petty AMOUNT`, two employees' receipts aren't taken
 for copies of each other if each is worth no more than AMOUNT, unless they have the same number.
-AMOUNT is in the card's currency, and is written as in the files. A foreign receipt's worth is its converted
-amount. One person's repeats are still copies, and a colleague's charge with no receipt still holds a cash
-receipt. Without the option, no receipt is petty.
+AMOUNT is in the card's currency, and is written as in the files. Without the option, no receipt is petty.
 
 NOTES.md has the finer rules.
 
@@ -98,141 +114,101 @@ These are bad input:
   a receipt with two of `match`, `pay` and `reject`, or matches for two copies with the same number
 
 ## Limits
-- A hotel bill with no other match takes its owner's leftover charges from that hotel, up to its worth, or
-  else one of up to twice its worth, and then none of it is reimbursed. This can take another stay's charge, so
-  look at "Matches to check".
-- A cash receipt whose charge was refunded stays unpaid, since it may be for a canceled purchase.
-- Nothing is saved between runs. A receipt's charge or copy is only found if it's in the same files.
-- Only restaurants and taxis allow tips, and the default limits are those above.
-- The card is believed on thin evidence: a cash receipt that fits a charge isn't paid, until that charge
-  has a card receipt that fits it as well.
-- Merchants' names are a guess. Two are similar if they start alike, or if one has all of the other's words in
-  a row. One that's cut short or run together may be missed, as HILTON CHICAGO AIR is for Hilton Hotel, and its
-  cash is then paid. A shared town may join two merchants, such as Chicago Transit Authority and CHICAGO
-  PARKING METER.
-- A doubtful match counts as support, and is listed under "Matches to check". It stands until the clerk
-  decides otherwise.
-- `apart` binds only the receipt that it names. A copy may still take that charge, and then hold the receipt.
-- With `--petty`, colleagues who pass one petty receipt around are each paid for it, unless their rows have
-  the same number.
-- These second papers are paid, with no warning, because holding them would stop honest claims too:
-  - a bill and its slip with a tip, or a foreign bill and its conversion, if both say cash and neither is
-    matched
-  - a cash bill whose slip is a colleague's, or shows another number
-  - a cash receipt that's on a colleague's card with a tip or a conversion
-  - a colleague's earlier copy of a cash bill whose card slip is still waiting for its charge
-  - a copy under a name that's neither similar nor learned, unless its date, price and number all agree
+Matching is a judgment, and can be wrong. A match stands until the clerk decides otherwise. Nothing is saved
+between runs, so a receipt's charge or copy is only found if it's in the same files.
 
-  And if a bill and its slip both say card, each can support a charge at that merchant.
+**Some cash is paid that may not be owed.** The report gives no warning when it pays:
+- a foreign bill beside its slip, at times, if the tip is exactly the limit
+- a bill and its slip, if both say cash and neither is matched
+- a bill whose slip is a colleague's, shows another number, or is dated after midnight
+- a colleague's earlier copy of a bill whose card slip is still waiting for its charge
+- a copy under a name that isn't similar, even a learned one, unless its date, price and number all agree
+- a receipt beside a late charge under a learned name from another town, or under a name that isn't recognized,
+  as DAYSINN CHICAGO isn't for Days Inn
+- a receipt beside a late charge whose amount it doesn't explain, or beside a mistyped charge of more than twice
+  as much that was partly refunded
+- a receipt whose charge went to another receipt, as a match to check
+- a flight that's dated by the day of travel, or that was charged in several pieces
+- a hotel bill whose pieces have earlier receipts of their own
+- a deposit's receipt that's dated two or more days after it posted, and not at check-out
+- a receipt that's on a colleague's card with a tip, with a conversion or in pieces
+- with `--petty`, one receipt that colleagues pass around, unless their rows have the same number
+
+**Some honest claims are stopped.**
+- The card is believed on thin evidence. A cash receipt that fits a charge isn't paid until that charge has a
+  card receipt that fits it as well. That's so even if the charge was refunded, since the purchase may have
+  been canceled.
+- A hotel bill with no other match takes its owner's leftover charges from that hotel, and then none of it is
+  reimbursed. Those may be another stay's, so look at "Matches to check".
+- A regular guest's cash night may be held if it equals a piece of a card bill at that hotel, and so may a second
+  room if the hotel's charges happen to add up to it. So may any cash receipt that equals one of several charges
+  from its merchant that the clerk gave to another.
 - A receipt with no number may hold two with different numbers as its copies.
-- A regular guest's cash night may be held, if it equals a piece of a card bill at that hotel. So may a second
-  room, if some of that hotel's charges happen to add up to it with one of the first room's. So may any
-  cash receipt that equals one of several charges from its merchant that the clerk gave to another.
+
+**Some charges get the wrong receipt, or none.**
+- One coincidence of odd cents can teach a wrong name, and a shared town can join two merchants, such as Chicago
+  Transit Authority and CHICAGO PARKING METER. Such a match isn't listed to check.
+- If a bill and its slip both say card, each can support a charge at that merchant.
+- A foreign hotel bill may leave out a piece that's smaller than the rate's margin.
+
+**A decision binds only the receipt that it names.** After `apart`, a copy may still take that charge, and then
+hold the receipt. After `pay` for the later of two copies, the earlier one is paid too.
+
+**The files can mislead it.**
+- Punctuation in a person's name counts, so Pat O'Brien and Pat O’Brien are two employees, and one's cash may be
+  paid beside the other's charge. Two people whose names differ only by accents are taken for one.
+- Punctuation in a receipt's number is dropped, but not what comes with it. So `88412` differs from `No. 88412`
+  and `88412.0`, and `INV-123` from `INV-00123`, and such a copy is paid. Long numbers that a spreadsheet has
+  turned into `1.23457E+11` all count as one.
+- Two ditto marks (`"`) in a column are read as CSV's quotes, so the rows after the first, up to and including
+  the second, vanish.
+- A point always comes before the decimals, so EUR `1.250` is read as 1.25.
+
+**Some large lists are slow.** A year's 52,000 charges take about a second, and a million take about half a minute
+and 2 GB. Where many lines could go with each other, twice as many take at least four times as long. About 10
+seconds go on 4,000 stays at one hotel on one card, on 20,000 rides on one card, or on 20,000 equal fees on one
+day. With `--petty`, many equal charges that lack receipts can also take several gigabytes.
 
 ## What's proved
-The proofs begin at the lists that were read from the files, and end at each employee's sheet, which
-is what the report and the JSON are written from. They hold for any run that finishes.
+The proofs hold for any run that finishes. They begin at the lists that were read from the files, and end at
+the lines that each employee's report and JSON are written from.
 
-They don't say that nothing on the card is ever paid as cash. That takes finding each charge's receipt, and the
-payment's other papers, which is only tested. REVIEWS.md has cases where a paper was missed, and a few of
-those are still paid.
-
-**The sheets**
-- Every charge, receipt and refund is on its owner's sheet exactly once, with the amounts that the
-  rules below give it, and a sheet has no other lines.
-- The limits that are used are the ones on the command line.
-- A report that exits with 0 has printed all the text that was written from the sheets: everyone's,
-  or just the one that `--employee` names.
-
-**Decisions**
-- If there's a report, every decision that was read is obeyed, and the lines are otherwise as they were
-  read. A receipt named by `match` has just the charges that it was given. One named by `pay` is
-  reimbursed in full, and one named by `reject` supports nothing, isn't paid and holds no other.
-- A pair that's `apart` isn't matched, and the receipt is only held as a copy, or for another charge.
-
-**Charges**
-- Every charge's cents are divided exactly into supported and unsupported amounts, and neither is
-  negative. Only a receipt, a tip or a refund supports any.
-- A receipt only supports its owner's charges. Unless the clerk matched them, they post at most a day
-  before it, or `--deposit-days` for a hotel, and at most `--posting-days` or `--late-days` after it.
-- Apart from a tip, a receipt supports no more than its amount across all its pieces, or if it's
-  foreign, its converted amount plus the margin. A matched charge only needs a tip, or falls short,
-  once that's used up.
-- Only a restaurant's or a taxi's receipt explains a tip, and only up to the limit, which all its charges
-  share. While one of them is short, the tip is supported right up to that limit.
-- A refund cancels at most one charge, and never supports more than its own amount. A refunded amount
-  always comes from one such refund. The charge is on the same card, has a similar name and posted no
-  later. Either it lacked exactly that much, once any receipt had moved off it, or its receipt explains its
-  charges less the refund.
-- A refund isn't left unused, or set against an earlier charge, while such a charge lacks exactly that much.
-
-**Receipts**
+- Every charge, receipt and refund is listed under its owner exactly once.
+- Every charge's cents are divided exactly into supported and unsupported amounts.
 - A receipt that's matched to the card is never also reimbursed as cash.
-- A receipt isn't reimbursed if a copy of it is reimbursed or is matched to the card, unless the clerk said to
-  pay the receipt or a later copy.
-- Nor is it if a copy is held as a matched receipt's piece or slip, or fits as the bill or slip of one with a
-  similar name, whichever copy comes first, unless the clerk said to pay one of the two. It may still be
-  reimbursed if its copy is held for another reason.
-- Here, two receipts are copies if they share their date, price and number. They're also copies if they share
-  two of those, their numbers don't differ, and their merchants' names are similar. A learned name doesn't count.
-- Two colleagues' receipts that are both within `--petty` aren't copies, and neither is held as the other's,
-  unless they have the same number. For two with the same number, for one person's receipts, or if either is
-  worth more, `--petty` doesn't change what counts as a copy.
-- Whatever is decided, and however petty they are, two copies that show the same number never both support
-  charges, and receipts with the same date, price and number are never both paid. Decisions that pay such a
-  copy, or match both, are refused.
-- A hotel bill isn't reimbursed, or left waiting, beside its owner's charge from that hotel that's above
-  0.00, up to twice its worth and within the limits on days, unless a receipt, a refund or a colleague's held
-  receipt accounts for that charge, or the clerk said to pay the bill or that the two are apart. Nor is
-  there such a charge for a bill that's held as the copy of a reimbursed one.
-- A cash receipt is reimbursed in full unless it's matched, held or rejected. It's only held for one of these
-  reasons:
-  - It's a copy of another receipt. One of the copies always counts as the original, though that may be held
-    for one of the other reasons.
-  - It's the bill or slip of its owner's receipt from that day, which says card or is matched. The two differ by
-    no more than a tip and the rate's margin.
-  - It fits a charge that went to another of its owner's receipts, even if that charge has since been refunded.
-    It may be that receipt's bill or slip, or be for one of several charges that the clerk gave that receipt,
-    with no tip. A hotel's may be for the charge, or for a total of its owner's charges that includes it.
-  - A colleague has a charge for the same amount, in time, with no receipt.
+- A tip only explains a higher charge at a restaurant or in a taxi, and only up to the limit. Apart from that
+  tip, a receipt supports no more than its amount, plus the rate's margin if it's foreign.
+- A receipt only supports its owner's charges, and only within the limits on days unless the clerk matched them.
+- A cash receipt is reimbursed in full unless it's matched, rejected or held. It's only held as a copy, as a
+  second paper, as the bill or slip of a card receipt, or for a colleague's equal charge that has no receipt.
+- Unless the clerk says to pay one of them, no cash is paid for a copy of a receipt that's reimbursed, matched
+  or held as a second paper. Receipts with the same date, price and number are never both paid, whatever is
+  decided.
+- `--petty` changes nothing about which receipts are copies, except between two colleagues' petty ones that
+  don't have the same number.
+- Unless the clerk decides otherwise, a hotel bill isn't reimbursed beside its owner's charge from that hotel that
+  nothing accounts for, if that's within the limits on days and up to twice its worth.
+- A refund cancels at most one charge, which is on the same card, has a similar name and posted no later. It
+  never supports more than its own amount.
+- If there's a report, every decision is obeyed, and the limits are the ones on the command line.
 
-**The files**
-- Each list is put in order of date and id, and has no id twice, so the same lines have only one order.
-- Multiplying a foreign amount by its rate rounds to the nearest cent.
-
-## What's checked on every run
-Only a hotel bill has several charges, unless the clerk matched them, and no later round takes a charge that
-the clerk matched. The proofs of those rest on a check that no round of matching chooses a receipt or a
-charge twice, which would stop the run.
+Only a hotel bill has several charges, unless the clerk matched them, and no charge is taken from the receipt
+that the clerk gave it. The proofs of those two rest on a check on every run, which would stop the program if
+the matching chose a receipt or a charge twice.
 
 ## What's only tested
-- Reading the rows, the cells and the amount of `--petty`, refusing a charge in another currency,
-  which spellings are one employee or one number, and choosing an exchange rate.
-- How closely a foreign receipt has to fit what holds it, or what's left of its charges after a refund. The
-  proofs take those limits from the code. They do show that it never supports more than it's worth.
-- Which names are similar, learning names, and that a colleague's charge is from the same merchant.
-- Finding the pairs and the hotel pieces, and flagging the doubtful ones. Code that matched nothing, or
-  paired a receipt with a charge from any merchant and for any amount, would meet the proofs. So tests on
-  generated lists check that no cash is paid beside a charge that plainly fits it, and that an unflagged match
-  is from the receipt's merchant.
-- Finding a payment's other papers, such as a slip under another name, a deposit's receipt or one for a decided
-  match's charge, and that their names fit. Tests on generated stays, dinners and decisions check that the papers
-  that they make up get no cash, and nor does a colleague's copy of one.
-- Which leftover charges a hotel bill takes, and that it takes none above twice its worth; whether and where
-  a receipt moves after a refund; and finding the overcharge that a refund is for. These are compared with a
-  plain model, on generated lists.
-- Finding colleagues' charges, and that a repeated receipt with no number only supports an equal amount.
-- That decisions are only refused for the reasons above, and at which line. Code that refused them all would
-  meet the proofs, so tests on generated lists compare it with a plain model. They also check that the
-  order of the decisions changes nothing, and that the rest is settled as if a rejected receipt weren't there.
-- The order in which a decided match's charges use up its receipt, and what decisions teach about names.
-- Writing a sheet as text or JSON. A test reads the printed lists and totals back, and compares them
-  with the sheet.
+The proofs don't say that nothing on the card is ever paid as cash, since a program that matched nothing would
+meet most of them. These jobs are only tested, on written cases and on generated lists:
 
-Matching is a judgment, and can be wrong. test/year.py makes up a year of travel with 52,000 charges,
-where the truth is known. 99% of them get the right receipt, or rightly none, 99.8% of the false cash
-claims are stopped, and 2% of the honest ones are stopped too. That takes about a second. A million
-charges take about half a minute and 2 GB. Lines that are all alike take longer: 4,000 stays at one hotel
-on one card, or 20,000 equal fees on one day, take about 10 seconds, and twice as many take at least
-four times as long. With `--petty`, 500 people who pay one fare on each of 250 days, with 3,000 of those
-charges lacking receipts, take about 10 seconds too.
+- Finding each charge's receipt and a hotel bill's pieces, and flagging the doubtful matches.
+- Telling which names are similar, and learning names. The proofs take the code's word for both, and for how
+  closely a bill has to fit its slip, or a foreign receipt its charge.
+- Finding a colleague's charge, and any second paper but a bill or slip with a similar name.
+- Choosing a hotel bill's leftover charges, where a receipt moves after a refund, and which overcharge a refund
+  is for. These are compared with a plain model.
+- Refusing decisions only for the reasons above, and the order in which decided charges use up a receipt.
+- Reading the files, telling which spellings are one employee or one number, choosing an exchange rate, and
+  writing the report and the JSON.
+
+test/year.py makes up a year of travel where the truth is known. There, 99% of the charges get the right receipt,
+or rightly none, 99.8% of the false cash claims are stopped, and 2% of the honest ones are stopped too.
