@@ -165,8 +165,8 @@ hold the receipt. After `pay` for the later of two copies, the earlier one is pa
 - A point always comes before the decimals, so EUR `1.250` is read as 1.25.
 
 **Some large lists are slow.** A year's 52,000 charges take about a second, and a million take about half a minute
-and 2 GB. Where many lines could go with each other, twice as many take at least four times as long. About 10
-seconds go on 4,000 stays at one hotel on one card, on 20,000 rides on one card, or on 20,000 equal fees on one
+and 2 GB. Where many lines could go with each other, twice as many take at least four times as long. It takes 10 to
+30 seconds for 4,000 stays at one hotel on one card, for 20,000 rides on one card, or for 20,000 equal fees on one
 day. With `--petty`, many equal charges that lack receipts can also take several gigabytes.
 
 ## What's proved
