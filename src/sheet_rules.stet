@@ -141,6 +141,7 @@ spec fn refers_to(named: Reference?, id: Text, employee: Employee) -> Bool {
 
 // The ids of the charges that this receipt supports.
 spec fn charges_paying(receipt: Int, books: Ledger) -> [Text] {
+  opaque
   charges_of(receipt, books).map(at => books.charges.get(at)?.id else "")
 }
 
